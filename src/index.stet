@@ -1,0 +1,79 @@
+// Maps each fragment to a bitmask of the windows that have it. A window is known here by its slot,
+// which is the number of its bit.
+//
+// A slot's bit is set exactly while its count of that fragment is above 0. The counts are kept
+// apart from the masks, so a query reads only masks, and most edits write only counts.
+import masks
+import ./fragments
+import ./hash_table { HashTable }
+
+const group_size = 64
+
+pub type Index {
+  seed: u64,
+  groups: List<HashTable>,  // The masks, with a table for every 64 slots.
+  counts: List<HashTable>,  // How often each fragment occurs, with a table for every slot.
+}
+
+pub fn Index.new(seed: u64) -> Index { Index { seed, groups: [], counts: [] } }
+
+fn bit_of(slot: Size) -> u64 { u64(1) << (slot % group_size) }
+
+// Adds an empty slot after the others.
+pub fn Index.add_slot(edit self) {
+  if @counts.size % group_size == 0 { @groups.push(HashTable.new(@seed)) }
+  @counts.push(HashTable.new(@seed))
+}
+
+pub fn Index.add(edit self, slot: Size, text: Str) {
+  edit counts = @counts[slot]
+  edit group = @groups[slot / group_size]
+  fragments.for_each(text, fragment => {
+    if counts.update(fragment, count => count + 1) == 1 {
+      _ = group.update(fragment, mask => mask | bit_of(slot))
+    }
+  })
+}
+
+// The text has to be one whose fragments the slot has.
+pub fn Index.remove(edit self, slot: Size, text: Str) {
+  edit counts = @counts[slot]
+  edit group = @groups[slot / group_size]
+  fragments.for_each(text, fragment => {
+    if counts.update(fragment, count => count - 1) == 0 {
+      _ = group.update(fragment, mask => mask & ~bit_of(slot))
+    }
+  })
+
+  counts.shrink()
+  group.shrink()
+}
+
+// Empties a slot, so that another window can have it.
+pub fn Index.clear(edit self, slot: Size) {
+  counts = replace(edit @counts[slot], HashTable.new(@seed))
+  edit group = @groups[slot / group_size]
+  for fragment in counts.keys() { _ = group.update(fragment, mask => mask & ~bit_of(slot)) }
+  group.shrink()
+}
+
+// Returns the slots that have every fragment of every word. They may still lack a word, since its
+// fragments can be scattered, and a short word has none.
+pub fn Index.candidates(self, words: [Text]) -> List<Int> {
+  var slots = List<Int>()
+  for number, group in @groups {
+    first_slot = number * group_size
+    unused_bits = max(first_slot + group_size - @counts.size, 0)
+    var survivors = u64.max_value() >> unused_bits
+    for word in words {
+      fragments.for_each(word, fragment => { survivors &= group.get(fragment) })
+    }
+
+    while survivors != 0 {
+      slots.push(first_slot + masks.first_set_bit(survivors))
+      survivors = masks.clear_first_set_bit(survivors)
+    }
+  }
+
+  slots
+}
