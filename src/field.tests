@@ -1,0 +1,33 @@
+// Folding shrinks the Kelvin sign from 3 bytes to 1, and grows Ⱥ from 2 to 3.
+table Letter | text: Str {
+  ascii      | "A"
+  accented   | "É"
+  shrinking  | "\u{212a}"
+  growing    | "Ⱥ"
+  emoji      | "🦉"
+}
+
+fn spell(letters: [Letter]) -> Text { letters.map(letter => letter.text).join("") }
+
+expect Field.new("AÉ\u{212a}Ⱥ🦉").folded == "aékⱥ🦉"
+
+test "every boundary converts both ways" (letters: List<Letter>) {
+  field = Field.new(spell(letters))
+  for count in 0..=letters.size {
+    prefix = spell(letters[..count])
+    folded_size = unicode.fold_simple(prefix).size
+    expect field.to_folded(prefix.size) == folded_size
+    expect field.to_original(folded_size) == prefix.size
+  }
+}
+
+test "an edited field equals a new one" (
+  before: List<Letter>,
+  removed: List<Letter>,
+  added: List<Letter>,
+  after: List<Letter>,
+) {
+  var field = Field.new(spell(before + removed + after))
+  field.replace_range(spell(before).size, spell(before + removed).size, spell(added))
+  expect field == Field.new(spell(before + added + after))
+}
