@@ -7,6 +7,7 @@
 pub module
 
 import ./src/field { Field }
+import ./src/fragments
 import ./src/index { Index }
 import ./src/query { Query }
 
@@ -26,6 +27,15 @@ NotOpen is Shown {
   fn text(self) -> Text { "the window isn't open" }
 }
 
+// An edit's range is backwards, leaves the body or splits a character.
+pub data BadRange { start: Int, end: Int, body_size: Int }
+
+BadRange is Shown {
+  fn text(self) -> Text {
+    "{@start}..{@end} isn't a range of whole characters in a body of {@body_size} bytes"
+  }
+}
+
 type Window { serial: Int, title: Field, body: Field }
 
 // A window has the same slot in `windows` and in the index, which holds the fragments of its folded
@@ -41,9 +51,19 @@ pub fn Finder.new(seed: u64 = 0) -> Finder {
   Finder { windows: [], index: Index.new(seed), next_serial: 0 }
 }
 
-pub fn Finder.is_open(self, id: WindowId) -> Bool {
-  id.slot < @windows.size and @windows[id.slot] is some(window) and window.serial == id.serial
+fn window_of(windows: [Window?], id: WindowId) -> edit Window? {
+  edit slot = try windows.get(id.slot)
+  edit window = try slot
+  if window.serial == id.serial { window } else { none }
 }
+
+pub fn Finder.is_open(self, id: WindowId) -> Bool { window_of(@windows, id) is not none }
+
+// Returns none if the window isn't open.
+pub fn Finder.title(self, id: WindowId) -> Str? { (try window_of(@windows, id)).title.text }
+
+// Returns none if the window isn't open.
+pub fn Finder.body(self, id: WindowId) -> Str? { (try window_of(@windows, id)).body.text }
 
 // Adds a window, which searches find from now on.
 pub fn Finder.open(edit self, title: Str, body: Str) -> WindowId {
@@ -68,6 +88,47 @@ pub fn Finder.close(edit self, id: WindowId) fails NotOpen {
   if not @is_open(id) { fail NotOpen {} }
   @windows[id.slot] = none
   @index.clear(id.slot)
+}
+
+// Replaces the bytes start..end of a window's body, and updates only the fragments that touches. An
+// empty range inserts, and an empty replacement deletes.
+pub fn Finder.edit_body(edit self, id: WindowId, start: Int, end: Int, replacement: Str)
+    fails NotOpen | BadRange {
+  edit window = window_of(edit @windows, id) else fail NotOpen {}
+  if window.body.text.slice(start, end) is none {
+    fail BadRange { start, end, body_size: window.body.text.size }
+  }
+
+  splice(edit window.body, edit @index, id.slot, start, end, replacement)
+}
+
+// Replaces a window's body, for a caller that knows the new text but not the edit. What the old and
+// new texts share at their start and their end isn't indexed again.
+pub fn Finder.set_body(edit self, id: WindowId, body: Str) fails NotOpen {
+  edit window = window_of(edit @windows, id) else fail NotOpen {}
+  rewrite(edit window.body, edit @index, id.slot, body)
+}
+
+pub fn Finder.set_title(edit self, id: WindowId, title: Str) fails NotOpen {
+  edit window = window_of(edit @windows, id) else fail NotOpen {}
+  rewrite(edit window.title, edit @index, id.slot, title)
+}
+
+fn rewrite(edit field: Field, edit index: Index, slot: Size, text: Str) {
+  start = field.text.common_prefix(text).size
+  kept = field.text[start..].common_suffix(text[start..]).size
+  splice(edit field, edit index, slot, start, field.text.size - kept, text[start..text.size - kept])
+}
+
+// Every edit comes through here, which keeps the index in step with the text.
+fn splice(edit field: Field, edit index: Index, slot: Size, start: Int, end: Int, text: Str) {
+  index.remove(slot, touched_text(field, start, end))
+  field.replace_range(start, end, text)
+  index.add(slot, touched_text(field, start, start + text.size))
+}
+
+fn touched_text(field: Field, start: Int, end: Int) -> Str {
+  fragments.touched_by(field.folded, field.to_folded(start), field.to_folded(end))
 }
 
 // Returns the windows that have every word of `typed` in their title or body, ignoring case. A word

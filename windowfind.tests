@@ -45,6 +45,10 @@ test "a new window inherits nothing from the one whose bit it reuses" {
   expect finder.index.candidates([each("diary", "secret")]) == []
   expect not finder.is_open(closed)
   expect finder.close(closed) fails NotOpen {}
+  expect finder.set_title(closed, "Diary") fails NotOpen {}
+  expect finder.set_body(closed, "secret") fails NotOpen {}
+  expect finder.edit_body(closed, 0, 1, "") fails NotOpen {}
+  expect finder.title(closed) is none and finder.body(closed) is none
   expect finder.found("plans") == [opened]
 }
 
@@ -53,4 +57,50 @@ test "there can be more windows than a mask has bits" {
   for number in 0..130 { windows.push(finder.open("", "page <{number}>")) }
   expect finder.found("page") == windows and finder.found("p") == windows
   for number, window in windows { expect finder.found("<{number}>") == [window] }
+}
+
+test "an edit makes and breaks words across its edges" {
+  var finder = Finder.new()
+  window = finder.open("", "grey her on")
+  finder.edit_body(window, 8, 9, "")
+  expect finder.found("heron") == [window]
+  finder.edit_body(window, 2, 2, "É")
+  expect finder.found("grey") == [] and finder.found("gréey") == [window]
+  expect finder.body(window) == "grÉey heron"
+}
+
+test "a word that leaves the title is still found in the body" {
+  var finder = Finder.new()
+  window = finder.open("heron", "heron")
+  finder.set_title(window, "otter")
+  expect finder.found("heron otter") == [window]
+  finder.set_body(window, "")
+  expect finder.index.candidates(["heron"]) == []
+}
+
+test "a bad range is refused, and changes nothing" {
+  var finder = Finder.new()
+  window = finder.open("", "café")
+  before = finder
+  (start, end) = each((-1, 0), (2, 1), (0, 6), (4, 5), (0, 4), (Int.min_value(), Int.max_value()))
+  expect finder.edit_body(window, start, end, "x") fails BadRange { body_size: 5, .. }
+  expect finder.body(window) == "café" and finder.index == before.index
+}
+
+// Emptying the body would panic on a count that was too low, and leave one that was too high.
+test "every edit of a small text keeps the counts exact" {
+  text = "aAaa\u{212a}é🦉a"
+  boundaries = List.filled_by(text.size + 1, at => at).filter(at => text.is_boundary(at))
+  replacement = each("", "a", "Ⱥ", "aaak")
+  var empty = Finder.new()
+  _ = empty.open("", "")
+  for first, start in boundaries {
+    for end in boundaries[first..] {
+      var finder = Finder.new()
+      window = finder.open("", text)
+      finder.edit_body(window, start, end, replacement)
+      finder.set_body(window, "")
+      expect finder.index == empty.index
+    }
+  }
 }
