@@ -9,7 +9,7 @@ pub module
 import ./src/field { Field }
 import ./src/fragments
 import ./src/index { Index }
-import ./src/query { Query }
+import ./src/query as queries { Query }
 
 // Refers to one window of the Finder that returned it. Slots are reused but serial numbers aren't,
 // so a closed window's id never refers to another.
@@ -17,8 +17,11 @@ pub type WindowId { slot: Size, serial: Int }
 
 WindowId is Equal
 
-// A window that has every word of a query.
-pub data Hit { window: WindowId }
+// Whether a window's title or body has the words as a `phrase`, `nearby` or only `scattered`.
+pub type Closeness = queries.Closeness
+
+// A window that has every word of a query. `title_words` is how many of them are in its title.
+pub data Hit { window: WindowId, title_words: Size, closeness: Closeness }
 
 // The id isn't that of an open window.
 pub data NotOpen {}
@@ -133,20 +136,37 @@ fn touched_text(field: Field, start: Int, end: Int) -> Str {
 
 // Returns the windows that have every word of `typed` in their title or body, ignoring case. A word
 // may be part of a longer one. A query with no words returns every window.
+//
+// Those with more words in the title come first, then those with the words closer together, and
+// then those that were opened earlier.
 pub fn Finder.search(self, typed: Str) -> List<Hit> {
   query = Query.new(typed)
   var hits = List<Hit>()
   for slot in @index.candidates(query.words) {
     window = @windows[slot] else continue  // Short words don't rule out a vacant slot.
-    if window.has_all(query.words) {
-      hits.push(Hit { window: WindowId { slot, serial: window.serial } })
-    }
+    if window.hit(slot, query) is some(hit) { hits.push(hit) }
   }
 
-  hits.sort_by(hit => hit.window.serial)
+  hits.sort_by(hit => (-hit.title_words, Int(hit.closeness), hit.window.serial))
   hits
 }
 
-fn Window.has_all(self, words: [Text]) -> Bool {
-  words.all(word => @title.folded.contains(word) or @body.folded.contains(word))
+// Checks a candidate against its text, and returns none if it lacks a word.
+fn Window.hit(self, slot: Size, query: Query) -> Hit? {
+  var title_words = 0
+  for word in query.words {
+    if @title.folded.contains(word) {
+      title_words += 1
+    } else if not @body.folded.contains(word) {
+      return none
+    }
+  }
+
+  in_title = query.best_passage(@title.folded)?.closeness else :scattered
+  in_body = query.best_passage(@body.folded)?.closeness else :scattered
+  Hit {
+    window: WindowId { slot, serial: @serial },
+    title_words,
+    closeness: if Int(in_title) < Int(in_body) { in_title } else { in_body },
+  }
 }

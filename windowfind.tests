@@ -104,3 +104,16 @@ test "every edit of a small text keeps the counts exact" {
     }
   }
 }
+
+test "titles rank first, then closeness, then the order of opening" {
+  var finder = Finder.new()
+  scattered = finder.open("", "grey {"reeds ".repeat(20)} heron")
+  nearby = finder.open("", "The heron is grey.")
+  phrase = finder.open("", "A grey heron.")
+  later_phrase = finder.open("", "grey heron ".repeat(20))
+  half_title = finder.open("Heron", "grey")
+  title = finder.open("Heron, grey", "")
+  title_phrase = finder.open("Grey heron", "")
+  expect finder.found("grey heron")
+    == [title_phrase, title, half_title, phrase, later_phrase, nearby, scattered]
+}
