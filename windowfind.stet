@@ -10,6 +10,7 @@ import ./src/field { Field }
 import ./src/fragments
 import ./src/index { Index }
 import ./src/query as queries { Query }
+import ./src/snippet
 
 // Refers to one window of the Finder that returned it. Slots are reused but serial numbers aren't,
 // so a closed window's id never refers to another.
@@ -20,8 +21,20 @@ WindowId is Equal
 // Whether a window's title or body has the words as a `phrase`, `nearby` or only `scattered`.
 pub type Closeness = queries.Closeness
 
-// A window that has every word of a query. `title_words` is how many of them are in its title.
-pub data Hit { window: WindowId, title_words: Size, closeness: Closeness }
+// A piece of a window's text, and the ranges of it to highlight.
+pub type Snippet = snippet.Snippet
+
+// The bytes start..end of a text.
+pub type Span = queries.Span
+
+// A window that has every word of a query.
+pub data Hit {
+  window: WindowId,
+  title: Snippet,     // The whole title.
+  excerpt: Snippet,   // The part of the body that matches best, or its start if none does.
+  title_words: Size,  // How many of the words are in the title.
+  closeness: Closeness,
+}
 
 // The id isn't that of an open window.
 pub data NotOpen {}
@@ -162,11 +175,25 @@ fn Window.hit(self, slot: Size, query: Query) -> Hit? {
     }
   }
 
+  passage = query.best_passage(@body.folded)
   in_title = query.best_passage(@title.folded)?.closeness else :scattered
-  in_body = query.best_passage(@body.folded)?.closeness else :scattered
+  in_body = passage?.closeness else :scattered
   Hit {
     window: WindowId { slot, serial: @serial },
+    title: snippet.whole(@title, query.words),
+    excerpt: snippet.around(@body, passage?.span else @telling_word(query), query.words),
     title_words,
     closeness: if Int(in_title) < Int(in_body) { in_title } else { in_body },
   }
+}
+
+// Chooses what to show of a body that has no passage with every word. A word that the title doesn't
+// show tells the user most, and a long word is likelier to be rare.
+fn Window.telling_word(self, query: Query) -> Span {
+  for word in query.words.sorted_by(word => (@title.folded.contains(word), -word.size)) {
+    start = @body.folded.bytes.find_bytes(word) else continue
+    return Span { start, end: start + word.size }
+  }
+
+  Span { start: 0, end: 0 }
 }

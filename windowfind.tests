@@ -117,3 +117,18 @@ test "titles rank first, then closeness, then the order of opening" {
   expect finder.found("grey heron")
     == [title_phrase, title, half_title, phrase, later_phrase, nearby, scattered]
 }
+
+test "the excerpt shows the phrase, or else the most telling word, or else the start" {
+  gap = "-".repeat(80)
+  var finder = Finder.new()
+  _ = finder.open("Riverbank", "The riverbank {gap} an otter {gap} in the weir")
+  (typed, title, excerpt) = each(
+    ("the weir", "Riverbank", "…in [the] [weir]"),
+    ("weir otter", "Riverbank", "…an [otter]…"),
+    ("riverbank otter", "[Riverbank]", "…an [otter]…"),
+  )
+
+  expect finder.search(typed).map(hit => hit.title.marked()) == [title]
+  expect finder.search(typed).map(hit => hit.excerpt.marked()) == [excerpt]
+  expect finder.search("").map(hit => hit.excerpt.marked()) == ["The riverbank…"]
+}

@@ -1,0 +1,28 @@
+fn shown(text: Str, word: Str) -> Text {
+  field = Field.new(text)
+  start = field.folded.bytes.find_bytes(word) else panic("the text has the word")
+  around(field, Span { start, end: start + word.size }, [word]).marked()
+}
+
+test "a long text is cut between words" {
+  expect shown("{"reeds ".repeat(20)}Heron{" reeds".repeat(20)}", "heron")
+    == "…{"reeds ".repeat(6)}[Heron]{" reeds".repeat(6)}…"
+}
+
+test "a text without spaces is cut between characters" {
+  expect shown("{"水".repeat(20)}鷺{"水".repeat(20)}", "鷺")
+    == "…{"水".repeat(13)}[鷺]{"水".repeat(13)}…"
+}
+
+test "highlights stay in place when folding changes the size" {
+  expect shown("4 \u{212a}, 9 \u{212a}, 50 k\u{2126} in all", "kω")
+    == "4 \u{212a}, 9 \u{212a}, 50 [k\u{2126}] in all"
+}
+
+test "highlights that overlap or touch are joined" {
+  expect whole(Field.new("Herons, her"), ["s", "heron", "er"]).marked("<", ">") == "<Herons>, h<er>"
+}
+
+test "a marked snippet is one line, with no control characters" {
+  expect shown("\ta\r\n  heron\u{1b}c\n", "heron") == "a [heron] c"
+}
