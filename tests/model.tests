@@ -1,0 +1,162 @@
+// Compares a Finder with a plain list of windows, which has no index and shares none of its code.
+import random
+import windowfind { Closeness, Finder, Snippet, WindowId }
+
+// There are few letters, so that windows share fragments. They take from 1 to 4 bytes, and the
+// Kelvin sign and Ⱥ change size when they're folded.
+const letters: List<Char> = "aaAkK\u{212a}Ⱥⱥ🦉\u{0}  \n".char_list()
+
+fn lower(text: Str) -> Text {
+  text.lower_ascii().replace("\u{212a}", "k").replace("Ⱥ", "ⱥ")
+}
+
+data Window { id: WindowId, title: Text, body: Text }
+data Ranked { id: WindowId, title_words: Int, closeness: Closeness }
+
+fn plain_search(windows: [Window], typed: Str) -> List<Ranked> {
+  query = lower(typed)
+  words = query.words().list()
+  var found = List<Ranked>()
+  for window in windows {
+    texts = [lower(window.title), lower(window.body)]
+    if words.all(word => texts.any(text => text.contains(word))) {
+      title_words = Set.of(words).count(word => texts[0].contains(word))
+      found.push(Ranked { id: window.id, title_words, closeness: closeness(texts, words) })
+    }
+  }
+
+  found.sorted_by(ranked => Int(ranked.closeness)).sorted_by(ranked => -ranked.title_words)
+}
+
+fn closeness(texts: [Text], words: [Str]) -> Closeness {
+  if words.is_empty() { return :scattered }
+  phrase = words.join(" ")
+  if texts.any(text => text.contains(phrase)) { return :phrase }
+  for text in texts {
+    for start in 0..text.size {
+      stretch = text.bytes[start..].first_items(phrase.size + 60)
+      if words.all(word => stretch.contains(word)) { return :nearby }
+    }
+  }
+
+  :scattered
+}
+
+fn random_text(edit rng: random.Rng, max_letters: Int) -> Text {
+  var text = ""
+  for _ in 0..rng.between(0, max_letters) {
+    text.push_char(letters[rng.below(letters.size)])
+    if rng.chance(0.05) { text.add(".".repeat(55)) }  // This sets words far apart.
+  }
+
+  text
+}
+
+fn random_range(edit rng: random.Rng, text: Str) -> (Int, Int) {
+  start = text.first_bytes(rng.between(0, text.size)).size
+  (start, start + text[start..].first_chars(rng.below(7)).size)
+}
+
+// Most words come from a text that some window has or once had, so that they find what's stale.
+fn random_query(edit rng: random.Rng, seen: [Text]) -> Text {
+  text = seen[rng.below(seen.size)]
+  var typed = random_text(edit rng, 1)
+  for _ in 0..rng.below(4) {
+    (start, end) = random_range(edit rng, text)
+    typed.add(" {text[start..end]}")
+  }
+
+  typed
+}
+
+fn take_random_step(edit rng: random.Rng, edit finder: Finder, edit windows: List<Window>) {
+  title = random_text(edit rng, 6)
+  body = random_text(edit rng, 20)
+  if windows.is_empty() or rng.chance(0.25) {
+    windows.push(Window { id: finder.open(title, body), title, body })
+    return
+  }
+
+  chosen = rng.below(windows.size)
+  if rng.chance(0.2) {
+    finder.close(windows.remove(chosen).id)
+    return
+  }
+
+  edit window = windows[chosen]
+  if rng.chance(0.2) {
+    finder.set_title(window.id, title)
+    window.title = title
+    return
+  }
+
+  (start, end) = random_range(edit rng, window.body)
+  replacement = random_text(edit rng, 4)
+  window.body = "{window.body[..start]}{replacement}{window.body[end..]}"
+  if rng.chance(0.5) {
+    finder.edit_body(window.id, start, end, replacement)
+  } else {
+    finder.set_body(window.id, window.body)
+  }
+}
+
+fn expect_true_snippet(snippet: Snippet, source: Str, words: [Str]) {
+  end = snippet.start + snippet.text.size
+  expect source[snippet.start..end] == snippet.text and snippet.has_more == (end < source.size)
+
+  // Every highlighted byte is part of a word, and no word is left between the highlights.
+  var done = 0
+  for span in snippet.highlights {
+    expect span.start < span.end and (done == 0 or done < span.start)
+    expect not words.any(word => lower(snippet.text[done..span.start]).contains(word))
+    expect is_covered(lower(snippet.text[span.start..span.end]), words)
+    done = span.end
+  }
+
+  expect not words.any(word => lower(snippet.text[done..]).contains(word))
+}
+
+fn is_covered(text: [u8], words: [Str]) -> Bool {
+  var covered = 0
+  for at in 0..text.size {
+    for word in words {
+      if at <= covered and text[at..].starts_with(word) { covered = max(covered, at + word.size) }
+    }
+  }
+
+  covered == text.size
+}
+
+fn expect_same_results(finder: Finder, windows: [Window], typed: Str) {
+  hits = finder.search(typed)
+  ranking = hits.map(hit => {
+    Ranked { id: hit.window, title_words: hit.title_words, closeness: hit.closeness }
+  })
+
+  expect ranking == plain_search(windows, typed)
+
+  query = lower(typed)
+  words = query.words().list()
+  for hit in hits {
+    window = windows.first_where(window => window.id == hit.window) else panic("it was ranked")
+    expect hit.title.text == window.title
+    expect_true_snippet(hit.title, window.title, words)
+    expect_true_snippet(hit.excerpt, window.body, words)
+    body_has_word = words.any(word => lower(window.body).contains(word))
+    expect hit.excerpt.highlights.is_empty() != body_has_word
+  }
+}
+
+test "a Finder agrees with a plain list of windows" (seed: u64) {
+  var rng = random.new(seed), finder = Finder.new(seed)
+  var windows = List<Window>(), seen = List<Text>()
+  for _ in 0..20 {
+    take_random_step(edit rng, edit finder, edit windows)
+    for window in windows {
+      expect finder.title(window.id) == window.title and finder.body(window.id) == window.body
+      seen.push_unique(window.title + window.body)
+    }
+
+    expect_same_results(finder, windows, random_query(edit rng, seen.last_items(4)))
+  }
+}
