@@ -153,9 +153,16 @@ fn touched_text(field: Field, start: Int, end: Int) -> Str {
 // Those with more words in the title come first, then those with the words closer together, and
 // then those that were opened earlier.
 pub fn Finder.search(self, typed: Str) -> List<Hit> {
+  claim every hit in result { @is_true_hit(hit, Query.new(typed).words) }
+  claim every later in 0..result.size {
+    every earlier in 0..later { result[earlier].title_words >= result[later].title_words }
+  }
+
   query = Query.new(typed)
   var hits = List<Hit>()
   for slot in @index.candidates(query.words) {
+    invariant every hit in hits { @is_true_hit(hit, query.words) }
+
     window = @windows[slot] else continue  // Short words don't rule out a vacant slot.
     if window.hit(slot, query) is some(hit) { hits.push(hit) }
   }
@@ -164,8 +171,29 @@ pub fn Finder.search(self, typed: Str) -> List<Hit> {
   hits
 }
 
+// The hit's window is open and has every word, and the words in its title are counted rightly.
+spec fn Finder.is_true_hit(self, hit: Hit, words: [Text]) -> Bool {
+  window_of(@windows, hit.window) is some(window)
+    and window.has_all(words)
+    and hit.title_words == window.words_in_title(words)
+}
+
+spec fn Window.has_all(self, words: [Text]) -> Bool {
+  every word in words { @title.folded.contains(word) or @body.folded.contains(word) }
+}
+
+spec fn Window.words_in_title(self, words: [Text]) -> Int {
+  words.count(word => @title.folded.contains(word))
+}
+
 // Checks a candidate against its text, and returns none if it lacks a word.
 fn Window.hit(self, slot: Size, query: Query) -> Hit? {
+  claim (result is not none) == @has_all(query.words)
+  claim if result is some(hit) {
+    hit.window == WindowId { slot, serial: @serial }
+      and hit.title_words == @words_in_title(query.words)
+  }
+
   var title_words = 0
   for word in query.words {
     if @title.folded.contains(word) {
