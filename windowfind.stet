@@ -83,6 +83,10 @@ pub fn Finder.body(self, id: WindowId) -> Str? { (try window_of(@windows, id)).b
 
 // Adds a window, which searches find from now on.
 pub fn Finder.open(edit self, title: Str, body: Str) -> WindowId {
+  claim @title(result) == title and @body(result) == body
+  claim not (old self).has_issued(result) and @has_issued(result)
+  claim @changed_only(result, old self)
+
   slot = @windows.find_where(window => window is none) else { @add_slot() }
   id = WindowId { slot, serial: @next_serial }
   window = Window { serial: id.serial, title: Field.new(title), body: Field.new(body) }
@@ -101,6 +105,9 @@ fn Finder.add_slot(edit self) -> Int {
 
 // Forgets a window and its text.
 pub fn Finder.close(edit self, id: WindowId) fails NotOpen {
+  claim succeeds == (old self).is_open(id)
+  claim not @is_open(id) and @changed_only(id, old self)
+
   if not @is_open(id) { fail NotOpen {} }
   @windows[id.slot] = none
   @index.clear(id.slot)
@@ -110,6 +117,16 @@ pub fn Finder.close(edit self, id: WindowId) fails NotOpen {
 // empty range inserts, and an empty replacement deletes.
 pub fn Finder.edit_body(edit self, id: WindowId, start: Int, end: Int, replacement: Str)
     fails NotOpen | BadRange {
+  claim if (old self).body(id) is some(before) and before.slice(start, end) is not none {
+    succeeds
+      and @body(id) is some(after)
+      and after.bytes == before.bytes[..start] + replacement.bytes + before.bytes[end..]
+  } else {
+    fails and identical(self, old self)
+  }
+
+  claim @title(id) == (old self).title(id) and @changed_only(id, old self)
+
   edit window = window_of(edit @windows, id) else fail NotOpen {}
   if window.body.text.slice(start, end) is none {
     fail BadRange { start, end, body_size: window.body.text.size }
@@ -121,11 +138,17 @@ pub fn Finder.edit_body(edit self, id: WindowId, start: Int, end: Int, replaceme
 // Replaces a window's body, for a caller that knows the new text but not the edit. What the old and
 // new texts share at their start and their end isn't indexed again.
 pub fn Finder.set_body(edit self, id: WindowId, body: Str) fails NotOpen {
+  claim if (old self).is_open(id) { succeeds and @body(id) == body } else { fails }
+  claim @title(id) == (old self).title(id) and @changed_only(id, old self)
+
   edit window = window_of(edit @windows, id) else fail NotOpen {}
   rewrite(edit window.body, edit @index, id.slot, body)
 }
 
 pub fn Finder.set_title(edit self, id: WindowId, title: Str) fails NotOpen {
+  claim if (old self).is_open(id) { succeeds and @title(id) == title } else { fails }
+  claim @body(id) == (old self).body(id) and @changed_only(id, old self)
+
   edit window = window_of(edit @windows, id) else fail NotOpen {}
   rewrite(edit window.title, edit @index, id.slot, title)
 }
@@ -171,21 +194,6 @@ pub fn Finder.search(self, typed: Str) -> List<Hit> {
   hits
 }
 
-// The hit's window is open and has every word, and the words in its title are counted rightly.
-spec fn Finder.is_true_hit(self, hit: Hit, words: [Text]) -> Bool {
-  window_of(@windows, hit.window) is some(window)
-    and window.has_all(words)
-    and hit.title_words == window.words_in_title(words)
-}
-
-spec fn Window.has_all(self, words: [Text]) -> Bool {
-  every word in words { @title.folded.contains(word) or @body.folded.contains(word) }
-}
-
-spec fn Window.words_in_title(self, words: [Text]) -> Int {
-  words.count(word => @title.folded.contains(word))
-}
-
 // Checks a candidate against its text, and returns none if it lacks a word.
 fn Window.hit(self, slot: Size, query: Query) -> Hit? {
   claim (result is not none) == @has_all(query.words)
@@ -224,4 +232,30 @@ fn Window.telling_word(self, query: Query) -> Span {
   }
 
   Span { start: 0, end: 0 }
+}
+
+// The claims above are written in terms of these definitions.
+
+// The hit's window is open and has every word, and the words in its title are counted rightly.
+spec fn Finder.is_true_hit(self, hit: Hit, words: [Text]) -> Bool {
+  window_of(@windows, hit.window) is some(window)
+    and window.has_all(words)
+    and hit.title_words == window.words_in_title(words)
+}
+
+spec fn Window.has_all(self, words: [Text]) -> Bool {
+  every word in words { @title.folded.contains(word) or @body.folded.contains(word) }
+}
+
+spec fn Window.words_in_title(self, words: [Text]) -> Int {
+  words.count(word => @title.folded.contains(word))
+}
+
+pub spec fn Finder.has_issued(self, id: WindowId) -> Bool { id.serial < @next_serial }
+
+// Every other window is as it was, and no id has become free to be issued again.
+spec fn Finder.changed_only(self, id: WindowId, before: Finder) -> Bool {
+  @next_serial >= before.next_serial and every other: WindowId {
+    other == id or identical(window_of(@windows, other), window_of(before.windows, other))
+  }
 }
