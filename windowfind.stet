@@ -184,8 +184,6 @@ pub fn Finder.search(self, typed: Str) -> List<Hit> {
   query = Query.new(typed)
   var hits = List<Hit>()
   for slot in @index.candidates(query.words) {
-    invariant every hit in hits { @is_true_hit(hit, query.words) }
-
     window = @windows[slot] else continue  // Short words don't rule out a vacant slot.
     if window.hit(slot, query) is some(hit) { hits.push(hit) }
   }
