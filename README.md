@@ -53,7 +53,7 @@ These are mean times for forty windows, on one core of a Xeon server. To measure
 A word of under three characters has no fragment, so it's found by scanning the windows that the other words leave. An edit moves the bytes that follow it. Each text is kept twice, as it was given and case-folded.
 
 ## What's proved
-- Every result is an open window whose case-folded text has every word of the query, and no candidate from the index fails that check if it has them all. Splitting the query, and keeping the folded text in step with the original, are only tested.
+- Every result is an open window whose case-folded text has every word of the query, and every such window that the index offers is a result. Splitting the query, and keeping the folded text in step with the original, are only tested.
 - A window with more of the words in its folded title always ranks above one with fewer.
 - A closed window's id is never open or in a result again, whatever is opened or edited later.
 - Opening or editing a window stores exactly the text asked for. No call changes another window's text, and a refused `edit_body` changes nothing.

@@ -176,14 +176,22 @@ fn touched_text(field: Field, start: Int, end: Int) -> Str {
 // Those with more words in the title come first, then those with the words closer together, and
 // then those that were opened earlier.
 pub fn Finder.search(self, typed: Str) -> List<Hit> {
-  claim every hit in result { @is_true_hit(hit, Query.new(typed).words) }
+  spec words = Query.new(typed).words
+
+  claim every hit in result { @is_true_hit(hit, words) }
   claim every later in 0..result.size {
     every earlier in 0..later { result[earlier].title_words >= result[later].title_words }
   }
 
+  // A match can be missed only if the index leaves it out.
+  claim every slot in @index.candidates(words) { @is_accounted_for(slot, words, result) }
+
   query = Query.new(typed)
+  candidates = @index.candidates(query.words)
   var hits = List<Hit>()
-  for slot in @index.candidates(query.words) {
+  for checked, slot in candidates {
+    invariant every earlier in candidates[..checked] { @is_accounted_for(earlier, words, hits) }
+
     window = @windows[slot] else continue  // Short words don't rule out a vacant slot.
     if window.hit(slot, query) is some(hit) { hits.push(hit) }
   }
@@ -239,6 +247,13 @@ spec fn Finder.is_true_hit(self, hit: Hit, words: [Text]) -> Bool {
   window_of(@windows, hit.window) is some(window)
     and window.has_all(words)
     and hit.title_words == window.words_in_title(words)
+}
+
+// If the slot's window has every word, it's among the hits.
+spec fn Finder.is_accounted_for(self, slot: Int, words: [Text], hits: [Hit]) -> Bool {
+  if 0 <= slot < @windows.size and @windows[slot] is some(window) and window.has_all(words) {
+    any hit in hits { hit.window.slot == slot }
+  }
 }
 
 spec fn Window.has_all(self, words: [Text]) -> Bool {
