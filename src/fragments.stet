@@ -27,6 +27,8 @@ pub inline fn for_each(text: Str, visit: fn(u64)) {
 // Returns the part of a text whose fragments are touched by an edit of start..end. That's the range
 // and up to two characters on each side.
 pub fn touched_by(text: Str, start: Int, end: Int) -> Str {
+  require 0 <= start <= end <= text.size, text.is_boundary(start), text.is_boundary(end)
+
   var before = text[..start], after = text[end..]
   for _ in 1..fragment_chars {
     _ = before.next_back()

@@ -40,9 +40,11 @@ pub fn Index.remove(edit self, slot: Size, text: Str) {
   edit counts = @counts[slot]
   edit group = @groups[slot / group_size]
   fragments.for_each(text, fragment => {
-    if counts.update(fragment, count => count - 1) == 0 {
-      _ = group.update(fragment, mask => mask & ~bit_of(slot))
-    }
+    remaining = counts.update(fragment, count => {
+      count.checked_sub(1) else panic("only text that was added is removed")
+    })
+
+    if remaining == 0 { _ = group.update(fragment, mask => mask & ~bit_of(slot)) }
   })
 
   counts.shrink()
