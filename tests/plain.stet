@@ -1,0 +1,135 @@
+// The package's search as it was before it was tuned, but with no index. It folds each text whole
+// and scans it. Tests expect the package to give these exact answers, so share no code with it.
+import unicode
+import windowfind { Closeness, Hit, Snippet, Span, WindowId }
+
+pub data Window { id: WindowId, title: Text, body: Text }
+
+data Passage { span: Span, closeness: Closeness }
+
+// The windows have to be in the order that they were opened.
+pub fn search(windows: [Window], typed: Str) -> List<Hit> {
+  folded = unicode.fold_simple(typed)
+  typed_words = unicode.words(folded)
+  words = Set.of(typed_words.map(word => "{word}")).keys()
+  hits = windows.filter_map(window => hit(window, words, typed_words.join(" ")))
+  hits.sorted_by(hit => (-hit.title_words, Int(hit.closeness)))
+}
+
+fn hit(window: Window, words: [Text], phrase: Str) -> Hit? {
+  title = unicode.fold_simple(window.title)
+  body = unicode.fold_simple(window.body)
+  if not words.all(word => title.contains(word) or body.contains(word)) { return none }
+
+  passage = best_passage(body, words, phrase)
+  in_title = best_passage(title, words, phrase)?.closeness else :scattered
+  in_body = passage?.closeness else :scattered
+  focus = passage?.span else telling_word(title, body, words)
+  Hit {
+    window: window.id,
+    title: cut(window.title, 0, window.title.size, words),
+    excerpt: around(window.body, unfolded(focus, body, window.body), words),
+    title_words: words.count(word => title.contains(word)),
+    closeness: if Int(in_title) < Int(in_body) { in_title } else { in_body },
+  }
+}
+
+fn best_passage(text: Str, words: [Text], phrase: Str) -> Passage? {
+  cluster = try first_cluster(text, words, phrase.size + 60)
+  start = text.bytes.find_bytes(phrase) else return Passage { span: cluster, closeness: :nearby }
+  Passage { span: Span { start, end: start + phrase.size }, closeness: :phrase }
+}
+
+fn first_cluster(text: Str, words: [Text], reach: Int) -> Span? {
+  var starts = List.filled(words.size, -1), end = 0, is_settled = false
+  while not is_settled {
+    is_settled = true
+    for number, word in words {
+      from = max(end - reach, 0)
+      if starts[number] >= from { continue }
+      starts[number] = from + try text.bytes[from..].find_bytes(word)
+      end = max(end, starts[number] + word.size)
+      is_settled = false
+    }
+  }
+
+  Span { start: try starts.min(), end }
+}
+
+fn telling_word(title: Str, body: Str, words: [Text]) -> Span {
+  for word in words.sorted_by(word => (title.contains(word), -word.size)) {
+    start = body.bytes.find_bytes(word) else continue
+    return Span { start, end: start + word.size }
+  }
+
+  Span { start: 0, end: 0 }
+}
+
+// Folding keeps the number of characters, though not always their size.
+fn unfolded(span: Span, folded: Str, text: Str) -> Span {
+  start = text.first_chars(folded[..span.start].char_count()).size
+  Span {
+    start,
+    end: start + text[start..].first_chars(folded[span.start..span.end].char_count()).size,
+  }
+}
+
+fn around(text: Str, focus: Span, words: [Text]) -> Snippet {
+  var before = text[..focus.start], after = text[focus.end..]
+  if before.size > 40 {
+    before = before.last_bytes(40)
+    if before.bytes.find_where(byte => byte.is_space()) is some(at) { before = before[at + 1..] }
+  }
+
+  if after.size > 40 {
+    after = after.first_bytes(40)
+    if after.bytes.find_last_where(byte => byte.is_space()) is some(at) { after = after[..at] }
+  }
+
+  cut(text, focus.start - before.size, focus.end + after.size, words)
+}
+
+fn cut(whole: Str, start: Int, end: Int, words: [Text]) -> Snippet {
+  text = whole[start..end]
+  folded = unicode.fold_simple(text)
+  found = words.flat_map(word => {
+    folded.bytes.find_all_bytes(word).map(at => Span { start: at, end: at + word.size })
+  })
+
+  var joined = List<Span>()
+  for span in found.sorted_by(span => span.start) {
+    if edit joined.last() is some(last) and span.start <= last.end {
+      last.end = max(last.end, span.end)
+    } else {
+      joined.push(span)
+    }
+  }
+
+  highlights = joined.map(span => unfolded(span, folded, text))
+  Snippet { text, start, has_more: end < whole.size, highlights }
+}
+
+pub fn marked(snippet: Snippet, open: Str, close: Str) -> Text {
+  var line = "", done = 0
+  for span in snippet.highlights {
+    line.add(printable(snippet.text[done..span.start]))
+    line.add("{open}{printable(snippet.text[span.start..span.end])}{close}")
+    done = span.end
+  }
+
+  line.add(printable(snippet.text[done..]))
+  "{if snippet.start > 0 { "…" } else { "" }}{line.trim()}{if snippet.has_more { "…" } else { "" }}"
+}
+
+fn printable(text: Str) -> Text {
+  var line = ""
+  for character in text.chars {
+    if not (character.is_space() or character.is_unsafe_to_print()) {
+      line.push_char(character)
+    } else if not line.ends_with(" ") {
+      line.push(' ')
+    }
+  }
+
+  line
+}

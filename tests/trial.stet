@@ -1,0 +1,128 @@
+// Makes the same random calls on a Finder and on the plain version, and compares all that they say.
+import random
+import windowfind { Finder }
+import ./plain
+
+pub data Difference { what: Text }
+
+Difference is Shown {
+  fn text(self) -> Text { @what }
+}
+
+// Every text is made of passages from `source`, and a body has up to `max_size` bytes.
+pub type Trial {
+  source: Str,
+  max_size: Int,
+  rng: random.Rng,
+  finder: Finder,
+  windows: List<plain.Window> = [],
+}
+
+pub fn run(source: Str, max_size: Int, steps: Int, seed: u64) fails Difference {
+  var trial = Trial { source, max_size, rng: random.new(seed), finder: Finder.new(seed) }
+  for _ in 0..steps {
+    around = trial.change() catch e { fail Difference { what: "a call failed: {e}" } }
+    trial.compare_texts()
+    for _ in 0..3 { trial.compare_search(trial.query(around)) }
+  }
+}
+
+// Small sizes are as likely as large ones.
+fn Trial.any_size(edit self, limit: Int) -> Int {
+  @rng.between(0, limit >> @rng.below(limit.bit_width() + 1))
+}
+
+fn Trial.passage(edit self, size: Int) -> Text {
+  start = @source.first_bytes(@rng.below(max(@source.size - size, 1))).size
+  @source[start..].first_bytes(size)
+}
+
+// Edits at and near the two ends take paths of their own.
+fn Trial.place(edit self, text: Str) -> Int {
+  text.first_bytes(match @rng.below(4) {
+    0 => @any_size(text.size)
+    1 => text.size - @any_size(text.size)
+    else => @rng.between(0, text.size)
+  }).size
+}
+
+// Makes a change, and returns the text around it, as it was and as it is.
+fn Trial.change(edit self) -> Text {
+  title = @passage(@any_size(200))
+  body = @passage(@rng.between(0, @max_size))
+  if @windows.size < 2 or @windows.size < 4 and @rng.chance(0.1) {
+    @windows.push(plain.Window { id: @finder.open(title, body), title, body })
+    return title
+  }
+
+  chosen = @rng.below(@windows.size)
+  id = @windows[chosen].id
+  match @rng.below(16) {
+    0 => {
+      @finder.close(id)
+      return @windows.remove(chosen).title
+    }
+    1 => {
+      @finder.set_title(id, title)
+      @finder.set_body(id, body)
+      return replace(edit @windows[chosen], plain.Window { id, title, body }).title + title
+    }
+    else => @revise(chosen, @rng.chance(0.3))
+  }
+}
+
+// Makes several edits, and reports each of them or else the whole body.
+fn Trial.revise(edit self, chosen: Int, is_reported_whole: Bool) -> Text {
+  id = @windows[chosen].id
+  var body = @windows[chosen].body, around = "", cursor = @place(body)
+  for _ in 0..=@any_size(40) {
+    if is_reported_whole or @rng.chance(0.1) { cursor = @place(body) }
+    limit = if @rng.chance(0.1) { @max_size / 2 } else { 30 }
+    start = if @rng.chance(0.3) { body.first_bytes(max(cursor - 4, 0)).size } else { cursor }
+    end = start + body[start..].first_bytes(@any_size(limit)).size
+    replacement = @passage(@any_size(limit))
+    around.add(text_near(body, start))
+    body.replace_range(start, end, replacement)
+    if not is_reported_whole { @finder.edit_body(id, start, end, replacement) }
+    cursor = start + replacement.size
+    around.add(text_near(body, start) + text_near(body, cursor))
+  }
+
+  if is_reported_whole { @finder.set_body(id, body) }
+  @windows[chosen].body = body
+  around
+}
+
+fn text_near(text: Str, at: Int) -> Text { text[..at].last_bytes(40) + text[at..].first_bytes(40) }
+
+// Returns part of a text, with its words in order or not, and sometimes with a word from elsewhere.
+fn Trial.query(edit self, around: Str) -> Text {
+  body = @windows[@rng.below(@windows.size)].body
+  text = if @rng.chance(0.6) { around } else { body[..] }
+  start = text.first_bytes(@rng.between(0, text.size)).size
+  size = if @rng.chance(0.1) { @rng.below(300) } else { @rng.below(30) }
+  typed = text[start..].first_bytes(size)
+  match @rng.below(4) {
+    0 => typed.words().list().reversed().join(" ")
+    1 => "{typed} {@passage(@rng.below(8))}"
+    else => typed
+  }
+}
+
+fn Trial.compare_texts(self) fails Difference {
+  for window in @windows {
+    if @finder.title(window.id) != window.title or @finder.body(window.id) != window.body {
+      fail Difference { what: "the text of the window titled {window.title}" }
+    }
+  }
+}
+
+fn Trial.compare_search(self, typed: Str) fails Difference {
+  hits = @finder.search(typed)
+  if hits != plain.search(@windows, typed) { fail Difference { what: "the hits for {typed}" } }
+  for snippet in hits.flat_map(hit => [hit.title, hit.excerpt]) {
+    if snippet.marked(" <", "> ") != plain.marked(snippet, " <", "> ") {
+      fail Difference { what: "the marking of {snippet.text}" }
+    }
+  }
+}

@@ -1,0 +1,26 @@
+const readme: [u8] = embed "../README.md"
+
+// These are the characters that folding, indexing or marking could get wrong. Some change size when
+// they're folded, and others have more than two cases or are invisible.
+const alphabets: List<Text> = [
+  "aab \n",
+  "abcdefghijklmnopqrstuvwxyzABZ@`[\{09.,      ",
+  "kKsS\u{212a}ſȺⱥßẞΩω\u{2126}  ",
+  "σςΣπΠϖθϑΘéÉ’“дДᲁꙋ𐐀𐐨ǅǆǄ日本語🦉e  ",
+  "aA\u{0}\t\u{b}\r\n\u{1b}\u{7f}\u{85}\u{a0}\u{2028}\u{202e}\u{3000}  ",
+]
+
+fn gibberish(alphabet: Str, count: Int, seed: u64) -> Text {
+  var rng = random.new(seed)
+  letters = alphabet.char_list()
+  Text.from_chars(List.filled_by(count, _ => letters[rng.below(letters.size)]))
+}
+
+test "a Finder gives the plain version's answers on real prose" (seed: u64) {
+  expect run(readme.utf8_lossy(), 4000, 8, seed) succeeds
+}
+
+test "a Finder gives the plain version's answers on odd characters" (seed: u64) {
+  alphabet = alphabets[Int(seed % u64(alphabets.size))]
+  expect run(gibberish(alphabet, 3000, seed), 3000, 8, seed) succeeds
+}
