@@ -6,6 +6,7 @@
 
 pub module
 
+import ./src/buffer { Head }
 import ./src/field { Field }
 import ./src/fragments
 import ./src/index { Index }
@@ -56,7 +57,7 @@ type Window { serial: Int, title: Field, body: Field }
 
 // A window has the same slot in `windows` and in the index, which holds the fragments of its folded
 // title and body.
-pub type Finder { windows: List<Window?>, index: Index, next_serial: Int }
+pub type Finder { windows: List<Window?>, index: Index, head: Head, next_serial: Int }
   claim every slot in @windows {
     if slot is some(window) { window.serial < @next_serial }
   }
@@ -64,7 +65,7 @@ pub type Finder { windows: List<Window?>, index: Index, next_serial: Int }
 // The seed never changes a result. If windows show text from strangers, such as web pages, pass a
 // random one, so that nobody can write a page whose fragments collide and slow the index down.
 pub fn Finder.new(seed: u64 = 0) -> Finder {
-  Finder { windows: [], index: Index.new(seed), next_serial: 0 }
+  Finder { windows: [], index: Index.new(seed), head: Head.new(), next_serial: 0 }
 }
 
 fn window_of(windows: [Window?], id: WindowId) -> edit Window? {
@@ -76,20 +77,25 @@ fn window_of(windows: [Window?], id: WindowId) -> edit Window? {
 pub fn Finder.is_open(self, id: WindowId) -> Bool { window_of(@windows, id) is not none }
 
 // Returns none if the window isn't open.
-pub fn Finder.title(self, id: WindowId) -> Str? { (try window_of(@windows, id)).title.text }
+pub fn Finder.title(self, id: WindowId) -> Str? { (try window_of(@windows, id)).title.text() }
 
 // Returns none if the window isn't open.
-pub fn Finder.body(self, id: WindowId) -> Str? { (try window_of(@windows, id)).body.text }
+pub fn Finder.body(self, id: WindowId) -> Str? { (try window_of(@windows, id)).body.text() }
 
 // Adds a window, which searches find from now on.
 pub fn Finder.open(edit self, title: Str, body: Str) -> WindowId {
-  claim @title(result) == title and @body(result) == body
+  tested claim @title(result) == title and @body(result) == body
   claim not (old self).has_issued(result) and @has_issued(result)
   claim @changed_only(result, old self)
 
   slot = @windows.find_where(window => window is none) else { @add_slot() }
   id = WindowId { slot, serial: @next_serial }
-  window = Window { serial: id.serial, title: Field.new(title), body: Field.new(body) }
+  window = Window {
+    serial: id.serial,
+    title: Field.new(title, 2 * id.serial),
+    body: Field.new(body, 2 * id.serial + 1),
+  }
+
   @index.add(slot, window.title.folded)
   @index.add(slot, window.body.folded)
   @next_serial += 1
@@ -108,7 +114,9 @@ pub fn Finder.close(edit self, id: WindowId) fails NotOpen {
   claim succeeds == (old self).is_open(id)
   claim not @is_open(id) and @changed_only(id, old self)
 
-  if not @is_open(id) { fail NotOpen {} }
+  window = window_of(@windows, id) else fail NotOpen {}
+  @head.forget(window.title.original)
+  @head.forget(window.body.original)
   @windows[id.slot] = none
   @index.clear(id.slot)
 }
@@ -117,7 +125,7 @@ pub fn Finder.close(edit self, id: WindowId) fails NotOpen {
 // empty range inserts, and an empty replacement deletes.
 pub fn Finder.edit_body(edit self, id: WindowId, start: Int, end: Int, replacement: Str)
     fails NotOpen | BadRange {
-  claim if (old self).body(id) is some(before) and before.slice(start, end) is not none {
+  tested claim if (old self).body(id) is some(before) and before.slice(start, end) is not none {
     succeeds
       and @body(id) is some(after)
       and after.bytes == before.bytes[..start] + replacement.bytes + before.bytes[end..]
@@ -128,41 +136,57 @@ pub fn Finder.edit_body(edit self, id: WindowId, start: Int, end: Int, replaceme
   claim @title(id) == (old self).title(id) and @changed_only(id, old self)
 
   edit window = window_of(edit @windows, id) else fail NotOpen {}
-  if window.body.text.slice(start, end) is none {
-    fail BadRange { start, end, body_size: window.body.text.size }
+  if window.body.text().slice(start, end) is none {
+    fail BadRange { start, end, body_size: window.body.text().size }
   }
 
-  splice(edit window.body, edit @index, id.slot, start, end, replacement)
+  splice(edit window.body, edit @index, edit @head, id.slot, start, end, replacement)
 }
 
 // Replaces a window's body, for a caller that knows the new text but not the edit. What the old and
 // new texts share at their start and their end isn't indexed again.
 pub fn Finder.set_body(edit self, id: WindowId, body: Str) fails NotOpen {
-  claim if (old self).is_open(id) { succeeds and @body(id) == body } else { fails }
+  tested claim if (old self).is_open(id) { succeeds and @body(id) == body } else { fails }
   claim @title(id) == (old self).title(id) and @changed_only(id, old self)
 
   edit window = window_of(edit @windows, id) else fail NotOpen {}
-  rewrite(edit window.body, edit @index, id.slot, body)
+  rewrite(edit window.body, edit @index, edit @head, id.slot, body)
 }
 
 pub fn Finder.set_title(edit self, id: WindowId, title: Str) fails NotOpen {
-  claim if (old self).is_open(id) { succeeds and @title(id) == title } else { fails }
+  tested claim if (old self).is_open(id) { succeeds and @title(id) == title } else { fails }
   claim @body(id) == (old self).body(id) and @changed_only(id, old self)
 
   edit window = window_of(edit @windows, id) else fail NotOpen {}
-  rewrite(edit window.title, edit @index, id.slot, title)
+  rewrite(edit window.title, edit @index, edit @head, id.slot, title)
 }
 
-fn rewrite(edit field: Field, edit index: Index, slot: Size, text: Str) {
-  start = field.text.common_prefix(text).size
-  kept = field.text[start..].common_suffix(text[start..]).size
-  splice(edit field, edit index, slot, start, field.text.size - kept, text[start..text.size - kept])
+fn rewrite(edit field: Field, edit index: Index, edit head: Head, slot: Size, text: Str) {
+  start = field.text().common_prefix(text).size
+  kept = field.text()[start..].common_suffix(text[start..]).size
+  splice(
+    edit field,
+    edit index,
+    edit head,
+    slot,
+    start,
+    field.text().size - kept,
+    text[start..text.size - kept],
+  )
 }
 
 // Every edit comes through here, which keeps the index in step with the text.
-fn splice(edit field: Field, edit index: Index, slot: Size, start: Int, end: Int, text: Str) {
+fn splice(
+  edit field: Field,
+  edit index: Index,
+  edit head: Head,
+  slot: Size,
+  start: Int,
+  end: Int,
+  text: Str,
+) {
   index.remove(slot, touched_text(field, start, end))
-  field.replace_range(start, end, text)
+  field.replace_range(start, end, text, edit head)
   index.add(slot, touched_text(field, start, start + text.size))
 }
 

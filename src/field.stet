@@ -1,15 +1,27 @@
 // A window's title or body, beside the case-folded copy that's indexed and searched.
 import unicode
+import ./buffer { Buffer, Head }
 
 // Folding changes the size of a few characters, such as the ohm sign, which moves all that follows.
 // A landmark says where one such character ends in each text.
 type Landmark { original: Int, folded: Int }
 
-pub type Field { pub readonly text: Text, pub readonly folded: Text, landmarks: List<Landmark> }
-
-pub fn Field.new(text: Str) -> Field {
-  Field { text, folded: unicode.fold_simple(text), landmarks: landmarks_in(text) }
+pub type Field {
+  pub readonly original: Buffer,
+  pub readonly folded: Text,
+  landmarks: List<Landmark>,
 }
+
+// Fields that share a Head need different keys.
+pub fn Field.new(text: Str, key: Int = 0) -> Field {
+  Field {
+    original: Buffer.new(text, key),
+    folded: unicode.fold_simple(text),
+    landmarks: landmarks_in(text),
+  }
+}
+
+pub inline fn Field.text(self) -> Str { @original.text() }
 
 fn landmarks_in(text: Str) -> List<Landmark> {
   if text.bytes.is_ascii() { return [] }
@@ -45,13 +57,11 @@ pub fn Field.to_original(self, at: Int) -> Int {
 }
 
 // Replaces the bytes start..end of `text`, and folds only what's new.
-pub fn Field.replace_range(edit self, start: Int, end: Int, replacement: Str) {
-  claim @text.bytes == (old @text).bytes[..start] + replacement.bytes + (old @text).bytes[end..]
-
+pub fn Field.replace_range(edit self, start: Int, end: Int, replacement: Str, edit head: Head) {
   folded_start = @to_folded(start)
   folded_end = @to_folded(end)
   folded_replacement = unicode.fold_simple(replacement)
-  @text.replace_range(start, end, replacement)
+  @original.replace_range(start, end, replacement, edit head)
   @folded.replace_range(folded_start, folded_end, folded_replacement)
 
   first_replaced = @landmarks.partition_point(landmark => landmark.original <= start)

@@ -27,7 +27,7 @@ test "an edited field equals a new one" (
   added: List<Letter>,
   after: List<Letter>,
 ) {
-  var field = Field.new(spell(before + removed + after))
-  field.replace_range(spell(before).size, spell(before + removed).size, spell(added))
+  var field = Field.new(spell(before + removed + after)), head = Head.new()
+  field.replace_range(spell(before).size, spell(before + removed).size, spell(added), edit head)
   expect field == Field.new(spell(before + added + after))
 }

@@ -9,14 +9,14 @@ const context_size = 40
 // goes on after it. The highlights are ranges of `text`, in order, and no two of them touch.
 pub data Snippet { text: Text, start: Int, has_more: Bool, highlights: List<Span> }
 
-pub fn whole(field: Field, words: [Text]) -> Snippet { cut(field, 0, field.text.size, words) }
+pub fn whole(field: Field, words: [Text]) -> Snippet { cut(field, 0, field.text().size, words) }
 
 // Shows `focus`, which is a range of the folded text, and the words on each side of it. Where there
 // are no spaces to cut at, as in Chinese, it cuts between any two characters.
 pub fn around(field: Field, focus: Span, words: [Text]) -> Snippet {
   start = field.to_original(focus.start)
   end = field.to_original(focus.end)
-  cut(field, start - lead_size(field.text[..start]), end + trail_size(field.text[end..]), words)
+  cut(field, start - lead_size(field.text()[..start]), end + trail_size(field.text()[end..]), words)
 }
 
 fn lead_size(before: Str) -> Int {
@@ -40,7 +40,7 @@ fn cut(field: Field, start: Int, end: Int, words: [Text]) -> Snippet {
     end: field.to_original(folded_start + span.end) - start,
   })
 
-  Snippet { text: field.text[start..end], start, has_more: end < field.text.size, highlights }
+  Snippet { text: field.text()[start..end], start, has_more: end < field.text().size, highlights }
 }
 
 fn occurrences(text: Str, words: [Text]) -> List<Span> {

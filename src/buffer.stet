@@ -1,0 +1,82 @@
+// A text that's quick to edit near either end. `Finder.body` lends it out as one Str, so it can't
+// have a gap at the cursor. It has a margin in front instead, and an edit moves the shorter side.
+
+// Below this size, moving the end of a text costs too little to avoid.
+const min_size_for_margin = 4096
+
+// `stored` is a margin of spaces, and then the text. `key` tells this buffer from every other that
+// shares a Head with it.
+pub type Buffer { stored: Text, margin: Size, key: Int }
+
+// A copy of the start of the buffer whose front was moved last. A Text can only move its own end,
+// so the front is moved by writing this over it. While a user types, the copy needs only one more
+// character for each key.
+pub type Head { key: Int? = none, text: Text = "" }
+
+pub fn Head.new() -> Head { Head {} }
+
+// Drops the copy if it's of this buffer.
+pub fn Head.forget(edit self, buffer: Buffer) {
+  if @key == buffer.key { self = Head {} }
+}
+
+pub fn Buffer.new(text: Str, key: Int) -> Buffer {
+  var stored = ""
+  stored.reserve(text.size + 2 * usual_margin(text.size))
+  stored.add(text)
+  Buffer { stored, margin: 0, key }
+}
+
+fn usual_margin(size: Int) -> Int { size / 256 }
+
+pub inline fn Buffer.text(self) -> Str { @stored[@margin..] }
+
+// Replaces the bytes start..end of the text.
+pub fn Buffer.replace_range(edit self, start: Int, end: Int, replacement: Str, edit head: Head) {
+  if head.key == @key { head.text.truncate(start) }
+
+  // Writing the front from its copy takes a little longer for each byte than moving the end does.
+  size = @text().size
+  is_front_shorter = start + start / 4 + min_size_for_margin < size - end
+  if is_front_shorter and replacement.size != end - start {
+    @move_front(start, end, replacement, edit head)
+  } else {
+    @stored.replace_range(@margin + start, @margin + end, replacement)
+  }
+
+  if @margin > 8 * usual_margin(size) + min_size_for_margin { @set_margin(usual_margin(size)) }
+}
+
+fn Buffer.move_front(edit self, start: Int, end: Int, replacement: Str, edit head: Head) {
+  growth = replacement.size - (end - start)
+  if growth > @margin { @set_margin(growth + usual_margin(@text().size)) }
+
+  // A terminal that drops its oldest line has no front to move, and leaves the head to others.
+  margin = @margin - growth
+  if start + replacement.size == 0 { return @start_at(margin) }
+
+  if head.key != @key {
+    head.key = @key
+    head.text.clear()
+  }
+
+  head.text.add(@text()[head.text.size..start])
+  head.text.add(replacement)
+  @start_at(margin)
+  @stored.replace_range(margin, margin + head.text.size, head.text)
+}
+
+// Moves the start of the text to `margin`, and blanks the characters that it passes or splits.
+fn Buffer.start_at(edit self, margin: Int) {
+  if margin > @margin {
+    end = @stored.size - @stored.last_bytes(@stored.size - margin).size
+    @stored.replace_range(@margin, end, " ".repeat(end - @margin))
+  }
+
+  @margin = margin
+}
+
+fn Buffer.set_margin(edit self, margin: Int) {
+  @stored.replace_range(0, @margin, " ".repeat(margin))
+  @margin = margin
+}
