@@ -55,7 +55,7 @@ BadRange is Shown {
 
 type Window { serial: Int, title: Field, body: Field }
 
-// A window has the same slot in `windows` and in the index, which holds the fragments of its folded
+// A window has the same slot in `windows` and in the index, which holds the fragments of its
 // title and body.
 pub type Finder { windows: List<Window?>, index: Index, head: Head, next_serial: Int }
   claim every slot in @windows {
@@ -96,8 +96,8 @@ pub fn Finder.open(edit self, title: Str, body: Str) -> WindowId {
     body: Field.new(body, 2 * id.serial + 1),
   }
 
-  @index.add(slot, window.title.folded)
-  @index.add(slot, window.body.folded)
+  @index.add(slot, title)
+  @index.add(slot, body)
   @next_serial += 1
   @windows[slot] = window
   id
@@ -185,13 +185,9 @@ fn splice(
   end: Int,
   text: Str,
 ) {
-  index.remove(slot, touched_text(field, start, end))
+  index.remove(slot, fragments.touched_by(field.text(), start, end))
   field.replace_range(start, end, text, edit head)
-  index.add(slot, touched_text(field, start, start + text.size))
-}
-
-fn touched_text(field: Field, start: Int, end: Int) -> Str {
-  fragments.touched_by(field.folded, field.to_folded(start), field.to_folded(end))
+  index.add(slot, fragments.touched_by(field.text(), start, start + text.size))
 }
 
 // Returns the windows that have every word of `typed` in their title or body, ignoring case. A word

@@ -1,26 +1,38 @@
-// A fragment is three consecutive characters, packed into a u64 at 21 bits each.
+// A fragment is three consecutive characters, whatever their case. It's known by its hash, which is
+// the number of a bucket. Fragments that share a bucket can only add to the text that gets checked.
+import unicode
 
 const fragment_chars = 3
 
-// Drops a fragment's first character, and adds one at its end.
-inline fn shift_in(fragment: u64, next: Char) -> u64 {
-  ((fragment & ((1 << 42) - 1)) << 21) | u64(Int(next))
+// A count for every bucket fits in the processor's first cache.
+pub const bucket_count = 8192
+
+pub type Bucket = u16 where it < bucket_count
+
+// Latin, Greek and Cyrillic take at most two bytes, and are folded by this table.
+const short_codes: List<u16> = List.filled_by(0x800, number => {
+  folded_code(Char.of(u32(number)) else panic("the surrogates come later"))
+})
+
+fn folded_code(character: Char) -> u16 { u16.wrap(Int(unicode.fold_char(character))) }
+
+// What a character adds to a hash, which is the same in either case.
+inline fn code_of(character: Char) -> u16 {
+  short_codes.get(Int(character)) else folded_code(character)
 }
 
-// A fragment stands for its three characters, whatever came before them.
-pub proof fn packing_is_exact(earlier: u64, a: [Char; 3], other_earlier: u64, b: [Char; 3]) {
-  spec packed_a = shift_in(shift_in(shift_in(earlier, a[0]), a[1]), a[2])
-  spec packed_b = shift_in(shift_in(shift_in(other_earlier, b[0]), b[1]), b[2])
-
-  claim (packed_a == packed_b) == (a[0] == b[0] and a[1] == b[1] and a[2] == b[2])
+// Of 1,500 random sets of multipliers, these spread the fragments of English and Greek best.
+inline fn bucket_of(first: u16, second: u16, third: u16) -> Bucket {
+  (first *% 41937 +% second *% 17185 +% third *% 34333) >> 3
 }
 
 // Visits a text's fragments in order, with repeats. A text of under three characters has none.
-pub inline fn for_each(text: Str, visit: fn(u64)) {
-  var fragment: u64 = 0, missing = fragment_chars - 1
+pub inline fn for_each(text: Str, visit: fn(Bucket)) {
+  var first: u16 = 0, second: u16 = 0, missing = fragment_chars - 1
   for next in text.chars {
-    fragment = shift_in(fragment, next)
-    if missing > 0 { missing -= 1 } else { visit(fragment) }
+    third = code_of(next)
+    if missing > 0 { missing -= 1 } else { visit(bucket_of(first, second, third)) }
+    (first, second) = (second, third)
   }
 }
 

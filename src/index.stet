@@ -1,18 +1,18 @@
-// Maps each fragment to a bitmask of the windows that have it. A window is known here by its slot,
-// which is the number of its bit.
+// Maps each fragment's bucket to a bitmask of the windows that have it. A window is known here by
+// its slot, which is the number of its bit.
 //
-// A slot's bit is set exactly while its count of that fragment is above 0. The counts are kept
-// apart from the masks, so a query reads only masks, and most edits write only counts.
+// A slot's bit is set exactly while its count for that bucket is above 0. The counts are kept apart
+// from the masks, so a query reads only masks, and most edits write only counts.
 import masks
-import ./fragments
-import ./hash_table { HashTable }
+import ./counts { Counts }
+import ./fragments { bucket_count }
 
 const group_size = 64
 
 pub type Index {
   seed: u64,
-  groups: List<HashTable>,  // The masks, with a table for every 64 slots.
-  counts: List<HashTable>,  // How often each fragment occurs, with a table for every slot.
+  groups: List<List<u64>>,  // A mask for each bucket, for every 64 slots.
+  counts: List<Counts>,     // For every slot.
 }
 
 pub fn Index.new(seed: u64) -> Index { Index { seed, groups: [], counts: [] } }
@@ -21,17 +21,15 @@ fn bit_of(slot: Size) -> u64 { u64(1) << (slot % group_size) }
 
 // Adds an empty slot after the others.
 pub fn Index.add_slot(edit self) {
-  if @counts.size % group_size == 0 { @groups.push(HashTable.new(@seed)) }
-  @counts.push(HashTable.new(@seed))
+  if @counts.size % group_size == 0 { @groups.push(List.filled(bucket_count, 0)) }
+  @counts.push(Counts.new(@seed))
 }
 
 pub fn Index.add(edit self, slot: Size, text: Str) {
   edit counts = @counts[slot]
   edit group = @groups[slot / group_size]
-  fragments.for_each(text, fragment => {
-    if counts.update(fragment, count => count + 1) == 1 {
-      _ = group.update(fragment, mask => mask | bit_of(slot))
-    }
+  fragments.for_each(text, bucket => {
+    if counts.increment(bucket) { group[bucket] |= bit_of(slot) }
   })
 }
 
@@ -39,28 +37,19 @@ pub fn Index.add(edit self, slot: Size, text: Str) {
 pub fn Index.remove(edit self, slot: Size, text: Str) {
   edit counts = @counts[slot]
   edit group = @groups[slot / group_size]
-  fragments.for_each(text, fragment => {
-    remaining = counts.update(fragment, count => {
-      count.checked_sub(1) else panic("only text that was added is removed")
-    })
-
-    if remaining == 0 { _ = group.update(fragment, mask => mask & ~bit_of(slot)) }
+  fragments.for_each(text, bucket => {
+    if counts.decrement(bucket) { group[bucket] &= ~bit_of(slot) }
   })
-
-  counts.shrink()
-  group.shrink()
 }
 
 // Empties a slot, so that another window can have it.
 pub fn Index.clear(edit self, slot: Size) {
-  counts = replace(edit @counts[slot], HashTable.new(@seed))
-  edit group = @groups[slot / group_size]
-  for fragment in counts.keys() { _ = group.update(fragment, mask => mask & ~bit_of(slot)) }
-  group.shrink()
+  counts = replace(edit @counts[slot], Counts.new(@seed))
+  counts.mark(edit @groups[slot / group_size], bit_of(slot), false)
 }
 
 // Returns the slots that have every fragment of every word. They may still lack a word, since its
-// fragments can be scattered, and a short word has none.
+// fragments can be scattered or share a bucket with others, and a short word has none.
 pub fn Index.candidates(self, words: [Text]) -> List<Int> {
   var slots = List<Int>()
   for number, group in @groups {
@@ -68,7 +57,7 @@ pub fn Index.candidates(self, words: [Text]) -> List<Int> {
     unused_bits = max(first_slot + group_size - @counts.size, 0)
     var survivors = u64.max_value() >> unused_bits
     for word in words {
-      fragments.for_each(word, fragment => { survivors &= group.get(fragment) })
+      fragments.for_each(word, bucket => { survivors &= group[bucket] })
     }
 
     while survivors != 0 {

@@ -18,6 +18,8 @@ test "the candidates have every fragment of every word" {
   expect index.candidates(["日本語"]) == [3]
 }
 
+expect index_of(["HERON ΛΌΓΟΣ \u{212a}ILN"]) == index_of(["heron λόγος kiln"])
+
 test "a short word rules nothing out" {
   expect index_of(["heron", ""]).candidates(["z", "zz", "日本"]) == [0, 1]
 }
@@ -34,7 +36,7 @@ test "clearing a slot leaves nothing of it, and all of the others" {
   var index = index_of(["heron", "hero"])
   index.clear(0)
   expect index.candidates(["her"]) == [1]
-  expect index.groups[0].size == 2 and index.counts[0].size == 0
+  expect index == index_of(["", "hero"])
 }
 
 test "masks are exact on both sides of a group's edge" (seed: u64) {
