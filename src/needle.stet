@@ -1,0 +1,96 @@
+// Finds a folded word or phrase in text that isn't folded, 64 places at a time.
+import arrays
+import masks
+import unicode
+import cpu/simd512
+import ./cases
+
+// A text that's searched has this many more bytes after it, so a vector can be read at any place.
+pub const padding = 64
+
+const head_size = 64
+
+type HeadOffset = Int where 0 <= it < head_size
+
+// A place is a candidate if it has the bytes at the four `probes`, and then all of the `head`. Only
+// the bits in `fixed` are compared, which leaves out those that case can change.
+pub type Needle {
+  pub readonly text: Str,
+  head: [u8; head_size],
+  fixed: [u8; head_size],
+  probes: [HeadOffset; 4],
+  is_exact: Bool,  // Whether every candidate is a match.
+}
+
+// The text has to be folded, and can't be empty.
+pub fn Needle.new(text: Str) -> Needle {
+  var head = [u8(0); head_size], fixed = [u8(0); head_size]
+  var size = 0, is_exact = text.size <= head_size
+  for character in text.first_bytes(head_size).chars {
+    varying = cases.varying_bits(character)
+    if varying != 0 and character.utf8_size() > 1 { is_exact = false }
+    for byte in varying.le_bytes()[..character.utf8_size()] {
+      (head[size], fixed[size]) = (text[size], ~byte)
+      size += 1
+    }
+  }
+
+  // A character's last byte says the most about it.
+  probes = arrays.map([1, size / 3 + 1, size - size / 3, size], end => {
+    HeadOffset(text.size - text.last_bytes(text.size - end).size - 1)
+  })
+
+  Needle { text, head, fixed, probes, is_exact }
+}
+
+// Returns the start of the first match inside from..end. The text has to be padded after `end`, and
+// can't have a character that folding resizes.
+pub simd fn Needle.find(self, text: Str, from: Int, end: Int) -> Int? {
+  simd512.enable()
+  var at = from
+  loop {
+    at = try @next_candidate(text.bytes, at, end - @text.size)
+    if @is_exact { return at }
+
+    // Twice the needle's size is checked at once, so that a long one still takes linear time.
+    stretch = text[at..].first_bytes(min(2 * @text.size, end - at))
+    if unicode.fold_simple(stretch).bytes.find_bytes(@text) is some(offset) { return at + offset }
+    at += max(stretch.size - @text.size, 0) + 1
+  }
+}
+
+inline fn Needle.next_candidate(self, bytes: [u8], from: Int, last: Int) -> Int? {
+  var at = from
+  while at <= last {
+    var places = @probe(bytes, at)
+    while places != 0 {
+      place = at + masks.first_set_bit(places)
+      if place > last { return none }
+      if @has_head(bytes[place..place + head_size]) { return place }
+      places = masks.clear_first_set_bit(places)
+    }
+
+    at += 64
+  }
+
+  none
+}
+
+// Returns a bit for each of the 64 places from `at` that has the bytes at all of the probes.
+inline fn Needle.probe(self, bytes: [u8], at: Int) -> u64 {
+  var differences = [u8(0); 64]
+  for number in 0..4 {
+    offset = @probes[number]
+    row = bytes[at + offset..at + offset + 64]
+    (wanted, fixed) = (@head[offset], @fixed[offset])
+    for lane in 0..64 { differences[lane] |= (row[lane] ^ wanted) & fixed }
+  }
+
+  masks.bitmask_x64(lane => differences[lane] == 0)
+}
+
+inline fn Needle.has_head(self, bytes: [u8]) -> Bool {
+  require bytes.size == head_size
+
+  masks.bitmask_x64(lane => (bytes[lane] ^ @head[lane]) & @fixed[lane] != 0) == 0
+}
