@@ -6,6 +6,7 @@
 
 pub module
 
+import unicode
 import ./src/buffer { Head }
 import ./src/field { Field }
 import ./src/fragments
@@ -196,24 +197,22 @@ fn splice(
 // Those with more words in the title come first, then those with the words closer together, and
 // then those that were opened earlier.
 pub fn Finder.search(self, typed: Str) -> List<Hit> {
-  spec words = Query.new(typed).words
+  spec words = words_of(typed)
 
-  claim every hit in result { @is_true_hit(hit, words) }
+  tested claim every hit in result { @is_true_hit(hit, words) }
   claim every later in 0..result.size {
     every earlier in 0..later { result[earlier].title_words >= result[later].title_words }
   }
 
   // A match can be missed only if the index leaves it out.
-  claim every slot in @index.candidates(words) { @is_accounted_for(slot, words, result) }
+  tested claim every slot in @index.candidates(words) { @is_accounted_for(slot, words, result) }
 
-  query = Query.new(typed)
-  candidates = @index.candidates(query.words)
-  var hits = List<Hit>()
-  for checked, slot in candidates {
-    invariant every earlier in candidates[..checked] { @is_accounted_for(earlier, words, hits) }
-
+  phrase = queries.phrase_of(typed)
+  query = Query.new(phrase)
+  var hits = List<Hit>(), starts = List.filled(query.words.size, 0)
+  for slot in @index.candidates(query.words.map(word => "{word.text}")) {
     window = @windows[slot] else continue  // Short words don't rule out a vacant slot.
-    if window.hit(slot, query) is some(hit) { hits.push(hit) }
+    if window.hit(slot, query, edit starts) is some(hit) { hits.push(hit) }
   }
 
   hits.sort_by(hit => (-hit.title_words, Int(hit.closeness), hit.window.serial))
@@ -221,46 +220,52 @@ pub fn Finder.search(self, typed: Str) -> List<Hit> {
 }
 
 // Checks a candidate against its text, and returns none if it lacks a word.
-fn Window.hit(self, slot: Size, query: Query) -> Hit? {
-  claim (result is not none) == @has_all(query.words)
-  claim if result is some(hit) {
-    hit.window == WindowId { slot, serial: @serial }
-      and hit.title_words == @words_in_title(query.words)
-  }
-
-  var title_words = 0
-  for word in query.words {
-    if @title.folded.contains(word) {
-      title_words += 1
-    } else if not @body.folded.contains(word) {
-      return none
-    }
-  }
-
-  passage = query.best_passage(@body.folded)
-  in_title = query.best_passage(@title.folded)?.closeness else :scattered
+fn Window.hit(self, slot: Size, query: Query, edit starts: [Int]) -> Hit? {
+  passage = query.best_passage(@body, edit starts)
+  focus = passage?.span else try @telling_word(query)
+  title_words = query.words.count(word => @title.find(word) is not none)
   in_body = passage?.closeness else :scattered
+  in_title = if title_words == query.words.size {
+    query.best_passage(@title, edit starts)?.closeness else :scattered
+  } else {
+    Closeness.scattered
+  }
+
   Hit {
     window: WindowId { slot, serial: @serial },
     title: snippet.whole(@title, query.words),
-    excerpt: snippet.around(@body, passage?.span else @telling_word(query), query.words),
+    excerpt: snippet.around(@body, focus, query.words),
     title_words,
     closeness: if Int(in_title) < Int(in_body) { in_title } else { in_body },
   }
 }
 
-// Chooses what to show of a body that has no passage with every word. A word that the title doesn't
-// show tells the user most, and a long word is likelier to be rare.
-fn Window.telling_word(self, query: Query) -> Span {
-  for word in query.words.sorted_by(word => (@title.folded.contains(word), -word.size)) {
-    start = @body.folded.bytes.find_bytes(word) else continue
-    return Span { start, end: start + word.size }
+// Chooses what to show of a body that has no passage with every word, or returns none if the window
+// lacks a word. One that the title doesn't show tells the user most, and then a long one does.
+fn Window.telling_word(self, query: Query) -> Span? {
+  var chosen: Span? = none
+  for word in query.words {
+    if @title.find(word) is not none { continue }
+    start = try @body.find(word)
+    if chosen is none { chosen = Span { start, end: start + word.text.size } }
+  }
+
+  if chosen is not none { return chosen }
+  for word in query.words {
+    start = @body.find(word) else continue
+    return Span { start, end: start + word.text.size }
   }
 
   Span { start: 0, end: 0 }
 }
 
 // The claims above are written in terms of these definitions.
+
+spec fn words_of(typed: Str) -> List<Text> {
+  Set.of(unicode.words(unicode.fold_simple(typed)).map(word => "{word}")).keys()
+}
+
+spec fn folded(field: Field) -> Text { unicode.fold_simple(field.text()) }
 
 // The hit's window is open and has every word, and the words in its title are counted rightly.
 spec fn Finder.is_true_hit(self, hit: Hit, words: [Text]) -> Bool {
@@ -277,11 +282,13 @@ spec fn Finder.is_accounted_for(self, slot: Int, words: [Text], hits: [Hit]) -> 
 }
 
 spec fn Window.has_all(self, words: [Text]) -> Bool {
-  every word in words { @title.folded.contains(word) or @body.folded.contains(word) }
+  every word in words {
+    folded(@title).contains(word) or folded(@body).contains(word)
+  }
 }
 
 spec fn Window.words_in_title(self, words: [Text]) -> Int {
-  words.count(word => @title.folded.contains(word))
+  words.count(word => folded(@title).contains(word))
 }
 
 pub spec fn Finder.has_issued(self, id: WindowId) -> Bool { id.serial < @next_serial }

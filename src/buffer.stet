@@ -1,11 +1,14 @@
 // A text that's quick to edit near either end. `Finder.body` lends it out as one Str, so it can't
 // have a gap at the cursor. It has a margin in front instead, and an edit moves the shorter side.
+import ./needle { padding }
 
 // Below this size, moving the end of a text costs too little to avoid.
 const min_size_for_margin = 4096
 
-// `stored` is a margin of spaces, and then the text. `key` tells this buffer from every other that
-// shares a Head with it.
+const blanks = " ".repeat(padding)
+
+// `stored` is a margin of spaces, the text and then `padding` more spaces. `key` tells this buffer
+// from every other that shares a Head with it.
 pub type Buffer { stored: Text, margin: Size, key: Int }
 
 // A copy of the start of the buffer whose front was moved last. A Text can only move its own end,
@@ -22,14 +25,17 @@ pub fn Head.forget(edit self, buffer: Buffer) {
 
 pub fn Buffer.new(text: Str, key: Int) -> Buffer {
   var stored = ""
-  stored.reserve(text.size + 2 * usual_margin(text.size))
+  stored.reserve(text.size + 2 * usual_margin(text.size) + padding)
   stored.add(text)
+  stored.add(blanks)
   Buffer { stored, margin: 0, key }
 }
 
 fn usual_margin(size: Int) -> Int { size / 256 }
 
-pub inline fn Buffer.text(self) -> Str { @stored[@margin..] }
+pub inline fn Buffer.text(self) -> Str { @stored[@margin..@stored.size - padding] }
+
+pub inline fn Buffer.padded(self) -> Str { @stored[@margin..] }
 
 // Replaces the bytes start..end of the text.
 pub fn Buffer.replace_range(edit self, start: Int, end: Int, replacement: Str, edit head: Head) {

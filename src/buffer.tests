@@ -30,5 +30,5 @@ test "a terminal that scrolls keeps neither its old lines nor their room" {
     expect buffer.stored.size < 14_000
   }
 
-  expect buffer.stored.trim_start() == "new line\n".repeat(1000)
+  expect buffer.stored.trim_start() == "new line\n".repeat(1000) + blanks
 }

@@ -1,67 +1,84 @@
-// A window's title or body, beside the case-folded copy that's indexed and searched.
+// A window's title or body.
 import unicode
 import ./buffer { Buffer, Head }
+import ./cases
+import ./needle { Needle, padding }
 
-// Folding changes the size of a few characters, such as the ohm sign, which moves all that follows.
-// A landmark says where one such character ends in each text.
-type Landmark { original: Int, folded: Int }
+// Folding changes the size of a few characters, such as the ohm sign, and a Needle can't match
+// those. A text that has one is searched in a copy where they're folded already. A landmark says
+// where one such character ends in each text.
+type Landmark { original: Int, searched: Int }
 
-pub type Field {
-  pub readonly original: Buffer,
-  pub readonly folded: Text,
-  landmarks: List<Landmark>,
-}
+// `folded` is that copy, with its padding. It's empty while there are no landmarks.
+pub type Field { pub readonly original: Buffer, folded: Text, landmarks: List<Landmark> }
 
 // Fields that share a Head need different keys.
 pub fn Field.new(text: Str, key: Int = 0) -> Field {
-  Field {
-    original: Buffer.new(text, key),
-    folded: unicode.fold_simple(text),
-    landmarks: landmarks_in(text),
+  var field = Field { original: Buffer.new(text, key), folded: "", landmarks: [] }
+  if cases.find_resized(text, 0) is not none {
+    (field.folded, field.landmarks) = fold_resized(field.original.padded())
   }
+
+  field
+}
+
+fn fold_resized(text: Str) -> (Text, List<Landmark>) {
+  var folded = "", landmarks = List<Landmark>(), done = 0
+  while cases.find_resized(text, done) is some(at) {
+    (character, size) = text.bytes.decode_char(at) else panic("a character starts there")
+    folded.add(text[done..at])
+    folded.push_char(unicode.fold_char(character))
+    done = at + size
+    landmarks.push(Landmark { original: done, searched: folded.size })
+  }
+
+  folded.add(text[done..])
+  (folded, landmarks)
 }
 
 pub inline fn Field.text(self) -> Str { @original.text() }
 
-fn landmarks_in(text: Str) -> List<Landmark> {
-  if text.bytes.is_ascii() { return [] }
-
-  var landmarks = List<Landmark>(), original = 0, folded = 0
-  for character in text.chars {
-    folded_size = if character.utf8_size() == 1 {
-      1
-    } else {
-      unicode.fold_char(character).utf8_size()
-    }
-
-    original += character.utf8_size()
-    folded += folded_size
-    if folded_size != character.utf8_size() { landmarks.push(Landmark { original, folded }) }
-  }
-
-  landmarks
+// The text that's searched, and its padding.
+pub inline fn Field.searched(self) -> Str {
+  if @landmarks.is_empty() { @original.padded() } else { @folded }
 }
 
-// Converts a character boundary in `text` to the same one in `folded`.
-pub fn Field.to_folded(self, at: Int) -> Int {
+pub inline fn Field.searched_size(self) -> Int { @searched().size - padding }
+
+// Returns where the first match at or after `from` starts in the searched text.
+pub fn Field.find(self, needle: Needle, from: Int = 0) -> Int? {
+  needle.find(@searched(), from, @searched_size())
+}
+
+// Converts a character boundary in the text to the same one in the searched text.
+pub inline fn Field.to_searched(self, at: Int) -> Int {
   passed = @landmarks.partition_point(landmark => landmark.original <= at)
   nearest = @landmarks[..passed].last() else return at
-  nearest.folded + (at - nearest.original)
+  nearest.searched + (at - nearest.original)
 }
 
-// Converts a character boundary in `folded` to the same one in `text`.
-pub fn Field.to_original(self, at: Int) -> Int {
-  passed = @landmarks.partition_point(landmark => landmark.folded <= at)
+// Converts a character boundary in the searched text to the same one in the text.
+pub inline fn Field.to_original(self, at: Int) -> Int {
+  passed = @landmarks.partition_point(landmark => landmark.searched <= at)
   nearest = @landmarks[..passed].last() else return at
-  nearest.original + (at - nearest.folded)
+  nearest.original + (at - nearest.searched)
 }
 
-// Replaces the bytes start..end of `text`, and folds only what's new.
+// Replaces the bytes start..end of the text.
 pub fn Field.replace_range(edit self, start: Int, end: Int, replacement: Str, edit head: Head) {
-  folded_start = @to_folded(start)
-  folded_end = @to_folded(end)
-  folded_replacement = unicode.fold_simple(replacement)
+  if not @landmarks.is_empty() or cases.find_resized(replacement, 0) is not none {
+    @replace_in_copy(start, end, replacement)
+  }
+
   @original.replace_range(start, end, replacement, edit head)
+}
+
+fn Field.replace_in_copy(edit self, start: Int, end: Int, replacement: Str) {
+  if @landmarks.is_empty() { @folded = @original.padded() }
+
+  folded_start = @to_searched(start)
+  folded_end = @to_searched(end)
+  var (folded_replacement, added) = fold_resized(replacement)
   @folded.replace_range(folded_start, folded_end, folded_replacement)
 
   first_replaced = @landmarks.partition_point(landmark => landmark.original <= start)
@@ -69,15 +86,14 @@ pub fn Field.replace_range(edit self, start: Int, end: Int, replacement: Str, ed
   growth = replacement.size - (end - start)
   folded_growth = folded_replacement.size - (folded_end - folded_start)
   move_by(edit @landmarks[first_after..], growth, folded_growth)
-
-  var added = landmarks_in(replacement)
   move_by(edit added, start, folded_start)
   @landmarks.replace_range(first_replaced, first_after, added)
+  if @landmarks.is_empty() { @folded = "" }
 }
 
-fn move_by(edit landmarks: [Landmark], original: Int, folded: Int) {
+fn move_by(edit landmarks: [Landmark], original: Int, searched: Int) {
   for edit landmark in landmarks {
     landmark.original += original
-    landmark.folded += folded
+    landmark.searched += searched
   }
 }

@@ -9,14 +9,14 @@ table Letter | text: Str {
 
 fn spell(letters: [Letter]) -> Text { letters.map(letter => letter.text).join("") }
 
-expect Field.new("AÉ\u{212a}Ⱥ🦉").folded == "aékⱥ🦉"
+expect Field.new("AÉ\u{212a}Ⱥ🦉").searched().trim() == "AÉkⱥ🦉"
 
 test "every boundary converts both ways" (letters: List<Letter>) {
   field = Field.new(spell(letters))
   for count in 0..=letters.size {
     prefix = spell(letters[..count])
     folded_size = unicode.fold_simple(prefix).size
-    expect field.to_folded(prefix.size) == folded_size
+    expect field.to_searched(prefix.size) == folded_size
     expect field.to_original(folded_size) == prefix.size
   }
 }

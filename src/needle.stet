@@ -5,8 +5,8 @@ import unicode
 import cpu/simd512
 import ./cases
 
-// A text that's searched has this many more bytes after it, so a vector can be read at any place.
-pub const padding = 64
+// A text that's searched has this many more bytes after it, so vectors can be read at any place.
+pub const padding = 128
 
 const head_size = 64
 
@@ -45,11 +45,11 @@ pub fn Needle.new(text: Str) -> Needle {
 
 // Returns the start of the first match inside from..end. The text has to be padded after `end`, and
 // can't have a character that folding resizes.
-pub simd fn Needle.find(self, text: Str, from: Int, end: Int) -> Int? {
+pub simd fn Needle.find(self, text: Str, from: Size, end: Size) -> Int? {
   simd512.enable()
   var at = from
   loop {
-    at = try @next_candidate(text.bytes, at, end - @text.size)
+    at = try @first_candidate(text.bytes, at, end - @text.size, _ => true)
     if @is_exact { return at }
 
     // Twice the needle's size is checked at once, so that a long one still takes linear time.
@@ -59,14 +59,39 @@ pub simd fn Needle.find(self, text: Str, from: Int, end: Int) -> Int? {
   }
 }
 
-inline fn Needle.next_candidate(self, bytes: [u8], from: Int, last: Int) -> Int? {
+// Returns the first candidate from `from` to `last` that `accept` returns true for.
+inline fn Needle.first_candidate(
+  self,
+  bytes: [u8],
+  from: Size,
+  last: Int,
+  accept: fn(Int) -> Bool,
+) -> Int? {
+  require last <= bytes.size - padding
+
+  offsets = @probes
+  var wanted = [[u8(0); 64]; 4], fixed = [[u8(0); 64]; 4]
+  for probe in 0..4 {
+    for lane in 0..64 { wanted[probe][lane] = @head[offsets[probe]] }
+    for lane in 0..64 { fixed[probe][lane] = @fixed[offsets[probe]] }
+  }
+
   var at = from
   while at <= last {
-    var places = @probe(bytes, at)
+    stretch = bytes[at..at + padding]
+    var differences = [u8(0); 64]
+    for probe in 0..4 {
+      for lane in 0..64 {
+        differences[lane] |= (stretch[offsets[probe] + lane] ^ wanted[probe][lane])
+          & fixed[probe][lane]
+      }
+    }
+
+    var places = masks.bitmask_x64(lane => differences[lane] == 0)
     while places != 0 {
-      place = at + masks.first_set_bit(places)
-      if place > last { return none }
-      if @has_head(bytes[place..place + head_size]) { return place }
+      lane = masks.first_set_bit(places)
+      if at + lane > last { return none }
+      if @has_head(stretch[lane..lane + head_size]) and accept(at + lane) { return at + lane }
       places = masks.clear_first_set_bit(places)
     }
 
@@ -74,19 +99,6 @@ inline fn Needle.next_candidate(self, bytes: [u8], from: Int, last: Int) -> Int?
   }
 
   none
-}
-
-// Returns a bit for each of the 64 places from `at` that has the bytes at all of the probes.
-inline fn Needle.probe(self, bytes: [u8], at: Int) -> u64 {
-  var differences = [u8(0); 64]
-  for number in 0..4 {
-    offset = @probes[number]
-    row = bytes[at + offset..at + offset + 64]
-    (wanted, fixed) = (@head[offset], @fixed[offset])
-    for lane in 0..64 { differences[lane] |= (row[lane] ^ wanted) & fixed }
-  }
-
-  masks.bitmask_x64(lane => differences[lane] == 0)
 }
 
 inline fn Needle.has_head(self, bytes: [u8]) -> Bool {

@@ -1,6 +1,8 @@
-// What the user typed, case-folded and split at whitespace, and where a text matches it. Each text
-// that's passed in has to be folded too.
+// What the user typed, case-folded and split at whitespace, and where a field matches it. Places
+// are those of the field's searched text.
 import unicode
+import ./field { Field }
+import ./needle { Needle }
 
 // Words are near each other if they fit in this many bytes more than the phrase takes.
 const nearby_slack = 60
@@ -13,40 +15,62 @@ pub type Closeness = phrase | nearby | scattered
 
 pub data Passage { span: Span, closeness: Closeness }
 
-// `words` has no repeats. `phrase` has the words as they were typed, with one space between them.
-pub type Query { pub readonly words: List<Text>, phrase: Text }
+// Returns the words as they were typed, but folded, and with one space between them.
+pub fn phrase_of(typed: Str) -> Text { unicode.words(unicode.fold_simple(typed)).join(" ") }
 
-pub fn Query.new(typed: Str) -> Query {
-  folded = unicode.fold_simple(typed)
-  typed_words = unicode.words(folded)
-  var words = Set<Text>()
-  for word in typed_words { words.add(word) }
-  Query { words: words.keys(), phrase: typed_words.join(" ") }
+// `words` has no repeats, and the longest come first, since they're likeliest to be rare. There's a
+// `phrase` unless there are no words.
+pub type Query { pub readonly words: List<Needle>, phrase: Needle? }
+
+// Takes what `phrase_of` returns.
+pub fn Query.new(phrase: Str) -> Query {
+  if phrase.is_empty() { return Query { words: [], phrase: none } }
+
+  var words = Set<Str>()
+  for word in phrase.split(' ') { words.add(word) }
+  Query {
+    words: words.keys().sorted_by(word => -word.size).map(word => Needle.new(word)),
+    phrase: Needle.new(phrase),
+  }
 }
 
 // Returns the first place that has the whole phrase, or else the first with every word nearby.
-pub fn Query.best_passage(self, text: Str) -> Passage? {
-  cluster = try first_cluster(text, @words, @phrase.size + nearby_slack)
+// `starts` is room to work in, with an item for each word.
+pub fn Query.best_passage(self, field: Field, edit starts: [Int]) -> Passage? {
+  phrase = try @phrase
+  reach = phrase.text.size + nearby_slack
+  cluster =
+    try first_cluster(field.searched(), 0, field.searched_size(), @words, reach, edit starts)
+  if @words[0].text.size == phrase.text.size {
+    return Passage { span: cluster, closeness: :phrase }
+  }
 
   // The phrase is a cluster too, so it can't come before the first one.
-  offset = text[cluster.start..].bytes.find_bytes(@phrase)
+  start = field.find(phrase, cluster.start)
     else return Passage { span: cluster, closeness: :nearby }
-
-  start = cluster.start + offset
-  Passage { span: Span { start, end: start + @phrase.size }, closeness: :phrase }
+  Passage { span: Span { start, end: start + phrase.text.size }, closeness: :phrase }
 }
 
-// Returns the first span of at most `reach` bytes that has every word. The words leapfrog each
-// other, so each one scans the text once at most, and a rare one lets the others skip most of it.
-fn first_cluster(text: Str, words: [Text], reach: Int) -> Span? {
-  var starts = List.filled(words.size, -1), end = 0, is_settled = false
+// Returns the first span inside from..to of at most `reach` bytes that has every word. The words
+// leapfrog each other, so each one scans the text once at most, and a rare one lets the others skip
+// most of it.
+fn first_cluster(
+  text: Str,
+  from: Int,
+  to: Int,
+  words: [Needle],
+  reach: Int,
+  edit starts: [Int],
+) -> Span? {
+  starts.fill(-1)
+  var end = 0, is_settled = false
   while not is_settled {
     is_settled = true
     for number, word in words {
-      from = max(end - reach, 0)
-      if starts[number] >= from { continue }
-      starts[number] = from + try text.bytes[from..].find_bytes(word)
-      end = max(end, starts[number] + word.size)
+      earliest = max(end - reach, from)
+      if starts[number] >= earliest { continue }
+      starts[number] = try word.find(text, earliest, to)
+      end = max(end, starts[number] + word.text.size)
       is_settled = false
     }
   }

@@ -1,19 +1,24 @@
 import random
 
-expect Query.new(" To be\tor\u{a0}not to BE ").words == ["to", "be", "or", "not"]
-expect Query.new(" To be\tor\u{a0}not to BE ").phrase == "to be or not to be"
-expect Query.new(" ").words == []
+expect phrase_of(" To be\tor\u{a0}not to BE ") == "to be or not to be"
+expect Query.new("to be or not to be").words.map(word => word.text) == ["not", "to", "be", "or"]
+expect Query.new(phrase_of(" ")).words.is_empty()
+
+fn passage_in(text: Str, phrase: Str) -> Passage? {
+  query = Query.new(phrase)
+  var starts = List.filled(query.words.size, 0)
+  query.best_passage(Field.new(text), edit starts)
+}
 
 test "the phrase is preferred to an earlier cluster" {
-  expect Query.new("grey heron").best_passage("heron, grey. a grey heron")
+  expect passage_in("heron, grey. a grey heron", "grey heron")
     == Passage { span: Span { start: 15, end: 25 }, closeness: :phrase }
 }
 
 test "words are nearby until they take 60 bytes more than the phrase" {
-  query = Query.new("grey heron")
-  expect query.best_passage("heron{".".repeat(61)}grey")
+  expect passage_in("heron{".".repeat(61)}grey", "grey heron")
     == Passage { span: Span { start: 0, end: 70 }, closeness: :nearby }
-  expect query.best_passage("heron{".".repeat(62)}grey") is none
+  expect passage_in("heron{".".repeat(62)}grey", "grey heron") is none
 }
 
 test "leapfrogging finds the cluster that trying every place does" (seed: u64) {
@@ -25,7 +30,9 @@ test "leapfrogging finds the cluster that trying every place does" (seed: u64) {
     words.all(word => text[..end].last_bytes(reach).contains(word))
   })
 
-  cluster = first_cluster(text, words, reach)
+  var starts = [0; 3]
+  needles = words.map(word => Needle.new(word))
+  cluster = first_cluster(Field.new(text).searched(), 0, text.size, needles, reach, edit starts)
   expect cluster?.end == first_end
   if cluster is some(span) {
     expect span.end - span.start <= reach

@@ -1,7 +1,7 @@
 fn shown(text: Str, word: Str) -> Text {
   field = Field.new(text)
-  start = field.folded.bytes.find_bytes(word) else panic("the text has the word")
-  around(field, Span { start, end: start + word.size }, [word]).marked()
+  start = field.find(Needle.new(word)) else panic("the text has the word")
+  around(field, Span { start, end: start + word.size }, [Needle.new(word)]).marked()
 }
 
 test "a long text is cut between words" {
@@ -20,7 +20,8 @@ test "highlights stay in place when folding changes the size" {
 }
 
 test "highlights that overlap or touch are joined" {
-  expect whole(Field.new("Herons, her"), ["s", "heron", "er"]).marked("<", ">") == "<Herons>, h<er>"
+  words = ["s", "heron", "er"].map(word => Needle.new(word))
+  expect whole(Field.new("Herons, her"), words).marked("<", ">") == "<Herons>, h<er>"
 }
 
 test "a marked snippet is one line, with no control characters" {
