@@ -36,6 +36,18 @@ pub inline fn for_each(text: Str, visit: fn(Bucket)) {
   }
 }
 
+// A word that's too short for a fragment can still be ruled out by its script. English letters have
+// one bit, and other characters beyond ASCII have one for their page of Unicode.
+inline fn script_of(code: u16) -> u64 {
+  if code >= 0x80 { u64(2) << ((code >> 7) % 61) } else { u64('a' <= code <= 'z') }
+}
+
+pub fn scripts_of(text: Str) -> u64 {
+  var scripts: u64 = 0
+  for character in text.chars { scripts |= script_of(code_of(character)) }
+  scripts
+}
+
 // Returns the part of a text whose fragments are touched by an edit of start..end. That's the range
 // and up to two characters on each side.
 pub fn touched_by(text: Str, start: Int, end: Int) -> Str {

@@ -1,0 +1,191 @@
+// Says which blocks of a long text could have a match, so that a search needn't read the others.
+//
+// A block has a bit for each row of buckets. It's set if one of that row's fragments lies in the
+// block, or in the `overlap` after it. An edit only sets bits, since a bit too many is harmless,
+// and a chunk of blocks is built again once enough of it has changed.
+import masks
+import ./fragments { Bucket }
+
+// A match of up to this size is found from the block that it starts in.
+pub const overlap = 128
+
+const row_count = 2048
+const blocks_in_chunk = 64
+const min_block_size = 256
+const max_chunk_size = 72 * 1024
+
+// A text that's shorter than this is quicker to scan than to sieve.
+const min_text_size = 2048
+
+// How many bytes can be inserted in a chunk before it's built again. A deleted one counts for less.
+const max_wear = 4096
+
+type Row = u16 where it < row_count
+
+inline fn row_of(bucket: Bucket) -> Row { bucket % row_count }
+
+// Block n is the bytes bounds[n]..bounds[n + 1] from `start`, and is bit n of each row.
+type Chunk {
+  start: Size,
+  scripts: u64 = 0,
+  rows: Box<[u64; row_count]> = Box.of([0; row_count]),
+  wear: Int = 0,
+  bounds: [u32; blocks_in_chunk + 1] = [0; blocks_in_chunk + 1],
+}
+
+// The chunks cover the text in order. A short text may have none, and then nothing is ruled out.
+pub type Sieve { chunks: List<Chunk> }
+
+// What a block has to have. Past this many rows, more would rule out little else.
+const max_clues = 24
+
+pub type Clues { rows: [Row; max_clues] = [0; max_clues], count: Size = 0, scripts: u64 = 0 }
+  where count <= max_clues
+
+pub fn Clues.new() -> Clues { Clues {} }
+
+// Adds a text that has to lie within `overlap` of the start of a match.
+pub fn Clues.add(edit self, text: Str) {
+  @scripts |= fragments.scripts_of(text)
+  fragments.for_each(text, bucket => {
+    if @count < max_clues {
+      @rows[@count] = row_of(bucket)
+      @count += 1
+    }
+  })
+}
+
+pub fn Sieve.new(text: Str) -> Sieve {
+  Sieve { chunks: if text.size < min_text_size { [] } else { chunks_of(text, 0, text.size) } }
+}
+
+fn chunks_of(text: Str, start: Size, end: Size) -> List<Chunk> {
+  count = (end - start).ceil_div(max_chunk_size)
+  List.filled_by(count, number => {
+    from = text.first_bytes(start + (end - start) / count * number).size
+    to = if number == count - 1 {
+      end
+    } else {
+      text.first_bytes(start + (end - start) / count * (number + 1)).size
+    }
+
+    Chunk.new(text, from, to)
+  })
+}
+
+fn Chunk.new(text: Str, start: Size, end: Size) -> Chunk {
+  var chunk = Chunk { start }
+  block_size = max((end - start).ceil_div(blocks_in_chunk), min_block_size)
+  for block in 0..blocks_in_chunk {
+    chunk.bounds[block + 1] = u32(text[start..end].first_bytes((block + 1) * block_size).size)
+    chunk.cover(text, block, start, end)
+  }
+
+  chunk
+}
+
+inline fn Chunk.bound(self, block: Int) -> Size { @start + @bounds[block] }
+
+inline fn Chunk.end(self) -> Size { @bound(blocks_in_chunk) }
+
+// Sets the bits that a block needs now that the bytes start..end of the text are new.
+fn Chunk.cover(edit self, text: Str, block: masks.Lane64, start: Int, end: Int) {
+  (from, to) = (@bound(block), @bound(block + 1))
+  if from == to { return }
+
+  // A change in the overlap moves the text that's in it.
+  covered = text[from..].first_bytes(to - from + overlap)
+  changed_end = if end < to { end - from } else { covered.size }
+  touched = fragments.touched_by(covered, min(max(start - from, 0), changed_end), changed_end)
+  @scripts |= fragments.scripts_of(touched)
+  fragments.for_each(touched, bucket => { @rows[row_of(bucket)] |= u64(1) << block })
+}
+
+// Follows an edit that has replaced start..old_end with what's now start..new_end of `text`.
+pub fn Sieve.update(edit self, text: Str, start: Size, old_end: Size, new_end: Size) {
+  if @chunks.is_empty() {
+    self = Sieve.new(text)
+    return
+  }
+
+  first = @chunks.partition_point(chunk => chunk.start <= start) - 1
+  last = first + @chunks[first + 1..].partition_point(chunk => chunk.start < old_end)
+  end = @chunks[last].end() + new_end - old_end
+  for edit chunk in @chunks[last + 1..] { chunk.start += new_end - old_end }
+
+  edit edited = @chunks[first]
+  edited.wear += new_end - start + (old_end - start) / 8
+  if first == last and edited.wear <= max_wear and edited.start < end {
+    edited.move_bounds(
+      u32(start - edited.start),
+      u32(old_end - edited.start),
+      u32(new_end - edited.start),
+    )
+    @cover(first + 1, text, start, new_end)
+  } else {
+    @cover(first, text, start, new_end)
+    @rebuild(text, first, last, end)
+  }
+}
+
+// New text joins the block that it's in, or else the chunk's last.
+simd fn Chunk.move_bounds(edit self, start: u32, old_end: u32, new_end: u32) {
+  for edit bound in @bounds[..blocks_in_chunk] {
+    if bound > start { bound = max(bound, old_end) - old_end + new_end }
+  }
+
+  @bounds[blocks_in_chunk] = @bounds[blocks_in_chunk] - old_end + new_end
+}
+
+// Sets the bits for the new text at start..end in each block of the first `count` chunks.
+fn Sieve.cover(edit self, count: Int, text: Str, start: Int, end: Int) {
+  for edit chunk in reverse @chunks[..count] {
+    before_end = chunk.bounds[..blocks_in_chunk].partition_point(bound => chunk.start + bound < end)
+    for block in reverse 0..before_end {
+      if chunk.bound(block + 1) + overlap <= start { return }
+      chunk.cover(text, block, start, end)
+    }
+  }
+}
+
+// Builds the chunks from `first` to `last` again, now that they end at `end`. If they've become
+// small they take in a neighbor, since a chunk's rows are the same size however short it is.
+fn Sieve.rebuild(edit self, text: Str, first: Int, last: Int, end: Size) {
+  is_small = end - @chunks[first].start < max_chunk_size / 4
+  from = if is_small and first > 0 { first - 1 } else { first }
+  to = if is_small and first == 0 and last + 1 < @chunks.size { last + 1 } else { last }
+  @chunks.replace_range(
+    from,
+    to + 1,
+    chunks_of(text, @chunks[from].start, if to > last { @chunks[to].end() } else { end }),
+  )
+}
+
+// Passes `search` each range where a match could start, in order, until it finds one. Only places
+// from `from` on are offered, and `size` is that of the text.
+pub inline fn Sieve.first<Match>(
+  self,
+  clues: Clues,
+  from: Size,
+  size: Size,
+  search: fn(Size, Size) -> Match?,
+) -> Match? {
+  if @chunks.is_empty() { return search(from, size) }
+
+  for chunk in @chunks {
+    if chunk.end() <= from or clues.scripts & ~chunk.scripts != 0 { continue }
+
+    var blocks = u64.max_value()
+    for row in clues.rows[..clues.count] { blocks &= chunk.rows[row] }
+    while blocks != 0 {
+      // Adding the lowest bit carries to the end of its run of blocks.
+      carried = blocks +% (blocks & (0 -% blocks))
+      start = max(chunk.bound(blocks.trailing_zeros()), from)
+      end = chunk.bound(carried.trailing_zeros())
+      if start < end and search(start, end) is some(found) { return found }
+      blocks &= carried
+    }
+  }
+
+  none
+}

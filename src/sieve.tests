@@ -1,0 +1,80 @@
+import random
+
+// A model of the rule: every block has the bits of all that it covers, and the chunks tile the
+// text.
+fn expect_covers(sieve: Sieve, text: Str) {
+  var end = 0
+  for chunk in sieve.chunks {
+    expect chunk.start == end and chunk.bounds[0] == 0 and chunk.bounds.is_sorted()
+    end = chunk.end()
+    for block in 0..blocks_in_chunk {
+      (from, to) = (chunk.bound(block), chunk.bound(block + 1))
+      if from == to { continue }
+      covered = text[from..].first_bytes(to - from + overlap)
+      var is_covered = fragments.scripts_of(covered) & ~chunk.scripts == 0
+      fragments.for_each(covered, bucket => {
+        if chunk.rows[row_of(bucket)] & (u64(1) << block) == 0 { is_covered = false }
+      })
+
+      expect is_covered
+    }
+  }
+
+  expect end == text.size or sieve.chunks.is_empty() and text.size < min_text_size
+}
+
+const letters: List<Char> = "abcdefghijKLMNOP  é日".char_list()
+
+fn gibberish(edit rng: random.Rng, count: Int) -> Text {
+  Text.from_chars(List.filled_by(count, _ => letters[rng.below(letters.size)]))
+}
+
+// The chunks are cut small, so that edits cross them often.
+test "each block covers its text after any edits" (seed: u64) {
+  var rng = random.new(seed), text = gibberish(edit rng, 1500)
+  cuts = [0, 600, 650, 1100, text.size].map(at => text.first_bytes(at).size)
+  var sieve = Sieve { chunks: List.filled_by(4, n => Chunk.new(text, cuts[n], cuts[n + 1])) }
+  expect_covers(sieve, text)
+  for _ in 0..8 {
+    start = text.first_bytes(rng.between(0, text.size + 100)).size
+    end = start + text[start..].first_bytes(rng.below(if rng.chance(0.2) { 2000 } else { 9 })).size
+    added = gibberish(edit rng, rng.below(if rng.chance(0.05) { 5000 } else { 4 }))
+      + ["", "λ"][rng.below(2)]
+    text.replace_range(start, end, added)
+    sieve.update(text, start, end, start + added.size)
+    expect_covers(sieve, text)
+  }
+}
+
+fn offered(sieve: Sieve, text: Str, wanted: Str) -> Int {
+  var clues = Clues.new(), total = 0
+  clues.add(wanted)
+  _ = sieve.first<Int>(clues, 0, text.size, (start, end) => {
+    total += end - start
+    none
+  })
+
+  total
+}
+
+test "little of a long text is offered, and none for another script" {
+  text = "{"reeds ".repeat(20_000)}heron{" reeds".repeat(20_000)}"
+  sieve = Sieve.new(text)
+  expect_covers(sieve, text)
+  expect 0 < offered(sieve, text, "HERON") < 2500
+  expect offered(sieve, text, "λ") == 0 and offered(sieve, text, "z") == text.size
+}
+
+test "a terminal that scrolls keeps few chunks, and loses the bits of old lines" {
+  var text = "old line\n".repeat(9000), sieve = Sieve.new(text)
+  for _ in 0..100 {
+    text.add("new text\n".repeat(100))
+    sieve.update(text, 81_000, 81_000, 81_900)
+    text.replace_range(0, 900, "")
+    sieve.update(text, 0, 900, 0)
+    expect sieve.chunks.size <= 4
+  }
+
+  expect_covers(sieve, text)
+  expect offered(sieve, text, "old line") == 0
+}
