@@ -210,7 +210,7 @@ pub fn Finder.search(self, typed: Str) -> List<Hit> {
   phrase = queries.phrase_of(typed)
   query = Query.new(phrase)
   var hits = List<Hit>(), starts = List.filled(query.words.size, 0)
-  for slot in @index.candidates(query.words.map(word => "{word.text}")) {
+  for slot in @index.candidates(query.words.map(word => "{word.text()}")) {
     window = @windows[slot] else continue  // Short words don't rule out a vacant slot.
     if window.hit(slot, query, edit starts) is some(hit) { hits.push(hit) }
   }
@@ -247,13 +247,13 @@ fn Window.telling_word(self, query: Query) -> Span? {
   for word in query.words {
     if @title.find(word) is not none { continue }
     start = try @body.find(word)
-    if chosen is none { chosen = Span { start, end: start + word.text.size } }
+    if chosen is none { chosen = Span { start, end: start + word.text().size } }
   }
 
   if chosen is not none { return chosen }
   for word in query.words {
     start = @body.find(word) else continue
-    return Span { start, end: start + word.text.size }
+    return Span { start, end: start + word.text().size }
   }
 
   Span { start: 0, end: 0 }

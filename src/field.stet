@@ -3,23 +3,42 @@ import unicode
 import ./buffer { Buffer, Head }
 import ./cases
 import ./needle { Needle, padding }
+import ./sieve { Clues, Sieve }
 
 // Folding changes the size of a few characters, such as the ohm sign, and a Needle can't match
 // those. A text that has one is searched in a copy where they're folded already. A landmark says
 // where one such character ends in each text.
 type Landmark { original: Int, searched: Int }
 
-// `folded` is that copy, with its padding. It's empty while there are no landmarks.
-pub type Field { pub readonly original: Buffer, folded: Text, landmarks: List<Landmark> }
+// `folded` is that copy, with its padding. It's empty while there are no landmarks. The sieve is of
+// the text that's searched.
+pub type Field {
+  pub readonly original: Buffer,
+  folded: Text,
+  landmarks: List<Landmark>,
+  pub readonly sieve: Sieve,
+}
+
+// A folded word or phrase, made ready to be looked for in any field.
+pub type Term { pub readonly needle: Needle, clues: Clues }
+
+pub fn Term.new(text: Str) -> Term {
+  var clues = Clues.new()
+  clues.add(text.first_bytes(sieve.overlap))
+  Term { needle: Needle.new(text), clues }
+}
+
+pub inline fn Term.text(self) -> Str { @needle.text }
 
 // Fields that share a Head need different keys.
 pub fn Field.new(text: Str, key: Int = 0) -> Field {
-  var field = Field { original: Buffer.new(text, key), folded: "", landmarks: [] }
-  if cases.find_resized(text, 0) is not none {
-    (field.folded, field.landmarks) = fold_resized(field.original.padded())
+  original = Buffer.new(text, key)
+  if cases.find_resized(text, 0) is none {
+    return Field { original, folded: "", landmarks: [], sieve: Sieve.new(text) }
   }
 
-  field
+  (folded, landmarks) = fold_resized(original.padded())
+  Field { original, landmarks, sieve: Sieve.new(folded[..folded.size - padding]), folded }
 }
 
 fn fold_resized(text: Str) -> (Text, List<Landmark>) {
@@ -46,8 +65,11 @@ pub inline fn Field.searched(self) -> Str {
 pub inline fn Field.searched_size(self) -> Int { @searched().size - padding }
 
 // Returns where the first match at or after `from` starts in the searched text.
-pub fn Field.find(self, needle: Needle, from: Int = 0) -> Int? {
-  needle.find(@searched(), from, @searched_size())
+pub fn Field.find(self, term: Term, from: Size = 0) -> Int? {
+  size = @searched_size()
+  @sieve.first(term.clues, from, size, (start, end) => {
+    term.needle.find(@searched(), start, min(end + term.text().size - 1, size))
+  })
 }
 
 // Converts a character boundary in the text to the same one in the searched text.
@@ -66,11 +88,20 @@ pub inline fn Field.to_original(self, at: Int) -> Int {
 
 // Replaces the bytes start..end of the text.
 pub fn Field.replace_range(edit self, start: Int, end: Int, replacement: Str, edit head: Head) {
+  (searched_start, searched_end) = (@to_searched(start), @to_searched(end))
   if not @landmarks.is_empty() or cases.find_resized(replacement, 0) is not none {
     @replace_in_copy(start, end, replacement)
   }
 
   @original.replace_range(start, end, replacement, edit head)
+  new_end = @to_searched(start + replacement.size)
+  searched = if @landmarks.is_empty() {
+    @original.text()
+  } else {
+    @folded[..@folded.size - padding]
+  }
+
+  @sieve.update(searched, searched_start, searched_end, new_end)
 }
 
 fn Field.replace_in_copy(edit self, start: Int, end: Int, replacement: Str) {

@@ -1,8 +1,8 @@
 // What the user typed, case-folded and split at whitespace, and where a field matches it. Places
 // are those of the field's searched text.
 import unicode
-import ./field { Field }
-import ./needle { Needle }
+import ./field { Field, Term }
+import ./sieve { Clues }
 
 // Words are near each other if they fit in this many bytes more than the phrase takes.
 const nearby_slack = 60
@@ -20,17 +20,23 @@ pub fn phrase_of(typed: Str) -> Text { unicode.words(unicode.fold_simple(typed))
 
 // `words` has no repeats, and the longest come first, since they're likeliest to be rare. There's a
 // `phrase` unless there are no words.
-pub type Query { pub readonly words: List<Needle>, phrase: Needle? }
+pub type Query { pub readonly words: List<Term>, phrase: Term?, cluster_clues: Clues }
 
 // Takes what `phrase_of` returns.
 pub fn Query.new(phrase: Str) -> Query {
-  if phrase.is_empty() { return Query { words: [], phrase: none } }
+  if phrase.is_empty() {
+    return Query { words: [], phrase: none, cluster_clues: Clues.new() }
+  }
 
   var words = Set<Str>()
   for word in phrase.split(' ') { words.add(word) }
+  longest_first = words.keys().sorted_by(word => -word.size)
+  var cluster_clues = Clues.new()
+  for word in longest_first { cluster_clues.add(word) }
   Query {
-    words: words.keys().sorted_by(word => -word.size).map(word => Needle.new(word)),
-    phrase: Needle.new(phrase),
+    words: longest_first.map(word => Term.new(word)),
+    phrase: Term.new(phrase),
+    cluster_clues,
   }
 }
 
@@ -38,17 +44,25 @@ pub fn Query.new(phrase: Str) -> Query {
 // `starts` is room to work in, with an item for each word.
 pub fn Query.best_passage(self, field: Field, edit starts: [Int]) -> Passage? {
   phrase = try @phrase
-  reach = phrase.text.size + nearby_slack
-  cluster =
-    try first_cluster(field.searched(), 0, field.searched_size(), @words, reach, edit starts)
-  if @words[0].text.size == phrase.text.size {
-    return Passage { span: cluster, closeness: :phrase }
+  if @words[0].text().size == phrase.text().size {
+    start = try field.find(phrase)
+    return Passage { span: Span { start, end: start + phrase.text().size }, closeness: :phrase }
+  }
+
+  (text, size) = (field.searched(), field.searched_size())
+  reach = phrase.text().size + nearby_slack
+  cluster = try if reach > sieve.overlap {
+    first_cluster(text, 0, size, @words, reach, edit starts)
+  } else {
+    field.sieve.first(@cluster_clues, 0, size, (start, end) => {
+      first_cluster(text, start, min(end + reach, size), @words, reach, edit starts)
+    })
   }
 
   // The phrase is a cluster too, so it can't come before the first one.
   start = field.find(phrase, cluster.start)
     else return Passage { span: cluster, closeness: :nearby }
-  Passage { span: Span { start, end: start + phrase.text.size }, closeness: :phrase }
+  Passage { span: Span { start, end: start + phrase.text().size }, closeness: :phrase }
 }
 
 // Returns the first span inside from..to of at most `reach` bytes that has every word. The words
@@ -58,7 +72,7 @@ fn first_cluster(
   text: Str,
   from: Int,
   to: Int,
-  words: [Needle],
+  words: [Term],
   reach: Int,
   edit starts: [Int],
 ) -> Span? {
@@ -69,8 +83,8 @@ fn first_cluster(
     for number, word in words {
       earliest = max(end - reach, from)
       if starts[number] >= earliest { continue }
-      starts[number] = try word.find(text, earliest, to)
-      end = max(end, starts[number] + word.text.size)
+      starts[number] = try word.needle.find(text, earliest, to)
+      end = max(end, starts[number] + word.text().size)
       is_settled = false
     }
   }

@@ -1,7 +1,7 @@
 import random
 
 expect phrase_of(" To be\tor\u{a0}not to BE ") == "to be or not to be"
-expect Query.new("to be or not to be").words.map(word => word.text) == ["not", "to", "be", "or"]
+expect Query.new("to be or not to be").words.map(word => word.text()) == ["not", "to", "be", "or"]
 expect Query.new(phrase_of(" ")).words.is_empty()
 
 fn passage_in(text: Str, phrase: Str) -> Passage? {
@@ -31,8 +31,8 @@ test "leapfrogging finds the cluster that trying every place does" (seed: u64) {
   })
 
   var starts = [0; 3]
-  needles = words.map(word => Needle.new(word))
-  cluster = first_cluster(Field.new(text).searched(), 0, text.size, needles, reach, edit starts)
+  terms = words.map(word => Term.new(word))
+  cluster = first_cluster(Field.new(text).searched(), 0, text.size, terms, reach, edit starts)
   expect cluster?.end == first_end
   if cluster is some(span) {
     expect span.end - span.start <= reach

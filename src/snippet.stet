@@ -1,6 +1,5 @@
 // A piece of a window's text, with the query's words highlighted.
-import ./field { Field }
-import ./needle { Needle }
+import ./field { Field, Term }
 import ./query { Span }
 
 // The most that's shown on each side of a match, in bytes.
@@ -10,11 +9,11 @@ const context_size = 40
 // goes on after it. The highlights are ranges of `text`, in order, and no two of them touch.
 pub data Snippet { text: Text, start: Int, has_more: Bool, highlights: List<Span> }
 
-pub fn whole(field: Field, words: [Needle]) -> Snippet { cut(field, 0, field.text().size, words) }
+pub fn whole(field: Field, words: [Term]) -> Snippet { cut(field, 0, field.text().size, words) }
 
 // Shows `focus`, which is a range of the searched text, and the words on each side of it. Where
 // there are no spaces to cut at, as in Chinese, it cuts between any two characters.
-pub fn around(field: Field, focus: Span, words: [Needle]) -> Snippet {
+pub fn around(field: Field, focus: Span, words: [Term]) -> Snippet {
   start = field.to_original(focus.start)
   end = field.to_original(focus.end)
   cut(field, start - lead_size(field.text()[..start]), end + trail_size(field.text()[end..]), words)
@@ -33,7 +32,7 @@ fn trail_size(after: Str) -> Int {
   context.bytes.find_last_where(byte => byte.is_space()) else context.size
 }
 
-fn cut(field: Field, start: Int, end: Int, words: [Needle]) -> Snippet {
+fn cut(field: Field, start: Int, end: Int, words: [Term]) -> Snippet {
   found = occurrences(field.searched(), field.to_searched(start), field.to_searched(end), words)
   highlights = merged(found).map(span => Span {
     start: field.to_original(span.start) - start,
@@ -43,12 +42,12 @@ fn cut(field: Field, start: Int, end: Int, words: [Needle]) -> Snippet {
   Snippet { text: field.text()[start..end], start, has_more: end < field.text().size, highlights }
 }
 
-fn occurrences(text: Str, from: Int, to: Int, words: [Needle]) -> List<Span> {
+fn occurrences(text: Str, from: Int, to: Int, words: [Term]) -> List<Span> {
   var found = List<Span>()
   for word in words {
     var end = from
-    while word.find(text, end, to) is some(start) {
-      end = start + word.text.size
+    while word.needle.find(text, end, to) is some(start) {
+      end = start + word.text().size
       found.push(Span { start, end })
     }
   }

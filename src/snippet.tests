@@ -1,7 +1,7 @@
 fn shown(text: Str, word: Str) -> Text {
   field = Field.new(text)
-  start = field.find(Needle.new(word)) else panic("the text has the word")
-  around(field, Span { start, end: start + word.size }, [Needle.new(word)]).marked()
+  start = field.find(Term.new(word)) else panic("the text has the word")
+  around(field, Span { start, end: start + word.size }, [Term.new(word)]).marked()
 }
 
 test "a long text is cut between words" {
@@ -20,7 +20,7 @@ test "highlights stay in place when folding changes the size" {
 }
 
 test "highlights that overlap or touch are joined" {
-  words = ["s", "heron", "er"].map(word => Needle.new(word))
+  words = ["s", "heron", "er"].map(word => Term.new(word))
   expect whole(Field.new("Herons, her"), words).marked("<", ">") == "<Herons>, h<er>"
 }
 
