@@ -8,6 +8,7 @@ pub module
 
 import unicode
 import ./src/buffer { Head }
+import ./src/counts { Counts }
 import ./src/field { Field }
 import ./src/fragments
 import ./src/index { Index }
@@ -91,17 +92,19 @@ pub fn Finder.open(edit self, title: Str, body: Str) -> WindowId {
 
   slot = @windows.find_where(window => window is none) else { @add_slot() }
   id = WindowId { slot, serial: @next_serial }
-  window = Window {
-    serial: id.serial,
-    title: Field.new(title, 2 * id.serial),
-    body: Field.new(body, 2 * id.serial + 1),
-  }
-
-  @index.add(slot, title)
-  @index.add(slot, body)
+  window = @index.refill(slot, (edit counts) => Window.new(id.serial, title, body, edit counts))
   @next_serial += 1
   @windows[slot] = window
   id
+}
+
+fn Window.new(serial: Int, title: Str, body: Str, edit counts: Counts) -> Window {
+  // The body goes first, since a long one makes the counts dense, and so quicker to add to.
+  Window {
+    serial,
+    body: Field.new(body, 2 * serial, edit counts),
+    title: Field.new(title, 2 * serial + 1, edit counts),
+  }
 }
 
 fn Finder.add_slot(edit self) -> Int {

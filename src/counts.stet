@@ -1,4 +1,7 @@
 // How many of one window's fragments are in each bucket.
+import hint
+import masks
+import cpu/simd512
 import ./fragments { Bucket, bucket_count }
 import ./hash_table { HashTable }
 
@@ -44,6 +47,29 @@ pub inline fn Counts.decrement(edit self, bucket: Bucket) -> Bool {
   remaining == 0 and @dense.is_empty()
 }
 
+// Adds `count_in(bucket)` to every bucket.
+pub inline fn Counts.add_all(edit self, count_in: fn(Bucket) -> u16) {
+  @make_dense()
+  edit dense = @dense[..bucket_count]
+  for first in 0..bucket_count by 32 {
+    var room = [u16(0); 32], added = [u16(0); 32]
+    for lane in 0..32 { room[lane] = max_dense - dense[first + lane] }
+    for lane in 0..32 { added[lane] = count_in(Bucket(first + lane)) }
+    for lane in 0..32 {
+      dense[first + lane] = max_dense - room[lane].saturating_sub(added[lane])
+    }
+
+    var overflows = masks.bitmask_x32(lane => added[lane] > room[lane])
+    while overflows != 0 {
+      hint.cold_path()
+      lane = masks.first_set_bit(overflows)
+      excess = added[lane] - room[lane]
+      _ = @sparse.update(u64(first + lane), count => count + excess)
+      overflows &= overflows - 1
+    }
+  }
+}
+
 fn Counts.make_dense(edit self) {
   if not @dense.is_empty() { return }
 
@@ -58,15 +84,16 @@ fn Counts.make_dense(edit self) {
 }
 
 // Sets `bit` in the mask of each bucket that has a fragment, or clears it if `is_set` is false.
-pub simd fn Counts.mark(self, edit masks: [u64], bit: u64, is_set: Bool) {
-  require masks.size == bucket_count
+pub simd fn Counts.mark(self, edit group: [u64], bit: u64, is_set: Bool) {
+  require group.size == bucket_count
 
+  simd512.enable()
   wanted = if is_set { bit } else { 0 }
   if @dense.size == bucket_count {
     for bucket, count in @dense {
-      masks[bucket] = (masks[bucket] & ~bit) | if count > 0 { wanted } else { 0 }
+      group[bucket] = (group[bucket] & ~bit) | if count > 0 { wanted } else { 0 }
     }
   } else {
-    for key in @sparse.keys() { masks[Int(key)] = (masks[Int(key)] & ~bit) | wanted }
+    for key in @sparse.keys() { group[Int(key)] = (group[Int(key)] & ~bit) | wanted }
   }
 }

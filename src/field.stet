@@ -2,6 +2,7 @@
 import unicode
 import ./buffer { Buffer, Head }
 import ./cases
+import ./counts { Counts }
 import ./needle { Needle, padding }
 import ./sieve { Clues, Sieve }
 
@@ -30,15 +31,20 @@ pub fn Term.new(text: Str) -> Term {
 
 pub inline fn Term.text(self) -> Str { @needle.text }
 
-// Fields that share a Head need different keys.
-pub fn Field.new(text: Str, key: Int = 0) -> Field {
+// Adds the text's fragments to `counts`. Fields that share a Head need different keys.
+pub fn Field.new(text: Str, key: Int, edit counts: Counts) -> Field {
   original = Buffer.new(text, key)
   if cases.find_resized(text, 0) is none {
-    return Field { original, folded: "", landmarks: [], sieve: Sieve.new(text) }
+    return Field { original, folded: "", landmarks: [], sieve: Sieve.new(text, edit counts) }
   }
 
   (folded, landmarks) = fold_resized(original.padded())
-  Field { original, landmarks, sieve: Sieve.new(folded[..folded.size - padding]), folded }
+  Field {
+    original,
+    landmarks,
+    sieve: Sieve.new(folded[..folded.size - padding], edit counts),
+    folded,
+  }
 }
 
 fn fold_resized(text: Str) -> (Text, List<Landmark>) {

@@ -1,3 +1,5 @@
+import ./samples { field_of }
+
 // Folding shrinks the Kelvin sign from 3 bytes to 1, and grows Ⱥ from 2 to 3.
 table Letter | text: Str {
   ascii      | "A"
@@ -9,10 +11,10 @@ table Letter | text: Str {
 
 fn spell(letters: [Letter]) -> Text { letters.map(letter => letter.text).join("") }
 
-expect Field.new("AÉ\u{212a}Ⱥ🦉").searched().trim() == "AÉkⱥ🦉"
+expect field_of("AÉ\u{212a}Ⱥ🦉").searched().trim() == "AÉkⱥ🦉"
 
 test "every boundary converts both ways" (letters: List<Letter>) {
-  field = Field.new(spell(letters))
+  field = field_of(spell(letters))
   for count in 0..=letters.size {
     prefix = spell(letters[..count])
     folded_size = unicode.fold_simple(prefix).size
@@ -27,7 +29,7 @@ test "an edited field equals a new one" (
   added: List<Letter>,
   after: List<Letter>,
 ) {
-  var field = Field.new(spell(before + removed + after)), head = Head.new()
+  var field = field_of(spell(before + removed + after)), head = Head.new()
   field.replace_range(spell(before).size, spell(before + removed).size, spell(added), edit head)
-  expect field == Field.new(spell(before + added + after))
+  expect field == field_of(spell(before + added + after))
 }

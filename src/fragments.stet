@@ -1,6 +1,8 @@
 // A fragment is three consecutive characters, whatever their case. It's known by its hash, which is
 // the number of a bucket. Fragments that share a bucket can only add to the text that gets checked.
+import masks
 import unicode
+import cpu/simd512
 
 const fragment_chars = 3
 
@@ -46,6 +48,66 @@ pub fn scripts_of(text: Str) -> u64 {
   var scripts: u64 = 0
   for character in text.chars { scripts |= script_of(code_of(character)) }
   scripts
+}
+
+pub const max_piece_size = 1280
+
+// Gives the same buckets as `for_each` for a long text, a piece at a time, and much faster. The
+// first `held` codes are the end of the last piece. The arrays have room for a vector to overrun.
+pub type Reader {
+  codes: [u16; max_piece_size + 128] = [0; max_piece_size + 128],
+  buckets: [Bucket; max_piece_size + 64] = [0; max_piece_size + 64],
+  held: Size = 0,
+}
+
+pub fn Reader.new() -> Reader { Reader {} }
+
+// Returns the buckets of the fragments that end in the first `size` bytes of `text`, and adds the
+// scripts there to `scripts`.
+pub simd fn Reader.read(edit self, text: Str, size: Size, edit scripts: u64) -> edit [Bucket] {
+  require size <= text.size, size <= max_piece_size
+
+  simd512.enable()
+  var count = @held, at: Size = 0
+  while at < size {
+    if at + 64 <= text.size {
+      // All 64 bytes are taken for ASCII, and those after the first that isn't are written over.
+      bytes = text.bytes[at..at + 64]
+      edit codes = @codes[count..count + 64]
+      for lane in 0..64 { codes[lane] = u16(bytes[lane].lower_ascii()) }
+      others = masks.bitmask_x64(lane => bytes[lane] >= 0x80)
+      letters = masks.bitmask_x64(lane => bytes[lane].is_letter())
+      if letters != 0 { scripts |= script_of('a') }
+      if others == 0 and at + 64 <= size {
+        (at, count) = (at + 64, count + 64)
+        continue
+      }
+
+      run = min(others.trailing_zeros(), size - at)
+      (at, count) = (at + run, count + run)
+    }
+
+    for character in text[at..size].chars {
+      code = code_of(character)
+      scripts |= script_of(code)
+      @codes[count] = code
+      (at, count) = (at + character.utf8_size(), count + 1)
+      if code < 0x80 { break }
+    }
+  }
+
+  @held = min(count, fragment_chars - 1)
+  found = count - @held
+  for first in 0..found by 32 {
+    codes = @codes[first..first + 34]
+    edit buckets = @buckets[first..first + 32]
+    for lane in 0..32 {
+      buckets[lane] = bucket_of(codes[lane], codes[lane + 1], codes[lane + 2])
+    }
+  }
+
+  @codes.copy_items(found, 0, @held)
+  @buckets[..found]
 }
 
 // Returns the part of a text whose fragments are touched by an edit of start..end. That's the range

@@ -48,6 +48,14 @@ pub fn Index.clear(edit self, slot: Size) {
   counts.mark(edit @groups[slot / group_size], bit_of(slot), false)
 }
 
+// Replaces all of a slot's fragments with those that `count` adds to its counts.
+pub fn Index.refill<Result>(edit self, slot: Size, count: fn(edit Counts) -> Result) -> Result {
+  @clear(slot)
+  counted = count(edit @counts[slot])
+  @counts[slot].mark(edit @groups[slot / group_size], bit_of(slot), true)
+  counted
+}
+
 // Returns the slots that have every fragment of every word. They may still lack a word, since its
 // fragments can be scattered or share a bucket with others, and a short word has none.
 pub fn Index.candidates(self, words: [Text]) -> List<Int> {

@@ -1,4 +1,5 @@
 import random
+import ./samples { field_of }
 
 expect phrase_of(" To be\tor\u{a0}not to BE ") == "to be or not to be"
 expect Query.new("to be or not to be").words.map(word => word.text()) == ["not", "to", "be", "or"]
@@ -7,7 +8,7 @@ expect Query.new(phrase_of(" ")).words.is_empty()
 fn passage_in(text: Str, phrase: Str) -> Passage? {
   query = Query.new(phrase)
   var starts = List.filled(query.words.size, 0)
-  query.best_passage(Field.new(text), edit starts)
+  query.best_passage(field_of(text), edit starts)
 }
 
 test "the phrase is preferred to an earlier cluster" {
@@ -32,7 +33,7 @@ test "leapfrogging finds the cluster that trying every place does" (seed: u64) {
 
   var starts = [0; 3]
   terms = words.map(word => Term.new(word))
-  cluster = first_cluster(Field.new(text).searched(), 0, text.size, terms, reach, edit starts)
+  cluster = first_cluster(field_of(text).searched(), 0, text.size, terms, reach, edit starts)
   expect cluster?.end == first_end
   if cluster is some(span) {
     expect span.end - span.start <= reach

@@ -4,7 +4,9 @@
 // block, or in the `overlap` after it. An edit only sets bits, since a bit too many is harmless,
 // and a chunk of blocks is built again once enough of it has changed.
 import masks
-import ./fragments { Bucket }
+import cpu/simd512
+import ./counts { Counts }
+import ./fragments { Bucket, Reader, bucket_count }
 
 // A match of up to this size is found from the block that it starts in.
 pub const overlap = 128
@@ -55,33 +57,104 @@ pub fn Clues.add(edit self, text: Str) {
   })
 }
 
-pub fn Sieve.new(text: Str) -> Sieve {
-  Sieve { chunks: if text.size < min_text_size { [] } else { chunks_of(text, 0, text.size) } }
+// Also adds the text's fragments to `counts`, since one pass can do both jobs in the time of one.
+pub fn Sieve.new(text: Str, edit counts: Counts) -> Sieve {
+  if text.size >= min_text_size {
+    return Sieve { chunks: chunks_of(text, 0, text.size, edit counts) }
+  }
+
+  fragments.for_each(text, bucket => { _ = counts.increment(bucket) })
+  Sieve { chunks: [] }
 }
 
-fn chunks_of(text: Str, start: Size, end: Size) -> List<Chunk> {
-  count = (end - start).ceil_div(max_chunk_size)
-  List.filled_by(count, number => {
-    from = text.first_bytes(start + (end - start) / count * number).size
-    to = if number == count - 1 {
-      end
-    } else {
-      text.first_bytes(start + (end - start) / count * (number + 1)).size
-    }
+// A Tally has an entry for each bucket, for 16 blocks at a time. Its lowest bit is for the block
+// before those, the next 16 are for them, and the rest count their fragments. So a fragment takes
+// one store, and the stores are what limits the speed.
+type Tally = [u32; bucket_count]
 
-    Chunk.new(text, from, to)
-  })
+const blocks_in_tally = 16
+const count_shift = blocks_in_tally + 1
+
+fn chunks_of(text: Str, start: Size, end: Size, edit counts: Counts) -> List<Chunk> {
+  var chunks = List<Chunk>(), tally: Tally = [0; bucket_count], reader = Reader.new(), from = start
+  for remaining in reverse 1..=(end - start).ceil_div(max_chunk_size) {
+    var chunk = Chunk.empty(text[from..].first_bytes((end - from) / remaining), from)
+    chunk.fill(text, edit reader, edit tally, edit counts)
+    from = chunk.end()
+    chunks.push(chunk)
+  }
+
+  chunks
 }
 
-fn Chunk.new(text: Str, start: Size, end: Size) -> Chunk {
+// An edit has brought the index's counts up to date already.
+fn uncounted_chunks_of(text: Str, start: Size, end: Size) -> List<Chunk> {
+  var unused = Counts.new(0)
+  chunks_of(text, start, end, edit unused)
+}
+
+// Divides a chunk's own text into blocks.
+fn Chunk.empty(part: Str, start: Size) -> Chunk {
   var chunk = Chunk { start }
-  block_size = max((end - start).ceil_div(blocks_in_chunk), min_block_size)
-  for block in 0..blocks_in_chunk {
-    chunk.bounds[block + 1] = u32(text[start..end].first_bytes((block + 1) * block_size).size)
-    chunk.cover(text, block, start, end)
+  block_size = max(part.size.ceil_div(blocks_in_chunk), min_block_size)
+  for block in 1..=blocks_in_chunk {
+    chunk.bounds[block] = u32(part.first_bytes(block * block_size).size)
   }
 
   chunk
+}
+
+fn Chunk.fill(edit self, text: Str, edit reader: Reader, edit tally: Tally, edit counts: Counts) {
+  for first in 0..blocks_in_chunk by blocks_in_tally {
+    if @bound(first) == @end() { break }
+
+    for block in first..first + blocks_in_tally {
+      buckets = reader.read(text[@bound(block)..], @bound(block + 1) - @bound(block), edit @scripts)
+      bit = u32(2) << (block - first)
+      shared = if block == 0 { 0 } else { min(overlap, buckets.size) }
+      add_to(edit tally, buckets[..shared], bit | (bit >> 1))
+      add_to(edit tally, buckets[shared..], bit)
+    }
+
+    @drain(edit tally, first, edit counts)
+  }
+
+  // The last blocks overlap the next chunk.
+  for block in reverse 0..blocks_in_chunk {
+    if @bound(block + 1) + overlap <= @end() { break }
+    @cover(text, block, @end(), @end())
+  }
+}
+
+// The blocks of one tally have fewer than 2^15 fragments, so a count can't wrap.
+fn add_to(edit tally: Tally, buckets: [Bucket], bits: u32) {
+  var done: Size = 0
+  while done + 8 <= buckets.size {
+    for next in 0..8 {
+      bucket = buckets[done + next]
+      tally[bucket] = (tally[bucket] | bits) + (1 << count_shift)
+    }
+
+    done += 8
+  }
+
+  for bucket in buckets[done..] { tally[bucket] = (tally[bucket] | bits) + (1 << count_shift) }
+}
+
+// Empties the tally of the blocks from `first` into the rows and the counts.
+simd fn Chunk.drain(edit self, edit tally: Tally, first: masks.Lane64, edit counts: Counts) {
+  simd512.enable()
+  counts.add_all(bucket => u16(tally[bucket] >> count_shift))
+  turn = (first + 63) % 64
+  for row in 0..row_count {
+    var bits: u32 = 0
+    for fold in 0..bucket_count / row_count {
+      bits |= tally[fold * row_count + row]
+      tally[fold * row_count + row] = 0
+    }
+
+    @rows[row] |= u64(bits % (1 << count_shift)).rotate_left(turn)
+  }
 }
 
 inline fn Chunk.bound(self, block: Int) -> Size { @start + @bounds[block] }
@@ -104,7 +177,7 @@ fn Chunk.cover(edit self, text: Str, block: masks.Lane64, start: Int, end: Int) 
 // Follows an edit that has replaced start..old_end with what's now start..new_end of `text`.
 pub fn Sieve.update(edit self, text: Str, start: Size, old_end: Size, new_end: Size) {
   if @chunks.is_empty() {
-    self = Sieve.new(text)
+    if text.size >= min_text_size { @chunks = uncounted_chunks_of(text, 0, text.size) }
     return
   }
 
@@ -157,7 +230,7 @@ fn Sieve.rebuild(edit self, text: Str, first: Int, last: Int, end: Size) {
   @chunks.replace_range(
     from,
     to + 1,
-    chunks_of(text, @chunks[from].start, if to > last { @chunks[to].end() } else { end }),
+    uncounted_chunks_of(text, @chunks[from].start, if to > last { @chunks[to].end() } else { end }),
   )
 }
 

@@ -33,7 +33,10 @@ fn gibberish(edit rng: random.Rng, count: Int) -> Text {
 test "each block covers its text after any edits" (seed: u64) {
   var rng = random.new(seed), text = gibberish(edit rng, 1500)
   cuts = [0, 600, 650, 1100, text.size].map(at => text.first_bytes(at).size)
-  var sieve = Sieve { chunks: List.filled_by(4, n => Chunk.new(text, cuts[n], cuts[n + 1])) }
+  var sieve = Sieve {
+    chunks: [0, 1, 2, 3].flat_map(n => uncounted_chunks_of(text, cuts[n], cuts[n + 1])),
+  }
+
   expect_covers(sieve, text)
   for _ in 0..8 {
     start = text.first_bytes(rng.between(0, text.size + 100)).size
@@ -44,6 +47,28 @@ test "each block covers its text after any edits" (seed: u64) {
     sieve.update(text, start, end, start + added.size)
     expect_covers(sieve, text)
   }
+}
+
+fn sieve_of(text: Str) -> Sieve {
+  var counts = Counts.new(0)
+  Sieve.new(text, edit counts)
+}
+
+// The last text has one fragment more often than 16 bits can count.
+test "a new sieve counts just the fragments that for_each visits" {
+  var rng = random.new(1), counts = Counts.new(0)
+  text = each(
+    "ab",
+    gibberish(edit rng, 1800),
+    gibberish(edit rng, 70_000),
+    "🦉Λ".repeat(25_000),
+    "a".repeat(150_000),
+  )
+  expect_covers(Sieve.new(text, edit counts), text)
+  fragments.for_each(text, bucket => { _ = counts.decrement(bucket) })
+  var group = List.filled(bucket_count, u64(0))
+  counts.mark(edit group, 1, true)
+  expect group.all(mask => mask == 0)
 }
 
 fn offered(sieve: Sieve, text: Str, wanted: Str) -> Int {
@@ -59,14 +84,14 @@ fn offered(sieve: Sieve, text: Str, wanted: Str) -> Int {
 
 test "little of a long text is offered, and none for another script" {
   text = "{"reeds ".repeat(20_000)}heron{" reeds".repeat(20_000)}"
-  sieve = Sieve.new(text)
+  sieve = sieve_of(text)
   expect_covers(sieve, text)
   expect 0 < offered(sieve, text, "HERON") < 2500
   expect offered(sieve, text, "λ") == 0 and offered(sieve, text, "z") == text.size
 }
 
 test "a terminal that scrolls keeps few chunks, and loses the bits of old lines" {
-  var text = "old line\n".repeat(9000), sieve = Sieve.new(text)
+  var text = "old line\n".repeat(9000), sieve = sieve_of(text)
   for _ in 0..100 {
     text.add("new text\n".repeat(100))
     sieve.update(text, 81_000, 81_000, 81_900)

@@ -1,5 +1,7 @@
+import ./samples { field_of }
+
 fn shown(text: Str, word: Str) -> Text {
-  field = Field.new(text)
+  field = field_of(text)
   start = field.find(Term.new(word)) else panic("the text has the word")
   around(field, Span { start, end: start + word.size }, [Term.new(word)]).marked()
 }
@@ -21,7 +23,7 @@ test "highlights stay in place when folding changes the size" {
 
 test "highlights that overlap or touch are joined" {
   words = ["s", "heron", "er"].map(word => Term.new(word))
-  expect whole(Field.new("Herons, her"), words).marked("<", ">") == "<Herons>, h<er>"
+  expect whole(field_of("Herons, her"), words).marked("<", ">") == "<Herons>, h<er>"
 }
 
 test "a marked snippet is one line, with no control characters" {
