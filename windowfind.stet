@@ -8,6 +8,7 @@ pub module
 
 import unicode
 import ./src/buffer { Head }
+import ./src/changes { Change }
 import ./src/counts { Counts }
 import ./src/field { Field }
 import ./src/fragments
@@ -144,17 +145,33 @@ pub fn Finder.edit_body(edit self, id: WindowId, start: Int, end: Int, replaceme
     fail BadRange { start, end, body_size: window.body.text().size }
   }
 
-  splice(edit window.body, edit @index, edit @head, id.slot, start, end, replacement)
+  change = Change { start, removed: end - start, added: replacement }
+  splice(edit window.body, edit @index, edit @head, id.slot, change)
 }
 
-// Replaces a window's body, for a caller that knows the new text but not the edit. What the old and
-// new texts share at their start and their end isn't indexed again.
+// Replaces a window's body, for a caller that knows the new text but not the edit. Only the places
+// that differ are indexed again, unless that's most of it.
 pub fn Finder.set_body(edit self, id: WindowId, body: Str) fails NotOpen {
   tested claim if (old self).is_open(id) { succeeds and @body(id) == body } else { fails }
   claim @title(id) == (old self).title(id) and @changed_only(id, old self)
 
   edit window = window_of(edit @windows, id) else fail NotOpen {}
-  rewrite(edit window.body, edit @index, edit @head, id.slot, body)
+  found = changes.between(window.body.text(), body)
+
+  // A whole text is indexed over twice as fast, for each byte, as an edit is.
+  if 2 * found.sum(change => change.removed + change.added.size)
+      <= window.title.text().size + body.size {
+    for change in found {
+      splice(edit window.body, edit @index, edit @head, id.slot, change)
+    }
+  } else {
+    @head.forget(window.body.original)
+    @head.forget(window.title.original)
+    window = @index.refill(
+      id.slot,
+      (edit counts) => Window.new(id.serial, window.title.text(), body, edit counts),
+    )
+  }
 }
 
 pub fn Finder.set_title(edit self, id: WindowId, title: Str) fails NotOpen {
@@ -162,36 +179,17 @@ pub fn Finder.set_title(edit self, id: WindowId, title: Str) fails NotOpen {
   claim @body(id) == (old self).body(id) and @changed_only(id, old self)
 
   edit window = window_of(edit @windows, id) else fail NotOpen {}
-  rewrite(edit window.title, edit @index, edit @head, id.slot, title)
-}
-
-fn rewrite(edit field: Field, edit index: Index, edit head: Head, slot: Size, text: Str) {
-  start = field.text().common_prefix(text).size
-  kept = field.text()[start..].common_suffix(text[start..]).size
-  splice(
-    edit field,
-    edit index,
-    edit head,
-    slot,
-    start,
-    field.text().size - kept,
-    text[start..text.size - kept],
-  )
+  for change in changes.between(window.title.text(), title) {
+    splice(edit window.title, edit @index, edit @head, id.slot, change)
+  }
 }
 
 // Every edit comes through here, which keeps the index in step with the text.
-fn splice(
-  edit field: Field,
-  edit index: Index,
-  edit head: Head,
-  slot: Size,
-  start: Int,
-  end: Int,
-  text: Str,
-) {
-  index.remove(slot, fragments.touched_by(field.text(), start, end))
-  field.replace_range(start, end, text, edit head)
-  index.add(slot, fragments.touched_by(field.text(), start, start + text.size))
+fn splice(edit field: Field, edit index: Index, edit head: Head, slot: Size, change: Change) {
+  Change { start, removed, added } = change
+  index.remove(slot, fragments.touched_by(field.text(), start, start + removed))
+  field.replace_range(start, start + removed, added, edit head)
+  index.add(slot, fragments.touched_by(field.text(), start, start + added.size))
 }
 
 // Returns the windows that have every word of `typed` in their title or body, ignoring case. A word
