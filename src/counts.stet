@@ -48,13 +48,13 @@ pub inline fn Counts.decrement(edit self, bucket: Bucket) -> Bool {
 }
 
 // Adds `count_in(bucket)` to every bucket.
-pub inline fn Counts.add_all(edit self, count_in: fn(Bucket) -> u16) {
+pub inline fn Counts.add_all(edit self, count_in: fn(Int) -> u16) {
   @make_dense()
   edit dense = @dense[..bucket_count]
   for first in 0..bucket_count by 32 {
     var room = [u16(0); 32], added = [u16(0); 32]
     for lane in 0..32 { room[lane] = max_dense - dense[first + lane] }
-    for lane in 0..32 { added[lane] = count_in(Bucket(first + lane)) }
+    for lane in 0..32 { added[lane] = count_in(first + lane) }
     for lane in 0..32 {
       dense[first + lane] = max_dense - room[lane].saturating_sub(added[lane])
     }

@@ -5,6 +5,7 @@ import unicode
 import cpu/simd512
 
 const fragment_chars = 3
+pub const long_fragment_chars = fragment_chars + 1
 
 // A count for every bucket fits in the processor's first cache.
 pub const bucket_count = 8192
@@ -24,17 +25,38 @@ inline fn code_of(character: Char) -> u16 {
 }
 
 // Of 1,500 random sets of multipliers, these spread the fragments of English and Greek best.
-inline fn bucket_of(first: u16, second: u16, third: u16) -> Bucket {
-  (first *% 41937 +% second *% 17185 +% third *% 34333) >> 3
+inline fn hash_of(first: u16, second: u16, third: u16) -> u16 {
+  first *% 41937 +% second *% 17185 +% third *% 34333
+}
+
+inline fn bucket_of(hash: u16) -> Bucket { hash >> 3 }
+
+// A long fragment is a fragment with the character before it. Only the sieve uses these.
+inline fn long_bucket_of(before: u16, hash: u16) -> Bucket {
+  bucket_of(hash *% 53453 +% before *% 57543)
 }
 
 // Visits a text's fragments in order, with repeats. A text of under three characters has none.
 pub inline fn for_each(text: Str, visit: fn(Bucket)) {
-  var first: u16 = 0, second: u16 = 0, missing = fragment_chars - 1
+  for_each_hash(text, (_, hash) => visit(bucket_of(hash)))
+}
+
+// Visits the long fragments as well.
+pub inline fn for_each_of_either_size(text: Str, visit: fn(Bucket)) {
+  var is_first = true
+  for_each_hash(text, (before, hash) => {
+    visit(bucket_of(hash))
+    if not is_first { visit(long_bucket_of(before, hash)) }
+    is_first = false
+  })
+}
+
+inline fn for_each_hash(text: Str, visit: fn(u16, u16)) {
+  var before: u16 = 0, first: u16 = 0, second: u16 = 0, missing = fragment_chars - 1
   for next in text.chars {
     third = code_of(next)
-    if missing > 0 { missing -= 1 } else { visit(bucket_of(first, second, third)) }
-    (first, second) = (second, third)
+    if missing > 0 { missing -= 1 } else { visit(before, hash_of(first, second, third)) }
+    (before, first, second) = (first, second, third)
   }
 }
 
@@ -52,19 +74,21 @@ pub fn scripts_of(text: Str) -> u64 {
 
 pub const max_piece_size = 1280
 
-// Gives the same buckets as `for_each` for a long text, a piece at a time, and much faster. The
-// first `held` codes are the end of the last piece. The arrays have room for a vector to overrun.
+// Hashes a long text a piece at a time, and much faster than `for_each` does. The first `held`
+// codes are the end of the last piece, or at first a 0. The arrays have room for a vector to
+// overrun.
 pub type Reader {
   codes: [u16; max_piece_size + 128] = [0; max_piece_size + 128],
-  buckets: [Bucket; max_piece_size + 64] = [0; max_piece_size + 64],
-  held: Size = 0,
+  held: Size = 1,
+  pub readonly buckets: [Bucket; max_piece_size + 64] = [0; max_piece_size + 64],
+  pub readonly long_buckets: [Bucket; max_piece_size + 64] = [0; max_piece_size + 64],
 }
 
 pub fn Reader.new() -> Reader { Reader {} }
 
-// Returns the buckets of the fragments that end in the first `size` bytes of `text`, and adds the
-// scripts there to `scripts`.
-pub simd fn Reader.read(edit self, text: Str, size: Size, edit scripts: u64) -> edit [Bucket] {
+// Finds both buckets of each fragment that ends in the first `size` bytes of `text`, and returns
+// how many there are. It adds the scripts there to `scripts`.
+pub simd fn Reader.read(edit self, text: Str, size: Size, edit scripts: u64) -> Size {
   require size <= text.size, size <= max_piece_size
 
   simd512.enable()
@@ -96,27 +120,30 @@ pub simd fn Reader.read(edit self, text: Str, size: Size, edit scripts: u64) -> 
     }
   }
 
-  @held = min(count, fragment_chars - 1)
+  @held = min(count, fragment_chars)
   found = count - @held
   for first in 0..found by 32 {
-    codes = @codes[first..first + 34]
+    codes = @codes[first..first + 35]
     edit buckets = @buckets[first..first + 32]
+    edit long_buckets = @long_buckets[first..first + 32]
     for lane in 0..32 {
-      buckets[lane] = bucket_of(codes[lane], codes[lane + 1], codes[lane + 2])
+      hash = hash_of(codes[lane + 1], codes[lane + 2], codes[lane + 3])
+      buckets[lane] = bucket_of(hash)
+      long_buckets[lane] = long_bucket_of(codes[lane], hash)
     }
   }
 
   @codes.copy_items(found, 0, @held)
-  @buckets[..found]
+  found
 }
 
-// Returns the part of a text whose fragments are touched by an edit of start..end. That's the range
-// and up to two characters on each side.
-pub fn touched_by(text: Str, start: Int, end: Int) -> Str {
+// Returns the part of a text whose fragments of `chars` characters are touched by an edit of
+// start..end. That's the range, and one character fewer than that on each side.
+pub fn touched_by(text: Str, start: Int, end: Int, chars: Int = fragment_chars) -> Str {
   require 0 <= start <= end <= text.size, text.is_boundary(start), text.is_boundary(end)
 
   var before = text[..start], after = text[end..]
-  for _ in 1..fragment_chars {
+  for _ in 1..chars {
     _ = before.next_back()
     _ = after.next_char()
   }
@@ -127,3 +154,4 @@ pub fn touched_by(text: Str, start: Int, end: Int) -> Str {
 expect touched_by("abcdefg", 3, 4) == "bcdef"
 expect touched_by("a日本語のb", 7, 7) == "日本語の"
 expect touched_by("ab", 1, 1) == "ab"
+expect touched_by("abcdefghi", 4, 5, long_fragment_chars) == "bcdefgh"

@@ -2,16 +2,20 @@ import random
 
 const letters: List<Char> = "abcXYZ@[`\{ \u{7f}\u{80}ÉΣ\u{212a}日𐐀".char_list()
 
-test "a Reader gives the buckets that for_each does, however the text is cut" (seed: u64) {
+test "a Reader gives the buckets that a plain loop does, however the text is cut" (seed: u64) {
   var rng = random.new(seed), expected = List<Bucket>(), found = List<Bucket>()
   variety = rng.between(1, letters.size)
   text = Text.from_chars(List.filled_by(400, _ => letters[rng.below(variety)]))
-  for_each(text, bucket => expected.push(bucket))
+  for_each_of_either_size(text, bucket => expected.push(bucket))
 
   var reader = Reader.new(), rest = text[..], scripts: u64 = 0
   while not rest.is_empty() {
     size = rest.first_bytes(rng.below(if rng.chance(0.5) { 5 } else { 200 })).size
-    found.extend(reader.read(rest, size, edit scripts))
+    for at in 0..reader.read(rest, size, edit scripts) {
+      found.push(reader.buckets[at])
+      if found.size > 1 { found.push(reader.long_buckets[at]) }
+    }
+
     rest = rest[size..]
   }
 

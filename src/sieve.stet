@@ -1,17 +1,17 @@
 // Says which blocks of a long text could have a match, so that a search needn't read the others.
 //
-// A block has a bit for each row of buckets. It's set if one of that row's fragments lies in the
-// block, or in the `overlap` after it. An edit only sets bits, since a bit too many is harmless,
-// and a chunk of blocks is built again once enough of it has changed.
+// A block has a bit for each row of buckets. It's set if one of that row's fragments, short or
+// long, lies in the block or in the `overlap` after it. An edit only sets bits, since a bit too
+// many is harmless, and a chunk of blocks is built again once enough of it has changed.
 import masks
 import cpu/simd512
 import ./counts { Counts }
-import ./fragments { Bucket, Reader, bucket_count }
+import ./fragments { Bucket, Reader, bucket_count, long_fragment_chars }
 
 // A match of up to this size is found from the block that it starts in.
 pub const overlap = 128
 
-const row_count = 2048
+const row_count = 4096
 const blocks_in_chunk = 64
 const min_block_size = 256
 const max_chunk_size = 72 * 1024
@@ -49,7 +49,7 @@ pub fn Clues.new() -> Clues { Clues {} }
 // Adds a text that has to lie within `overlap` of the start of a match.
 pub fn Clues.add(edit self, text: Str) {
   @scripts |= fragments.scripts_of(text)
-  fragments.for_each(text, bucket => {
+  fragments.for_each_of_either_size(text, bucket => {
     if @count < max_clues {
       @rows[@count] = row_of(bucket)
       @count += 1
@@ -68,7 +68,7 @@ pub fn Sieve.new(text: Str, edit counts: Counts) -> Sieve {
 }
 
 // A Tally has an entry for each bucket, for 16 blocks at a time. Its lowest bit is for the block
-// before those, the next 16 are for them, and the rest count their fragments. So a fragment takes
+// before those, the next 16 are for them, and the rest count their fragments. So a bucket takes
 // one store, and the stores are what limits the speed.
 type Tally = [u32; bucket_count]
 
@@ -109,11 +109,11 @@ fn Chunk.fill(edit self, text: Str, edit reader: Reader, edit tally: Tally, edit
     if @bound(first) == @end() { break }
 
     for block in first..first + blocks_in_tally {
-      buckets = reader.read(text[@bound(block)..], @bound(block + 1) - @bound(block), edit @scripts)
+      count = reader.read(text[@bound(block)..], @bound(block + 1) - @bound(block), edit @scripts)
       bit = u32(2) << (block - first)
-      shared = if block == 0 { 0 } else { min(overlap, buckets.size) }
-      add_to(edit tally, buckets[..shared], bit | (bit >> 1))
-      add_to(edit tally, buckets[shared..], bit)
+      shared = if block == 0 { 0 } else { min(overlap, count) }
+      add_to(edit tally, reader, 0, shared, bit | (bit >> 1))
+      add_to(edit tally, reader, shared, count, bit)
     }
 
     @drain(edit tally, first, edit counts)
@@ -126,19 +126,23 @@ fn Chunk.fill(edit self, text: Str, edit reader: Reader, edit tally: Tally, edit
   }
 }
 
-// The blocks of one tally have fewer than 2^15 fragments, so a count can't wrap.
-fn add_to(edit tally: Tally, buckets: [Bucket], bits: u32) {
+// The blocks of one tally have fewer than 2^15 fragments, so a count fits above the bits.
+fn add_to(edit tally: Tally, reader: Reader, start: Size, end: Size, bits: u32) {
+  buckets = reader.buckets[start..end]
+  long_buckets = reader.long_buckets[start..end]
   var done: Size = 0
   while done + 8 <= buckets.size {
     for next in 0..8 {
       bucket = buckets[done + next]
       tally[bucket] = (tally[bucket] | bits) + (1 << count_shift)
+      tally[long_buckets[done + next]] |= bits
     }
 
     done += 8
   }
 
   for bucket in buckets[done..] { tally[bucket] = (tally[bucket] | bits) + (1 << count_shift) }
+  for bucket in long_buckets[done..] { tally[bucket] |= bits }
 }
 
 // Empties the tally of the blocks from `first` into the rows and the counts.
@@ -169,9 +173,10 @@ fn Chunk.cover(edit self, text: Str, block: masks.Lane64, start: Int, end: Int) 
   // A change in the overlap moves the text that's in it.
   covered = text[from..].first_bytes(to - from + overlap)
   changed_end = if end < to { end - from } else { covered.size }
-  touched = fragments.touched_by(covered, min(max(start - from, 0), changed_end), changed_end)
+  changed_start = min(max(start - from, 0), changed_end)
+  touched = fragments.touched_by(covered, changed_start, changed_end, long_fragment_chars)
   @scripts |= fragments.scripts_of(touched)
-  fragments.for_each(touched, bucket => { @rows[row_of(bucket)] |= u64(1) << block })
+  fragments.for_each_of_either_size(touched, bucket => { @rows[row_of(bucket)] |= u64(1) << block })
 }
 
 // Follows an edit that has replaced start..old_end with what's now start..new_end of `text`.

@@ -12,7 +12,7 @@ fn expect_covers(sieve: Sieve, text: Str) {
       if from == to { continue }
       covered = text[from..].first_bytes(to - from + overlap)
       var is_covered = fragments.scripts_of(covered) & ~chunk.scripts == 0
-      fragments.for_each(covered, bucket => {
+      fragments.for_each_of_either_size(covered, bucket => {
         if chunk.rows[row_of(bucket)] & (u64(1) << block) == 0 { is_covered = false }
       })
 
@@ -88,6 +88,11 @@ test "little of a long text is offered, and none for another script" {
   expect_covers(sieve, text)
   expect 0 < offered(sieve, text, "HERON") < 2500
   expect offered(sieve, text, "λ") == 0 and offered(sieve, text, "z") == text.size
+}
+
+test "a phrase whose fragments are everywhere is ruled out by its long ones" {
+  text = "the reed more ".repeat(2000)
+  expect offered(sieve_of(text), text, "the more") == 0
 }
 
 test "a terminal that scrolls keeps few chunks, and loses the bits of old lines" {
