@@ -10,7 +10,7 @@ import unicode
 import ./src/buffer { Head }
 import ./src/changes { Change }
 import ./src/counts { Counts }
-import ./src/field { Field }
+import ./src/field as fields { Field }
 import ./src/fragments
 import ./src/index { Index }
 import ./src/query as queries { Query }
@@ -29,7 +29,7 @@ pub type Closeness = queries.Closeness
 pub type Snippet = snippet.Snippet
 
 // The bytes start..end of a text.
-pub type Span = queries.Span
+pub type Span = fields.Span
 
 // A window that has every word of a query.
 pub data Hit {
@@ -222,19 +222,26 @@ pub fn Finder.search(self, typed: Str) -> List<Hit> {
 
 // Checks a candidate against its text, and returns none if it lacks a word.
 fn Window.hit(self, slot: Size, query: Query, edit starts: [Int]) -> Hit? {
-  passage = query.best_passage(@body, edit starts)
-  focus = passage?.span else try @telling_word(query)
-  title_words = query.words.count(word => @title.find(word) is not none)
+  anchor = query.anchor_in(@body)
+  passage = query.best_passage(@body, anchor, edit starts)
+  focus = passage?.span else try @telling_word(query, anchor)
+  title = snippet.whole(@title, query.words)
+  title_words = if title.highlights.is_empty() {
+    0
+  } else {
+    query.words.count(word => @title.find(word) is not none)
+  }
+
   in_body = passage?.closeness else :scattered
   in_title = if title_words == query.words.size {
-    query.best_passage(@title, edit starts)?.closeness else :scattered
+    query.best_passage(@title, query.anchor_in(@title), edit starts)?.closeness else :scattered
   } else {
     Closeness.scattered
   }
 
   Hit {
     window: WindowId { slot, serial: @serial },
-    title: snippet.whole(@title, query.words),
+    title,
     excerpt: snippet.around(@body, focus, query.words),
     title_words,
     closeness: if Int(in_title) < Int(in_body) { in_title } else { in_body },
@@ -243,20 +250,16 @@ fn Window.hit(self, slot: Size, query: Query, edit starts: [Int]) -> Hit? {
 
 // Chooses what to show of a body that has no passage with every word, or returns none if the window
 // lacks a word. One that the title doesn't show tells the user most, and then a long one does.
-fn Window.telling_word(self, query: Query) -> Span? {
+fn Window.telling_word(self, query: Query, anchor: Span?) -> Span? {
   var chosen: Span? = none
-  for word in query.words {
+  for number, word in query.words {
     if @title.find(word) is not none { continue }
-    start = try @body.find(word)
-    if chosen is none { chosen = Span { start, end: start + word.text().size } }
+    found = try if number == 0 { anchor } else { @body.find(word) }
+    if chosen is none { chosen = found }
   }
 
   if chosen is not none { return chosen }
-  for word in query.words {
-    start = @body.find(word) else continue
-    return Span { start, end: start + word.text().size }
-  }
-
+  for word in query.words { return @body.find(word) else continue }
   Span { start: 0, end: 0 }
 }
 

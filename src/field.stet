@@ -20,6 +20,9 @@ pub type Field {
   pub readonly sieve: Sieve,
 }
 
+// The bytes start..end of a text.
+pub data Span { start: Int, end: Int }
+
 // A folded word or phrase, made ready to be looked for in any field.
 pub type Term { pub readonly needle: Needle, clues: Clues }
 
@@ -70,12 +73,14 @@ pub inline fn Field.searched(self) -> Str {
 
 pub inline fn Field.searched_size(self) -> Int { @searched().size - padding }
 
-// Returns where the first match at or after `from` starts in the searched text.
-pub fn Field.find(self, term: Term, from: Size = 0) -> Int? {
+// Returns the first match at or after `from` in the searched text.
+pub fn Field.find(self, term: Term, from: Size = 0) -> Span? {
   size = @searched_size()
-  @sieve.first(term.clues, from, size, (start, end) => {
+  found = try @sieve.first(term.clues, from, size, (start, end) => {
     term.needle.find(@searched(), start, min(end + term.text().size - 1, size))
   })
+
+  Span { start: found, end: found + term.text().size }
 }
 
 // Converts a character boundary in the text to the same one in the searched text.

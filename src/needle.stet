@@ -45,30 +45,31 @@ pub fn Needle.new(text: Str) -> Needle {
 
 // Returns the start of the first match inside from..end. The text has to be padded after `end`, and
 // can't have a character that folding resizes.
-pub simd fn Needle.find(self, text: Str, from: Size, end: Size) -> Int? {
-  simd512.enable()
-  var at = from
-  loop {
-    at = try @first_candidate(text.bytes, at, end - @text.size, _ => true)
-    if @is_exact { return at }
+pub inline fn Needle.find(self, text: Str, from: Size, end: Size) -> Int? {
+  candidate = try @first_candidate(text.bytes, from, end - @text.size)
+  if @is_exact { candidate } else { @confirm(text, candidate, end) }
+}
 
-    // Twice the needle's size is checked at once, so that a long one still takes linear time.
+// Returns the first match from a candidate on. Twice the needle's size is checked at once, so that
+// a long one still takes linear time.
+fn Needle.confirm(self, text: Str, candidate: Size, end: Size) -> Int? {
+  var at = candidate
+  loop {
     stretch = text[at..].first_bytes(min(2 * @text.size, end - at))
     if unicode.fold_simple(stretch).bytes.find_bytes(@text) is some(offset) { return at + offset }
-    at += max(stretch.size - @text.size, 0) + 1
+    at = try @first_candidate(
+      text.bytes,
+      at + max(stretch.size - @text.size, 0) + 1,
+      end - @text.size,
+    )
   }
 }
 
-// Returns the first candidate from `from` to `last` that `accept` returns true for.
-inline fn Needle.first_candidate(
-  self,
-  bytes: [u8],
-  from: Size,
-  last: Int,
-  accept: fn(Int) -> Bool,
-) -> Int? {
+// Returns the first candidate from `from` to `last`.
+simd fn Needle.first_candidate(self, bytes: [u8], from: Size, last: Int) -> Int? {
   require last <= bytes.size - padding
 
+  simd512.enable()
   offsets = @probes
   var wanted = [[u8(0); 64]; 4], fixed = [[u8(0); 64]; 4]
   for probe in 0..4 {
@@ -91,7 +92,7 @@ inline fn Needle.first_candidate(
     while places != 0 {
       lane = masks.first_set_bit(places)
       if at + lane > last { return none }
-      if @has_head(stretch[lane..lane + head_size]) and accept(at + lane) { return at + lane }
+      if @has_head(stretch[lane..lane + head_size]) { return at + lane }
       places = masks.clear_first_set_bit(places)
     }
 

@@ -1,14 +1,11 @@
 // What the user typed, case-folded and split at whitespace, and where a field matches it. Places
 // are those of the field's searched text.
 import unicode
-import ./field { Field, Term }
+import ./field { Field, Span, Term }
 import ./sieve { Clues }
 
 // Words are near each other if they fit in this many bytes more than the phrase takes.
 const nearby_slack = 60
-
-// The bytes start..end of a text.
-pub data Span { start: Int, end: Int }
 
 // How close together a text has all of a query's words, best first.
 pub type Closeness = phrase | nearby | scattered
@@ -40,29 +37,32 @@ pub fn Query.new(phrase: Str) -> Query {
   }
 }
 
+// Returns the first place of the longest word, which any passage has to reach.
+pub inline fn Query.anchor_in(self, field: Field) -> Span? { field.find(try @words.first()) }
+
 // Returns the first place that has the whole phrase, or else the first with every word nearby.
 // `starts` is room to work in, with an item for each word.
-pub fn Query.best_passage(self, field: Field, edit starts: [Int]) -> Passage? {
+pub fn Query.best_passage(self, field: Field, anchor: Span?, edit starts: [Int]) -> Passage? {
   phrase = try @phrase
-  if @words[0].text().size == phrase.text().size {
-    start = try field.find(phrase)
-    return Passage { span: Span { start, end: start + phrase.text().size }, closeness: :phrase }
+  longest = try anchor
+  if longest.end - longest.start == phrase.text().size {
+    return Passage { span: longest, closeness: :phrase }
   }
 
   (text, size) = (field.searched(), field.searched_size())
   reach = phrase.text().size + nearby_slack
+  from = max(longest.end - reach, 0)
   cluster = try if reach > sieve.overlap {
-    first_cluster(text, 0, size, @words, reach, edit starts)
+    first_cluster(text, from, size, @words, reach, edit starts)
   } else {
-    field.sieve.first(@cluster_clues, 0, size, (start, end) => {
+    field.sieve.first(@cluster_clues, from, size, (start, end) => {
       first_cluster(text, start, min(end + reach, size), @words, reach, edit starts)
     })
   }
 
   // The phrase is a cluster too, so it can't come before the first one.
-  start = field.find(phrase, cluster.start)
-    else return Passage { span: cluster, closeness: :nearby }
-  Passage { span: Span { start, end: start + phrase.text().size }, closeness: :phrase }
+  span = field.find(phrase, cluster.start) else return Passage { span: cluster, closeness: :nearby }
+  Passage { span, closeness: :phrase }
 }
 
 // Returns the first span inside from..to of at most `reach` bytes that has every word. The words

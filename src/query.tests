@@ -8,7 +8,8 @@ expect Query.new(phrase_of(" ")).words.is_empty()
 fn passage_in(text: Str, phrase: Str) -> Passage? {
   query = Query.new(phrase)
   var starts = List.filled(query.words.size, 0)
-  query.best_passage(field_of(text), edit starts)
+  field = field_of(text)
+  query.best_passage(field, query.anchor_in(field), edit starts)
 }
 
 test "the phrase is preferred to an earlier cluster" {

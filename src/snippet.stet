@@ -1,6 +1,5 @@
 // A piece of a window's text, with the query's words highlighted.
-import ./field { Field, Term }
-import ./query { Span }
+import ./field { Field, Span, Term }
 
 // The most that's shown on each side of a match, in bytes.
 const context_size = 40

@@ -2,8 +2,8 @@ import ./samples { field_of }
 
 fn shown(text: Str, word: Str) -> Text {
   field = field_of(text)
-  start = field.find(Term.new(word)) else panic("the text has the word")
-  around(field, Span { start, end: start + word.size }, [Term.new(word)]).marked()
+  span = field.find(Term.new(word)) else panic("the text has the word")
+  around(field, span, [Term.new(word)]).marked()
 }
 
 test "a long text is cut between words" {
