@@ -7,11 +7,11 @@ import masks
 import cpu/simd512
 import ./counts { Counts }
 import ./fragments { Bucket, Reader, bucket_count, long_fragment_chars }
+import ./grid as grids { Grid, Row, row_count, row_of }
 
 // A match of up to this size is found from the block that it starts in.
 pub const overlap = 128
 
-const row_count = 4096
 const blocks_in_chunk = 64
 const min_block_size = 256
 const max_chunk_size = 72 * 1024
@@ -22,21 +22,18 @@ const min_text_size = 2048
 // How many bytes can be inserted in a chunk before it's built again. A deleted one counts for less.
 const max_wear = 4096
 
-type Row = u16 where it < row_count
-
-inline fn row_of(bucket: Bucket) -> Row { bucket % row_count }
-
-// Block n is the bytes bounds[n]..bounds[n + 1] from `start`, and is bit n of each row.
+// Block n is the bytes bounds[n]..bounds[n + 1] from `start`, and is bit n of each cell in the
+// chunk's column of the grid.
 type Chunk {
   start: Size,
+  column: Size = 0,
   scripts: u64 = 0,
-  rows: Box<[u64; row_count]> = Box.of([0; row_count]),
   wear: Int = 0,
   bounds: [u32; blocks_in_chunk + 1] = [0; blocks_in_chunk + 1],
 }
 
 // The chunks cover the text in order. A short text may have none, and then nothing is ruled out.
-pub type Sieve { chunks: List<Chunk> }
+pub type Sieve { chunks: List<Chunk> = [], grid: Grid = Grid.new() }
 
 // What a block has to have. Past this many rows, more would rule out little else.
 const max_clues = 24
@@ -59,12 +56,14 @@ pub fn Clues.add(edit self, text: Str) {
 
 // Also adds the text's fragments to `counts`, since one pass can do both jobs in the time of one.
 pub fn Sieve.new(text: Str, edit counts: Counts) -> Sieve {
+  var sieve = Sieve {}
   if text.size >= min_text_size {
-    return Sieve { chunks: chunks_of(text, 0, text.size, edit counts) }
+    sieve.insert_chunks(0, text, 0, text.size, edit counts)
+  } else {
+    fragments.for_each(text, bucket => { _ = counts.increment(bucket) })
   }
 
-  fragments.for_each(text, bucket => { _ = counts.increment(bucket) })
-  Sieve { chunks: [] }
+  sieve
 }
 
 // A Tally has an entry for each bucket, for 16 blocks at a time. Its lowest bit is for the block
@@ -75,22 +74,34 @@ type Tally = [u32; bucket_count]
 const blocks_in_tally = 16
 const count_shift = blocks_in_tally + 1
 
-fn chunks_of(text: Str, start: Size, end: Size, edit counts: Counts) -> List<Chunk> {
-  var chunks = List<Chunk>(), tally: Tally = [0; bucket_count], reader = Reader.new(), from = start
-  for remaining in reverse 1..=(end - start).ceil_div(max_chunk_size) {
+// Builds chunks for the bytes start..end of the text, and puts them before the chunk `at`.
+fn Sieve.insert_chunks(edit self, at: Int, text: Str, start: Size, end: Size, edit counts: Counts) {
+  count = (end - start).ceil_div(max_chunk_size)
+  @fit_grid(@chunks.size + count)
+
+  var added = List<Chunk>(), tally: Tally = [0; bucket_count], reader = Reader.new(), from = start
+  for remaining in reverse 1..=count {
     var chunk = Chunk.empty(text[from..].first_bytes((end - from) / remaining), from)
-    chunk.fill(text, edit reader, edit tally, edit counts)
+    chunk.fill(text, edit reader, edit tally, edit counts, edit @grid)
     from = chunk.end()
-    chunks.push(chunk)
+    added.push(chunk)
   }
 
-  chunks
+  @chunks.replace_range(at, at, added)
 }
 
 // An edit has brought the index's counts up to date already.
-fn uncounted_chunks_of(text: Str, start: Size, end: Size) -> List<Chunk> {
+fn Sieve.insert_uncounted(edit self, at: Int, text: Str, start: Size, end: Size) {
   var unused = Counts.new(0)
-  chunks_of(text, start, end, edit unused)
+  @insert_chunks(at, text, start, end, edit unused)
+}
+
+// Resizes the grid if it's too narrow for this many chunks, or over twice as wide as they need.
+fn Sieve.fit_grid(edit self, count: Size) {
+  if count <= @grid.width <= 2 * count { return }
+
+  @grid = @grid.resized(count + @chunks.size / 4, @chunks.map(chunk => chunk.column))
+  for number, edit chunk in @chunks { chunk.column = number }
 }
 
 // Divides a chunk's own text into blocks.
@@ -104,7 +115,15 @@ fn Chunk.empty(part: Str, start: Size) -> Chunk {
   chunk
 }
 
-fn Chunk.fill(edit self, text: Str, edit reader: Reader, edit tally: Tally, edit counts: Counts) {
+fn Chunk.fill(
+  edit self,
+  text: Str,
+  edit reader: Reader,
+  edit tally: Tally,
+  edit counts: Counts,
+  edit grid: Grid,
+) {
+  var rows = [u64(0); row_count]
   for first in 0..blocks_in_chunk by blocks_in_tally {
     if @bound(first) == @end() { break }
 
@@ -116,13 +135,15 @@ fn Chunk.fill(edit self, text: Str, edit reader: Reader, edit tally: Tally, edit
       add_to(edit tally, reader, shared, count, bit)
     }
 
-    @drain(edit tally, first, edit counts)
+    drain(edit tally, first, edit rows, edit counts)
   }
+
+  @column = grid.add_column(rows)
 
   // The last blocks overlap the next chunk.
   for block in reverse 0..blocks_in_chunk {
     if @bound(block + 1) + overlap <= @end() { break }
-    @cover(text, block, @end(), @end())
+    @cover(text, block, @end(), @end(), edit grid)
   }
 }
 
@@ -146,7 +167,12 @@ fn add_to(edit tally: Tally, reader: Reader, start: Size, end: Size, bits: u32) 
 }
 
 // Empties the tally of the blocks from `first` into the rows and the counts.
-simd fn Chunk.drain(edit self, edit tally: Tally, first: masks.Lane64, edit counts: Counts) {
+simd fn drain(
+  edit tally: Tally,
+  first: masks.Lane64,
+  edit rows: [u64; row_count],
+  edit counts: Counts,
+) {
   simd512.enable()
   counts.add_all(bucket => u16(tally[bucket] >> count_shift))
   turn = (first + 63) % 64
@@ -157,7 +183,7 @@ simd fn Chunk.drain(edit self, edit tally: Tally, first: masks.Lane64, edit coun
       tally[fold * row_count + row] = 0
     }
 
-    @rows[row] |= u64(bits % (1 << count_shift)).rotate_left(turn)
+    rows[row] |= u64(bits % (1 << count_shift)).rotate_left(turn)
   }
 }
 
@@ -166,7 +192,7 @@ inline fn Chunk.bound(self, block: Int) -> Size { @start + @bounds[block] }
 inline fn Chunk.end(self) -> Size { @bound(blocks_in_chunk) }
 
 // Sets the bits that a block needs now that the bytes start..end of the text are new.
-fn Chunk.cover(edit self, text: Str, block: masks.Lane64, start: Int, end: Int) {
+fn Chunk.cover(edit self, text: Str, block: masks.Lane64, start: Int, end: Int, edit grid: Grid) {
   (from, to) = (@bound(block), @bound(block + 1))
   if from == to { return }
 
@@ -176,13 +202,16 @@ fn Chunk.cover(edit self, text: Str, block: masks.Lane64, start: Int, end: Int) 
   changed_start = min(max(start - from, 0), changed_end)
   touched = fragments.touched_by(covered, changed_start, changed_end, long_fragment_chars)
   @scripts |= fragments.scripts_of(touched)
-  fragments.for_each_of_either_size(touched, bucket => { @rows[row_of(bucket)] |= u64(1) << block })
+  fragments.for_each_of_either_size(
+    touched,
+    bucket => grid.set_bits(row_of(bucket), @column, u64(1) << block),
+  )
 }
 
 // Follows an edit that has replaced start..old_end with what's now start..new_end of `text`.
 pub fn Sieve.update(edit self, text: Str, start: Size, old_end: Size, new_end: Size) {
   if @chunks.is_empty() {
-    if text.size >= min_text_size { @chunks = uncounted_chunks_of(text, 0, text.size) }
+    if text.size >= min_text_size { @insert_uncounted(0, text, 0, text.size) }
     return
   }
 
@@ -221,22 +250,21 @@ fn Sieve.cover(edit self, count: Int, text: Str, start: Int, end: Int) {
     before_end = chunk.bounds[..blocks_in_chunk].partition_point(bound => chunk.start + bound < end)
     for block in reverse 0..before_end {
       if chunk.bound(block + 1) + overlap <= start { return }
-      chunk.cover(text, block, start, end)
+      chunk.cover(text, block, start, end, edit @grid)
     }
   }
 }
 
 // Builds the chunks from `first` to `last` again, now that they end at `end`. If they've become
-// small they take in a neighbor, since a chunk's rows are the same size however short it is.
+// small they take in a neighbor, since a chunk's column is the same size however short it is.
 fn Sieve.rebuild(edit self, text: Str, first: Int, last: Int, end: Size) {
   is_small = end - @chunks[first].start < max_chunk_size / 4
   from = if is_small and first > 0 { first - 1 } else { first }
   to = if is_small and first == 0 and last + 1 < @chunks.size { last + 1 } else { last }
-  @chunks.replace_range(
-    from,
-    to + 1,
-    uncounted_chunks_of(text, @chunks[from].start, if to > last { @chunks[to].end() } else { end }),
-  )
+  (start, new_end) = (@chunks[from].start, if to > last { @chunks[to].end() } else { end })
+  for chunk in @chunks[from..to + 1] { @grid.remove_column(chunk.column) }
+  @chunks.remove_range(from, to + 1)
+  @insert_uncounted(from, text, start, new_end)
 }
 
 // Passes `search` each range where a match could start, in order, until it finds one. Only places
@@ -254,7 +282,7 @@ pub inline fn Sieve.first<Match>(
     if chunk.end() <= from or clues.scripts & ~chunk.scripts != 0 { continue }
 
     var blocks = u64.max_value()
-    for row in clues.rows[..clues.count] { blocks &= chunk.rows[row] }
+    for row in clues.rows[..clues.count] { blocks &= @grid.get(row, chunk.column) }
     while blocks != 0 {
       // Adding the lowest bit carries to the end of its run of blocks.
       carried = blocks +% (blocks & (0 -% blocks))

@@ -13,13 +13,17 @@ fn expect_covers(sieve: Sieve, text: Str) {
       covered = text[from..].first_bytes(to - from + overlap)
       var is_covered = fragments.scripts_of(covered) & ~chunk.scripts == 0
       fragments.for_each_of_either_size(covered, bucket => {
-        if chunk.rows[row_of(bucket)] & (u64(1) << block) == 0 { is_covered = false }
+        if sieve.grid.get(row_of(bucket), chunk.column) & (u64(1) << block) == 0 {
+          is_covered = false
+        }
       })
 
       expect is_covered
     }
   }
 
+  expect Set.of(sieve.chunks.map(chunk => chunk.column)).size == sieve.chunks.size
+  expect sieve.grid.width <= 2 * sieve.chunks.size
   expect end == text.size or sieve.chunks.is_empty() and text.size < min_text_size
 }
 
@@ -33,10 +37,8 @@ fn gibberish(edit rng: random.Rng, count: Int) -> Text {
 test "each block covers its text after any edits" (seed: u64) {
   var rng = random.new(seed), text = gibberish(edit rng, 1500)
   cuts = [0, 600, 650, 1100, text.size].map(at => text.first_bytes(at).size)
-  var sieve = Sieve {
-    chunks: [0, 1, 2, 3].flat_map(n => uncounted_chunks_of(text, cuts[n], cuts[n + 1])),
-  }
-
+  var sieve = Sieve {}
+  for n in 0..4 { sieve.insert_uncounted(n, text, cuts[n], cuts[n + 1]) }
   expect_covers(sieve, text)
   for _ in 0..8 {
     start = text.first_bytes(rng.between(0, text.size + 100)).size
