@@ -1,13 +1,13 @@
 // Says which blocks of a long text could have a match, so that a search needn't read the others.
 //
-// A block has a bit for each row of buckets. It's set if one of that row's fragments, short or
-// long, lies in the block or in the `overlap` after it. An edit only sets bits, since a bit too
-// many is harmless, and a chunk of blocks is built again once enough of it has changed.
+// A block has a bit for each bucket. It's set if one of that bucket's fragments, short or long,
+// lies in the block or in the `overlap` after it. An edit only sets bits, since a bit too many is
+// harmless, and a chunk of blocks is built again once enough of it has changed.
 import masks
 import cpu/simd512
 import ./counts { Counts }
 import ./fragments { Bucket, Reader, bucket_count, long_fragment_chars }
-import ./grid as grids { Grid, Row, row_count, row_of }
+import ./grid { Grid }
 
 // A match of up to this size is found from the block that it starts in.
 pub const overlap = 128
@@ -35,10 +35,10 @@ type Chunk {
 // The chunks cover the text in order. A short text may have none, and then nothing is ruled out.
 pub type Sieve { chunks: List<Chunk> = [], grid: Grid = Grid.new() }
 
-// What a block has to have. Past this many rows, more would rule out little else.
+// What a block has to have. Past this many buckets, more would rule out little else.
 const max_clues = 24
 
-pub type Clues { rows: [Row; max_clues] = [0; max_clues], count: Size = 0, scripts: u64 = 0 }
+pub type Clues { buckets: [Bucket; max_clues] = [0; max_clues], count: Size = 0, scripts: u64 = 0 }
   where count <= max_clues
 
 pub fn Clues.new() -> Clues { Clues {} }
@@ -48,7 +48,7 @@ pub fn Clues.add(edit self, text: Str) {
   @scripts |= fragments.scripts_of(text)
   fragments.for_each_of_either_size(text, bucket => {
     if @count < max_clues {
-      @rows[@count] = row_of(bucket)
+      @buckets[@count] = bucket
       @count += 1
     }
   })
@@ -123,7 +123,7 @@ fn Chunk.fill(
   edit counts: Counts,
   edit grid: Grid,
 ) {
-  var rows = [u64(0); row_count]
+  var column = [u64(0); bucket_count]
   for first in 0..blocks_in_chunk by blocks_in_tally {
     if @bound(first) == @end() { break }
 
@@ -135,10 +135,10 @@ fn Chunk.fill(
       add_to(edit tally, reader, shared, count, bit)
     }
 
-    drain(edit tally, first, edit rows, edit counts)
+    drain(edit tally, first, edit column, edit counts)
   }
 
-  @column = grid.add_column(rows)
+  @column = grid.add_column(column)
 
   // The last blocks overlap the next chunk.
   for block in reverse 0..blocks_in_chunk {
@@ -166,24 +166,19 @@ fn add_to(edit tally: Tally, reader: Reader, start: Size, end: Size, bits: u32) 
   for bucket in long_buckets[done..] { tally[bucket] |= bits }
 }
 
-// Empties the tally of the blocks from `first` into the rows and the counts.
+// Empties the tally of the blocks from `first` into the column and the counts.
 simd fn drain(
   edit tally: Tally,
   first: masks.Lane64,
-  edit rows: [u64; row_count],
+  edit column: [u64; bucket_count],
   edit counts: Counts,
 ) {
   simd512.enable()
   counts.add_all(bucket => u16(tally[bucket] >> count_shift))
   turn = (first + 63) % 64
-  for row in 0..row_count {
-    var bits: u32 = 0
-    for fold in 0..bucket_count / row_count {
-      bits |= tally[fold * row_count + row]
-      tally[fold * row_count + row] = 0
-    }
-
-    rows[row] |= u64(bits % (1 << count_shift)).rotate_left(turn)
+  for bucket in 0..bucket_count {
+    column[bucket] |= u64(tally[bucket] % (1 << count_shift)).rotate_left(turn)
+    tally[bucket] = 0
   }
 }
 
@@ -204,7 +199,7 @@ fn Chunk.cover(edit self, text: Str, block: masks.Lane64, start: Int, end: Int, 
   @scripts |= fragments.scripts_of(touched)
   fragments.for_each_of_either_size(
     touched,
-    bucket => grid.set_bits(row_of(bucket), @column, u64(1) << block),
+    bucket => grid.set_bits(bucket, @column, u64(1) << block),
   )
 }
 
@@ -282,7 +277,7 @@ pub inline fn Sieve.first<Match>(
     if chunk.end() <= from or clues.scripts & ~chunk.scripts != 0 { continue }
 
     var blocks = u64.max_value()
-    for row in clues.rows[..clues.count] { blocks &= @grid.get(row, chunk.column) }
+    for bucket in clues.buckets[..clues.count] { blocks &= @grid.get(bucket, chunk.column) }
     while blocks != 0 {
       // Adding the lowest bit carries to the end of its run of blocks.
       carried = blocks +% (blocks & (0 -% blocks))

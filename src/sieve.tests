@@ -13,9 +13,7 @@ fn expect_covers(sieve: Sieve, text: Str) {
       covered = text[from..].first_bytes(to - from + overlap)
       var is_covered = fragments.scripts_of(covered) & ~chunk.scripts == 0
       fragments.for_each_of_either_size(covered, bucket => {
-        if sieve.grid.get(row_of(bucket), chunk.column) & (u64(1) << block) == 0 {
-          is_covered = false
-        }
+        if sieve.grid.get(bucket, chunk.column) & (u64(1) << block) == 0 { is_covered = false }
       })
 
       expect is_covered
