@@ -4,6 +4,8 @@ import ./field { Field, Span, Term }
 // The most that's shown on each side of a match, in bytes.
 const context_size = 40
 
+const ellipsis = "…"
+
 // `text` is copied exactly from byte `start` of a title or body, and `has_more` says whether that
 // goes on after it. The highlights are ranges of `text`, in order, and no two of them touch.
 pub data Snippet { text: Text, start: Int, has_more: Bool, highlights: List<Span> }
@@ -32,11 +34,13 @@ fn trail_size(after: Str) -> Int {
 }
 
 fn cut(field: Field, start: Int, end: Int, words: [Term]) -> Snippet {
-  found = occurrences(field.searched(), field.to_searched(start), field.to_searched(end), words)
-  highlights = merged(found).map(span => Span {
-    start: field.to_original(span.start) - start,
-    end: field.to_original(span.end) - start,
-  })
+  var highlights =
+    occurrences(field.searched(), field.to_searched(start), field.to_searched(end), words)
+  if highlights.size > 1 { merge(edit highlights) }
+  for edit span in highlights {
+    span.start = field.to_original(span.start) - start
+    span.end = field.to_original(span.end) - start
+  }
 
   Snippet { text: field.text()[start..end], start, has_more: end < field.text().size, highlights }
 }
@@ -55,17 +59,19 @@ fn occurrences(text: Str, from: Int, to: Int, words: [Term]) -> List<Span> {
 }
 
 // Sorts spans, and joins those that overlap or touch.
-fn merged(spans: [Span]) -> List<Span> {
-  var joined = List<Span>()
-  for span in spans.sorted_by(span => span.start) {
-    if edit joined.last() is some(last) and span.start <= last.end {
-      last.end = max(last.end, span.end)
+fn merge(edit spans: List<Span>) {
+  spans.sort_with((a, b) => a.start < b.start)
+  var last = 0
+  for next in 1..spans.size {
+    if spans[next].start <= spans[last].end {
+      spans[last].end = max(spans[last].end, spans[next].end)
     } else {
-      joined.push(span)
+      last += 1
+      spans[last] = spans[next]
     }
   }
 
-  joined
+  spans.truncate(last + 1)
 }
 
 // Returns the snippet as one line, with each highlight between `open` and `close`, and an ellipsis
@@ -73,25 +79,49 @@ fn merged(spans: [Span]) -> List<Span> {
 // can't send commands to a terminal. It isn't escaped for HTML.
 pub fn Snippet.marked(self, open: Str = "[", close: Str = "]") -> Text {
   var line = "", done = 0
+  line.reserve(@text.size + @highlights.size * (open.size + close.size) + 2 * ellipsis.size)
+  if @start > 0 { line.add(ellipsis) }
+  first = line.size
   for span in @highlights {
-    line.add(printable(@text[done..span.start]))
-    line.add("{open}{printable(@text[span.start..span.end])}{close}")
+    add_printable(edit line, @text[done..span.start])
+    line.add(open)
+    add_printable(edit line, @text[span.start..span.end])
+    line.add(close)
     done = span.end
   }
 
-  line.add(printable(@text[done..]))
-  "{if @start > 0 { "…" } else { "" }}{line.trim()}{if @has_more { "…" } else { "" }}"
+  add_printable(edit line, @text[done..])
+  trim_from(edit line, first)
+  if @has_more { line.add(ellipsis) }
+  line
 }
 
-fn printable(text: Str) -> Text {
-  var line = ""
-  for character in text.chars {
-    if not (character.is_space() or character.is_unsafe_to_print()) {
-      line.push_char(character)
-    } else if not line.ends_with(" ") {
-      line.push(' ')
+fn trim_from(edit line: Text, first: Size) {
+  line.truncate(first + line[first..].trim_end().size)
+  kept = line.size - line[first..].trim_start().size
+  if kept > first { line.replace_range(first, kept, "") }
+}
+
+// Copies the runs between the characters that become spaces.
+fn add_printable(edit line: Text, text: Str) {
+  var done: Size = 0, at: Size = 0, follows_space = false
+  while at < text.size {
+    byte = text[at]
+    if (byte is ' '..='~') & ((byte != ' ') | (not follows_space)) {
+      (at, follows_space) = (at + 1, byte == ' ')
+      continue
     }
+
+    (character, size) = text.bytes.decode_char(at) else panic("a character starts there")
+    is_space = character.is_space() or character.is_unsafe_to_print()
+    if is_space {
+      line.add(text[done..at])
+      if not follows_space { line.push(' ') }
+      done = at + size
+    }
+
+    (at, follows_space) = (at + size, is_space)
   }
 
-  line
+  line.add(text[done..])
 }

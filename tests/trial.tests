@@ -1,3 +1,5 @@
+import windowfind { Snippet, Span }
+
 const readme: [u8] = embed "../README.md"
 
 // These are the characters that folding, indexing or marking could get wrong. Some change size when
@@ -23,4 +25,24 @@ test "a Finder gives the plain version's answers on real prose" (seed: u64) {
 test "a Finder gives the plain version's answers on odd characters" (seed: u64) {
   alphabet = alphabets[Int(seed % u64(alphabets.size))]
   expect run(gibberish(alphabet, 3000, seed), 3000, 8, seed) succeeds
+}
+
+test "any snippet is marked as the plain version does it" (
+  pieces: List<(Text, Text)>,
+  is_cut: Bool,
+) {
+  var snippet = Snippet {
+    text: each("", " \n"),
+    start: Int(is_cut),
+    has_more: is_cut,
+    highlights: [],
+  }
+
+  for (highlighted, after) in pieces {
+    start = snippet.text.size
+    snippet.highlights.push(Span { start, end: start + highlighted.size })
+    snippet.text.add(highlighted + after)
+  }
+
+  expect snippet.marked("\t<", "> ") == plain.marked(snippet, "\t<", "> ")
 }
