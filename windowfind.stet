@@ -66,7 +66,7 @@ pub type Finder { windows: List<Window?>, index: Index, head: Head, next_serial:
   }
 
 // The seed never changes a result. If windows show text from strangers, such as web pages, pass a
-// random one, so that nobody can write a page whose fragments collide and slow the index down.
+// random one, so that nobody can write a short page whose counts collide and are slow to update.
 pub fn Finder.new(seed: u64 = 0) -> Finder {
   Finder { windows: [], index: Index.new(seed), head: Head.new(), next_serial: 0 }
 }
@@ -108,6 +108,12 @@ fn Window.new(serial: Int, title: Str, body: Str, edit counts: Counts) -> Window
   }
 }
 
+// Drops any copy of a window's text, before the window is closed or replaced.
+fn Window.leave(self, edit head: Head) {
+  head.forget(@title.original)
+  head.forget(@body.original)
+}
+
 fn Finder.add_slot(edit self) -> Int {
   @windows.push(none)
   @index.add_slot()
@@ -120,8 +126,7 @@ pub fn Finder.close(edit self, id: WindowId) fails NotOpen {
   claim not @is_open(id) and @changed_only(id, old self)
 
   window = window_of(@windows, id) else fail NotOpen {}
-  @head.forget(window.title.original)
-  @head.forget(window.body.original)
+  window.leave(edit @head)
   @windows[id.slot] = none
   @index.clear(id.slot)
 }
@@ -165,8 +170,7 @@ pub fn Finder.set_body(edit self, id: WindowId, body: Str) fails NotOpen {
       splice(edit window.body, edit @index, edit @head, id.slot, change)
     }
   } else {
-    @head.forget(window.body.original)
-    @head.forget(window.title.original)
+    window.leave(edit @head)
     window = @index.refill(
       id.slot,
       (edit counts) => Window.new(id.serial, window.title.text(), body, edit counts),

@@ -47,7 +47,8 @@ pub inline fn Counts.decrement(edit self, bucket: Bucket) -> Bool {
   remaining == 0 and @dense.is_empty()
 }
 
-// Adds `count_in(bucket)` to every bucket.
+// Adds `count_in(bucket)` to every bucket. It's given an Int, since making a Bucket of that would
+// keep the loop from using vectors.
 pub inline fn Counts.add_all(edit self, count_in: fn(Int) -> u16) {
   @make_dense()
   edit dense = @dense[..bucket_count]

@@ -1,5 +1,5 @@
-// A hash table from one u64 to another, in which a key that's absent has the value 0. That suits
-// both a count and a bitmask, and lets a value of 0 mark a vacant entry.
+// A hash table from one u64 to another, in which a key that's absent has the value 0. That suits a
+// count, and lets a value of 0 mark a vacant entry.
 //
 // It probes linearly, and closes the gap that a removal leaves, so constant editing builds up no
 // tombstones. It counts fragments about 2.5 times as fast as a Map does.
