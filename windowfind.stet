@@ -87,7 +87,7 @@ pub fn Finder.body(self, id: WindowId) -> Str? { (try window_of(@windows, id)).b
 
 // Adds a window, which searches find from now on.
 pub fn Finder.open(edit self, title: Str, body: Str) -> WindowId {
-  tested claim @title(result) == title and @body(result) == body
+  claim @title(result) == title and @body(result) == body
   claim not (old self).has_issued(result) and @has_issued(result)
   claim @changed_only(result, old self)
 
@@ -135,12 +135,15 @@ pub fn Finder.close(edit self, id: WindowId) fails NotOpen {
 // empty range inserts, and an empty replacement deletes.
 pub fn Finder.edit_body(edit self, id: WindowId, start: Int, end: Int, replacement: Str)
     fails NotOpen | BadRange {
-  tested claim if (old self).body(id) is some(before) and before.slice(start, end) is not none {
-    succeeds
-      and @body(id) is some(after)
-      and after.bytes == before.bytes[..start] + replacement.bytes + before.bytes[end..]
+  claim if (old self).body(id) is some(before) and before.slice(start, end) is not none {
+    succeeds and @is_open(id)
   } else {
     fails and identical(self, old self)
+  }
+
+  tested claim if succeeds and (old self).body(id) is some(before) {
+    @body(id) is some(after)
+      and after.bytes == before.bytes[..start] + replacement.bytes + before.bytes[end..]
   }
 
   claim @title(id) == (old self).title(id) and @changed_only(id, old self)
@@ -157,7 +160,8 @@ pub fn Finder.edit_body(edit self, id: WindowId, start: Int, end: Int, replaceme
 // Replaces a window's body, for a caller that knows the new text but not the edit. Only the places
 // that differ are indexed again, unless that's most of it.
 pub fn Finder.set_body(edit self, id: WindowId, body: Str) fails NotOpen {
-  tested claim if (old self).is_open(id) { succeeds and @body(id) == body } else { fails }
+  claim succeeds == (old self).is_open(id)
+  tested claim if succeeds { @body(id) == body }
   claim @title(id) == (old self).title(id) and @changed_only(id, old self)
 
   edit window = window_of(edit @windows, id) else fail NotOpen {}
@@ -179,7 +183,8 @@ pub fn Finder.set_body(edit self, id: WindowId, body: Str) fails NotOpen {
 }
 
 pub fn Finder.set_title(edit self, id: WindowId, title: Str) fails NotOpen {
-  tested claim if (old self).is_open(id) { succeeds and @title(id) == title } else { fails }
+  claim succeeds == (old self).is_open(id)
+  tested claim if succeeds { @title(id) == title }
   claim @body(id) == (old self).body(id) and @changed_only(id, old self)
 
   edit window = window_of(edit @windows, id) else fail NotOpen {}
@@ -204,6 +209,7 @@ fn splice(edit field: Field, edit index: Index, edit head: Head, slot: Size, cha
 pub fn Finder.search(self, typed: Str) -> List<Hit> {
   spec words = words_of(typed)
 
+  claim every hit in result { @is_open(hit.window) }
   tested claim every hit in result { @is_true_hit(hit, words) }
   claim every later in 0..result.size {
     every earlier in 0..later { result[earlier].title_words >= result[later].title_words }
@@ -226,6 +232,8 @@ pub fn Finder.search(self, typed: Str) -> List<Hit> {
 
 // Checks a candidate against its text, and returns none if it lacks a word.
 fn Window.hit(self, slot: Size, query: Query, edit starts: [Int]) -> Hit? {
+  claim if result is some(hit) { hit.window == WindowId { slot, serial: @serial } }
+
   anchor = query.anchor_in(@body)
   passage = query.best_passage(@body, anchor, edit starts)
   focus = passage?.span else try @telling_word(query, anchor)
