@@ -27,6 +27,8 @@ pub data Span { start: Int, end: Int }
 pub type Term { pub readonly needle: Needle, clues: Clues }
 
 pub fn Term.new(text: Str) -> Term {
+  require not text.is_empty()
+
   var clues = Clues.new()
   clues.add(text.first_bytes(sieve.overlap))
   Term { needle: Needle.new(text), clues }

@@ -23,7 +23,7 @@ test "every boundary converts both ways" (letters: List<Letter>) {
   }
 }
 
-test "an edited field equals a new one" (
+test "an edited field has the texts and the matches of a new one" (
   before: List<Letter>,
   removed: List<Letter>,
   added: List<Letter>,
@@ -31,5 +31,13 @@ test "an edited field equals a new one" (
 ) {
   var field = field_of(spell(before + removed + after)), head = Head.new()
   field.replace_range(spell(before).size, spell(before + removed).size, spell(added), edit head)
-  expect field == field_of(spell(before + added + after))
+  fresh = field_of(spell(before + added + after))
+  expect field.text() == fresh.text() and field.searched() == fresh.searched()
+  expect field.folded == fresh.folded and field.landmarks == fresh.landmarks
+
+  // The sieve keeps traces of old text, so only what it finds has to be the same.
+  edited = unicode.fold_simple(spell(before.last_items(4) + added + after.first_items(4)))
+  if not edited.is_empty() {
+    expect field.find(Term.new(edited)) == fresh.find(Term.new(edited))
+  }
 }

@@ -22,8 +22,10 @@ pub type Needle {
   is_exact: Bool,  // Whether every candidate is a match.
 }
 
-// The text has to be folded, and can't be empty.
+// The text has to be folded.
 pub fn Needle.new(text: Str) -> Needle {
+  require not text.is_empty()
+
   var head = [u8(0); head_size], fixed = [u8(0); head_size]
   var size = 0, is_exact = text.size <= head_size
   for character in text.first_bytes(head_size).chars {

@@ -26,7 +26,7 @@ pub fn Query.new(phrase: Str) -> Query {
   }
 
   var words = Set<Str>()
-  for word in phrase.split(' ') { words.add(word) }
+  for word in phrase.words() { words.add(word) }
   longest_first = words.keys().sorted_by(word => -word.size)
   var cluster_clues = Clues.new()
   for word in longest_first { cluster_clues.add(word) }
