@@ -1,5 +1,4 @@
 // How many of one window's fragments are in each bucket.
-import hint
 import masks
 import cpu/simd512
 import ./fragments { Bucket, bucket_count }
@@ -62,7 +61,6 @@ pub inline fn Counts.add_all(edit self, count_in: fn(Int) -> u16) {
 
     var overflows = masks.bitmask_x32(lane => added[lane] > room[lane])
     while overflows != 0 {
-      hint.cold_path()
       lane = masks.first_set_bit(overflows)
       excess = added[lane] - room[lane]
       _ = @sparse.update(u64(first + lane), count => count + excess)

@@ -1,5 +1,4 @@
 // Finds a folded word or phrase in text that isn't folded, 64 places at a time.
-import arrays
 import masks
 import unicode
 import cpu/simd512
@@ -38,9 +37,10 @@ pub fn Needle.new(text: Str) -> Needle {
   }
 
   // A character's last byte says the most about it.
-  probes = arrays.map([1, size / 3 + 1, size - size / 3, size], end => {
-    HeadOffset(text.size - text.last_bytes(text.size - end).size - 1)
-  })
+  var probes = [HeadOffset(0); 4]
+  for probe, end in [1, size / 3 + 1, size - size / 3, size] {
+    probes[probe] = HeadOffset(text.size - text.last_bytes(text.size - end).size - 1)
+  }
 
   Needle { text, head, fixed, probes, is_exact }
 }
