@@ -3,6 +3,8 @@ Finds which open window contains a half-remembered phrase. A window switcher rep
 
 A hash index maps every three-character fragment to a bitmask of the windows that have it, and separate counts let an edit update only the fragments that it touches. A search intersects the masks, checks the survivors against their text, and returns them ranked, with snippets.
 
+Fragments are hashed into 8,192 buckets, and those that share one only add to what gets checked. A text of 2 KB or more also has a *sieve*, which says which of its blocks, of about 1 KB each, have each bucket. So the check reads only the blocks that could match.
+
 ## Using it
 Add this folder to your program with `stet add DIR local/windowfind`.
 
@@ -23,10 +25,10 @@ That prints `Field notes: A grey [her]on stood in the [weir].` demo/main.stet is
 
 | Call | What it does |
 |-|-|
-| `Finder.new(seed)` | Makes an empty finder. The seed is optional, and never changes a result. A random one makes it hard for a web page to slow the index with fragments that collide. |
+| `Finder.new(seed)` | Makes an empty finder. The seed is optional, and never changes a result. A random one makes it hard for a short web page to have counts that collide and are slow to update. |
 | `open(title, body)` | Adds a window, and returns a `WindowId`, which can be a Map's key. Use it only with this finder. There can be any number of windows. |
 | `edit_body(id, start, end, replacement)` | Replaces a range of bytes. It fails with `BadRange` if that's backwards, leaves the body or splits a character. |
-| `set_body(id, body)`, `set_title(id, title)` | Replaces the whole text, and indexes again only from the first difference to the last. |
+| `set_body(id, body)`, `set_title(id, title)` | Replaces the whole text, and indexes again only the places that differ. A body that's mostly new is indexed afresh. |
 | `close(id)` | Forgets the window. This and the edits fail with `NotOpen` if it was closed already. |
 | `is_open(id)`, `title(id)`, `body(id)` | Reads a window back. |
 | `search(typed)` | Returns a `Hit` for each window that has every word, best first. |
@@ -41,25 +43,47 @@ That prints `Field notes: A grey [her]on stood in the [weir].` demo/main.stet is
 **Snippets.** `hit.window` is the id, `hit.title` is the whole title, and `hit.excerpt` is the body's best match, with up to 40 bytes on each side. `marked(open, close)` makes either into one line that's safe for a terminal. To draw it yourself, use its `text`, its `highlights` (byte ranges of that text) and its `start` (where it is in the window).
 
 ## Speed
-These are mean times for forty windows, on one core of a Xeon server. To measure your own, run `stet build bench/main.stet -o tmp/bench && tmp/bench`.
+These times are from one core of an AMD EPYC server with AVX-512, and they're much the same with AVX2. To measure your own, run `stet build bench/day.stet -o tmp/bench && tmp/bench`, or the same with another program in bench/.
+
+bench/day.stet is the working day in TICKET.md, on forty windows with 10 MB of prose. Its peak is 35 MB, including the text that it makes up.
+
+| In a day | Time |
+|-|-:|
+| Opening 40 windows | 11 ms |
+| 20,000 keys typed in windows of 1 MB | 66 ms |
+| 5,000 lines through a terminal | 9 ms |
+| 500 bodies reported again with small changes | 5 ms |
+| 200 new pages | 27 ms |
+| 100 windows replaced | 26 ms |
+| 6,800 searches, with ten hits marked for each | 124 ms |
+| All of it | 268 ms |
+
+bench/main.stet gives the mean time of each call, for forty windows. bench/odd.stet times tiny and unusual loads.
 
 | Each window's text | 25 KB | 500 KB |
 |-|-:|-:|
-| `search`, for each keystroke | 0.05 ms | 0.6 ms (2 ms at worst) |
-| `edit_body`, of one character | 0.001 ms | 0.02 ms |
-| `open` | 0.6 ms | 4 ms |
-| `close` | 0.1 ms | 0.3 ms |
+| `search`, for each keystroke | 14 µs | 80 µs (2 ms at worst) |
+| `edit_body`, of one character | 0.8 µs | 4 µs |
+| `set_body`, with one character changed | 2 µs | 35 µs |
+| `open` | 56 µs | 600 µs |
+| `close` | 2 µs | 40 µs |
 
-A word of under three characters has no fragment, so it's found by scanning the windows that the other words leave. An edit moves the bytes that follow it. Each text is kept twice, as it was given and case-folded.
+A word of under three characters has no fragment, so it's found by scanning the windows that the other words leave. An edit moves the bytes on its shorter side, since `body` lends out the text in one piece.
+
+A window takes the size of its text, 16 KB for its counts, and 64 KB of sieve for each 72 KB of text or part of that. A text of under 2 KB has no sieve, and a very short one has fewer counts. A text is kept twice only while it has one of the few characters, such as the ohm sign, whose size changes with their case. The finder also keeps a copy of the part before the cursor, for the last text that was edited in its first half.
 
 ## What's proved
-- Every result is an open window whose case-folded text has every word of the query, and every such window that the index offers is a result. Splitting the query, and keeping the folded text in step with the original, are only tested.
-- A window with more of the words in its folded title always ranks above one with fewer.
+- Every result is an open window, and results come in order of `title_words`, highest first. That the count itself is right is only tested.
 - A closed window's id is never open or in a result again, whatever is opened or edited later.
-- Opening or editing a window stores exactly the text asked for. No call changes another window's text, and a refused `edit_body` changes nothing.
-- Two different fragments never share a key.
+- Opening a window stores exactly the text given.
+- An edit or a close is refused just when the window isn't open or the range is bad, and a refused `edit_body` changes nothing.
+- No call changes another window's text. Changing a body leaves its title alone, and changing a title leaves its body alone.
 
 These cover the calls that return. Indexes and arithmetic are checked at run time.
 
 ## What's only tested
-That no matching window is missed rests on the hash table, the counts and the masks, which are tested. So are closeness, ties and snippets. tests/model.tests compares random opens, edits, closes and searches with a plain list of windows, and test/full_size.stet compares searches of 20 MB with a plain scan.
+- That the results are exactly the windows with every word. That rests on the counts, the masks, the sieve and the scan.
+- That `edit_body`, `set_body` and `set_title` store exactly the text asked for.
+- Closeness, ties, snippets and `marked`.
+
+tests/plain.stet is a search with no index. tests/trial.tests and test/same_answers.stet make random opens, edits and closes, and compare whole hits with it, on real prose, odd characters and large windows in three scripts. tests/model.tests compares random calls with a plain list of windows, and test/full_size.stet compares searches of 20 MB with a plain scan.
