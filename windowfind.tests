@@ -59,6 +59,26 @@ test "there can be more windows than a mask has bits" {
   for number, window in windows { expect finder.found("<{number}>") == [window] }
 }
 
+test "a slot past the 64th is edited, closed and reused without disturbing the others" {
+  var finder = Finder.new(), windows = List<WindowId>()
+  for _ in 0..130 { windows.push(finder.open("Page", "grey heron")) }
+  slot = each(63, 64, 65, 127, 128, 129)
+  chosen = windows.remove(slot)
+  finder.edit_body(chosen, 5, 10, "otter")
+  finder.set_title(chosen, "Diary")
+  expect finder.found("otter diary") == [chosen] and finder.found("heron") == windows
+
+  finder.set_body(chosen, "a body that is all new")
+  expect finder.found("all new") == [chosen] and finder.found("grey") == windows
+
+  finder.close(chosen)
+  opened = finder.open("Inbox", "kingfisher")
+  expect opened.slot == slot and not finder.is_open(chosen)
+  expect finder.index.candidates(["diary"]) == [] and finder.index.candidates(["body"]) == []
+  expect finder.found("kingfisher") == [opened] and finder.found("page heron") == windows
+  expect finder.found("") == windows + [opened]
+}
+
 test "an edit makes and breaks words across its edges" {
   var finder = Finder.new()
   window = finder.open("", "grey her on")

@@ -69,15 +69,21 @@ fn random_query(edit rng: random.Rng, seen: [Text]) -> Text {
   typed
 }
 
-fn take_random_step(edit rng: random.Rng, edit finder: Finder, edit windows: List<Window>) {
+// Opens a window, or else closes or changes one of those from `first` on.
+fn take_random_step(
+  edit rng: random.Rng,
+  edit finder: Finder,
+  edit windows: List<Window>,
+  first: Int = 0,
+) {
   title = random_text(edit rng, 6)
   body = random_text(edit rng, 20)
-  if windows.is_empty() or rng.chance(0.25) {
+  if windows.size <= first or rng.chance(0.25) {
     windows.push(Window { id: finder.open(title, body), title, body })
     return
   }
 
-  chosen = rng.below(windows.size)
+  chosen = first + rng.below(windows.size - first)
   if rng.chance(0.2) {
     finder.close(windows.remove(chosen).id)
     return
@@ -154,6 +160,31 @@ test "a Finder agrees with a plain list of windows" (seed: u64) {
     take_random_step(edit rng, edit finder, edit windows)
     for window in windows {
       expect finder.title(window.id) == window.title and finder.body(window.id) == window.body
+      seen.push_unique(window.title + window.body)
+    }
+
+    expect_same_results(finder, windows, random_query(edit rng, seen.last_items(4)))
+  }
+}
+
+// A mask has 64 bits. The windows that change lie on both sides of the end of the first or the
+// second group of masks, and a new one takes the slot of any that has been closed.
+test "a crowded Finder agrees with a plain list of windows" (seed: u64) {
+  set_time_limit(120s)
+  var rng = random.new(seed), finder = Finder.new(seed)
+  var windows = List<Window>(), seen = List<Text>()
+  first = [62, 126][rng.below(2)]
+  for _ in 0..first + rng.between(1, 6) {
+    (title, body) = (random_text(edit rng, 2), random_text(edit rng, 8))
+    windows.push(Window { id: finder.open(title, body), title, body })
+  }
+
+  for _ in 0..12 {
+    before = copy windows[first..]
+    take_random_step(edit rng, edit finder, edit windows, first)
+    for window in before + windows[first..] {
+      now = windows.first_where(other => other.id == window.id)
+      expect finder.title(window.id) == now?.title and finder.body(window.id) == now?.body
       seen.push_unique(window.title + window.body)
     }
 
