@@ -62,8 +62,12 @@ type Window { serial: Int, title: Field, body: Field }
 // title and body.
 pub type Finder { windows: List<Window?>, index: Index, head: Head, next_serial: Int }
   claim every slot in @windows {
-    if slot is some(window) { window.serial < @next_serial }
+    if slot is some(window) { window.serial < @next_serial and window.fits(@head) }
   }
+  claim every later, slot in @windows {
+    every earlier in @windows[..later] { slot is none or earlier?.serial != slot?.serial }
+  }
+  claim if @head.key is some(key) { key < 2 * @next_serial }
 
 // The seed never changes a result. If windows show text from strangers, such as web pages, pass a
 // random one, so that nobody can write a short page whose counts collide and are slow to update.
@@ -100,6 +104,9 @@ pub fn Finder.open(edit self, title: Str, body: Str) -> WindowId {
 }
 
 fn Window.new(serial: Int, title: Str, body: Str, edit counts: Counts) -> Window {
+  claim result.serial == serial and result.has_own_keys()
+  claim result.title.bytes() == title.bytes and result.body.bytes() == body.bytes
+
   // The body goes first, since a long one makes the counts dense, and so quicker to add to.
   Window {
     serial,
@@ -141,7 +148,7 @@ pub fn Finder.edit_body(edit self, id: WindowId, start: Int, end: Int, replaceme
     fails and identical(self, old self)
   }
 
-  tested claim if succeeds and (old self).body(id) is some(before) {
+  claim if succeeds and (old self).body(id) is some(before) {
     @body(id) is some(after)
       and after.bytes == before.bytes[..start] + replacement.bytes + before.bytes[end..]
   }
@@ -161,7 +168,7 @@ pub fn Finder.edit_body(edit self, id: WindowId, start: Int, end: Int, replaceme
 // that differ are indexed again, unless that's most of it.
 pub fn Finder.set_body(edit self, id: WindowId, body: Str) fails NotOpen {
   claim succeeds == (old self).is_open(id)
-  tested claim if succeeds { @body(id) == body }
+  claim if succeeds { @body(id) == body }
   claim @title(id) == (old self).title(id) and @changed_only(id, old self)
 
   edit window = window_of(edit @windows, id) else fail NotOpen {}
@@ -170,9 +177,7 @@ pub fn Finder.set_body(edit self, id: WindowId, body: Str) fails NotOpen {
   // A whole text is indexed over twice as fast, for each byte, as an edit is.
   if 2 * found.sum(change => change.removed + change.added.size)
       <= window.title.text().size + body.size {
-    for change in found {
-      splice(edit window.body, edit @index, edit @head, id.slot, change)
-    }
+    splice_all(edit window.body, edit @index, edit @head, id.slot, found)
   } else {
     window.leave(edit @head)
     window = @index.refill(
@@ -184,17 +189,37 @@ pub fn Finder.set_body(edit self, id: WindowId, body: Str) fails NotOpen {
 
 pub fn Finder.set_title(edit self, id: WindowId, title: Str) fails NotOpen {
   claim succeeds == (old self).is_open(id)
-  tested claim if succeeds { @title(id) == title }
+  claim if succeeds { @title(id) == title }
   claim @body(id) == (old self).body(id) and @changed_only(id, old self)
 
   edit window = window_of(edit @windows, id) else fail NotOpen {}
-  for change in changes.between(window.title.text(), title) {
-    splice(edit window.title, edit @index, edit @head, id.slot, change)
+  found = changes.between(window.title.text(), title)
+  splice_all(edit window.title, edit @index, edit @head, id.slot, found)
+}
+
+fn splice_all(edit field: Field, edit index: Index, edit head: Head, slot: Size, found: [Change]) {
+  proved require head.is_true_to(field.original)
+  claim field.bytes() == changes.changed((old field).bytes(), found)
+  claim keeps_head(field, head, old field, old head)
+
+  for done, change in found {
+    invariant field.bytes() == changes.changed((old field).bytes(), found[..done])
+    invariant keeps_head(field, head, old field, old head)
+
+    splice(edit field, edit index, edit head, slot, change)
   }
 }
 
 // Every edit comes through here, which keeps the index in step with the text.
 fn splice(edit field: Field, edit index: Index, edit head: Head, slot: Size, change: Change) {
+  proved require head.is_true_to(field.original)
+  claim (old field).has_range(change.start, change.start + change.removed)
+  claim field.bytes()
+    == (old field).bytes()[..change.start]
+      + change.added.bytes
+      + (old field).bytes()[change.start + change.removed..]
+  claim keeps_head(field, head, old field, old head)
+
   Change { start, removed, added } = change
   index.remove(slot, fragments.touched_by(field.text(), start, start + removed))
   field.replace_range(start, start + removed, added, edit head)
@@ -276,6 +301,22 @@ fn Window.telling_word(self, query: Query, anchor: Span?) -> Span? {
 }
 
 // The claims above are written in terms of these definitions.
+
+// No other window's fields have these keys.
+spec fn Window.has_own_keys(self) -> Bool {
+  @body.original.key == 2 * @serial and @title.original.key == 2 * @serial + 1
+}
+
+spec fn Window.fits(self, head: Head) -> Bool {
+  @has_own_keys() and head.is_true_to(@title.original) and head.is_true_to(@body.original)
+}
+
+// After an edit of a field, the head is a true copy of it, or else is as it was.
+spec fn keeps_head(field: Field, head: Head, old_field: Field, old_head: Head) -> Bool {
+  field.original.key == old_field.original.key
+    and head.is_true_to(field.original)
+    and (head.key == field.original.key or identical(head, old_head))
+}
 
 spec fn words_of(typed: Str) -> List<Text> {
   Set.of(unicode.words(unicode.fold_simple(typed)).map(word => "{word}")).keys()

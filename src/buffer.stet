@@ -9,21 +9,39 @@ const blanks = " ".repeat(padding)
 
 // `stored` is a margin of spaces, the text and then `padding` more spaces. `key` tells this buffer
 // from every other that shares a Head with it.
-pub type Buffer { stored: Text, margin: Size, key: Int }
+pub type Buffer { stored: Text, margin: Size, pub readonly key: Int }
+  claim @margin + padding <= @stored.size
+  claim every at in 0..@margin { @stored[at] == ' ' }
+  claim every at in @stored.size - padding..@stored.size { @stored[at] == ' ' }
 
 // A copy of the start of the buffer whose front was moved last. A Text can only move its own end,
 // so the front is moved by writing this over it. While a user types, the copy needs only one more
 // character for each key.
-pub type Head { key: Int? = none, text: Text = "" }
+pub type Head { pub readonly key: Int? = none, text: Text = "" }
+
+// If the copy is of this buffer, it's up to date.
+pub spec fn Head.is_true_to(self, buffer: Buffer) -> Bool {
+  if @key == buffer.key { @text.bytes.is_prefix_of(buffer.bytes()) }
+}
+
+pub spec fn Buffer.bytes(self) -> [u8] {
+  claim is_utf8(result)
+
+  @stored.bytes[@margin..@stored.size - padding]
+}
 
 pub fn Head.new() -> Head { Head {} }
 
 // Drops the copy if it's of this buffer.
 pub fn Head.forget(edit self, buffer: Buffer) {
+  claim @key is none or @key != buffer.key and identical(self, old self)
+
   if @key == buffer.key { self = Head {} }
 }
 
 pub fn Buffer.new(text: Str, key: Int) -> Buffer {
+  claim result.bytes() == text.bytes and result.key == key
+
   var stored = ""
   stored.reserve(text.size + 2 * usual_margin(text.size) + padding)
   stored.add(text)
@@ -33,12 +51,22 @@ pub fn Buffer.new(text: Str, key: Int) -> Buffer {
 
 fn usual_margin(size: Int) -> Int { size / 256 }
 
-pub inline fn Buffer.text(self) -> Str { @stored[@margin..@stored.size - padding] }
+pub inline fn Buffer.text(self) -> Str {
+  claim result.bytes == @bytes()
+
+  @stored[@margin..@stored.size - padding]
+}
 
 pub inline fn Buffer.padded(self) -> Str { @stored[@margin..] }
 
 // Replaces the bytes start..end of the text.
 pub fn Buffer.replace_range(edit self, start: Int, end: Int, replacement: Str, edit head: Head) {
+  proved require head.is_true_to(self) and 0 <= start <= end <= @bytes().size
+  proved require @bytes().is_boundary(end)
+  claim @bytes() == (old self).bytes()[..start] + replacement.bytes + (old self).bytes()[end..]
+  claim @key == old @key and head.is_true_to(self)
+  claim head.key == @key or identical(head, old head)
+
   if head.key == @key { head.text.truncate(start) }
 
   // Writing the front from its copy takes a little longer for each byte than moving the end does.
@@ -54,6 +82,12 @@ pub fn Buffer.replace_range(edit self, start: Int, end: Int, replacement: Str, e
 }
 
 fn Buffer.move_front(edit self, start: Int, end: Int, replacement: Str, edit head: Head) {
+  proved require head.is_true_to(self) and 0 <= start <= end <= @bytes().size
+  proved require @bytes().is_boundary(end) and (head.key != @key or head.text.size <= start)
+  claim @bytes() == (old self).bytes()[..start] + replacement.bytes + (old self).bytes()[end..]
+  claim @key == old @key and head.is_true_to(self)
+  claim head.key == @key or identical(head, old head)
+
   growth = replacement.size - (end - start)
   if growth > @margin { @set_margin(growth + usual_margin(@text().size)) }
 
@@ -68,14 +102,28 @@ fn Buffer.move_front(edit self, start: Int, end: Int, replacement: Str, edit hea
 
   head.text.add(@text()[head.text.size..start])
   head.text.add(replacement)
+  prove head.text.bytes == (old self).bytes()[..start] + replacement.bytes
   @start_at(margin)
   @stored.replace_range(margin, margin + head.text.size, head.text)
 }
 
 // Moves the start of the text to `margin`, and blanks the characters that it passes or splits.
 fn Buffer.start_at(edit self, margin: Int) {
+  proved require margin <= @stored.size - padding
+  claim @margin == margin and @key == old @key and @stored.size == old @stored.size
+  claim every kept in max(margin, old @margin)..@stored.size {
+    if (old @stored).is_boundary(kept) { @stored.bytes[kept..] == (old @stored).bytes[kept..] }
+  }
+
   if margin > @margin {
-    end = @stored.size - @stored.last_bytes(@stored.size - margin).size
+    var end = margin
+    while not @stored.is_boundary(end) {
+      invariant margin <= end <= @stored.size - padding
+      invariant every at in margin..end { not @stored.is_boundary(at) }
+
+      end += 1
+    }
+
     @stored.replace_range(@margin, end, " ".repeat(end - @margin))
   }
 
@@ -83,6 +131,8 @@ fn Buffer.start_at(edit self, margin: Int) {
 }
 
 fn Buffer.set_margin(edit self, margin: Int) {
+  claim @bytes() == (old self).bytes() and @margin == margin and @key == old @key
+
   @stored.replace_range(0, @margin, " ".repeat(margin))
   @margin = margin
 }

@@ -9,12 +9,26 @@ const anchor_size = 32
 // Replace `removed` bytes at `start` with `added`. The earlier changes have been made by then.
 pub data Change { start: Int, removed: Int, added: Str }
 
+// What `text` becomes when these changes are made to it in order.
+pub spec fn changed(text: [u8], changes: [Change]) -> [u8] {
+  Change { start, removed, added } = changes.last() else return text
+  before = changed(text, changes[..changes.size - 1])
+  if not 0 <= start <= start + removed <= before.size { return before }
+  before[..start] + added.bytes + before[start + removed..]
+}
+
 // Returns changes that turn `before` into `after`. They aren't always the smallest that would.
 pub fn between(before: Str, after: Str) -> List<Change> {
   from after
+  claim changed(before, result) == after.bytes
 
   var changes = List<Change>(), old_rest = before, new_rest = after
   loop {
+    spec done = after.size - new_rest.size
+
+    invariant done >= 0 and new_rest.bytes == after.bytes[done..]
+    invariant changed(before, changes) == after.bytes[..done] + old_rest.bytes
+
     same = old_rest.common_prefix(new_rest).size
     (old_rest, new_rest) = (old_rest[same..], new_rest[same..])
     if old_rest.is_empty() and new_rest.is_empty() { return changes }

@@ -38,6 +38,8 @@ pub inline fn Term.text(self) -> Str { @needle.text }
 
 // Adds the text's fragments to `counts`. Fields that share a Head need different keys.
 pub fn Field.new(text: Str, key: Int, edit counts: Counts) -> Field {
+  claim result.bytes() == text.bytes and result.original.key == key
+
   original = Buffer.new(text, key)
   if cases.find_resized(text, 0) is none {
     return Field { original, folded: "", landmarks: [], sieve: Sieve.new(text, edit counts) }
@@ -65,6 +67,8 @@ fn fold_resized(text: Str) -> (Text, List<Landmark>) {
   folded.add(text[done..])
   (folded, landmarks)
 }
+
+pub spec fn Field.bytes(self) -> [u8] { @original.bytes() }
 
 pub inline fn Field.text(self) -> Str { @original.text() }
 
@@ -99,8 +103,17 @@ pub inline fn Field.to_original(self, at: Int) -> Int {
   nearest.original + (at - nearest.searched)
 }
 
+pub spec fn Field.has_range(self, start: Int, end: Int) -> Bool {
+  start <= end and @bytes().is_boundary(start) and @bytes().is_boundary(end)
+}
+
 // Replaces the bytes start..end of the text.
 pub fn Field.replace_range(edit self, start: Int, end: Int, replacement: Str, edit head: Head) {
+  proved require head.is_true_to(@original) and @has_range(start, end)
+  claim @bytes() == (old self).bytes()[..start] + replacement.bytes + (old self).bytes()[end..]
+  claim @original.key == old @original.key and head.is_true_to(@original)
+  claim head.key == @original.key or identical(head, old head)
+
   (searched_start, searched_end) = (@to_searched(start), @to_searched(end))
   if not @landmarks.is_empty() or cases.find_resized(replacement, 0) is not none {
     @replace_in_copy(start, end, replacement)
@@ -118,6 +131,8 @@ pub fn Field.replace_range(edit self, start: Int, end: Int, replacement: Str, ed
 }
 
 fn Field.replace_in_copy(edit self, start: Int, end: Int, replacement: Str) {
+  claim identical(@original, old @original)
+
   if @landmarks.is_empty() { @folded = @original.padded() }
 
   folded_start = @to_searched(start)
