@@ -95,6 +95,11 @@ pub fn Finder.open(edit self, title: Str, body: Str) -> WindowId {
   claim not (old self).has_issued(result) and @has_issued(result)
   claim @changed_only(result, old self)
 
+  // Ties go by serial numbers, so those have to follow the order of opening.
+  claim every other: WindowId {
+    if (old self).is_open(other) { other.serial < result.serial }
+  }
+
   slot = @windows.find_where(window => window is none) else { @add_slot() }
   id = WindowId { slot, serial: @next_serial }
   window = @index.refill(slot, (edit counts) => Window.new(id.serial, title, body, edit counts))
@@ -237,7 +242,11 @@ pub fn Finder.search(self, typed: Str) -> List<Hit> {
   claim every hit in result { @is_open(hit.window) }
   tested claim every hit in result { @is_true_hit(hit, words) }
   claim every later in 0..result.size {
-    every earlier in 0..later { result[earlier].title_words >= result[later].title_words }
+    every earlier in 0..later { result[earlier].window != result[later].window }
+  }
+
+  claim every later in 0..result.size {
+    every earlier in 0..later { result[earlier].outranks(result[later]) }
   }
 
   // A match can be missed only if the index leaves it out.
@@ -246,7 +255,14 @@ pub fn Finder.search(self, typed: Str) -> List<Hit> {
   phrase = queries.phrase_of(typed)
   query = Query.new(phrase)
   var hits = List<Hit>(), starts = List.filled(query.words.size, 0)
-  for slot in @index.candidates(query.words.map(word => "{word.text()}")) {
+  slots = @index.candidates(query.words.map(word => "{word.text()}"))
+  for done, slot in slots {
+    invariant every hit in hits { @is_open(hit.window) }
+    invariant every hit in hits { done > 0 and hit.window.slot <= slots[done - 1] }
+    invariant every later in 0..hits.size {
+      every earlier in 0..later { hits[earlier].window.serial != hits[later].window.serial }
+    }
+
     window = @windows[slot] else continue  // Short words don't rule out a vacant slot.
     if window.hit(slot, query, edit starts) is some(hit) { hits.push(hit) }
   }
@@ -323,6 +339,12 @@ spec fn words_of(typed: Str) -> List<Text> {
 }
 
 spec fn folded(field: Field) -> Text { unicode.fold_simple(field.text()) }
+
+spec fn Hit.outranks(self, other: Hit) -> Bool {
+  if @title_words != other.title_words { return @title_words > other.title_words }
+  if @closeness != other.closeness { return Int(@closeness) < Int(other.closeness) }
+  @window.serial < other.window.serial
+}
 
 // The hit's window is open and has every word, and the words in its title are counted rightly.
 spec fn Finder.is_true_hit(self, hit: Hit, words: [Text]) -> Bool {

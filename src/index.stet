@@ -59,8 +59,12 @@ pub fn Index.refill<Result>(edit self, slot: Size, count: fn(edit Counts) -> Res
 // Returns the slots that have every fragment of every word. They may still lack a word, since its
 // fragments can be scattered or share a bucket with others, and a short word has none.
 pub fn Index.candidates(self, words: [Text]) -> List<Int> {
+  claim is_rising(result)
+
   var slots = List<Int>()
   for number, group in @groups {
+    invariant is_rising(slots) and every slot in slots { slot < number * group_size }
+
     first_slot = number * group_size
     unused_bits = max(first_slot + group_size - @counts.size, 0)
     var survivors = u64.max_value() >> unused_bits
@@ -68,11 +72,22 @@ pub fn Index.candidates(self, words: [Text]) -> List<Int> {
       fragments.for_each(word, bucket => { survivors &= group[bucket] })
     }
 
+    spec var lane = 0
     while survivors != 0 {
+      invariant 0 <= lane <= group_size and every below in 0..lane { not has_bit(survivors, below) }
+      invariant is_rising(slots) and every slot in slots { slot < first_slot + lane }
+
+      spec lane = masks.first_set_bit(survivors) + 1
       slots.push(first_slot + masks.first_set_bit(survivors))
       survivors = masks.clear_first_set_bit(survivors)
     }
   }
 
   slots
+}
+
+pub spec fn is_rising(slots: [Int]) -> Bool {
+  every later in 0..slots.size {
+    every earlier in 0..later { slots[earlier] < slots[later] }
+  }
 }
