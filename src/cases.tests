@@ -10,7 +10,7 @@ test "the tables cover every character of Unicode" {
       expect find_resized("é{character}", 0) == 2
       expect find_resized("’{character}{" ".repeat(64)}", 0) == 3
     } else {
-      expect (utf8_of(character) ^ utf8_of(folded)) & ~varying_bits(folded) == 0
+      expect (packed_utf8(character) ^ packed_utf8(folded)) & ~varying_bits(folded) == 0
     }
   }
 }
