@@ -11,6 +11,7 @@ import ./src/buffer { Head }
 import ./src/changes { Change }
 import ./src/counts { Counts }
 import ./src/field as fields { Field }
+import ./src/folding
 import ./src/fragments
 import ./src/index { Index }
 import ./src/query as queries { Query }
@@ -218,7 +219,7 @@ fn splice_all(edit field: Field, edit index: Index, edit head: Head, slot: Size,
 // Every edit comes through here, which keeps the index in step with the text.
 fn splice(edit field: Field, edit index: Index, edit head: Head, slot: Size, change: Change) {
   proved require head.is_true_to(field.original)
-  claim (old field).has_range(change.start, change.start + change.removed)
+  claim folding.is_range((old field).bytes(), change.start, change.start + change.removed)
   claim field.bytes()
     == (old field).bytes()[..change.start]
       + change.added.bytes

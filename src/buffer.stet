@@ -5,7 +5,7 @@ import ./needle { padding }
 // Below this size, moving the end of a text costs too little to avoid.
 const min_size_for_margin = 4096
 
-const blanks = " ".repeat(padding)
+pub const blanks = " ".repeat(padding)
 
 // `stored` is a margin of spaces, the text and then `padding` more spaces. `key` tells this buffer
 // from every other that shares a Head with it.
@@ -57,7 +57,17 @@ pub inline fn Buffer.text(self) -> Str {
   @stored[@margin..@stored.size - padding]
 }
 
-pub inline fn Buffer.padded(self) -> Str { @stored[@margin..] }
+pub inline fn Buffer.padded(self) -> Str {
+  claim is_padded(result, @bytes())
+
+  @stored[@margin..]
+}
+
+pub spec fn is_padded(padded: [u8], text: [u8]) -> Bool {
+  padded.size == text.size + padding
+    and padded[..text.size] == text
+    and every at in text.size..padded.size { padded[at] == ' ' }
+}
 
 // Replaces the bytes start..end of the text.
 pub fn Buffer.replace_range(edit self, start: Int, end: Int, replacement: Str, edit head: Head) {

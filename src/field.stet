@@ -1,8 +1,11 @@
 // A window's title or body.
+part proofs/field
+
 import unicode
-import ./buffer { Buffer, Head }
+import ./buffer { Buffer, Head, blanks, is_padded }
 import ./cases
 import ./counts { Counts }
+import ./folding { drift, is_aligned, is_range, resizes_at }
 import ./needle { Needle, padding }
 import ./sieve { Clues, Sieve }
 
@@ -19,6 +22,8 @@ pub type Field {
   landmarks: List<Landmark>,
   pub readonly sieve: Sieve,
 }
+  claim are_landmarks_of(@landmarks, @original.bytes())
+  claim @landmarks.is_empty() or is_padded(@folded, unresized(@original.bytes()))
 
 // The bytes start..end of a text.
 pub data Span { start: Int, end: Int }
@@ -42,38 +47,62 @@ pub fn Field.new(text: Str, key: Int, edit counts: Counts) -> Field {
 
   original = Buffer.new(text, key)
   if cases.find_resized(text, 0) is none {
+    proof aligned_is_unresized(text)
     return Field { original, folded: "", landmarks: [], sieve: Sieve.new(text, edit counts) }
   }
 
-  (folded, landmarks) = fold_resized(original.padded())
-  Field {
-    original,
-    landmarks,
-    sieve: Sieve.new(folded[..folded.size - padding], edit counts),
-    folded,
-  }
+  (folded, landmarks) = fold_resized(text)
+  Field { original, landmarks, sieve: Sieve.new(folded, edit counts), folded: folded + blanks }
 }
 
 fn fold_resized(text: Str) -> (Text, List<Landmark>) {
+  claim result.0.bytes == unresized(text) and are_landmarks_of(result.1, text)
+
   var folded = "", landmarks = List<Landmark>(), done = 0
   while cases.find_resized(text, done) is some(at) {
+    invariant text.is_boundary(done) and folded.bytes == unresized(text.bytes[..done])
+    invariant are_landmarks_of(landmarks, text.bytes[..done])
+
+    proof passes_aligned(landmarks, text, done, at)
+    proof passes_resized(text, at)
     (character, size) = text.bytes.decode_char(at) else panic("a character starts there")
     folded.add(text[done..at])
+    proof folding.folds_char(character)
+    prove Int(character) == utf8_point(text, at)
     folded.push_char(unicode.fold_char(character))
     done = at + size
+    prove folded.bytes == unresized(text.bytes[..done])
+    spec earlier = landmarks
     landmarks.push(Landmark { original: done, searched: folded.size })
+    proof adds_landmark(earlier, landmarks, text, at)
   }
 
+  proof passes_aligned(landmarks, text, done, text.size)
+  prove text.bytes[..text.size] == text.bytes
   folded.add(text[done..])
   (folded, landmarks)
 }
 
 pub spec fn Field.bytes(self) -> [u8] { @original.bytes() }
 
+pub spec fn Field.folded_bytes(self) -> [u8] { unicode.folded(@bytes()) }
+
 pub inline fn Field.text(self) -> Str { @original.text() }
 
 // The text that's searched, and its padding.
 pub inline fn Field.searched(self) -> Str {
+  claim is_padded(result, unresized(@bytes()))
+  claim is_aligned(result) and is_padded(unicode.folded(result), @folded_bytes())
+
+  proof searched_text_is_right(@landmarks, @bytes())
+  prove every padded: List<u8> {
+    if is_padded(padded, unresized(@bytes())) {
+      is_aligned(padded) and is_padded(unicode.folded(padded), @folded_bytes())
+    }
+  } by {
+    padding_is_aligned(padded, unresized(@bytes()))
+  }
+
   if @landmarks.is_empty() { @original.padded() } else { @folded }
 }
 
@@ -91,7 +120,10 @@ pub fn Field.find(self, term: Term, from: Size = 0) -> Span? {
 
 // Converts a character boundary in the text to the same one in the searched text.
 pub inline fn Field.to_searched(self, at: Int) -> Int {
+  claim if @bytes().is_boundary(at) { result == at + drift(@bytes(), at) }
+
   passed = @landmarks.partition_point(landmark => landmark.original <= at)
+  proof if @bytes().is_boundary(at) { drift_since_landmark(@landmarks, @bytes(), passed, at) }
   nearest = @landmarks[..passed].last() else return at
   nearest.searched + (at - nearest.original)
 }
@@ -103,54 +135,109 @@ pub inline fn Field.to_original(self, at: Int) -> Int {
   nearest.original + (at - nearest.searched)
 }
 
-pub spec fn Field.has_range(self, start: Int, end: Int) -> Bool {
-  start <= end and @bytes().is_boundary(start) and @bytes().is_boundary(end)
-}
-
 // Replaces the bytes start..end of the text.
 pub fn Field.replace_range(edit self, start: Int, end: Int, replacement: Str, edit head: Head) {
-  proved require head.is_true_to(@original) and @has_range(start, end)
+  proved require head.is_true_to(@original) and is_range(@bytes(), start, end)
   claim @bytes() == (old self).bytes()[..start] + replacement.bytes + (old self).bytes()[end..]
   claim @original.key == old @original.key and head.is_true_to(@original)
   claim head.key == @original.key or identical(head, old head)
 
-  (searched_start, searched_end) = (@to_searched(start), @to_searched(end))
+  spec before = @bytes()
+  searched_span = Span { start: @to_searched(start), end: @to_searched(end) }
+  kept_after = @searched_size() - searched_span.end
+  proof searched_text_is_right(@landmarks, before)
+  proof unresized_edit(before, start, end, replacement)
   if not @landmarks.is_empty() or cases.find_resized(replacement, 0) is not none {
-    @replace_in_copy(start, end, replacement)
+    replace_in_copy(
+      edit @folded,
+      edit @landmarks,
+      @original,
+      Span { start, end },
+      searched_span,
+      replacement,
+    )
+  } else {
+    proof stays_aligned(before, start, end, replacement)
   }
 
   @original.replace_range(start, end, replacement, edit head)
-  new_end = @to_searched(start + replacement.size)
   searched = if @landmarks.is_empty() {
     @original.text()
   } else {
     @folded[..@folded.size - padding]
   }
 
-  @sieve.update(searched, searched_start, searched_end, new_end)
+  @sieve.update(searched, searched_span.start, searched_span.end, searched.size - kept_after)
 }
 
-fn Field.replace_in_copy(edit self, start: Int, end: Int, replacement: Str) {
-  claim identical(@original, old @original)
+// Makes an edit of `span` that `original` hasn't had yet. That's `searched_span` in the copy.
+fn replace_in_copy(
+  edit folded: Text,
+  edit landmarks: List<Landmark>,
+  original: Buffer,
+  span: Span,
+  searched_span: Span,
+  replacement: Str,
+) {
+  spec before = original.bytes()
+  spec after = before[..span.start] + replacement.bytes + before[span.end..]
 
-  if @landmarks.is_empty() { @folded = @original.padded() }
+  proved require is_range(before, span.start, span.end) and are_landmarks_of(landmarks, before)
+  proved require landmarks.is_empty() or is_padded(folded, unresized(before))
+  proved require searched_span.start == span.start + drift(before, span.start)
+  proved require searched_span.end == span.end + drift(before, span.end)
+  claim are_landmarks_of(landmarks, after)
+  claim landmarks.is_empty() or is_padded(folded, unresized(after))
 
-  folded_start = @to_searched(start)
-  folded_end = @to_searched(end)
+  proof searched_text_is_right(landmarks, before)
+  proof unresized_edit(before, span.start, span.end, replacement)
+  if landmarks.is_empty() { folded = original.padded() }
+
   var (folded_replacement, added) = fold_resized(replacement)
-  @folded.replace_range(folded_start, folded_end, folded_replacement)
+  folded.replace_range(searched_span.start, searched_span.end, folded_replacement)
+  prove is_padded(folded, unresized(after))
 
-  first_replaced = @landmarks.partition_point(landmark => landmark.original <= start)
-  first_after = @landmarks.partition_point(landmark => landmark.original <= end)
-  growth = replacement.size - (end - start)
-  folded_growth = folded_replacement.size - (folded_end - folded_start)
-  move_by(edit @landmarks[first_after..], growth, folded_growth)
-  move_by(edit added, start, folded_start)
-  @landmarks.replace_range(first_replaced, first_after, added)
-  if @landmarks.is_empty() { @folded = "" }
+  first_replaced = landmarks.partition_point(landmark => landmark.original <= span.start)
+  first_after = landmarks.partition_point(landmark => landmark.original <= span.end)
+  growth = replacement.size - (span.end - span.start)
+  folded_growth = folded_replacement.size - (searched_span.end - searched_span.start)
+  proof landmarks_split(landmarks, before, first_replaced, span.start)
+  proof landmarks_split(landmarks, before, first_after, span.end)
+  spec (kept, unmoved, unmoved_added) =
+    (landmarks[..first_replaced], landmarks[first_after..], added)
+  move_by(edit landmarks[first_after..], growth, folded_growth)
+  move_by(edit added, span.start, searched_span.start)
+  spec moved = landmarks[first_after..]
+  proof {
+    landmarks_move(
+      moved,
+      unmoved,
+      before[span.end..],
+      span.end,
+      searched_span.end,
+      growth,
+      folded_growth,
+    )
+    landmarks_move(added, unmoved_added, replacement, 0, 0, span.start, searched_span.start)
+    landmarks_join(kept, added, before[..span.start], replacement)
+    folding.folds_join(before[..span.start], replacement)
+    landmarks_join(
+      kept + added,
+      moved,
+      before[..span.start] + replacement.bytes,
+      before[span.end..],
+    )
+  }
+
+  spec joined = kept + added + moved
+  landmarks.replace_range(first_replaced, first_after, added)
+  prove landmarks == joined
+  if landmarks.is_empty() { folded = "" }
 }
 
 fn move_by(edit landmarks: [Landmark], original: Int, searched: Int) {
+  claim is_moved(landmarks, old landmarks, original, searched)
+
   for edit landmark in landmarks {
     landmark.original += original
     landmark.searched += searched

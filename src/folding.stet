@@ -298,3 +298,52 @@ pub proof fn word_char(word: [u8], at: Int) {
   prove utf8_chars(word[at..])[0] == utf8_point(word, at)
   prove utf8_chars(word)[utf8_chars(word[..at]).size] == utf8_point(word, at)
 }
+
+pub proof fn aligned_point(point: Int) {
+  require is_scalar_value(point), width_of(fold_point(point)) == width_of(point)
+  claim is_aligned(utf8_of(point))
+
+  utf8_one(point)
+  decodes(utf8_of(point), 0)
+  prove utf8_point(utf8_of(point), 0) == point
+}
+
+pub proof fn drift_keeps_order(text: [u8], start: Int, end: Int) {
+  require is_utf8(text), is_range(text, start, end)
+  claim start == end or start + drift(text, start) < end + drift(text, end)
+  claim folded(text[..end]) == folded(text[..start]) + folded(text[start..end])
+
+  utf8_chars_cut(text, end)
+  folds_cut(text[..end], start)
+  prove text[..end][..start] == text[..start] and text[..end][start..] == text[start..end]
+  folds_each_char(text[start..end])
+  if start < end { utf8_rest(text[start..end]) }
+}
+
+pub proof fn join_keeps_drift(first: [u8], second: [u8]) {
+  require is_utf8(first), is_utf8(second)
+  claim every at in 0..first.size + 1 {
+    drift(first + second, at) == drift(first, at)
+      and (first + second).is_boundary(at) == first.is_boundary(at)
+  } by {
+    prove (first + second)[..at] == first[..at]
+  }
+
+  claim every at in 0..second.size + 1 {
+    if second.is_boundary(at) {
+      drift(first + second, first.size + at) == folded(first).size - first.size + drift(second, at)
+    }
+  } by {
+    utf8_chars_cut(second, at)
+    folds_join(first, second[..at])
+    prove (first + second)[..first.size + at] == first + second[..at]
+  }
+
+  claim every at in 0..first.size { resizes_at(first + second, at) == resizes_at(first, at) } by {
+    if first.is_boundary(at) { decodes(first, at) }
+  }
+
+  claim every at in 0..second.size {
+    resizes_at(first + second, first.size + at) == resizes_at(second, at)
+  }
+}

@@ -1,0 +1,329 @@
+// Why a field's copy and its landmarks stay in step with its text.
+part of field
+
+// The text with just those characters folded whose size that changes.
+pub spec fn unresized(text: [u8]) -> [u8] {
+  opaque
+
+  decreases text.size
+
+  if text.size == 0 or not utf8_whole(text, 0) { return [] }
+  width = utf8_width(text[0])
+  first = if resizes_at(text, 0) { unicode.folded(text[..width]) } else { text[..width] }
+  first + unresized(text[width..])
+}
+
+// The landmarks are true, and there's one for each resized character.
+spec fn are_landmarks_of(landmarks: [Landmark], text: [u8]) -> Bool {
+  are_landmarks_from(landmarks, text, 0, 0)
+}
+
+// The same, for a part that starts at `original` in the text, and at `searched` in the copy.
+spec fn are_landmarks_from(
+  landmarks: [Landmark],
+  text: [u8],
+  original: Int,
+  searched: Int,
+) -> Bool {
+  is_in_order(landmarks)
+    and (every landmark in landmarks { is_true_of(landmark, text, original, searched) })
+    and every at in 0..text.size {
+      if resizes_at(text, at) {
+        has_landmark(landmarks, original + at + utf8_width(text[at]))
+      }
+    }
+}
+
+spec fn is_in_order(landmarks: [Landmark]) -> Bool {
+  every later in 0..landmarks.size {
+    every earlier in 0..later { landmarks[earlier].original < landmarks[later].original }
+  }
+}
+
+spec fn is_true_of(landmark: Landmark, text: [u8], original: Int, searched: Int) -> Bool {
+  at = landmark.original - original
+  at > 0 and text.is_boundary(at) and landmark.searched - searched == at + drift(text, at)
+}
+
+spec fn has_landmark(landmarks: [Landmark], at: Int) -> Bool {
+  any landmark in landmarks { landmark.original == at }
+}
+
+// The first `passed` landmarks are those up to `at`.
+spec fn has_passed(landmarks: [Landmark], passed: Int, at: Int) -> Bool {
+  0 <= passed <= landmarks.size
+    and every number, landmark in landmarks { (number < passed) == (landmark.original <= at) }
+}
+
+spec fn is_moved(after: [Landmark], before: [Landmark], original: Int, searched: Int) -> Bool {
+  after.size == before.size and every number in 0..before.size {
+    after[number].original == before[number].original + original
+      and after[number].searched == before[number].searched + searched
+  }
+}
+
+proof fn unresized_join(first: [u8], second: [u8]) {
+  require is_utf8(first)
+  decreases first.size
+  claim unresized(first + second) == unresized(first) + unresized(second)
+
+  unfold unresized(first)
+  if first.size > 0 {
+    utf8_rest(first)
+    width = utf8_width(first[0])
+    unresized_join(first[width..], second)
+    unfold unresized(first + second)
+    prove (first + second)[width..] == first[width..] + second
+    prove (first + second)[..width] == first[..width]
+    prove resizes_at(first + second, 0) == resizes_at(first, 0)
+  } else {
+    prove first + second == second
+  }
+}
+
+proof fn aligned_is_unresized(text: [u8]) {
+  require is_aligned(text)
+  decreases text.size
+  claim unresized(text) == text
+
+  unfold unresized(text)
+  if text.size > 0 {
+    folding.decodes(text, 0)
+    width = utf8_width(text[0])
+    folding.aligned_part(text, width, text.size)
+    aligned_is_unresized(text[width..])
+    prove not resizes_at(text, 0)
+  }
+}
+
+// A search of the copy finds what a search of the folded text would, and in the same places.
+pub proof fn unresized_folds_alike(text: [u8]) {
+  require is_utf8(text)
+  decreases text.size
+  claim is_aligned(unresized(text)) and unicode.folded(unresized(text)) == unicode.folded(text)
+  claim unresized(text).size == unicode.folded(text).size
+
+  unfold unresized(text)
+  if text.size > 0 {
+    folding.decodes(text, 0)
+    width = utf8_width(text[0])
+    folding.folds_cut(text, width)
+    unresized_folds_alike(text[width..])
+    point = utf8_point(text, 0)
+    folding.folds_point(point)
+    folding.folds_point(folding.fold_point(point))
+    kept = if resizes_at(text, 0) { folding.fold_point(point) } else { point }
+    folding.aligned_point(kept)
+    prove unresized(text) == utf8_of(kept) + unresized(text[width..])
+    folding.aligned_join(utf8_of(kept), unresized(text[width..]))
+    folding.folds_join(utf8_of(kept), unresized(text[width..]))
+  } else {
+    prove unresized(text) == text
+  }
+
+  folding.aligned_boundary(unresized(text), 0)
+}
+
+proof fn unresized_cut(text: [u8], at: Int) {
+  require is_utf8(text), text.is_boundary(at)
+  claim is_utf8(text[..at]) and is_utf8(text[at..])
+  claim unresized(text) == unresized(text[..at]) + unresized(text[at..])
+  claim unresized(text[..at]).size == at + drift(text, at)
+  claim unresized(text).is_boundary(at + drift(text, at))
+
+  utf8_chars_cut(text, at)
+  unresized_join(text[..at], text[at..])
+  prove text == text[..at] + text[at..]
+  unresized_folds_alike(text[..at])
+  unresized_folds_alike(text[at..])
+}
+
+proof fn unresized_edit(text: [u8], start: Int, end: Int, added: [u8]) {
+  require is_utf8(text), is_utf8(added), is_range(text, start, end)
+  claim is_range(unresized(text), start + drift(text, start), end + drift(text, end))
+  claim unresized(text[..start] + added + text[end..])
+    == unresized(text)[..start + drift(text, start)]
+      + unresized(added)
+      + unresized(text)[end + drift(text, end)..]
+  claim is_utf8(text[..start]) and is_utf8(text[end..]) and is_utf8(unresized(added))
+  claim unresized(added).size == unicode.folded(added).size
+
+  unresized_cut(text, start)
+  unresized_cut(text, end)
+  folding.drift_keeps_order(text, start, end)
+  unresized_folds_alike(added)
+  unresized_join(text[..start], added)
+  utf8_join(text[..start], added)
+  unresized_join(text[..start] + added, text[end..])
+}
+
+proof fn searched_text_is_right(landmarks: [Landmark], text: [u8]) {
+  require is_utf8(text), are_landmarks_of(landmarks, text)
+  claim if landmarks.size == 0 { is_aligned(text) and unresized(text) == text }
+  claim is_aligned(unresized(text)) and unicode.folded(unresized(text)) == unicode.folded(text)
+  claim unresized(text).size == unicode.folded(text).size
+
+  unresized_folds_alike(text)
+  if landmarks.size == 0 { aligned_is_unresized(text) }
+}
+
+proof fn padding_is_aligned(padded: [u8], text: [u8]) {
+  require is_aligned(text), is_padded(padded, text)
+  claim is_aligned(padded) and is_padded(unicode.folded(padded), unicode.folded(text))
+
+  spaces = padded[text.size..]
+  utf8_ascii(spaces)
+  folding.folds_ascii(' ')
+  prove is_aligned(spaces)
+  folding.aligned_join(text, spaces)
+  prove padded == text + spaces
+  folding.aligned_cut(padded, text.size)
+  folding.aligned_cut(text, 0)
+  prove every at in text.size..padded.size { unicode.folded(padded)[at] == ' ' } by {
+    folding.aligned_char(padded, at)
+  }
+}
+
+proof fn stays_aligned(text: [u8], start: Int, end: Int, added: [u8]) {
+  require is_aligned(text), is_aligned(added), is_range(text, start, end)
+  claim is_aligned(text[..start] + added + text[end..])
+
+  folding.aligned_part(text, 0, start)
+  folding.aligned_part(text, end, text.size)
+  folding.aligned_join(text[..start], added)
+  folding.aligned_join(text[..start] + added, text[end..])
+}
+
+proof fn drift_since_landmark(landmarks: [Landmark], text: [u8], passed: Int, at: Int) {
+  require is_utf8(text), are_landmarks_of(landmarks, text), text.is_boundary(at)
+  require has_passed(landmarks, passed, at)
+  claim drift(text, at)
+    == if passed == 0 {
+      0
+    } else {
+      landmarks[passed - 1].searched - landmarks[passed - 1].original
+    }
+
+  start = if passed == 0 { 0 } else { landmarks[passed - 1].original }
+  folding.no_drift_at_start(text)
+  prove every between in start..at { not resizes_at(text, between) } by {
+    prove between + utf8_width(text[between]) <= at
+    prove not has_landmark(landmarks, between + utf8_width(text[between]))
+  }
+
+  folding.drift_is_steady(text, start, at)
+}
+
+proof fn landmarks_split(landmarks: [Landmark], text: [u8], passed: Int, at: Int) {
+  require is_utf8(text), are_landmarks_of(landmarks, text), text.is_boundary(at)
+  require has_passed(landmarks, passed, at)
+  claim are_landmarks_of(landmarks[..passed], text[..at])
+  claim are_landmarks_from(landmarks[passed..], text[at..], at, at + drift(text, at))
+
+  utf8_chars_cut(text, at)
+  folding.join_keeps_drift(text[..at], text[at..])
+  prove text == text[..at] + text[at..]
+  prove every place in 0..at {
+    if resizes_at(text[..at], place) {
+      has_landmark(landmarks[..passed], place + utf8_width(text[place]))
+    }
+  } by {
+    prove resizes_at(text, place) and place + utf8_width(text[place]) <= at
+  }
+
+  prove every place in 0..text.size - at {
+    if resizes_at(text[at..], place) {
+      has_landmark(landmarks[passed..], at + place + utf8_width(text[at + place]))
+    }
+  } by {
+    prove resizes_at(text, at + place)
+  }
+}
+
+proof fn landmarks_move(
+  after: [Landmark],
+  before: [Landmark],
+  text: [u8],
+  original: Int,
+  searched: Int,
+  growth: Int,
+  searched_growth: Int,
+) {
+  require are_landmarks_from(before, text, original, searched)
+  require is_moved(after, before, growth, searched_growth)
+  claim are_landmarks_from(after, text, original + growth, searched + searched_growth)
+}
+
+proof fn landmarks_join(first: [Landmark], second: [Landmark], before: [u8], after: [u8]) {
+  require is_utf8(before), is_utf8(after), are_landmarks_of(first, before)
+  require are_landmarks_from(second, after, before.size, unicode.folded(before).size)
+  claim are_landmarks_of(first + second, before + after)
+
+  folding.join_keeps_drift(before, after)
+  text = before + after
+  prove every at in 0..text.size {
+    if resizes_at(text, at) { has_landmark(first + second, at + utf8_width(text[at])) }
+  } by {
+    if at < before.size {
+      prove has_landmark(first, at + utf8_width(text[at]))
+    } else {
+      prove resizes_at(after, at - before.size)
+      prove has_landmark(second, at + utf8_width(text[at]))
+    }
+  }
+}
+
+// The steps of `fold_resized`, which first copies a run with no resized character.
+proof fn passes_aligned(landmarks: [Landmark], text: [u8], done: Int, at: Int) {
+  require is_utf8(text), is_range(text, done, at), are_landmarks_of(landmarks, text[..done])
+  require every between in done..at { not resizes_at(text, between) }
+  claim unresized(text[..at]) == unresized(text[..done]) + text[done..at]
+  claim are_landmarks_of(landmarks, text[..at])
+
+  utf8_chars_cut(text, done)
+  utf8_part(text, done, at)
+  prove every place in 0..at - done { not resizes_at(text[done..at], place) } by {
+    prove not resizes_at(text, done + place)
+  }
+
+  aligned_is_unresized(text[done..at])
+  unresized_join(text[..done], text[done..at])
+  prove text[..at] == text[..done] + text[done..at]
+  landmarks_join(landmarks, [], text[..done], text[done..at])
+}
+
+proof fn passes_resized(text: [u8], at: Int) {
+  require is_utf8(text), resizes_at(text, at)
+  claim unicode.is_scalar_value(folding.fold_point(utf8_point(text, at)))
+  claim text.is_boundary(at + utf8_width(text[at]))
+  claim unresized(text[..at + utf8_width(text[at])])
+    == unresized(text[..at]) + utf8_of(folding.fold_point(utf8_point(text, at)))
+
+  folding.decodes(text, at)
+  character = text[at..at + utf8_width(text[at])]
+  folding.folds_point(utf8_point(text, at))
+  utf8_chars_cut(text, at)
+  unresized_join(text[..at], character)
+  prove text[..at + character.size] == text[..at] + character
+  prove resizes_at(character, 0) and character[..character.size] == character
+  unfold unresized(character) 2
+}
+
+proof fn adds_landmark(before: [Landmark], after: [Landmark], text: [u8], at: Int) {
+  require is_utf8(text), resizes_at(text, at), are_landmarks_of(before, text[..at])
+  require after.size == before.size + 1 and after[..before.size] == before
+  require after[before.size].original == at + utf8_width(text[at])
+  require after[before.size].searched == unresized(text[..at + utf8_width(text[at])]).size
+  claim are_landmarks_of(after, text[..at + utf8_width(text[at])])
+
+  folding.decodes(text, at)
+  end = at + utf8_width(text[at])
+  unresized_cut(text, end)
+  utf8_chars_cut(text, at)
+  utf8_part(text, at, end)
+  folding.folds_join(text[..at], text[at..end])
+  prove text[..end] == text[..at] + text[at..end] and text[at..end][..end - at] == text[at..end]
+  prove has_landmark(after[before.size..], end)
+  landmarks_join(before, after[before.size..], text[..at], text[at..end])
+  prove after == before + after[before.size..]
+}
