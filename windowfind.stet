@@ -253,10 +253,11 @@ pub fn Finder.search(self, typed: Str) -> List<Hit> {
   // A match can be missed only if the index leaves it out.
   tested claim every slot in @index.candidates(words) { @is_accounted_for(slot, words, result) }
 
-  phrase = queries.phrase_of(typed)
-  query = Query.new(phrase)
+  typed_words = queries.words_of(typed)
+  phrase = typed_words.join(" ")
+  query = Query.new(typed_words, phrase)
   var hits = List<Hit>(), starts = List.filled(query.words.size, 0)
-  slots = @index.candidates(query.words.map(word => "{word.text()}"))
+  slots = @index.candidates(typed_words)
   for done, slot in slots {
     invariant every hit in hits { @is_open(hit.window) }
     invariant every hit in hits { done > 0 and hit.window.slot <= slots[done - 1] }

@@ -33,6 +33,8 @@ pub type Term { pub readonly needle: Needle, clues: Clues }
 
 pub fn Term.new(text: Str) -> Term {
   require not text.is_empty()
+  proved require folding.is_word(text)
+  claim result.bytes() == text.bytes
 
   var clues = Clues.new()
   clues.add(text.first_bytes(sieve.overlap))
@@ -40,6 +42,8 @@ pub fn Term.new(text: Str) -> Term {
 }
 
 pub inline fn Term.text(self) -> Str { @needle.text }
+
+pub spec fn Term.bytes(self) -> [u8] { @needle.text.bytes }
 
 // Adds the text's fragments to `counts`. Fields that share a Head need different keys.
 pub fn Field.new(text: Str, key: Int, edit counts: Counts) -> Field {

@@ -347,3 +347,27 @@ pub proof fn join_keeps_drift(first: [u8], second: [u8]) {
     resizes_at(first + second, first.size + at) == resizes_at(second, at)
   }
 }
+
+pub proof fn folds_to_word(text: [u8]) {
+  require is_utf8(text), text.size > 0
+  claim is_word(folded(text))
+
+  folds_once(text)
+  folds_each_char(text)
+  utf8_rest(text)
+}
+
+pub proof fn phrase_is_word(words: [[u8]]) {
+  require words.size > 0, every word in words { is_word(word) }
+  claim is_word(words.join(" "))
+
+  if words.size > 1 {
+    earlier = words[..words.size - 1]
+    phrase_is_word(earlier)
+    folds_ascii(' ')
+    folds_point(' ')
+    utf8_one(' ')
+    folds_join(earlier.join(" "), utf8_of(' '))
+    folds_join(earlier.join(" ") + utf8_of(' '), words[words.size - 1])
+  }
+}

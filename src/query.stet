@@ -1,7 +1,8 @@
 // What the user typed, case-folded and split at whitespace, and where a field matches it. Places
 // are those of the field's searched text.
-import unicode
+import unicode { folded }
 import ./field { Field, Span, Term }
+import ./folding { is_aligned, is_word }
 import ./sieve { Clues }
 
 // Words are near each other if they fit in this many bytes more than the phrase takes.
@@ -12,22 +13,44 @@ pub type Closeness = phrase | nearby | scattered
 
 pub data Passage { span: Span, closeness: Closeness }
 
-// Returns the words as they were typed, but folded, and with one space between them.
-pub fn phrase_of(typed: Str) -> Text { unicode.words(unicode.fold_simple(typed)).join(" ") }
+// Returns the words in the order that they were typed, but folded.
+pub fn words_of(typed: Str) -> List<Text> {
+  spec unfolded = unicode.words(typed)
+
+  claim result.size == unfolded.size
+  claim every at, word in result { word.bytes == folded(unfolded[at]) and is_word(word) }
+
+  var words = List<Text>()
+  for word in unicode.words(typed) {
+    invariant every at, done in words { done.bytes == folded(unfolded[at]) and is_word(done) }
+
+    proof folding.folds_to_word(word)
+    words.push(unicode.fold_simple(word))
+  }
+
+  words
+}
 
 // `words` has no repeats, and the longest come first, since they're likeliest to be rare. There's a
 // `phrase` unless there are no words.
 pub type Query { pub readonly words: List<Term>, phrase: Term?, cluster_clues: Clues }
 
-// Takes what `phrase_of` returns.
-pub fn Query.new(phrase: Str) -> Query {
-  if phrase.is_empty() {
+// Takes what `words_of` returns, and those words with one space between them.
+pub fn Query.new(typed_words: [Text], phrase: Str) -> Query {
+  proved require every word in typed_words { is_word(word) }
+  proved require phrase.bytes == typed_words.join(" ")
+
+  if typed_words.is_empty() {
     return Query { words: [], phrase: none, cluster_clues: Clues.new() }
   }
 
-  var words = Set<Str>()
-  for word in phrase.words() { words.add(word) }
-  longest_first = words.keys().sorted_by(word => -word.size)
+  proof folding.phrase_is_word(typed_words)
+  var seen = Set<Str>(), longest_first = List<Str>()
+  for word in typed_words {
+    if seen.add(word) { longest_first.push(word) }
+  }
+
+  longest_first.sort_by(word => -word.size)
   var cluster_clues = Clues.new()
   for word in longest_first { cluster_clues.add(word) }
   Query {
@@ -76,6 +99,8 @@ fn first_cluster(
   reach: Int,
   edit starts: [Int],
 ) -> Span? {
+  proved require is_aligned(text)
+
   starts.fill(-1)
   var end = 0, is_settled = false
   while not is_settled {

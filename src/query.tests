@@ -1,12 +1,17 @@
 import random
 import ./samples { field_of }
 
-expect phrase_of(" To be\tor\u{a0}not to BE ") == "to be or not to be"
-expect Query.new("to be or not to be").words.map(word => word.text()) == ["not", "to", "be", "or"]
-expect Query.new(phrase_of(" ")).words.is_empty()
+expect words_of(" To be\tor\u{a0}not to BE ") == ["to", "be", "or", "not", "to", "be"]
+
+expect Query.new(words_of("to be or not to be"), "to be or not to be").words
+    .map(word => word.text())
+  == ["not", "to", "be", "or"]
+
+expect Query.new(words_of(" "), "").words.is_empty()
 
 fn passage_in(text: Str, phrase: Str) -> Passage? {
-  query = Query.new(phrase)
+  words = words_of(phrase)
+  query = Query.new(words, phrase)
   var starts = List.filled(query.words.size, 0)
   field = field_of(text)
   query.best_passage(field, query.anchor_in(field), edit starts)
@@ -40,4 +45,9 @@ test "leapfrogging finds the cluster that trying every place does" (seed: u64) {
     expect span.end - span.start <= reach
     expect words.all(word => text[span.start..span.end].contains(word))
   }
+}
+
+// `words_of` splits before it folds, and tests/plain.stet folds first.
+test "folding neither makes nor changes whitespace" {
+  for number in unicode.case_pairs() { expect not Char(u32(number)).is_space() }
 }

@@ -1,5 +1,6 @@
 // A piece of a window's text, with the query's words highlighted.
 import ./field { Field, Span, Term }
+import ./folding
 
 // The most that's shown on each side of a match, in bytes.
 const context_size = 40
@@ -46,6 +47,8 @@ fn cut(field: Field, start: Int, end: Int, words: [Term]) -> Snippet {
 }
 
 fn occurrences(text: Str, from: Int, to: Int, words: [Term]) -> List<Span> {
+  proved require folding.is_aligned(text)
+
   var found = List<Span>()
   for word in words {
     var end = from
