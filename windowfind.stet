@@ -103,7 +103,9 @@ pub fn Finder.open(edit self, title: Str, body: Str) -> WindowId {
 
   slot = @windows.find_where(window => window is none) else { @add_slot() }
   id = WindowId { slot, serial: @next_serial }
-  window = @index.refill(slot, (edit counts) => Window.new(id.serial, title, body, edit counts))
+  var counts = @index.new_counts()
+  window = Window.new(id.serial, title, body, edit counts)
+  @index.refill(slot, counts)
   @next_serial += 1
   @windows[slot] = window
   id
@@ -186,10 +188,9 @@ pub fn Finder.set_body(edit self, id: WindowId, body: Str) fails NotOpen {
     splice_all(edit window.body, edit @index, edit @head, id.slot, found)
   } else {
     window.leave(edit @head)
-    window = @index.refill(
-      id.slot,
-      (edit counts) => Window.new(id.serial, window.title.text(), body, edit counts),
-    )
+    var counts = @index.new_counts()
+    window = Window.new(id.serial, window.title.text(), body, edit counts)
+    @index.refill(id.slot, counts)
   }
 }
 

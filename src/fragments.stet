@@ -1,8 +1,11 @@
 // A fragment is three consecutive characters, whatever their case. It's known by its hash, which is
 // the number of a bucket. Fragments that share a bucket can only add to the text that gets checked.
+part proofs/fragments
+
 import masks
 import unicode
 import cpu/simd512
+import ./folding { fold_point, is_aligned, is_range, is_word }
 
 const fragment_chars = 3
 pub const long_fragment_chars = fragment_chars + 1
@@ -21,6 +24,10 @@ fn folded_code(character: Char) -> u16 { u16.wrap(Int(unicode.fold_char(characte
 
 // What a character adds to a hash, which is the same in either case.
 inline fn code_of(character: Char) -> u16 {
+  claim result == code_of_point(Int(character))
+
+  proof short_codes_are_folded()
+  proof folding.folds_char(character)
   short_codes.get(Int(character)) else folded_code(character)
 }
 
@@ -36,28 +43,59 @@ inline fn long_bucket_of(before: u16, hash: u16) -> Bucket {
   bucket_of(hash *% 53453 +% before *% 57543)
 }
 
-// Visits a text's fragments in order, with repeats. A text of under three characters has none.
-pub inline fn for_each(text: Str, visit: fn(Bucket)) {
-  for_each_hash(text, (_, hash) => visit(bucket_of(hash)))
+// The first fragment of a text has no character before it, and so no long bucket.
+pub data Fragment { bucket: Bucket, long_bucket: Bucket? }
+
+// Holds the codes of the characters that came before `rest`.
+pub type Fragments { rest: Str, before: u16?, first: u16, second: u16 }
+
+// Yields a text's fragments in order, with repeats. A text of under three characters has none.
+pub inline fn of(text: Str) -> Fragments {
+  claim result.buckets() == buckets_of(codes_of(text))
+  claim result.long_buckets() == long_buckets_of(codes_of(text))
+
+  var rest = text
+  first = next_code(edit rest) else 0
+  second = next_code(edit rest) else 0
+  Fragments { rest, before: none, first, second }
 }
 
-// Visits the long fragments as well.
-pub inline fn for_each_of_either_size(text: Str, visit: fn(Bucket)) {
-  var is_first = true
-  for_each_hash(text, (before, hash) => {
-    visit(bucket_of(hash))
-    if not is_first { visit(long_bucket_of(before, hash)) }
-    is_first = false
-  })
+inline fn next_code(edit rest: Str) -> u16? {
+  claim codes_of(old rest) == if result is some(code) { [code] + codes_of(rest) } else { [] }
+  claim result is not none or codes_of(rest) == []
+
+  proof first_code(rest)
+  code_of(try rest.next_char())
 }
 
-inline fn for_each_hash(text: Str, visit: fn(u16, u16)) {
-  var before: u16 = 0, first: u16 = 0, second: u16 = 0, missing = fragment_chars - 1
-  for next in text.chars {
-    third = code_of(next)
-    if missing > 0 { missing -= 1 } else { visit(before, hash_of(first, second, third)) }
-    (before, first, second) = (first, second, third)
+pub Fragments is Iterator {
+  inline fn next(edit self) -> Fragment? {
+    claim if result is some(fragment) {
+      (old self).buckets() == [fragment.bucket] + @buckets()
+        and (old self).long_buckets()
+          == if fragment.long_bucket is some(bucket) {
+            [bucket] + @long_buckets()
+          } else {
+            @long_buckets()
+          }
+    } else {
+      (old self).buckets() == [] and (old self).long_buckets() == []
+    }
+
+    third = try next_code(edit @rest)
+    hash = hash_of(@first, @second, third)
+    long_bucket = @before.map(before => long_bucket_of(before, hash))
+    (@before, @first, @second) = (@first, @second, third)
+    Fragment { bucket: bucket_of(hash), long_bucket }
   }
+}
+
+// The buckets that are still to come.
+pub spec fn Fragments.buckets(self) -> [Bucket] { buckets_of([@first, @second] + codes_of(@rest)) }
+
+pub spec fn Fragments.long_buckets(self) -> [Bucket] {
+  codes = [@first, @second] + codes_of(@rest)
+  long_buckets_of(if @before is some(before) { [before] + codes } else { codes })
 }
 
 // A word that's too short for a fragment can still be ruled out by its script. English letters have
@@ -74,7 +112,7 @@ pub fn scripts_of(text: Str) -> u64 {
 
 pub const max_piece_size = 1280
 
-// Hashes a long text a piece at a time, and much faster than `for_each` does. The first `held`
+// Hashes a long text a piece at a time, and much faster than `of` does. The first `held`
 // codes are the end of the last piece, or at first a 0. The arrays have room for a vector to
 // overrun.
 pub type Reader {
@@ -141,13 +179,28 @@ pub simd fn Reader.read(edit self, text: Str, size: Size, edit scripts: u64) -> 
 // start..end. That's the range, and one character fewer than that on each side.
 pub fn touched_by(text: Str, start: Int, end: Int, chars: Int = fragment_chars) -> Str {
   require 0 <= start <= end <= text.size, text.is_boundary(start), text.is_boundary(end)
+  claim if chars >= 1 { is_touched_part(result, text, start, end, chars) }
 
+  spec (ahead, behind) = (codes_of(text.bytes[..start]), codes_of(text.bytes[end..]))
   var before = text[..start], after = text[end..]
-  for _ in 1..chars {
+  for taken in 1..chars {
+    invariant before.size <= start and text.is_boundary(before.size)
+    invariant before.bytes == text.bytes[..before.size]
+    invariant after.size <= text.size - end and text.is_boundary(text.size - after.size)
+    invariant after.bytes == text.bytes[text.size - after.size..]
+    invariant codes_of(before).size == max(ahead.size - (taken - 1), 0)
+    invariant codes_of(after).size == max(behind.size - (taken - 1), 0)
+
+    proof last_code(before)
+    proof first_code(after)
     _ = before.next_back()
     _ = after.next_char()
   }
 
+  proof codes_cut(text, start)
+  proof codes_cut(text, end)
+  proof codes_between(text, start, end)
+  proof codes_between(text, before.size, text.size - after.size)
   text[before.size..text.size - after.size]
 }
 

@@ -6,7 +6,10 @@ test "a Reader gives the buckets that a plain loop does, however the text is cut
   var rng = random.new(seed), expected = List<Bucket>(), found = List<Bucket>()
   variety = rng.between(1, letters.size)
   text = Text.from_chars(List.filled_by(400, _ => letters[rng.below(variety)]))
-  for_each_of_either_size(text, bucket => expected.push(bucket))
+  for fragment in of(text) {
+    expected.push(fragment.bucket)
+    if fragment.long_bucket is some(bucket) { expected.push(bucket) }
+  }
 
   var reader = Reader.new(), rest = text[..], scripts: u64 = 0
   while not rest.is_empty() {

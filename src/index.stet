@@ -5,7 +5,7 @@
 // from the masks, so a query reads only masks, and most edits write only counts.
 import masks
 import ./counts { Counts }
-import ./fragments { bucket_count }
+import ./fragments { Bucket, bucket_count, count_in }
 
 const group_size = 64
 
@@ -14,68 +14,188 @@ pub type Index {
   groups: List<List<u64>>,  // A mask for each bucket, for every 64 slots.
   counts: List<Counts>,     // For every slot.
 }
+  claim @counts.size <= @groups.size * group_size < @counts.size + group_size
+  claim every group in @groups { group.size == bucket_count }
+  claim every slot in 0..@groups.size * group_size {
+    every bucket: Bucket {
+      is_set(@groups, slot, bucket) == (count_at(@counts, slot, bucket) > 0)
+    }
+  }
 
-pub fn Index.new(seed: u64) -> Index { Index { seed, groups: [], counts: [] } }
+spec fn is_set(groups: [List<u64>], slot: Int, bucket: Bucket) -> Bool {
+  has_bit(groups.get(slot / group_size)?.get(bucket) else 0, slot % group_size)
+}
+
+spec fn count_at(counts: [Counts], slot: Int, bucket: Bucket) -> Int {
+  if 0 <= slot < counts.size { counts[slot].of(bucket) } else { 0 }
+}
+
+// How many of a slot's fragments are in a bucket.
+pub spec fn Index.count(self, slot: Int, bucket: Bucket) -> Int { count_at(@counts, slot, bucket) }
+
+pub spec fn Index.slot_count(self) -> Int { @counts.size }
+
+// No slot but this one has changed.
+pub spec fn Index.changed_only(self, slot: Int, before: Index) -> Bool {
+  @counts.size == before.counts.size and every other in 0..@counts.size {
+    other == slot or identical(@counts[other], before.counts[other])
+  }
+}
+
+pub fn Index.new(seed: u64) -> Index {
+  claim result.slot_count() == 0
+
+  Index { seed, groups: [], counts: [] }
+}
 
 fn bit_of(slot: Size) -> u64 { u64(1) << (slot % group_size) }
 
 // Adds an empty slot after the others.
 pub fn Index.add_slot(edit self) {
+  claim @slot_count() == (old self).slot_count() + 1
+  claim every slot in 0..@slot_count() {
+    every bucket: Bucket { @count(slot, bucket) == (old self).count(slot, bucket) }
+  }
+
   if @counts.size % group_size == 0 { @groups.push(List.filled(bucket_count, 0)) }
   @counts.push(Counts.new(@seed))
 }
 
 pub fn Index.add(edit self, slot: Size, text: Str) {
+  claim every bucket: Bucket {
+    @count(slot, bucket) == (old self).count(slot, bucket) + count_in(text, bucket)
+  }
+
+  claim @changed_only(slot, old self)
+
   edit counts = @counts[slot]
   edit group = @groups[slot / group_size]
-  fragments.for_each(text, bucket => {
-    if counts.increment(bucket) { group[bucket] |= bit_of(slot) }
-  })
+  spec (old_counts, old_group) = (counts, group)
+  for fragment in fragments.of(text) {
+    invariant is_in_step(group, old_group, slot, counts)
+    invariant every bucket: Bucket {
+      counts.of(bucket) + _rest.buckets().count_of(bucket)
+        == old_counts.of(bucket) + count_in(text, bucket)
+    }
+
+    if counts.increment(fragment.bucket) { group[fragment.bucket] |= bit_of(slot) }
+  }
 }
 
 // The text has to be one whose fragments the slot has.
 pub fn Index.remove(edit self, slot: Size, text: Str) {
+  claim every bucket: Bucket {
+    @count(slot, bucket) == (old self).count(slot, bucket) - count_in(text, bucket)
+  }
+
+  claim @changed_only(slot, old self)
+
   edit counts = @counts[slot]
   edit group = @groups[slot / group_size]
-  fragments.for_each(text, bucket => {
-    if counts.decrement(bucket) { group[bucket] &= ~bit_of(slot) }
-  })
+  spec (old_counts, old_group) = (counts, group)
+  for fragment in fragments.of(text) {
+    invariant is_in_step(group, old_group, slot, counts)
+    invariant every bucket: Bucket {
+      counts.of(bucket) - _rest.buckets().count_of(bucket)
+        == old_counts.of(bucket) - count_in(text, bucket)
+    }
+
+    if counts.decrement(fragment.bucket) { group[fragment.bucket] &= ~bit_of(slot) }
+  }
+}
+
+// The slot's bits agree with its counts, and the other slots' bits are as they were.
+spec fn is_in_step(group: [u64], before: [u64], slot: Int, counts: Counts) -> Bool {
+  group.size == bucket_count and before.size == bucket_count and every bucket: Bucket {
+    every lane in 0..group_size {
+      has_bit(group[bucket], lane)
+        == if lane == slot % group_size {
+          counts.of(bucket) > 0
+        } else {
+          has_bit(before[bucket], lane)
+        }
+    }
+  }
+}
+
+// Returns empty counts, for `refill`.
+pub fn Index.new_counts(self) -> Counts {
+  claim every bucket: Bucket { result.of(bucket) == 0 }
+
+  Counts.new(@seed)
 }
 
 // Empties a slot, so that another window can have it.
 pub fn Index.clear(edit self, slot: Size) {
+  claim every bucket: Bucket { @count(slot, bucket) == 0 }
+  claim @changed_only(slot, old self) and slot < @slot_count()
+
   counts = replace(edit @counts[slot], Counts.new(@seed))
   counts.mark(edit @groups[slot / group_size], bit_of(slot), false)
+  prove is_in_step(
+    @groups[slot / group_size],
+    (old @groups)[slot / group_size],
+    slot,
+    @counts[slot],
+  )
 }
 
-// Replaces all of a slot's fragments with those that `count` adds to its counts.
-pub fn Index.refill<Result>(edit self, slot: Size, count: fn(edit Counts) -> Result) -> Result {
+// Replaces all of a slot's fragments with those in `counts`.
+pub fn Index.refill(edit self, slot: Size, take counts: Counts) {
+  claim every bucket: Bucket { @count(slot, bucket) == counts.of(bucket) }
+  claim @changed_only(slot, old self)
+
   @clear(slot)
-  counted = count(edit @counts[slot])
-  @counts[slot].mark(edit @groups[slot / group_size], bit_of(slot), true)
-  counted
+  spec cleared = @groups[slot / group_size]
+  counts.mark(edit @groups[slot / group_size], bit_of(slot), true)
+  prove is_in_step(@groups[slot / group_size], cleared, slot, counts)
+  @counts[slot] = counts
 }
 
 // Returns the slots that have every fragment of every word. They may still lack a word, since its
 // fragments can be scattered or share a bucket with others, and a short word has none.
 pub fn Index.candidates(self, words: [Text]) -> List<Int> {
   claim is_rising(result)
+  claim every slot in 0..@slot_count() {
+    if @has_fragments(slot, words) { result.has(slot) }
+  }
 
   var slots = List<Int>()
   for number, group in @groups {
     invariant is_rising(slots) and every slot in slots { slot < number * group_size }
+    invariant every slot in 0..min(number * group_size, @counts.size) {
+      if @has_fragments(slot, words) { slots.has(slot) }
+    }
 
     first_slot = number * group_size
     unused_bits = max(first_slot + group_size - @counts.size, 0)
     var survivors = u64.max_value() >> unused_bits
     for word in words {
-      fragments.for_each(word, bucket => { survivors &= group[bucket] })
+      invariant @keeps_matches(survivors, first_slot, words)
+
+      for fragment in fragments.of(word) {
+        invariant @keeps_matches(survivors, first_slot, words)
+        invariant every bucket: Bucket {
+          _rest.buckets().count_of(bucket) <= count_in(word, bucket)
+        }
+
+        prove count_in(word, fragment.bucket) > 0
+        prove @keeps_matches(group[fragment.bucket], first_slot, words) by {
+          mask_keeps_matches(self, number, words, word, fragment.bucket)
+        }
+
+        proof both_keep_matches(self, survivors, group[fragment.bucket], first_slot, words)
+        survivors &= group[fragment.bucket]
+      }
     }
 
     spec var lane = 0
     while survivors != 0 {
       invariant 0 <= lane <= group_size and every below in 0..lane { not has_bit(survivors, below) }
       invariant is_rising(slots) and every slot in slots { slot < first_slot + lane }
+      invariant every slot in 0..min(first_slot + group_size, @counts.size) {
+        if @has_fragments(slot, words) { slots.has(slot) or has_bit(survivors, slot - first_slot) }
+      }
 
       spec lane = masks.first_set_bit(survivors) + 1
       slots.push(first_slot + masks.first_set_bit(survivors))
@@ -84,6 +204,39 @@ pub fn Index.candidates(self, words: [Text]) -> List<Int> {
   }
 
   slots
+}
+
+pub spec fn Index.has_fragments(self, slot: Int, words: [Text]) -> Bool {
+  every word in words {
+    every bucket: Bucket {
+      if count_in(word, bucket) > 0 { @count(slot, bucket) > 0 }
+    }
+  }
+}
+
+spec fn Index.keeps_matches(self, mask: u64, first_slot: Int, words: [Text]) -> Bool {
+  every slot in first_slot..min(first_slot + group_size, @counts.size) {
+    if @has_fragments(slot, words) { has_bit(mask, slot - first_slot) }
+  }
+}
+
+proof fn mask_keeps_matches(index: Index, group: Int, words: [Text], word: Text, bucket: Bucket) {
+  require 0 <= group < index.groups.size, words.has(word), count_in(word, bucket) > 0
+  claim index.keeps_matches(index.groups[group][bucket], group * group_size, words)
+
+  prove every slot in group * group_size..min((group + 1) * group_size, index.counts.size) {
+    if index.has_fragments(slot, words) { is_set(index.groups, slot, bucket) }
+  }
+}
+
+proof fn both_keep_matches(index: Index, first: u64, second: u64, first_slot: Int, words: [Text]) {
+  require index.keeps_matches(first, first_slot, words)
+  require index.keeps_matches(second, first_slot, words)
+  claim index.keeps_matches(first & second, first_slot, words)
+
+  prove every lane in 0..group_size {
+    has_bit(first & second, lane) == (has_bit(first, lane) and has_bit(second, lane))
+  }
 }
 
 pub spec fn is_rising(slots: [Int]) -> Bool {

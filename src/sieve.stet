@@ -46,12 +46,17 @@ pub fn Clues.new() -> Clues { Clues {} }
 // Adds a text that has to lie within `overlap` of the start of a match.
 pub fn Clues.add(edit self, text: Str) {
   @scripts |= fragments.scripts_of(text)
-  fragments.for_each_of_either_size(text, bucket => {
-    if @count < max_clues {
-      @buckets[@count] = bucket
-      @count += 1
-    }
-  })
+  for fragment in fragments.of(text) {
+    @add_bucket(fragment.bucket)
+    if fragment.long_bucket is some(bucket) { @add_bucket(bucket) }
+  }
+}
+
+inline fn Clues.add_bucket(edit self, bucket: Bucket) {
+  if @count < max_clues {
+    @buckets[@count] = bucket
+    @count += 1
+  }
 }
 
 // Also adds the text's fragments to `counts`, since one pass can do both jobs in the time of one.
@@ -60,7 +65,7 @@ pub fn Sieve.new(text: Str, edit counts: Counts) -> Sieve {
   if text.size >= min_text_size {
     sieve.insert_chunks(0, text, 0, text.size, edit counts)
   } else {
-    fragments.for_each(text, bucket => { _ = counts.increment(bucket) })
+    for fragment in fragments.of(text) { _ = counts.increment(fragment.bucket) }
   }
 
   sieve
@@ -197,10 +202,10 @@ fn Chunk.cover(edit self, text: Str, block: masks.Lane64, start: Int, end: Int, 
   changed_start = min(max(start - from, 0), changed_end)
   touched = fragments.touched_by(covered, changed_start, changed_end, long_fragment_chars)
   @scripts |= fragments.scripts_of(touched)
-  fragments.for_each_of_either_size(
-    touched,
-    bucket => grid.set_bits(bucket, @column, u64(1) << block),
-  )
+  for fragment in fragments.of(touched) {
+    grid.set_bits(fragment.bucket, @column, u64(1) << block)
+    if fragment.long_bucket is some(bucket) { grid.set_bits(bucket, @column, u64(1) << block) }
+  }
 }
 
 // Follows an edit that has replaced start..old_end with what's now start..new_end of `text`.

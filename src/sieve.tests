@@ -12,9 +12,11 @@ fn expect_covers(sieve: Sieve, text: Str) {
       if from == to { continue }
       covered = text[from..].first_bytes(to - from + overlap)
       var is_covered = fragments.scripts_of(covered) & ~chunk.scripts == 0
-      fragments.for_each_of_either_size(covered, bucket => {
-        if sieve.grid.get(bucket, chunk.column) & (u64(1) << block) == 0 { is_covered = false }
-      })
+      for fragment in fragments.of(covered) {
+        blocks = sieve.grid.get(fragment.bucket, chunk.column)
+          & sieve.grid.get(fragment.long_bucket else fragment.bucket, chunk.column)
+        if blocks & (u64(1) << block) == 0 { is_covered = false }
+      }
 
       expect is_covered
     }
@@ -55,7 +57,7 @@ fn sieve_of(text: Str) -> Sieve {
 }
 
 // The last text has one fragment more often than 16 bits can count.
-test "a new sieve counts just the fragments that for_each visits" {
+test "a new sieve counts just the fragments that a plain loop finds" {
   var rng = random.new(1), counts = Counts.new(0)
   text = each(
     "ab",
@@ -65,7 +67,7 @@ test "a new sieve counts just the fragments that for_each visits" {
     "a".repeat(150_000),
   )
   expect_covers(Sieve.new(text, edit counts), text)
-  fragments.for_each(text, bucket => { _ = counts.decrement(bucket) })
+  for fragment in fragments.of(text) { _ = counts.decrement(fragment.bucket) }
   var group = List.filled(bucket_count, u64(0))
   counts.mark(edit group, 1, true)
   expect group.all(mask => mask == 0)
