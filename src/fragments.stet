@@ -105,8 +105,17 @@ inline fn script_of(code: u16) -> u64 {
 }
 
 pub fn scripts_of(text: Str) -> u64 {
-  var scripts: u64 = 0
-  for character in text.chars { scripts |= script_of(code_of(character)) }
+  claim every bit: masks.Lane64 { has_bit(result, bit) == has_script(codes_of(text), bit) }
+
+  var scripts: u64 = 0, rest = text
+  while next_code(edit rest) is some(code) {
+    invariant every bit: masks.Lane64 {
+      (has_bit(scripts, bit) or has_script(codes_of(rest), bit)) == has_script(codes_of(text), bit)
+    }
+
+    scripts |= script_of(code)
+  }
+
   scripts
 }
 
@@ -120,47 +129,34 @@ pub type Reader {
   held: Size = 1,
   pub readonly buckets: [Bucket; max_piece_size + 64] = [0; max_piece_size + 64],
   pub readonly long_buckets: [Bucket; max_piece_size + 64] = [0; max_piece_size + 64],
+  pub readonly seen: ProofOnly<List<u16>> = proof_only([]),  // The codes of all that it has read.
 }
+  claim @held == min(@seen.size + 1, fragment_chars) and ends_with_seen(@codes, @held, @seen)
 
-pub fn Reader.new() -> Reader { Reader {} }
+pub fn Reader.new() -> Reader {
+  claim result.seen == []
+
+  Reader {}
+}
 
 // Finds both buckets of each fragment that ends in the first `size` bytes of `text`, and returns
 // how many there are. It adds the scripts there to `scripts`.
 pub simd fn Reader.read(edit self, text: Str, size: Size, edit scripts: u64) -> Size {
-  require size <= text.size, size <= max_piece_size
+  require size <= text.size, size <= max_piece_size, text.is_boundary(size)
+  claim @seen == old @seen + codes_of(text.bytes[..size])
+  claim are_last_buckets(@buckets, @long_buckets, result, @seen)
+  claim result == buckets_of(@seen).size - buckets_of(old @seen).size
+  claim adds_scripts(scripts, old scripts, codes_of(text.bytes[..size]))
 
   simd512.enable()
-  var count = @held, at: Size = 0
-  while at < size {
-    if at + 64 <= text.size {
-      // All 64 bytes are taken for ASCII, and those after the first that isn't are written over.
-      bytes = text.bytes[at..at + 64]
-      edit codes = @codes[count..count + 64]
-      for lane in 0..64 { codes[lane] = u16(bytes[lane].lower_ascii()) }
-      others = masks.bitmask_x64(lane => bytes[lane] >= 0x80)
-      letters = masks.bitmask_x64(lane => bytes[lane].is_letter())
-      if letters != 0 { scripts |= script_of('a') }
-      if others == 0 and at + 64 <= size {
-        (at, count) = (at + 64, count + 64)
-        continue
-      }
-
-      run = min(others.trailing_zeros(), size - at)
-      (at, count) = (at + run, count + run)
-    }
-
-    for character in text[at..size].chars {
-      code = code_of(character)
-      scripts |= script_of(code)
-      @codes[count] = code
-      (at, count) = (at + character.utf8_size(), count + 1)
-      if code < 0x80 { break }
-    }
-  }
-
+  count = read_codes(edit @codes, @held, text, size, edit scripts)
+  @seen = proof_only(@seen + codes_of(text.bytes[..size]))
+  prove ends_with_seen(@codes, count, @seen)
   @held = min(count, fragment_chars)
   found = count - @held
   for first in 0..found by 32 {
+    invariant every at in 0..min(first, found) { is_hashed(@buckets, @long_buckets, @codes, at) }
+
     codes = @codes[first..first + 35]
     edit buckets = @buckets[first..first + 32]
     edit long_buckets = @long_buckets[first..first + 32]
@@ -169,10 +165,89 @@ pub simd fn Reader.read(edit self, text: Str, size: Size, edit scripts: u64) -> 
       buckets[lane] = bucket_of(hash)
       long_buckets[lane] = long_bucket_of(codes[lane], hash)
     }
+
+    prove every at in 0..min(first + 32, found) { is_hashed(@buckets, @long_buckets, @codes, at) }
   }
 
+  proof hashes_are_buckets(@buckets, @long_buckets, @codes, found, @held, @seen)
   @codes.copy_items(found, 0, @held)
   found
+}
+
+// Puts the codes of the first `size` bytes of `text` after those that are `held`, and returns how
+// many there are in all.
+inline fn read_codes(
+  edit all: [u16],
+  held: Size,
+  text: Str,
+  size: Size,
+  edit scripts: u64,
+) -> Size {
+  proved require text.is_boundary(size) and held <= all.size
+  claim has_read(all, result, (old all)[..held], scripts, old scripts, text, size)
+
+  var count = held, at: Size = 0
+  proof first_code(text.bytes[..0])
+  while at < size {
+    invariant at <= size and has_read(all, count, (old all)[..held], scripts, old scripts, text, at)
+
+    if at + 64 <= text.size {
+      // All 64 bytes are taken for ASCII, and those after the first that isn't are written over.
+      spec earlier = all
+      bytes = text.bytes[at..at + 64]
+      edit codes = all[count..count + 64]
+      for lane in 0..64 { codes[lane] = u16(bytes[lane].lower_ascii()) }
+      others = masks.bitmask_x64(lane => bytes[lane] >= 0x80)
+      letters = masks.bitmask_x64(lane => bytes[lane].is_letter())
+      if letters != 0 { scripts |= script_of('a') }
+
+      spec ascii = min(masks.first_set_bit(others), size - at)
+      prove every lane in 0..ascii { text[at + lane] < 0x80 }
+      prove every lane in 0..ascii { all[count + lane] == text[at + lane].lower_ascii() }
+      prove every lane in 0..ascii {
+        if text[at + lane].is_letter() { has_bit(scripts, 0) }
+      }
+
+      prove all[..count] == earlier[..count]
+      prove has_read(
+        all,
+        count + ascii,
+        (old all)[..held],
+        scripts,
+        old scripts,
+        text,
+        at + ascii,
+      ) by {
+        ascii_codes(text, at, at + ascii)
+        ascii_scripts(text, at, at + ascii, scripts)
+        codes_between(text, at, at + ascii)
+      }
+
+      if others == 0 and at + 64 <= size {
+        (at, count) = (at + 64, count + 64)
+        continue
+      }
+
+      run = min(masks.first_set_bit(others), size - at)
+      (at, count) = (at + run, count + run)
+    }
+
+    for character in text[at..size].chars {
+      invariant at <= size and _rest.bytes == text.bytes[at..size]
+      invariant has_read(all, count, (old all)[..held], scripts, old scripts, text, at)
+
+      proof next_code_in(text, at)
+      prove Int(character) == utf8_point(text, at) and character.utf8_size() == utf8_width(text[at])
+      code = code_of(character)
+      scripts |= script_of(code)
+      all[count] = code
+      (at, count) = (at + character.utf8_size(), count + 1)
+      prove has_read(all, count, (old all)[..held], scripts, old scripts, text, at)
+      if code < 0x80 { break }
+    }
+  }
+
+  count
 }
 
 // Returns the part of a text whose fragments of `chars` characters are touched by an edit of

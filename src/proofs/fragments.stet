@@ -175,3 +175,127 @@ pub proof fn has_fragments_of(text: [u8], word: [u8]) {
     codes_of(folded[..at + word.size]).size,
   )
 }
+
+pub spec fn has_script(codes: [u16], bit: Int) -> Bool {
+  any code in codes { has_bit(script_of(code), bit) }
+}
+
+// `scripts` has all that it had `before`, and those of these codes.
+pub spec fn adds_scripts(scripts: u64, before: u64, codes: [u16]) -> Bool {
+  every bit in 0..64 {
+    if has_bit(before, bit) or has_script(codes, bit) { has_bit(scripts, bit) }
+  }
+}
+
+// The first `count` codes are the last of those seen. The one before any was seen means nothing.
+spec fn ends_with_seen(codes: [u16], count: Int, seen: [u16]) -> Bool {
+  count <= codes.size
+    and every at in max(count - seen.size, 0)..count { codes[at] == seen[seen.size - count + at] }
+}
+
+// The codes are those that were `held`, and then those of the text up to `at`.
+spec fn has_read(
+  codes: [u16],
+  count: Int,
+  held: [u16],
+  scripts: u64,
+  old_scripts: u64,
+  text: [u8],
+  at: Int,
+) -> Bool {
+  text.is_boundary(at)
+    and 0 <= count <= codes.size
+    and codes[..count] == held + codes_of(text[..at])
+    and adds_scripts(scripts, old_scripts, codes_of(text[..at]))
+}
+
+spec fn is_hashed(buckets: [Bucket], long_buckets: [Bucket], codes: [u16], at: Int) -> Bool {
+  if not (0 <= at < min(buckets.size, long_buckets.size) and at + 3 < codes.size) { return false }
+  hash = hash_of(codes[at + 1], codes[at + 2], codes[at + 3])
+  buckets[at] == bucket_of(hash) and long_buckets[at] == long_bucket_of(codes[at], hash)
+}
+
+// The first `count` items of each list are the buckets of the last fragments of `codes`.
+pub spec fn are_last_buckets(
+  buckets: [Bucket],
+  long_buckets: [Bucket],
+  count: Int,
+  codes: [u16],
+) -> Bool {
+  earlier = buckets_of(codes).size - count
+  0 <= count <= min(buckets.size, long_buckets.size)
+    and earlier >= 0
+    and buckets[..count] == buckets_of(codes)[earlier..]
+    and every at in max(1 - earlier, 0)..count {
+      long_buckets[at] == long_buckets_of(codes)[earlier + at - 1]
+    }
+}
+
+proof fn hashes_are_buckets(
+  buckets: [Bucket],
+  long_buckets: [Bucket],
+  codes: [u16],
+  found: Int,
+  held: Int,
+  seen: [u16],
+) {
+  require ends_with_seen(codes, found + held, seen), 0 <= found, found + held <= seen.size + 1
+  require found == 0 or held == fragment_chars
+  require every at in 0..found { is_hashed(buckets, long_buckets, codes, at) }
+  claim are_last_buckets(buckets, long_buckets, found, seen)
+
+  if found > 0 { prove is_hashed(buckets, long_buckets, codes, found - 1) }
+  earlier = buckets_of(seen).size - found
+  prove every at in 0..found { buckets[at] == buckets_of(seen)[earlier + at] } by {
+    prove is_hashed(buckets, long_buckets, codes, at)
+  }
+
+  prove every at in max(1 - earlier, 0)..found {
+    long_buckets[at] == long_buckets_of(seen)[earlier + at - 1]
+  } by {
+    prove is_hashed(buckets, long_buckets, codes, at)
+  }
+}
+
+proof fn next_code_in(text: [u8], at: Int) {
+  require is_utf8(text), folding.starts_char(text, at)
+  claim utf8_whole(text, at) and text.is_boundary(at + utf8_width(text[at]))
+  claim codes_of(text[..at + utf8_width(text[at])])
+    == codes_of(text[..at]) + [code_of_point(utf8_point(text, at))]
+
+  folding.decodes(text, at)
+  end = at + utf8_width(text[at])
+  codes_between(text, at, end)
+  first_code(text[at..end])
+  first_code(text[at..end][end - at..])
+}
+
+proof fn ascii_codes(text: [u8], start: Int, end: Int) {
+  require is_utf8(text), text.is_boundary(start), start <= end <= text.size
+  require every at in start..end { text[at] < 0x80 }
+  decreases end - start
+  claim text.is_boundary(end) and codes_of(text[start..end]).size == end - start
+  claim every at in 0..end - start {
+    codes_of(text[start..end])[at] == text[start + at].lower_ascii()
+  }
+
+  utf8_ascii(text[start..end])
+  first_code(text[start..end])
+  if start < end {
+    folding.decodes(text, start)
+    folding.folds_ascii(text[start])
+    ascii_codes(text, start + 1, end)
+    prove text[start..end][1..] == text[start + 1..end]
+  }
+}
+
+proof fn ascii_scripts(text: [u8], start: Int, end: Int, scripts: u64) {
+  require is_utf8(text), text.is_boundary(start), start <= end <= text.size
+  require every at in start..end {
+    text[at] < 0x80 and (has_bit(scripts, 0) or not text[at].is_letter())
+  }
+
+  claim adds_scripts(scripts, 0, codes_of(text[start..end]))
+
+  ascii_codes(text, start, end)
+}
