@@ -6,6 +6,7 @@ import ./buffer { Buffer, Head, blanks, is_padded }
 import ./cases
 import ./counts { Counts }
 import ./folding { drift, is_aligned, is_range, resizes_at }
+import ./fragments { Bucket, count_in }
 import ./needle { Needle, padding }
 import ./sieve { Clues, Sieve }
 
@@ -24,6 +25,7 @@ pub type Field {
 }
   claim are_landmarks_of(@landmarks, @original.bytes())
   claim @landmarks.is_empty() or is_padded(@folded, unresized(@original.bytes()))
+  claim @sieve.is_in_step() and @sieve.text == unresized(@original.bytes())
 
 // The bytes start..end of a text.
 pub data Span { start: Int, end: Int }
@@ -48,6 +50,9 @@ pub spec fn Term.bytes(self) -> [u8] { @needle.text.bytes }
 // Adds the text's fragments to `counts`. Fields that share a Head need different keys.
 pub fn Field.new(text: Str, key: Int, edit counts: Counts) -> Field {
   claim result.bytes() == text.bytes and result.original.key == key
+  claim every bucket: Bucket {
+    counts.of(bucket) == (old counts).of(bucket) + count_in(text, bucket)
+  }
 
   original = Buffer.new(text, key)
   if cases.find_resized(text, 0) is none {
@@ -56,6 +61,9 @@ pub fn Field.new(text: Str, key: Int, edit counts: Counts) -> Field {
   }
 
   (folded, landmarks) = fold_resized(text)
+  proof unresized_folds_alike(text)
+  proof fragments.codes_ignore_case(text)
+  proof fragments.codes_ignore_case(folded)
   Field { original, landmarks, sieve: Sieve.new(folded, edit counts), folded: folded + blanks }
 }
 
@@ -171,6 +179,8 @@ pub fn Field.replace_range(edit self, start: Int, end: Int, replacement: Str, ed
     @folded[..@folded.size - padding]
   }
 
+  proof searched_text_is_right(@landmarks, @original.bytes())
+  prove searched.bytes == unresized(@original.bytes())
   @sieve.update(searched, searched_span.start, searched_span.end, searched.size - kept_after)
 }
 

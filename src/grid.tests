@@ -1,7 +1,7 @@
 test "resizing keeps the chosen columns, and a vacant one is filled afresh" {
   var grid = Grid.new().resized(3, [])
   for bits in [u64(1), 2, 4] { _ = grid.add_column([bits; bucket_count]) }
-  grid.set_bits(7, 2, 8)
+  grid.set_bit(7, 2, 3)
   grid = grid.resized(each(2, 5), [2, 0])
   expect [grid.get(6, 0), grid.get(7, 0), grid.get(7, 1)] == [4, 12, 1]
 

@@ -2,7 +2,9 @@
 import masks
 import unicode { folded }
 import ./folding { is_aligned, is_range, is_word }
-import ./fragments { Bucket, buckets_of, codes_of, has_script, long_buckets_of, long_fragment_chars }
+import ./fragments {
+  Bucket, buckets_of, codes_of, has_script, long_buckets_of, long_fragment_chars,
+}
 
 // The bucket of a fragment of either size, or the bit of a character's script.
 pub spec type Mark = bucket(Bucket) | script(masks.Lane64)
@@ -17,7 +19,9 @@ pub spec fn has_mark(codes: [u16], mark: Mark) -> Bool {
 // The whole characters inside from..to have this mark. `to` may split one, or be past the end.
 pub spec fn shows(text: [u8], from: Int, to: Int, mark: Mark) -> Bool {
   opaque
-  any end in from..to + 1 { is_range(text, from, end) and has_mark(codes_of(text[from..end]), mark) }
+  any end in from..to + 1 {
+    is_range(text, from, end) and has_mark(codes_of(text[from..end]), mark)
+  }
 }
 
 // Where the whole characters before `to` end.
@@ -31,7 +35,9 @@ pub spec fn last_boundary(text: [u8], to: Int) -> Int {
 
 pub proof fn part_has_fewer(codes: [u16], from: Int, to: Int) {
   require 0 <= from <= to <= codes.size
-  claim every mark: Mark { if has_mark(codes[from..to], mark) { has_mark(codes, mark) } }
+  claim every mark: Mark {
+    if has_mark(codes[from..to], mark) { has_mark(codes, mark) }
+  }
 
   fragments.buckets_of_part(codes, from, to)
 }
@@ -47,7 +53,11 @@ pub proof fn range_has_fewer(text: [u8], from: Int, start: Int, end: Int, to: In
   whole = text[from..to]
   fragments.codes_between(whole, start - from, end - from)
   prove whole[start - from..end - from] == text[start..end]
-  part_has_fewer(codes_of(whole), codes_of(whole[..start - from]).size, codes_of(whole[..end - from]).size)
+  part_has_fewer(
+    codes_of(whole),
+    codes_of(whole[..start - from]).size,
+    codes_of(whole[..end - from]).size,
+  )
 }
 
 // `end` is where the whole characters inside from..to end.
@@ -80,7 +90,9 @@ pub proof fn shows_nothing(text: [u8], from: Int, to: Int) {
 // A stretch shows all that a stretch inside it does.
 pub proof fn shows_more(text: [u8], from: Int, start: Int, end: Int, to: Int) {
   require is_utf8(text), is_range(text, from, start), end <= to
-  claim every mark: Mark { if shows(text, start, end, mark) { shows(text, from, to, mark) } }
+  claim every mark: Mark {
+    if shows(text, start, end, mark) { shows(text, from, to, mark) }
+  }
 
   if end <= start {
     shows_nothing(text, start, end)
@@ -143,21 +155,33 @@ proof fn splits_with_overlap(codes: [u16], from: Int, to: Int) {
   fragments.buckets_of_part(codes, 0, to)
   fragments.buckets_of_part(codes, from, codes.size)
   prove every at, bucket in buckets_of(codes) {
-    if at + 3 <= to { buckets_of(codes[..to])[at] == bucket } else { buckets_of(codes[from..])[at - from] == bucket }
+    if at + 3 <= to {
+      buckets_of(codes[..to])[at] == bucket
+    } else {
+      buckets_of(codes[from..])[at - from] == bucket
+    }
   }
 
   prove every at, bucket in long_buckets_of(codes) {
-    if at + 4 <= to { long_buckets_of(codes[..to])[at] == bucket } else { long_buckets_of(codes[from..])[at - from] == bucket }
+    if at + 4 <= to {
+      long_buckets_of(codes[..to])[at] == bucket
+    } else {
+      long_buckets_of(codes[from..])[at - from] == bucket
+    }
   }
 
-  prove every at, code in codes { if at < to { codes[..to][at] == code } else { codes[from..][at - from] == code } }
+  prove every at, code in codes {
+    if at < to { codes[..to][at] == code } else { codes[from..][at - from] == code }
+  }
 }
 
 // A text shows the marks of a word where it has that word, in any case.
 pub proof fn match_shows(text: [u8], word: [u8], at: Int, size: Int) {
   require is_aligned(text), is_word(word), appears_at(folded(text), word, at), size >= 0
   claim text.is_boundary(at)
-  claim every mark: Mark { if shows(word, 0, size, mark) { shows(text, at, at + size, mark) } }
+  claim every mark: Mark {
+    if shows(word, 0, size, mark) { shows(text, at, at + size, mark) }
+  }
 
   end = last_boundary(word, size)
   shows_whole_chars(word, 0, end, size)

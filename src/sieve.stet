@@ -3,11 +3,17 @@
 // A block has a bit for each bucket. It's set if one of that bucket's fragments, short or long,
 // lies in the block or in the `overlap` after it. An edit only sets bits, since a bit too many is
 // harmless, and a chunk of blocks is built again once enough of it has changed.
+part proofs/sieve
+
 import masks
 import cpu/simd512
 import ./counts { Counts }
-import ./fragments { Bucket, Reader, bucket_count, long_fragment_chars }
+import ./folding { is_range }
+import ./fragments {
+  Bucket, Reader, bucket_count, buckets_of, codes_of, count_in, long_fragment_chars,
+}
 import ./grid { Grid }
+import ./marks { Mark, has_mark, shows }
 
 // A match of up to this size is found from the block that it starts in.
 pub const overlap = 128
@@ -31,9 +37,21 @@ type Chunk {
   wear: Int = 0,
   bounds: [u32; blocks_in_chunk + 1] = [0; blocks_in_chunk + 1],
 }
+  claim @bounds[0] == 0 and every later in 0..blocks_in_chunk + 1 {
+    every earlier in 0..later { @bounds[earlier] <= @bounds[later] }
+  }
 
 // The chunks cover the text in order. A short text may have none, and then nothing is ruled out.
-pub type Sieve { chunks: List<Chunk> = [], grid: Grid = Grid.new() }
+pub type Sieve {
+  chunks: List<Chunk> = [],
+  grid: Grid = Grid.new(),
+  pub readonly text: ProofOnly<List<u8>> = proof_only([]),
+}
+
+// Each block has the bits of all that lies in it, or in the overlap after it.
+pub spec fn Sieve.is_in_step(self) -> Bool {
+  is_utf8(@text) and (@chunks.is_empty() or is_built_for(@chunks, @grid, @text))
+}
 
 // What a block has to have. Past this many buckets, more would rule out little else.
 const max_clues = 24
@@ -61,11 +79,23 @@ inline fn Clues.add_bucket(edit self, bucket: Bucket) {
 
 // Also adds the text's fragments to `counts`, since one pass can do both jobs in the time of one.
 pub fn Sieve.new(text: Str, edit counts: Counts) -> Sieve {
-  var sieve = Sieve {}
+  claim result.text == text.bytes and result.is_in_step()
+  claim every bucket: Bucket {
+    counts.of(bucket) == (old counts).of(bucket) + count_in(text, bucket)
+  }
+
+  var sieve = Sieve { text: proof_only(text.bytes) }
   if text.size >= min_text_size {
     sieve.insert_chunks(0, text, 0, text.size, edit counts)
   } else {
-    for fragment in fragments.of(text) { _ = counts.increment(fragment.bucket) }
+    for fragment in fragments.of(text) {
+      invariant every bucket: Bucket {
+        counts.of(bucket) + _rest.buckets().count_of(bucket)
+          == (old counts).of(bucket) + count_in(text, bucket)
+      }
+
+      _ = counts.increment(fragment.bucket)
+    }
   }
 
   sieve
@@ -81,43 +111,89 @@ const count_shift = blocks_in_tally + 1
 
 // Builds chunks for the bytes start..end of the text, and puts them before the chunk `at`.
 fn Sieve.insert_chunks(edit self, at: Int, text: Str, start: Size, end: Size, edit counts: Counts) {
+  proved require has_hole(@chunks, @grid, text, at, start, end)
+  claim is_built_for(@chunks, @grid, text) and @text == old @text
+  claim every bucket: Bucket {
+    counts.of(bucket) == (old counts).of(bucket) + count_in(text.bytes[start..end], bucket)
+  }
+
   count = (end - start).ceil_div(max_chunk_size)
   @fit_grid(@chunks.size + count)
+  proof same_bits_keep_hole(@chunks, @grid, old @chunks, old @grid, text, at, start, end)
 
   var added = List<Chunk>(), tally: Tally = [0; bucket_count], reader = Reader.new(), from = start
-  for remaining in reverse 1..=count {
-    var chunk = Chunk.empty(text[from..].first_bytes((end - from) / remaining), from)
+  spec (kept, fitted) = (@chunks, @grid)
+  proof fragments.codes_are_few(text.bytes[start..start])
+  for done in 0..count {
+    invariant is_range(text, start, from) and from <= end and (done < count or from == end)
+    invariant @grid.keeps(fitted) and is_empty(tally)
+    invariant tiles(added, start, from) and are_sound(added, @grid, text)
+    invariant every chunk in added { not fitted.is_in_use(chunk.column) }
+    invariant reader.seen == codes_of(text.bytes[start..from])
+    invariant every bucket: Bucket {
+      counts.of(bucket) == (old counts).of(bucket) + buckets_of(reader.seen).count_of(bucket)
+    }
+
+    var chunk = Chunk.empty(text[from..].first_bytes((end - from) / (count - done)), from)
+    spec grid = @grid
+    prove chunk.is_cut_at_chars(text) and chunk.edge(blocks_in_chunk) <= end
     chunk.fill(text, edit reader, edit tally, edit counts, edit @grid)
+    proof fragments.codes_join(text, start, from, chunk.edge(blocks_in_chunk))
+    proof stay_sound(added, @grid, grid, text)
+    proof grid_keeps_on(@grid, grid, fitted)
     from = chunk.end()
     added.push(chunk)
   }
 
+  proof stay_sound(kept, @grid, fitted, text)
+  proof fills_hole(kept, added, @grid, text, at, start, end)
   @chunks.replace_range(at, at, added)
 }
 
 // An edit has brought the index's counts up to date already.
 fn Sieve.insert_uncounted(edit self, at: Int, text: Str, start: Size, end: Size) {
+  proved require has_hole(@chunks, @grid, text, at, start, end)
+  claim is_built_for(@chunks, @grid, text) and @text == old @text
+
   var unused = Counts.new(0)
   @insert_chunks(at, text, start, end, edit unused)
 }
 
 // Resizes the grid if it's too narrow for this many chunks, or over twice as wide as they need.
 fn Sieve.fit_grid(edit self, count: Size) {
+  proved require are_placed(@chunks, @grid) and @chunks.size <= count
+  claim have_same_bits(@chunks, @grid, old @chunks, old @grid) and @text == old @text
+
   if count <= @grid.width <= 2 * count { return }
 
   @grid = @grid.resized(count + @chunks.size / 4, @chunks.map(chunk => chunk.column))
   for number, edit chunk in @chunks { chunk.column = number }
+  prove every number, chunk in @chunks {
+    identical(chunk, Chunk { ..(old @chunks)[number], column: Size(number) })
+  }
 }
 
 // Divides a chunk's own text into blocks.
 fn Chunk.empty(part: Str, start: Size) -> Chunk {
-  var chunk = Chunk { start }
+  claim result.start == start and result.bounds[blocks_in_chunk] == part.size
+  claim result.has_long_blocks() and every bound in result.bounds { part.is_boundary(bound) }
+
+  var bounds = [u32(0); blocks_in_chunk + 1]
   block_size = max(part.size.ceil_div(blocks_in_chunk), min_block_size)
-  for block in 1..=blocks_in_chunk {
-    chunk.bounds[block] = u32(part.first_bytes(block * block_size).size)
+  for block in 0..blocks_in_chunk {
+    invariant bounds[0] == 0 and every later in 0..block + 1 {
+      part.is_boundary(bounds[later]) and every earlier in 0..later {
+        bounds[earlier] + overlap <= bounds[later] or bounds[earlier] <= bounds[later] == part.size
+      }
+    }
+
+    invariant bounds[block] <= block * block_size
+    invariant if block * block_size >= part.size { bounds[block] == part.size }
+
+    bounds[block + 1] = u32(part.first_bytes((block + 1) * block_size).size)
   }
 
-  chunk
+  Chunk { start, bounds }
 }
 
 fn Chunk.fill(
@@ -128,47 +204,170 @@ fn Chunk.fill(
   edit counts: Counts,
   edit grid: Grid,
 ) {
-  var column = [u64(0); bucket_count]
-  for first in 0..blocks_in_chunk by blocks_in_tally {
+  spec own = text.bytes[old @start..(old self).edge(blocks_in_chunk)]
+
+  proved require @is_cut_at_chars(text) and @has_long_blocks() and is_empty(tally)
+  claim @is_cut_like(old self) and @covers(grid, text) and is_empty(tally)
+  claim grid.keeps(old grid) and grid.is_in_use(@column) and not (old grid).is_in_use(@column)
+  claim reader.seen == (old reader).seen + codes_of(own)
+  claim every bucket: Bucket {
+    counts.of(bucket) - buckets_of(reader.seen).count_of(bucket)
+      == (old counts).of(bucket) - buckets_of((old reader).seen).count_of(bucket)
+  }
+
+  var column = [u64(0); bucket_count], scripts: u64 = 0
+  spec var read = 0
+  proof fragments.codes_are_few(text.bytes[@start..@start])
+  for round in 0..blocks_in_chunk / blocks_in_tally {
+    invariant read == round * blocks_in_tally and is_empty(tally)
+    invariant @has_read(text, read, reader, old reader, scripts)
+    invariant @has_noted(text, read, column, tally, read)
+    invariant keeps_count(counts, tally, reader, old counts, old reader)
+
+    first = round * blocks_in_tally
     if @bound(first) == @end() { break }
 
     for block in first..first + blocks_in_tally {
-      count = reader.read(text[@bound(block)..], @bound(block + 1) - @bound(block), edit @scripts)
-      bit = u32(2) << (block - first)
-      shared = if block == 0 { 0 } else { min(overlap, count) }
-      add_to(edit tally, reader, 0, shared, bit | (bit >> 1))
-      add_to(edit tally, reader, shared, count, bit)
+      invariant @has_read(text, block, reader, old reader, scripts)
+      invariant @has_noted(text, block, column, tally, first)
+      invariant keeps_count(counts, tally, reader, old counts, old reader)
+
+      spec earlier = tally
+      proof if block > 0 {
+        fragments.codes_join(text, @start, @edge(block - 1), @edge(block))
+      }
+
+      @read_block(text, block, first, edit reader, edit tally, edit scripts)
+      proof fragments.codes_join(text, @start, @edge(block), @edge(block + 1))
+      proof notes_next_block(self, text, block, column, tally, earlier, first)
     }
 
     drain(edit tally, first, edit column, edit counts)
+    spec read = first + blocks_in_tally
   }
 
+  spec unfilled = self
+  @scripts = scripts
   @column = grid.add_column(column)
+  proof noted_nearly_covers(self, unfilled, grid, text, read, column, tally)
 
   // The last blocks overlap the next chunk.
-  for block in reverse 0..blocks_in_chunk {
-    if @bound(block + 1) + overlap <= @end() { break }
-    @cover(text, block, @end(), @end(), edit grid)
+  spec filled = grid
+  @cover(text, @end(), @end(), edit grid)
+  proof grid_keeps_on(grid, filled, old grid)
+}
+
+// Adds a block's fragments to the tally of the blocks from `first`. The earliest of them are in the
+// overlap of the block before.
+inline fn Chunk.read_block(
+  self,
+  text: Str,
+  block: Int,
+  first: Int,
+  edit reader: Reader,
+  edit tally: Tally,
+  edit scripts: u64,
+) {
+  spec own = codes_of(text.bytes[@edge(block)..@edge(block + 1)])
+
+  proved require 0 <= first <= block < min(first + blocks_in_tally, blocks_in_chunk)
+  proved require @is_cut_at_chars(text)
+  proved require block == 0
+    or is_tail(codes_of(text.bytes[@edge(block - 1)..@edge(block)]), reader.seen)
+  claim reader.seen == (old reader).seen + own and fragments.adds_scripts(scripts, old scripts, own)
+  claim @has_tallied(text, block, tally, old tally, first)
+  claim every bucket: Bucket {
+    (tally[bucket] >> count_shift) - buckets_of(reader.seen).count_of(bucket)
+      == ((old tally)[bucket] >> count_shift) - buckets_of((old reader).seen).count_of(bucket)
+  }
+
+  count = reader.read(text[@bound(block)..], @bound(block + 1) - @bound(block), edit scripts)
+  prove reader.seen == (old reader).seen + own
+  bit = u32(2) << (block - first)
+  shared = if block == 0 { 0 } else { min(overlap, count) }
+  prove every any_bit in 0..count_shift {
+    has_bit(bit, any_bit) == (any_bit == block - first + 1)
+      and has_bit(bit | (bit >> 1), any_bit) == (block - first <= any_bit <= block - first + 1)
+  }
+
+  add_to(edit tally, reader, 0, shared, bit | (bit >> 1))
+  add_to(edit tally, reader, shared, count, bit)
+  proof reader_counts(reader, (old reader).seen, own, shared, count)
+  proof reader_finds_block(reader, (old reader).seen, count, text, @edge(block), @edge(block + 1))
+  proof if block > 0 {
+    reader_finds_overlap(
+      reader,
+      (old reader).seen,
+      count,
+      text,
+      @edge(block - 1),
+      @edge(block),
+      @edge(block + 1),
+    )
+  }
+
+  prove every bucket: Bucket {
+    if has_found(reader, count, bucket) { has_bit(tally[bucket], block - first + 1) }
+  }
+
+  prove every bucket: Bucket {
+    if has_found(reader, shared, bucket) { has_bit(tally[bucket], block - first) }
   }
 }
 
 // The blocks of one tally have fewer than 2^15 fragments, so a count fits above the bits.
 fn add_to(edit tally: Tally, reader: Reader, start: Size, end: Size, bits: u32) {
+  proved require bits < 1 << count_shift and start <= end <= reader.buckets.size
+  claim is_tallied(
+    tally,
+    old tally,
+    reader.buckets[start..end],
+    reader.long_buckets[start..end],
+    bits,
+  )
+
   buckets = reader.buckets[start..end]
   long_buckets = reader.long_buckets[start..end]
   var done: Size = 0
   while done + 8 <= buckets.size {
+    invariant done <= buckets.size
+    invariant is_tallied(tally, old tally, buckets[..done], long_buckets[..done], bits)
+
     for next in 0..8 {
-      bucket = buckets[done + next]
-      tally[bucket] = (tally[bucket] | bits) + (1 << count_shift)
-      tally[long_buckets[done + next]] |= bits
+      invariant is_tallied(
+        tally,
+        old tally,
+        buckets[..done + next],
+        long_buckets[..done + next],
+        bits,
+      )
+
+      add_fragment(edit tally, buckets[done + next], long_buckets[done + next], bits)
     }
 
     done += 8
   }
 
-  for bucket in buckets[done..] { tally[bucket] = (tally[bucket] | bits) + (1 << count_shift) }
-  for bucket in long_buckets[done..] { tally[bucket] |= bits }
+  for last in done..buckets.size {
+    invariant is_tallied(tally, old tally, buckets[..last], long_buckets[..last], bits)
+
+    add_fragment(edit tally, buckets[last], long_buckets[last], bits)
+  }
+}
+
+inline fn add_fragment(edit tally: Tally, bucket: Bucket, long_bucket: Bucket, bits: u32) {
+  proved require bits < 1 << count_shift
+  claim every other: Bucket {
+    is_raised(
+      tally[other],
+      (old tally)[other],
+      Int(other == bucket),
+      if other == bucket or other == long_bucket { bits } else { 0 },
+    )
+  }
+
+  tally[bucket] = (tally[bucket] | bits) + (1 << count_shift)
+  tally[long_bucket] |= bits
 }
 
 // Empties the tally of the blocks from `first` into the column and the counts.
@@ -178,10 +377,29 @@ simd fn drain(
   edit column: [u64; bucket_count],
   edit counts: Counts,
 ) {
+  claim is_empty(tally)
+  claim every bucket: Bucket {
+    counts.of(bucket) == (old counts).of(bucket) + ((old tally)[bucket] >> count_shift)
+  }
+
+  claim every bucket: Bucket {
+    is_drained(column[bucket], (old column)[bucket], (old tally)[bucket], first)
+  }
+
   simd512.enable()
   counts.add_all(bucket => u16(tally[bucket] >> count_shift))
   turn = (first + 63) % 64
   for bucket in 0..bucket_count {
+    invariant every other: Bucket {
+      if other < bucket {
+        tally[other] == 0
+          and is_drained(column[other], (old column)[other], (old tally)[other], first)
+      } else {
+        tally[other] == (old tally)[other] and column[other] == (old column)[other]
+      }
+    }
+
+    proof rotation_drains(column[bucket], tally[bucket], first)
     column[bucket] |= u64(tally[bucket] % (1 << count_shift)).rotate_left(turn)
     tally[bucket] = 0
   }
@@ -191,35 +409,114 @@ inline fn Chunk.bound(self, block: Int) -> Size { @start + @bounds[block] }
 
 inline fn Chunk.end(self) -> Size { @bound(blocks_in_chunk) }
 
-// Sets the bits that a block needs now that the bytes start..end of the text are new.
-fn Chunk.cover(edit self, text: Str, block: masks.Lane64, start: Int, end: Int, edit grid: Grid) {
+// Sets the bits that the blocks need now that the bytes start..end of the text are new.
+fn Chunk.cover(edit self, text: Str, start: Int, end: Int, edit grid: Grid) {
+  proved require @nearly_covers(grid, text, start, end) and is_range(text, start, end)
+  proved require grid.is_in_use(@column)
+  claim @covers(grid, text) and @includes(grid, old self, old grid)
+  claim grid.keeps(old grid) and @column == old @column
+
+  before_end = @bounds[..blocks_in_chunk].partition_point(bound => @start + bound < end)
+  prove every block in 0..blocks_in_chunk { (block < before_end) == (@edge(block) < end) }
+  for block in reverse 0..before_end {
+    invariant @includes(grid, old self, old grid)
+      and grid.keeps(old grid)
+      and @column == old @column
+    invariant every later in block..blocks_in_chunk { @covers_block(grid, text, later) }
+
+    if @bound(block + 1) + overlap <= start { break }
+    spec (earlier, earlier_grid) = (self, grid)
+    @cover_block(text, block, start, end, edit grid)
+    proof grid_keeps_on(grid, earlier_grid, old grid)
+    prove @includes(grid, earlier, earlier_grid)
+  }
+}
+
+fn Chunk.cover_block(
+  edit self,
+  text: Str,
+  block: masks.Lane64,
+  start: Int,
+  end: Int,
+  edit grid: Grid,
+) {
+  proved require @nearly_covers_block(grid, text, block, start, end) and @is_cut_at_chars(text)
+  proved require is_range(text, start, end) and @edge(block) < end and grid.is_in_use(@column)
+  claim @covers_block(grid, text, block) and @includes(grid, old self, old grid)
+  claim grid.keeps(old grid) and @column == old @column
+
   (from, to) = (@bound(block), @bound(block + 1))
   if from == to { return }
 
   // A change in the overlap moves the text that's in it.
-  covered = text[from..].first_bytes(to - from + overlap)
+  covered = folding.whole_chars(text[from..], to - from + overlap)
   changed_end = if end < to { end - from } else { covered.size }
   changed_start = min(max(start - from, 0), changed_end)
   touched = fragments.touched_by(covered, changed_start, changed_end, long_fragment_chars)
-  @scripts |= fragments.scripts_of(touched)
-  for fragment in fragments.of(touched) {
-    grid.set_bits(fragment.bucket, @column, u64(1) << block)
-    if fragment.long_bucket is some(bucket) { grid.set_bits(bucket, @column, u64(1) << block) }
+  prove every at in from + covered.size + 1..to + overlap + 1 { not text.is_boundary(at) } by {
+    prove not text[from..].is_boundary(at - from)
+  }
+
+  proof new_marks_are_touched(touched, text, from, from + covered.size, to, start, end)
+  @set_marks(block, touched, edit grid)
+}
+
+inline fn Chunk.set_marks(edit self, block: masks.Lane64, text: Str, edit grid: Grid) {
+  proved require grid.is_in_use(@column)
+  claim every mark: Mark {
+    if has_mark(codes_of(text), mark) { @has(grid, block, mark) }
+  }
+
+  claim @includes(grid, old self, old grid) and grid.keeps(old grid) and @column == old @column
+
+  @scripts |= fragments.scripts_of(text)
+  for fragment in fragments.of(text) {
+    invariant grid.keeps(old grid)
+    invariant every bucket: Bucket {
+      if has_mark(codes_of(text), :bucket(bucket)) {
+        has_bit(grid.cell(bucket, @column), block)
+          or _rest.buckets().has(bucket)
+          or _rest.long_buckets().has(bucket)
+      }
+    }
+
+    grid.set_bit(fragment.bucket, @column, block)
+    if fragment.long_bucket is some(bucket) { grid.set_bit(bucket, @column, block) }
   }
 }
 
 // Follows an edit that has replaced start..old_end with what's now start..new_end of `text`.
 pub fn Sieve.update(edit self, text: Str, start: Size, old_end: Size, new_end: Size) {
+  proved require @is_in_step() and is_edit(text, @text, start, old_end, new_end)
+  claim @text == text.bytes and @is_in_step()
+
+  @text = proof_only(text.bytes)
   if @chunks.is_empty() {
     if text.size >= min_text_size { @insert_uncounted(0, text, 0, text.size) }
     return
   }
 
+  proof tiles_are_in_order(@chunks, 0, old @text.size)
   first = @chunks.partition_point(chunk => chunk.start <= start) - 1
   last = first + @chunks[first + 1..].partition_point(chunk => chunk.start < old_end)
+  prove spans_edit(@chunks, first, last, start, old_end)
   end = @chunks[last].end() + new_end - old_end
   for edit chunk in @chunks[last + 1..] { chunk.start += new_end - old_end }
+  prove are_shifted(@chunks, old @chunks, last + 1, new_end - old_end)
+  proof others_follow_edit(
+    @chunks,
+    old @chunks,
+    @grid,
+    text,
+    old @text,
+    first,
+    last,
+    start,
+    old_end,
+    new_end,
+  )
 
+  spec shifted = @chunks
   edit edited = @chunks[first]
   edited.wear += new_end - start + (old_end - start) / 8
   if first == last and edited.wear <= max_wear and edited.start < end {
@@ -228,8 +525,21 @@ pub fn Sieve.update(edit self, text: Str, start: Size, old_end: Size, new_end: S
       u32(old_end - edited.start),
       u32(new_end - edited.start),
     )
+    proof chunk_follows_edit(
+      edited,
+      (old @chunks)[first],
+      @grid,
+      text,
+      old @text,
+      start,
+      old_end,
+      new_end,
+    )
+    prove differ_only_at(@chunks, shifted, first)
+    prove tiles(@chunks, 0, text.size)
     @cover(first + 1, text, start, new_end)
   } else {
+    prove differ_only_at(@chunks, shifted, first)
     @cover(first, text, start, new_end)
     @rebuild(text, first, last, end)
   }
@@ -237,6 +547,11 @@ pub fn Sieve.update(edit self, text: Str, start: Size, old_end: Size, new_end: S
 
 // New text joins the block that it's in, or else the chunk's last.
 simd fn Chunk.move_bounds(edit self, start: u32, old_end: u32, new_end: u32) {
+  proved require start <= old_end <= @bounds[blocks_in_chunk] and start <= new_end
+  claim @follows(old self, @start + start, @start + old_end, @start + new_end)
+  claim @start == old @start
+  claim @bounds[blocks_in_chunk] == (old @bounds)[blocks_in_chunk] - old_end + new_end
+
   for edit bound in @bounds[..blocks_in_chunk] {
     if bound > start { bound = max(bound, old_end) - old_end + new_end }
   }
@@ -246,23 +561,49 @@ simd fn Chunk.move_bounds(edit self, start: u32, old_end: u32, new_end: u32) {
 
 // Sets the bits for the new text at start..end in each block of the first `count` chunks.
 fn Sieve.cover(edit self, count: Int, text: Str, start: Int, end: Int) {
-  for edit chunk in reverse @chunks[..count] {
-    before_end = chunk.bounds[..blocks_in_chunk].partition_point(bound => chunk.start + bound < end)
-    for block in reverse 0..before_end {
-      if chunk.bound(block + 1) + overlap <= start { return }
-      chunk.cover(text, block, start, end, edit @grid)
+  proved require 0 <= count <= @chunks.size and is_range(text, start, end)
+  proved require are_placed(@chunks, @grid) and are_in_order(@chunks[..count])
+  proved require every number in 0..count { @chunks[number].nearly_covers(@grid, text, start, end) }
+  claim are_covered(@chunks, @grid, old @chunks, old @grid, text, 0, count) and @text == old @text
+
+  for number in reverse 0..count {
+    invariant are_covered(@chunks, @grid, old @chunks, old @grid, text, number, count)
+
+    prove @chunks[number].includes(@grid, (old @chunks)[number], old @grid)
+    if @chunks[number].end() + overlap <= start {
+      prove every earlier in 0..number + 1 { @chunks[earlier].covers(@grid, text) } by {
+        prove (old @chunks)[earlier].edge(blocks_in_chunk) + overlap <= start
+        stays_covering(@chunks[earlier], @grid, (old @chunks)[earlier], old @grid, text, start, end)
+      }
+
+      return
     }
+
+    spec (before, grid) = (@chunks, @grid)
+    proof stays_covering(@chunks[number], @grid, (old @chunks)[number], old @grid, text, start, end)
+    @chunks[number].cover(text, start, end, edit @grid)
+    proof covers_one_more(@chunks, @grid, before, grid, old @chunks, old @grid, text, number, count)
   }
 }
 
 // Builds the chunks from `first` to `last` again, now that they end at `end`. If they've become
 // small they take in a neighbor, since a chunk's column is the same size however short it is.
 fn Sieve.rebuild(edit self, text: Str, first: Int, last: Int, end: Size) {
+  proved require are_sound_around(@chunks, @grid, text, first, last, end)
+  claim is_built_for(@chunks, @grid, text) and @text == old @text
+
   is_small = end - @chunks[first].start < max_chunk_size / 4
   from = if is_small and first > 0 { first - 1 } else { first }
   to = if is_small and first == 0 and last + 1 < @chunks.size { last + 1 } else { last }
   (start, new_end) = (@chunks[from].start, if to > last { @chunks[to].end() } else { end })
-  for chunk in @chunks[from..to + 1] { @grid.remove_column(chunk.column) }
+  prove are_sound_around(@chunks, @grid, text, from, to, new_end)
+  for number in from..to + 1 {
+    invariant keeps_columns(@grid, old @grid, @chunks, from, number)
+
+    @grid.remove_column(@chunks[number].column)
+  }
+
+  proof leaves_hole(@chunks, @grid, old @grid, text, from, to, new_end)
   @chunks.remove_range(from, to + 1)
   @insert_uncounted(from, text, start, new_end)
 }

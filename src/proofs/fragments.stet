@@ -299,3 +299,24 @@ proof fn ascii_scripts(text: [u8], start: Int, end: Int, scripts: u64) {
 
   ascii_codes(text, start, end)
 }
+
+pub proof fn codes_join(text: [u8], start: Int, middle: Int, end: Int) {
+  require is_utf8(text), is_range(text, start, middle), is_range(text, middle, end)
+  claim codes_of(text[start..end]) == codes_of(text[start..middle]) + codes_of(text[middle..end])
+
+  codes_between(text, start, end)
+  codes_between(text, start, middle)
+  codes_between(text, middle, end)
+}
+
+pub proof fn codes_are_few(text: [u8]) {
+  require is_utf8(text)
+  decreases text.size
+  claim codes_of(text).size <= text.size
+
+  first_code(text)
+  if text.size > 0 {
+    utf8_rest(text)
+    codes_are_few(text[utf8_width(text[0])..])
+  }
+}
