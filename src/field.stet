@@ -7,7 +7,8 @@ import ./cases
 import ./counts { Counts }
 import ./folding { drift, is_aligned, is_range, resizes_at }
 import ./fragments { Bucket, count_in }
-import ./needle { Needle, padding }
+import ./marks { Mark, shows }
+import ./needle { Needle, is_first_match, lacks, padding }
 import ./sieve { Clues, Sieve }
 
 // Folding changes the size of a few characters, such as the ohm sign, and a Needle can't match
@@ -32,6 +33,9 @@ pub data Span { start: Int, end: Int }
 
 // A folded word or phrase, made ready to be looked for in any field.
 pub type Term { pub readonly needle: Needle, clues: Clues }
+  claim every mark: Mark {
+    if @clues.has(mark) { shows(@needle.text, 0, sieve.overlap, mark) }
+  }
 
 pub fn Term.new(text: Str) -> Term {
   require not text.is_empty()
@@ -39,7 +43,9 @@ pub fn Term.new(text: Str) -> Term {
   claim result.bytes() == text.bytes
 
   var clues = Clues.new()
-  clues.add(text.first_bytes(sieve.overlap))
+  start = folding.whole_chars(text, sieve.overlap)
+  proof marks.shows_whole_chars(text, 0, start.size, sieve.overlap)
+  clues.add(start)
   Term { needle: Needle.new(text), clues }
 }
 
@@ -122,12 +128,25 @@ pub inline fn Field.searched_size(self) -> Int { @searched().size - padding }
 
 // Returns the first match at or after `from` in the searched text.
 pub fn Field.find(self, term: Term, from: Size = 0) -> Span? {
-  size = @searched_size()
-  found = try @sieve.first(term.clues, from, size, (start, end) => {
-    term.needle.find(@searched(), start, min(end + term.text().size - 1, size))
-  })
+  spec text = @folded_bytes()
+  spec word = term.bytes()
 
-  Span { start: found, end: found + term.text().size }
+  claim is_first_match(result?.start, text, word, from, text.size)
+  claim if result is some(span) { span.end == span.start + word.size }
+
+  size = @searched_size()
+  proof matches_are_offered(self, term)
+  proof padding_has_no_say(unicode.folded(@searched()), text, word)
+  for (start, end) in @sieve.ranges(term.clues, from, size) {
+    invariant identical(_rest.sieve, @sieve) and identical(_rest.clues, term.clues)
+    invariant _rest.size == size and from <= _rest.from and lacks(text, word, from, _rest.from)
+
+    last_end = min(end + term.text().size - 1, size)
+    found = term.needle.find(@searched(), start, last_end) else continue
+    return Span { start: found, end: found + term.text().size }
+  }
+
+  none
 }
 
 // Converts a character boundary in the text to the same one in the searched text.

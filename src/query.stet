@@ -78,14 +78,28 @@ pub fn Query.best_passage(self, field: Field, anchor: Span?, edit starts: [Int])
   cluster = try if reach > sieve.overlap {
     first_cluster(text, from, size, @words, reach, edit starts)
   } else {
-    field.sieve.first(@cluster_clues, from, size, (start, end) => {
-      first_cluster(text, start, min(end + reach, size), @words, reach, edit starts)
-    })
+    @first_sieved_cluster(field, from, reach, edit starts)
   }
 
   // The phrase is a cluster too, so it can't come before the first one.
   span = field.find(phrase, cluster.start) else return Passage { span: cluster, closeness: :nearby }
   Passage { span, closeness: :phrase }
+}
+
+inline fn Query.first_sieved_cluster(
+  self,
+  field: Field,
+  from: Size,
+  reach: Int,
+  edit starts: [Int],
+) -> Span? {
+  (text, size) = (field.searched(), field.searched_size())
+  for (start, end) in field.sieve.ranges(@cluster_clues, from, size) {
+    return first_cluster(text, start, min(end + reach, size), @words, reach, edit starts)
+      else continue
+  }
+
+  none
 }
 
 // Returns the first span inside from..to of at most `reach` bytes that has every word. The words

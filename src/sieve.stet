@@ -59,18 +59,45 @@ const max_clues = 24
 pub type Clues { buckets: [Bucket; max_clues] = [0; max_clues], count: Size = 0, scripts: u64 = 0 }
   where count <= max_clues
 
-pub fn Clues.new() -> Clues { Clues {} }
+pub spec fn Clues.has(self, mark: Mark) -> Bool {
+  match mark {
+    :bucket(bucket) => @buckets[..@count].has(bucket)
+    :script(bit) => has_bit(@scripts, bit)
+  }
+}
+
+pub fn Clues.new() -> Clues {
+  claim every mark: Mark { not result.has(mark) }
+
+  Clues {}
+}
 
 // Adds a text that has to lie within `overlap` of the start of a match.
 pub fn Clues.add(edit self, text: Str) {
+  claim every mark: Mark {
+    if @has(mark) { (old self).has(mark) or has_mark(codes_of(text), mark) }
+  }
+
   @scripts |= fragments.scripts_of(text)
   for fragment in fragments.of(text) {
+    invariant every bucket: Bucket {
+      if @has(:bucket(bucket)) or _rest.buckets().has(bucket) or _rest.long_buckets().has(bucket) {
+        (old self).has(:bucket(bucket)) or has_mark(codes_of(text), :bucket(bucket))
+      }
+    }
+
     @add_bucket(fragment.bucket)
     if fragment.long_bucket is some(bucket) { @add_bucket(bucket) }
   }
 }
 
 inline fn Clues.add_bucket(edit self, bucket: Bucket) {
+  claim every other: Bucket {
+    if @has(:bucket(other)) { other == bucket or (old self).has(:bucket(other)) }
+  }
+
+  claim @scripts == old @scripts
+
   if @count < max_clues {
     @buckets[@count] = bucket
     @count += 1
@@ -608,31 +635,94 @@ fn Sieve.rebuild(edit self, text: Str, first: Int, last: Int, end: Size) {
   @insert_uncounted(from, text, start, new_end)
 }
 
-// Passes `search` each range where a match could start, in order, until it finds one. Only places
-// from `from` on are offered, and `size` is that of the text.
-pub inline fn Sieve.first<Match>(
-  self,
-  clues: Clues,
-  from: Size,
-  size: Size,
-  search: fn(Size, Size) -> Match?,
-) -> Match? {
-  if @chunks.is_empty() { return search(from, size) }
-
-  for chunk in @chunks {
-    if chunk.end() <= from or clues.scripts & ~chunk.scripts != 0 { continue }
-
-    var blocks = u64.max_value()
-    for bucket in clues.buckets[..clues.count] { blocks &= @grid.get(bucket, chunk.column) }
-    while blocks != 0 {
-      // Adding the lowest bit carries to the end of its run of blocks.
-      carried = blocks +% (blocks & (0 -% blocks))
-      start = max(chunk.bound(blocks.trailing_zeros()), from)
-      end = chunk.bound(carried.trailing_zeros())
-      if start < end and search(start, end) is some(found) { return found }
-      blocks &= carried
+// A match with these clues could start at `at`.
+pub spec fn Sieve.offers(self, clues: Clues, at: Int) -> Bool {
+  @chunks.is_empty() or any chunk in @chunks {
+    any block in 0..blocks_in_chunk {
+      chunk.edge(block) <= at < chunk.edge(block + 1) and chunk.passes(@grid, block, clues)
     }
   }
+}
 
-  none
+// `blocks` are those still to be offered of the last chunk that was `seen`.
+pub type Ranges {
+  pub readonly sieve: read Sieve,
+  pub readonly clues: read Clues,
+  pub readonly from: Size,
+  pub readonly size: Size,
+  seen: Size = 0,
+  blocks: u64 = 0,
+}
+  claim are_in_order(@sieve.chunks) and has_blocks_left(@sieve, @clues, @from, @seen, @blocks)
+
+// Yields each range where a match could start, in order. Only places from `from` on are offered,
+// and `size` is that of the text.
+pub inline fn Sieve.ranges(self, clues: Clues, from: Size, size: Size) -> Ranges {
+  proved require @is_in_step()
+  claim identical(result.sieve, self) and identical(result.clues, clues)
+  claim result.from == from and result.size == size
+
+  proof if not @chunks.is_empty() { tiles_are_in_order(@chunks, 0, @text.size) }
+  Ranges { sieve: self, clues, from, size }
+}
+
+pub Ranges is Iterator {
+  inline fn next(edit self) -> (Size, Size)? {
+    claim identical(@sieve, old @sieve) and identical(@clues, old @clues) and @size == old @size
+    claim if result is some((start, end)) { old @from <= start < end and @from == end }
+    claim every at in old @from..(result?.0 else @size) { not @sieve.offers(@clues, at) }
+
+    if @sieve.chunks.is_empty() {
+      return if @from < @size { (replace(edit @from, @size), @size) } else { none }
+    }
+
+    loop {
+      invariant @from == old @from and has_blocks_left(@sieve, @clues, @from, @seen, @blocks)
+
+      if @blocks == 0 {
+        chunk = try @sieve.chunks.get(@seen)
+        @seen += 1
+        if chunk.end() > @from { @blocks = chunk.passing_blocks(@sieve.grid, @clues) }
+        continue
+      }
+
+      // Adding the lowest bit carries to the end of its run of blocks.
+      carried = @blocks +% (@blocks & (0 -% @blocks))
+      (first, after) = (masks.first_set_bit(@blocks), masks.first_set_bit(carried))
+      proof carry_clears_run(@blocks, carried, first, after)
+      chunk = @sieve.chunks[@seen - 1]
+      (start, end) = (max(chunk.bound(first), @from), chunk.bound(after))
+      proof run_comes_next(@sieve, @clues, @from, @seen, @blocks, @blocks & carried, first, after)
+      @blocks &= carried
+      if start < end {
+        @from = end
+        return (start, end)
+      }
+    }
+  }
+}
+
+// Returns a mask of the blocks that have all of the clues.
+inline fn Chunk.passing_blocks(self, grid: Grid, clues: Clues) -> u64 {
+  claim every block in 0..blocks_in_chunk {
+    if @passes(grid, block, clues) { has_bit(result, block) }
+  }
+
+  if clues.scripts & ~@scripts != 0 {
+    spec lacking = masks.first_set_bit(clues.scripts & ~@scripts)
+    prove clues.has(:script(masks.Lane64(lacking))) and not has_bit(@scripts, lacking)
+    return 0
+  }
+
+  var blocks = u64.max_value()
+  for bucket in clues.buckets[..clues.count] {
+    invariant every block in 0..blocks_in_chunk {
+      if @passes(grid, block, clues) { has_bit(blocks, block) }
+    }
+
+    prove clues.has(:bucket(bucket))
+    blocks &= grid.get(bucket, @column)
+  }
+
+  blocks
 }

@@ -76,11 +76,7 @@ test "a new sieve counts just the fragments that a plain loop finds" {
 fn offered(sieve: Sieve, text: Str, wanted: Str) -> Int {
   var clues = Clues.new(), total = 0
   clues.add(wanted)
-  _ = sieve.first<Int>(clues, 0, text.size, (start, end) => {
-    total += end - start
-    none
-  })
-
+  for (start, end) in sieve.ranges(clues, 0, text.size) { total += end - start }
   total
 }
 

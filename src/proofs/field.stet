@@ -327,3 +327,20 @@ proof fn adds_landmark(before: [Landmark], after: [Landmark], text: [u8], at: In
   landmarks_join(before, after[before.size..], text[..at], text[at..end])
   prove after == before + after[before.size..]
 }
+
+proof fn matches_are_offered(field: Field, term: Term) {
+  claim every at in 0..field.folded_bytes().size + 1 {
+    if appears_at(field.folded_bytes(), term.bytes(), at) { field.sieve.offers(term.clues, at) }
+  } by {
+    unresized_folds_alike(field.bytes())
+    marks.match_shows(field.sieve.text, term.bytes(), at, sieve.overlap)
+    sieve.offers_what_shows(field.sieve, term.clues, at)
+  }
+}
+
+pub proof fn padding_has_no_say(padded: [u8], text: [u8], word: [u8]) {
+  require is_padded(padded, text)
+  claim every at in 0..text.size - word.size + 1 {
+    appears_at(padded, word, at) == appears_at(text, word, at)
+  }
+}

@@ -811,3 +811,104 @@ proof fn leaves_hole(
     stays_covering(chunk, grid, chunk, before, text, 0, 0)
   }
 }
+
+// Offering blocks.
+
+spec fn Chunk.passes(self, grid: Grid, block: Int, clues: Clues) -> Bool {
+  every mark: Mark {
+    if clues.has(mark) { @has(grid, block, mark) }
+  }
+}
+
+// Of the chunks that were `seen`, no block that passes goes on past `from`, but those in `blocks`.
+spec fn has_blocks_left(sieve: Sieve, clues: Clues, from: Int, seen: Int, blocks: u64) -> Bool {
+  0 <= seen <= sieve.chunks.size and every number in 0..seen {
+    chunk = sieve.chunks[number]
+    every block in 0..blocks_in_chunk {
+      if chunk.passes(sieve.grid, block, clues)
+          and chunk.edge(block + 1) > max(from, chunk.edge(block)) {
+        number == seen - 1 and has_bit(blocks, block)
+      }
+    }
+  }
+}
+
+proof fn carry_clears_run(blocks: u64, carried: u64, first: Int, after: Int) {
+  require blocks != 0, carried == blocks +% (blocks & (0 -% blocks))
+  require first == masks.first_set_bit(blocks), after == masks.first_set_bit(carried)
+  claim first < after and every block in 0..64 {
+    has_bit(blocks & carried, block) == (has_bit(blocks, block) and block >= after)
+  }
+}
+
+proof fn run_comes_next(
+  sieve: Sieve,
+  clues: Clues,
+  from: Int,
+  seen: Int,
+  blocks: u64,
+  later_blocks: u64,
+  first: Int,
+  after: Int,
+) {
+  require are_in_order(sieve.chunks), has_blocks_left(sieve, clues, from, seen, blocks), seen > 0
+  require 0 <= first < after <= blocks_in_chunk
+  require every block in 0..first { not has_bit(blocks, block) }
+  require every block in after..blocks_in_chunk {
+    has_bit(later_blocks, block) == has_bit(blocks, block)
+  }
+
+  spec chunk = sieve.chunks[seen - 1]
+  spec start = max(chunk.edge(first), from)
+
+  claim every at in from..start { not sieve.offers(clues, at) }
+  claim has_blocks_left(
+    sieve,
+    clues,
+    if start < chunk.edge(after) { chunk.edge(after) } else { from },
+    seen,
+    later_blocks,
+  )
+}
+
+// The sieve offers each place where the text has all of the clues within the overlap.
+pub proof fn offers_what_shows(sieve: Sieve, clues: Clues, at: Int) {
+  require sieve.is_in_step(), folding.starts_char(sieve.text, at)
+  require every mark: Mark {
+    if clues.has(mark) { shows(sieve.text, at, at + overlap, mark) }
+  }
+
+  claim sieve.offers(clues, at)
+
+  if sieve.chunks.size > 0 {
+    chunk = sieve.chunks[chunk_at(sieve.chunks, at)]
+    block = chunk.block_at(at, blocks_in_chunk)
+    prove chunk.covers(sieve.grid, sieve.text) and chunk.covers_block(sieve.grid, sieve.text, block)
+    marks.shows_more(
+      sieve.text,
+      chunk.edge(block),
+      at,
+      at + overlap,
+      chunk.edge(block + 1) + overlap,
+    )
+    prove chunk.passes(sieve.grid, block, clues)
+  }
+}
+
+spec fn chunk_at(chunks: [Chunk], at: Int) -> Int {
+  require chunks.size > 0, tiles(chunks, 0, chunks[chunks.size - 1].edge(blocks_in_chunk))
+  require 0 <= at < chunks[chunks.size - 1].edge(blocks_in_chunk)
+  claim 0 <= result < chunks.size
+    and chunks[result].start <= at < chunks[result].edge(blocks_in_chunk)
+
+  last = chunks.size - 1
+  if chunks[last].start <= at { last } else { chunk_at(chunks[..last], at) }
+}
+
+spec fn Chunk.block_at(self, at: Int, count: Int) -> Int {
+  require 0 < count <= blocks_in_chunk, @start <= at < @edge(count)
+  decreases count
+  claim 0 <= result < count and @edge(result) <= at < @edge(result + 1)
+
+  if @edge(count - 1) <= at { count - 1 } else { @block_at(at, count - 1) }
+}
