@@ -239,10 +239,10 @@ fn splice(edit field: Field, edit index: Index, edit head: Head, slot: Size, cha
 // Those with more words in the title come first, then those with the words closer together, and
 // then those that were opened earlier.
 pub fn Finder.search(self, typed: Str) -> List<Hit> {
-  spec words = words_of(typed)
+  spec words = unicode.words(typed).map(word => unicode.folded(word))
 
   claim every hit in result { @is_open(hit.window) }
-  tested claim every hit in result { @is_true_hit(hit, words) }
+  claim every hit in result { @is_true_hit(hit, words) }
   claim every later in 0..result.size {
     every earlier in 0..later { result[earlier].window != result[later].window }
   }
@@ -252,21 +252,27 @@ pub fn Finder.search(self, typed: Str) -> List<Hit> {
   }
 
   // A match can be missed only if the index leaves it out.
-  tested claim every slot in @index.candidates(words) { @is_accounted_for(slot, words, result) }
+  claim every slot in @index.candidates(queries.words_of(typed)) {
+    @is_accounted_for(slot, words, result)
+  }
 
   typed_words = queries.words_of(typed)
+  prove typed_words == words
   phrase = typed_words.join(" ")
   query = Query.new(typed_words, phrase)
   var hits = List<Hit>(), starts = List.filled(query.words.size, 0)
   slots = @index.candidates(typed_words)
   for done, slot in slots {
-    invariant every hit in hits { @is_open(hit.window) }
+    invariant starts.size == query.words.size
+    invariant every hit in hits { @is_true_hit(hit, words) }
+    invariant every earlier in slots[..done] { @is_accounted_for(earlier, words, hits) }
     invariant every hit in hits { done > 0 and hit.window.slot <= slots[done - 1] }
     invariant every later in 0..hits.size {
       every earlier in 0..later { hits[earlier].window.serial != hits[later].window.serial }
     }
 
     window = @windows[slot] else continue  // Short words don't rule out a vacant slot.
+    proof judges_by_typed_words(window, query, words)
     if window.hit(slot, query, edit starts) is some(hit) { hits.push(hit) }
   }
 
@@ -276,7 +282,12 @@ pub fn Finder.search(self, typed: Str) -> List<Hit> {
 
 // Checks a candidate against its text, and returns none if it lacks a word.
 fn Window.hit(self, slot: Size, query: Query, edit starts: [Int]) -> Hit? {
+  proved require starts.size == query.words.size
+  claim (result is not none) == @has_all(query.texts())
   claim if result is some(hit) { hit.window == WindowId { slot, serial: @serial } }
+  claim if result is some(hit) {
+    hit.title_words == query.texts().count(word => @title.has(word))
+  }
 
   anchor = query.anchor_in(@body)
   passage = query.best_passage(@body, anchor, edit starts)
@@ -307,8 +318,13 @@ fn Window.hit(self, slot: Size, query: Query, edit starts: [Int]) -> Hit? {
 // Chooses what to show of a body that has no passage with every word, or returns none if the window
 // lacks a word. One that the title doesn't show tells the user most, and then a long one does.
 fn Window.telling_word(self, query: Query, anchor: Span?) -> Span? {
+  proved require query.is_anchor(anchor, @body)
+  claim (result is not none) == @has_all(query.texts())
+
   var chosen: Span? = none
   for number, word in query.words {
+    invariant @has_all(query.texts()[..number])
+
     if @title.find(word) is not none { continue }
     found = try if number == 0 { anchor } else { @body.find(word) }
     if chosen is none { chosen = found }
@@ -337,12 +353,6 @@ spec fn keeps_head(field: Field, head: Head, old_field: Field, old_head: Head) -
     and (head.key == field.original.key or identical(head, old_head))
 }
 
-spec fn words_of(typed: Str) -> List<Text> {
-  Set.of(unicode.words(unicode.fold_simple(typed)).map(word => "{word}")).keys()
-}
-
-spec fn folded(field: Field) -> Text { unicode.fold_simple(field.text()) }
-
 spec fn Hit.outranks(self, other: Hit) -> Bool {
   if @title_words != other.title_words { return @title_words > other.title_words }
   if @closeness != other.closeness { return Int(@closeness) < Int(other.closeness) }
@@ -350,27 +360,32 @@ spec fn Hit.outranks(self, other: Hit) -> Bool {
 }
 
 // The hit's window is open and has every word, and the words in its title are counted rightly.
-spec fn Finder.is_true_hit(self, hit: Hit, words: [Text]) -> Bool {
+spec fn Finder.is_true_hit(self, hit: Hit, words: [[u8]]) -> Bool {
   window_of(@windows, hit.window) is some(window)
     and window.has_all(words)
     and hit.title_words == window.words_in_title(words)
 }
 
 // If the slot's window has every word, it's among the hits.
-spec fn Finder.is_accounted_for(self, slot: Int, words: [Text], hits: [Hit]) -> Bool {
+spec fn Finder.is_accounted_for(self, slot: Int, words: [[u8]], hits: [Hit]) -> Bool {
   if 0 <= slot < @windows.size and @windows[slot] is some(window) and window.has_all(words) {
     any hit in hits { hit.window.slot == slot }
   }
 }
 
-spec fn Window.has_all(self, words: [Text]) -> Bool {
-  every word in words {
-    folded(@title).contains(word) or folded(@body).contains(word)
-  }
+spec fn Window.has_all(self, words: [[u8]]) -> Bool {
+  every word in words { @title.has(word) or @body.has(word) }
 }
 
-spec fn Window.words_in_title(self, words: [Text]) -> Int {
-  words.count(word => folded(@title).contains(word))
+// A word that's typed twice counts once.
+spec fn Window.words_in_title(self, words: [[u8]]) -> Int {
+  queries.without_repeats(words).count(word => @title.has(word))
+}
+
+proof fn judges_by_typed_words(window: Window, query: Query, words: [[u8]]) {
+  require is_permutation(query.texts(), queries.without_repeats(words))
+  claim window.has_all(query.texts()) == window.has_all(words)
+  claim query.texts().count(word => window.title.has(word)) == window.words_in_title(words)
 }
 
 pub spec fn Finder.has_issued(self, id: WindowId) -> Bool { id.serial < @next_serial }

@@ -105,6 +105,9 @@ pub spec fn Field.bytes(self) -> [u8] { @original.bytes() }
 
 pub spec fn Field.folded_bytes(self) -> [u8] { unicode.folded(@bytes()) }
 
+// The text has this folded word, in any case.
+pub spec fn Field.has(self, word: [u8]) -> Bool { @folded_bytes().contains(word) }
+
 pub inline fn Field.text(self) -> Str { @original.text() }
 
 // The text that's searched, and its padding.
@@ -133,6 +136,7 @@ pub fn Field.find(self, term: Term, from: Size = 0) -> Span? {
 
   claim is_first_match(result?.start, text, word, from, text.size)
   claim if result is some(span) { span.end == span.start + word.size }
+  claim if from == 0 { (result is not none) == @has(word) }
 
   size = @searched_size()
   proof matches_are_offered(self, term)

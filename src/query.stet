@@ -1,8 +1,12 @@
 // What the user typed, case-folded and split at whitespace, and where a field matches it. Places
 // are those of the field's searched text.
+part proofs/query
+
 import unicode { folded }
-import ./field { Field, Span, Term }
+import ./buffer
+import ./field as fields { Field, Span, Term }
 import ./folding { is_aligned, is_word }
+import ./needle { is_first_match }
 import ./sieve { Clues }
 
 // Words are near each other if they fit in this many bytes more than the phrase takes.
@@ -34,11 +38,35 @@ pub fn words_of(typed: Str) -> List<Text> {
 // `words` has no repeats, and the longest come first, since they're likeliest to be rare. There's a
 // `phrase` unless there are no words.
 pub type Query { pub readonly words: List<Term>, phrase: Term?, cluster_clues: Clues }
+  claim (@phrase is none) == @words.is_empty()
+  claim if @phrase is some(phrase) {
+    every word in @words { phrase.bytes().contains(word.bytes()) }
+  }
+
+pub spec fn Query.texts(self) -> [[u8]] { @words.map(word => word.bytes()) }
+
+pub spec fn without_repeats(words: [[u8]]) -> [[u8]] {
+  claim every word in words { result.has(word) }
+  claim every word in result { words.has(word) }
+
+  last = words.last() else return []
+  earlier = without_repeats(words[..words.size - 1])
+  if earlier.has(last) { earlier } else { earlier + [last] }
+}
+
+// `anchor` is what `anchor_in` returns.
+pub spec fn Query.is_anchor(self, anchor: Span?, field: Field) -> Bool {
+  longest = @words.first() else return anchor is none
+  is_first_match(anchor?.start, field.folded_bytes(), longest.bytes(), 0, field.folded_bytes().size)
+    and (anchor is not none) == field.has(longest.bytes())
+    and if anchor is some(span) { span.end == span.start + longest.bytes().size }
+}
 
 // Takes what `words_of` returns, and those words with one space between them.
 pub fn Query.new(typed_words: [Text], phrase: Str) -> Query {
   proved require every word in typed_words { is_word(word) }
   proved require phrase.bytes == typed_words.join(" ")
+  claim is_permutation(result.texts(), without_repeats(typed_words))
 
   if typed_words.is_empty() {
     return Query { words: [], phrase: none, cluster_clues: Clues.new() }
@@ -46,29 +74,41 @@ pub fn Query.new(typed_words: [Text], phrase: Str) -> Query {
 
   proof folding.phrase_is_word(typed_words)
   var seen = Set<Str>(), longest_first = List<Str>()
-  for word in typed_words {
+  for done, word in typed_words {
+    invariant longest_first == without_repeats(typed_words[..done])
+    invariant every other: Str { seen.has(other) == longest_first.has(other) }
+
     if seen.add(word) { longest_first.push(word) }
   }
 
+  prove longest_first == without_repeats(typed_words)
+  spec unsorted = longest_first
   longest_first.sort_by(word => -word.size)
+  proof phrase_has_words(typed_words)
+  words = longest_first.map(word => Term.new(word))
+  proof terms_keep_words(words, longest_first, unsorted, without_repeats(typed_words))
   var cluster_clues = Clues.new()
   for word in longest_first { cluster_clues.add(word) }
-  Query {
-    words: longest_first.map(word => Term.new(word)),
-    phrase: Term.new(phrase),
-    cluster_clues,
-  }
+  Query { words, phrase: Term.new(phrase), cluster_clues }
 }
 
 // Returns the first place of the longest word, which any passage has to reach.
-pub inline fn Query.anchor_in(self, field: Field) -> Span? { field.find(try @words.first()) }
+pub inline fn Query.anchor_in(self, field: Field) -> Span? {
+  claim @is_anchor(result, field)
+
+  field.find(try @words.first())
+}
 
 // Returns the first place that has the whole phrase, or else the first with every word nearby.
 // `starts` is room to work in, with an item for each word.
 pub fn Query.best_passage(self, field: Field, anchor: Span?, edit starts: [Int]) -> Passage? {
+  proved require @is_anchor(anchor, field) and starts.size == @words.size
+  claim if result is not none { has_all(field.folded_bytes(), @words) }
+
   phrase = try @phrase
   longest = try anchor
   if longest.end - longest.start == phrase.text().size {
+    proof phrase_has_all(field.folded_bytes(), phrase.bytes(), @words, longest.start)
     return Passage { span: longest, closeness: :phrase }
   }
 
@@ -80,6 +120,8 @@ pub fn Query.best_passage(self, field: Field, anchor: Span?, edit starts: [Int])
   } else {
     @first_sieved_cluster(field, from, reach, edit starts)
   }
+
+  proof cluster_has_all(unicode.folded(text), field.folded_bytes(), @words, cluster)
 
   // The phrase is a cluster too, so it can't come before the first one.
   span = field.find(phrase, cluster.start) else return Passage { span: cluster, closeness: :nearby }
@@ -93,6 +135,12 @@ inline fn Query.first_sieved_cluster(
   reach: Int,
   edit starts: [Int],
 ) -> Span? {
+  proved require starts.size == @words.size
+  claim if result is some(span) {
+    span.end <= field.searched_size()
+      and has_all_inside(folded(field.searched()), @words, span.start, span.end)
+  }
+
   (text, size) = (field.searched(), field.searched_size())
   for (start, end) in field.sieve.ranges(@cluster_clues, from, size) {
     return first_cluster(text, start, min(end + reach, size), @words, reach, edit starts)
@@ -113,13 +161,26 @@ fn first_cluster(
   reach: Int,
   edit starts: [Int],
 ) -> Span? {
-  proved require is_aligned(text)
+  proved require is_aligned(text) and from >= 0 and starts.size == words.size
+  claim if result is some(span) {
+    span.end <= max(to, 0) and has_all_inside(folded(text), words, span.start, span.end)
+  }
 
   starts.fill(-1)
   var end = 0, is_settled = false
   while not is_settled {
+    invariant end <= max(to, 0) and are_matches(starts, folded(text), words, end)
+    invariant if is_settled {
+      every number in 0..words.size { starts[number] >= max(end - reach, from) }
+    }
+
     is_settled = true
     for number, word in words {
+      invariant end <= max(to, 0) and are_matches(starts, folded(text), words, end)
+      invariant if is_settled {
+        every earlier in 0..number { starts[earlier] >= max(end - reach, from) }
+      }
+
       earliest = max(end - reach, from)
       if starts[number] >= earliest { continue }
       starts[number] = try word.needle.find(text, earliest, to)

@@ -1,5 +1,6 @@
 // A piece of a window's text, with the query's words highlighted.
-import ./field { Field, Span, Term }
+import unicode { folded }
+import ./field as fields { Field, Span, Term }
 import ./folding
 
 // The most that's shown on each side of a match, in bytes.
@@ -11,7 +12,23 @@ const ellipsis = "…"
 // goes on after it. The highlights are ranges of `text`, in order, and no two of them touch.
 pub data Snippet { text: Text, start: Int, has_more: Bool, highlights: List<Span> }
 
-pub fn whole(field: Field, words: [Term]) -> Snippet { cut(field, 0, field.text().size, words) }
+pub fn whole(field: Field, words: [Term]) -> Snippet {
+  claim if result.highlights.is_empty() {
+    every word in words { not field.has(word.bytes()) }
+  }
+
+  proof folding.no_drift_at_start(field.bytes())
+  prove field.bytes()[..field.bytes().size] == field.bytes()
+  prove every word in words {
+    if field.has(word.bytes()) {
+      has_match(folded(field.searched()), word.bytes(), 0, field.folded_bytes().size)
+    }
+  } by {
+    fields.padding_has_no_say(folded(field.searched()), field.folded_bytes(), word.bytes())
+  }
+
+  cut(field, 0, field.text().size, words)
+}
 
 // Shows `focus`, which is a range of the searched text, and the words on each side of it. Where
 // there are no spaces to cut at, as in Chinese, it cuts between any two characters.
@@ -35,6 +52,17 @@ fn trail_size(after: Str) -> Int {
 }
 
 fn cut(field: Field, start: Int, end: Int, words: [Term]) -> Snippet {
+  claim if result.highlights.is_empty() {
+    every word in words {
+      not has_match(
+        folded(field.searched()),
+        word.bytes(),
+        field.to_searched(start),
+        field.to_searched(end),
+      )
+    }
+  }
+
   var highlights =
     occurrences(field.searched(), field.to_searched(start), field.to_searched(end), words)
   if highlights.size > 1 { merge(edit highlights) }
@@ -48,6 +76,9 @@ fn cut(field: Field, start: Int, end: Int, words: [Term]) -> Snippet {
 
 fn occurrences(text: Str, from: Int, to: Int, words: [Term]) -> List<Span> {
   proved require folding.is_aligned(text)
+  claim if result.is_empty() {
+    every word in words { not has_match(folded(text), word.bytes(), from, to) }
+  }
 
   var found = List<Span>()
   for word in words {
@@ -63,6 +94,8 @@ fn occurrences(text: Str, from: Int, to: Int, words: [Term]) -> List<Span> {
 
 // Sorts spans, and joins those that overlap or touch.
 fn merge(edit spans: List<Span>) {
+  claim spans.is_empty() == (old spans).is_empty()
+
   spans.sort_with((a, b) => a.start < b.start)
   var last = 0
   for next in 1..spans.size {
@@ -127,4 +160,8 @@ fn add_printable(edit line: Text, text: Str) {
   }
 
   line.add(text[done..])
+}
+
+spec fn has_match(text: [u8], word: [u8], from: Int, to: Int) -> Bool {
+  any at in from..to - word.size + 1 { appears_at(text, word, at) }
 }
