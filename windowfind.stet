@@ -12,7 +12,7 @@ import ./src/changes { Change }
 import ./src/counts { Counts }
 import ./src/field as fields { Field }
 import ./src/folding
-import ./src/fragments
+import ./src/fragments { Bucket, count_in }
 import ./src/index { Index }
 import ./src/query as queries { Query }
 import ./src/snippet
@@ -69,6 +69,10 @@ pub type Finder { windows: List<Window?>, index: Index, head: Head, next_serial:
     every earlier in @windows[..later] { slot is none or earlier?.serial != slot?.serial }
   }
   claim if @head.key is some(key) { key < 2 * @next_serial }
+  // The counts are just those of each window's present text, and a vacant slot has none.
+  claim @index.slot_count() == @windows.size and every number, slot in @windows {
+    every bucket: Bucket { @index.count(number, bucket) == fragments_in(slot, bucket) }
+  }
 
 // The seed never changes a result. If windows show text from strangers, such as web pages, pass a
 // random one, so that nobody can write a short page whose counts collide and are slow to update.
@@ -114,6 +118,9 @@ pub fn Finder.open(edit self, title: Str, body: Str) -> WindowId {
 fn Window.new(serial: Int, title: Str, body: Str, edit counts: Counts) -> Window {
   claim result.serial == serial and result.has_own_keys()
   claim result.title.bytes() == title.bytes and result.body.bytes() == body.bytes
+  claim every bucket: Bucket {
+    counts.of(bucket) == (old counts).of(bucket) + count_in(title, bucket) + count_in(body, bucket)
+  }
 
   // The body goes first, since a long one makes the counts dense, and so quicker to add to.
   Window {
@@ -208,10 +215,12 @@ fn splice_all(edit field: Field, edit index: Index, edit head: Head, slot: Size,
   proved require head.is_true_to(field.original)
   claim field.bytes() == changes.changed((old field).bytes(), found)
   claim keeps_head(field, head, old field, old head)
+  claim keeps_counts(field, index, slot, old field, old index)
 
   for done, change in found {
     invariant field.bytes() == changes.changed((old field).bytes(), found[..done])
     invariant keeps_head(field, head, old field, old head)
+    invariant keeps_counts(field, index, slot, old field, old index)
 
     splice(edit field, edit index, edit head, slot, change)
   }
@@ -226,11 +235,18 @@ fn splice(edit field: Field, edit index: Index, edit head: Head, slot: Size, cha
       + change.added.bytes
       + (old field).bytes()[change.start + change.removed..]
   claim keeps_head(field, head, old field, old head)
+  claim keeps_counts(field, index, slot, old field, old index)
 
   Change { start, removed, added } = change
-  index.remove(slot, fragments.touched_by(field.text(), start, start + removed))
+  leaving = fragments.touched_by(field.text(), start, start + removed)
+  proof fragments.counts_split(leaving, field.bytes(), start, start + removed)
+  index.remove(slot, leaving)
   field.replace_range(start, start + removed, added, edit head)
-  index.add(slot, fragments.touched_by(field.text(), start, start + added.size))
+  arriving = fragments.touched_by(field.text(), start, start + added.size)
+  proof fragments.counts_split(arriving, field.bytes(), start, start + added.size)
+  prove field.bytes()[..start] == (old field).bytes()[..start]
+  prove field.bytes()[start + added.size..] == (old field).bytes()[start + removed..]
+  index.add(slot, arriving)
 }
 
 // Returns the windows that have every word of `typed` in their title or body, ignoring case. A word
@@ -241,7 +257,8 @@ fn splice(edit field: Field, edit index: Index, edit head: Head, slot: Size, cha
 pub fn Finder.search(self, typed: Str) -> List<Hit> {
   spec words = unicode.words(typed).map(word => unicode.folded(word))
 
-  claim every hit in result { @is_open(hit.window) }
+  // The results are exactly the open windows that have every word, in any case.
+  claim every id: WindowId { is_listed(result, id) == @has_words(id, words) }
   claim every hit in result { @is_true_hit(hit, words) }
   claim every later in 0..result.size {
     every earlier in 0..later { result[earlier].window != result[later].window }
@@ -249,11 +266,6 @@ pub fn Finder.search(self, typed: Str) -> List<Hit> {
 
   claim every later in 0..result.size {
     every earlier in 0..later { result[earlier].outranks(result[later]) }
-  }
-
-  // A match can be missed only if the index leaves it out.
-  claim every slot in @index.candidates(queries.words_of(typed)) {
-    @is_accounted_for(slot, words, result)
   }
 
   typed_words = queries.words_of(typed)
@@ -276,6 +288,8 @@ pub fn Finder.search(self, typed: Str) -> List<Hit> {
     if window.hit(slot, query, edit starts) is some(hit) { hits.push(hit) }
   }
 
+  proof index_has_fragments(self, typed_words)
+  prove every slot in 0..@windows.size { @is_accounted_for(slot, words, hits) }
   hits.sort_by(hit => (-hit.title_words, Int(hit.closeness), hit.window.serial))
   hits
 }
@@ -353,10 +367,56 @@ spec fn keeps_head(field: Field, head: Head, old_field: Field, old_head: Head) -
     and (head.key == field.original.key or identical(head, old_head))
 }
 
+spec fn fragments_in(slot: Window?, bucket: Bucket) -> Int {
+  window = slot else return 0
+  count_in(window.title.bytes(), bucket) + count_in(window.body.bytes(), bucket)
+}
+
+// The slot's counts have changed just as the field's fragments have, and no other slot's have.
+spec fn keeps_counts(
+  field: Field,
+  index: Index,
+  slot: Int,
+  old_field: Field,
+  old_index: Index,
+) -> Bool {
+  index.changed_only(slot, old_index) and every bucket: Bucket {
+    index.count(slot, bucket) - count_in(field.bytes(), bucket)
+      == old_index.count(slot, bucket) - count_in(old_field.bytes(), bucket)
+  }
+}
+
+proof fn index_has_fragments(finder: Finder, words: [Text]) {
+  require every word in words { folding.is_word(word) }
+  claim every number, slot in finder.windows {
+    if slot is some(window) and window.has_all(words) { finder.index.has_fragments(number, words) }
+  } by {
+    if slot is some(window) {
+      prove every word in words {
+        every bucket: Bucket {
+          if count_in(word, bucket) > 0 { fragments_in(slot, bucket) > 0 }
+        }
+      } by {
+        if window.title.has(word) { fragments.has_fragments_of(window.title.bytes(), word) }
+        if window.body.has(word) { fragments.has_fragments_of(window.body.bytes(), word) }
+      }
+    }
+  }
+}
+
 spec fn Hit.outranks(self, other: Hit) -> Bool {
   if @title_words != other.title_words { return @title_words > other.title_words }
   if @closeness != other.closeness { return Int(@closeness) < Int(other.closeness) }
   @window.serial < other.window.serial
+}
+
+pub spec fn is_listed(hits: [Hit], id: WindowId) -> Bool {
+  any hit in hits { hit.window == id }
+}
+
+// The window is open, and its title or its body has each of these folded words.
+pub spec fn Finder.has_words(self, id: WindowId, words: [[u8]]) -> Bool {
+  window_of(@windows, id) is some(window) and window.has_all(words)
 }
 
 // The hit's window is open and has every word, and the words in its title are counted rightly.
@@ -369,7 +429,7 @@ spec fn Finder.is_true_hit(self, hit: Hit, words: [[u8]]) -> Bool {
 // If the slot's window has every word, it's among the hits.
 spec fn Finder.is_accounted_for(self, slot: Int, words: [[u8]], hits: [Hit]) -> Bool {
   if 0 <= slot < @windows.size and @windows[slot] is some(window) and window.has_all(words) {
-    any hit in hits { hit.window.slot == slot }
+    is_listed(hits, WindowId { slot: Size(slot), serial: window.serial })
   }
 }
 
