@@ -298,6 +298,7 @@ pub fn Finder.search(self, typed: Str) -> List<Hit> {
 fn Window.hit(self, slot: Size, query: Query, edit starts: [Int]) -> Hit? {
   proved require starts.size == query.words.size
   claim (result is not none) == @has_all(query.texts())
+  claim if result is some(hit) { @is_shown_by(hit, query.texts()) }
   claim if result is some(hit) { hit.window == WindowId { slot, serial: @serial } }
   claim if result is some(hit) {
     hit.title_words == query.texts().count(word => @title.has(word))
@@ -420,10 +421,12 @@ pub spec fn Finder.has_words(self, id: WindowId, words: [[u8]]) -> Bool {
 }
 
 // The hit's window is open and has every word, and the words in its title are counted rightly.
+// Its snippets are true to the window.
 spec fn Finder.is_true_hit(self, hit: Hit, words: [[u8]]) -> Bool {
   window_of(@windows, hit.window) is some(window)
     and window.has_all(words)
     and hit.title_words == window.words_in_title(words)
+    and window.is_shown_by(hit, words)
 }
 
 // If the slot's window has every word, it's among the hits.
@@ -437,6 +440,12 @@ spec fn Window.has_all(self, words: [[u8]]) -> Bool {
   every word in words { @title.has(word) or @body.has(word) }
 }
 
+spec fn Window.is_shown_by(self, hit: Hit, words: [[u8]]) -> Bool {
+  hit.title.text.bytes == @title.bytes()
+    and hit.title.is_true_to(@title.bytes(), words)
+    and hit.excerpt.is_true_to(@body.bytes(), words)
+}
+
 // A word that's typed twice counts once.
 spec fn Window.words_in_title(self, words: [[u8]]) -> Int {
   queries.without_repeats(words).count(word => @title.has(word))
@@ -446,6 +455,12 @@ proof fn judges_by_typed_words(window: Window, query: Query, words: [[u8]]) {
   require is_permutation(query.texts(), queries.without_repeats(words))
   claim window.has_all(query.texts()) == window.has_all(words)
   claim query.texts().count(word => window.title.has(word)) == window.words_in_title(words)
+  claim every hit: Hit {
+    if window.is_shown_by(hit, query.texts()) { window.is_shown_by(hit, words) }
+  } by {
+    snippet.true_to_same_words(hit.title, window.title.bytes(), query.texts(), words)
+    snippet.true_to_same_words(hit.excerpt, window.body.bytes(), query.texts(), words)
+  }
 }
 
 pub spec fn Finder.has_issued(self, id: WindowId) -> Bool { id.serial < @next_serial }

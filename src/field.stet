@@ -53,6 +53,8 @@ pub inline fn Term.text(self) -> Str { @needle.text }
 
 pub spec fn Term.bytes(self) -> [u8] { @needle.text.bytes }
 
+pub spec fn texts_of(terms: [Term]) -> [[u8]] { terms.map(term => term.bytes()) }
+
 // Adds the text's fragments to `counts`. Fields that share a Head need different keys.
 pub fn Field.new(text: Str, key: Int, edit counts: Counts) -> Field {
   claim result.bytes() == text.bytes and result.original.key == key
@@ -165,7 +167,14 @@ pub inline fn Field.to_searched(self, at: Int) -> Int {
 
 // Converts a character boundary in the searched text to the same one in the text.
 pub inline fn Field.to_original(self, at: Int) -> Int {
+  claim if @folded_bytes().is_boundary(at) { result == folding.origin(@bytes(), at) }
+
   passed = @landmarks.partition_point(landmark => landmark.searched <= at)
+  proof if @folded_bytes().is_boundary(at) {
+    landmarks_keep_order(@landmarks, @bytes(), folding.origin(@bytes(), at))
+    drift_since_landmark(@landmarks, @bytes(), passed, folding.origin(@bytes(), at))
+  }
+
   nearest = @landmarks[..passed].last() else return at
   nearest.original + (at - nearest.searched)
 }

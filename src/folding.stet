@@ -371,3 +371,58 @@ pub proof fn phrase_is_word(words: [[u8]]) {
     folds_join(earlier.join(" ") + utf8_of(' '), words[words.size - 1])
   }
 }
+
+// Where the boundary `at` of a text is once that's folded.
+pub spec fn folded_place(text: [u8], at: Int) -> Int { at + drift(text, at) }
+
+// Where the boundary `at` of the folded text was in the text itself.
+pub spec fn origin(text: [u8], at: Int) -> Int {
+  opaque
+
+  claim if is_utf8(text) and folded(text).is_boundary(at) {
+    text.is_boundary(result) and folded_place(text, result) == at
+  }
+
+  if not is_utf8(text) or not folded(text).is_boundary(at) { return 0 }
+  no_drift_at_start(text)
+  origin_from(text, at, 0)
+}
+
+spec fn origin_from(text: [u8], at: Int, from: Int) -> Int {
+  require is_utf8(text), folded(text).is_boundary(at)
+  require text.is_boundary(from), folded_place(text, from) <= at
+  decreases text.size - from
+  claim text.is_boundary(result) and folded_place(text, result) == at
+
+  prove text[..text.size] == text
+
+  if folded_place(text, from) == at { return from }
+  folds_next(text, from)
+  next = from + utf8_width(text[from])
+  folds_cut(text, next)
+  folded_char = utf8_of(fold_point(utf8_point(text, from)))
+  prove every inside in 1..folded_char.size {
+    folded(text)[folded_place(text, from) + inside] == folded_char[inside]
+  }
+
+  origin_from(text, at, next)
+}
+
+pub proof fn places_keep_order(text: [u8], first: Int, second: Int) {
+  require is_utf8(text), text.is_boundary(first), text.is_boundary(second)
+  claim (first < second) == (folded_place(text, first) < folded_place(text, second))
+  claim (first == second) == (folded_place(text, first) == folded_place(text, second))
+
+  drift_keeps_order(text, min(first, second), max(first, second))
+}
+
+pub proof fn folds_part(text: [u8], start: Int, end: Int) {
+  require is_utf8(text), is_range(text, start, end)
+  claim is_utf8(folded(text))
+    and is_range(folded(text), folded_place(text, start), folded_place(text, end))
+  claim folded(text[start..end]) == folded(text)[folded_place(text, start)..folded_place(text, end)]
+
+  drift_keeps_order(text, start, end)
+  folds_cut(text, start)
+  folds_cut(text, end)
+}

@@ -43,7 +43,7 @@ pub type Query { pub readonly words: List<Term>, phrase: Term?, cluster_clues: C
     every word in @words { phrase.bytes().contains(word.bytes()) }
   }
 
-pub spec fn Query.texts(self) -> [[u8]] { @words.map(word => word.bytes()) }
+pub spec fn Query.texts(self) -> [[u8]] { fields.texts_of(@words) }
 
 pub spec fn without_repeats(words: [[u8]]) -> [[u8]] {
   claim every word in words { result.has(word) }

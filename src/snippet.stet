@@ -1,7 +1,9 @@
 // A piece of a window's text, with the query's words highlighted.
+part proofs/snippet
+
 import unicode { folded }
-import ./field as fields { Field, Span, Term }
-import ./folding
+import ./field as fields { Field, Span, Term, texts_of }
+import ./folding { folded_place, is_range, origin }
 
 // The most that's shown on each side of a match, in bytes.
 const context_size = 40
@@ -12,27 +14,60 @@ const ellipsis = "…"
 // goes on after it. The highlights are ranges of `text`, in order, and no two of them touch.
 pub data Snippet { text: Text, start: Int, has_more: Bool, highlights: List<Span> }
 
+// The snippet is copied from `source`, and highlights these folded words and nothing else.
+pub spec fn Snippet.is_true_to(self, source: [u8], words: [[u8]]) -> Bool {
+  appears_at(source, @text, @start)
+    and @has_more == (@start + @text.size < source.size)
+    and are_apart(@highlights)
+    and (every span in @highlights { is_made_of_words(span, @text, words) })
+    and every end in 0..@text.size + 1 {
+      every start in 0..end {
+        if spells_word(@text, start, end, words) { overlaps(@highlights, start, end) }
+      }
+    }
+}
+
+// The characters at start..end are one of the words, in some case.
+spec fn spells_word(text: [u8], start: Int, end: Int, words: [[u8]]) -> Bool {
+  is_range(text, start, end) and words.has(folded(text[start..end]))
+}
+
+// Each byte of the span is part of a word that lies inside the span.
+spec fn is_made_of_words(span: Span, text: [u8], words: [[u8]]) -> Bool {
+  every at in span.start..span.end {
+    any start in span.start..at + 1 {
+      any end in at + 1..span.end + 1 { spells_word(text, start, end, words) }
+    }
+  }
+}
+
+// The spans are in order, none is empty, and no two touch.
+spec fn are_apart(spans: [Span]) -> Bool {
+  every later, span in spans {
+    span.start < span.end and every earlier in 0..later { spans[earlier].end < span.start }
+  }
+}
+
+spec fn overlaps(spans: [Span], start: Int, end: Int) -> Bool {
+  any span in spans { span.start < end and start < span.end }
+}
+
 pub fn whole(field: Field, words: [Term]) -> Snippet {
+  claim result.is_true_to(field.bytes(), texts_of(words)) and result.text.bytes == field.bytes()
   claim if result.highlights.is_empty() {
     every word in words { not field.has(word.bytes()) }
   }
 
   proof folding.no_drift_at_start(field.bytes())
   prove field.bytes()[..field.bytes().size] == field.bytes()
-  prove every word in words {
-    if field.has(word.bytes()) {
-      has_match(folded(field.searched()), word.bytes(), 0, field.folded_bytes().size)
-    }
-  } by {
-    fields.padding_has_no_say(folded(field.searched()), field.folded_bytes(), word.bytes())
-  }
-
   cut(field, 0, field.text().size, words)
 }
 
 // Shows `focus`, which is a range of the searched text, and the words on each side of it. Where
 // there are no spaces to cut at, as in Chinese, it cuts between any two characters.
 pub fn around(field: Field, focus: Span, words: [Term]) -> Snippet {
+  claim result.is_true_to(field.bytes(), texts_of(words))
+
   start = field.to_original(focus.start)
   end = field.to_original(focus.end)
   cut(field, start - lead_size(field.text()[..start]), end + trail_size(field.text()[end..]), words)
@@ -52,38 +87,58 @@ fn trail_size(after: Str) -> Int {
 }
 
 fn cut(field: Field, start: Int, end: Int, words: [Term]) -> Snippet {
+  spec source = field.bytes()
+
+  claim result.is_true_to(source, texts_of(words))
+  claim result.start == start and result.text.size == end - start
   claim if result.highlights.is_empty() {
-    every word in words {
-      not has_match(
-        folded(field.searched()),
-        word.bytes(),
-        field.to_searched(start),
-        field.to_searched(end),
-      )
-    }
+    lacks_words(field.folded_bytes(), words, folded_place(source, start), folded_place(source, end))
   }
 
-  var highlights =
-    occurrences(field.searched(), field.to_searched(start), field.to_searched(end), words)
+  text = field.text()[start..end]
+  (from, to) = (field.to_searched(start), field.to_searched(end))
+  proof folding.folds_part(source, start, end)
+  var highlights = occurrences(field, from, to, words)
+  spec matches = highlights
   if highlights.size > 1 { merge(edit highlights) }
+  prove is_merged(highlights, matches)
+  proof merged_are_ranges(highlights, matches, field.folded_bytes(), words, from, to)
+
+  spec merged = highlights
   for edit span in highlights {
     span.start = field.to_original(span.start) - start
     span.end = field.to_original(span.end) - start
   }
 
-  Snippet { text: field.text()[start..end], start, has_more: end < field.text().size, highlights }
+  prove are_origins(highlights, merged, source, start)
+  proof highlights_are_true(highlights, merged, matches, source, words, start, end)
+  Snippet { text, start, has_more: end < field.text().size, highlights }
 }
 
-fn occurrences(text: Str, from: Int, to: Int, words: [Term]) -> List<Span> {
-  proved require folding.is_aligned(text)
-  claim if result.is_empty() {
-    every word in words { not has_match(folded(text), word.bytes(), from, to) }
-  }
+// Returns the matches inside from..to of the searched text. A word's own matches don't overlap.
+fn occurrences(field: Field, from: Int, to: Int, words: [Term]) -> List<Span> {
+  spec text = field.folded_bytes()
+
+  proved require to <= text.size
+  claim are_occurrences(result, text, words, from, to)
 
   var found = List<Span>()
-  for word in words {
+  searched = field.searched()
+  for number, word in words {
+    invariant every span in found { is_match(span, text, words, from, to) }
+    invariant every earlier in 0..number {
+      overlap_matches(found, text, words[earlier].bytes(), from, to, to)
+    }
+
+    proof fields.padding_has_no_say(folded(searched), text, word.bytes())
     var end = from
-    while word.needle.find(text, end, to) is some(start) {
+    while word.needle.find(searched, end, to) is some(start) {
+      invariant from <= end and overlap_matches(found, text, word.bytes(), from, end, to)
+      invariant every span in found { is_match(span, text, words, from, to) }
+      invariant every earlier in 0..number {
+        overlap_matches(found, text, words[earlier].bytes(), from, to, to)
+      }
+
       end = start + word.text().size
       found.push(Span { start, end })
     }
@@ -94,20 +149,32 @@ fn occurrences(text: Str, from: Int, to: Int, words: [Term]) -> List<Span> {
 
 // Sorts spans, and joins those that overlap or touch.
 fn merge(edit spans: List<Span>) {
-  claim spans.is_empty() == (old spans).is_empty()
+  proved require spans.size > 0 and every span in spans { span.start < span.end }
+  claim is_merged(spans, old spans)
 
   spans.sort_with((a, b) => a.start < b.start)
+  spec sorted = spans
   var last = 0
   for next in 1..spans.size {
+    invariant 0 <= last < next and spans.size == sorted.size and spans[next..] == sorted[next..]
+    invariant spans[last].start <= sorted[next - 1].start
+      and is_merged(spans[..last + 1], sorted[..next])
+
+    spec before = spans[..last + 1]
     if spans[next].start <= spans[last].end {
       spans[last].end = max(spans[last].end, spans[next].end)
+      proof merges_into_last(spans[..last + 1], before, sorted[..next], sorted[next])
     } else {
       last += 1
       spans[last] = spans[next]
+      proof merges_after_last(spans[..last + 1], before, sorted[..next], sorted[next])
     }
+
+    prove sorted[..next + 1] == sorted[..next] + [sorted[next]]
   }
 
   spans.truncate(last + 1)
+  proof merges_in_any_order(spans, sorted, old spans)
 }
 
 // Returns the snippet as one line, with each highlight between `open` and `close`, and an ellipsis
@@ -160,8 +227,4 @@ fn add_printable(edit line: Text, text: Str) {
   }
 
   line.add(text[done..])
-}
-
-spec fn has_match(text: [u8], word: [u8], from: Int, to: Int) -> Bool {
-  any at in from..to - word.size + 1 { appears_at(text, word, at) }
 }

@@ -214,6 +214,15 @@ proof fn drift_since_landmark(landmarks: [Landmark], text: [u8], passed: Int, at
   folding.drift_is_steady(text, start, at)
 }
 
+proof fn landmarks_keep_order(landmarks: [Landmark], text: [u8], at: Int) {
+  require is_utf8(text), are_landmarks_of(landmarks, text), text.is_boundary(at)
+  claim every landmark in landmarks {
+    (landmark.original <= at) == (landmark.searched <= folding.folded_place(text, at))
+  } by {
+    folding.places_keep_order(text, at, landmark.original)
+  }
+}
+
 proof fn landmarks_split(landmarks: [Landmark], text: [u8], passed: Int, at: Int) {
   require is_utf8(text), are_landmarks_of(landmarks, text), text.is_boundary(at)
   require has_passed(landmarks, passed, at)
