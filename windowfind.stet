@@ -10,7 +10,7 @@ import unicode
 import ./src/buffer { Head }
 import ./src/changes { Change }
 import ./src/counts { Counts }
-import ./src/field as fields { Field }
+import ./src/field as fields { Field, Term }
 import ./src/folding
 import ./src/fragments { Bucket, count_in }
 import ./src/index { Index }
@@ -299,14 +299,24 @@ fn Window.hit(self, slot: Size, query: Query, edit starts: [Int]) -> Hit? {
   proved require starts.size == query.words.size
   claim (result is not none) == @has_all(query.texts())
   claim if result is some(hit) { @is_shown_by(hit, query.texts()) }
+  claim if result is some(hit) { hit.closeness == @closeness(query.typed) }
   claim if result is some(hit) { hit.window == WindowId { slot, serial: @serial } }
   claim if result is some(hit) {
     hit.title_words == query.texts().count(word => @title.has(word))
   }
 
+  proof queries.has_typed_words(query)
+  proof queries.close_words_are_there(@title.folded_bytes(), query.typed)
+  proof queries.close_words_are_there(@body.folded_bytes(), query.typed)
   anchor = query.anchor_in(@body)
   passage = query.best_passage(@body, anchor, edit starts)
   focus = passage?.span else try @telling_word(query, anchor)
+  prove is_telling(focus, @body, query.words) by {
+    if passage is not none {
+      prove queries.has_inside(@body.folded_bytes(), query.words[0].bytes(), focus.start, focus.end)
+    }
+  }
+
   title = snippet.whole(@title, query.words)
   title_words = if title.highlights.is_empty() {
     0
@@ -335,10 +345,13 @@ fn Window.hit(self, slot: Size, query: Query, edit starts: [Int]) -> Hit? {
 fn Window.telling_word(self, query: Query, anchor: Span?) -> Span? {
   proved require query.is_anchor(anchor, @body)
   claim (result is not none) == @has_all(query.texts())
+  claim if result is some(span) { is_telling(span, @body, query.words) }
 
+  proof fields.matches_are_ranges(@body, query.words)
   var chosen: Span? = none
   for number, word in query.words {
     invariant @has_all(query.texts()[..number])
+    invariant if chosen is some(span) { is_telling(span, @body, query.words) }
 
     if @title.find(word) is not none { continue }
     found = try if number == 0 { anchor } else { @body.find(word) }
@@ -426,6 +439,7 @@ spec fn Finder.is_true_hit(self, hit: Hit, words: [[u8]]) -> Bool {
   window_of(@windows, hit.window) is some(window)
     and window.has_all(words)
     and hit.title_words == window.words_in_title(words)
+    and hit.closeness == window.closeness(words)
     and window.is_shown_by(hit, words)
 }
 
@@ -444,6 +458,23 @@ spec fn Window.is_shown_by(self, hit: Hit, words: [[u8]]) -> Bool {
   hit.title.text.bytes == @title.bytes()
     and hit.title.is_true_to(@title.bytes(), words)
     and hit.excerpt.is_true_to(@body.bytes(), words)
+    and (hit.excerpt.highlights.size > 0 or every word in words { not @body.has(word) })
+}
+
+// The better of the title's closeness and the body's.
+spec fn Window.closeness(self, words: [[u8]]) -> Closeness {
+  in_title = queries.closeness_in(@title.folded_bytes(), words)
+  in_body = queries.closeness_in(@body.folded_bytes(), words)
+  if in_title is :phrase or in_body is :phrase { return :phrase }
+  if in_title is :nearby or in_body is :nearby { :nearby } else { :scattered }
+}
+
+// The span has a word, if the body has any.
+spec fn is_telling(span: Span, body: Field, words: [Term]) -> Bool {
+  text = body.folded_bytes()
+  (every word in words { not body.has(word.bytes()) })
+    or folding.is_range(text, span.start, span.end)
+      and not snippet.lacks_words(text, words, span.start, span.end)
 }
 
 // A word that's typed twice counts once.
@@ -452,7 +483,7 @@ spec fn Window.words_in_title(self, words: [[u8]]) -> Int {
 }
 
 proof fn judges_by_typed_words(window: Window, query: Query, words: [[u8]]) {
-  require is_permutation(query.texts(), queries.without_repeats(words))
+  require query.typed == words
   claim window.has_all(query.texts()) == window.has_all(words)
   claim query.texts().count(word => window.title.has(word)) == window.words_in_title(words)
   claim every hit: Hit {

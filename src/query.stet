@@ -3,10 +3,11 @@
 part proofs/query
 
 import unicode { folded }
-import ./buffer
-import ./field as fields { Field, Span, Term }
-import ./folding { is_aligned, is_word }
-import ./needle { is_first_match }
+import ./field as fields { Field, Span, Term, texts_of }
+import ./folding { is_range, is_word }
+import ./fragments { codes_of }
+import ./marks { Mark, has_mark }
+import ./needle { is_first_match, lacks }
 import ./sieve { Clues }
 
 // Words are near each other if they fit in this many bytes more than the phrase takes.
@@ -14,6 +15,28 @@ const nearby_slack = 60
 
 // How close together a text has all of a query's words, best first.
 pub type Closeness = phrase | nearby | scattered
+
+// How close together a folded text has these folded words.
+pub spec fn closeness_in(text: [u8], words: [[u8]]) -> Closeness {
+  if words.size == 0 { return :scattered }
+  phrase = words.join(" ")
+  if text.contains(phrase) { return :phrase }
+  is_nearby = any at in 0..text.size { is_cluster(text, words, at, phrase.size + nearby_slack) }
+  if is_nearby { :nearby } else { :scattered }
+}
+
+// Every word lies within `reach` bytes of the character at `at`.
+spec fn is_cluster(text: [u8], words: [[u8]], at: Int, reach: Int) -> Bool {
+  folding.starts_char(text, at) and has_all_inside(text, words, at, at + reach)
+}
+
+pub spec fn has_all_inside(text: [u8], words: [[u8]], start: Int, end: Int) -> Bool {
+  every word in words { has_inside(text, word, start, end) }
+}
+
+pub spec fn has_inside(text: [u8], word: [u8], start: Int, end: Int) -> Bool {
+  any at in start..end - word.size + 1 { appears_at(text, word, at) }
+}
 
 pub data Passage { span: Span, closeness: Closeness }
 
@@ -37,13 +60,18 @@ pub fn words_of(typed: Str) -> List<Text> {
 
 // `words` has no repeats, and the longest come first, since they're likeliest to be rare. There's a
 // `phrase` unless there are no words.
-pub type Query { pub readonly words: List<Term>, phrase: Term?, cluster_clues: Clues }
-  claim (@phrase is none) == @words.is_empty()
-  claim if @phrase is some(phrase) {
-    every word in @words { phrase.bytes().contains(word.bytes()) }
-  }
+pub type Query {
+  pub readonly words: List<Term>,
+  phrase: Term?,
+  cluster_clues: Clues,
+  pub readonly typed: ProofOnly<List<List<u8>>>,
+}
+  claim is_permutation(texts_of(@words), without_repeats(@typed))
+  claim (@phrase is none) == (@typed.size == 0)
+  claim if @phrase is some(phrase) { phrase.bytes() == @typed.join(" ") }
+  claim are_clues_of(@cluster_clues, @typed)
 
-pub spec fn Query.texts(self) -> [[u8]] { fields.texts_of(@words) }
+pub spec fn Query.texts(self) -> [[u8]] { texts_of(@words) }
 
 pub spec fn without_repeats(words: [[u8]]) -> [[u8]] {
   claim every word in words { result.has(word) }
@@ -66,10 +94,10 @@ pub spec fn Query.is_anchor(self, anchor: Span?, field: Field) -> Bool {
 pub fn Query.new(typed_words: [Text], phrase: Str) -> Query {
   proved require every word in typed_words { is_word(word) }
   proved require phrase.bytes == typed_words.join(" ")
-  claim is_permutation(result.texts(), without_repeats(typed_words))
+  claim result.typed == typed_words
 
   if typed_words.is_empty() {
-    return Query { words: [], phrase: none, cluster_clues: Clues.new() }
+    return Query { words: [], phrase: none, cluster_clues: Clues.new(), typed: proof_only([]) }
   }
 
   proof folding.phrase_is_word(typed_words)
@@ -84,12 +112,17 @@ pub fn Query.new(typed_words: [Text], phrase: Str) -> Query {
   prove longest_first == without_repeats(typed_words)
   spec unsorted = longest_first
   longest_first.sort_by(word => -word.size)
-  proof phrase_has_words(typed_words)
   words = longest_first.map(word => Term.new(word))
   proof terms_keep_words(words, longest_first, unsorted, without_repeats(typed_words))
   var cluster_clues = Clues.new()
-  for word in longest_first { cluster_clues.add(word) }
-  Query { words, phrase: Term.new(phrase), cluster_clues }
+  for word in longest_first {
+    invariant are_clues_of(cluster_clues, typed_words)
+
+    prove unsorted.has(word) and typed_words.has(word)
+    cluster_clues.add(word)
+  }
+
+  Query { words, phrase: Term.new(phrase), cluster_clues, typed: proof_only(typed_words) }
 }
 
 // Returns the first place of the longest word, which any passage has to reach.
@@ -102,28 +135,43 @@ pub inline fn Query.anchor_in(self, field: Field) -> Span? {
 // Returns the first place that has the whole phrase, or else the first with every word nearby.
 // `starts` is room to work in, with an item for each word.
 pub fn Query.best_passage(self, field: Field, anchor: Span?, edit starts: [Int]) -> Passage? {
-  proved require @is_anchor(anchor, field) and starts.size == @words.size
-  claim if result is not none { has_all(field.folded_bytes(), @words) }
+  spec text = field.folded_bytes()
 
+  proved require @is_anchor(anchor, field) and starts.size == @words.size
+  claim (result?.closeness else :scattered) == closeness_in(text, @typed)
+  claim if result is some(passage) {
+    passage.closeness is not :scattered and is_passage(passage.span, text, @typed)
+  }
+
+  proof has_typed_words(self)
+  proof folding.folds_each_char(field.bytes())
+  proof close_words_are_there(text, @typed)
   phrase = try @phrase
   longest = try anchor
+  reach = phrase.text().size + nearby_slack
+  proof phrases_are_clusters(text, @typed, phrase.bytes(), reach)
   if longest.end - longest.start == phrase.text().size {
-    proof phrase_has_all(field.folded_bytes(), phrase.bytes(), @words, longest.start)
+    prove phrase.bytes().contains(@words[0].bytes()) and phrase.bytes() == @words[0].bytes()
     return Passage { span: longest, closeness: :phrase }
   }
 
-  (text, size) = (field.searched(), field.searched_size())
-  reach = phrase.text().size + nearby_slack
   from = max(longest.end - reach, 0)
-  cluster = try if reach > sieve.overlap {
-    first_cluster(text, from, size, @words, reach, edit starts)
+  prove every at in 0..from { not is_cluster(text, @typed, at, reach) } by {
+    prove not has_inside(text, @words[0].bytes(), at, at + reach)
+  }
+
+  found = if reach > sieve.overlap {
+    first_cluster(field, from, field.searched_size(), @words, reach, edit starts)
   } else {
     @first_sieved_cluster(field, from, reach, edit starts)
   }
 
-  proof cluster_has_all(unicode.folded(text), field.folded_bytes(), @words, cluster)
+  proof same_words_cluster_alike(found, text, @texts(), @typed, reach, from)
+  cluster = try found
+  prove is_cluster(text, @typed, cluster.start, reach)
 
   // The phrase is a cluster too, so it can't come before the first one.
+  prove lacks(text, phrase.bytes(), 0, cluster.start)
   span = field.find(phrase, cluster.start) else return Passage { span: cluster, closeness: :nearby }
   Passage { span, closeness: :phrase }
 }
@@ -135,15 +183,19 @@ inline fn Query.first_sieved_cluster(
   reach: Int,
   edit starts: [Int],
 ) -> Span? {
-  proved require starts.size == @words.size
-  claim if result is some(span) {
-    span.end <= field.searched_size()
-      and has_all_inside(folded(field.searched()), @words, span.start, span.end)
-  }
+  spec text = field.folded_bytes()
 
-  (text, size) = (field.searched(), field.searched_size())
+  proved require starts.size == @words.size > 0 and 0 <= reach <= sieve.overlap
+  claim is_first_cluster(result, text, @texts(), reach, from, text.size)
+
+  proof clusters_are_offered(self, field, reach)
+  size = field.searched_size()
   for (start, end) in field.sieve.ranges(@cluster_clues, from, size) {
-    return first_cluster(text, start, min(end + reach, size), @words, reach, edit starts)
+    invariant identical(_rest.sieve, field.sieve) and identical(_rest.clues, @cluster_clues)
+    invariant _rest.size == size and from <= _rest.from and starts.size == @words.size
+    invariant every at in from.._rest.from { not is_cluster(text, @texts(), at, reach) }
+
+    return first_cluster(field, start, min(end + reach, size), @words, reach, edit starts)
       else continue
   }
 
@@ -154,40 +206,55 @@ inline fn Query.first_sieved_cluster(
 // leapfrog each other, so each one scans the text once at most, and a rare one lets the others skip
 // most of it.
 fn first_cluster(
-  text: Str,
+  field: Field,
   from: Int,
   to: Int,
   words: [Term],
   reach: Int,
   edit starts: [Int],
 ) -> Span? {
-  proved require is_aligned(text) and from >= 0 and starts.size == words.size
-  claim if result is some(span) {
-    span.end <= max(to, 0) and has_all_inside(folded(text), words, span.start, span.end)
-  }
+  spec text = field.folded_bytes()
 
+  proved require 0 <= from and 0 <= to <= text.size and reach >= 0 and starts.size == words.size > 0
+  claim is_first_cluster(
+    result,
+    text,
+    texts_of(words),
+    reach,
+    from,
+    if to == text.size { to } else { to - reach },
+  )
+  claim starts.size == old starts.size
+
+  searched = field.searched()
+  proof folding.folds_each_char(field.bytes())
   starts.fill(-1)
   var end = 0, is_settled = false
   while not is_settled {
-    invariant end <= max(to, 0) and are_matches(starts, folded(text), words, end)
+    invariant is_leaping(starts, end, text, words, reach, from, to)
     invariant if is_settled {
       every number in 0..words.size { starts[number] >= max(end - reach, from) }
     }
 
     is_settled = true
     for number, word in words {
-      invariant end <= max(to, 0) and are_matches(starts, folded(text), words, end)
+      invariant is_leaping(starts, end, text, words, reach, from, to)
       invariant if is_settled {
         every earlier in 0..number { starts[earlier] >= max(end - reach, from) }
       }
 
       earliest = max(end - reach, from)
       if starts[number] >= earliest { continue }
-      starts[number] = try word.needle.find(text, earliest, to)
+      proof fields.padding_has_no_say(folded(searched), text, word.bytes())
+      found = word.needle.find(searched, earliest, to)
+      proof leaps(starts, end, text, words, reach, from, to, number, found)
+      starts[number] = try found
       end = max(end, starts[number] + word.text().size)
       is_settled = false
     }
   }
 
-  Span { start: try starts.min(), end }
+  start = try starts.min()
+  proof lands(starts, start, end, text, words, reach, from, to)
+  Span { start, end }
 }

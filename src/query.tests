@@ -39,7 +39,7 @@ test "leapfrogging finds the cluster that trying every place does" (seed: u64) {
 
   var starts = [0; 3]
   terms = words.map(word => Term.new(word))
-  cluster = first_cluster(field_of(text).searched(), 0, text.size, terms, reach, edit starts)
+  cluster = first_cluster(field_of(text), 0, text.size, terms, reach, edit starts)
   expect cluster?.end == first_end
   if cluster is some(span) {
     expect span.end - span.start <= reach

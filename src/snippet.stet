@@ -67,10 +67,20 @@ pub fn whole(field: Field, words: [Term]) -> Snippet {
 // there are no spaces to cut at, as in Chinese, it cuts between any two characters.
 pub fn around(field: Field, focus: Span, words: [Term]) -> Snippet {
   claim result.is_true_to(field.bytes(), texts_of(words))
+  claim if is_range(field.folded_bytes(), focus.start, focus.end) and result.highlights.is_empty() {
+    lacks_words(field.folded_bytes(), words, focus.start, focus.end)
+  }
 
   start = field.to_original(focus.start)
   end = field.to_original(focus.end)
-  cut(field, start - lead_size(field.text()[..start]), end + trail_size(field.text()[end..]), words)
+  from = start - lead_size(field.text()[..start])
+  to = end + trail_size(field.text()[end..])
+  proof if is_range(field.bytes(), from, to) {
+    folding.places_keep_order(field.bytes(), start, from)
+    folding.places_keep_order(field.bytes(), to, end)
+  }
+
+  cut(field, from, to, words)
 }
 
 fn lead_size(before: Str) -> Int {
@@ -90,7 +100,7 @@ fn cut(field: Field, start: Int, end: Int, words: [Term]) -> Snippet {
   spec source = field.bytes()
 
   claim result.is_true_to(source, texts_of(words))
-  claim result.start == start and result.text.size == end - start
+  claim is_range(source, start, end) and result.start == start and result.text.size == end - start
   claim if result.highlights.is_empty() {
     lacks_words(field.folded_bytes(), words, folded_place(source, start), folded_place(source, end))
   }

@@ -353,3 +353,16 @@ pub proof fn padding_has_no_say(padded: [u8], text: [u8], word: [u8]) {
     appears_at(padded, word, at) == appears_at(text, word, at)
   }
 }
+
+pub proof fn matches_are_ranges(field: Field, words: [Term]) {
+  claim every word in words {
+    every at in 0..field.folded_bytes().size + 1 {
+      if appears_at(field.folded_bytes(), word.bytes(), at) {
+        is_range(field.folded_bytes(), at, at + word.bytes().size)
+      }
+    }
+  } by {
+    folding.folds_each_char(field.bytes())
+    utf8_match(field.folded_bytes(), word.bytes(), at)
+  }
+}

@@ -1,29 +1,215 @@
-// Why a passage has every word.
+// Why the best passage is found, and has every word.
 part of query
 
-pub spec fn has_all(text: [u8], words: [Term]) -> Bool {
-  every word in words { text.contains(word.bytes()) }
+pub spec fn is_passage(span: Span, text: [u8], words: [[u8]]) -> Bool {
+  words.size > 0
+    and is_range(text, span.start, span.end)
+    and has_all_inside(text, words, span.start, span.end)
 }
 
-spec fn has_inside(text: [u8], word: [u8], start: Int, end: Int) -> Bool {
-  any at in start..end - word.size + 1 { appears_at(text, word, at) }
+spec fn are_clues_of(clues: Clues, words: [[u8]]) -> Bool {
+  every mark: Mark {
+    if clues.has(mark) {
+      any word in words { has_mark(codes_of(word), mark) }
+    }
+  }
 }
 
-spec fn has_all_inside(text: [u8], words: [Term], start: Int, end: Int) -> Bool {
-  every word in words { has_inside(text, word.bytes(), start, end) }
+// No cluster from `from` on has a word before this one. If there's none, none starts before
+// `limit`.
+spec fn is_first_cluster(
+  found: Span?,
+  text: [u8],
+  words: [[u8]],
+  reach: Int,
+  from: Int,
+  limit: Int,
+) -> Bool {
+  span = found else return every at in from..limit { not is_cluster(text, words, at, reach) }
+  is_passage(span, text, words)
+    and 0 < span.end - span.start <= reach
+    and every at in from..text.size {
+      if is_cluster(text, words, at, reach) {
+        every word in words { lacks(text, word, at, span.start) }
+      }
+    }
 }
 
-// Each start is -1, or else a match of its word that's over by `end`.
-spec fn are_matches(starts: [Int], text: [u8], words: [Term], end: Int) -> Bool {
-  starts.size == words.size and every number, word in words {
-    starts[number] == -1
-      or appears_at(text, word.bytes(), starts[number])
-        and starts[number] + word.bytes().size <= end
+// Each start is -1, or else the first match of its word that could be in a cluster. Those are over
+// by `end`, and no cluster ends before that.
+spec fn is_leaping(
+  starts: [Int],
+  end: Int,
+  text: [u8],
+  words: [Term],
+  reach: Int,
+  from: Int,
+  to: Int,
+) -> Bool {
+  starts.size == words.size
+    and end <= to
+    and text.is_boundary(end)
+    and (every number, word in words {
+      start = starts[number]
+      start == -1
+        or appears_at(text, word.bytes(), start)
+          and start + word.bytes().size <= end
+          and lacks(text, word.bytes(), max(end - reach, from), start)
+    })
+    and every at in from..end - reach { not is_cluster(text, texts_of(words), at, reach) }
+}
+
+proof fn leaps(
+  starts: [Int],
+  end: Int,
+  text: [u8],
+  words: [Term],
+  reach: Int,
+  from: Int,
+  to: Int,
+  number: Int,
+  found: Int?,
+) {
+  require is_utf8(text), is_leaping(starts, end, text, words, reach, from, to)
+  require 0 <= number < words.size, to <= text.size
+
+  spec word = words[number].bytes()
+
+  require is_first_match(found, text, word, max(end - reach, from), to)
+
+  claim if found is some(start) {
+    is_leaping(
+      starts.with_item_at(number, start),
+      max(end, start + word.size),
+      text,
+      words,
+      reach,
+      from,
+      to,
+    )
+  } else {
+    is_first_cluster(
+      none,
+      text,
+      texts_of(words),
+      reach,
+      from,
+      if to == text.size { to } else { to - reach },
+    )
+  }
+
+  prove texts_of(words)[number] == word
+  prove every at in from..text.size {
+    if is_cluster(text, texts_of(words), at, reach) { has_inside(text, word, at, at + reach) }
+  }
+
+  if found is some(start) { utf8_match(text, word, start) }
+}
+
+proof fn lands(
+  starts: [Int],
+  start: Int,
+  end: Int,
+  text: [u8],
+  words: [Term],
+  reach: Int,
+  from: Int,
+  to: Int,
+) {
+  require is_utf8(text), is_leaping(starts, end, text, words, reach, from, to), from >= 0
+  require starts.has(start), every other in starts { other >= max(start, max(end - reach, from)) }
+  require 0 <= start <= Int.max_value(), end <= Int.max_value()
+  claim is_first_cluster(Span { start, end }, text, texts_of(words), reach, from, 0)
+
+  first = starts.find(start) else 0
+  utf8_match(text, words[first].bytes(), start)
+  prove every number, word in words {
+    has_inside(text, word.bytes(), start, end)
+      and lacks(text, word.bytes(), max(end - reach, from), start)
+  } by {
+    prove appears_at(text, word.bytes(), starts[number])
+  }
+}
+
+pub proof fn has_typed_words(query: Query) {
+  claim every word in query.texts() { query.typed.has(word) }
+  claim every word in query.typed { query.texts().has(word) }
+  claim query.words.size == 0 or query.typed.has(query.words[0].bytes())
+  claim (query.words.size == 0) == (query.typed.size == 0)
+
+  prove every word in query.texts() { without_repeats(query.typed).has(word) }
+  prove every word in without_repeats(query.typed) { query.texts().has(word) }
+
+  if query.words.size > 0 { prove query.texts()[0] == query.words[0].bytes() }
+  if query.typed.size > 0 { prove query.texts().has(query.typed[0]) }
+}
+
+proof fn same_words_cluster_alike(
+  found: Span?,
+  text: [u8],
+  words: [[u8]],
+  others: [[u8]],
+  reach: Int,
+  from: Int,
+) {
+  require is_first_cluster(found, text, words, reach, from, text.size), others.size > 0
+  require (every word in words { others.has(word) }), every word in others { words.has(word) }
+  claim is_first_cluster(found, text, others, reach, from, text.size)
+
+  prove every at in from..text.size {
+    is_cluster(text, words, at, reach) == is_cluster(text, others, at, reach)
+  }
+}
+
+proof fn clusters_are_offered(query: Query, field: Field, reach: Int) {
+  require reach <= sieve.overlap
+  claim every at in 0..field.folded_bytes().size {
+    if is_cluster(field.folded_bytes(), query.texts(), at, reach) {
+      field.sieve.offers(query.cluster_clues, at)
+    }
+  } by {
+    has_typed_words(query)
+    fields.unresized_folds_alike(field.bytes())
+    folding.aligned_boundary(field.sieve.text, at)
+    prove every word in query.words {
+      every mark: Mark {
+        if has_mark(codes_of(word.bytes()), mark) {
+          marks.shows(field.sieve.text, at, at + sieve.overlap, mark)
+        }
+      }
+    } by {
+      prove query.texts().has(word.bytes())
+      word_inside_shows(field.sieve.text, word.bytes(), at, at + reach, at + sieve.overlap)
+    }
+
+    sieve.offers_what_shows(field.sieve, query.cluster_clues, at)
+  }
+}
+
+proof fn word_inside_shows(text: [u8], word: [u8], from: Int, end: Int, to: Int) {
+  require folding.is_aligned(text), is_word(word), text.is_boundary(from), end <= to
+  require has_inside(folded(text), word, from, end)
+  claim every mark: Mark {
+    if has_mark(codes_of(word), mark) { marks.shows(text, from, to, mark) }
+  }
+
+  prove every at in from..end - word.size + 1 {
+    if appears_at(folded(text), word, at) {
+      every mark: Mark {
+        if has_mark(codes_of(word), mark) { marks.shows(text, from, to, mark) }
+      }
+    }
+  } by {
+    marks.shows_whole_chars(word, 0, word.size, word.size)
+    prove word[0..word.size] == word
+    marks.match_shows(text, word, at, word.size)
+    marks.shows_more(text, from, at, at + word.size, to)
   }
 }
 
 proof fn phrase_has_words(words: [[u8]]) {
   claim every word in words { words.join(" ").contains(word) }
+  claim words.size == 0 or appears_at(words.join(" "), words[0], 0)
 
   if words.size > 1 {
     (earlier, last) = (words[..words.size - 1], words[words.size - 1])
@@ -48,26 +234,35 @@ proof fn has_part_of_match(text: [u8], phrase: [u8], word: [u8], at: Int) {
   prove appears_at(text, word, at + offset)
 }
 
-// The longest word is the whole phrase.
-proof fn phrase_has_all(text: [u8], phrase: [u8], words: [Term], at: Int) {
-  require has_all(phrase, words), words.size > 0, words[0].bytes().size == phrase.size
-  require appears_at(text, words[0].bytes(), at)
-  claim has_all(text, words) and appears_at(text, phrase, at)
-
-  prove phrase.contains(words[0].bytes())
-  prove phrase == words[0].bytes()
-  prove every word in words { text.contains(word.bytes()) } by {
-    has_part_of_match(text, phrase, word.bytes(), at)
+proof fn phrases_are_clusters(text: [u8], words: [[u8]], phrase: [u8], reach: Int) {
+  require is_utf8(text), is_word(phrase), phrase == words.join(" "), words.size > 0
+  require reach >= phrase.size
+  claim every word in words { phrase.contains(word) } by { phrase_has_words(words) }
+  claim every at in 0..text.size + 1 {
+    if appears_at(text, phrase, at) {
+      is_range(text, at, at + phrase.size)
+        and has_all_inside(text, words, at, at + phrase.size)
+        and is_cluster(text, words, at, reach)
+        and appears_at(text, words[0], at)
+    }
+  } by {
+    phrase_has_words(words)
+    utf8_match(text, phrase, at)
+    prove every word in words { has_inside(text, word, at, at + phrase.size) } by {
+      has_part_of_match(text, phrase, word, at)
+    }
   }
 }
 
-proof fn cluster_has_all(padded: [u8], text: [u8], words: [Term], span: Span) {
-  require buffer.is_padded(padded, text), span.end <= text.size
-  require has_all_inside(padded, words, span.start, span.end)
-  claim has_all_inside(text, words, span.start, span.end) and has_all(text, words)
+pub proof fn close_words_are_there(text: [u8], words: [[u8]]) {
+  claim closeness_in(text, words) is :scattered or every word in words { text.contains(word) }
 
-  prove every word in words { has_inside(text, word.bytes(), span.start, span.end) } by {
-    fields.padding_has_no_say(padded, text, word.bytes())
+  phrase = words.join(" ")
+  phrase_has_words(words)
+  if text.find_bytes(phrase) is some(at) {
+    prove every word in words { text.contains(word) } by {
+      has_part_of_match(text, phrase, word, at)
+    }
   }
 }
 
