@@ -1,5 +1,53 @@
 // Laws about several calls. This file is only here for its proofs.
-import ./windowfind { Finder, Hit, WindowId }
+import unicode { folded }
+import ./windowfind { Closeness, Finder, Hit, WindowId }
+
+// A window is found just when the text that it lends out has every word, in any case.
+pub fn is_found(finder: Finder, id: WindowId, typed: Str) -> Bool {
+  claim result
+    == (finder.title(id) is some(title)
+      and finder.body(id) is some(body)
+      and every word in unicode.words(typed) {
+        folded(title).contains(folded(word)) or folded(body).contains(folded(word))
+      })
+
+  finder.search(typed).any(hit => hit.window == id)
+}
+
+// A window that matches only in its body never comes before one that matches in its title.
+pub fn titles_come_first(finder: Finder, typed: Str) -> List<Hit> {
+  spec words = unicode.words(typed).map(word => folded(word))
+
+  claim every later in 0..result.size {
+    every earlier in 0..later {
+      if has_any(result[later].title.text, words) { has_any(result[earlier].title.text, words) }
+    }
+  }
+
+  hits = finder.search(typed)
+  prove every hit in hits { (hit.title_words > 0) == has_any(hit.title.text, words) }
+  hits
+}
+
+spec fn has_any(text: [u8], words: [[u8]]) -> Bool {
+  any word in words { folded(text).contains(word) }
+}
+
+// However a window came by its text, it's found and ranked as one that was opened with it would be.
+pub fn ranks_as_if_new(finder: Finder, id: WindowId, typed: Str) -> Bool {
+  claim result
+
+  title = finder.title(id) else return true
+  body = finder.body(id) else return true
+  var fresh = Finder.new()
+  twin = fresh.open(title, body)
+  rank_of(finder.search(typed), id) == rank_of(fresh.search(typed), twin)
+}
+
+fn rank_of(hits: [Hit], id: WindowId) -> (Size, Closeness)? {
+  hit = try hits.first_where(hit => hit.window == id)
+  (hit.title_words, hit.closeness)
+}
 
 pub type Change =
   | open(Text, Text)

@@ -77,6 +77,8 @@ pub type Finder { windows: List<Window?>, index: Index, head: Head, next_serial:
 // The seed never changes a result. If windows show text from strangers, such as web pages, pass a
 // random one, so that nobody can write a short page whose counts collide and are slow to update.
 pub fn Finder.new(seed: u64 = 0) -> Finder {
+  claim every id: WindowId { not result.is_open(id) }
+
   Finder { windows: [], index: Index.new(seed), head: Head.new(), next_serial: 0 }
 }
 
