@@ -17,6 +17,9 @@ fn main() {
       if round % 2 == 1 { source.add(" 50 k\u{2126} ") }
     }
 
-    trial.run(source, if round % 3 == 0 { 300_000 } else { 20_000 }, 150, u64(round))
+    // The idle windows put those that change on both sides of the end of a group of masks.
+    max_size = if round % 3 == 0 { 300_000 } else { 20_000 }
+    trial.run(source, max_size, 150, u64(round))
+    trial.run(source, max_size, 50, u64(round), idle: if round < 3 { 63 } else { 126 })
   }
 }

@@ -15,11 +15,18 @@ pub type Trial {
   max_size: Int,
   rng: random.Rng,
   finder: Finder,
+  idle: List<plain.Window> = [],
   windows: List<plain.Window> = [],
 }
 
-pub fn run(source: Str, max_size: Int, steps: Int, seed: u64) fails Difference {
+// The first `idle` slots go to short windows that never change.
+pub fn run(source: Str, max_size: Int, steps: Int, seed: u64, idle: Int = 0) fails Difference {
   var trial = Trial { source, max_size, rng: random.new(seed), finder: Finder.new(seed) }
+  for _ in 0..idle {
+    (title, body) = (trial.passage(4), trial.passage(12))
+    trial.idle.push(plain.Window { id: trial.finder.open(title, body), title, body })
+  }
+
   for _ in 0..steps {
     around = trial.change() catch e { fail Difference { what: "a call failed: {e}" } }
     trial.compare_texts()
@@ -110,7 +117,7 @@ fn Trial.query(edit self, around: Str) -> Text {
 }
 
 fn Trial.compare_texts(self) fails Difference {
-  for window in @windows {
+  for window in @idle + @windows {
     if @finder.title(window.id) != window.title or @finder.body(window.id) != window.body {
       fail Difference { what: "the text of the window titled {window.title}" }
     }
@@ -119,7 +126,8 @@ fn Trial.compare_texts(self) fails Difference {
 
 fn Trial.compare_search(self, typed: Str) fails Difference {
   hits = @finder.search(typed)
-  if hits != plain.search(@windows, typed) { fail Difference { what: "the hits for {typed}" } }
+  expected = plain.search(@idle + @windows, typed)
+  if hits != expected { fail Difference { what: "the hits for {typed}" } }
   for snippet in hits.flat_map(hit => [hit.title, hit.excerpt]) {
     if snippet.marked(" <", "> ") != plain.marked(snippet, " <", "> ") {
       fail Difference { what: "the marking of {snippet.text}" }

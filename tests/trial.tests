@@ -27,6 +27,12 @@ test "a Finder gives the plain version's answers on odd characters" (seed: u64) 
   expect run(gibberish(alphabet, 3000, seed), 3000, 8, seed) succeeds
 }
 
+// The windows that change are long enough for dense counts and a sieve.
+test "a Finder gives the plain version's answers past the 64th slot" (seed: u64) {
+  set_time_limit(120s)
+  expect run(readme.utf8_lossy(), 4000, 6, seed, idle: 63) succeeds
+}
+
 test "any snippet is marked as the plain version does it" (
   pieces: List<(Text, Text)>,
   is_cut: Bool,
