@@ -92,6 +92,7 @@ pub spec fn Query.is_anchor(self, anchor: Span?, field: Field) -> Bool {
 
 // Takes what `words_of` returns, and those words with one space between them.
 pub fn Query.new(typed_words: [Text], phrase: Str) -> Query {
+  require phrase.is_empty() == typed_words.is_empty()
   proved require every word in typed_words { is_word(word) }
   proved require phrase.bytes == typed_words.join(" ")
   claim result.typed == typed_words
