@@ -3,6 +3,8 @@
 //
 // A slot's bit is set exactly while its count for that bucket is above 0. The counts are kept apart
 // from the masks, so a query reads only masks, and most edits write only counts.
+part proofs/index
+
 import masks
 import ./counts { Counts }
 import ./fragments { Bucket, bucket_count, count_in }
@@ -104,20 +106,6 @@ pub fn Index.remove(edit self, slot: Size, text: Str) {
   }
 }
 
-// The slot's bits agree with its counts, and the other slots' bits are as they were.
-spec fn is_in_step(group: [u64], before: [u64], slot: Int, counts: Counts) -> Bool {
-  group.size == bucket_count and before.size == bucket_count and every bucket: Bucket {
-    every lane in 0..group_size {
-      has_bit(group[bucket], lane)
-        == if lane == slot % group_size {
-          counts.of(bucket) > 0
-        } else {
-          has_bit(before[bucket], lane)
-        }
-    }
-  }
-}
-
 // Returns empty counts, for `refill`.
 pub fn Index.new_counts(self) -> Counts {
   claim every bucket: Bucket { result.of(bucket) == 0 }
@@ -211,31 +199,6 @@ pub spec fn Index.has_fragments(self, slot: Int, words: [Text]) -> Bool {
     every bucket: Bucket {
       if count_in(word, bucket) > 0 { @count(slot, bucket) > 0 }
     }
-  }
-}
-
-spec fn Index.keeps_matches(self, mask: u64, first_slot: Int, words: [Text]) -> Bool {
-  every slot in first_slot..min(first_slot + group_size, @counts.size) {
-    if @has_fragments(slot, words) { has_bit(mask, slot - first_slot) }
-  }
-}
-
-proof fn mask_keeps_matches(index: Index, group: Int, words: [Text], word: Text, bucket: Bucket) {
-  require 0 <= group < index.groups.size, words.has(word), count_in(word, bucket) > 0
-  claim index.keeps_matches(index.groups[group][bucket], group * group_size, words)
-
-  prove every slot in group * group_size..min((group + 1) * group_size, index.counts.size) {
-    if index.has_fragments(slot, words) { is_set(index.groups, slot, bucket) }
-  }
-}
-
-proof fn both_keep_matches(index: Index, first: u64, second: u64, first_slot: Int, words: [Text]) {
-  require index.keeps_matches(first, first_slot, words)
-  require index.keeps_matches(second, first_slot, words)
-  claim index.keeps_matches(first & second, first_slot, words)
-
-  prove every lane in 0..group_size {
-    has_bit(first & second, lane) == (has_bit(first, lane) and has_bit(second, lane))
   }
 }
 

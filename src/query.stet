@@ -16,12 +16,13 @@ const nearby_slack = 60
 // How close together a text has all of a query's words, best first.
 pub type Closeness = phrase | nearby | scattered
 
-// How close together a folded text has these folded words.
+// How close together a folded text has these folded words. The 60 bytes are those that README.md
+// promises, so a change to `nearby_slack` alone breaks the proof.
 pub spec fn closeness_in(text: [u8], words: [[u8]]) -> Closeness {
   if words.size == 0 { return :scattered }
   phrase = words.join(" ")
   if text.contains(phrase) { return :phrase }
-  is_nearby = any at in 0..text.size { is_cluster(text, words, at, phrase.size + nearby_slack) }
+  is_nearby = any at in 0..text.size { is_cluster(text, words, at, phrase.size + 60) }
   if is_nearby { :nearby } else { :scattered }
 }
 
