@@ -222,9 +222,8 @@ fn splice_all(edit field: Field, edit index: Index, edit head: Head, slot: Size,
   claim keeps_counts(field, index, slot, old field, old index)
 
   for done, change in found {
+    // Each change is to the text that the earlier ones left.
     invariant field.bytes() == changes.changed((old field).bytes(), found[..done])
-    invariant keeps_head(field, head, old field, old head)
-    invariant keeps_counts(field, index, slot, old field, old index)
 
     splice(edit field, edit index, edit head, slot, change)
   }
@@ -248,8 +247,6 @@ fn splice(edit field: Field, edit index: Index, edit head: Head, slot: Size, cha
   field.replace_range(start, start + removed, added, edit head)
   arriving = fragments.touched_by(field.text(), start, start + added.size)
   proof fragments.counts_split(arriving, field.bytes(), start, start + added.size)
-  prove field.bytes()[..start] == (old field).bytes()[..start]
-  prove field.bytes()[start + added.size..] == (old field).bytes()[start + removed..]
   index.add(slot, arriving)
 }
 
@@ -279,7 +276,6 @@ pub fn Finder.search(self, typed: Str) -> List<Hit> {
   var hits = List<Hit>(), starts = List.filled(query.words.size, 0)
   slots = @index.candidates(typed_words)
   for done, slot in slots {
-    invariant starts.size == query.words.size
     invariant every hit in hits { @is_true_hit(hit, words) }
     invariant every earlier in slots[..done] { @is_accounted_for(earlier, words, hits) }
     invariant every hit in hits { done > 0 and hit.window.slot <= slots[done - 1] }
@@ -355,7 +351,6 @@ fn Window.telling_word(self, query: Query, anchor: Span?) -> Span? {
   var chosen: Span? = none
   for number, word in query.words {
     invariant @has_all(query.texts()[..number])
-    invariant if chosen is some(span) { is_telling(span, @body, query.words) }
 
     if @title.find(word) is not none { continue }
     found = try if number == 0 { anchor } else { @body.find(word) }

@@ -112,7 +112,6 @@ fn Buffer.move_front(edit self, start: Int, end: Int, replacement: Str, edit hea
 
   head.text.add(@text()[head.text.size..start])
   head.text.add(replacement)
-  prove head.text.bytes == (old self).bytes()[..start] + replacement.bytes
   @start_at(margin)
   @stored.replace_range(margin, margin + head.text.size, head.text)
 }
@@ -128,7 +127,6 @@ fn Buffer.start_at(edit self, margin: Int) {
   if margin > @margin {
     var end = margin
     while not @stored.is_boundary(end) {
-      invariant margin <= end <= @stored.size - padding
       invariant every at in margin..end { not @stored.is_boundary(at) }
 
       end += 1

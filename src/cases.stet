@@ -118,7 +118,6 @@ pub simd fn find_resized(text: Str, from: Size) -> Int? {
   prove every at in 0..text.size {
     if resizes_at(text, at) { may_start_resized(text[at]) }
   } by {
-    folding.decodes(text, at)
     first_byte_of_resized(Char(u32(utf8_point(text, at))))
   }
 

@@ -82,8 +82,6 @@ pub inline fn Counts.add_all(edit self, count_in: fn(Int) -> u16) {
         == before.of(bucket) + if bucket < first { count_in(bucket) } else { 0 }
     }
 
-    invariant every bucket: Bucket { dense[bucket] == max_dense or @sparse.value_of(bucket) == 0 }
-
     var room = [u16(0); 32], added = [u16(0); 32]
     for lane in 0..32 { room[lane] = max_dense - dense[first + lane] }
     for lane in 0..32 { added[lane] = count_in(first + lane) }
@@ -96,11 +94,6 @@ pub inline fn Counts.add_all(edit self, count_in: fn(Int) -> u16) {
       invariant every bucket: Bucket {
         dense[bucket] + @sparse.value_of(bucket) + excess_of(bucket - first, overflows, added, room)
           == before.of(bucket) + if bucket < first + 32 { count_in(bucket) } else { 0 }
-      }
-
-      invariant every bucket: Bucket { dense[bucket] == max_dense or @sparse.value_of(bucket) == 0 }
-      invariant every lane in 0..32 {
-        if has_bit(overflows, lane) { dense[first + lane] == max_dense }
       }
 
       lane = masks.first_set_bit(overflows)
@@ -125,7 +118,6 @@ fn Counts.make_dense(edit self) {
   @dense = List.filled(bucket_count, 0)
   keys = @sparse.keys()
   for done, key in keys {
-    invariant @dense.size == bucket_count
     invariant every bucket: Bucket {
       @dense[bucket] + @sparse.value_of(bucket) == (old self).of(bucket)
         and (@dense[bucket] == max_dense
@@ -152,14 +144,6 @@ pub simd fn Counts.mark(self, edit group: [u64], bit: u64, is_set: Bool) {
   wanted = if is_set { bit } else { 0 }
   if @dense.size == bucket_count {
     for bucket, count in @dense {
-      invariant every other: Bucket {
-        if other < bucket {
-          is_marked(group[other], (old group)[other], bit, is_set, @of(other))
-        } else {
-          group[other] == (old group)[other]
-        }
-      }
-
       group[bucket] = (group[bucket] & ~bit) | if count > 0 { wanted } else { 0 }
     }
   } else {

@@ -44,7 +44,6 @@ pub fn Term.new(text: Str) -> Term {
 
   var clues = Clues.new()
   start = folding.whole_chars(text, sieve.overlap)
-  proof marks.shows_whole_chars(text, 0, start.size, sieve.overlap)
   clues.add(start)
   Term { needle: Needle.new(text), clues }
 }
@@ -71,7 +70,6 @@ pub fn Field.new(text: Str, key: Int, edit counts: Counts) -> Field {
   (folded, landmarks) = fold_resized(text)
   proof unresized_folds_alike(text)
   proof fragments.codes_ignore_case(text)
-  proof fragments.codes_ignore_case(folded)
   Field { original, landmarks, sieve: Sieve.new(folded, edit counts), folded: folded + blanks }
 }
 
@@ -81,7 +79,6 @@ fn fold_resized(text: Str) -> (Text, List<Landmark>) {
   var folded = "", landmarks = List<Landmark>(), done = 0
   while cases.find_resized(text, done) is some(at) {
     invariant text.is_boundary(done) and folded.bytes == unresized(text.bytes[..done])
-    invariant are_landmarks_of(landmarks, text.bytes[..done])
 
     proof passes_aligned(landmarks, text, done, at)
     proof passes_resized(text, at)
@@ -91,14 +88,12 @@ fn fold_resized(text: Str) -> (Text, List<Landmark>) {
     prove Int(character) == utf8_point(text, at)
     folded.push_char(unicode.fold_char(character))
     done = at + size
-    prove folded.bytes == unresized(text.bytes[..done])
     spec earlier = landmarks
     landmarks.push(Landmark { original: done, searched: folded.size })
     proof adds_landmark(earlier, landmarks, text, at)
   }
 
   proof passes_aligned(landmarks, text, done, text.size)
-  prove text.bytes[..text.size] == text.bytes
   folded.add(text[done..])
   (folded, landmarks)
 }
@@ -142,9 +137,7 @@ pub fn Field.find(self, term: Term, from: Size = 0) -> Span? {
 
   size = @searched_size()
   proof matches_are_offered(self, term)
-  proof padding_has_no_say(unicode.folded(@searched()), text, word)
   for (start, end) in @sieve.ranges(term.clues, from, size) {
-    invariant identical(_rest.sieve, @sieve) and identical(_rest.clues, term.clues)
     invariant _rest.size == size and from <= _rest.from and lacks(text, word, from, _rest.from)
 
     last_end = min(end + term.text().size - 1, size)
@@ -267,17 +260,9 @@ fn replace_in_copy(
     landmarks_move(added, unmoved_added, replacement, 0, 0, span.start, searched_span.start)
     landmarks_join(kept, added, before[..span.start], replacement)
     folding.folds_join(before[..span.start], replacement)
-    landmarks_join(
-      kept + added,
-      moved,
-      before[..span.start] + replacement.bytes,
-      before[span.end..],
-    )
   }
 
-  spec joined = kept + added + moved
   landmarks.replace_range(first_replaced, first_after, added)
-  prove landmarks == joined
   if landmarks.is_empty() { folded = "" }
 }
 

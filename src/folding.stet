@@ -52,10 +52,7 @@ proof fn mapping_is_by_point(points: [Int]) {
 
   if points.size > 0 {
     mapping_is_by_point(points[1..])
-    unfold fold_point(points[0])
-    unfold forms.apply_mapping(:fold, [points[0]]) 2
     prove forms.apply_mapping(:fold, [points[0]]) == [fold_point(points[0])]
-    prove points == [points[0]] + points[1..]
   }
 }
 
@@ -65,7 +62,6 @@ pub proof fn folds_each_char(text: [u8]) {
   claim utf8_chars(folded(text)) == utf8_chars(text).map(point => fold_point(point))
 
   forms.mapping_matches_utf8(:fold, text)
-  unfold folded(text)
   unicode.utf8_decodes_to_scalars(text)
   mapping_is_by_point(utf8_chars(text))
 }
@@ -78,7 +74,6 @@ pub proof fn folds_once(text: [u8]) {
   folds_each_char(folded(text))
   forms.mapping_is_idempotent(:fold, text)
   unicode.utf8_decodes_to_scalars(text)
-  unicode.utf8_decodes_to_scalars(folded(text))
   mapping_is_by_point(utf8_chars(text))
   mapping_is_by_point(utf8_chars(folded(text)))
   utf8_back(folded(folded(text)), folded(text))
@@ -93,8 +88,6 @@ pub proof fn folds_point(point: Int) {
   folds_each_char(utf8_of(point))
   prove utf8_chars(folded(utf8_of(point))) == [fold_point(point)]
   unicode.utf8_decodes_to_scalars(folded(utf8_of(point)))
-  prove is_scalar_value(utf8_chars(folded(utf8_of(point)))[0])
-  utf8_one(fold_point(point))
   utf8_back(folded(utf8_of(point)), utf8_of(fold_point(point)))
   folds_once(utf8_of(point))
   folds_each_char(utf8_of(fold_point(point)))
@@ -103,21 +96,15 @@ pub proof fn folds_point(point: Int) {
 pub proof fn folds_char(character: Char) {
   claim Int(unicode.fold_char(character)) == fold_point(Int(character))
 
-  utf8_one(Int(character))
-  prove folded(utf8_of(Int(character))) == utf8_of(Int(unicode.fold_char(character))) by {
-    unfold folded(utf8_of(Int(character))) 3
-  }
+  prove folded(utf8_of(Int(character))) == utf8_of(Int(unicode.fold_char(character)))
 
   folds_point(Int(character))
-  utf8_one(Int(unicode.fold_char(character)))
-  utf8_one(fold_point(Int(character)))
 }
 
 pub proof fn folds_ascii(byte: u8) {
   require byte < 0x80
   claim fold_point(byte) == if 'A' <= byte <= 'Z' { byte + 32 } else { byte }
 
-  unfold fold_point(byte)
   unfold forms.apply_mapping(:fold, [Int(byte)]) 2
 }
 
@@ -126,13 +113,9 @@ pub proof fn folds_join(first: [u8], second: [u8]) {
   claim is_utf8(first + second) and folded(first + second) == folded(first) + folded(second)
   claim is_utf8(folded(first)) and is_utf8(folded(second))
 
-  utf8_join(first, second)
   folds_each_char(first)
   folds_each_char(second)
   folds_each_char(first + second)
-  utf8_chars_join(first, second)
-  utf8_join(folded(first), folded(second))
-  utf8_chars_join(folded(first), folded(second))
   utf8_back(folded(first + second), folded(first) + folded(second))
 }
 
@@ -142,10 +125,7 @@ pub proof fn folds_cut(text: [u8], at: Int) {
   claim folded(text) == folded(text[..at]) + folded(text[at..])
   claim is_utf8(folded(text)) and folded(text).is_boundary(folded(text[..at]).size)
 
-  utf8_chars_cut(text, at)
   folds_join(text[..at], text[at..])
-  prove text == text[..at] + text[at..]
-  folds_each_char(text)
 }
 
 // The bytes of the character at `at` are the encoding of its code point.
@@ -165,13 +145,9 @@ pub proof fn folds_next(text: [u8], at: Int) {
   claim folded(text[..at + utf8_width(text[at])])
     == folded(text[..at]) + utf8_of(fold_point(utf8_point(text, at)))
 
-  decodes(text, at)
   point = utf8_point(text, at)
   folds_point(point)
-  utf8_one(point)
-  utf8_chars_cut(text, at)
   folds_join(text[..at], utf8_of(point))
-  prove text[..at + utf8_width(text[at])] == text[..at] + utf8_of(point)
 }
 
 // Where the character that has the byte `at` starts.
@@ -205,7 +181,6 @@ pub proof fn drift_is_steady(text: [u8], start: Int, end: Int) {
 
   if start < end {
     folds_next(text, start)
-    prove not resizes_at(text, start)
     drift_is_steady(text, start + utf8_width(text[start]), end)
   }
 }
@@ -218,7 +193,6 @@ pub proof fn aligned_cut(text: [u8], at: Int) {
   no_drift_at_start(text)
   drift_is_steady(text, 0, at)
   drift_is_steady(text, 0, text.size)
-  prove text[..text.size] == text
   folds_cut(text, at)
 }
 
@@ -229,23 +203,12 @@ pub proof fn aligned_part(text: [u8], start: Int, end: Int) {
 
   aligned_cut(text, start)
   aligned_cut(text, end)
-  utf8_chars_cut(text, end)
   folds_cut(text[..end], start)
-  prove text[..end][..start] == text[..start] and text[..end][start..] == text[start..end]
-  prove every at in 0..end - start { not resizes_at(text[start..end], at) } by {
-    prove not resizes_at(text, start + at)
-  }
 }
 
 pub proof fn aligned_join(first: [u8], second: [u8]) {
   require is_aligned(first), is_aligned(second)
   claim is_aligned(first + second)
-
-  utf8_join(first, second)
-  prove every at in 0..first.size + second.size { not resizes_at(first + second, at) } by {
-    prove not resizes_at(first, at) and not resizes_at(second, at - first.size)
-    if at < first.size and first.is_boundary(at) { decodes(first, at) }
-  }
 }
 
 // The character at `at` is folded where it stands.
@@ -257,13 +220,7 @@ pub proof fn aligned_char(text: [u8], at: Int) {
 
   folds_next(text, at)
   end = at + utf8_width(text[at])
-  point = fold_point(utf8_point(text, at))
-  aligned_cut(text, at)
   aligned_cut(text, end)
-  prove folded(text)[at..end] == utf8_of(point)
-  utf8_one(point)
-  decodes(utf8_of(point), 0)
-  prove utf8_point(utf8_of(point), 0) == point
 }
 
 pub proof fn aligned_boundary(text: [u8], at: Int) {
@@ -292,20 +249,13 @@ pub proof fn word_char(word: [u8], at: Int) {
   require is_word(word), starts_char(word, at)
   claim utf8_whole(word, at) and fold_point(utf8_point(word, at)) == utf8_point(word, at)
 
-  decodes(word, at)
   utf8_chars_cut(word, at)
   folds_each_char(word)
-  prove utf8_chars(word[at..])[0] == utf8_point(word, at)
-  prove utf8_chars(word)[utf8_chars(word[..at]).size] == utf8_point(word, at)
 }
 
 pub proof fn aligned_point(point: Int) {
   require is_scalar_value(point), width_of(fold_point(point)) == width_of(point)
   claim is_aligned(utf8_of(point))
-
-  utf8_one(point)
-  decodes(utf8_of(point), 0)
-  prove utf8_point(utf8_of(point), 0) == point
 }
 
 pub proof fn drift_keeps_order(text: [u8], start: Int, end: Int) {
@@ -313,11 +263,7 @@ pub proof fn drift_keeps_order(text: [u8], start: Int, end: Int) {
   claim start == end or start + drift(text, start) < end + drift(text, end)
   claim folded(text[..end]) == folded(text[..start]) + folded(text[start..end])
 
-  utf8_chars_cut(text, end)
   folds_cut(text[..end], start)
-  prove text[..end][..start] == text[..start] and text[..end][start..] == text[start..end]
-  folds_each_char(text[start..end])
-  if start < end { utf8_rest(text[start..end]) }
 }
 
 pub proof fn join_keeps_drift(first: [u8], second: [u8]) {
@@ -325,8 +271,6 @@ pub proof fn join_keeps_drift(first: [u8], second: [u8]) {
   claim every at in 0..first.size + 1 {
     drift(first + second, at) == drift(first, at)
       and (first + second).is_boundary(at) == first.is_boundary(at)
-  } by {
-    prove (first + second)[..at] == first[..at]
   }
 
   claim every at in 0..second.size + 1 {
@@ -334,14 +278,10 @@ pub proof fn join_keeps_drift(first: [u8], second: [u8]) {
       drift(first + second, first.size + at) == folded(first).size - first.size + drift(second, at)
     }
   } by {
-    utf8_chars_cut(second, at)
     folds_join(first, second[..at])
-    prove (first + second)[..first.size + at] == first + second[..at]
   }
 
-  claim every at in 0..first.size { resizes_at(first + second, at) == resizes_at(first, at) } by {
-    if first.is_boundary(at) { decodes(first, at) }
-  }
+  claim every at in 0..first.size { resizes_at(first + second, at) == resizes_at(first, at) }
 
   claim every at in 0..second.size {
     resizes_at(first + second, first.size + at) == resizes_at(second, at)
@@ -353,8 +293,6 @@ pub proof fn folds_to_word(text: [u8]) {
   claim is_word(folded(text))
 
   folds_once(text)
-  folds_each_char(text)
-  utf8_rest(text)
 }
 
 pub proof fn phrase_is_word(words: [[u8]]) {
@@ -364,9 +302,7 @@ pub proof fn phrase_is_word(words: [[u8]]) {
   if words.size > 1 {
     earlier = words[..words.size - 1]
     phrase_is_word(earlier)
-    folds_ascii(' ')
     folds_point(' ')
-    utf8_one(' ')
     folds_join(earlier.join(" "), utf8_of(' '))
     folds_join(earlier.join(" ") + utf8_of(' '), words[words.size - 1])
   }

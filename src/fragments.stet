@@ -64,7 +64,6 @@ inline fn next_code(edit rest: Str) -> u16? {
   claim codes_of(old rest) == if result is some(code) { [code] + codes_of(rest) } else { [] }
   claim result is not none or codes_of(rest) == []
 
-  proof first_code(rest)
   code_of(try rest.next_char())
 }
 
@@ -151,12 +150,9 @@ pub simd fn Reader.read(edit self, text: Str, size: Size, edit scripts: u64) -> 
   simd512.enable()
   count = read_codes(edit @codes, @held, text, size, edit scripts)
   @seen = proof_only(@seen + codes_of(text.bytes[..size]))
-  prove ends_with_seen(@codes, count, @seen)
   @held = min(count, fragment_chars)
   found = count - @held
   for first in 0..found by 32 {
-    invariant every at in 0..min(first, found) { is_hashed(@buckets, @long_buckets, @codes, at) }
-
     codes = @codes[first..first + 35]
     edit buckets = @buckets[first..first + 32]
     edit long_buckets = @long_buckets[first..first + 32]
@@ -165,8 +161,6 @@ pub simd fn Reader.read(edit self, text: Str, size: Size, edit scripts: u64) -> 
       buckets[lane] = bucket_of(hash)
       long_buckets[lane] = long_bucket_of(codes[lane], hash)
     }
-
-    prove every at in 0..min(first + 32, found) { is_hashed(@buckets, @long_buckets, @codes, at) }
   }
 
   proof hashes_are_buckets(@buckets, @long_buckets, @codes, found, @held, @seen)
@@ -187,7 +181,6 @@ inline fn read_codes(
   claim has_read(all, result, (old all)[..held], scripts, old scripts, text, size)
 
   var count = held, at: Size = 0
-  proof first_code(text.bytes[..0])
   while at < size {
     invariant at <= size and has_read(all, count, (old all)[..held], scripts, old scripts, text, at)
 
@@ -202,11 +195,7 @@ inline fn read_codes(
       if letters != 0 { scripts |= script_of('a') }
 
       spec ascii = min(masks.first_set_bit(others), size - at)
-      prove every lane in 0..ascii { text[at + lane] < 0x80 }
       prove every lane in 0..ascii { all[count + lane] == text[at + lane].lower_ascii() }
-      prove every lane in 0..ascii {
-        if text[at + lane].is_letter() { has_bit(scripts, 0) }
-      }
 
       prove all[..count] == earlier[..count]
       prove has_read(
@@ -259,22 +248,17 @@ pub fn touched_by(text: Str, start: Int, end: Int, chars: Int = fragment_chars) 
   spec (ahead, behind) = (codes_of(text.bytes[..start]), codes_of(text.bytes[end..]))
   var before = text[..start], after = text[end..]
   for taken in 1..chars {
-    invariant before.size <= start and text.is_boundary(before.size)
     invariant before.bytes == text.bytes[..before.size]
-    invariant after.size <= text.size - end and text.is_boundary(text.size - after.size)
     invariant after.bytes == text.bytes[text.size - after.size..]
     invariant codes_of(before).size == max(ahead.size - (taken - 1), 0)
     invariant codes_of(after).size == max(behind.size - (taken - 1), 0)
 
     proof last_code(before)
-    proof first_code(after)
     _ = before.next_back()
     _ = after.next_char()
   }
 
-  proof codes_cut(text, start)
   proof codes_cut(text, end)
-  proof codes_between(text, start, end)
   proof codes_between(text, before.size, text.size - after.size)
   text[before.size..text.size - after.size]
 }

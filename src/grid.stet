@@ -42,12 +42,6 @@ pub inline fn Grid.set_bit(edit self, bucket: Bucket, column: Size, bit: masks.L
   claim has_bit(@cell(bucket, column), bit) and @keeps(old self)
 
   @cells[bucket * @width + column] |= u64(1) << bit
-  prove every other: Bucket {
-    every any_column in 0..@width {
-      other == bucket and any_column == column
-        or @cell(other, any_column) == (old self).cell(other, any_column)
-    }
-  }
 }
 
 // Fills a vacant column, and returns its number.
@@ -56,21 +50,7 @@ pub fn Grid.add_column(edit self, filled: [u64; bucket_count]) -> Size {
   claim every bucket: Bucket { @cell(bucket, result) == filled[bucket] }
 
   column = @vacant.pop() else panic("the grid was made wide enough")
-  for bucket, bits in filled {
-    invariant @cells.size == bucket_count * @width
-    invariant every row: Bucket {
-      every other in 0..@width {
-        @cells[row * @width + other]
-          == if other == column and row < bucket {
-            filled[row]
-          } else {
-            (old self).cell(row, other)
-          }
-      }
-    }
-
-    @cells[bucket * @width + column] = bits
-  }
+  for bucket, bits in filled { @cells[bucket * @width + column] = bits }
 
   column
 }
@@ -99,23 +79,11 @@ pub fn Grid.resized(self, width: Size, kept: [Size]) -> Grid {
   var cells = List.filled(bucket_count * width, u64(0))
   if not kept.is_empty() {
     for bucket in 0..bucket_count {
-      invariant cells.size == bucket_count * width
       invariant every row in 0..bucket {
         every number, column in kept { cells[row * width + number] == @cell(Bucket(row), column) }
       }
 
       for number, column in kept {
-        invariant cells.size == bucket_count * width
-        invariant every row in 0..bucket {
-          every other in 0..kept.size {
-            cells[row * width + other] == @cell(Bucket(row), kept[other])
-          }
-        }
-
-        invariant every other in 0..number {
-          cells[bucket * width + other] == @cell(Bucket(bucket), kept[other])
-        }
-
         cells[bucket * width + number] = @get(Bucket(bucket), column)
       }
     }

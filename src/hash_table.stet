@@ -69,11 +69,7 @@ pub fn HashTable.shrink(edit self) {
   claim every key: u64 { @value_of(key) == (old self).value_of(key) }
 
   var capacity: Int = @entries.size
-  while capacity > min_capacity and @size < capacity / 8 {
-    invariant is_capacity(capacity)
-
-    capacity /= 2
-  }
+  while capacity > min_capacity and @size < capacity / 8 { capacity /= 2 }
 
   if capacity < @entries.size { @resize(capacity) }
 }
@@ -99,7 +95,6 @@ inline fn position(entries: [Entry], seed: u64, key: u64) -> Int {
     at = wrapped(at + 1, entries.size)
   }
 
-  proof place_has_total(entries, seed, key, at)
   at
 }
 
@@ -116,7 +111,6 @@ fn HashTable.insert_at(edit self, at: Int, entry: Entry) {
     @value_of(key) == (old self).value_of(key) + share(entry, key)
   }
 
-  proof insertion_keeps_reach(@entries, @seed, at, entry)
   @entries[at] = entry
   @size += 1
   if @size > @entries.size / 2 { @resize(@entries.size * 2) }
@@ -162,14 +156,10 @@ fn HashTable.resize(edit self, capacity: Int) {
 
   var entries = List.filled(capacity, Entry {})
   for done, entry in @entries {
-    invariant entries.size == capacity and are_reachable(entries, @seed)
     invariant every key: u64 { total(entries, key) == total(@entries[..done], key) }
 
     if entry.value == 0 { continue }
     at = position(entries, @seed, entry.key)
-    proof entry_has_total(@entries, @seed, done)
-    prove total(@entries[..done], entry.key) == 0
-    proof insertion_keeps_reach(entries, @seed, at, entry)
     entries[at] = entry
   }
 

@@ -120,12 +120,6 @@ pub fn Index.clear(edit self, slot: Size) {
 
   counts = replace(edit @counts[slot], Counts.new(@seed))
   counts.mark(edit @groups[slot / group_size], bit_of(slot), false)
-  prove is_in_step(
-    @groups[slot / group_size],
-    (old @groups)[slot / group_size],
-    slot,
-    @counts[slot],
-  )
 }
 
 // Replaces all of a slot's fragments with those in `counts`.
@@ -134,9 +128,7 @@ pub fn Index.refill(edit self, slot: Size, take counts: Counts) {
   claim @changed_only(slot, old self)
 
   @clear(slot)
-  spec cleared = @groups[slot / group_size]
   counts.mark(edit @groups[slot / group_size], bit_of(slot), true)
-  prove is_in_step(@groups[slot / group_size], cleared, slot, counts)
   @counts[slot] = counts
 }
 
@@ -150,29 +142,18 @@ pub fn Index.candidates(self, words: [Text]) -> List<Int> {
 
   var slots = List<Int>()
   for number, group in @groups {
-    invariant is_rising(slots) and every slot in slots { slot < number * group_size }
-    invariant every slot in 0..min(number * group_size, @counts.size) {
-      if @has_fragments(slot, words) { slots.has(slot) }
-    }
-
     first_slot = number * group_size
     unused_bits = max(first_slot + group_size - @counts.size, 0)
     var survivors = u64.max_value() >> unused_bits
     for word in words {
+      // A slot that has all of the fragments is never ruled out.
       invariant @keeps_matches(survivors, first_slot, words)
 
       for fragment in fragments.of(word) {
-        invariant @keeps_matches(survivors, first_slot, words)
-        invariant every bucket: Bucket {
-          _rest.buckets().count_of(bucket) <= count_in(word, bucket)
-        }
-
-        prove count_in(word, fragment.bucket) > 0
         prove @keeps_matches(group[fragment.bucket], first_slot, words) by {
           mask_keeps_matches(self, number, words, word, fragment.bucket)
         }
 
-        proof both_keep_matches(self, survivors, group[fragment.bucket], first_slot, words)
         survivors &= group[fragment.bucket]
       }
     }

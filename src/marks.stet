@@ -49,10 +49,8 @@ pub proof fn range_has_fewer(text: [u8], from: Int, start: Int, end: Int, to: In
     if has_mark(codes_of(text[start..end]), mark) { has_mark(codes_of(text[from..to]), mark) }
   }
 
-  fragments.codes_between(text, from, to)
   whole = text[from..to]
   fragments.codes_between(whole, start - from, end - from)
-  prove whole[start - from..end - from] == text[start..end]
   part_has_fewer(
     codes_of(whole),
     codes_of(whole[..start - from]).size,
@@ -67,7 +65,6 @@ pub proof fn shows_whole_chars(text: [u8], from: Int, end: Int, to: Int) {
   claim every mark: Mark {
     shows(text, from, to, mark) == has_mark(codes_of(text[from..end]), mark)
   } by {
-    unfold shows(text, from, to, mark)
     prove every earlier in from..end + 1 {
       if text.is_boundary(earlier) and has_mark(codes_of(text[from..earlier]), mark) {
         has_mark(codes_of(text[from..end]), mark)
@@ -80,11 +77,7 @@ pub proof fn shows_whole_chars(text: [u8], from: Int, end: Int, to: Int) {
 
 pub proof fn shows_nothing(text: [u8], from: Int, to: Int) {
   require to <= from
-  claim every mark: Mark { not shows(text, from, to, mark) } by {
-    unfold shows(text, from, to, mark)
-    unfold codes_of([])
-    prove if 0 <= from <= text.size { codes_of(text[from..from]) == [] }
-  }
+  claim every mark: Mark { not shows(text, from, to, mark) }
 }
 
 // A stretch shows all that a stretch inside it does.
@@ -94,11 +87,8 @@ pub proof fn shows_more(text: [u8], from: Int, start: Int, end: Int, to: Int) {
     if shows(text, start, end, mark) { shows(text, from, to, mark) }
   }
 
-  if end <= start {
-    shows_nothing(text, start, end)
-  } else {
+  if end <= start {} else {
     shows_whole_chars(text, start, last_boundary(text, end), end)
-    shows_whole_chars(text, from, last_boundary(text, to), to)
     range_has_fewer(text, from, start, last_boundary(text, end), last_boundary(text, to))
   }
 }
@@ -112,14 +102,7 @@ pub proof fn shows_alike(text: [u8], from: Int, to: Int, other: [u8], other_from
   }
 
   end = last_boundary(text, to)
-  other_end = other_from + end - from
-  shows_whole_chars(text, from, end, to)
-  utf8_part(text, from, end)
-  prove appears_at(other, text[from..end], other_from)
   utf8_match(other, text[from..end], other_from)
-  prove other[other_from..other_end] == text[from..end]
-  shows_whole_chars(other, other_from, other_end, other_end)
-  shows_more(other, other_from, other_from, other_end, other_from + to - from)
 }
 
 // Each mark of a text is before start..end, after it, or in the part that it touches.
@@ -138,40 +121,14 @@ pub proof fn marks_split(part: [u8], text: [u8], start: Int, end: Int) {
   codes = codes_of(text)
   (ahead, through) = (codes_of(text[..start]).size, codes_of(text[..end]).size)
   (from, to) = (max(ahead - 3, 0), min(through + 3, codes.size))
-  prove codes_of(text[..start]) == codes[0..ahead]
-  prove codes_of(text[end..]) == codes[through..codes.size]
   splits_with_overlap(codes, from, ahead)
   splits_with_overlap(codes[from..], through - from, to - from)
-  prove codes[from..][through - from..] == codes_of(text[end..])
-  prove codes[from..][..to - from] == codes_of(part)
 }
 
 proof fn splits_with_overlap(codes: [u16], from: Int, to: Int) {
   require 0 <= from <= to <= codes.size, from == 0 or to == codes.size or to - from >= 3
   claim every mark: Mark {
     if has_mark(codes, mark) { has_mark(codes[..to], mark) or has_mark(codes[from..], mark) }
-  }
-
-  fragments.buckets_of_part(codes, 0, to)
-  fragments.buckets_of_part(codes, from, codes.size)
-  prove every at, bucket in buckets_of(codes) {
-    if at + 3 <= to {
-      buckets_of(codes[..to])[at] == bucket
-    } else {
-      buckets_of(codes[from..])[at - from] == bucket
-    }
-  }
-
-  prove every at, bucket in long_buckets_of(codes) {
-    if at + 4 <= to {
-      long_buckets_of(codes[..to])[at] == bucket
-    } else {
-      long_buckets_of(codes[from..])[at - from] == bucket
-    }
-  }
-
-  prove every at, code in codes {
-    if at < to { codes[..to][at] == code } else { codes[from..][at - from] == code }
   }
 }
 
@@ -187,9 +144,6 @@ pub proof fn match_shows(text: [u8], word: [u8], at: Int, size: Int) {
   shows_whole_chars(word, 0, end, size)
   folding.aligned_match(text, word, at)
   folding.aligned_boundary(text, at + end)
-  prove folded(text)[at..at + end] == word[0..end]
   folding.aligned_part(text, at, at + end)
   fragments.codes_ignore_case(text[at..at + end])
-  shows_whole_chars(text, at, at + end, at + end)
-  shows_more(text, at, at, at + end, at + size)
 }

@@ -78,7 +78,6 @@ pub fn Needle.new(text: Str) -> Needle {
   for character in text.first_bytes(head_size).chars {
     invariant 0 <= size <= text.first_bytes(head_size).size and text.is_boundary(size)
     invariant _rest.bytes == text.first_bytes(head_size).bytes[size..]
-    invariant every at in size..head_size { fixed[at] == 0 }
     invariant if is_exact {
       text.size <= head_size and is_exact_up_to(head, fixed, text, size)
     }
@@ -92,7 +91,6 @@ pub fn Needle.new(text: Str) -> Needle {
     spec (old_head, old_fixed) = (head, fixed)
     proof folding.decodes(text, size)
     prove Int(character) == utf8_point(text, size)
-    prove character.utf8_size() == utf8_width(text[size])
     prove every spelling: List<u8> {
       if is_spelling_of(spelling, text) { differs_only_in(spelling, text, start, varying) }
     } by {
@@ -149,14 +147,9 @@ fn Needle.confirm(self, text: Str, candidate: Size, end: Size) -> Int? {
 
     stretch = folding.whole_chars(text[at..], min(2 * @text.size, end - at))
     proof folding.aligned_part(text, at, at + stretch.size)
-    prove folded(stretch) == folded(text)[at..at + stretch.size]
-    prove every place in at..at + stretch.size - @text.size + 1 {
-      appears_at(folded(text), @text, place) == appears_at(folded(stretch), @text, place - at)
-    }
 
     prove if appears_at(folded(text), @text, at) { stretch.size >= @text.size } by {
       folding.aligned_match(text, @text, at)
-      prove text[at..].is_boundary(@text.size)
     }
 
     if unicode.fold_simple(stretch).bytes.find_bytes(@text) is some(offset) { return at + offset }
@@ -190,8 +183,6 @@ simd fn Needle.first_candidate(self, bytes: [u8], from: Size, last: Int) -> Int?
 
   var at = from
   while at <= last {
-    invariant from <= at and every earlier in from..at { not @is_candidate(bytes, earlier) }
-
     stretch = bytes[at..at + padding]
     var differences = [u8(0); 64]
     for probe in 0..4 {
@@ -200,10 +191,6 @@ simd fn Needle.first_candidate(self, bytes: [u8], from: Size, last: Int) -> Int?
       }
 
       for lane in 0..64 {
-        invariant every any_lane in 0..64 {
-          if @is_candidate(bytes, at + any_lane) { differences[any_lane] == 0 }
-        }
-
         differences[lane] |= (stretch[offsets[probe] + lane] ^ wanted[probe][lane])
           & fixed[probe][lane]
       }

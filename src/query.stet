@@ -49,12 +49,7 @@ pub fn words_of(typed: Str) -> List<Text> {
   claim every at, word in result { word.bytes == folded(unfolded[at]) and is_word(word) }
 
   var words = List<Text>()
-  for word in unicode.words(typed) {
-    invariant every at, done in words { done.bytes == folded(unfolded[at]) and is_word(done) }
-
-    proof folding.folds_to_word(word)
-    words.push(unicode.fold_simple(word))
-  }
+  for word in unicode.words(typed) { words.push(unicode.fold_simple(word)) }
 
   words
 }
@@ -193,8 +188,6 @@ inline fn Query.first_sieved_cluster(
   proof clusters_are_offered(self, field, reach)
   size = field.searched_size()
   for (start, end) in field.sieve.ranges(@cluster_clues, from, size) {
-    invariant identical(_rest.sieve, field.sieve) and identical(_rest.clues, @cluster_clues)
-    invariant _rest.size == size and from <= _rest.from and starts.size == @words.size
     invariant every at in from.._rest.from { not is_cluster(text, @texts(), at, reach) }
 
     return first_cluster(field, start, min(end + reach, size), @words, reach, edit starts)
@@ -234,20 +227,15 @@ fn first_cluster(
   var end = 0, is_settled = false
   while not is_settled {
     invariant is_leaping(starts, end, text, words, reach, from, to)
-    invariant if is_settled {
-      every number in 0..words.size { starts[number] >= max(end - reach, from) }
-    }
 
     is_settled = true
     for number, word in words {
-      invariant is_leaping(starts, end, text, words, reach, from, to)
       invariant if is_settled {
         every earlier in 0..number { starts[earlier] >= max(end - reach, from) }
       }
 
       earliest = max(end - reach, from)
       if starts[number] >= earliest { continue }
-      proof fields.padding_has_no_say(folded(searched), text, word.bytes())
       found = word.needle.find(searched, earliest, to)
       proof leaps(starts, end, text, words, reach, from, to, number, found)
       starts[number] = try found

@@ -150,12 +150,10 @@ fn Sieve.insert_chunks(edit self, at: Int, text: Str, start: Size, end: Size, ed
 
   var added = List<Chunk>(), tally: Tally = [0; bucket_count], reader = Reader.new(), from = start
   spec (kept, fitted) = (@chunks, @grid)
-  proof fragments.codes_are_few(text.bytes[start..start])
   for done in 0..count {
     invariant is_range(text, start, from) and from <= end and (done < count or from == end)
     invariant @grid.keeps(fitted) and is_empty(tally)
     invariant tiles(added, start, from) and are_sound(added, @grid, text)
-    invariant every chunk in added { not fitted.is_in_use(chunk.column) }
     invariant reader.seen == codes_of(text.bytes[start..from])
     invariant every bucket: Bucket {
       counts.of(bucket) == (old counts).of(bucket) + buckets_of(reader.seen).count_of(bucket)
@@ -163,16 +161,13 @@ fn Sieve.insert_chunks(edit self, at: Int, text: Str, start: Size, end: Size, ed
 
     var chunk = Chunk.empty(text[from..].first_bytes((end - from) / (count - done)), from)
     spec grid = @grid
-    prove chunk.is_cut_at_chars(text) and chunk.edge(blocks_in_chunk) <= end
     chunk.fill(text, edit reader, edit tally, edit counts, edit @grid)
     proof fragments.codes_join(text, start, from, chunk.edge(blocks_in_chunk))
     proof stay_sound(added, @grid, grid, text)
-    proof grid_keeps_on(@grid, grid, fitted)
     from = chunk.end()
     added.push(chunk)
   }
 
-  proof stay_sound(kept, @grid, fitted, text)
   proof fills_hole(kept, added, @grid, text, at, start, end)
   @chunks.replace_range(at, at, added)
 }
@@ -195,9 +190,6 @@ fn Sieve.fit_grid(edit self, count: Size) {
 
   @grid = @grid.resized(count + @chunks.size / 4, @chunks.map(chunk => chunk.column))
   for number, edit chunk in @chunks { chunk.column = number }
-  prove every number, chunk in @chunks {
-    identical(chunk, Chunk { ..(old @chunks)[number], column: Size(number) })
-  }
 }
 
 // Divides a chunk's own text into blocks.
@@ -213,9 +205,6 @@ fn Chunk.empty(part: Str, start: Size) -> Chunk {
         bounds[earlier] + overlap <= bounds[later] or bounds[earlier] <= bounds[later] == part.size
       }
     }
-
-    invariant bounds[block] <= block * block_size
-    invariant if block * block_size >= part.size { bounds[block] == part.size }
 
     bounds[block + 1] = u32(part.first_bytes((block + 1) * block_size).size)
   }
@@ -244,12 +233,9 @@ fn Chunk.fill(
 
   var column = [u64(0); bucket_count], scripts: u64 = 0
   spec var read = 0
-  proof fragments.codes_are_few(text.bytes[@start..@start])
   for round in 0..blocks_in_chunk / blocks_in_tally {
     invariant read == round * blocks_in_tally and is_empty(tally)
-    invariant @has_read(text, read, reader, old reader, scripts)
     invariant @has_noted(text, read, column, tally, read)
-    invariant keeps_count(counts, tally, reader, old counts, old reader)
 
     first = round * blocks_in_tally
     if @bound(first) == @end() { break }
@@ -279,9 +265,7 @@ fn Chunk.fill(
   proof noted_nearly_covers(self, unfilled, grid, text, read, column, tally)
 
   // The last blocks overlap the next chunk.
-  spec filled = grid
   @cover(text, @end(), @end(), edit grid)
-  proof grid_keeps_on(grid, filled, old grid)
 }
 
 // Adds a block's fragments to the tally of the blocks from `first`. The earliest of them are in the
@@ -309,13 +293,8 @@ inline fn Chunk.read_block(
   }
 
   count = reader.read(text[@bound(block)..], @bound(block + 1) - @bound(block), edit scripts)
-  prove reader.seen == (old reader).seen + own
   bit = u32(2) << (block - first)
   shared = if block == 0 { 0 } else { min(overlap, count) }
-  prove every any_bit in 0..count_shift {
-    has_bit(bit, any_bit) == (any_bit == block - first + 1)
-      and has_bit(bit | (bit >> 1), any_bit) == (block - first <= any_bit <= block - first + 1)
-  }
 
   add_to(edit tally, reader, 0, shared, bit | (bit >> 1))
   add_to(edit tally, reader, shared, count, bit)
@@ -331,14 +310,6 @@ inline fn Chunk.read_block(
       @edge(block),
       @edge(block + 1),
     )
-  }
-
-  prove every bucket: Bucket {
-    if has_found(reader, count, bucket) { has_bit(tally[bucket], block - first + 1) }
-  }
-
-  prove every bucket: Bucket {
-    if has_found(reader, shared, bucket) { has_bit(tally[bucket], block - first) }
   }
 }
 
@@ -357,7 +328,6 @@ fn add_to(edit tally: Tally, reader: Reader, start: Size, end: Size, bits: u32) 
   long_buckets = reader.long_buckets[start..end]
   var done: Size = 0
   while done + 8 <= buckets.size {
-    invariant done <= buckets.size
     invariant is_tallied(tally, old tally, buckets[..done], long_buckets[..done], bits)
 
     for next in 0..8 {
@@ -417,16 +387,6 @@ simd fn drain(
   counts.add_all(bucket => u16(tally[bucket] >> count_shift))
   turn = (first + 63) % 64
   for bucket in 0..bucket_count {
-    invariant every other: Bucket {
-      if other < bucket {
-        tally[other] == 0
-          and is_drained(column[other], (old column)[other], (old tally)[other], first)
-      } else {
-        tally[other] == (old tally)[other] and column[other] == (old column)[other]
-      }
-    }
-
-    proof rotation_drains(column[bucket], tally[bucket], first)
     column[bucket] |= u64(tally[bucket] % (1 << count_shift)).rotate_left(turn)
     tally[bucket] = 0
   }
@@ -449,13 +409,9 @@ fn Chunk.cover(edit self, text: Str, start: Int, end: Int, edit grid: Grid) {
     invariant @includes(grid, old self, old grid)
       and grid.keeps(old grid)
       and @column == old @column
-    invariant every later in block..blocks_in_chunk { @covers_block(grid, text, later) }
 
     if @bound(block + 1) + overlap <= start { break }
-    spec (earlier, earlier_grid) = (self, grid)
     @cover_block(text, block, start, end, edit grid)
-    proof grid_keeps_on(grid, earlier_grid, old grid)
-    prove @includes(grid, earlier, earlier_grid)
   }
 }
 
@@ -480,9 +436,6 @@ fn Chunk.cover_block(
   changed_end = if end < to { end - from } else { covered.size }
   changed_start = min(max(start - from, 0), changed_end)
   touched = fragments.touched_by(covered, changed_start, changed_end, long_fragment_chars)
-  prove every at in from + covered.size + 1..to + overlap + 1 { not text.is_boundary(at) } by {
-    prove not text[from..].is_boundary(at - from)
-  }
 
   proof new_marks_are_touched(touched, text, from, from + covered.size, to, start, end)
   @set_marks(block, touched, edit grid)
@@ -498,7 +451,6 @@ inline fn Chunk.set_marks(edit self, block: masks.Lane64, text: Str, edit grid: 
 
   @scripts |= fragments.scripts_of(text)
   for fragment in fragments.of(text) {
-    invariant grid.keeps(old grid)
     invariant every bucket: Bucket {
       if has_mark(codes_of(text), :bucket(bucket)) {
         has_bit(grid.cell(bucket, @column), block)
@@ -596,10 +548,8 @@ fn Sieve.cover(edit self, count: Int, text: Str, start: Int, end: Int) {
   for number in reverse 0..count {
     invariant are_covered(@chunks, @grid, old @chunks, old @grid, text, number, count)
 
-    prove @chunks[number].includes(@grid, (old @chunks)[number], old @grid)
     if @chunks[number].end() + overlap <= start {
       prove every earlier in 0..number + 1 { @chunks[earlier].covers(@grid, text) } by {
-        prove (old @chunks)[earlier].edge(blocks_in_chunk) + overlap <= start
         stays_covering(@chunks[earlier], @grid, (old @chunks)[earlier], old @grid, text, start, end)
       }
 
@@ -607,7 +557,6 @@ fn Sieve.cover(edit self, count: Int, text: Str, start: Int, end: Int) {
     }
 
     spec (before, grid) = (@chunks, @grid)
-    proof stays_covering(@chunks[number], @grid, (old @chunks)[number], old @grid, text, start, end)
     @chunks[number].cover(text, start, end, edit @grid)
     proof covers_one_more(@chunks, @grid, before, grid, old @chunks, old @grid, text, number, count)
   }
@@ -716,10 +665,6 @@ inline fn Chunk.passing_blocks(self, grid: Grid, clues: Clues) -> u64 {
 
   var blocks = u64.max_value()
   for bucket in clues.buckets[..clues.count] {
-    invariant every block in 0..blocks_in_chunk {
-      if @passes(grid, block, clues) { has_bit(blocks, block) }
-    }
-
     prove clues.has(:bucket(bucket))
     blocks &= grid.get(bucket, @column)
   }

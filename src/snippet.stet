@@ -59,7 +59,6 @@ pub fn whole(field: Field, words: [Term]) -> Snippet {
   }
 
   proof folding.no_drift_at_start(field.bytes())
-  prove field.bytes()[..field.bytes().size] == field.bytes()
   cut(field, 0, field.text().size, words)
 }
 
@@ -135,12 +134,6 @@ fn occurrences(field: Field, from: Int, to: Int, words: [Term]) -> List<Span> {
   var found = List<Span>()
   searched = field.searched()
   for number, word in words {
-    invariant every span in found { is_match(span, text, words, from, to) }
-    invariant every earlier in 0..number {
-      overlap_matches(found, text, words[earlier].bytes(), from, to, to)
-    }
-
-    proof fields.padding_has_no_say(folded(searched), text, word.bytes())
     var end = from
     while word.needle.find(searched, end, to) is some(start) {
       invariant from <= end and overlap_matches(found, text, word.bytes(), from, end, to)
@@ -173,14 +166,11 @@ fn merge(edit spans: List<Span>) {
     spec before = spans[..last + 1]
     if spans[next].start <= spans[last].end {
       spans[last].end = max(spans[last].end, spans[next].end)
-      proof merges_into_last(spans[..last + 1], before, sorted[..next], sorted[next])
     } else {
       last += 1
       spans[last] = spans[next]
       proof merges_after_last(spans[..last + 1], before, sorted[..next], sorted[next])
     }
-
-    prove sorted[..next + 1] == sorted[..next] + [sorted[next]]
   }
 
   spans.truncate(last + 1)

@@ -41,7 +41,6 @@ proof fn tables_cover(character: Char) {
 
   tables_cover_cased_planes()
   folding.folds_char(character)
-  prove if Int(character) >= cased_limit { unicode.fold_char(character) == character }
 }
 
 proof fn first_byte_of_resized(character: Char) {
@@ -50,5 +49,4 @@ proof fn first_byte_of_resized(character: Char) {
   }
 
   tables_cover(character)
-  if Int(character) < 0x80 { folding.folds_ascii(u8(Int(character))) }
 }

@@ -67,17 +67,10 @@ proof fn unresized_join(first: [u8], second: [u8]) {
   decreases first.size
   claim unresized(first + second) == unresized(first) + unresized(second)
 
-  unfold unresized(first)
   if first.size > 0 {
     utf8_rest(first)
     width = utf8_width(first[0])
     unresized_join(first[width..], second)
-    unfold unresized(first + second)
-    prove (first + second)[width..] == first[width..] + second
-    prove (first + second)[..width] == first[..width]
-    prove resizes_at(first + second, 0) == resizes_at(first, 0)
-  } else {
-    prove first + second == second
   }
 }
 
@@ -86,13 +79,9 @@ proof fn aligned_is_unresized(text: [u8]) {
   decreases text.size
   claim unresized(text) == text
 
-  unfold unresized(text)
   if text.size > 0 {
-    folding.decodes(text, 0)
     width = utf8_width(text[0])
-    folding.aligned_part(text, width, text.size)
     aligned_is_unresized(text[width..])
-    prove not resizes_at(text, 0)
   }
 }
 
@@ -103,7 +92,6 @@ pub proof fn unresized_folds_alike(text: [u8]) {
   claim is_aligned(unresized(text)) and unicode.folded(unresized(text)) == unicode.folded(text)
   claim unresized(text).size == unicode.folded(text).size
 
-  unfold unresized(text)
   if text.size > 0 {
     folding.decodes(text, 0)
     width = utf8_width(text[0])
@@ -111,17 +99,11 @@ pub proof fn unresized_folds_alike(text: [u8]) {
     unresized_folds_alike(text[width..])
     point = utf8_point(text, 0)
     folding.folds_point(point)
-    folding.folds_point(folding.fold_point(point))
     kept = if resizes_at(text, 0) { folding.fold_point(point) } else { point }
     folding.aligned_point(kept)
-    prove unresized(text) == utf8_of(kept) + unresized(text[width..])
     folding.aligned_join(utf8_of(kept), unresized(text[width..]))
     folding.folds_join(utf8_of(kept), unresized(text[width..]))
-  } else {
-    prove unresized(text) == text
   }
-
-  folding.aligned_boundary(unresized(text), 0)
 }
 
 proof fn unresized_cut(text: [u8], at: Int) {
@@ -131,9 +113,7 @@ proof fn unresized_cut(text: [u8], at: Int) {
   claim unresized(text[..at]).size == at + drift(text, at)
   claim unresized(text).is_boundary(at + drift(text, at))
 
-  utf8_chars_cut(text, at)
   unresized_join(text[..at], text[at..])
-  prove text == text[..at] + text[at..]
   unresized_folds_alike(text[..at])
   unresized_folds_alike(text[at..])
 }
@@ -153,8 +133,6 @@ proof fn unresized_edit(text: [u8], start: Int, end: Int, added: [u8]) {
   folding.drift_keeps_order(text, start, end)
   unresized_folds_alike(added)
   unresized_join(text[..start], added)
-  utf8_join(text[..start], added)
-  unresized_join(text[..start] + added, text[end..])
 }
 
 proof fn searched_text_is_right(landmarks: [Landmark], text: [u8]) {
@@ -164,7 +142,6 @@ proof fn searched_text_is_right(landmarks: [Landmark], text: [u8]) {
   claim unresized(text).size == unicode.folded(text).size
 
   unresized_folds_alike(text)
-  if landmarks.size == 0 { aligned_is_unresized(text) }
 }
 
 proof fn padding_is_aligned(padded: [u8], text: [u8]) {
@@ -174,11 +151,8 @@ proof fn padding_is_aligned(padded: [u8], text: [u8]) {
   spaces = padded[text.size..]
   utf8_ascii(spaces)
   folding.folds_ascii(' ')
-  prove is_aligned(spaces)
   folding.aligned_join(text, spaces)
-  prove padded == text + spaces
   folding.aligned_cut(padded, text.size)
-  folding.aligned_cut(text, 0)
   prove every at in text.size..padded.size { unicode.folded(padded)[at] == ' ' } by {
     folding.aligned_char(padded, at)
   }
@@ -187,11 +161,6 @@ proof fn padding_is_aligned(padded: [u8], text: [u8]) {
 proof fn stays_aligned(text: [u8], start: Int, end: Int, added: [u8]) {
   require is_aligned(text), is_aligned(added), is_range(text, start, end)
   claim is_aligned(text[..start] + added + text[end..])
-
-  folding.aligned_part(text, 0, start)
-  folding.aligned_part(text, end, text.size)
-  folding.aligned_join(text[..start], added)
-  folding.aligned_join(text[..start] + added, text[end..])
 }
 
 proof fn drift_since_landmark(landmarks: [Landmark], text: [u8], passed: Int, at: Int) {
@@ -205,11 +174,6 @@ proof fn drift_since_landmark(landmarks: [Landmark], text: [u8], passed: Int, at
     }
 
   start = if passed == 0 { 0 } else { landmarks[passed - 1].original }
-  folding.no_drift_at_start(text)
-  prove every between in start..at { not resizes_at(text, between) } by {
-    prove between + utf8_width(text[between]) <= at
-    prove not has_landmark(landmarks, between + utf8_width(text[between]))
-  }
 
   folding.drift_is_steady(text, start, at)
 }
@@ -229,24 +193,7 @@ proof fn landmarks_split(landmarks: [Landmark], text: [u8], passed: Int, at: Int
   claim are_landmarks_of(landmarks[..passed], text[..at])
   claim are_landmarks_from(landmarks[passed..], text[at..], at, at + drift(text, at))
 
-  utf8_chars_cut(text, at)
   folding.join_keeps_drift(text[..at], text[at..])
-  prove text == text[..at] + text[at..]
-  prove every place in 0..at {
-    if resizes_at(text[..at], place) {
-      has_landmark(landmarks[..passed], place + utf8_width(text[place]))
-    }
-  } by {
-    prove resizes_at(text, place) and place + utf8_width(text[place]) <= at
-  }
-
-  prove every place in 0..text.size - at {
-    if resizes_at(text[at..], place) {
-      has_landmark(landmarks[passed..], at + place + utf8_width(text[at + place]))
-    }
-  } by {
-    prove resizes_at(text, at + place)
-  }
 }
 
 proof fn landmarks_move(
@@ -269,17 +216,6 @@ proof fn landmarks_join(first: [Landmark], second: [Landmark], before: [u8], aft
   claim are_landmarks_of(first + second, before + after)
 
   folding.join_keeps_drift(before, after)
-  text = before + after
-  prove every at in 0..text.size {
-    if resizes_at(text, at) { has_landmark(first + second, at + utf8_width(text[at])) }
-  } by {
-    if at < before.size {
-      prove has_landmark(first, at + utf8_width(text[at]))
-    } else {
-      prove resizes_at(after, at - before.size)
-      prove has_landmark(second, at + utf8_width(text[at]))
-    }
-  }
 }
 
 // The steps of `fold_resized`, which first copies a run with no resized character.
@@ -289,15 +225,8 @@ proof fn passes_aligned(landmarks: [Landmark], text: [u8], done: Int, at: Int) {
   claim unresized(text[..at]) == unresized(text[..done]) + text[done..at]
   claim are_landmarks_of(landmarks, text[..at])
 
-  utf8_chars_cut(text, done)
-  utf8_part(text, done, at)
-  prove every place in 0..at - done { not resizes_at(text[done..at], place) } by {
-    prove not resizes_at(text, done + place)
-  }
-
   aligned_is_unresized(text[done..at])
   unresized_join(text[..done], text[done..at])
-  prove text[..at] == text[..done] + text[done..at]
   landmarks_join(landmarks, [], text[..done], text[done..at])
 }
 
@@ -313,9 +242,6 @@ proof fn passes_resized(text: [u8], at: Int) {
   folding.folds_point(utf8_point(text, at))
   utf8_chars_cut(text, at)
   unresized_join(text[..at], character)
-  prove text[..at + character.size] == text[..at] + character
-  prove resizes_at(character, 0) and character[..character.size] == character
-  unfold unresized(character) 2
 }
 
 proof fn adds_landmark(before: [Landmark], after: [Landmark], text: [u8], at: Int) {
@@ -325,16 +251,10 @@ proof fn adds_landmark(before: [Landmark], after: [Landmark], text: [u8], at: In
   require after[before.size].searched == unresized(text[..at + utf8_width(text[at])]).size
   claim are_landmarks_of(after, text[..at + utf8_width(text[at])])
 
-  folding.decodes(text, at)
   end = at + utf8_width(text[at])
   unresized_cut(text, end)
-  utf8_chars_cut(text, at)
-  utf8_part(text, at, end)
   folding.folds_join(text[..at], text[at..end])
-  prove text[..end] == text[..at] + text[at..end] and text[at..end][..end - at] == text[at..end]
-  prove has_landmark(after[before.size..], end)
   landmarks_join(before, after[before.size..], text[..at], text[at..end])
-  prove after == before + after[before.size..]
 }
 
 proof fn matches_are_offered(field: Field, term: Term) {

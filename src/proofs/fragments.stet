@@ -59,9 +59,6 @@ pub proof fn codes_cut(text: [u8], at: Int) {
   claim codes_of(text) == codes_of(text[..at]) + codes_of(text[at..])
 
   utf8_chars_cut(text, at)
-  unfold codes_of(text)
-  unfold codes_of(text[..at])
-  unfold codes_of(text[at..])
 }
 
 pub proof fn codes_between(text: [u8], start: Int, end: Int) {
@@ -74,24 +71,6 @@ pub proof fn codes_between(text: [u8], start: Int, end: Int) {
 
   codes_cut(text, end)
   codes_cut(text[..end], start)
-  prove text[..end][..start] == text[..start] and text[..end][start..] == text[start..end]
-}
-
-proof fn first_code(text: [u8]) {
-  require is_utf8(text)
-  claim if text.size == 0 {
-    codes_of(text) == []
-  } else {
-    utf8_whole(text, 0)
-      and codes_of(text)
-        == [code_of_point(utf8_point(text, 0))] + codes_of(text[utf8_width(text[0])..])
-  }
-
-  unfold codes_of(text)
-  if text.size > 0 {
-    utf8_rest(text)
-    unfold codes_of(text[utf8_width(text[0])..])
-  }
 }
 
 proof fn last_code(text: [u8]) {
@@ -101,13 +80,7 @@ proof fn last_code(text: [u8]) {
     if utf8_whole(text, at) and at + utf8_width(text[at]) == text.size {
       codes_of(text).size == codes_of(text[..at]).size + 1
     }
-  } by {
-    codes_cut(text, at)
-    first_code(text[at..])
-    first_code(text[at..][utf8_width(text[at])..])
   }
-
-  first_code(text)
 }
 
 // Fragments are the same in either case.
@@ -117,8 +90,6 @@ pub proof fn codes_ignore_case(text: [u8]) {
 
   folding.folds_each_char(text)
   unicode.utf8_decodes_to_scalars(text)
-  unfold codes_of(text)
-  unfold codes_of(unicode.folded(text))
   prove every point in utf8_chars(text) { fold_point(fold_point(point)) == fold_point(point) } by {
     folding.folds_point(point)
   }
@@ -144,15 +115,9 @@ pub proof fn counts_split(part: [u8], text: [u8], start: Int, end: Int) {
   codes_between(text, start, end)
   codes = codes_of(text)
   (ahead, through) = (codes_of(text[..start]).size, codes_of(text[..end]).size)
-  prove codes_of(text[..start]) == codes[0..ahead]
-  prove codes_of(text[end..]) == codes[through..codes.size]
   buckets_of_part(codes, 0, ahead)
   buckets_of_part(codes, max(ahead - 2, 0), min(through + 2, codes.size))
   buckets_of_part(codes, through, codes.size)
-  prove buckets_of(codes)
-    == buckets_of(codes_of(text[..start]))
-      + buckets_of(codes_of(part))
-      + buckets_of(codes_of(text[end..]))
 }
 
 // A text has every fragment of a word that it has.
@@ -167,7 +132,6 @@ pub proof fn has_fragments_of(text: [u8], word: [u8]) {
   at = folded.find_bytes(word) else 0
   prove appears_at(folded, word, at)
   utf8_match(folded, word, at)
-  prove folded[at..at + word.size] == word
   codes_between(folded, at, at + word.size)
   buckets_of_part(
     codes_of(text),
@@ -244,11 +208,8 @@ proof fn hashes_are_buckets(
   require every at in 0..found { is_hashed(buckets, long_buckets, codes, at) }
   claim are_last_buckets(buckets, long_buckets, found, seen)
 
-  if found > 0 { prove is_hashed(buckets, long_buckets, codes, found - 1) }
   earlier = buckets_of(seen).size - found
-  prove every at in 0..found { buckets[at] == buckets_of(seen)[earlier + at] } by {
-    prove is_hashed(buckets, long_buckets, codes, at)
-  }
+  prove every at in 0..found { buckets[at] == buckets_of(seen)[earlier + at] }
 
   prove every at in max(1 - earlier, 0)..found {
     long_buckets[at] == long_buckets_of(seen)[earlier + at - 1]
@@ -263,11 +224,8 @@ proof fn next_code_in(text: [u8], at: Int) {
   claim codes_of(text[..at + utf8_width(text[at])])
     == codes_of(text[..at]) + [code_of_point(utf8_point(text, at))]
 
-  folding.decodes(text, at)
   end = at + utf8_width(text[at])
   codes_between(text, at, end)
-  first_code(text[at..end])
-  first_code(text[at..end][end - at..])
 }
 
 proof fn ascii_codes(text: [u8], start: Int, end: Int) {
@@ -279,13 +237,9 @@ proof fn ascii_codes(text: [u8], start: Int, end: Int) {
     codes_of(text[start..end])[at] == text[start + at].lower_ascii()
   }
 
-  utf8_ascii(text[start..end])
-  first_code(text[start..end])
   if start < end {
-    folding.decodes(text, start)
     folding.folds_ascii(text[start])
     ascii_codes(text, start + 1, end)
-    prove text[start..end][1..] == text[start + 1..end]
   }
 }
 
@@ -314,9 +268,5 @@ pub proof fn codes_are_few(text: [u8]) {
   decreases text.size
   claim codes_of(text).size <= text.size
 
-  first_code(text)
-  if text.size > 0 {
-    utf8_rest(text)
-    codes_are_few(text[utf8_width(text[0])..])
-  }
+  if text.size > 0 { codes_are_few(text[utf8_width(text[0])..]) }
 }

@@ -71,28 +71,6 @@ spec fn is_being_closed(entries: [Entry], seed: u64, gap: Int, next: Int) -> Boo
     }
 }
 
-proof fn place_has_total(entries: [Entry], seed: u64, key: u64, at: Int) {
-  require are_reachable(entries, seed), is_place_for(entries, seed, key, at)
-  claim total(entries, key) == entries[at].value
-
-  prove every other, entry in entries { other == at or share(entry, key) == 0 }
-  prove entries == entries[..at] + [entries[at]] + entries[at + 1..]
-  prove total(entries[..at], key) == 0 and total(entries[at + 1..], key) == 0
-}
-
-proof fn entry_has_total(entries: [Entry], seed: u64, at: Int) {
-  require are_reachable(entries, seed), 0 <= at < entries.size, entries[at].value != 0
-  claim total(entries[..at], entries[at].key) == 0
-
-  prove every other in 0..at { share(entries[other], entries[at].key) == 0 }
-}
-
-proof fn insertion_keeps_reach(entries: [Entry], seed: u64, at: Int, entry: Entry) {
-  require are_reachable(entries, seed), is_place_for(entries, seed, entry.key, at)
-  require entries[at].value == 0
-  claim are_reachable(entries.with_item_at(at, entry), seed)
-}
-
 spec fn after(at: Int, size: Int) -> Int {
   if at + 1 == size { 0 } else { at + 1 }
 }

@@ -24,18 +24,4 @@ spec fn Index.keeps_matches(self, mask: u64, first_slot: Int, words: [Text]) -> 
 proof fn mask_keeps_matches(index: Index, group: Int, words: [Text], word: Text, bucket: Bucket) {
   require 0 <= group < index.groups.size, words.has(word), count_in(word, bucket) > 0
   claim index.keeps_matches(index.groups[group][bucket], group * group_size, words)
-
-  prove every slot in group * group_size..min((group + 1) * group_size, index.counts.size) {
-    if index.has_fragments(slot, words) { is_set(index.groups, slot, bucket) }
-  }
-}
-
-proof fn both_keep_matches(index: Index, first: u64, second: u64, first_slot: Int, words: [Text]) {
-  require index.keeps_matches(first, first_slot, words)
-  require index.keeps_matches(second, first_slot, words)
-  claim index.keeps_matches(first & second, first_slot, words)
-
-  prove every lane in 0..group_size {
-    has_bit(first & second, lane) == (has_bit(first, lane) and has_bit(second, lane))
-  }
 }

@@ -25,13 +25,6 @@ proof fn spelling_of_char(spelling: [u8], word: [u8], start: Int, character: Cha
   folding.aligned_boundary(spelling, start)
   folding.aligned_char(spelling, start)
   folding.decodes(spelling, start)
-  folding.decodes(word, start)
-  other = Char(u32(utf8_point(spelling, start)))
-  prove cases.is_allowed_for(other, character, bits)
-  prove every at in start..start + utf8_width(word[start]) {
-    spelling[at] == utf8_of(Int(other))[at - start]
-      and word[at] == utf8_of(Int(character))[at - start]
-  }
 }
 
 proof fn matches_are_candidates(needle: Needle, text: [u8]) {
@@ -40,8 +33,6 @@ proof fn matches_are_candidates(needle: Needle, text: [u8]) {
     if appears_at(folded(text), needle.text, at) { needle.is_candidate(text, at) }
   } by {
     folding.aligned_match(text, needle.text, at)
-    prove is_spelling_of(text[at..at + needle.text.size], needle.text)
-    prove admits(needle.head, needle.fixed, text[at..at + needle.text.size])
   }
 
   claim folded(text).size == text.size by { folding.aligned_boundary(text, 0) }
@@ -61,7 +52,6 @@ proof fn candidate_is_match(needle: Needle, text: [u8], at: Int) {
     prove needle.fixed[offset] != 0
   }
 
-  prove at + (word.size - 1) < text.size
   prove every offset in 0..word.size { folded(text)[at + offset] == word[offset] } by {
     folds_to_char(text, word, at, folding.char_start(word, offset))
   }
@@ -81,23 +71,7 @@ proof fn folds_to_char(text: [u8], word: [u8], at: Int, start: Int) {
     folded(text)[at + offset] == word[offset]
   }
 
-  folding.decodes(word, start)
   folding.word_char(word, start)
-  prove folding.starts_char(text, at + start)
   folding.aligned_char(text, at + start)
-  folding.aligned_boundary(text, at + start)
-  folding.decodes(folded(text), at + start)
-  if word[start] < 0x80 {
-    folding.folds_ascii(text[at + start])
-  } else {
-    prove every offset in start..start + utf8_width(word[start]) {
-      text[at + offset] == word[offset]
-    }
-
-    prove utf8_point(text, at + start) == utf8_point(word, start)
-  }
-
-  prove utf8_point(folded(text), at + start) == utf8_point(word, start)
-  prove folded(text)[at + start..at + start + utf8_width(word[start])]
-    == word[start..start + utf8_width(word[start])]
+  if word[start] < 0x80 { folding.folds_ascii(text[at + start]) }
 }

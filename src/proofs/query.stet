@@ -98,11 +98,6 @@ proof fn leaps(
     )
   }
 
-  prove texts_of(words)[number] == word
-  prove every at in from..text.size {
-    if is_cluster(text, texts_of(words), at, reach) { has_inside(text, word, at, at + reach) }
-  }
-
   if found is some(start) { utf8_match(text, word, start) }
 }
 
@@ -123,12 +118,6 @@ proof fn lands(
 
   first = starts.find(start) else 0
   utf8_match(text, words[first].bytes(), start)
-  prove every number, word in words {
-    has_inside(text, word.bytes(), start, end)
-      and lacks(text, word.bytes(), max(end - reach, from), start)
-  } by {
-    prove appears_at(text, word.bytes(), starts[number])
-  }
 }
 
 pub proof fn has_typed_words(query: Query) {
@@ -136,12 +125,6 @@ pub proof fn has_typed_words(query: Query) {
   claim every word in query.typed { query.texts().has(word) }
   claim query.words.size == 0 or query.typed.has(query.words[0].bytes())
   claim (query.words.size == 0) == (query.typed.size == 0)
-
-  prove every word in query.texts() { without_repeats(query.typed).has(word) }
-  prove every word in without_repeats(query.typed) { query.texts().has(word) }
-
-  if query.words.size > 0 { prove query.texts()[0] == query.words[0].bytes() }
-  if query.typed.size > 0 { prove query.texts().has(query.typed[0]) }
 }
 
 proof fn same_words_cluster_alike(
@@ -155,10 +138,6 @@ proof fn same_words_cluster_alike(
   require is_first_cluster(found, text, words, reach, from, text.size), others.size > 0
   require (every word in words { others.has(word) }), every word in others { words.has(word) }
   claim is_first_cluster(found, text, others, reach, from, text.size)
-
-  prove every at in from..text.size {
-    is_cluster(text, words, at, reach) == is_cluster(text, others, at, reach)
-  }
 }
 
 proof fn clusters_are_offered(query: Query, field: Field, reach: Int) {
@@ -178,7 +157,6 @@ proof fn clusters_are_offered(query: Query, field: Field, reach: Int) {
         }
       }
     } by {
-      prove query.texts().has(word.bytes())
       word_inside_shows(field.sieve.text, word.bytes(), at, at + reach, at + sieve.overlap)
     }
 
@@ -201,7 +179,6 @@ proof fn word_inside_shows(text: [u8], word: [u8], from: Int, end: Int, to: Int)
     }
   } by {
     marks.shows_whole_chars(word, 0, word.size, word.size)
-    prove word[0..word.size] == word
     marks.match_shows(text, word, at, word.size)
     marks.shows_more(text, from, at, at + word.size, to)
   }
@@ -217,12 +194,7 @@ proof fn phrase_has_words(words: [[u8]]) {
     phrase = words.join(" ")
     prove appears_at(phrase, last, phrase.size - last.size)
       and appears_at(phrase, earlier.join(" "), 0)
-    prove every word in earlier { phrase.contains(word) } by {
-      has_part_of_match(phrase, earlier.join(" "), word, 0)
-    }
-  } else if words.size == 1 {
-    prove appears_at(words.join(" "), words[0], 0)
-  }
+  } else if words.size == 1 {}
 }
 
 proof fn has_part_of_match(text: [u8], phrase: [u8], word: [u8], at: Int) {
@@ -230,7 +202,6 @@ proof fn has_part_of_match(text: [u8], phrase: [u8], word: [u8], at: Int) {
   claim has_inside(text, word, at, at + phrase.size) and text.contains(word)
 
   offset = phrase.find_bytes(word) else 0
-  prove appears_at(phrase, word, offset)
   prove appears_at(text, word, at + offset)
 }
 
@@ -246,7 +217,6 @@ proof fn phrases_are_clusters(text: [u8], words: [[u8]], phrase: [u8], reach: In
         and appears_at(text, words[0], at)
     }
   } by {
-    phrase_has_words(words)
     utf8_match(text, phrase, at)
     prove every word in words { has_inside(text, word, at, at + phrase.size) } by {
       has_part_of_match(text, phrase, word, at)
@@ -257,13 +227,7 @@ proof fn phrases_are_clusters(text: [u8], words: [[u8]], phrase: [u8], reach: In
 pub proof fn close_words_are_there(text: [u8], words: [[u8]]) {
   claim closeness_in(text, words) is :scattered or every word in words { text.contains(word) }
 
-  phrase = words.join(" ")
   phrase_has_words(words)
-  if text.find_bytes(phrase) is some(at) {
-    prove every word in words { text.contains(word) } by {
-      has_part_of_match(text, phrase, word, at)
-    }
-  }
 }
 
 proof fn terms_keep_words(terms: [Term], sorted: [[u8]], unsorted: [[u8]], words: [[u8]]) {

@@ -106,11 +106,6 @@ proof fn tiles_are_in_order(chunks: [Chunk], start: Int, end: Int) {
   }
 }
 
-proof fn grid_keeps_on(last: Grid, middle: Grid, first: Grid) {
-  require last.keeps(middle), middle.keeps(first)
-  claim last.keeps(first)
-}
-
 proof fn stays_covering(
   chunk: Chunk,
   grid: Grid,
@@ -132,10 +127,6 @@ proof fn stays_covering(
 proof fn stay_sound(chunks: [Chunk], grid: Grid, old_grid: Grid, text: [u8]) {
   require are_sound(chunks, old_grid, text), grid.keeps(old_grid)
   claim are_sound(chunks, grid, text)
-
-  prove every chunk in chunks { chunk.covers(grid, text) } by {
-    stays_covering(chunk, grid, chunk, old_grid, text, 0, 0)
-  }
 }
 
 // Building chunks.
@@ -244,15 +235,6 @@ spec fn is_drained(cell: u64, before: u64, entry: u32, first: Int) -> Bool {
   }
 }
 
-proof fn rotation_drains(cell: u64, entry: u32, first: masks.Lane64) {
-  claim is_drained(
-    cell | u64(entry % (1 << count_shift)).rotate_left((first + 63) % 64),
-    cell,
-    entry,
-    first,
-  )
-}
-
 // The first `count` blocks have been read.
 spec fn Chunk.has_read(
   self,
@@ -335,13 +317,6 @@ proof fn notes_next_block(
   require chunk.has_noted(text, block, column, before, first)
   require chunk.has_tallied(text, block, tally, before, first)
   claim chunk.has_noted(text, block + 1, column, tally, first)
-
-  prove every earlier in 0..block - 1 {
-    chunk.edge(earlier + 1) + overlap <= chunk.edge(block)
-      or chunk.edge(block) == chunk.edge(block + 1)
-  } by {
-    prove chunk.edge(earlier + 1) <= chunk.edge(block - 1)
-  }
 }
 
 proof fn noted_nearly_covers(
@@ -398,9 +373,6 @@ proof fn reader_counts(reader: Reader, earlier: [u16], piece: [u16], shared: Int
   require has_just_read(reader, earlier, piece, count), 0 <= shared <= count
   claim buckets_of(reader.seen)
     == buckets_of(earlier) + reader.buckets[0..shared] + reader.buckets[shared..count]
-
-  fragments.buckets_of_part(reader.seen, 0, earlier.size)
-  prove reader.seen[0..earlier.size] == earlier
 }
 
 // A fragment that ends in the first `size` characters of the piece is among the first `size` found.
@@ -434,15 +406,6 @@ proof fn reader_finds(
       reader.buckets[from + at - skipped] == bucket and has_found(reader, min(size, count), bucket)
     }
   }
-
-  prove every at, bucket in fragments.long_buckets_of(codes) {
-    if at + 4 <= lead.size {
-      fragments.long_buckets_of(lead)[at] == bucket
-    } else {
-      reader.long_buckets[from + at + 1 - skipped] == bucket
-        and has_found(reader, min(size, count), bucket)
-    }
-  }
 }
 
 proof fn reader_finds_block(
@@ -462,7 +425,6 @@ proof fn reader_finds_block(
   piece = codes_of(text[from..to])
   marks.shows_whole_chars(text, from, to, to)
   reader_finds(reader, earlier, piece, count, piece[..0], piece.size)
-  prove piece[..0] + piece[..piece.size] == piece
 }
 
 proof fn reader_finds_overlap(
@@ -485,13 +447,10 @@ proof fn reader_finds_overlap(
 
   end = marks.last_boundary(text, min(from + overlap, to))
   marks.shows_whole_chars(text, previous, end, min(from + overlap, to))
-  marks.shows_whole_chars(text, previous, from, from)
   fragments.codes_join(text, previous, from, end)
   fragments.codes_join(text, from, end, to)
-  utf8_part(text, from, end)
   fragments.codes_are_few(text[from..end])
   (piece, shared) = (codes_of(text[from..to]), codes_of(text[from..end]))
-  prove piece[..shared.size] == shared
   reader_finds(reader, earlier, piece, count, codes_of(text[previous..from]), shared.size)
 }
 
@@ -549,14 +508,10 @@ proof fn block_follows_edit(
 
   if from < start {
     marks.shows_alike(text, from, min(start, to + overlap), before, old_from)
-    marks.shows_more(before, old_from, old_from, min(start, to + overlap), old_to + overlap)
-  } else {
-    marks.shows_nothing(text, from, min(start, to + overlap))
   }
 
   if new_end < to {
     kept = max(old_end, old_from)
-    prove max(new_end, from) == kept - old_end + new_end and to == old_to - old_end + new_end
     marks.shows_alike(text, max(new_end, from), to + overlap, before, kept)
     marks.shows_more(before, old_from, kept, old_to + overlap, old_to + overlap)
   }
@@ -576,15 +531,10 @@ proof fn chunk_follows_edit(
   require chunk.follows(old_chunk, start, old_end, new_end)
   claim chunk.nearly_covers(grid, text, start, new_end)
 
-  prove every block in 0..blocks_in_chunk + 1 { text.is_boundary(chunk.edge(block)) } by {
-    prove before.is_boundary(old_chunk.edge(block))
-  }
-
   prove every block in 0..blocks_in_chunk {
     chunk.nearly_covers_block(grid, text, block, start, new_end)
   } by {
     (old_from, old_to) = (old_chunk.edge(block), old_chunk.edge(block + 1))
-    prove old_chunk.covers_block(grid, before, block) and is_range(before, old_from, old_to)
     if chunk.edge(block) < chunk.edge(block + 1) {
       block_follows_edit(
         text,
@@ -642,7 +592,6 @@ proof fn others_follow_edit(
   require spans_edit(old_chunks, first, last, start, old_end)
   require are_shifted(chunks, old_chunks, last + 1, new_end - old_end)
   claim every number in 0..first { chunks[number].nearly_covers(grid, text, start, new_end) } by {
-    tiles_are_in_order(old_chunks, 0, before.size)
     chunk_follows_edit(
       chunks[number],
       old_chunks[number],
@@ -707,23 +656,12 @@ proof fn new_marks_are_touched(
   }
 
   covered = text[from..last]
-  utf8_part(text, from, last)
   marks.shows_whole_chars(text, from, last, to + overlap)
   marks.marks_split(touched, covered, changed_start - from, changed_end - from)
-  prove covered[..changed_start - from] == text[from..changed_start]
   prove covered[changed_end - from..] == text[changed_end..last]
   marks.shows_whole_chars(text, from, changed_start, changed_start)
   if from < changed_start {
     marks.shows_more(text, from, from, changed_start, min(start, to + overlap))
-  } else {
-    marks.shows_nothing(text, from, changed_start)
-  }
-
-  if end < to {
-    marks.shows_whole_chars(text, end, last, to + overlap)
-  } else {
-    marks.shows_whole_chars(text, last, last, last)
-    marks.shows_nothing(text, last, last)
   }
 }
 
@@ -760,11 +698,6 @@ proof fn covers_one_more(
 
   prove every number, chunk in chunks { chunk.includes(grid, middle[number], middle_grid) }
   prove every number, chunk in chunks { chunk.includes(grid, before[number], old_grid) }
-  prove every number, chunk in chunks {
-    if middle[number].covers(middle_grid, text) { chunk.covers(grid, text) }
-  } by {
-    stays_covering(chunk, grid, middle[number], middle_grid, text, 0, 0)
-  }
 }
 
 // The chunks are right, but for those from `first` to `last`, whose text now ends at `end`.
@@ -807,9 +740,7 @@ proof fn leaves_hole(
   require keeps_columns(grid, before, chunks, first, last + 1)
   claim has_hole(chunks[..first] + chunks[last + 1..], grid, text, first, chunks[first].start, end)
 
-  prove every number, chunk in chunks { first <= number <= last or chunk.covers(grid, text) } by {
-    stays_covering(chunk, grid, chunk, before, text, 0, 0)
-  }
+  prove every number, chunk in chunks { first <= number <= last or chunk.covers(grid, text) }
 }
 
 // Offering blocks.

@@ -53,51 +53,17 @@ spec fn is_merged(spans: [Span], parts: [Span]) -> Bool {
     and every part in parts { is_inside_one(part, spans) }
 }
 
-proof fn merges_into_last(spans: [Span], before: [Span], parts: [Span], next: Span) {
-  spec last = before.size - 1
-
-  require is_merged(before, parts), before.size > 0, next.start < next.end
-  require before[last].start <= next.start <= before[last].end
-  require spans.size == before.size and spans[..last] == before[..last]
-  require spans[last].start == before[last].start
-    and spans[last].end == max(before[last].end, next.end)
-
-  claim is_merged(spans, parts + [next])
-
-  prove every number, span in spans {
-    holds(span, before[number]) and (number == last or span == before[number])
-  }
-
-  prove every number, span in spans { is_made_of(span, parts + [next]) } by {
-    prove every at in span.start..span.end { has_part_at(span, parts + [next], at) } by {
-      prove at >= before[number].end or has_part_at(before[number], parts, at)
-      prove (parts + [next])[parts.size] == next
-    }
-  }
-
-  prove every part in parts { is_inside_one(part, spans) } by { prove is_inside_one(part, before) }
-  prove holds(spans[last], next)
-}
-
 proof fn merges_after_last(spans: [Span], before: [Span], parts: [Span], next: Span) {
   require is_merged(before, parts),
     before.size > 0,
     before[before.size - 1].end < next.start < next.end
   require spans == before + [next]
   claim is_merged(spans, parts + [next])
-
-  prove every span in before { is_made_of(span, parts + [next]) }
-  prove (parts + [next])[parts.size] == next and is_made_of(next, parts + [next])
-  prove every part in parts { is_inside_one(part, spans) } by { prove is_inside_one(part, before) }
-  prove holds(spans[before.size], next)
 }
 
 proof fn merges_in_any_order(spans: [Span], sorted: [Span], parts: [Span]) {
   require is_merged(spans, sorted), is_permutation(sorted, parts)
   claim is_merged(spans, parts)
-
-  prove every part in sorted { parts.has(part) }
-  prove every part in parts { sorted.has(part) }
 }
 
 proof fn match_is_range(span: Span, text: [u8], words: [Term], from: Int, to: Int) {
@@ -110,7 +76,6 @@ proof fn match_is_range(span: Span, text: [u8], words: [Term], from: Int, to: In
     }
   } by {
     utf8_match(text, word.bytes(), span.start)
-    prove text[span.start..span.end] == word.bytes()
   }
 }
 
@@ -180,7 +145,6 @@ proof fn match_spells_word(
   claim highlight.start <= first <= at - start < last <= highlight.end
   claim spells_word(source[start..end], first, last, texts_of(words))
 
-  folding.folds_each_char(source)
   match_is_range(
     part,
     folded(source),
@@ -197,7 +161,6 @@ proof fn match_spells_word(
   folding.places_keep_order(source, end, start + last)
   folding.decodes(source, character)
   folding.folds_part(source, start + first, start + last)
-  prove source[start..end][first..last] == source[start + first..start + last]
 }
 
 proof fn highlight_is_made_of_words(
@@ -230,7 +193,6 @@ proof fn highlight_is_made_of_words(
     }
   } by {
     character = folding.char_start(source, start + at)
-    folding.decodes(source, character)
     folding.places_keep_order(source, character, start + highlight.start)
     folding.places_keep_order(source, character, start + highlight.end)
     place = folded_place(source, character)
@@ -266,20 +228,15 @@ proof fn word_is_highlighted(
   require every span in spans { is_range(folded(source), span.start, span.end) }
   claim overlaps(highlights, first, last)
 
-  prove source[start..end][first..last] == source[start + first..start + last]
-
   folding.folds_part(source, start + first, start + last)
   folding.places_keep_order(source, start + first, start)
   folding.places_keep_order(source, end, start + last)
   folding.places_keep_order(source, start + first, start + last)
   (from, to) = (folded_place(source, start + first), folded_place(source, start + last))
   prove appears_at(folded(source), folded(source)[from..to], from)
-  prove overlaps(matches, from, to)
-  prove overlaps(spans, from, to)
   if spans.find_where(span => span.start < to and from < span.end) is some(number) {
     folding.places_keep_order(source, origin(source, spans[number].start), start + last)
     folding.places_keep_order(source, start + first, origin(source, spans[number].end))
-    prove highlights[number].start < last and first < highlights[number].end
   }
 }
 

@@ -77,6 +77,5 @@ proof fn judges_by_typed_words(window: Window, query: Query, words: [[u8]]) {
     if window.is_shown_by(hit, query.texts()) { window.is_shown_by(hit, words) }
   } by {
     snippet.true_to_same_words(hit.title, window.title.bytes(), query.texts(), words)
-    snippet.true_to_same_words(hit.excerpt, window.body.bytes(), query.texts(), words)
   }
 }
