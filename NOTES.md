@@ -15,3 +15,4 @@
 ## Other rules
 - A word that's typed twice counts once towards the words in a title.
 - A word never matches across the end of the title and the start of the body.
+- Where a word overlaps itself, only the matches that don't overlap are highlighted, from the left. So `aa` marks `aaa` as `[aa]a`.

@@ -45,7 +45,7 @@ That prints `Field notes: A grey [her]on stood in the [weir].` demo/main.stet is
 ## Speed
 These times are from one core of an AMD EPYC server with AVX-512, and they're much the same with AVX2. To measure your own, run `stet build bench/day.stet -o tmp/bench && tmp/bench`, or the same with another program in bench/.
 
-bench/day.stet is the working day in TICKET.md, on forty windows with 10 MB of prose. Its peak is 35 MB, including the text that it makes up.
+bench/day.stet is a working day on forty windows with 10 MB of prose. Its peak is 35 MB, including the text that it makes up.
 
 | In a day | Time |
 |-|-:|
@@ -73,17 +73,35 @@ A word of under three characters has no fragment, so it's found by scanning the 
 A window takes the size of its text, 16 KB for its counts, and 64 KB of sieve for each 72 KB of text or part of that. A text of under 2 KB has no sieve, and a very short one has fewer counts. A text is kept twice only while it has one of the few characters, such as the ohm sign, whose size changes with their case. The finder also keeps a copy of the part before the cursor, for the last text that was edited in its first half.
 
 ## What's proved
-- Every result is an open window, and results come in order of `title_words`, highest first. That the count itself is right is only tested.
-- A closed window's id is never open or in a result again, whatever is opened or edited later.
-- Opening a window stores exactly the text given.
+These hold for any number of windows, any text and any series of calls.
+
+**Searching**
+- The results are exactly the open windows that have every word in their title or body, however short the words are. Each is listed once.
+- `title_words` is the number of different words that are in the title, and `closeness` is as described above.
+- Results come in the order described above. So a window that matches in its title comes before any that matches only in its body.
+- After any edits, a window is found just when it would be if it had been opened with its present text, and with the same `title_words` and `closeness`.
+- A closed window's id is never open or in a result again, whatever is opened or edited later. A window that reuses its slot is found only by its own text.
+
+**Snippets**
+- A snippet's `text` is the window's own text from `start` on, and `has_more` is right. `hit.title` is the whole title.
+- Each highlighted byte is part of a word that was typed, and each such word in a snippet overlaps a highlight. The highlights are in order, and don't touch.
+- The excerpt has a highlight if the body has any of the words.
+
+**Changing**
+- `open`, `edit_body`, `set_body` and `set_title` each store exactly the text asked for.
 - An edit or a close is refused just when the window isn't open or the range is bad, and a refused `edit_body` changes nothing.
 - No call changes another window's text. Changing a body leaves its title alone, and changing a title leaves its body alone.
+- After every call, the counts are exactly those of each window's present text, and the masks agree with them. Each block of a sieve has at least the bits that its text needs.
 
-These cover the calls that return. Indexes and arithmetic are checked at run time.
+**Where the proofs stop**
+- They cover the calls that return. That no call panics or runs forever is only tested. Indexes and arithmetic are checked at run time.
+- They take "a word" and "the same but for case" from Stet's `unicode` package, and rely on the claims of that package and of std.
+
+The claims are in windowfind.stet, and proved.stet has the laws about several calls. The lemmas are in src/proofs/, src/folding.stet and src/marks.stet.
 
 ## What's only tested
-- That the results are exactly the windows with every word. That rests on the counts, the masks, the sieve and the scan.
-- That `edit_body`, `set_body` and `set_title` store exactly the text asked for.
-- Closeness, ties, snippets and `marked`.
+- Which part of the body the excerpt shows, and how much text is around the match. That includes its being the same after edits as in a new window.
+- `marked`.
+- That the index and the sieve rule out enough to make a search quick. One that offered everything would keep every claim about results.
 
-tests/plain.stet is a search with no index. tests/trial.tests and test/same_answers.stet make random opens, edits and closes, and compare whole hits with it, on real prose, odd characters and large windows in three scripts. tests/model.tests compares random calls with a plain list of windows, and test/full_size.stet compares searches of 20 MB with a plain scan.
+tests/plain.stet is a search with no index. tests/trial.tests and test/same_answers.stet make random opens, edits and closes, and compare whole hits with it, on real prose, odd characters and large windows in three scripts. tests/model.tests compares random calls with a plain list of windows. All three also do that in a Finder with over 64 windows. test/full_size.stet compares searches of 20 MB with a plain scan.

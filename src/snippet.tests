@@ -26,6 +26,8 @@ test "highlights that overlap or touch are joined" {
   expect whole(field_of("Herons, her"), words).marked("<", ">") == "<Herons>, h<er>"
 }
 
+expect whole(field_of("aaa"), [Term.new("aa")]).marked() == "[aa]a"
+
 test "a marked snippet is one line, with no control characters" {
   expect shown("\ta\r\n  heron\u{1b}c\n", "heron") == "a [heron] c"
 }
