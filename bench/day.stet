@@ -1,4 +1,4 @@
-// Times a student's working day, as TICKET.md describes it. The argument is the number of days.
+// Times a student's working day in forty windows. The argument is the number of days.
 //
 // Only the package's calls are timed, and not the making up of their text. The digest covers every
 // hit, so two builds that print the same one gave the same answers.
