@@ -1,3 +1,4 @@
+import sim
 import ./samples { field_of }
 
 // Folding shrinks the Kelvin sign from 3 bytes to 1, and grows Ⱥ from 2 to 3.
@@ -40,4 +41,17 @@ test "an edited field has the texts and the matches of a new one" (
   if not edited.is_empty() {
     expect field.find(Term.new(edited)) == fresh.find(Term.new(edited))
   }
+}
+
+// Whether this many bytes can be added to the text without asking for memory.
+fn has_room(edit buffer: Buffer, more: Size) -> Bool {
+  var head = Head.new()
+  (end, added) = (buffer.text().size, " ".repeat(more))
+  sim.bytes_allocated(() => buffer.replace_range(end, end, added, edit head)) == 0
+}
+
+test "a terminal that's cleared gives back the room of its old lines" {
+  var field = field_of("old line\n".repeat(10_000)), head = Head.new()
+  field.replace_range(0, 90_000, "$ ", edit head)
+  expect not has_room(edit field.original, 45_000)
 }
