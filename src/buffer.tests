@@ -1,4 +1,6 @@
 import random
+import sim
+import ./samples { field_of }
 
 fn any_boundary(edit rng: random.Rng, text: Str, near: Int) -> Int {
   text.first_bytes(max(near + rng.between(-6, 6), 0)).size
@@ -31,4 +33,19 @@ test "a terminal that scrolls keeps neither its old lines nor their room" {
   }
 
   expect buffer.stored.trim_start() == "new line\n".repeat(1000) + blanks
+}
+
+test "the head keeps no room for a text that it has left, or that has shrunk" {
+  var long = field_of("old line\n".repeat(10_000)), head = Head.new()
+  long.replace_range(30_000, 30_000, "x", edit head)
+  expect head.text.size > 30_000
+
+  var short = Buffer.new("new line\n".repeat(1000), 1)
+  if each(true, false) {
+    short.replace_range(0, 0, "x", edit head)
+  } else {
+    long.replace_range(100, long.text().size, "", edit head)
+  }
+
+  expect sim.bytes_allocated(() => head.text.reserve(15_000)) > 0
 }

@@ -1,3 +1,4 @@
+import random
 import sim
 import ./samples { field_of }
 
@@ -54,4 +55,48 @@ test "a terminal that's cleared gives back the room of its old lines" {
   var field = field_of("old line\n".repeat(10_000)), head = Head.new()
   field.replace_range(0, 90_000, "$ ", edit head)
   expect not has_room(edit field.original, 45_000)
+}
+
+// A copy has all that a field uses, including its sieve, but none of its spare room.
+fn bytes_used(field: Field) -> Int {
+  var copies = List<Field>()
+  sim.bytes_allocated(() => copies.push(field))
+}
+
+// Removes most or a little of the text, from either end or the middle, or else adds to it.
+fn resize_at_random(edit rng: random.Rng, edit field: Field, edit head: Head, line: Str) {
+  text = copy field.text()
+  start = text.first_bytes([0, rng.between(0, text.size >> rng.below(5))][rng.below(2)]).size
+  kept = text[start..].last_bytes([0, rng.between(0, text.size >> rng.below(5))][rng.below(2)]).size
+  if rng.chance(0.2) {
+    field.replace_range(start, start, line.repeat(rng.below(1000)), edit head)
+  } else {
+    field.replace_range(start, text.size - kept, "", edit head)
+  }
+}
+
+test "after any edits, a field's memory is in proportion to its present text" (seed: u64) {
+  var rng = random.new(seed), head = Head.new()
+  line = ["old line\n", "50 k\u{2126}\n"][rng.below(2)]
+  var field = field_of(line.repeat(rng.below(4000)))
+  for _ in 0..rng.between(1, 6) { resize_at_random(edit rng, edit field, edit head, line) }
+
+  size = field.text().size
+  too_much = 4 * size + 4096
+  expect bytes_used(field) < 8 * size + if size < 500 { 4096 } else { 140_000 }
+  expect sim.bytes_allocated(() => field.folded.reserve(too_much)) > 0
+  expect sim.bytes_allocated(() => field.landmarks.reserve(too_much / line.size)) > 0
+  expect not has_room(edit field.original, too_much)
+}
+
+// No cut is large enough to wear its chunk out, and the text as a whole keeps growing.
+test "a log that's thinned out as it grows keeps a sieve in proportion to it" {
+  var field = field_of(""), head = Head.new()
+  for _ in 0..20 {
+    size = field.text().size
+    field.replace_range(size, size, "old line\n".repeat(8000), edit head)
+    for start in [size + 38_000, size] { field.replace_range(start, start + 32_000, "", edit head) }
+  }
+
+  expect bytes_used(field) < 3 * bytes_used(field_of(field.text()))
 }
