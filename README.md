@@ -72,6 +72,8 @@ A word of under three characters has no fragment, so it's found by scanning the 
 
 A window takes the size of its text, 16 KB for its counts, and 64 KB of sieve for each 72 KB of text or part of that. A text of under 2 KB has no sieve, and a very short one has fewer counts. A text is kept twice only while it has one of the few characters, such as the ohm sign, whose size changes with their case. The finder also keeps a copy of the part before the cursor, for the last text that was edited in its first half.
 
+A text that shrinks keeps its room until edits have removed 1 KB more than it still has. That edit builds it again, which takes about as long as opening it would. Its counts stay at 16 KB.
+
 ## What's proved
 These hold for any number of windows, any text and any series of calls.
 

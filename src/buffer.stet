@@ -39,6 +39,14 @@ pub fn Head.forget(edit self, buffer: Buffer) {
   if @key == buffer.key { self = Head {} }
 }
 
+// Empties the copy if it's of this buffer, and gives back its room.
+pub fn Head.release(edit self, buffer: Buffer) {
+  claim @key == old @key
+  claim if @key == buffer.key { @text.is_empty() } else { identical(self, old self) }
+
+  if @key == buffer.key { self = Head { key: buffer.key } }
+}
+
 pub fn Buffer.new(text: Str, key: Int) -> Buffer {
   claim result.bytes() == text.bytes and result.key == key
 
@@ -105,11 +113,7 @@ fn Buffer.move_front(edit self, start: Int, end: Int, replacement: Str, edit hea
   margin = @margin - growth
   if start + replacement.size == 0 { return @start_at(margin) }
 
-  if head.key != @key {
-    head.key = @key
-    head.text.clear()
-  }
-
+  if head.key != @key { head = Head { key: @key } }
   head.text.add(@text()[head.text.size..start])
   head.text.add(replacement)
   @start_at(margin)

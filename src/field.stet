@@ -16,6 +16,9 @@ import ./sieve { Clues, Sieve }
 // where one such character ends in each text.
 type Landmark { original: Int, searched: Int }
 
+// A field is built again once it has lost this many more bytes than it still has.
+const removal_slack = 1024
+
 // `folded` is that copy, with its padding. It's empty while there are no landmarks. The sieve is of
 // the text that's searched.
 pub type Field {
@@ -23,6 +26,7 @@ pub type Field {
   folded: Text,
   landmarks: List<Landmark>,
   pub readonly sieve: Sieve,
+  removed: Int = 0,  // How many bytes edits have removed since the field was built.
 }
   claim are_landmarks_of(@landmarks, @original.bytes())
   claim @landmarks.is_empty() or is_padded(@folded, unresized(@original.bytes()))
@@ -207,6 +211,19 @@ pub fn Field.replace_range(edit self, start: Int, end: Int, replacement: Str, ed
   proof searched_text_is_right(@landmarks, @original.bytes())
   prove searched.bytes == unresized(@original.bytes())
   @sieve.update(searched, searched_span.start, searched_span.end, searched.size - kept_after)
+  @removed += end - start
+  if @removed > @text().size + removal_slack { @rebuild(edit head) }
+}
+
+// Gives back the room that removed text took, which an edit never does. This reads fewer bytes than
+// were removed, so on average it adds only a little to the cost of each.
+fn Field.rebuild(edit self, edit head: Head) {
+  claim @bytes() == (old self).bytes() and @original.key == old @original.key
+  claim head.is_true_to(@original) and (head.key == @original.key or identical(head, old head))
+
+  head.release(@original)
+  var unused = Counts.new(0)  // The index has the text's counts already.
+  self = Field.new(@text(), @original.key, edit unused)
 }
 
 // Makes an edit of `span` that `original` hasn't had yet. That's `searched_span` in the copy.
