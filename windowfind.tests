@@ -152,3 +152,16 @@ test "the excerpt shows the phrase, or else the most telling word, or else the s
   expect finder.search(typed).map(hit => hit.excerpt.marked()) == [excerpt]
   expect finder.search("").map(hit => hit.excerpt.marked()) == ["The riverbank…"]
 }
+
+test "a space beside a long run of text doesn't leave the excerpt bare" {
+  water = "水".repeat(20)
+  (body, typed, excerpt) = each(
+    ("\n{water}", "notes", "{"水".repeat(13)}…"),
+    ("{"\n".repeat(50)}Chapter one", "notes", "…Chapter one"),
+    ("{water} pH {water}", "ph", "…{"水".repeat(13)} [pH] {"水".repeat(13)}…"),
+  )
+
+  var finder = Finder.new()
+  _ = finder.open("Notes", body)
+  expect finder.search(typed).map(hit => hit.excerpt.marked()) == [excerpt]
+}
