@@ -40,7 +40,7 @@ That prints `Field notes: A grey [her]on stood in the [weir].` demo/main.stet is
 2. `:nearby`: one of them has all the words in a stretch at most 60 bytes longer than that phrase.
 3. `:scattered`: neither does.
 
-**Snippets.** `hit.window` is the id, `hit.title` is the whole title, and `hit.excerpt` is the body's best match, with up to 40 bytes on each side. `marked(open, close)` makes either into one line that's safe for a terminal. To draw it yourself, use its `text`, its `highlights` (byte ranges of that text) and its `start` (where it is in the window).
+**Snippets.** `hit.window` is the id, `hit.title` is the whole title, and `hit.excerpt` is the body's best match, with 20 to 40 bytes on each side if the body has them. A body with no match shows its start, after any blank space. `marked(open, close)` makes either into one line that's safe for a terminal. To draw it yourself, use its `text`, its `highlights` (byte ranges of that text) and its `start` (where it is in the window).
 
 ## Speed
 These times are from one core of an AMD EPYC server with AVX-512, and they're much the same with AVX2. To measure your own, run `stet build bench/day.stet -o tmp/bench && tmp/bench`, or the same with another program in bench/.

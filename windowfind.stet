@@ -359,7 +359,7 @@ fn Window.telling_word(self, query: Query, anchor: Span?) -> Span? {
 
   if chosen is not none { return chosen }
   for word in query.words { return @body.find(word) else continue }
-  Span { start: 0, end: 0 }
+  snippet.opening(@body)
 }
 
 // The claims above are written in terms of these definitions.

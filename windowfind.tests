@@ -143,14 +143,14 @@ test "the excerpt shows the phrase, or else the most telling word, or else the s
   var finder = Finder.new()
   _ = finder.open("Riverbank", "The riverbank {gap} an otter {gap} in the weir")
   (typed, title, excerpt) = each(
-    ("the weir", "Riverbank", "…in [the] [weir]"),
-    ("weir otter", "Riverbank", "…an [otter]…"),
-    ("riverbank otter", "[Riverbank]", "…an [otter]…"),
+    ("the weir", "Riverbank", "…{gap[..36]} in [the] [weir]"),
+    ("weir otter", "Riverbank", "…{gap[..36]} an [otter] {gap[..39]}…"),
+    ("riverbank otter", "[Riverbank]", "…{gap[..36]} an [otter] {gap[..39]}…"),
   )
 
   expect finder.search(typed).map(hit => hit.title.marked()) == [title]
   expect finder.search(typed).map(hit => hit.excerpt.marked()) == [excerpt]
-  expect finder.search("").map(hit => hit.excerpt.marked()) == ["The riverbank…"]
+  expect finder.search("").map(hit => hit.excerpt.marked()) == ["The riverbank {gap[..26]}…"]
 }
 
 test "a space beside a long run of text doesn't leave the excerpt bare" {

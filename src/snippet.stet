@@ -8,6 +8,9 @@ import ./folding { folded_place, is_range, origin }
 // The most that's shown on each side of a match, in bytes.
 const context_size = 40
 
+// A side is cut at a space only if that leaves this many bytes.
+const min_context_size = 20
+
 const ellipsis = "…"
 
 // `text` is copied exactly from byte `start` of a title or body, and `has_more` says whether that
@@ -62,8 +65,15 @@ pub fn whole(field: Field, words: [Term]) -> Snippet {
   cut(field, 0, field.text().size, words)
 }
 
+// Returns the focus for a text with no match, which is just after any blank space at its start.
+pub fn opening(field: Field) -> Span {
+  (blank, _) = unicode.split_prefix_where(field.text(), shows_as_space)
+  start = field.to_searched(blank.size)
+  Span { start, end: start }
+}
+
 // Shows `focus`, which is a range of the searched text, and the words on each side of it. Where
-// there are no spaces to cut at, as in Chinese, it cuts between any two characters.
+// there are few spaces to cut at, as in Chinese or a URL, it cuts between any two characters.
 pub fn around(field: Field, focus: Span, words: [Term]) -> Snippet {
   claim result.is_true_to(field.bytes(), texts_of(words))
   claim if is_range(field.folded_bytes(), focus.start, focus.end) and result.highlights.is_empty() {
@@ -86,13 +96,15 @@ fn lead_size(before: Str) -> Int {
   if before.size <= context_size { return before.size }
   context = before.last_bytes(context_size)
   space = context.bytes.find_where(byte => byte.is_space()) else return context.size
-  context.size - (space + 1)
+  kept = context.size - (space + 1)
+  if kept >= min_context_size { kept } else { context.size }
 }
 
 fn trail_size(after: Str) -> Int {
   if after.size <= context_size { return after.size }
   context = after.first_bytes(context_size)
-  context.bytes.find_last_where(byte => byte.is_space()) else context.size
+  kept = context.bytes.find_last_where(byte => byte.is_space()) else return context.size
+  if kept >= min_context_size { kept } else { context.size }
 }
 
 fn cut(field: Field, start: Int, end: Int, words: [Term]) -> Snippet {
@@ -205,6 +217,10 @@ fn trim_from(edit line: Text, first: Size) {
   if kept > first { line.replace_range(first, kept, "") }
 }
 
+inline fn shows_as_space(character: Char) -> Bool {
+  character.is_space() or character.is_unsafe_to_print()
+}
+
 // Copies the runs between the characters that become spaces.
 fn add_printable(edit line: Text, text: Str) {
   var done: Size = 0, at: Size = 0, follows_space = false
@@ -216,7 +232,7 @@ fn add_printable(edit line: Text, text: Str) {
     }
 
     (character, size) = text.bytes.decode_char(at) else panic("a character starts there")
-    is_space = character.is_space() or character.is_unsafe_to_print()
+    is_space = shows_as_space(character)
     if is_space {
       line.add(text[done..at])
       if not follows_space { line.push(' ') }

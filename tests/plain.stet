@@ -1,5 +1,5 @@
-// The package's search as it was before it was tuned, but with no index. It folds each text whole
-// and scans it. Tests expect the package to give these exact answers, so share no code with it.
+// The package's search with no index and no tuning. It folds each text whole and scans it. Tests
+// expect the package to give these exact answers, so share no code with it.
 import unicode
 import windowfind { Closeness, Hit, Snippet, Span, WindowId }
 
@@ -62,7 +62,13 @@ fn telling_word(title: Str, body: Str, words: [Text]) -> Span {
     return Span { start, end: start + word.size }
   }
 
-  Span { start: 0, end: 0 }
+  var start = 0
+  for character in body.chars {
+    if printable("{character}") != " " { break }
+    start += character.utf8_size()
+  }
+
+  Span { start, end: start }
 }
 
 // Folding keeps the number of characters, though not always their size.
@@ -78,12 +84,16 @@ fn around(text: Str, focus: Span, words: [Text]) -> Snippet {
   var before = text[..focus.start], after = text[focus.end..]
   if before.size > 40 {
     before = before.last_bytes(40)
-    if before.bytes.find_where(byte => byte.is_space()) is some(at) { before = before[at + 1..] }
+    if before.bytes.find_where(byte => byte.is_space()) is some(at) and at < before.size - 20 {
+      before = before[at + 1..]
+    }
   }
 
   if after.size > 40 {
     after = after.first_bytes(40)
-    if after.bytes.find_last_where(byte => byte.is_space()) is some(at) { after = after[..at] }
+    if after.bytes.find_last_where(byte => byte.is_space()) is some(at) and at >= 20 {
+      after = after[..at]
+    }
   }
 
   cut(text, focus.start - before.size, focus.end + after.size, words)
