@@ -1,7 +1,11 @@
-// Compares a Finder with the plain version on large windows of prose in three scripts.
+// Compares a Finder with the plain version on large windows, of prose in three scripts and of odd
+// characters.
 import random
 import ../bench/prose { Language, Writer }
 import ../tests/trial
+
+// These take from 1 to 4 bytes, and many change size when they're folded or have over two cases.
+const odd_letters: List<Char> = "kKsS\u{212a}ſȺⱥßẞω\u{2126}θϑΘ𐐀𐐨🦉\u{0}\u{3000} \n".char_list()
 
 fn main() {
   rounds = Env.args().first()?.to_int() else 6
@@ -21,5 +25,8 @@ fn main() {
     max_size = if round % 3 == 0 { 300_000 } else { 20_000 }
     trial.run(source, max_size, 150, u64(round))
     trial.run(source, max_size, 50, u64(round), idle: if round < 3 { 63 } else { 126 })
+
+    odd = Text.from_chars(List.filled_by(100_000, _ => odd_letters[rng.below(odd_letters.size)]))
+    trial.run(odd, max_size / 2, 50, u64(round))
   }
 }
