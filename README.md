@@ -28,7 +28,7 @@ That prints `Field notes: A grey [her]on stood in the [weir].` demo/main.stet is
 | `Finder.new(seed)` | Makes an empty finder. The seed is optional, and never changes a result. A random one makes it hard for a short web page to have counts that collide and are slow to update. |
 | `open(title, body)` | Adds a window, and returns a `WindowId`, which can be a Map's key. Use it only with this finder. There can be any number of windows. |
 | `edit_body(id, start, end, replacement)` | Replaces a range of bytes. It fails with `BadRange` if that's backwards, leaves the body or splits a character. |
-| `set_body(id, body)`, `set_title(id, title)` | Replaces the whole text, and indexes again only the places that differ. A body that's mostly new is indexed afresh. |
+| `set_body(id, body)`, `set_title(id, title)` | Replaces the whole text, and indexes again only the places that differ. Past 32 places, the rest counts as one. A body that's mostly new is indexed afresh. |
 | `close(id)` | Forgets the window. This and the edits fail with `NotOpen` if it was closed already. |
 | `is_open(id)`, `title(id)`, `body(id)` | Reads a window back. |
 | `search(typed)` | Returns a `Hit` for each window that has every word, best first. |
@@ -37,7 +37,7 @@ That prints `Field notes: A grey [her]on stood in the [weir].` demo/main.stet is
 
 **Ranking.** Windows with more of the words in their title come first (`hit.title_words`). Ties go by `hit.closeness`, and then to the window that was opened first.
 1. `:phrase`: the title or the body has the words in the typed order, with one space between them.
-2. `:nearby`: one of them has all the words in a stretch at most 60 bytes longer than that phrase.
+2. `:nearby`: one of them has all the words in a stretch at most 60 bytes longer than that phrase. Bytes are counted after case folding, which resizes a few characters.
 3. `:scattered`: neither does.
 
 **Snippets.** `hit.window` is the id, `hit.title` is the whole title, and `hit.excerpt` is the body's best match, with 20 to 40 bytes on each side if the body has them. A body with no match shows its start, after any blank space. `marked(open, close)` makes either into one line that's safe for a terminal. To draw it yourself, use its `text`, its `highlights` (byte ranges of that text) and its `start` (where it is in the window).
@@ -69,6 +69,8 @@ bench/main.stet gives the mean time of each call, for forty windows. bench/odd.s
 | `close` | 2 µs | 40 µs |
 
 A word of under three characters has no fragment, so it's found by scanning the windows that the other words leave. An edit moves the bytes on its shorter side, since `body` lends out the text in one piece.
+
+Some loads are much slower. A short word that isn't there can take twenty times as long to scan for if it has a letter such as `θ`, `ι` or `ё`, whose cases differ in several bits. A search's time grows with the square of a pasted query's size, and each `open` reads the list of windows for a free slot.
 
 A window takes the size of its text, 16 KB for its counts, and 64 KB of sieve for each 72 KB of text or part of that. A text of under 2 KB has no sieve, and a very short one has fewer counts. A text is kept twice only while it has one of the few characters, such as the ohm sign, whose size changes with their case. The finder also keeps a copy of the part before the cursor, for the last text that was edited in its first half.
 
@@ -104,6 +106,8 @@ The claims are in windowfind.stet, and proved.stet has the laws about several ca
 ## What's only tested
 - Which part of the body the excerpt shows, and how much text is around the match. That includes its being the same after edits as in a new window.
 - `marked`.
+- Whether a refused `edit_body` fails with `NotOpen` or with `BadRange`.
+- That a text's memory stays in proportion to its present size.
 - That the index and the sieve rule out enough to make a search quick. One that offered everything would keep every claim about results.
 
-tests/plain.stet is a search with no index. tests/trial.tests and test/same_answers.stet make random opens, edits and closes, and compare whole hits with it, on real prose, odd characters and large windows in three scripts. tests/model.tests compares random calls with a plain list of windows. All three also do that in a Finder with over 64 windows. test/full_size.stet compares searches of 20 MB with a plain scan.
+tests/plain.stet is a search with no index. tests/trial.tests and test/same_answers.stet make random opens, edits and closes, and compare whole hits with it, on real prose, odd characters and large windows in three scripts. tests/model.tests compares random calls with a plain list of windows. All three also do that in a Finder with over 64 windows. tests/excerpts.tests checks what an excerpt has to show, apart from how it's chosen. test/full_size.stet compares searches of 20 MB with a plain scan.
