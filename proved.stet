@@ -14,23 +14,21 @@ pub fn is_found(finder: Finder, id: WindowId, typed: Str) -> Bool {
   finder.search(typed).any(hit => hit.window == id)
 }
 
-// A window that matches only in its body never comes before one that matches in its title.
+// A window whose title has every word comes before any whose title doesn't.
 pub fn titles_come_first(finder: Finder, typed: Str) -> List<Hit> {
   spec words = unicode.words(typed).map(word => folded(word))
 
   claim every later in 0..result.size {
     every earlier in 0..later {
-      if has_any(result[later].title.text, words) { has_any(result[earlier].title.text, words) }
+      if has_all(result[later].title.text, words) { has_all(result[earlier].title.text, words) }
     }
   }
 
-  hits = finder.search(typed)
-  prove every hit in hits { (hit.title_words > 0) == has_any(hit.title.text, words) }
-  hits
+  finder.search(typed)
 }
 
-spec fn has_any(text: [u8], words: [[u8]]) -> Bool {
-  any word in words { folded(text).contains(word) }
+spec fn has_all(text: [u8], words: [[u8]]) -> Bool {
+  every word in words { folded(text).contains(word) }
 }
 
 // However a window came by its text, it's found and ranked as one that was opened with it would be.

@@ -12,7 +12,7 @@ import unicode
 import ./src/buffer { Head }
 import ./src/changes { Change }
 import ./src/counts { Counts }
-import ./src/field as fields { Field, Term }
+import ./src/field as fields { Field, Term, texts_of }
 import ./src/folding
 import ./src/fragments { Bucket, count_in }
 import ./src/index { Index }
@@ -42,6 +42,9 @@ pub data Hit {
   title_words: Size,  // How many of the words are in the title.
   closeness: Closeness,
 }
+
+// A hit, and how many characters of the query its title has.
+type Scored { hit: Hit, title_chars: Int }
 
 // The id isn't that of an open window.
 pub data NotOpen {}
@@ -253,8 +256,8 @@ fn splice(edit field: Field, edit index: Index, edit head: Head, slot: Size, cha
 // Returns the windows that have every word of `typed` in their title or body, ignoring case. A word
 // may be part of a longer one. A query with no words returns every window.
 //
-// Those with more words in the title come first, then those with the words closer together, and
-// then those that were opened earlier.
+// Those with every word in the title come first. Ties go to the window with the words closer
+// together, then to the one with more characters of them in its title, and then to the older one.
 pub fn Finder.search(self, typed: Str) -> List<Hit> {
   spec words = unicode.words(typed).map(word => unicode.folded(word))
 
@@ -266,43 +269,52 @@ pub fn Finder.search(self, typed: Str) -> List<Hit> {
   }
 
   claim every later in 0..result.size {
-    every earlier in 0..later { result[earlier].outranks(result[later]) }
+    every earlier in 0..later { result[earlier].outranks(result[later], words) }
   }
 
   typed_words = queries.words_of(typed)
   prove typed_words == words
   phrase = typed_words.join(" ")
   query = Query.new(typed_words, phrase)
-  var hits = List<Hit>(), starts = List.filled(query.words.size, 0)
+  var found = List<Scored>(), starts = List.filled(query.words.size, 0)
   slots = @index.candidates(typed_words)
   for done, slot in slots {
-    invariant every hit in hits { @is_true_hit(hit, words) }
-    invariant every earlier in slots[..done] { @is_accounted_for(earlier, words, hits) }
-    invariant every hit in hits { done > 0 and hit.window.slot <= slots[done - 1] }
-    invariant every later in 0..hits.size {
-      every earlier in 0..later { hits[earlier].window.serial != hits[later].window.serial }
+    invariant every scored in found { @is_true_hit(scored.hit, words) }
+    invariant every earlier in slots[..done] { @is_accounted_for(earlier, words, found) }
+    invariant every scored in found { done > 0 and scored.hit.window.slot <= slots[done - 1] }
+    invariant every later, scored in found {
+      every earlier in 0..later { found[earlier].hit.window.serial != scored.hit.window.serial }
     }
 
     window = @windows[slot] else continue  // Short words don't rule out a vacant slot.
     proof judges_by_typed_words(window, query, words)
-    if window.hit(slot, query, edit starts) is some(hit) { hits.push(hit) }
+    if window.score(slot, query, edit starts) is some(scored) { found.push(scored) }
   }
 
   proof index_has_fragments(self, typed_words)
-  prove every slot in 0..@windows.size { @is_accounted_for(slot, words, hits) }
-  hits.sort_by(hit => (-hit.title_words, Int(hit.closeness), hit.window.serial))
+  prove every slot in 0..@windows.size { @is_accounted_for(slot, words, found) }
+  found.sort_by(scored => scored.rank(query.words.size))
+  var hits = List<Hit>()
+  hits.reserve(found.size)
+  for scored in take found { hits.push(take scored.hit) }
   hits
 }
 
+// The lowest comes first.
+fn Scored.rank(self, word_count: Size) -> (Bool, Int, Int, Int) {
+  (@hit.title_words < word_count, Int(@hit.closeness), -@title_chars, @hit.window.serial)
+}
+
 // Checks a candidate against its text, and returns none if it lacks a word.
-fn Window.hit(self, slot: Size, query: Query, edit starts: [Int]) -> Hit? {
+fn Window.score(self, slot: Size, query: Query, edit starts: [Int]) -> Scored? {
   proved require starts.size == query.words.size
   claim (result is not none) == @has_all(query.texts())
-  claim if result is some(hit) { @is_shown_by(hit, query.texts()) }
-  claim if result is some(hit) { hit.closeness == @closeness(query.typed) }
-  claim if result is some(hit) { hit.window == WindowId { slot, serial: @serial } }
-  claim if result is some(hit) {
-    hit.title_words == query.texts().count(word => @title.has(word))
+  claim if result is some(Scored { hit, title_chars }) {
+    @is_shown_by(hit, query.texts())
+      and hit.closeness == @closeness(query.typed)
+      and hit.window == WindowId { slot, serial: @serial }
+      and hit.title_words == query.texts().count(word => @title.has(word))
+      and title_chars == chars_in(@title.bytes(), query.texts())
   }
 
   proof queries.has_typed_words(query)
@@ -318,10 +330,10 @@ fn Window.hit(self, slot: Size, query: Query, edit starts: [Int]) -> Hit? {
   }
 
   title = snippet.whole(@title, query.words)
-  title_words = if title.highlights.is_empty() {
-    0
+  (title_words, title_chars) = if title.highlights.is_empty() {
+    (0, 0)
   } else {
-    query.words.count(word => @title.find(word) is not none)
+    @count_in_title(query.words)
   }
 
   in_body = passage?.closeness else :scattered
@@ -331,13 +343,30 @@ fn Window.hit(self, slot: Size, query: Query, edit starts: [Int]) -> Hit? {
     Closeness.scattered
   }
 
-  Hit {
+  hit = Hit {
     window: WindowId { slot, serial: @serial },
     title,
     excerpt: snippet.around(@body, focus, query.words),
     title_words,
     closeness: if Int(in_title) < Int(in_body) { in_title } else { in_body },
   }
+
+  Scored { hit, title_chars }
+}
+
+// Returns how many of the words the title has, and how many characters those have in all.
+fn Window.count_in_title(self, words: [Term]) -> (Size, Int) {
+  claim result.0 == texts_of(words).count(word => @title.has(word))
+  claim result.1 == chars_in(@title.bytes(), texts_of(words))
+
+  var count: Size = 0, chars = 0
+  for word in words {
+    if @title.find(word) is none { continue }
+    count += 1
+    chars += word.text().char_count()
+  }
+
+  (count, chars)
 }
 
 // Chooses what to show of a body that has no passage with every word, or returns none if the window
@@ -364,10 +393,25 @@ fn Window.telling_word(self, query: Query, anchor: Span?) -> Span? {
 
 // The claims above are written in terms of these definitions.
 
-spec fn Hit.outranks(self, other: Hit) -> Bool {
-  if @title_words != other.title_words { return @title_words > other.title_words }
+spec fn Hit.outranks(self, other: Hit, words: [[u8]]) -> Bool {
+  if @is_title_match(words) != other.is_title_match(words) { return @is_title_match(words) }
   if @closeness != other.closeness { return Int(@closeness) < Int(other.closeness) }
-  @window.serial < other.window.serial
+  (own, others) = (@title_chars(words), other.title_chars(words))
+  if own != others { own > others } else { @window.serial < other.window.serial }
+}
+
+spec fn Hit.is_title_match(self, words: [[u8]]) -> Bool {
+  every word in words { unicode.folded(@title.text).contains(word) }
+}
+
+// A word that's typed twice counts once.
+spec fn Hit.title_chars(self, words: [[u8]]) -> Int {
+  chars_in(@title.text, queries.without_repeats(words))
+}
+
+// Adds up the characters of those words that the text has, in any case.
+spec fn chars_in(text: [u8], words: [[u8]]) -> Int {
+  words.sum(word => if unicode.folded(text).contains(word) { word.char_count() } else { 0 })
 }
 
 spec fn is_listed(hits: [Hit], id: WindowId) -> Bool {

@@ -125,17 +125,18 @@ test "every edit of a small text keeps the counts exact" {
   }
 }
 
-test "titles rank first, then closeness, then the order of opening" {
+test "windows go by title matches, closeness, the query in the title and the order of opening" {
   var finder = Finder.new()
   scattered = finder.open("", "grey {"reeds ".repeat(20)} heron")
   nearby = finder.open("", "The heron is grey.")
   phrase = finder.open("", "A grey heron.")
   later_phrase = finder.open("", "grey heron ".repeat(20))
   half_title = finder.open("Heron", "grey")
+  half_title_phrase = finder.open("Grey", "grey heron")
   title = finder.open("Heron, grey", "")
   title_phrase = finder.open("Grey heron", "")
   expect finder.found("grey heron")
-    == [title_phrase, title, half_title, phrase, later_phrase, nearby, scattered]
+    == [title_phrase, title, half_title_phrase, phrase, later_phrase, nearby, half_title, scattered]
 }
 
 test "the excerpt shows the phrase, or else the most telling word, or else the start" {

@@ -16,16 +16,28 @@ data Ranked { id: WindowId, title_words: Int, closeness: Closeness }
 fn plain_search(windows: [Window], typed: Str) -> List<Ranked> {
   query = lower(typed)
   words = query.words().list()
-  var found = List<Ranked>()
+  var title_matches = List<(Ranked, Int)>(), others = List<(Ranked, Int)>()
   for window in windows {
     texts = [lower(window.title), lower(window.body)]
     if words.all(word => texts.any(text => text.contains(word))) {
-      title_words = Set.of(words).count(word => texts[0].contains(word))
-      found.push(Ranked { id: window.id, title_words, closeness: closeness(texts, words) })
+      in_title = Set.of(words).keys().filter(word => texts[0].contains(word))
+      ranked = Ranked {
+        id: window.id,
+        title_words: in_title.size,
+        closeness: closeness(texts, words),
+      }
+
+      edit group = if words.all(word => texts[0].contains(word)) { title_matches } else { others }
+      group.push((ranked, in_title.sum(word => word.char_count())))
     }
   }
 
-  found.sorted_by(ranked => Int(ranked.closeness)).sorted_by(ranked => -ranked.title_words)
+  best_first(title_matches) + best_first(others)
+}
+
+// Each window comes with the number of the query's characters that its title has.
+fn best_first(group: [(Ranked, Int)]) -> List<Ranked> {
+  group.sorted_by(((ranked, chars)) => (Int(ranked.closeness), -chars)).map(((ranked, _)) => ranked)
 }
 
 fn closeness(texts: [Text], words: [Str]) -> Closeness {

@@ -13,7 +13,11 @@ pub fn search(windows: [Window], typed: Str) -> List<Hit> {
   typed_words = unicode.words(folded)
   words = Set.of(typed_words.map(word => "{word}")).keys()
   hits = windows.filter_map(window => hit(window, words, typed_words.join(" ")))
-  hits.sorted_by(hit => (-hit.title_words, Int(hit.closeness)))
+  hits.sorted_by(hit => {
+    title = unicode.fold_simple(hit.title.text)
+    in_title = words.filter(word => title.contains(word))
+    (in_title != words, Int(hit.closeness), -in_title.join("").char_count())
+  })
 }
 
 fn hit(window: Window, words: [Text], phrase: Str) -> Hit? {

@@ -37,9 +37,11 @@ spec fn keeps_counts(
 }
 
 // If the slot's window has every word, it's among the hits.
-spec fn Finder.is_accounted_for(self, slot: Int, words: [[u8]], hits: [Hit]) -> Bool {
+spec fn Finder.is_accounted_for(self, slot: Int, words: [[u8]], found: [Scored]) -> Bool {
   if 0 <= slot < @windows.size and @windows[slot] is some(window) and window.has_all(words) {
-    is_listed(hits, WindowId { slot: Size(slot), serial: window.serial })
+    any scored in found {
+      scored.hit.window == WindowId { slot: Size(slot), serial: window.serial }
+    }
   }
 }
 
