@@ -1,5 +1,6 @@
 // Laws about several calls. This file is only here for its proofs.
 import unicode { folded }
+import ./src/phrase { is_phrase }
 import ./windowfind { Closeness, Finder, Hit, WindowId }
 
 // A window is found just when the text that it lends out has every word, in any case.
@@ -25,6 +26,35 @@ pub fn titles_come_first(finder: Finder, typed: Str) -> List<Hit> {
   }
 
   finder.search(typed)
+}
+
+// Of the windows whose titles lack a word, one that has the phrase, wrapped or not, comes before
+// any that doesn't.
+pub fn phrases_come_next(finder: Finder, typed: Str) -> List<Hit> {
+  spec words = unicode.words(typed).map(word => folded(word))
+
+  claim every later in 0..result.size {
+    every earlier in 0..later {
+      if has_phrase(finder, result[later].window, words) {
+        has_phrase(finder, result[earlier].window, words)
+          or has_all(result[earlier].title.text, words)
+      }
+    }
+  }
+
+  finder.search(typed)
+}
+
+spec fn has_phrase(finder: Finder, id: WindowId, words: [[u8]]) -> Bool {
+  finder.title(id) is some(title)
+    and finder.body(id) is some(body)
+    and (spells_out(folded(title), words) or spells_out(folded(body), words))
+}
+
+spec fn spells_out(text: [u8], words: [[u8]]) -> Bool {
+  any start in 0..text.size {
+    any end in start..start + words.join(" ").size + 61 { is_phrase(text, words, start, end) }
+  }
 }
 
 spec fn has_all(text: [u8], words: [[u8]]) -> Bool {

@@ -274,8 +274,7 @@ pub fn Finder.search(self, typed: Str) -> List<Hit> {
 
   typed_words = queries.words_of(typed)
   prove typed_words == words
-  phrase = typed_words.join(" ")
-  query = Query.new(typed_words, phrase)
+  query = Query.new(typed_words)
   var found = List<Scored>(), starts = List.filled(query.words.size, 0)
   slots = @index.candidates(typed_words)
   for done, slot in slots {

@@ -35,7 +35,7 @@ pub type Field {
 // The bytes start..end of a text.
 pub data Span { start: Int, end: Int }
 
-// A folded word or phrase, made ready to be looked for in any field.
+// A folded word, made ready to be looked for in any field.
 pub type Term { pub readonly needle: Needle, clues: Clues }
   claim every mark: Mark {
     if @clues.has(mark) { shows(@needle.text, 0, sieve.overlap, mark) }

@@ -43,7 +43,7 @@ pub spec fn is_aligned(text: [u8]) -> Bool {
   is_utf8(text) and every at in 0..text.size { not resizes_at(text, at) }
 }
 
-// A word or a phrase that can be looked for.
+// A word that can be looked for.
 pub spec fn is_word(text: [u8]) -> Bool { text.size > 0 and is_utf8(text) and folded(text) == text }
 
 proof fn mapping_is_by_point(points: [Int]) {
@@ -293,19 +293,6 @@ pub proof fn folds_to_word(text: [u8]) {
   claim is_word(folded(text))
 
   folds_once(text)
-}
-
-pub proof fn phrase_is_word(words: [[u8]]) {
-  require words.size > 0, every word in words { is_word(word) }
-  claim is_word(words.join(" "))
-
-  if words.size > 1 {
-    earlier = words[..words.size - 1]
-    phrase_is_word(earlier)
-    folds_point(' ')
-    folds_join(earlier.join(" "), utf8_of(' '))
-    folds_join(earlier.join(" ") + utf8_of(' '), words[words.size - 1])
-  }
 }
 
 // Where the boundary `at` of a text is once that's folded.

@@ -1,4 +1,4 @@
-// Finds a folded word or phrase in text that isn't folded, 64 places at a time.
+// Finds a folded word in text that isn't folded, 64 places at a time.
 part proofs/needle
 
 import masks

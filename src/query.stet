@@ -8,21 +8,23 @@ import ./folding { is_range, is_word }
 import ./fragments { codes_of }
 import ./marks { Mark, has_mark }
 import ./needle { is_first_match, lacks }
+import ./phrase as phrases { Phrase, is_phrase }
 import ./sieve { Clues }
-
-// Words are near each other if they fit in this many bytes more than the phrase takes.
-const nearby_slack = 60
 
 // How close together a text has all of a query's words, best first.
 pub type Closeness = phrase | nearby | scattered
 
 // How close together a folded text has these folded words. The 60 bytes are those that README.md
-// promises, so a change to `nearby_slack` alone breaks the proof.
+// promises, so a change to `phrases.slack` alone breaks the proof.
 pub spec fn closeness_in(text: [u8], words: [[u8]]) -> Closeness {
   if words.size == 0 { return :scattered }
-  phrase = words.join(" ")
-  if text.contains(phrase) { return :phrase }
-  is_nearby = any at in 0..text.size { is_cluster(text, words, at, phrase.size + 60) }
+  reach = words.join(" ").size + 60
+  has_phrase = any start in 0..text.size {
+    any end in start..start + reach + 1 { is_phrase(text, words, start, end) }
+  }
+
+  if has_phrase { return :phrase }
+  is_nearby = any at in 0..text.size { is_cluster(text, words, at, reach) }
   if is_nearby { :nearby } else { :scattered }
 }
 
@@ -58,13 +60,13 @@ pub fn words_of(typed: Str) -> List<Text> {
 // `phrase` unless there are no words.
 pub type Query {
   pub readonly words: List<Term>,
-  phrase: Term?,
+  phrase: Phrase?,
   cluster_clues: Clues,
   pub readonly typed: ProofOnly<List<List<u8>>>,
 }
   claim is_permutation(texts_of(@words), without_repeats(@typed))
   claim (@phrase is none) == (@typed.size == 0)
-  claim if @phrase is some(phrase) { phrase.bytes() == @typed.join(" ") }
+  claim if @phrase is some(phrase) { phrase.texts() == @typed }
   claim are_clues_of(@cluster_clues, @typed)
 
 pub spec fn Query.texts(self) -> [[u8]] { texts_of(@words) }
@@ -86,18 +88,15 @@ pub spec fn Query.is_anchor(self, anchor: Span?, field: Field) -> Bool {
     and if anchor is some(span) { span.end == span.start + longest.bytes().size }
 }
 
-// Takes what `words_of` returns, and those words with one space between them.
-pub fn Query.new(typed_words: [Text], phrase: Str) -> Query {
-  require phrase.is_empty() == typed_words.is_empty()
+// Takes what `words_of` returns.
+pub fn Query.new(typed_words: [Text]) -> Query {
   proved require every word in typed_words { is_word(word) }
-  proved require phrase.bytes == typed_words.join(" ")
   claim result.typed == typed_words
 
   if typed_words.is_empty() {
     return Query { words: [], phrase: none, cluster_clues: Clues.new(), typed: proof_only([]) }
   }
 
-  proof folding.phrase_is_word(typed_words)
   var seen = Set<Str>(), longest_first = List<Str>()
   for done, word in typed_words {
     invariant longest_first == without_repeats(typed_words[..done])
@@ -119,7 +118,7 @@ pub fn Query.new(typed_words: [Text], phrase: Str) -> Query {
     cluster_clues.add(word)
   }
 
-  Query { words, phrase: Term.new(phrase), cluster_clues, typed: proof_only(typed_words) }
+  Query { words, phrase: Phrase.new(typed_words), cluster_clues, typed: proof_only(typed_words) }
 }
 
 // Returns the first place of the longest word, which any passage has to reach.
@@ -145,10 +144,8 @@ pub fn Query.best_passage(self, field: Field, anchor: Span?, edit starts: [Int])
   proof close_words_are_there(text, @typed)
   phrase = try @phrase
   longest = try anchor
-  reach = phrase.text().size + nearby_slack
-  proof phrases_are_clusters(text, @typed, phrase.bytes(), reach)
-  if longest.end - longest.start == phrase.text().size {
-    prove phrase.bytes().contains(@words[0].bytes()) and phrase.bytes() == @words[0].bytes()
+  reach = phrase.reach()
+  if longest.end - longest.start == phrase.size {
     return Passage { span: longest, closeness: :phrase }
   }
 
@@ -168,8 +165,7 @@ pub fn Query.best_passage(self, field: Field, anchor: Span?, edit starts: [Int])
   prove is_cluster(text, @typed, cluster.start, reach)
 
   // The phrase is a cluster too, so it can't come before the first one.
-  prove lacks(text, phrase.bytes(), 0, cluster.start)
-  span = field.find(phrase, cluster.start) else return Passage { span: cluster, closeness: :nearby }
+  span = phrase.find(field, cluster.start) else return Passage { span: cluster, closeness: :nearby }
   Passage { span, closeness: :phrase }
 }
 

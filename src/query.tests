@@ -3,15 +3,14 @@ import ./samples { field_of }
 
 expect words_of(" To be\tor\u{a0}not to BE ") == ["to", "be", "or", "not", "to", "be"]
 
-expect Query.new(words_of("to be or not to be"), "to be or not to be").words
-    .map(word => word.text())
+expect Query.new(words_of("to be or not to be")).words.map(word => word.text())
   == ["not", "to", "be", "or"]
 
-expect Query.new(words_of(" "), "").words.is_empty()
+expect Query.new(words_of(" ")).words.is_empty()
 
 fn passage_in(text: Str, phrase: Str) -> Passage? {
   words = words_of(phrase)
-  query = Query.new(words, phrase)
+  query = Query.new(words)
   var starts = List.filled(query.words.size, 0)
   field = field_of(text)
   query.best_passage(field, query.anchor_in(field), edit starts)

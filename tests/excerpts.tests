@@ -52,7 +52,7 @@ test "a match has from 20 to 40 bytes on each side, if the body has them" (seed:
 
 test "an excerpt has the words as close together as the body does" (seed: u64) {
   var rng = random.new(seed), body = "heron{filler(edit rng)}grey"
-  words: List<Text> = ["grey", "heron", "heron, grey", "Grey heron"]
+  words: List<Text> = ["grey", "heron", "heron, grey", "Grey heron", "grey\r\nheron"]
   for _ in 0..rng.below(4) { body.add(filler(edit rng) + words[rng.below(words.size)]) }
   hit = only_hit(body, "grey heron")
   if hit.closeness is not :scattered {

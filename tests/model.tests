@@ -43,16 +43,20 @@ fn best_first(group: [(Ranked, Int)]) -> List<Ranked> {
 fn closeness(texts: [Text], words: [Str]) -> Closeness {
   if words.is_empty() { return :scattered }
   phrase = words.join(" ")
-  if texts.any(text => text.contains(phrase)) { return :phrase }
+  var best = Closeness.scattered
   for text in texts {
     for start in 0..text.size {
       stretch = text.bytes[start..].first_items(phrase.size + 60)
-      if words.all(word => stretch.contains(word)) { return :nearby }
+      if not words.all(word => stretch.contains(word)) { continue }
+      if single_spaced(stretch).contains(phrase) { return :phrase }
+      best = :nearby
     }
   }
 
-  :scattered
+  best
 }
+
+fn single_spaced(text: [u8]) -> List<u8> { text.words().list().join(" ") }
 
 fn random_text(edit rng: random.Rng, max_letters: Int) -> Text {
   var text = ""

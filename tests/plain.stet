@@ -12,7 +12,7 @@ pub fn search(windows: [Window], typed: Str) -> List<Hit> {
   folded = unicode.fold_simple(typed)
   typed_words = unicode.words(folded)
   words = Set.of(typed_words.map(word => "{word}")).keys()
-  hits = windows.filter_map(window => hit(window, words, typed_words.join(" ")))
+  hits = windows.filter_map(window => hit(window, words, typed_words))
   hits.sorted_by(hit => {
     title = unicode.fold_simple(hit.title.text)
     in_title = words.filter(word => title.contains(word))
@@ -20,7 +20,7 @@ pub fn search(windows: [Window], typed: Str) -> List<Hit> {
   })
 }
 
-fn hit(window: Window, words: [Text], phrase: Str) -> Hit? {
+fn hit(window: Window, words: [Text], phrase: [Str]) -> Hit? {
   title = unicode.fold_simple(window.title)
   body = unicode.fold_simple(window.body)
   if not words.all(word => title.contains(word) or body.contains(word)) { return none }
@@ -38,10 +38,35 @@ fn hit(window: Window, words: [Text], phrase: Str) -> Hit? {
   }
 }
 
-fn best_passage(text: Str, words: [Text], phrase: Str) -> Passage? {
-  cluster = try first_cluster(text, words, phrase.size + 60)
-  start = text.bytes.find_bytes(phrase) else return Passage { span: cluster, closeness: :nearby }
-  Passage { span: Span { start, end: start + phrase.size }, closeness: :phrase }
+fn best_passage(text: Str, words: [Text], phrase: [Str]) -> Passage? {
+  reach = phrase.join(" ").size + 60
+  if first_phrase(text, phrase, reach) is some(span) { return Passage { span, closeness: :phrase } }
+  Passage { span: try first_cluster(text, words, reach), closeness: :nearby }
+}
+
+fn first_phrase(text: Str, phrase: [Str], reach: Int) -> Span? {
+  var from = 0
+  loop {
+    start = from + try text.bytes[from..].find_bytes(try phrase.first())
+    stretch = text[start..].first_bytes(reach)
+    if after_phrase(stretch, phrase) is some(rest) {
+      return Span { start, end: start + stretch.size - rest.size }
+    }
+
+    from = start + 1
+  }
+}
+
+// Returns the rest of a text that starts with the phrase.
+fn after_phrase(text: Str, phrase: [Str]) -> Str? {
+  var rest = try text.strip_prefix(phrase[0])
+  for word in phrase[1..] {
+    (gap, next) = unicode.split_prefix_where(rest, character => character.is_space())
+    if gap.is_empty() { return none }
+    rest = try next.strip_prefix(word)
+  }
+
+  rest
 }
 
 fn first_cluster(text: Str, words: [Text], reach: Int) -> Span? {
