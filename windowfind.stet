@@ -287,7 +287,7 @@ pub fn Finder.search(self, typed: Str) -> List<Hit> {
 
     window = @windows[slot] else continue  // Short words don't rule out a vacant slot.
     proof judges_by_typed_words(window, query, words)
-    if window.score(slot, query, edit starts) is some(scored) { found.push(scored) }
+    if window.score(slot, query, typed_words, edit starts) is some(scored) { found.push(scored) }
   }
 
   proof index_has_fragments(self, typed_words)
@@ -305,8 +305,8 @@ fn Scored.rank(self, word_count: Size) -> (Bool, Int, Int, Int) {
 }
 
 // Checks a candidate against its text, and returns none if it lacks a word.
-fn Window.score(self, slot: Size, query: Query, edit starts: [Int]) -> Scored? {
-  proved require starts.size == query.words.size
+fn Window.score(self, slot: Size, query: Query, typed: [Text], edit starts: [Int]) -> Scored? {
+  proved require starts.size == query.words.size and every word in typed { folding.is_word(word) }
   claim (result is not none) == @has_all(query.texts())
   claim if result is some(Scored { hit, title_chars }) {
     @is_shown_by(hit, query.texts())
@@ -321,7 +321,7 @@ fn Window.score(self, slot: Size, query: Query, edit starts: [Int]) -> Scored? {
   proof queries.close_words_are_there(@body.folded_bytes(), query.typed)
   anchor = query.anchor_in(@body)
   passage = query.best_passage(@body, anchor, edit starts)
-  focus = passage?.span else try @telling_word(query, anchor)
+  var focus = passage?.span else try @telling_word(query, anchor)
   prove is_telling(focus, @body, query.words) by {
     if passage is not none {
       prove queries.has_inside(@body.folded_bytes(), query.words[0].bytes(), focus.start, focus.end)
@@ -333,6 +333,10 @@ fn Window.score(self, slot: Size, query: Query, edit starts: [Int]) -> Scored? {
     (0, 0)
   } else {
     @count_in_title(query.words)
+  }
+
+  if passage is none and title_words > 0 {
+    focus = @passage_of_other_words(query, typed) else focus
   }
 
   in_body = passage?.closeness else :scattered
@@ -368,8 +372,24 @@ fn Window.count_in_title(self, words: [Term]) -> (Size, Int) {
   (count, chars)
 }
 
-// Chooses what to show of a body that has no passage with every word, or returns none if the window
-// lacks a word. One that the title doesn't show tells the user most, and then a long one does.
+// Returns the body's best passage for just those typed words that the title lacks.
+fn Window.passage_of_other_words(self, query: Query, typed: [Text]) -> Span? {
+  proved require every word in typed { folding.is_word(word) }
+  claim if result is some(span) { is_telling(span, @body, query.words) }
+
+  in_title =
+    query.words.filter_map(word => if @title.find(word) is none { none } else { word.text() })
+  others = typed.filter(word => not in_title.has(word))
+  if others.size < 2 { return none }  // `telling_word` has found a lone word already.
+
+  narrowed = Query.new(others)
+  var starts = List.filled(narrowed.words.size, 0)
+  narrowed.best_passage(@body, narrowed.anchor_in(@body), edit starts)?.span
+}
+
+// Chooses a word to show of a body that has no passage with every word, or returns none if the
+// window lacks a word. One that the title doesn't show tells the user most, and then a long one
+// does.
 fn Window.telling_word(self, query: Query, anchor: Span?) -> Span? {
   proved require query.is_anchor(anchor, @body)
   claim (result is not none) == @has_all(query.texts())

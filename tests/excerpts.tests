@@ -59,3 +59,35 @@ test "an excerpt has the words as close together as the body does" (seed: u64) {
     expect only_hit(hit.excerpt.text, "grey heron").closeness == hit.closeness
   }
 }
+
+test "the words that the title lacks are shown together" {
+  var finder = Finder.new()
+  _ = finder.open("Mail", "heron{"-".repeat(100)}grey heron")
+  [hit] = finder.search("mail grey heron") else panic("the window has every word")
+  expect hit.closeness == :scattered and hit.title_words == 1 and hit.excerpt.start == 65
+  expect hit.excerpt.marked() == "…{"-".repeat(40)}[grey] [heron]"
+}
+
+// A | stands for 100 dashes, and the dashes and ellipses are left out of what's shown.
+test "the title's words are set aside only if that gives a passage where there was none" {
+  (body, typed, shown) = each(
+    ("heron, grey|grey\nheron", "grey notes heron", "[grey] [heron]"),
+    ("heron|heron, grey", "notes grey heron", "[heron], [grey]"),
+    ("bora|bora bora", "bora notes bora", "[bora] [bora]"),
+    ("grey heron|heron notes grey", "notes grey heron", "[heron] [notes] [grey]"),
+    ("grey|heron", "notes grey heron", "[heron]"),
+    ("heron|grey{" ".repeat(62)}heron", "notes grey heron", "[heron]"),
+    ("heron|grey{" ".repeat(61)}heron of notes", "notes grey heron", "[grey] [heron] of [notes]"),
+  )
+
+  hit = only_hit(body.replace("|", "-".repeat(100)), typed)
+  expect hit.excerpt.marked().replace("-", "").replace("…", "") == shown
+}
+
+test "typing a word that's only in the title doesn't move the excerpt off a passage" (seed: u64) {
+  var rng = random.new(seed), body = "heron{filler(edit rng)}grey"
+  words: List<Text> = ["grey", "heron", "heron, grey", "Grey\n heron"]
+  for _ in 0..rng.below(4) { body.add(filler(edit rng) + words[rng.below(words.size)]) }
+  hit = only_hit(body, each("notes grey heron", "grey notes heron"))
+  expect hit.excerpt == only_hit(body, "grey heron").excerpt and hit.closeness == :scattered
+}

@@ -28,7 +28,13 @@ fn hit(window: Window, words: [Text], phrase: [Str]) -> Hit? {
   passage = best_passage(body, words, phrase)
   in_title = best_passage(title, words, phrase)?.closeness else :scattered
   in_body = passage?.closeness else :scattered
-  focus = passage?.span else telling_word(title, body, words)
+  of_others = best_passage(
+    body,
+    words.filter(word => not title.contains(word)),
+    phrase.filter(word => not title.contains(word)),
+  )
+
+  focus = passage?.span else of_others?.span else telling_word(title, body, words)
   Hit {
     window: window.id,
     title: cut(window.title, 0, window.title.size, words),
