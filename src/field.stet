@@ -9,7 +9,7 @@ import ./folding { drift, is_aligned, is_range, resizes_at }
 import ./fragments { Bucket, count_in }
 import ./marks { Mark, shows }
 import ./needle { Needle, is_first_match, lacks, padding }
-import ./sieve { Clues, Sieve }
+import ./sieve { Clues, Marks, Sieve }
 
 // Folding changes the size of a few characters, such as the ohm sign, and a Needle can't match
 // those. A text that has one is searched in a copy where they're folded already. A landmark says
@@ -37,19 +37,17 @@ pub data Span { start: Int, end: Int }
 
 // A folded word, made ready to be looked for in any field.
 pub type Term { pub readonly needle: Needle, clues: Clues }
-  claim every mark: Mark {
-    if @clues.has(mark) { shows(@needle.text, 0, sieve.overlap, mark) }
-  }
+  claim @clues.needed.are_shown(@needle.text, 0) and @clues.choices.is_empty()
 
 pub fn Term.new(text: Str) -> Term {
   require not text.is_empty()
   proved require folding.is_word(text)
   claim result.bytes() == text.bytes
 
-  var clues = Clues.new()
+  var needed = Marks.new()
   start = folding.whole_chars(text, sieve.overlap)
-  clues.add(start)
-  Term { needle: Needle.new(text), clues }
+  needed.add(start)
+  Term { needle: Needle.new(text), clues: Clues { needed } }
 }
 
 pub inline fn Term.text(self) -> Str { @needle.text }

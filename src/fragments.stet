@@ -1,11 +1,13 @@
 // A fragment is three consecutive characters, whatever their case. It's known by its hash, which is
 // the number of a bucket. Fragments that share a bucket can only add to the text that gets checked.
+// All whitespace is hashed as a space, so a line break doesn't change a phrase's fragments.
 part proofs/fragments
 
 import masks
 import unicode
 import cpu/simd512
 import ./folding { fold_point, is_aligned, is_range, is_word }
+import ./whitespace
 
 const fragment_chars = 3
 pub const long_fragment_chars = fragment_chars + 1
@@ -20,7 +22,14 @@ const short_codes: List<u16> = List.filled_by(0x800, number => {
   folded_code(Char.of(u32(number)) else panic("the surrogates come later"))
 })
 
-fn folded_code(character: Char) -> u16 { u16.wrap(Int(unicode.fold_char(character))) }
+fn folded_code(character: Char) -> u16 {
+  folded = unicode.fold_char(character)
+  if folded.is_space() { ' ' } else { u16.wrap(Int(folded)) }
+}
+
+inline fn ascii_code(byte: u8) -> u8 {
+  if byte is '\t'..='\r' { ' ' } else { byte.lower_ascii() }
+}
 
 // What a character adds to a hash, which is the same in either case.
 inline fn code_of(character: Char) -> u16 {
@@ -189,13 +198,13 @@ inline fn read_codes(
       spec earlier = all
       bytes = text.bytes[at..at + 64]
       edit codes = all[count..count + 64]
-      for lane in 0..64 { codes[lane] = u16(bytes[lane].lower_ascii()) }
+      for lane in 0..64 { codes[lane] = u16(ascii_code(bytes[lane])) }
       others = masks.bitmask_x64(lane => bytes[lane] >= 0x80)
       letters = masks.bitmask_x64(lane => bytes[lane].is_letter())
       if letters != 0 { scripts |= script_of('a') }
 
       spec ascii = min(masks.first_set_bit(others), size - at)
-      prove every lane in 0..ascii { all[count + lane] == text[at + lane].lower_ascii() }
+      prove every lane in 0..ascii { all[count + lane] == ascii_code(text[at + lane]) }
 
       prove all[..count] == earlier[..count]
       prove has_read(

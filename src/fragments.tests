@@ -1,6 +1,7 @@
 import random
 
-const letters: List<Char> = "abcXYZ@[`\{ \u{7f}\u{80}ÉΣ\u{212a}日𐐀".char_list()
+const letters: List<Char> =
+  "abcXYZ@[`\{ \u{8}\t\u{b}\r\u{e}\u{7f}\u{80}\u{a0}\u{3000}ÉΣ\u{212a}日𐐀".char_list()
 
 test "a Reader gives the buckets that a plain loop does, however the text is cut" (seed: u64) {
   var rng = random.new(seed), expected = List<Bucket>(), found = List<Bucket>()

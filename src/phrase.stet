@@ -3,7 +3,7 @@
 import ./field as fields { Field, Span }
 import ./folding { is_word }
 import ./needle { Needle }
-import ./sieve { Clues }
+import ./sieve { Clues, Marks }
 import ./whitespace { is_blank }
 
 // A phrase, or a stretch with its words nearby, may take this many bytes more than the words do
@@ -29,15 +29,35 @@ pub spec fn Phrase.texts(self) -> [[u8]] { @words.map(word => word.text.bytes) }
 pub fn Phrase.new(typed: [Text]) -> Phrase {
   proved require typed.size > 0 and every word in typed { is_word(word) }
 
-  var words = List<Needle>(), clues = Clues.new(), start = 0
-  words.reserve(typed.size)
-  for word in typed {
-    words.push(Needle.new(word))
-    clues.add(word.first_bytes(sieve.overlap - slack - start))
-    start += word.size + 1
+  Phrase {
+    words: typed.map(word => Needle.new(word)),
+    size: typed.sum(word => word.size + 1) - 1,
+    clues: clues_of(typed),
+  }
+}
+
+// Only the start of a long phrase gives clues, since they have to lie within the sieve's overlap
+// however it's spaced.
+fn clues_of(typed: [Text]) -> Clues {
+  var clues = Clues { needed: Marks.new() }, room = sieve.overlap - slack
+  for done, word in typed {
+    piece = word.first_bytes(room)
+    if piece.is_empty() { break }
+    clues.needed.add(piece)
+    if done > 0 { clues.choices.push(marks_of_gap(typed[done - 1], piece)) }
+    room -= word.size + 1
   }
 
-  Phrase { words, size: start - 1, clues }
+  clues
+}
+
+// Returns the marks of two words with one whitespace character between them, and with several.
+fn marks_of_gap(before: Str, after: Str) -> (Marks, Marks) {
+  var narrow = Marks.new(), wide = Marks.new()
+  narrow.add("{before} {after}")
+  wide.add("{before}  ")
+  wide.add("  {after}")
+  (narrow, wide)
 }
 
 // The most bytes that a match may take.

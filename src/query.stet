@@ -9,7 +9,7 @@ import ./fragments { codes_of }
 import ./marks { Mark, has_mark }
 import ./needle { is_first_match, lacks }
 import ./phrase as phrases { Phrase, is_phrase }
-import ./sieve { Clues }
+import ./sieve { Clues, Marks }
 
 // How close together a text has all of a query's words, best first.
 pub type Closeness = phrase | nearby | scattered
@@ -67,7 +67,7 @@ pub type Query {
   claim is_permutation(texts_of(@words), without_repeats(@typed))
   claim (@phrase is none) == (@typed.size == 0)
   claim if @phrase is some(phrase) { phrase.texts() == @typed }
-  claim are_clues_of(@cluster_clues, @typed)
+  claim are_marks_of(@cluster_clues.needed, @typed) and @cluster_clues.choices.is_empty()
 
 pub spec fn Query.texts(self) -> [[u8]] { texts_of(@words) }
 
@@ -94,7 +94,12 @@ pub fn Query.new(typed_words: [Text]) -> Query {
   claim result.typed == typed_words
 
   if typed_words.is_empty() {
-    return Query { words: [], phrase: none, cluster_clues: Clues.new(), typed: proof_only([]) }
+    return Query {
+      words: [],
+      phrase: none,
+      cluster_clues: Clues { needed: Marks.new() },
+      typed: proof_only([]),
+    }
   }
 
   var seen = Set<Str>(), longest_first = List<Str>()
@@ -110,15 +115,20 @@ pub fn Query.new(typed_words: [Text]) -> Query {
   longest_first.sort_by(word => -word.size)
   words = longest_first.map(word => Term.new(word))
   proof terms_keep_words(words, longest_first, unsorted, without_repeats(typed_words))
-  var cluster_clues = Clues.new()
+  var needed = Marks.new()
   for word in longest_first {
-    invariant are_clues_of(cluster_clues, typed_words)
+    invariant are_marks_of(needed, typed_words)
 
     prove unsorted.has(word) and typed_words.has(word)
-    cluster_clues.add(word)
+    needed.add(word)
   }
 
-  Query { words, phrase: Phrase.new(typed_words), cluster_clues, typed: proof_only(typed_words) }
+  Query {
+    words,
+    phrase: Phrase.new(typed_words),
+    cluster_clues: Clues { needed },
+    typed: proof_only(typed_words),
+  }
 }
 
 // Returns the first place of the longest word, which any passage has to reach.

@@ -53,27 +53,31 @@ pub spec fn Sieve.is_in_step(self) -> Bool {
   is_utf8(@text) and (@chunks.is_empty() or is_built_for(@chunks, @grid, @text))
 }
 
-// What a block has to have. Past this many buckets, more would rule out little else.
-const max_clues = 24
+// Past this many buckets, more would rule out little else.
+const max_buckets = 24
 
-pub type Clues { buckets: [Bucket; max_clues] = [0; max_clues], count: Size = 0, scripts: u64 = 0 }
-  where count <= max_clues
+// The buckets and scripts of some text.
+pub type Marks {
+  buckets: [Bucket; max_buckets] = [0; max_buckets],
+  count: Size = 0,
+  scripts: u64 = 0,
+} where count <= max_buckets
 
-pub spec fn Clues.has(self, mark: Mark) -> Bool {
+pub spec fn Marks.has(self, mark: Mark) -> Bool {
   match mark {
     :bucket(bucket) => @buckets[..@count].has(bucket)
     :script(bit) => has_bit(@scripts, bit)
   }
 }
 
-pub fn Clues.new() -> Clues {
+pub fn Marks.new() -> Marks {
   claim every mark: Mark { not result.has(mark) }
 
-  Clues {}
+  Marks {}
 }
 
 // Adds a text that has to lie within `overlap` of the start of a match.
-pub fn Clues.add(edit self, text: Str) {
+pub fn Marks.add(edit self, text: Str) {
   claim every mark: Mark {
     if @has(mark) { (old self).has(mark) or has_mark(codes_of(text), mark) }
   }
@@ -91,16 +95,31 @@ pub fn Clues.add(edit self, text: Str) {
   }
 }
 
-inline fn Clues.add_bucket(edit self, bucket: Bucket) {
+inline fn Marks.add_bucket(edit self, bucket: Bucket) {
   claim every other: Bucket {
     if @has(:bucket(other)) { other == bucket or (old self).has(:bucket(other)) }
   }
 
   claim @scripts == old @scripts
 
-  if @count < max_clues {
+  if @count < max_buckets {
     @buckets[@count] = bucket
     @count += 1
+  }
+}
+
+// What a block has to have: the marks that are `needed`, and one side of each choice.
+pub data Clues { needed: Marks, choices: List<(Marks, Marks)> = [] }
+
+// The text has these within `overlap` of `at`.
+pub spec fn Clues.are_shown(self, text: [u8], at: Int) -> Bool {
+  @needed.are_shown(text, at)
+    and every choice in @choices { choice.0.are_shown(text, at) or choice.1.are_shown(text, at) }
+}
+
+pub spec fn Marks.are_shown(self, text: [u8], at: Int) -> Bool {
+  every mark: Mark {
+    if @has(mark) { shows(text, at, at + overlap, mark) }
   }
 }
 
@@ -657,15 +676,29 @@ inline fn Chunk.passing_blocks(self, grid: Grid, clues: Clues) -> u64 {
     if @passes(grid, block, clues) { has_bit(result, block) }
   }
 
-  if clues.scripts & ~@scripts != 0 {
-    spec lacking = masks.first_set_bit(clues.scripts & ~@scripts)
-    prove clues.has(:script(masks.Lane64(lacking))) and not has_bit(@scripts, lacking)
+  var blocks = @blocks_with(grid, clues.needed)
+  for (one, other) in clues.choices {
+    if blocks == 0 { break }
+    blocks &= @blocks_with(grid, one) | @blocks_with(grid, other)
+  }
+
+  blocks
+}
+
+inline fn Chunk.blocks_with(self, grid: Grid, wanted: Marks) -> u64 {
+  claim every block in 0..blocks_in_chunk {
+    if @has_all(grid, block, wanted) { has_bit(result, block) }
+  }
+
+  if wanted.scripts & ~@scripts != 0 {
+    spec lacking = masks.first_set_bit(wanted.scripts & ~@scripts)
+    prove wanted.has(:script(masks.Lane64(lacking))) and not has_bit(@scripts, lacking)
     return 0
   }
 
   var blocks = u64.max_value()
-  for bucket in clues.buckets[..clues.count] {
-    prove clues.has(:bucket(bucket))
+  for bucket in wanted.buckets[..wanted.count] {
+    prove wanted.has(:bucket(bucket))
     blocks &= grid.get(bucket, @column)
   }
 

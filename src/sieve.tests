@@ -74,8 +74,9 @@ test "a new sieve counts just the fragments that a plain loop finds" {
 }
 
 fn offered(sieve: Sieve, text: Str, wanted: Str) -> Int {
-  var clues = Clues.new(), total = 0
-  clues.add(wanted)
+  var needed = Marks.new(), total = 0
+  needed.add(wanted)
+  clues = Clues { needed }
   for (start, end) in sieve.ranges(clues, 0, text.size) { total += end - start }
   total
 }

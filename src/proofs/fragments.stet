@@ -1,7 +1,13 @@
 // What a text's fragments are, and how an edit changes them.
 part of fragments
 
-pub spec fn code_of_point(point: Int) -> u16 { u16(fold_point(point).floor_mod(0x1_0000)) }
+pub spec fn code_of_point(point: Int) -> u16 {
+  if whitespace.is_space(fold_point(point)) {
+    ' '
+  } else {
+    u16(fold_point(point).floor_mod(0x1_0000))
+  }
+}
 
 // What each character of a text adds to a hash.
 pub spec fn codes_of(text: [u8]) -> [u16] {
@@ -234,7 +240,7 @@ proof fn ascii_codes(text: [u8], start: Int, end: Int) {
   decreases end - start
   claim text.is_boundary(end) and codes_of(text[start..end]).size == end - start
   claim every at in 0..end - start {
-    codes_of(text[start..end])[at] == text[start + at].lower_ascii()
+    codes_of(text[start..end])[at] == ascii_code(text[start + at])
   }
 
   if start < end {

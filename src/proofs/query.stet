@@ -7,9 +7,9 @@ pub spec fn is_passage(span: Span, text: [u8], words: [[u8]]) -> Bool {
     and has_all_inside(text, words, span.start, span.end)
 }
 
-spec fn are_clues_of(clues: Clues, words: [[u8]]) -> Bool {
+spec fn are_marks_of(wanted: Marks, words: [[u8]]) -> Bool {
   every mark: Mark {
-    if clues.has(mark) {
+    if wanted.has(mark) {
       any word in words { has_mark(codes_of(word), mark) }
     }
   }

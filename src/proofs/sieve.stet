@@ -746,8 +746,14 @@ proof fn leaves_hole(
 // Offering blocks.
 
 spec fn Chunk.passes(self, grid: Grid, block: Int, clues: Clues) -> Bool {
+  @has_all(grid, block, clues.needed) and every choice in clues.choices {
+    @has_all(grid, block, choice.0) or @has_all(grid, block, choice.1)
+  }
+}
+
+spec fn Chunk.has_all(self, grid: Grid, block: Int, wanted: Marks) -> Bool {
   every mark: Mark {
-    if clues.has(mark) { @has(grid, block, mark) }
+    if wanted.has(mark) { @has(grid, block, mark) }
   }
 }
 
@@ -805,10 +811,7 @@ proof fn run_comes_next(
 // The sieve offers each place where the text has all of the clues within the overlap.
 pub proof fn offers_what_shows(sieve: Sieve, clues: Clues, at: Int) {
   require sieve.is_in_step(), folding.starts_char(sieve.text, at)
-  require every mark: Mark {
-    if clues.has(mark) { shows(sieve.text, at, at + overlap, mark) }
-  }
-
+  require clues.are_shown(sieve.text, at)
   claim sieve.offers(clues, at)
 
   if sieve.chunks.size > 0 {
