@@ -22,9 +22,10 @@ const short_codes: List<u16> = List.filled_by(0x800, number => {
   folded_code(Char.of(u32(number)) else panic("the surrogates come later"))
 })
 
+// No whitespace comes after U+3000, which saves Chinese text the slower test.
 fn folded_code(character: Char) -> u16 {
   folded = unicode.fold_char(character)
-  if folded.is_space() { ' ' } else { u16.wrap(Int(folded)) }
+  if folded <= '\u{3000}' and folded.is_space() { ' ' } else { u16.wrap(Int(folded)) }
 }
 
 inline fn ascii_code(byte: u8) -> u8 {

@@ -134,6 +134,12 @@ pub inline fn Needle.find(self, text: Str, from: Size, end: Size) -> Int? {
   if @is_exact { candidate } else { @confirm(text, candidate, end) }
 }
 
+// Whether there's a match at just this place, in the same kind of text as `find` takes.
+pub inline fn Needle.is_at(self, text: Str, at: Size) -> Bool {
+  @has_head(text.bytes[at..at + head_size])
+    and (@is_exact or @confirm(text, at, at + @text.size) is not none)
+}
+
 // Returns the first match from a candidate on. Twice the needle's size is checked at once, so that
 // a long one still takes linear time.
 fn Needle.confirm(self, text: Str, candidate: Size, end: Size) -> Int? {
@@ -212,6 +218,17 @@ simd fn Needle.first_candidate(self, bytes: [u8], from: Size, last: Int) -> Int?
   }
 
   none
+}
+
+// Returns a bit for each of the 64 places from `at` that has the first and last probes.
+pub inline fn Needle.likely_places(self, bytes: [u8], at: Size) -> u64 {
+  stretch = bytes[at..at + padding]
+  (first, last) = (@probes[0], @probes[3])
+  masks.bitmask_x64(lane => {
+    ((stretch[first + lane] ^ @head[first]) & @fixed[first])
+        | ((stretch[last + lane] ^ @head[last]) & @fixed[last])
+      == 0
+  })
 }
 
 inline fn Needle.has_head(self, bytes: [u8]) -> Bool {

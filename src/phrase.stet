@@ -1,5 +1,7 @@
 // Finds a query's words in the typed order, with only whitespace between them. Places are those of
 // a field's searched text.
+import masks
+import cpu/simd512
 import ./field as fields { Field, Span }
 import ./folding { is_word }
 import ./needle { Needle }
@@ -27,7 +29,7 @@ pub type Phrase { words: List<Needle>, pub readonly size: Size, clues: Clues }
 pub spec fn Phrase.texts(self) -> [[u8]] { @words.map(word => word.text.bytes) }
 
 pub fn Phrase.new(typed: [Text]) -> Phrase {
-  proved require typed.size > 0 and every word in typed { is_word(word) }
+  proved require typed.size >= 2 and every word in typed { is_word(word) }
 
   Phrase {
     words: typed.map(word => Needle.new(word)),
@@ -43,8 +45,12 @@ fn clues_of(typed: [Text]) -> Clues {
   for done, word in typed {
     piece = word.first_bytes(room)
     if piece.is_empty() { break }
-    clues.needed.add(piece)
-    if done > 0 { clues.choices.push(marks_of_gap(typed[done - 1], piece)) }
+    if done == 0 {
+      clues.needed.add(piece)
+    } else {
+      clues.choices.push(marks_of_gap(typed[done - 1], piece))
+    }
+
     room -= word.size + 1
   }
 
@@ -68,18 +74,51 @@ pub fn Phrase.find(self, field: Field, from: Size) -> Span? {
   searched = field.searched()
   size = field.searched_size()
   for (start, end) in field.sieve.ranges(@clues, from, size) {
-    last = min(end - 1, size - @size)
-    var next = start
-    while next <= last and @words[0].find(searched, next, last + @words[0].text.size) is some(at) {
-      if @end_of_match(searched, at, min(at + @reach(), size)) is some(match_end) {
-        return Span { start: at, end: match_end }
-      }
-
-      next = at + 1
-    }
+    return @first_match(searched, size, start, min(end - 1, size - @size)) else continue
   }
 
   none
+}
+
+// Returns the first match that starts from `from` to `last`, in a padded text of `size` bytes.
+simd fn Phrase.first_match(self, text: Str, size: Size, from: Size, last: Int) -> Span? {
+  simd512.enable()
+  var at = from
+  while at <= last {
+    // The first two words rule out most of the text, and their probes stay in registers.
+    while at <= last and likely_places(@words[..2], text.bytes, at) == 0 { at += 64 }
+    if at > last { break }
+    var places = likely_places(@words, text.bytes, at)
+    while places != 0 {
+      start = at + masks.first_set_bit(places)
+      if start > last { return none }
+      if @end_of_match(text, start, min(start + @reach(), size)) is some(end) {
+        return Span { start, end }
+      }
+
+      places = masks.clear_first_set_bit(places)
+    }
+
+    at += 64
+  }
+
+  none
+}
+
+// Returns a bit for each of the 64 places from `start` where a match could start. They're followed
+// side by side for as long as their gaps are of one byte, and one with a wider gap is let through.
+inline fn likely_places(words: [Needle], bytes: [u8], start: Size) -> u64 {
+  var narrow = words[0].likely_places(bytes, start), wide: u64 = 0
+  var gap = start + words[0].text.size
+  for word in words[1..] {
+    narrow &= whitespace.likely_places(bytes, gap)
+    wide |= narrow & whitespace.likely_places(bytes, gap + 1)
+    narrow &= word.likely_places(bytes, gap + 1)
+    if narrow == 0 { break }
+    gap += 1 + word.text.size
+  }
+
+  narrow | wide
 }
 
 // Returns where a match that starts at `start` ends, if there's one that's over by `limit`.
@@ -92,7 +131,7 @@ fn Phrase.end_of_match(self, text: Str, start: Size, limit: Int) -> Size? {
       at = next
     }
 
-    _ = try word.find(text, at, at + word.text.size)
+    if not word.is_at(text, at) { return none }
     at += word.text.size
   }
 

@@ -57,7 +57,7 @@ pub fn words_of(typed: Str) -> List<Text> {
 }
 
 // `words` has no repeats, and the longest come first, since they're likeliest to be rare. There's a
-// `phrase` unless there are no words.
+// `phrase` if two or more words were typed.
 pub type Query {
   pub readonly words: List<Term>,
   phrase: Phrase?,
@@ -65,7 +65,7 @@ pub type Query {
   pub readonly typed: ProofOnly<List<List<u8>>>,
 }
   claim is_permutation(texts_of(@words), without_repeats(@typed))
-  claim (@phrase is none) == (@typed.size == 0)
+  claim (@phrase is none) == (@typed.size < 2)
   claim if @phrase is some(phrase) { phrase.texts() == @typed }
   claim are_marks_of(@cluster_clues.needed, @typed) and @cluster_clues.choices.is_empty()
 
@@ -93,15 +93,6 @@ pub fn Query.new(typed_words: [Text]) -> Query {
   proved require every word in typed_words { is_word(word) }
   claim result.typed == typed_words
 
-  if typed_words.is_empty() {
-    return Query {
-      words: [],
-      phrase: none,
-      cluster_clues: Clues { needed: Marks.new() },
-      typed: proof_only([]),
-    }
-  }
-
   var seen = Set<Str>(), longest_first = List<Str>()
   for done, word in typed_words {
     invariant longest_first == without_repeats(typed_words[..done])
@@ -125,7 +116,7 @@ pub fn Query.new(typed_words: [Text]) -> Query {
 
   Query {
     words,
-    phrase: Phrase.new(typed_words),
+    phrase: if typed_words.size < 2 { none } else { Phrase.new(typed_words) },
     cluster_clues: Clues { needed },
     typed: proof_only(typed_words),
   }
@@ -152,13 +143,9 @@ pub fn Query.best_passage(self, field: Field, anchor: Span?, edit starts: [Int])
   proof has_typed_words(self)
   proof folding.folds_each_char(field.bytes())
   proof close_words_are_there(text, @typed)
-  phrase = try @phrase
   longest = try anchor
+  phrase = @phrase else return Passage { span: longest, closeness: :phrase }
   reach = phrase.reach()
-  if longest.end - longest.start == phrase.size {
-    return Passage { span: longest, closeness: :phrase }
-  }
-
   from = max(longest.end - reach, 0)
   prove every at in 0..from { not is_cluster(text, @typed, at, reach) } by {
     prove not has_inside(text, @words[0].bytes(), at, at + reach)
