@@ -1,6 +1,6 @@
 // Laws about several calls. This file is only here for its proofs.
 import unicode { folded }
-import ./src/phrase { is_phrase }
+import ./src/phrase { has_phrase_at }
 import ./windowfind { Closeness, Finder, Hit, WindowId }
 
 // A window is found just when the text that it lends out has every word, in any case.
@@ -52,9 +52,7 @@ spec fn has_phrase(finder: Finder, id: WindowId, words: [[u8]]) -> Bool {
 }
 
 spec fn spells_out(text: [u8], words: [[u8]]) -> Bool {
-  any start in 0..text.size {
-    any end in start..start + words.join(" ").size + 61 { is_phrase(text, words, start, end) }
-  }
+  any start in 0..text.size { has_phrase_at(text, words, start) }
 }
 
 spec fn has_all(text: [u8], words: [[u8]]) -> Bool {

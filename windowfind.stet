@@ -279,6 +279,7 @@ pub fn Finder.search(self, typed: Str) -> List<Hit> {
   slots = @index.candidates(typed_words)
   for done, slot in slots {
     invariant every scored in found { @is_true_hit(scored.hit, words) }
+    invariant every scored in found { scored.is_fair(query.words.size, words) }
     invariant every earlier in slots[..done] { @is_accounted_for(earlier, words, found) }
     invariant every scored in found { done > 0 and scored.hit.window.slot <= slots[done - 1] }
     invariant every later, scored in found {
@@ -293,6 +294,14 @@ pub fn Finder.search(self, typed: Str) -> List<Hit> {
   proof index_has_fragments(self, typed_words)
   prove every slot in 0..@windows.size { @is_accounted_for(slot, words, found) }
   found.sort_by(scored => scored.rank(query.words.size))
+  hits_of(found)
+}
+
+// Unlike `map`, this doesn't copy the snippets.
+fn hits_of(take found: List<Scored>) -> List<Hit> {
+  claim result.size == old found.size
+    and every at, scored in old found { identical(result[at], scored.hit) }
+
   var hits = List<Hit>()
   hits.reserve(found.size)
   for scored in take found { hits.push(take scored.hit) }
@@ -306,7 +315,7 @@ fn Scored.rank(self, word_count: Size) -> (Bool, Int, Int, Int) {
 
 // Checks a candidate against its text, and returns none if it lacks a word.
 fn Window.score(self, slot: Size, query: Query, typed: [Text], edit starts: [Int]) -> Scored? {
-  proved require starts.size == query.words.size and every word in typed { folding.is_word(word) }
+  proved require starts.size == query.words.size and query.typed == typed
   claim (result is not none) == @has_all(query.texts())
   claim if result is some(Scored { hit, title_chars }) {
     @is_shown_by(hit, query.texts())
@@ -374,7 +383,7 @@ fn Window.count_in_title(self, words: [Term]) -> (Size, Int) {
 
 // Returns the body's best passage for just those typed words that the title lacks.
 fn Window.passage_of_other_words(self, query: Query, typed: [Text]) -> Span? {
-  proved require every word in typed { folding.is_word(word) }
+  proved require query.typed == typed
   claim if result is some(span) { is_telling(span, @body, query.words) }
 
   in_title =
@@ -382,9 +391,13 @@ fn Window.passage_of_other_words(self, query: Query, typed: [Text]) -> Span? {
   others = typed.filter(word => not in_title.has(word))
   if others.size < 2 { return none }  // `telling_word` has found a lone word already.
 
+  proof queries.has_typed_words(query)
   narrowed = Query.new(others)
   var starts = List.filled(narrowed.words.size, 0)
-  narrowed.best_passage(@body, narrowed.anchor_in(@body), edit starts)?.span
+  passage = try narrowed.best_passage(@body, narrowed.anchor_in(@body), edit starts)
+  prove typed.has(others[0]) and query.texts().has(others[0])
+  prove queries.has_inside(@body.folded_bytes(), others[0], passage.span.start, passage.span.end)
+  passage.span
 }
 
 // Chooses a word to show of a body that has no passage with every word, or returns none if the

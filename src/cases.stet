@@ -5,6 +5,7 @@ import masks
 import unicode
 import cpu/simd512
 import ./folding { fold_point, resizes_at, width_of }
+import ./whitespace { is_space }
 
 // Only the first two planes of Unicode have characters with a case.
 const cased_limit = 0x2_0000

@@ -136,6 +136,11 @@ pub inline fn Needle.find(self, text: Str, from: Size, end: Size) -> Int? {
 
 // Whether there's a match at just this place, in the same kind of text as `find` takes.
 pub inline fn Needle.is_at(self, text: Str, at: Size) -> Bool {
+  proved require is_aligned(text)
+  claim result == appears_at(folded(text), @text, at)
+
+  proof matches_are_candidates(self, text)
+  proof if @is_exact and @is_candidate(text, at) { candidate_is_match(self, text, at) }
   @has_head(text.bytes[at..at + head_size])
     and (@is_exact or @confirm(text, at, at + @text.size) is not none)
 }
@@ -222,6 +227,10 @@ simd fn Needle.first_candidate(self, bytes: [u8], from: Size, last: Int) -> Int?
 
 // Returns a bit for each of the 64 places from `at` that has the first and last probes.
 pub inline fn Needle.likely_places(self, bytes: [u8], at: Size) -> u64 {
+  claim every lane in 0..64 {
+    if @is_candidate(bytes, at + lane) { has_bit(result, lane) }
+  }
+
   stretch = bytes[at..at + padding]
   (first, last) = (@probes[0], @probes[3])
   masks.bitmask_x64(lane => {

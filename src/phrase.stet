@@ -1,54 +1,100 @@
 // Finds a query's words in the typed order, with only whitespace between them. Places are those of
 // a field's searched text.
+part proofs/phrase
+
 import masks
+import unicode { folded }
 import cpu/simd512
+import ./buffer
+import ./cases
 import ./field as fields { Field, Span }
-import ./folding { is_word }
+import ./folding { is_aligned, is_range, is_word }
+import ./fragments { codes_of }
+import ./marks { Mark, has_mark }
 import ./needle { Needle }
 import ./sieve { Clues, Marks }
-import ./whitespace { is_blank }
+import ./whitespace { has_space_at, run_end }
 
 // A phrase, or a stretch with its words nearby, may take this many bytes more than the words do
 // with single spaces.
 pub const slack = 60
 
-// The bytes start..end of a folded text are these words, with whitespace between each and the next.
-pub spec fn is_phrase(text: [u8], words: [[u8]], start: Int, end: Int) -> Bool {
-  last = words.last() else return false
-  last_start = end - last.size
-  if not appears_at(text, last, last_start) { return false }
-  if words.size == 1 { return start == last_start }
-  any gap in start..last_start {
-    is_phrase(text, words[..words.size - 1], start, gap) and is_blank(text, gap, last_start)
-  }
+// From `start` on, a folded text has these words with only whitespace between each and the next.
+// The 60 bytes are those that README.md promises, so a change to `slack` alone breaks the proof.
+pub spec fn has_phrase_at(text: [u8], words: [[u8]], start: Int) -> Bool {
+  words.size > 0
+    and (every number in 0..words.size { has_word(text, words, start, number) })
+    and phrase_end(text, words, start) - start <= words.join(" ").size + 60
+}
+
+pub spec fn has_word(text: [u8], words: [[u8]], start: Int, number: Int) -> Bool {
+  0 <= number < words.size
+    and appears_at(text, words[number], word_start(text, words, start, number))
+    and (number == 0 or has_space_at(text, word_end(text, words, start, number - 1)))
+}
+
+// Each word after the first starts where the whitespace after the one before it ends.
+pub spec fn word_start(text: [u8], words: [[u8]], start: Int, number: Int) -> Int {
+  if not 0 < number <= words.size { return start }
+  run_end(text, word_start(text, words, start, number - 1) + words[number - 1].size)
+}
+
+pub spec fn word_end(text: [u8], words: [[u8]], start: Int, number: Int) -> Int {
+  if not 0 <= number < words.size { return start }
+  word_start(text, words, start, number) + words[number].size
+}
+
+pub spec fn phrase_end(text: [u8], words: [[u8]], start: Int) -> Int {
+  word_end(text, words, start, words.size - 1)
+}
+
+// `found` is the first phrase from `from` on. If there's none, none starts before `to`.
+pub spec fn is_first_phrase(found: Span?, text: [u8], words: [[u8]], from: Int, to: Int) -> Bool {
+  (every at in from..(found?.start else to) { not has_phrase_at(text, words, at) })
+    and if found is some(span) {
+      has_phrase_at(text, words, span.start) and span.end == phrase_end(text, words, span.start)
+    }
 }
 
 // `words` includes repeats, and `size` is what they take with single spaces.
-pub type Phrase { words: List<Needle>, pub readonly size: Size, clues: Clues }
+pub type Phrase { words: List<Needle>, size: Size, clues: Clues }
+  claim @words.size >= 2 and @size == texts_of(@words).join(" ").size
+  claim are_clues_of(@clues, texts_of(@words))
 
-pub spec fn Phrase.texts(self) -> [[u8]] { @words.map(word => word.text.bytes) }
+pub spec fn Phrase.texts(self) -> [[u8]] { texts_of(@words) }
 
 pub fn Phrase.new(typed: [Text]) -> Phrase {
   proved require typed.size >= 2 and every word in typed { is_word(word) }
+  claim result.texts() == typed
 
-  Phrase {
-    words: typed.map(word => Needle.new(word)),
-    size: typed.sum(word => word.size + 1) - 1,
-    clues: clues_of(typed),
-  }
+  words = typed.map(word => Needle.new(word))
+  prove texts_of(words) == typed
+  proof offsets_add_up(typed, typed.size)
+  Phrase { words, size: typed.sum(word => word.size + 1) - 1, clues: clues_of(typed) }
 }
 
 // Only the start of a long phrase gives clues, since they have to lie within the sieve's overlap
 // however it's spaced.
 fn clues_of(typed: [Text]) -> Clues {
+  proved require every word in typed { is_word(word) }
+  claim are_clues_of(result, typed)
+
   var clues = Clues { needed: Marks.new() }, room = sieve.overlap - slack
   for done, word in typed {
+    invariant are_clues_of(clues, typed) and room == sieve.overlap - slack - offset_of(typed, done)
+
     piece = word.first_bytes(room)
     if piece.is_empty() { break }
     if done == 0 {
-      clues.needed.add(piece)
+      var needed = Marks.new()
+      needed.add(piece)
+      proof start_is_clue(needed, typed, piece)
+      clues = Clues { needed }
     } else {
-      clues.choices.push(marks_of_gap(typed[done - 1], piece))
+      choice = marks_of_gap(typed[done - 1], piece)
+      spec earlier = clues
+      clues.choices.push(choice)
+      proof gap_is_clue(clues, earlier, choice, typed, done, piece)
     }
 
     room -= word.size + 1
@@ -59,6 +105,9 @@ fn clues_of(typed: [Text]) -> Clues {
 
 // Returns the marks of two words with one whitespace character between them, and with several.
 fn marks_of_gap(before: Str, after: Str) -> (Marks, Marks) {
+  claim are_marks_of_gap(result, codes_of(before), codes_of(after))
+
+  proof codes_of_gaps(before, after)
   var narrow = Marks.new(), wide = Marks.new()
   narrow.add("{before} {after}")
   wide.add("{before}  ")
@@ -71,30 +120,53 @@ pub inline fn Phrase.reach(self) -> Int { @size + slack }
 
 // Returns the first match at or after `from`.
 pub fn Phrase.find(self, field: Field, from: Size) -> Span? {
-  searched = field.searched()
+  spec text = field.folded_bytes()
+
+  claim is_first_phrase(result, text, @texts(), from, text.size)
+
   size = field.searched_size()
+  proof phrases_are_offered(self, field)
   for (start, end) in field.sieve.ranges(@clues, from, size) {
-    return @first_match(searched, size, start, min(end - 1, size - @size)) else continue
+    invariant _rest.size == size and from <= _rest.from
+    invariant every at in from.._rest.from { not has_phrase_at(text, @texts(), at) or at >= size }
+
+    return @first_match(field, start, min(end - 1, size - @size)) else continue
   }
 
   none
 }
 
-// Returns the first match that starts from `from` to `last`, in a padded text of `size` bytes.
-simd fn Phrase.first_match(self, text: Str, size: Size, from: Size, last: Int) -> Span? {
+// Returns the first match that starts from `from` to `last`.
+simd fn Phrase.first_match(self, field: Field, from: Size, last: Int) -> Span? {
+  spec text = field.folded_bytes()
+
+  claim is_first_phrase(result, text, @texts(), from, last + 1)
+
   simd512.enable()
+  searched = field.searched().bytes
+  proof folding.folds_each_char(field.bytes())
+  proof phrases_are_likely(@words, searched, text)
   var at = from
   while at <= last {
+    invariant every earlier in from..at { not has_phrase_at(text, @texts(), earlier) }
+
     // The first two words rule out most of the text, and their probes stay in registers.
-    while at <= last and likely_places(@words[..2], text.bytes, at) == 0 { at += 64 }
+    while at <= last and likely_places(@words[..2], searched, at) == 0 {
+      invariant every earlier in from..at { not has_phrase_at(text, @texts(), earlier) }
+
+      at += 64
+    }
+
     if at > last { break }
-    var places = likely_places(@words, text.bytes, at)
+    var places = likely_places(@words, searched, at)
     while places != 0 {
+      invariant every lane in 0..64 {
+        if has_phrase_at(text, @texts(), at + lane) { has_bit(places, lane) }
+      }
+
       start = at + masks.first_set_bit(places)
       if start > last { return none }
-      if @end_of_match(text, start, min(start + @reach(), size)) is some(end) {
-        return Span { start, end }
-      }
+      if @end_of_match(field, start) is some(end) { return Span { start, end } }
 
       places = masks.clear_first_set_bit(places)
     }
@@ -108,9 +180,21 @@ simd fn Phrase.first_match(self, text: Str, size: Size, from: Size, last: Int) -
 // Returns a bit for each of the 64 places from `start` where a match could start. They're followed
 // side by side for as long as their gaps are of one byte, and one with a wider gap is let through.
 inline fn likely_places(words: [Needle], bytes: [u8], start: Size) -> u64 {
+  claim every lane in 0..64 {
+    if is_likely(words, bytes, start + lane, 0) { has_bit(result, lane) }
+  }
+
   var narrow = words[0].likely_places(bytes, start), wide: u64 = 0
   var gap = start + words[0].text.size
-  for word in words[1..] {
+  for done, word in words[1..] {
+    invariant every lane in 0..64 {
+      if is_likely(words, bytes, start + lane, 0) {
+        has_bit(wide, lane)
+          or has_bit(narrow, lane)
+            and is_likely(words, bytes, gap - words[done].text.size + lane, done)
+      }
+    }
+
     narrow &= whitespace.likely_places(bytes, gap)
     wide |= narrow & whitespace.likely_places(bytes, gap + 1)
     narrow &= word.likely_places(bytes, gap + 1)
@@ -121,19 +205,36 @@ inline fn likely_places(words: [Needle], bytes: [u8], start: Size) -> u64 {
   narrow | wide
 }
 
-// Returns where a match that starts at `start` ends, if there's one that's over by `limit`.
-fn Phrase.end_of_match(self, text: Str, start: Size, limit: Int) -> Size? {
-  var at = start
+// Returns where the match that starts at `start` ends, if there is one.
+fn Phrase.end_of_match(self, field: Field, start: Size) -> Size? {
+  spec text = field.folded_bytes()
+
+  claim (result is not none) == has_phrase_at(text, @texts(), start)
+  claim if result is some(end) { end == phrase_end(text, @texts(), start) }
+
+  searched = field.searched()
+  limit = min(start + @reach(), field.searched_size())
+  proof folding.folds_each_char(field.bytes())
+  proof has_same_gaps(searched, text)
+  proof if has_phrase_at(text, @texts(), start) { words_are_inside(text, @texts(), start) }
+  var end = start
   for done, word in @words {
-    if done > 0 {
-      next = try whitespace.skip(text, at, limit - word.text.size)
-      if next == at { return none }
-      at = next
+    invariant end == word_end(text, @texts(), start, done - 1) and (done == 0 or end <= limit)
+    invariant every number in 0..done { has_word(text, @texts(), start, number) }
+
+    last = limit - word.text.size
+    prove if has_phrase_at(text, @texts(), start) {
+      has_word(text, @texts(), start, done) and word_start(text, @texts(), start, done) <= last
     }
 
-    if not word.is_at(text, at) { return none }
-    at += word.text.size
+    at = if done == 0 { start } else { try whitespace.skip(searched, end, last) }
+    if at > last or done > 0 and at == end { return none }
+    prove at == word_start(text, @texts(), start, done)
+    proof fields.padding_has_no_say(folded(searched), text, word.text)
+    if not word.is_at(searched, at) { return none }
+    prove has_word(text, @texts(), start, done)
+    end = at + word.text.size
   }
 
-  at
+  end
 }

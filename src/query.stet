@@ -8,7 +8,7 @@ import ./folding { is_range, is_word }
 import ./fragments { codes_of }
 import ./marks { Mark, has_mark }
 import ./needle { is_first_match, lacks }
-import ./phrase as phrases { Phrase, is_phrase }
+import ./phrase as phrases { Phrase, has_phrase_at, is_first_phrase, phrase_end }
 import ./sieve { Clues, Marks }
 
 // How close together a text has all of a query's words, best first.
@@ -18,12 +18,8 @@ pub type Closeness = phrase | nearby | scattered
 // promises, so a change to `phrases.slack` alone breaks the proof.
 pub spec fn closeness_in(text: [u8], words: [[u8]]) -> Closeness {
   if words.size == 0 { return :scattered }
+  if any at in 0..text.size { has_phrase_at(text, words, at) } { return :phrase }
   reach = words.join(" ").size + 60
-  has_phrase = any start in 0..text.size {
-    any end in start..start + reach + 1 { is_phrase(text, words, start, end) }
-  }
-
-  if has_phrase { return :phrase }
   is_nearby = any at in 0..text.size { is_cluster(text, words, at, reach) }
   if is_nearby { :nearby } else { :scattered }
 }
@@ -140,9 +136,15 @@ pub fn Query.best_passage(self, field: Field, anchor: Span?, edit starts: [Int])
     passage.closeness is not :scattered and is_passage(passage.span, text, @typed)
   }
 
+  claim if result is some(Passage { span, closeness: :phrase }) {
+    is_first_phrase(span, text, @typed, 0, text.size)
+  }
+
   proof has_typed_words(self)
   proof folding.folds_each_char(field.bytes())
   proof close_words_are_there(text, @typed)
+  proof phrases_are_clusters(text, @typed)
+  proof if @typed.size == 1 { lone_word_is_phrase(text, @typed) }
   longest = try anchor
   phrase = @phrase else return Passage { span: longest, closeness: :phrase }
   reach = phrase.reach()
@@ -162,6 +164,7 @@ pub fn Query.best_passage(self, field: Field, anchor: Span?, edit starts: [Int])
   prove is_cluster(text, @typed, cluster.start, reach)
 
   // The phrase is a cluster too, so it can't come before the first one.
+  prove every at in 0..cluster.start { not has_phrase_at(text, @typed, at) }
   span = phrase.find(field, cluster.start) else return Passage { span: cluster, closeness: :nearby }
   Passage { span, closeness: :phrase }
 }

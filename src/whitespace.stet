@@ -1,7 +1,10 @@
 // The whitespace that may lie between the words of a phrase. It's the same that splits a query.
+part proofs/whitespace
+
 import masks
 import unicode { folded }
-import ./folding { is_aligned, is_range, starts_char }
+import ./cases
+import ./folding { is_aligned }
 
 pub spec fn is_space(point: Int) -> Bool {
   unicode.is_scalar_value(point) and Char(u32(point)).is_space()
@@ -11,20 +14,31 @@ pub spec fn has_space_at(text: [u8], at: Int) -> Bool {
   0 <= at < text.size and utf8_whole(text, at) and is_space(utf8_point(text, at))
 }
 
-// The bytes start..end are whitespace characters, and nothing else.
-pub spec fn is_blank(text: [u8], start: Int, end: Int) -> Bool {
-  is_range(text, start, end) and every at in start..end {
-    if starts_char(text, at) { has_space_at(text, at) }
-  }
+// Where the run of whitespace from `at` ends, which is `at` itself if there's none.
+pub spec fn run_end(text: [u8], at: Int) -> Int {
+  decreases text.size - at
+  claim if has_space_at(text, at) { at < result <= text.size } else { result == at }
+
+  if has_space_at(text, at) { run_end(text, at + utf8_width(text[at])) } else { at }
 }
 
 // Returns where the whitespace from `from` ends, or none if that's past `last`. So it reads little
 // of a long run.
 pub inline fn skip(text: Str, from: Size, last: Int) -> Size? {
+  claim if result is some(end) {
+    end == run_end(text, from) and end <= last
+  } else {
+    run_end(text, from) > last
+  }
+
   var at = from
   while at <= last {
+    invariant run_end(text, at) == run_end(text, from)
+
+    spec before = at
     stretch = text.bytes[at..at + 64]
     at += masks.first_set_bit(masks.bitmask_x64(lane => stretch[lane] is not ' ' | '\t'..='\r'))
+    proof passes_ascii(text, before, at)
     if at > last { break }
     if text[at] is '!'..='~' { return at }
     (character, size) = text.bytes.decode_char(at) else panic("a character starts there")
@@ -35,8 +49,14 @@ pub inline fn skip(text: Str, from: Size, last: Int) -> Size? {
   none
 }
 
+pub spec fn is_likely(bytes: [u8], at: Int) -> Bool {
+  0 <= at < bytes.size and may_be_in_space(bytes[at])
+}
+
 // Returns a bit for each of the 64 bytes from `at` that could be part of a whitespace character.
 pub inline fn likely_places(bytes: [u8], at: Size) -> u64 {
+  claim every lane in 0..64 { has_bit(result, lane) == is_likely(bytes, at + lane) }
+
   stretch = bytes[at..at + 64]
   masks.bitmask_x64(lane => may_be_in_space(stretch[lane]))
 }

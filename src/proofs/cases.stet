@@ -1,11 +1,12 @@
 // Why the tables of cases are right for every character.
 part of cases
 
-// Whether the tables are right for this code point.
+// Whether the tables are right for this code point, and folding it neither makes nor changes
+// whitespace.
 spec fn is_covered(point: Int) -> Bool {
   folded = fold_point(point)
   if folded == point or not unicode.is_scalar_value(point) { return true }
-  if not unicode.is_scalar_value(folded) { return false }
+  if not unicode.is_scalar_value(folded) or is_space(point) or is_space(folded) { return false }
   if width_of(folded) != width_of(point) { return may_start_resized(utf8_of(point)[0]) }
   differ_only_in(point, folded, variation_of(Char(u32(folded))))
 }
@@ -49,4 +50,11 @@ proof fn first_byte_of_resized(character: Char) {
   }
 
   tables_cover(character)
+}
+
+pub proof fn spaces_have_no_case(character: Char) {
+  claim is_space(fold_point(Int(character))) == is_space(Int(character))
+
+  tables_cover(character)
+  if Int(character) < 0x80 { folding.folds_ascii(u8(Int(character))) }
 }

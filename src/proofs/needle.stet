@@ -1,7 +1,7 @@
 // Why every match is a candidate, and why an exact needle's candidates are all matches.
 part of needle
 
-spec fn Needle.is_candidate(self, bytes: [u8], at: Int) -> Bool {
+pub spec fn Needle.is_candidate(self, bytes: [u8], at: Int) -> Bool {
   0 <= at and every offset in 0..head_size {
     @fixed[offset] == 0
       or at + offset < bytes.size and (bytes[at + offset] ^ @head[offset]) & @fixed[offset] == 0
@@ -27,7 +27,7 @@ proof fn spelling_of_char(spelling: [u8], word: [u8], start: Int, character: Cha
   folding.decodes(spelling, start)
 }
 
-proof fn matches_are_candidates(needle: Needle, text: [u8]) {
+pub proof fn matches_are_candidates(needle: Needle, text: [u8]) {
   require is_aligned(text), text.size <= Size.max_items()
   claim every at in 0..text.size + 1 {
     if appears_at(folded(text), needle.text, at) { needle.is_candidate(text, at) }

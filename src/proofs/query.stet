@@ -125,6 +125,7 @@ pub proof fn has_typed_words(query: Query) {
   claim every word in query.typed { query.texts().has(word) }
   claim query.words.size == 0 or query.typed.has(query.words[0].bytes())
   claim (query.words.size == 0) == (query.typed.size == 0)
+  claim every word in query.typed { is_word(word) }
 }
 
 proof fn same_words_cluster_alike(
@@ -184,50 +185,54 @@ proof fn word_inside_shows(text: [u8], word: [u8], from: Int, end: Int, to: Int)
   }
 }
 
-proof fn phrase_has_words(words: [[u8]]) {
-  claim every word in words { words.join(" ").contains(word) }
-  claim words.size == 0 or appears_at(words.join(" "), words[0], 0)
-
-  if words.size > 1 {
-    (earlier, last) = (words[..words.size - 1], words[words.size - 1])
-    phrase_has_words(earlier)
-    phrase = words.join(" ")
-    prove appears_at(phrase, last, phrase.size - last.size)
-      and appears_at(phrase, earlier.join(" "), 0)
-  } else if words.size == 1 {}
+proof fn phrase_has_words(text: [u8], words: [[u8]], at: Int) {
+  require has_phrase_at(text, words, at)
+  claim every number, word in words {
+    has_inside(text, word, at, phrase_end(text, words, at)) and text.contains(word)
+  } by {
+    phrases.words_are_inside(text, words, at)
+    prove phrases.has_word(text, words, at, number)
+  }
 }
 
-proof fn has_part_of_match(text: [u8], phrase: [u8], word: [u8], at: Int) {
-  require appears_at(text, phrase, at), phrase.contains(word)
-  claim has_inside(text, word, at, at + phrase.size) and text.contains(word)
-
-  offset = phrase.find_bytes(word) else 0
-  prove appears_at(text, word, at + offset)
-}
-
-proof fn phrases_are_clusters(text: [u8], words: [[u8]], phrase: [u8], reach: Int) {
-  require is_utf8(text), is_word(phrase), phrase == words.join(" "), words.size > 0
-  require reach >= phrase.size
-  claim every word in words { phrase.contains(word) } by { phrase_has_words(words) }
-  claim every at in 0..text.size + 1 {
-    if appears_at(text, phrase, at) {
-      is_range(text, at, at + phrase.size)
-        and has_all_inside(text, words, at, at + phrase.size)
-        and is_cluster(text, words, at, reach)
+proof fn phrases_are_clusters(text: [u8], words: [[u8]]) {
+  require is_utf8(text), every word in words { is_word(word) }
+  claim every at: Int {
+    if has_phrase_at(text, words, at) {
+      is_range(text, at, phrase_end(text, words, at))
+        and has_all_inside(text, words, at, phrase_end(text, words, at))
+        and is_cluster(text, words, at, words.join(" ").size + 60)
         and appears_at(text, words[0], at)
     }
   } by {
-    utf8_match(text, phrase, at)
-    prove every word in words { has_inside(text, word, at, at + phrase.size) } by {
-      has_part_of_match(text, phrase, word, at)
-    }
+    last = words.size - 1
+    phrases.words_are_inside(text, words, at)
+    phrase_has_words(text, words, at)
+    prove phrases.has_word(text, words, at, 0) and phrases.has_word(text, words, at, last)
+    utf8_match(text, words[0], at)
+    utf8_match(text, words[last], phrases.word_start(text, words, at, last))
+  }
+}
+
+proof fn lone_word_is_phrase(text: [u8], words: [[u8]]) {
+  require words.size == 1
+  claim every at: Int {
+    has_phrase_at(text, words, at) == appears_at(text, words[0], at)
+  } by {
+    prove phrases.has_word(text, words, at, 0) == appears_at(text, words[0], at)
   }
 }
 
 pub proof fn close_words_are_there(text: [u8], words: [[u8]]) {
   claim closeness_in(text, words) is :scattered or every word in words { text.contains(word) }
 
-  phrase_has_words(words)
+  prove every at in 0..text.size {
+    if has_phrase_at(text, words, at) {
+      every word in words { text.contains(word) }
+    }
+  } by {
+    phrase_has_words(text, words, at)
+  }
 }
 
 proof fn terms_keep_words(terms: [Term], sorted: [[u8]], unsorted: [[u8]], words: [[u8]]) {

@@ -45,6 +45,12 @@ spec fn Finder.is_accounted_for(self, slot: Int, words: [[u8]], found: [Scored])
   }
 }
 
+// The numbers that a hit is sorted by say what its title does.
+spec fn Scored.is_fair(self, word_count: Int, words: [[u8]]) -> Bool {
+  (@hit.title_words >= word_count) == @hit.is_title_match(words)
+    and @title_chars == @hit.title_chars(words)
+}
+
 // The span has a word, if the body has any.
 spec fn is_telling(span: Span, body: Field, words: [Term]) -> Bool {
   text = body.folded_bytes()
@@ -75,6 +81,10 @@ proof fn judges_by_typed_words(window: Window, query: Query, words: [[u8]]) {
   require query.typed == words
   claim window.has_all(query.texts()) == window.has_all(words)
   claim query.texts().count(word => window.title.has(word)) == window.words_in_title(words)
+  claim (window.words_in_title(words) >= query.words.size)
+    == every word in words { window.title.has(word) }
+  claim chars_in(window.title.bytes(), query.texts())
+    == chars_in(window.title.bytes(), queries.without_repeats(words))
   claim every hit: Hit {
     if window.is_shown_by(hit, query.texts()) { window.is_shown_by(hit, words) }
   } by {
