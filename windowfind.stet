@@ -327,7 +327,6 @@ fn Window.score(self, slot: Size, query: Query, typed: [Text], edit starts: [Int
 
   proof queries.has_typed_words(query)
   proof queries.close_words_are_there(@title.folded_bytes(), query.typed)
-  proof queries.close_words_are_there(@body.folded_bytes(), query.typed)
   anchor = query.anchor_in(@body)
   passage = query.best_passage(@body, anchor, edit starts)
   var focus = passage?.span else try @telling_word(query, anchor)
@@ -396,7 +395,6 @@ fn Window.passage_of_other_words(self, query: Query, typed: [Text]) -> Span? {
   var starts = List.filled(narrowed.words.size, 0)
   passage = try narrowed.best_passage(@body, narrowed.anchor_in(@body), edit starts)
   prove typed.has(others[0]) and query.texts().has(others[0])
-  prove queries.has_inside(@body.folded_bytes(), others[0], passage.span.start, passage.span.end)
   passage.span
 }
 

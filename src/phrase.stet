@@ -69,7 +69,6 @@ pub fn Phrase.new(typed: [Text]) -> Phrase {
 
   words = typed.map(word => Needle.new(word))
   prove texts_of(words) == typed
-  proof offsets_add_up(typed, typed.size)
   Phrase { words, size: typed.sum(word => word.size + 1) - 1, clues: clues_of(typed) }
 }
 
@@ -127,7 +126,6 @@ pub fn Phrase.find(self, field: Field, from: Size) -> Span? {
   size = field.searched_size()
   proof phrases_are_offered(self, field)
   for (start, end) in field.sieve.ranges(@clues, from, size) {
-    invariant _rest.size == size and from <= _rest.from
     invariant every at in from.._rest.from { not has_phrase_at(text, @texts(), at) or at >= size }
 
     return @first_match(field, start, min(end - 1, size - @size)) else continue
@@ -144,12 +142,9 @@ simd fn Phrase.first_match(self, field: Field, from: Size, last: Int) -> Span? {
 
   simd512.enable()
   searched = field.searched().bytes
-  proof folding.folds_each_char(field.bytes())
   proof phrases_are_likely(@words, searched, text)
   var at = from
   while at <= last {
-    invariant every earlier in from..at { not has_phrase_at(text, @texts(), earlier) }
-
     // The first two words rule out most of the text, and their probes stay in registers.
     while at <= last and likely_places(@words[..2], searched, at) == 0 {
       invariant every earlier in from..at { not has_phrase_at(text, @texts(), earlier) }
@@ -215,18 +210,16 @@ fn Phrase.end_of_match(self, field: Field, start: Size) -> Size? {
   searched = field.searched()
   limit = min(start + @reach(), field.searched_size())
   proof folding.folds_each_char(field.bytes())
-  proof has_same_gaps(searched, text)
-  proof if has_phrase_at(text, @texts(), start) { words_are_inside(text, @texts(), start) }
   var end = start
   for done, word in @words {
     invariant end == word_end(text, @texts(), start, done - 1) and (done == 0 or end <= limit)
     invariant every number in 0..done { has_word(text, @texts(), start, number) }
 
     last = limit - word.text.size
-    prove if has_phrase_at(text, @texts(), start) {
-      has_word(text, @texts(), start, done) and word_start(text, @texts(), start, done) <= last
-    }
 
+    // No test below can turn a real phrase away.
+    proof word_fits(text, @texts(), start, done)
+    proof if done > 0 { has_same_gap(searched, text, end) }
     at = if done == 0 { start } else { try whitespace.skip(searched, end, last) }
     if at > last or done > 0 and at == end { return none }
     prove at == word_start(text, @texts(), start, done)

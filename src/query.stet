@@ -142,16 +142,12 @@ pub fn Query.best_passage(self, field: Field, anchor: Span?, edit starts: [Int])
 
   proof has_typed_words(self)
   proof folding.folds_each_char(field.bytes())
-  proof close_words_are_there(text, @typed)
   proof phrases_are_clusters(text, @typed)
-  proof if @typed.size == 1 { lone_word_is_phrase(text, @typed) }
   longest = try anchor
   phrase = @phrase else return Passage { span: longest, closeness: :phrase }
   reach = phrase.reach()
   from = max(longest.end - reach, 0)
-  prove every at in 0..from { not is_cluster(text, @typed, at, reach) } by {
-    prove not has_inside(text, @words[0].bytes(), at, at + reach)
-  }
+  prove every at in 0..from { not is_cluster(text, @typed, at, reach) }
 
   found = if reach > sieve.overlap {
     first_cluster(field, from, field.searched_size(), @words, reach, edit starts)

@@ -16,6 +16,8 @@ pub spec fn has_space_at(text: [u8], at: Int) -> Bool {
 
 // Where the run of whitespace from `at` ends, which is `at` itself if there's none.
 pub spec fn run_end(text: [u8], at: Int) -> Int {
+  opaque
+
   decreases text.size - at
   claim if has_space_at(text, at) { at < result <= text.size } else { result == at }
 

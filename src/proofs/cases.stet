@@ -56,5 +56,4 @@ pub proof fn spaces_have_no_case(character: Char) {
   claim is_space(fold_point(Int(character))) == is_space(Int(character))
 
   tables_cover(character)
-  if Int(character) < 0x80 { folding.folds_ascii(u8(Int(character))) }
 }

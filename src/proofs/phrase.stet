@@ -19,10 +19,7 @@ proof fn offsets_add_up(words: [[u8]], count: Int) {
   claim offset_of(words, count) == words[..count].join(" ").size + 1
   claim offset_of(words, count) == words[..count].sum(word => word.size + 1)
 
-  if count > 1 {
-    offsets_add_up(words, count - 1)
-    prove words[..count][..count - 1] == words[..count - 1]
-  }
+  if count > 1 { offsets_add_up(words, count - 1) }
 }
 
 proof fn gaps_only_widen(text: [u8], words: [[u8]], start: Int, earlier: Int, later: Int) {
@@ -32,10 +29,7 @@ proof fn gaps_only_widen(text: [u8], words: [[u8]], start: Int, earlier: Int, la
     >= offset_of(words, later) - offset_of(words, earlier)
   claim word_end(text, words, start, earlier) <= word_end(text, words, start, later)
 
-  if earlier < later {
-    gaps_only_widen(text, words, start, earlier, later - 1)
-    prove has_word(text, words, start, later)
-  }
+  if earlier < later { gaps_only_widen(text, words, start, earlier, later - 1) }
 }
 
 // Each word of a phrase is inside it, and within 60 bytes of where single spaces would put it.
@@ -49,16 +43,19 @@ pub proof fn words_are_inside(text: [u8], words: [[u8]], start: Int) {
     0 <= word_start(text, words, start, number) - start - offset_of(words, number) <= 60
       and word_end(text, words, start, number) <= phrase_end(text, words, start)
   } by {
-    offsets_add_up(words, words.size)
-    gaps_only_widen(text, words, start, 0, number)
     gaps_only_widen(text, words, start, number, words.size - 1)
   }
 
-  claim 0 <= start
-      and start + words.join(" ").size <= phrase_end(text, words, start) <= text.size by {
-    offsets_add_up(words, words.size)
-    gaps_only_widen(text, words, start, 0, words.size - 1)
-    prove has_word(text, words, start, 0) and has_word(text, words, start, words.size - 1)
+  claim 0 <= start and start + words.join(" ").size <= phrase_end(text, words, start) <= text.size
+}
+
+proof fn word_fits(text: [u8], words: [[u8]], start: Int, number: Int) {
+  require 0 <= number < words.size
+  claim if has_phrase_at(text, words, start) {
+    has_word(text, words, start, number)
+      and word_end(text, words, start, number) <= start + words.join(" ").size + 60
+  } by {
+    words_are_inside(text, words, start)
   }
 }
 
@@ -67,23 +64,12 @@ spec fn stands_for(searched: [u8], text: [u8]) -> Bool {
   is_aligned(searched) and is_utf8(text) and buffer.is_padded(folded(searched), text)
 }
 
-proof fn has_same_gaps(searched: [u8], text: [u8]) {
-  require stands_for(searched, text)
-  claim every at in 0..text.size { has_space_at(searched, at) == has_space_at(text, at) }
-  claim every at in 0..text.size + 1 { run_end(text, at) == min(run_end(searched, at), text.size) }
+proof fn has_same_gap(searched: [u8], text: [u8], at: Int) {
+  require stands_for(searched, text), 0 <= at <= text.size
+  claim run_end(text, at) == min(run_end(searched, at), text.size)
 
   whitespace.folding_keeps_spaces(searched)
-  prove every at in 0..text.size { whitespace.is_same_at(searched, text, at) } by {
-    prove whitespace.is_same_at(searched, folded(searched), at)
-    prove utf8_whole(text, at) == utf8_whole(folded(searched), at)
-    prove if utf8_whole(text, at) { utf8_point(text, at) == utf8_point(folded(searched), at) }
-  }
-
-  prove every at in 0..text.size + 1 {
-    run_end(text, at) == min(run_end(searched, at), text.size)
-  } by {
-    whitespace.runs_end_alike(searched, text, at)
-  }
+  whitespace.runs_end_alike(searched, text, at)
 }
 
 // From the word `number` on, the bytes at `at` pass the probes, up to any gap that may be wide.
@@ -118,15 +104,12 @@ proof fn phrase_is_likely(
 
   at = word_start(text, texts_of(words), start, number)
   gap = at + words[number].text.size
-  prove has_word(text, texts_of(words), start, number)
   prove words[number].is_candidate(searched, at) by {
-    prove appears_at(folded(searched), words[number].text, at)
     needle.matches_are_candidates(words[number], searched)
   }
 
   if number + 1 < count {
-    prove has_word(text, texts_of(words), start, number + 1)
-    has_same_gaps(searched, text)
+    has_same_gap(searched, text, gap)
     whitespace.run_is_likely(searched, gap)
     phrase_is_likely(words, searched, text, start, count, number + 1)
   }
@@ -139,7 +122,6 @@ proof fn phrases_are_likely(words: [Needle], searched: [u8], text: [u8]) {
       is_likely(words, searched, start, 0) and is_likely(words[..2], searched, start, 0)
     }
   } by {
-    phrase_is_likely(words, searched, text, start, 2, 0)
     phrase_is_likely(words, searched, text, start, words.size, 0)
   }
 }
@@ -175,20 +157,7 @@ proof fn codes_of_gaps(before: [u8], after: [u8]) {
   claim codes_of(before + "  ") == codes_of(before) + [u16(' '), ' ']
   claim codes_of("  " + after) == [u16(' '), ' '] + codes_of(after)
 
-  folding.folds_ascii(' ')
-  prove codes_of(" ") == [u16(' ')]
   prove codes_of("  ") == [u16(' '), ' ']
-  codes_of_both(before, " ")
-  codes_of_both(before + " ", after)
-  codes_of_both(before, "  ")
-  codes_of_both("  ", after)
-}
-
-proof fn codes_of_both(first: [u8], second: [u8]) {
-  require is_utf8(first), is_utf8(second)
-  claim is_utf8(first + second) and codes_of(first + second) == codes_of(first) + codes_of(second)
-
-  utf8_chars_join(first, second)
 }
 
 proof fn codes_of_run(text: [u8], at: Int) {
@@ -203,12 +172,8 @@ proof fn codes_of_run(text: [u8], at: Int) {
 
   if has_space_at(text, at) {
     next = at + utf8_width(text[at])
-    folding.decodes(text, at)
     codes_of_run(text, next)
     cases.spaces_have_no_case(Char(u32(utf8_point(text, at))))
-    utf8_one(utf8_point(text, at))
-    prove codes_of(text[at..next]) == [u16(' ')]
-    fragments.codes_join(text, at, next, end)
   }
 }
 
@@ -217,11 +182,7 @@ proof fn gap_has_marks(choice: (Marks, Marks), before: [u16], run: [u16], after:
   claim are_marks_of(if run.size == 1 { choice.0 } else { choice.1 }, before + run + after)
 
   codes = before + run + after
-  if run.size == 1 {
-    prove run == [u16(' ')]
-  } else {
-    prove codes[0..before.size + 2] == before + [u16(' '), ' ']
-    prove codes[before.size + run.size - 2..codes.size] == [u16(' '), ' '] + after
+  if run.size > 1 {
     marks.part_has_fewer(codes, 0, before.size + 2)
     marks.part_has_fewer(codes, before.size + run.size - 2, codes.size)
   }
@@ -237,7 +198,6 @@ proof fn stretch_is_shown(wanted: Marks, text: [u8], start: Int, from: Int, to: 
   folding.aligned_boundary(text, to)
   folding.aligned_part(text, from, to)
   fragments.codes_ignore_case(text[from..to])
-  marks.shows_whole_chars(text, from, to, to)
   marks.shows_more(text, start, from, to, start + sieve.overlap)
 }
 
@@ -260,10 +220,8 @@ proof fn has_piece(text: [u8], words: [[u8]], start: Int, number: Int, piece: [u
   claim text[at..at + piece.size] == piece and at + piece.size <= start + sieve.overlap
 
   words_are_inside(text, words, start)
-  prove has_word(text, words, start, 0) and has_word(text, words, start, number)
   prove appears_at(text, piece, at)
   utf8_match(text, words[0], start)
-  utf8_match(text, piece, at)
 }
 
 proof fn gap_is_shown(
@@ -285,11 +243,8 @@ proof fn gap_is_shown(
   from = word_start(lower, words, start, number - 1)
   (gap, next) = (from + before.size, word_start(lower, words, start, number))
   to = next + piece.size
-  folding.aligned_boundary(text, start)
   has_piece(lower, words, start, number - 1, before)
   has_piece(lower, words, start, number, piece)
-  prove has_word(lower, words, start, number)
-  prove next == run_end(lower, gap) and has_space_at(lower, gap)
   codes_of_run(lower, gap)
   run = codes_of(lower[gap..next])
   prove codes_of(lower[from..to]) == codes_of(before) + run + codes_of(piece) by {
@@ -312,7 +267,6 @@ proof fn start_is_clue(needed: Marks, words: [[u8]], piece: [u8]) {
       }
     }
   } by {
-    folding.aligned_boundary(text, start)
     has_piece(folded(text), words, start, 0, piece)
     stretch_is_shown(needed, text, start, start, start + piece.size)
   }
@@ -339,7 +293,6 @@ proof fn gap_is_clue(
       }
     }
   } by {
-    prove earlier.are_shown(text, start)
     gap_is_shown(choice, text, words, start, number, piece)
   }
 }
@@ -356,7 +309,6 @@ proof fn phrases_are_offered(phrase: Phrase, field: Field) {
     words_are_inside(field.folded_bytes(), phrase.texts(), at)
     prove has_word(field.folded_bytes(), phrase.texts(), at, 0)
     utf8_match(field.folded_bytes(), phrase.words[0].text, at)
-    prove phrase.clues.are_shown(field.sieve.text, at)
     sieve.offers_what_shows(field.sieve, phrase.clues, at)
   }
 }

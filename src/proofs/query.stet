@@ -185,16 +185,6 @@ proof fn word_inside_shows(text: [u8], word: [u8], from: Int, end: Int, to: Int)
   }
 }
 
-proof fn phrase_has_words(text: [u8], words: [[u8]], at: Int) {
-  require has_phrase_at(text, words, at)
-  claim every number, word in words {
-    has_inside(text, word, at, phrase_end(text, words, at)) and text.contains(word)
-  } by {
-    phrases.words_are_inside(text, words, at)
-    prove phrases.has_word(text, words, at, number)
-  }
-}
-
 proof fn phrases_are_clusters(text: [u8], words: [[u8]]) {
   require is_utf8(text), every word in words { is_word(word) }
   claim every at: Int {
@@ -205,34 +195,13 @@ proof fn phrases_are_clusters(text: [u8], words: [[u8]]) {
         and appears_at(text, words[0], at)
     }
   } by {
-    last = words.size - 1
     phrases.words_are_inside(text, words, at)
-    phrase_has_words(text, words, at)
-    prove phrases.has_word(text, words, at, 0) and phrases.has_word(text, words, at, last)
     utf8_match(text, words[0], at)
-    utf8_match(text, words[last], phrases.word_start(text, words, at, last))
-  }
-}
-
-proof fn lone_word_is_phrase(text: [u8], words: [[u8]]) {
-  require words.size == 1
-  claim every at: Int {
-    has_phrase_at(text, words, at) == appears_at(text, words[0], at)
-  } by {
-    prove phrases.has_word(text, words, at, 0) == appears_at(text, words[0], at)
   }
 }
 
 pub proof fn close_words_are_there(text: [u8], words: [[u8]]) {
   claim closeness_in(text, words) is :scattered or every word in words { text.contains(word) }
-
-  prove every at in 0..text.size {
-    if has_phrase_at(text, words, at) {
-      every word in words { text.contains(word) }
-    }
-  } by {
-    phrase_has_words(text, words, at)
-  }
 }
 
 proof fn terms_keep_words(terms: [Term], sorted: [[u8]], unsorted: [[u8]], words: [[u8]]) {

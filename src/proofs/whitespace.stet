@@ -8,7 +8,6 @@ pub proof fn folding_keeps_spaces(text: [u8]) {
     folding.aligned_boundary(text, at)
     if folding.starts_char(text, at) {
       folding.aligned_char(text, at)
-      folding.decodes(text, at)
       cases.spaces_have_no_case(Char(u32(utf8_point(text, at))))
     }
   }
@@ -33,14 +32,7 @@ pub proof fn run_is_likely(text: [u8], at: Int) {
   require has_space_at(text, at)
   claim is_likely(text, at) and (run_end(text, at) == at + 1 or is_likely(text, at + 1))
 
-  space_is_likely(text, at)
-  if has_space_at(text, at + 1) { space_is_likely(text, at + 1) }
-}
-
-proof fn space_is_likely(text: [u8], at: Int) {
-  require has_space_at(text, at)
-  claim is_likely(text, at) and (utf8_width(text[at]) == 1 or is_likely(text, at + 1))
-
+  // These are the only bytes that whitespace starts with.
   prove text[at] <= 0x20 or text[at] == 0xc2 or 0xe1 <= text[at] <= 0xe3
 }
 
