@@ -35,12 +35,18 @@ That prints `Field notes: A grey [her]on stood in the [weir].` demo/main.stet is
 
 **Matching.** A query is split at whitespace. Each word, however short, has to be in the title or the body, perhaps inside a longer word. Case is ignored, and accents aren't. An empty query lists every window.
 
-**Ranking.** Windows with more of the words in their title come first (`hit.title_words`). Ties go by `hit.closeness`, and then to the window that was opened first.
-1. `:phrase`: the title or the body has the words in the typed order, with one space between them.
-2. `:nearby`: one of them has all the words in a stretch at most 60 bytes longer than that phrase. Bytes are counted after case folding, which resizes a few characters.
+**Ranking.** Windows are ordered by these, in turn:
+1. Title matches, whose titles have every word, come before all other windows.
+2. `hit.closeness`, as listed below.
+3. More of the query in the title. That's the sum of the characters of the different words that the title has. `hit.title_words` is the number of those words.
+4. The window that was opened first.
+
+**Closeness.**
+1. `:phrase`: the title or the body has the words in the typed order, repeats included, with only whitespace between them. So it may be wrapped, if that makes it at most 60 bytes longer than the phrase with single spaces.
+2. `:nearby`: one of them has all the words in a stretch of up to that same length. Bytes are counted after case folding, which resizes a few characters.
 3. `:scattered`: neither does.
 
-**Snippets.** `hit.window` is the id, `hit.title` is the whole title, and `hit.excerpt` is the body's best match, with 20 to 40 bytes on each side if the body has them. A body with no match shows its start, after any blank space. `marked(open, close)` makes either into one line that's safe for a terminal. To draw it yourself, use its `text`, its `highlights` (byte ranges of that text) and its `start` (where it is in the window).
+**Snippets.** `hit.window` is the id, `hit.title` is the whole title, and `hit.excerpt` is the body's best match, with 20 to 40 bytes on each side if the body has them. That's its earliest phrase, or else its first stretch with the words nearby. If it has neither, the same is tried with just the words that the title lacks, and failing that one word is shown. A body with no match shows its start, after any blank space. `marked(open, close)` makes either into one line that's safe for a terminal. To draw it yourself, use its `text`, its `highlights` (byte ranges of that text) and its `start` (where it is in the window).
 
 ## Speed
 These times are from one core of an AMD EPYC server with AVX-512, and they're much the same with AVX2. To measure your own, run `stet build bench/day.stet -o tmp/bench && tmp/bench`, or the same with another program in bench/.
@@ -68,9 +74,11 @@ bench/main.stet gives the mean time of each call, for forty windows. bench/odd.s
 | `open` | 56 µs | 600 µs |
 | `close` | 2 µs | 40 µs |
 
+Those figures were taken before a phrase could be wrapped, which has added 5 to 15% to a day's searches. bench/phrases.stet times phrases in 10 MB that's wrapped, padded or set in columns. Even for the commonest words, the mean is under 0.4 ms in English and 0.8 ms in Greek. All whitespace is hashed alike, so the sieve can rule out blocks however a phrase is spaced.
+
 A word of under three characters has no fragment, so it's found by scanning the windows that the other words leave. An edit moves the bytes on its shorter side, since `body` lends out the text in one piece.
 
-Some loads are much slower. A short word that isn't there can take twenty times as long to scan for if it has a letter such as `θ`, `ι` or `ё`, whose cases differ in several bits. A search's time grows with the square of a pasted query's size, and each `open` reads the list of windows for a free slot.
+Some loads are much slower. A short word that isn't there can take twenty times as long to scan for if it has a letter such as `θ`, `ι` or `ё`, whose cases differ in several bits. A search's time grows with the square of a pasted query's size, and each `open` reads the list of windows for a free slot. A query that repeats one word many times is slow where the text nearly has it all over, with gaps of more than a byte. Eighty `0`s take 90 ms for each 500 KB of rows that have 79 and end in CR LF, and the time grows with the number of repeats.
 
 A window takes the size of its text, 16 KB for its counts, and 64 KB of sieve for each 72 KB of text or part of that. A text of under 2 KB has no sieve, and a very short one has fewer counts. A text is kept twice only while it has one of the few characters, such as the ohm sign, whose size changes with their case. The finder also keeps a copy of the part before the cursor, for the last text that was edited in its first half.
 
@@ -82,7 +90,7 @@ These hold for any number of windows, any text and any series of calls.
 **Searching**
 - The results are exactly the open windows that have every word in their title or body, however short the words are. Each is listed once.
 - `title_words` is the number of different words that are in the title, and `closeness` is as described above.
-- Results come in the order described above. So a window that matches in its title comes before any that matches only in its body.
+- Results come in the order described above. So a window whose title has every word comes before any whose title doesn't. Among the others, one that has the phrase, wrapped or not, comes before any that doesn't.
 - After any edits, a window is found just when it would be if it had been opened with its present text, and with the same `title_words` and `closeness`.
 - A closed window's id is never open or in a result again, whatever is opened or edited later. A window that reuses its slot is found only by its own text.
 
@@ -99,15 +107,15 @@ These hold for any number of windows, any text and any series of calls.
 
 **Where the proofs stop**
 - They cover the calls that return. That no call panics or runs forever is only tested. Indexes and arithmetic are checked at run time.
-- They take "a word" and "the same but for case" from Stet's `unicode` package, and rely on the claims of that package and of std.
+- They take "a word" and "the same but for case" from Stet's `unicode` package, and rely on the claims of that package and of std. That a query is split at just the whitespace that may join a phrase is only tested.
 
 The claims are in windowfind.stet, and proved.stet has the laws about several calls. The lemmas are in src/proofs/, src/folding.stet and src/marks.stet.
 
 ## What's only tested
-- Which part of the body the excerpt shows, and how much text is around the match. That includes its being the same after edits as in a new window.
+- Which part of the body the excerpt shows, such as the earliest phrase or the words that the title lacks, and how much text is around the match. That includes its being the same after edits as in a new window.
 - `marked`.
 - Whether a refused `edit_body` fails with `NotOpen` or with `BadRange`.
 - That a text's memory stays in proportion to its present size.
 - That the index and the sieve rule out enough to make a search quick. One that offered everything would keep every claim about results.
 
-tests/plain.stet is a search with no index. tests/trial.tests and test/same_answers.stet make random opens, edits and closes, and compare whole hits with it, on real prose, odd characters and large windows in three scripts. tests/model.tests compares random calls with a plain list of windows. All three also do that in a Finder with over 64 windows. tests/excerpts.tests checks what an excerpt has to show, apart from how it's chosen. test/full_size.stet compares searches of 20 MB with a plain scan.
+tests/plain.stet is a search with no index. tests/trial.tests and test/same_answers.stet make random opens, edits and closes, and compare whole hits with it, on real prose, odd characters and large windows in three scripts. tests/model.tests compares random calls with a plain list of windows. All three also do that in a Finder with over 64 windows. tests/excerpts.tests checks what an excerpt has to show, apart from how it's chosen. test/full_size.stet compares searches of 20 MB with a plain scan, and test/phrase_first.stet checks that 500 phrases from as much wrapped prose each put their window ahead of all but title matches.
