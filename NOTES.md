@@ -15,7 +15,7 @@ None.
 ## Other rules
 - After title matches and closeness, windows go by how many characters of the typed words their titles have, and then by the order of opening.
 - A phrase may have any whitespace between its words, if that makes it at most 60 bytes longer than with single spaces. The excerpt shows the body's earliest one.
-- If the body has no phrase or nearby stretch of all the words, the excerpt shows one of the words that the title lacks, as if only they had been typed.
+- If the body has no phrase or nearby stretch of all the words, but has one for the words that the title lacks, the excerpt shows the passage that it would if only those had been typed.
 - A word that's typed twice counts once towards the words and the characters in a title.
 - A word never matches across the end of the title and the start of the body.
 - `marked` trims whitespace from both ends of its line, even if it's part of `open` or `close`.

@@ -78,7 +78,7 @@ Those figures were taken before a phrase could be wrapped, which has added 5 to 
 
 A word of under three characters has no fragment, so it's found by scanning the windows that the other words leave. An edit moves the bytes on its shorter side, since `body` lends out the text in one piece.
 
-Some loads are much slower. A short word that isn't there can take twenty times as long to scan for if it has a letter such as `θ`, `ι` or `ё`, whose cases differ in several bits. A search's time grows with the square of a pasted query's size, and each `open` reads the list of windows for a free slot. A query that repeats one word many times is slow where the text nearly has it all over, with gaps of more than a byte. Eighty `0`s take 90 ms for each 500 KB of rows that have 79 and end in CR LF, and the time grows with the number of repeats.
+Some loads are much slower. A short word that isn't there can take twenty times as long to scan for if it has a letter such as `θ`, `ι` or `ё`, whose cases differ in several bits. A search's time grows with the square of a pasted query's size, and each `open` reads the list of windows for a free slot. A query that repeats one word many times is slow where the text nearly has it all over, with gaps of more than a byte. Eighty `0`s take 90 ms for each 500 KB of rows that have 79 and end in CR LF, and the time grows with the number of repeats. A text whose every block has the words with just too much blank space between them is read in full, which takes 6 ms for 20 MB, or 40 ms if the spaces aren't ASCII.
 
 A window takes the size of its text, 16 KB for its counts, and 64 KB of sieve for each 72 KB of text or part of that. A text of under 2 KB has no sieve, and a very short one has fewer counts. A text is kept twice only while it has one of the few characters, such as the ohm sign, whose size changes with their case. The finder also keeps a copy of the part before the cursor, for the last text that was edited in its first half.
 
