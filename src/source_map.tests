@@ -1,0 +1,52 @@
+import random
+import sim
+import ./plain_form
+import ./samples { awkward_text }
+
+// A text, its map, and the plain form that the map's revisions have made.
+type Mapped { text: Text = "", map: SourceMap = SourceMap.new(), plain: Text = "" }
+
+fn Mapped.replace_range(edit self, start: Int, end: Int, added: Str) -> ignorable Revision {
+  @text.replace_range(start, end, added)
+  revision = @map.update(@text, start, end, start + added.size)
+  @plain.replace_range(revision.start, revision.end, revision.text)
+  revision
+}
+
+fn mapped_of(text: Str) -> Mapped {
+  var mapped = Mapped {}
+  mapped.replace_range(0, 0, text)
+  mapped
+}
+
+test "after any edits, the revisions have made the plain form of the present text" (seed: u64) {
+  var rng = random.new(seed), mapped = mapped_of(awkward_text(edit rng, rng.below(60)))
+  for _ in 0..20 {
+    start = mapped.text.first_bytes(rng.between(0, mapped.text.size)).size
+    end = start + mapped.text[start..].first_bytes(rng.below(1 << rng.below(10))).size
+    mapped.replace_range(start, end, awkward_text(edit rng, rng.below(3)))
+    expect mapped.plain == plain_form.of(mapped.text)
+  }
+}
+
+test "a hyphen reaches across any number of invisible characters" {
+  var mapped = mapped_of("a{"\u{200b}".repeat(2000)}-{"\u{301}".repeat(2000)}\nb")
+  expect mapped.plain == "ab"
+  mapped.replace_range(1, 1, "-")
+  expect mapped.plain == "a--\nb"
+  mapped.replace_range(1, 2, "")
+  expect mapped.plain == "ab"
+}
+
+test "a key revises little of the plain form, whatever the text" {
+  var mapped = mapped_of(each("word ", " ", "\n", "-", "-\n", " \u{200b}").repeat(10_000))
+  revision = mapped.replace_range(4000, 4000, each("x", "-", " "))
+  expect revision.text.size <= 4 * max_section_size
+}
+
+test "a text that's thinned out keeps a map in proportion to it" {
+  var mapped = mapped_of("a".repeat(200 * max_section_size))
+  for at in 0..200 { mapped.replace_range(at, at + max_section_size - 1, "") }
+  expect mapped.map.own.size <= 1 + 200 / min_section_size
+  expect sim.bytes_allocated(() => mapped.map.own.reserve(10)) > 0
+}
