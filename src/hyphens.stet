@@ -20,6 +20,20 @@ pub fn add_kept(edit plain: Text, text: Str, from: Int, to: Int) {
   }
 }
 
+// Returns how many bytes are kept between `from` and each place from there through `to`.
+pub fn kept_sizes(text: Str, from: Int, to: Int) -> List<Int> {
+  var sizes = List.filled(to - from + 1, 0), at = from, kept = 0
+  while at < to {
+    run = run_at(text, at, to)
+    while at < run.end {
+      (at, kept) = (at + 1, kept + Int(not run.is_dropped))
+      sizes[at - from] = kept
+    }
+  }
+
+  sizes
+}
+
 fn run_at(text: Str, at: Int, to: Int) -> Run {
   earliest = max(at - max_break_size, 0)
   if text.bytes[earliest..at + 1].find_last('-') is some(offset) {

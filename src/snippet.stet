@@ -4,6 +4,8 @@ part proofs/snippet
 import unicode { folded }
 import ./field as fields { Field, Span, Term, texts_of }
 import ./folding { folded_place, is_range, origin }
+import ./source as sources { Source }
+import ./spelling
 
 // The most that's shown on each side of a match, in bytes.
 const context_size = 40
@@ -134,6 +136,49 @@ fn cut(field: Field, start: Int, end: Int, words: [Term]) -> Snippet {
   prove are_origins(highlights, merged, source, start)
   proof highlights_are_true(highlights, merged, matches, source, words, start, end)
   Snippet { text, start, has_more: end < field.text().size, highlights }
+}
+
+// Does what `whole` does for a source, whose plain form is `field`.
+pub fn whole_source(source: Source, field: Field, words: [Term]) -> Snippet {
+  cut_source(source, field, 0, source.text().size, words)
+}
+
+// Does what `around` does for a source, whose plain form is `field`.
+pub fn around_in_source(source: Source, field: Field, focus: Span, words: [Term]) -> Snippet {
+  passage = source.source_of(focus)
+  end = spelling.accents_end(source.text(), passage.end)
+  from = passage.start - lead_size(source.text()[..passage.start])
+  cut_source(source, field, from, end + trail_size(source.text()[end..]), words)
+}
+
+fn cut_source(source: Source, field: Field, start: Int, end: Int, words: [Term]) -> Snippet {
+  text = source.text()[start..end]
+  trace = source.trace(start, end)
+
+  // Matches that touch in the plain form may not in the text, so they're moved before they're
+  // merged.
+  var highlights = occurrences(field, trace.to_plain(start), trace.to_plain(end), words)
+  for edit span in highlights {
+    own = trace.source_of(span)
+    span = Span { start: own.start - start, end: own.end - start }
+  }
+
+  if not highlights.is_empty() {
+    take_in_accents(edit highlights, text)
+    merge(edit highlights)
+  }
+
+  Snippet { text, start, has_more: end < source.text().size, highlights }
+}
+
+// U+0345 is an accent that can match, so many spans may end in one run. That's read only once.
+fn take_in_accents(edit spans: [Span], text: Str) {
+  spans.sort_with((a, b) => a.end < b.end)
+  var reached = 0
+  for edit span in spans {
+    reached = spelling.accents_end(text, max(span.end, reached))
+    span.end = reached
+  }
 }
 
 // Returns the matches inside from..to of the searched text. A word's own matches don't overlap.

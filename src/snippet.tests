@@ -31,3 +31,32 @@ expect whole(field_of("aaa"), [Term.new("aa")]).marked() == "[aa]a"
 test "a marked snippet is one line, with no control characters" {
   expect shown("\ta\r\n  heron\u{1b}c\n", "heron") == "a [heron] c"
 }
+
+fn marked_source(text: Str, words: [Text]) -> Text {
+  (source, plain) = Source.new(text, 0)
+  whole_source(source, field_of(plain), words.map(word => Term.new(word))).marked()
+}
+
+// A highlight has whole characters, and those that share one are joined.
+expect marked_source("oﬃce", ["of"]) == "[oﬃ]ce"
+expect marked_source("oﬃce", ["of", "ic"]) == "[oﬃc]e"
+
+// What gave nothing is highlighted inside a match, but only accents are at its end.
+expect marked_source("-re-sign-", ["resign"]) == "-[re-sign]-"
+expect marked_source("re-sign", ["re", "sign"]) == "[re]-[sign]"
+expect marked_source("\u{301}e\u{301}\u{323}te", ["e", "t"]) == "\u{301}[e\u{301}\u{323}te]"
+expect marked_source("e-\u{301}", ["e"]) == "[e]-\u{301}"
+expect marked_source("α\u{345}ς", ["α"]) == "[α\u{345}]ς"
+
+fn shown_in_source(text: Str, word: Str) -> Text {
+  (source, plain) = Source.new(text, 0)
+  field = field_of(plain)
+  span = field.find(Term.new(word)) else panic("the text has the word")
+  around_in_source(source, field, span, [Term.new(word)]).marked()
+}
+
+test "a passage is shown whole, and its context is measured in the text's own bytes" {
+  word = "he{"\u{301}".repeat(300)}ron{"\u{301}".repeat(300)}"
+  expect shown_in_source("{"ﬁ".repeat(200)}{word}{"é".repeat(200)}", "heron")
+    == "…{"ﬁ".repeat(13)}[{word}]{"é".repeat(20)}…"
+}

@@ -1,6 +1,7 @@
 // Says which part of a text gives which part of its plain form, so that an edit has to make only a
-// little of that again.
+// little of that again, and a match can be shown in the text itself.
 import ./bounds
+import ./field { Span }
 import ./hyphens
 import ./spelling
 
@@ -80,4 +81,54 @@ fn SourceMap.stretch_around(self, text: Str, first: Int, last: Int) -> Stretch {
   }
 
   Stretch { text: spelled, start: @spelled[before] }
+}
+
+// Where a boundary between characters is in the text, and how much of the plain form is before it.
+type Place { own: Int, plain: Int }
+
+// Each boundary in a part of the text, in order.
+pub type Trace { places: List<Place> }
+
+// Returns the characters that gave a span of the plain form. An empty span is taken to be just
+// before the character that gave its next byte.
+pub fn SourceMap.source_of(self, text: Str, span: Span) -> Span {
+  (first, last) = bounds.around(@plain, span.start, max(span.end, span.start + 1), 0)
+  @trace_sections(text, first, last).source_of(span)
+}
+
+// Traces the bytes start..end of the text, and the rest of their sections.
+pub fn SourceMap.trace(self, text: Str, start: Int, end: Int) -> Trace {
+  (first, last) = bounds.around(@own, start, end, 0)
+  @trace_sections(text, first, last)
+}
+
+fn SourceMap.trace_sections(self, text: Str, first: Int, last: Int) -> Trace {
+  stretch = @stretch_around(text, first, last)
+  kept = hyphens.kept_sizes(
+    stretch.text,
+    @spelled[first] - stretch.start,
+    @spelled[last] - stretch.start,
+  )
+  var places = List<Place>(), own = @own[first], spelled = 0
+  places.reserve(@own[last] - own + 1)
+  places.push(Place { own, plain: @plain[first] })
+  for character in text[@own[first]..@own[last]].chars {
+    own += character.utf8_size()
+    spelled += spelling.size_of(character)
+    places.push(Place { own, plain: @plain[first] + kept[spelled] })
+  }
+
+  Trace { places }
+}
+
+// Converts a boundary in the text to the same one in the plain form.
+pub fn Trace.to_plain(self, at: Int) -> Int {
+  @places[@places.partition_point(place => place.own < at)].plain
+}
+
+// Does what `SourceMap.source_of` does, for a span that the traced part gave.
+pub fn Trace.source_of(self, span: Span) -> Span {
+  first = @places.partition_point(place => place.plain <= span.start) - 1
+  last = first + @places[first..].partition_point(place => place.plain < span.end)
+  Span { start: @places[first].own, end: @places[last].own }
 }

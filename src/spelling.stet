@@ -7,7 +7,7 @@ const short_spellings: List<Text> = List.filled_by(0x800, number => {
   spelling_of(Char.of(u32(number)) else panic("the surrogates come later"))
 })
 
-pub fn is_accent(character: Char) -> Bool { character is '\u{300}'..='\u{36f}' }
+fn is_accent(character: Char) -> Bool { character is '\u{300}'..='\u{36f}' }
 
 fn spelling_of(character: Char) -> Text {
   var parts = unicode.nfkd("{character}"), spelling = ""
@@ -34,6 +34,12 @@ fn add_simplified(edit spelling: Text, folded: Char) {
   }
 }
 
+// Returns how many bytes a character is respelled as.
+pub inline fn size_of(character: Char) -> Size {
+  if character < '\u{80}' { return 1 }
+  short_spellings.get(Int(character))?.size else spelling_of(character).size
+}
+
 pub fn add_respelled(edit spelled: Text, text: Str) {
   var rest = text
   loop {
@@ -51,3 +57,13 @@ pub fn add_respelled(edit spelled: Text, text: Str) {
 }
 
 inline fn ascii_size(bytes: [u8]) -> Size { bytes.find_where(byte => byte >= 0x80) else bytes.size }
+
+// Returns where the accents from `at` on end, which is `at` itself if there are none.
+pub fn accents_end(text: Str, at: Int) -> Int {
+  var end = at
+  while text.bytes.decode_char(end) is some((character, size)) and is_accent(character) {
+    end += size
+  }
+
+  end
+}
