@@ -16,8 +16,10 @@ import ./src/field as fields { Field, Term, texts_of }
 import ./src/folding
 import ./src/fragments { Bucket, count_in }
 import ./src/index { Index }
+import ./src/plain_form
 import ./src/query as queries { Query }
 import ./src/snippet
+import ./src/source { Part, Sources }
 
 // Refers to one window of the Finder that returned it. Slots are reused but serial numbers aren't,
 // so a closed window's id never refers to another.
@@ -41,6 +43,7 @@ pub data Hit {
   excerpt: Snippet,   // The part of the body that matches best, or its start if none does.
   title_words: Size,  // How many of the words are in the title.
   closeness: Closeness,
+  is_exact: Bool = true,  // Whether an ordinary finder would find the window for the same query.
 }
 
 // A hit, and how many characters of the query its title has.
@@ -62,11 +65,18 @@ BadRange is Shown {
   }
 }
 
+// The fields have the text that's searched, which in a forgiving finder is the plain form.
 type Window { serial: Int, title: Field, body: Field }
 
 // A window has the same slot in `windows` and in the index, which holds the fragments of its
-// title and body.
-pub type Finder { windows: List<Window?>, index: Index, head: Head, next_serial: Int }
+// title and body. Only a forgiving finder has `sources`, where it keeps each window's own text.
+pub type Finder {
+  windows: List<Window?>,
+  index: Index,
+  head: Head,
+  next_serial: Int,
+  sources: Sources?,
+}
   claim every slot in @windows {
     if slot is some(window) { window.serial < @next_serial and window.fits(@head) }
   }
@@ -81,10 +91,19 @@ pub type Finder { windows: List<Window?>, index: Index, head: Head, next_serial:
 
 // The seed never changes a result. If windows show text from strangers, such as web pages, pass a
 // random one, so that nobody can write a short page whose counts collide and are slow to update.
-pub fn Finder.new(seed: u64 = 0) -> Finder {
+//
+// A forgiving finder compares plain forms, so it sees through accents, ligatures, curly quotes and
+// hyphenation. README.md says just how, and what that costs.
+pub fn Finder.new(seed: u64 = 0, is_forgiving: Bool = false) -> Finder {
   claim every id: WindowId { not result.is_open(id) }
 
-  Finder { windows: [], index: Index.new(seed), head: Head.new(), next_serial: 0 }
+  Finder {
+    windows: [],
+    index: Index.new(seed),
+    head: Head.new(),
+    next_serial: 0,
+    sources: if is_forgiving { Sources.new() } else { none },
+  }
 }
 
 fn window_of(windows: [Window?], id: WindowId) -> edit Window? {
@@ -96,10 +115,20 @@ fn window_of(windows: [Window?], id: WindowId) -> edit Window? {
 pub fn Finder.is_open(self, id: WindowId) -> Bool { window_of(@windows, id) is not none }
 
 // Returns none if the window isn't open.
-pub fn Finder.title(self, id: WindowId) -> Str? { (try window_of(@windows, id)).title.text() }
+pub fn Finder.title(self, id: WindowId) -> Str? { @own_text(id, :title) }
 
 // Returns none if the window isn't open.
-pub fn Finder.body(self, id: WindowId) -> Str? { (try window_of(@windows, id)).body.text() }
+pub fn Finder.body(self, id: WindowId) -> Str? { @own_text(id, :body) }
+
+inline fn Finder.own_text(self, id: WindowId, part: Part) -> Str? {
+  window = try window_of(@windows, id)
+  if @sources is some(sources) { return sources.get(id.slot, part).text() }
+  window.field(part).text()
+}
+
+inline fn Window.field(self, part: Part) -> edit Field {
+  if part is :title { @title } else { @body }
+}
 
 // Adds a window, which searches find from now on.
 pub fn Finder.open(edit self, title: Str, body: Str) -> WindowId {
@@ -115,7 +144,13 @@ pub fn Finder.open(edit self, title: Str, body: Str) -> WindowId {
   slot = @windows.find_where(window => window is none) else { @add_slot() }
   id = WindowId { slot, serial: @next_serial }
   var counts = @index.new_counts()
-  window = Window.new(id.serial, title, body, edit counts)
+  window = if edit @sources is some(sources) {
+    plain_title = sources.set(slot, :title, title)
+    Window.new(id.serial, plain_title, sources.set(slot, :body, body), edit counts)
+  } else {
+    Window.new(id.serial, title, body, edit counts)
+  }
+
   @index.refill(slot, counts)
   @next_serial += 1
   @windows[slot] = window
@@ -146,6 +181,7 @@ fn Window.leave(self, edit head: Head) {
 fn Finder.add_slot(edit self) -> Int {
   @windows.push(none)
   @index.add_slot()
+  if edit @sources is some(sources) { sources.add_slot() }
   @windows.size - 1
 }
 
@@ -158,6 +194,7 @@ pub fn Finder.close(edit self, id: WindowId) fails NotOpen {
   window.leave(edit @head)
   @windows[id.slot] = none
   @index.clear(id.slot)
+  if edit @sources is some(sources) { sources.clear(id.slot) }
 }
 
 // Replaces the bytes start..end of a window's body, and updates only the fragments that touches. An
@@ -177,13 +214,9 @@ pub fn Finder.edit_body(edit self, id: WindowId, start: Int, end: Int, replaceme
 
   claim @title(id) == (old self).title(id) and @changed_only(id, old self)
 
-  edit window = window_of(edit @windows, id) else fail NotOpen {}
-  if window.body.text().slice(start, end) is none {
-    fail BadRange { start, end, body_size: window.body.text().size }
-  }
-
-  change = Change { start, removed: end - start, added: replacement }
-  splice(edit window.body, edit @index, edit @head, id.slot, change)
+  body = @body(id) else fail NotOpen {}
+  if body.slice(start, end) is none { fail BadRange { start, end, body_size: body.size } }
+  @apply(id, :body, Change { start, removed: end - start, added: replacement })
 }
 
 // Replaces a window's body, for a caller that knows the new text but not the edit. Only the places
@@ -193,19 +226,28 @@ pub fn Finder.set_body(edit self, id: WindowId, body: Str) fails NotOpen {
   claim if succeeds { @body(id) == body }
   claim @title(id) == (old self).title(id) and @changed_only(id, old self)
 
-  edit window = window_of(edit @windows, id) else fail NotOpen {}
-  found = changes.between(window.body.text(), body)
+  title = @title(id) else fail NotOpen {}
+  found = changes.between(@body(id) else fail NotOpen {}, body)
 
   // A whole text is indexed over twice as fast, for each byte, as an edit is.
-  if 2 * found.sum(change => change.removed + change.added.size)
-      <= window.title.text().size + body.size {
-    splice_all(edit window.body, edit @index, edit @head, id.slot, found)
+  if 2 * found.sum(change => change.removed + change.added.size) <= title.size + body.size {
+    @apply_all(id, :body, found)
   } else {
-    window.leave(edit @head)
-    var counts = @index.new_counts()
-    window = Window.new(id.serial, window.title.text(), body, edit counts)
-    @index.refill(id.slot, counts)
+    @renew_body(id, body)
   }
+}
+
+fn Finder.renew_body(edit self, id: WindowId, body: Str) {
+  edit window = window_of(edit @windows, id) else panic("the window is open")
+  window.leave(edit @head)
+  var counts = @index.new_counts()
+  window = if edit @sources is some(sources) {
+    Window.new(id.serial, window.title.text(), sources.set(id.slot, :body, body), edit counts)
+  } else {
+    Window.new(id.serial, window.title.text(), body, edit counts)
+  }
+
+  @index.refill(id.slot, counts)
 }
 
 pub fn Finder.set_title(edit self, id: WindowId, title: Str) fails NotOpen {
@@ -213,22 +255,23 @@ pub fn Finder.set_title(edit self, id: WindowId, title: Str) fails NotOpen {
   claim if succeeds { @title(id) == title }
   claim @body(id) == (old self).body(id) and @changed_only(id, old self)
 
-  edit window = window_of(edit @windows, id) else fail NotOpen {}
-  found = changes.between(window.title.text(), title)
-  splice_all(edit window.title, edit @index, edit @head, id.slot, found)
+  @apply_all(id, :title, changes.between(@title(id) else fail NotOpen {}, title))
 }
 
-fn splice_all(edit field: Field, edit index: Index, edit head: Head, slot: Size, found: [Change]) {
-  proved require head.is_true_to(field.original)
-  claim field.bytes() == changes.changed((old field).bytes(), found)
-  claim keeps_head(field, head, old field, old head)
-  claim keeps_counts(field, index, slot, old field, old index)
+fn Finder.apply_all(edit self, id: WindowId, part: Part, found: [Change]) {
+  for change in found { @apply(id, part, change) }
+}
 
-  for done, change in found {
-    // Each change is to the text that the earlier ones left.
-    invariant field.bytes() == changes.changed((old field).bytes(), found[..done])
-
-    splice(edit field, edit index, edit head, slot, change)
+// Makes a change to an open window's own text, and so to the text that's searched.
+fn Finder.apply(edit self, id: WindowId, part: Part, change: Change) {
+  edit window = window_of(edit @windows, id) else panic("the window is open")
+  edit field = window.field(part)
+  if edit @sources is some(sources) {
+    revision = sources.revise(id.slot, part, change)
+    narrowed = changes.narrowed(field.text(), revision.start, revision.end, revision.text)
+    splice(edit field, edit @index, edit @head, id.slot, narrowed)
+  } else {
+    splice(edit field, edit @index, edit @head, id.slot, change)
   }
 }
 
@@ -254,10 +297,12 @@ fn splice(edit field: Field, edit index: Index, edit head: Head, slot: Size, cha
 }
 
 // Returns the windows that have every word of `typed` in their title or body, ignoring case. A word
-// may be part of a longer one. A query with no words returns every window.
+// may be part of a longer one. A query with no words returns every window. A forgiving finder
+// compares the plain forms of the words and the texts.
 //
 // Those with every word in the title come first. Ties go to the window with the words closer
-// together, then to the one with more characters of them in its title, and then to the older one.
+// together, then to an exact hit, then to the one with more characters of the words in its title,
+// and then to the older one.
 pub fn Finder.search(self, typed: Str) -> List<Hit> {
   spec words = unicode.words(typed).map(word => unicode.folded(word))
 
@@ -272,7 +317,13 @@ pub fn Finder.search(self, typed: Str) -> List<Hit> {
     every earlier in 0..later { result[earlier].outranks(result[later], words) }
   }
 
-  typed_words = queries.words_of(typed)
+  (typed_words, exact_words) = if @sources is none {
+    (queries.words_of(typed), List<Text>())
+  } else {
+    (plain_form.words_of(typed), queries.words_of(typed))
+  }
+
+  exact = exact_words.map(word => Term.new(word))
   prove typed_words == words
   query = Query.new(typed_words)
   var found = List<Scored>(), starts = List.filled(query.words.size, 0)
@@ -288,7 +339,9 @@ pub fn Finder.search(self, typed: Str) -> List<Hit> {
 
     window = @windows[slot] else continue  // Short words don't rule out a vacant slot.
     proof judges_by_typed_words(window, query, words)
-    if window.score(slot, query, typed_words, edit starts) is some(scored) { found.push(scored) }
+    if window.score(slot, @sources, query, typed_words, exact, edit starts) is some(scored) {
+      found.push(scored)
+    }
   }
 
   proof index_has_fragments(self, typed_words)
@@ -309,12 +362,27 @@ fn hits_of(take found: List<Scored>) -> List<Hit> {
 }
 
 // The lowest comes first.
-fn Scored.rank(self, word_count: Size) -> (Bool, Int, Int, Int) {
-  (@hit.title_words < word_count, Int(@hit.closeness), -@title_chars, @hit.window.serial)
+fn Scored.rank(self, word_count: Size) -> (Bool, Int, Bool, Int, Int) {
+  (
+    @hit.title_words < word_count,
+    Int(@hit.closeness),
+    not @hit.is_exact,
+    -@title_chars,
+    @hit.window.serial,
+  )
 }
 
-// Checks a candidate against its text, and returns none if it lacks a word.
-fn Window.score(self, slot: Size, query: Query, typed: [Text], edit starts: [Int]) -> Scored? {
+// Checks a candidate against its text, and returns none if it lacks a word. If there are
+// sources, `exact` has the words that an ordinary finder would look for.
+fn Window.score(
+  self,
+  slot: Size,
+  sources: Sources?,
+  query: Query,
+  typed: [Text],
+  exact: [Term],
+  edit starts: [Int],
+) -> Scored? {
   proved require starts.size == query.words.size and query.typed == typed
   claim (result is not none) == @has_all(query.texts())
   claim if result is some(Scored { hit, title_chars }) {
@@ -336,7 +404,12 @@ fn Window.score(self, slot: Size, query: Query, typed: [Text], edit starts: [Int
     }
   }
 
-  title = snippet.whole(@title, query.words)
+  title = if sources is some(own) {
+    snippet.whole_source(own.get(slot, :title), @title, query.words)
+  } else {
+    snippet.whole(@title, query.words)
+  }
+
   (title_words, title_chars) = if title.highlights.is_empty() {
     (0, 0)
   } else {
@@ -354,12 +427,19 @@ fn Window.score(self, slot: Size, query: Query, typed: [Text], edit starts: [Int
     Closeness.scattered
   }
 
+  excerpt = if sources is some(own) {
+    snippet.around_in_source(own.get(slot, :body), @body, focus, query.words)
+  } else {
+    snippet.around(@body, focus, query.words)
+  }
+
   hit = Hit {
     window: WindowId { slot, serial: @serial },
     title,
-    excerpt: snippet.around(@body, focus, query.words),
+    excerpt,
     title_words,
     closeness: if Int(in_title) < Int(in_body) { in_title } else { in_body },
+    is_exact: sources?.have_all(slot, exact) else true,
   }
 
   Scored { hit, title_chars }

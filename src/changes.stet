@@ -46,6 +46,19 @@ pub fn between(before: Str, after: Str) -> List<Change> {
   }
 }
 
+// Returns the change that replaces start..end of `text`, without what stays the same at each end.
+pub fn narrowed(text: Str, start: Int, end: Int, replacement: Str) -> Change {
+  from replacement
+
+  same = text[start..end].common_prefix(replacement).size
+  kept = text[start + same..end].common_suffix(replacement[same..]).size
+  Change {
+    start: start + same,
+    removed: end - start - same - kept,
+    added: replacement[same..replacement.size - kept],
+  }
+}
+
 // Returns where a piece that the texts share starts in each, looking further on each try.
 fn next_anchor(before: Str, after: Str) -> (Int, Int)? {
   for distance in [48, 256, 2048, 16_384] {

@@ -40,3 +40,9 @@ test "the changes turn one text into the other" (seed: u64) {
   after = parts.join("")
   expect applied(between(before, after), before) == after
 }
+
+expect narrowed("a grey heron", 2, 12, "green heron")
+  == Change { start: 5, removed: 1, added: "en" }
+
+expect narrowed("aéé", 1, 5, "ééé") == Change { start: 5, removed: 0, added: "é" }
+expect narrowed("é", 0, 2, "è") == Change { start: 0, removed: 2, added: "è" }
