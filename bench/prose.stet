@@ -105,3 +105,25 @@ fn Writer.add_sentence(self, edit rng: random.Rng, language: Language, edit text
 
   text.add(if language is :chinese { "。" } else { "." })
 }
+
+const ligatures: List<(Text, Text)> = [("ff", "ﬀ"), ("fi", "ﬁ"), ("fl", "ﬂ"), ("st", "ﬆ")]
+const hyphenations: List<Text> = ["-\n", "-\n", "\u{ad}\n", "\u{2010}\r\n  "]
+const line_chars = 70
+
+// Sets a text as a PDF would give it, with ligatures and with words broken at the ends of lines.
+pub fn typeset(edit rng: random.Rng, text: Str) -> Text {
+  var page = "", column = 0, previous = ' '
+  for character in text.chars {
+    if column >= line_chars and unicode.is_letter(previous) and unicode.is_letter(character) {
+      page.add(hyphenations[rng.below(hyphenations.size)])
+      column = 0
+    }
+
+    previous = if column >= line_chars - 3 and character == ' ' { '\n' } else { character }
+    page.push_char(previous)
+    column = if previous == '\n' { 0 } else { column + 1 }
+  }
+
+  for (letters, ligature) in ligatures { page = page.replace(letters, ligature) }
+  page
+}

@@ -146,7 +146,8 @@ pub fn whole_source(source: Source, field: Field, words: [Term]) -> Snippet {
 // Does what `around` does for a source, whose plain form is `field`.
 pub fn around_in_source(source: Source, field: Field, focus: Span, words: [Term]) -> Snippet {
   passage = source.source_of(focus)
-  end = spelling.accents_end(source.text(), passage.end)
+  is_match = passage.start < passage.end
+  end = if is_match { spelling.accents_end(source.text(), passage.end) } else { passage.end }
   from = passage.start - lead_size(source.text()[..passage.start])
   cut_source(source, field, from, end + trail_size(source.text()[end..]), words)
 }

@@ -1,5 +1,5 @@
 // Compares a Finder with the plain version on large windows, of prose in three scripts and of odd
-// characters.
+// characters. A forgiving Finder gets that prose as a PDF would give it.
 import random
 import ../bench/prose { Language, Writer }
 import ../tests/trial
@@ -25,6 +25,9 @@ fn main() {
     max_size = if round % 3 == 0 { 300_000 } else { 20_000 }
     trial.run(source, max_size, 150, u64(round))
     trial.run(source, max_size, 50, u64(round), idle: if round < 3 { 63 } else { 126 })
+
+    pages = prose.typeset(edit rng, source)
+    trial.run(pages, max_size, 50, u64(round), idle: 63 * (round % 2), is_forgiving: true)
 
     odd = Text.from_chars(List.filled_by(100_000, _ => odd_letters[rng.below(odd_letters.size)]))
     trial.run(odd, max_size / 2, 50, u64(round))

@@ -115,7 +115,11 @@ test "words with the same plain form count once" {
 }
 
 test "a body with no match shows the start of its plain form" {
-  (body, shown) = each(("-", "-"), ("{"\u{feff}-\n".repeat(10)}{" ".repeat(70)}One", "…One"))
+  (body, shown) = each(
+    ("-", "-"),
+    ("{"\u{feff}-\n".repeat(10)}{" ".repeat(70)}One", "…One"),
+    ("{"\u{345}".repeat(30)}", "{"\u{345}".repeat(20)}…"),
+  )
   expect finder_of([("Notes", body)]).only_hit("notes").excerpt.marked() == shown
 }
 

@@ -2,6 +2,7 @@
 // expect the package to give these exact answers, so share no code with it.
 import unicode
 import windowfind { Closeness, Hit, Snippet, Span, WindowId }
+import ./five_steps { Letter }
 
 pub data Window { id: WindowId, title: Text, body: Text }
 
@@ -13,11 +14,12 @@ pub fn search(windows: [Window], typed: Str) -> List<Hit> {
   typed_words = unicode.words(folded)
   words = Set.of(typed_words.map(word => "{word}")).keys()
   hits = windows.filter_map(window => hit(window, words, typed_words))
-  hits.sorted_by(hit => {
-    title = unicode.fold_simple(hit.title.text)
-    in_title = words.filter(word => title.contains(word))
-    (in_title != words, Int(hit.closeness), -in_title.join("").char_count())
-  })
+  hits.sorted_by(hit => rank(hit, unicode.fold_simple(hit.title.text), words))
+}
+
+fn rank(hit: Hit, title: Str, words: [Text]) -> (Bool, Int, Bool, Int) {
+  in_title = words.filter(word => title.contains(word))
+  (in_title != words, Int(hit.closeness), not hit.is_exact, -in_title.join("").char_count())
 }
 
 fn hit(window: Window, words: [Text], phrase: [Str]) -> Hit? {
@@ -25,23 +27,71 @@ fn hit(window: Window, words: [Text], phrase: [Str]) -> Hit? {
   body = unicode.fold_simple(window.body)
   if not words.all(word => title.contains(word) or body.contains(word)) { return none }
 
-  passage = best_passage(body, words, phrase)
   in_title = best_passage(title, words, phrase)?.closeness else :scattered
-  in_body = passage?.closeness else :scattered
-  of_others = best_passage(
-    body,
-    words.filter(word => not title.contains(word)),
-    phrase.filter(word => not title.contains(word)),
-  )
-
-  focus = passage?.span else of_others?.span else telling_word(title, body, words)
+  in_body = best_passage(body, words, phrase)?.closeness else :scattered
+  focus = focus_of(title, body, words, phrase)
   Hit {
     window: window.id,
     title: cut(window.title, 0, window.title.size, words),
     excerpt: around(window.body, unfolded(focus, body, window.body), words),
     title_words: words.count(word => title.contains(word)),
     closeness: if Int(in_title) < Int(in_body) { in_title } else { in_body },
+    is_exact: true,
   }
+}
+
+pub fn search_forgivingly(windows: [Window], typed: Str) -> List<Hit> {
+  exact = search(windows, typed).map(hit => hit.window)
+  forms = unicode.words(typed).map(word => five_steps.plain_form(word)).filter(word => word != "")
+  words = Set.of(forms).keys()
+  spaced = forms.join(" ")
+  hits = windows.filter_map(window => {
+    forgiving_hit(window, words, unicode.words(spaced), exact.has(window.id))
+  })
+
+  hits.sorted_by(hit => rank(hit, five_steps.plain_form(hit.title.text), words))
+}
+
+fn forgiving_hit(window: Window, words: [Text], phrase: [Str], is_exact: Bool) -> Hit? {
+  (title, body) = (five_steps.letters_of(window.title), five_steps.letters_of(window.body))
+  forms = Window { id: window.id, title: five_steps.text_of(title), body: five_steps.text_of(body) }
+  in_forms = try hit(forms, words, phrase)
+  focus = own_span(focus_of(forms.title, forms.body, words, phrase), forms.body, body, window.body)
+  shown = around(window.body, focus, [])
+  Hit {
+    ..in_forms,
+    title: cut_forgivingly(window.title, title, 0, window.title.size, words),
+    excerpt: cut_forgivingly(window.body, body, shown.start, shown.start + shown.text.size, words),
+    is_exact,
+  }
+}
+
+// Returns the characters of `text` that gave a span of `form`, which is what the letters spell, and
+// the accents after them.
+fn own_span(span: Span, form: Str, letters: [Letter], text: Str) -> Span {
+  start = letters.get(form[..span.start].char_count())?.start else text.size
+  if span.start == span.end { return Span { start, end: start } }
+  end = letters[form[..span.end].char_count() - 1].end
+  (accents, _) = unicode.split_prefix_where(text[end..], next => 0x300 <= Int(next) <= 0x36f)
+  Span { start, end: end + accents.size }
+}
+
+fn cut_forgivingly(whole: Str, all: [Letter], start: Int, end: Int, words: [Text]) -> Snippet {
+  letters = all.filter(letter => start <= letter.start < end)
+  form = five_steps.text_of(letters)
+  found = matches(form, words).map(span => own_span(span, form, letters, whole[..end]))
+  highlights = joined(found).map(span => Span { start: span.start - start, end: span.end - start })
+  Snippet { text: whole[start..end], start, has_more: end < whole.size, highlights }
+}
+
+fn focus_of(title: Str, body: Str, words: [Text], phrase: [Str]) -> Span {
+  of_others = best_passage(
+    body,
+    words.filter(word => not title.contains(word)),
+    phrase.filter(word => not title.contains(word)),
+  )
+
+  best_passage(body, words, phrase)?.span else of_others?.span else telling_word(title, body, words)
 }
 
 fn best_passage(text: Str, words: [Text], phrase: [Str]) -> Passage? {
@@ -137,21 +187,27 @@ fn around(text: Str, focus: Span, words: [Text]) -> Snippet {
 fn cut(whole: Str, start: Int, end: Int, words: [Text]) -> Snippet {
   text = whole[start..end]
   folded = unicode.fold_simple(text)
-  found = words.flat_map(word => {
-    folded.bytes.find_all_bytes(word).map(at => Span { start: at, end: at + word.size })
-  })
+  highlights = joined(matches(folded, words)).map(span => unfolded(span, folded, text))
+  Snippet { text, start, has_more: end < whole.size, highlights }
+}
 
-  var joined = List<Span>()
+fn matches(text: Str, words: [Text]) -> List<Span> {
+  words.flat_map(word => {
+    text.bytes.find_all_bytes(word).map(at => Span { start: at, end: at + word.size })
+  })
+}
+
+fn joined(found: [Span]) -> List<Span> {
+  var spans = List<Span>()
   for span in found.sorted_by(span => span.start) {
-    if edit joined.last() is some(last) and span.start <= last.end {
+    if edit spans.last() is some(last) and span.start <= last.end {
       last.end = max(last.end, span.end)
     } else {
-      joined.push(span)
+      spans.push(span)
     }
   }
 
-  highlights = joined.map(span => unfolded(span, folded, text))
-  Snippet { text, start, has_more: end < whole.size, highlights }
+  spans
 }
 
 pub fn marked(snippet: Snippet, open: Str, close: Str) -> Text {

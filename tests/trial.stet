@@ -13,6 +13,7 @@ Difference is Shown {
 pub type Trial {
   source: Str,
   max_size: Int,
+  is_forgiving: Bool,
   rng: random.Rng,
   finder: Finder,
   idle: List<plain.Window> = [],
@@ -20,8 +21,22 @@ pub type Trial {
 }
 
 // The first `idle` slots go to short windows that never change.
-pub fn run(source: Str, max_size: Int, steps: Int, seed: u64, idle: Int = 0) fails Difference {
-  var trial = Trial { source, max_size, rng: random.new(seed), finder: Finder.new(seed) }
+pub fn run(
+  source: Str,
+  max_size: Int,
+  steps: Int,
+  seed: u64,
+  idle: Int = 0,
+  is_forgiving: Bool = false,
+) fails Difference {
+  var trial = Trial {
+    source,
+    max_size,
+    is_forgiving,
+    rng: random.new(seed),
+    finder: Finder.new(seed, is_forgiving),
+  }
+
   for _ in 0..idle {
     (title, body) = (trial.passage(4), trial.passage(12))
     trial.idle.push(plain.Window { id: trial.finder.open(title, body), title, body })
@@ -126,7 +141,13 @@ fn Trial.compare_texts(self) fails Difference {
 
 fn Trial.compare_search(self, typed: Str) fails Difference {
   hits = @finder.search(typed)
-  expected = plain.search(@idle + @windows, typed)
+  windows = @idle + @windows
+  expected = if @is_forgiving {
+    plain.search_forgivingly(windows, typed)
+  } else {
+    plain.search(windows, typed)
+  }
+
   if hits != expected { fail Difference { what: "the hits for {typed}" } }
   for snippet in hits.flat_map(hit => [hit.title, hit.excerpt]) {
     if snippet.marked(" <", "> ") != plain.marked(snippet, " <", "> ") {

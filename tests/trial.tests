@@ -1,4 +1,5 @@
 import windowfind { Snippet, Span }
+import ../src/samples { awkward_text }
 
 const readme: [u8] = embed "../README.md"
 
@@ -31,6 +32,28 @@ test "a Finder gives the plain version's answers on odd characters" (seed: u64) 
 test "a Finder gives the plain version's answers past the 64th slot" (seed: u64) {
   set_time_limit(120s)
   expect run(readme.utf8_lossy(), 4000, 6, seed, idle: 63) succeeds
+}
+
+// These grow, shrink or vanish in a plain form, or would decompose into whitespace.
+const forgiven_alphabets: List<Text> = [
+  "ab--\u{ad}\u{2014}\n\r \u{a0}\u{200b}\u{301}",
+  "fiﬁﬃeéÉ\u{301}\u{323}sßæ'’ŉİı¨½-  ",
+  "αιᾳ\u{345}\u{301}ΐ한하がか\u{3099}ｶﾞ㍿ﷺ𝐀a\u{feff}  ",
+]
+
+test "a forgiving Finder gives the plain version's answers on odd characters" (seed: u64) {
+  set_time_limit(120s)
+  all = alphabets + forgiven_alphabets + forgiven_alphabets
+  source = gibberish(all[Int(seed % u64(all.size))], 2000, seed)
+  expect run(source, 1500, 8, seed, is_forgiving: true) succeeds
+}
+
+test "a forgiving Finder gives the plain version's answers on runs of hyphens and gaps" (
+  seed: u64,
+) {
+  set_time_limit(120s)
+  var rng = random.new(seed)
+  expect run(awkward_text(edit rng, 200), 3000, 8, seed, is_forgiving: true) succeeds
 }
 
 test "any snippet is marked as the plain version does it" (
