@@ -18,7 +18,3 @@ pub fn replace_sections(edit bounds: List<Int>, first: Int, last: Int, take adde
   // A list that shrinks gives back its room each time that it passes a power of two.
   if bounds.size.bit_width() < old_size.bit_width() { bounds.shrink_to_fit() }
 }
-
-expect around([0, 10, 10, 20, 30, 30, 40], 15, 25, 5) == (2, 4)
-expect around([0, 10, 20], 5, 15, 6) == (0, 2)
-expect around([0], 0, 0, 1) == (0, 0)

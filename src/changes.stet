@@ -49,6 +49,7 @@ pub fn between(before: Str, after: Str) -> List<Change> {
 // Returns the change that replaces start..end of `text`, without what stays the same at each end.
 pub fn narrowed(text: Str, start: Int, end: Int, replacement: Str) -> Change {
   from replacement
+  require text.slice(start, end) is not none
 
   same = text[start..end].common_prefix(replacement).size
   kept = text[start + same..end].common_suffix(replacement[same..]).size

@@ -6,7 +6,7 @@ import ./field as fields { Field, Span, Term }
 import ./source_map { Revision, SourceMap, Trace }
 
 // The text is a Field, since it's searched too, to tell whether a hit is exact.
-pub type Source { pub readonly field: Field, map: SourceMap }
+pub type Source { pub readonly field: Field, pub readonly map: SourceMap }
 
 // Also returns the plain form.
 pub fn Source.new(text: Str, key: Int) -> (Source, Text) {
@@ -57,6 +57,8 @@ pub fn Sources.clear(edit self, slot: Size) {
 
 // Makes a change to a text, and returns what that does to its plain form.
 pub fn Sources.revise(edit self, slot: Size, part: Part, change: Change) -> Revision {
+  require @get(slot, part).text().slice(change.start, change.start + change.removed) is not none
+
   Change { start, removed, added } = change
   edit source = @by_key[key_of(slot, part)]
   source.field.replace_range(start, start + removed, added, edit @head)

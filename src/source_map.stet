@@ -2,6 +2,7 @@
 // little of that again, and a match can be shown in the text itself.
 import ./bounds
 import ./field { Span }
+import ./folding { is_range }
 import ./hyphens
 import ./spelling
 
@@ -13,7 +14,12 @@ const min_section_size = 64
 
 // The text is cut into sections, between any two characters. These are their bounds in the text
 // itself, in the respelled text and in the plain form.
-pub type SourceMap { own: List<Int> = [0], spelled: List<Int> = [0], plain: List<Int> = [0] }
+pub type SourceMap {
+  own: List<Int> = [0],
+  spelled: List<Int> = [0],
+  plain: List<Int> = [0],
+  pub readonly text: ProofOnly<List<u8>> = proof_only([]),
+}
 
 // Replace the bytes start..end of a plain form with `text`.
 pub data Revision { start: Int, end: Int, text: Text }
@@ -27,6 +33,12 @@ pub fn SourceMap.new() -> SourceMap { SourceMap {} }
 // Follows an edit that has replaced start..old_end with what's now start..new_end of `text`, and
 // returns what that does to the plain form.
 pub fn SourceMap.update(edit self, text: Str, start: Int, old_end: Int, new_end: Int) -> Revision {
+  proved require is_utf8(@text)
+    and is_range(@text, start, old_end)
+    and is_range(text, start, new_end)
+  proved require text.bytes[..start] == @text[..start] and text.bytes[new_end..] == @text[old_end..]
+
+  @text = proof_only(text.bytes)
   (first, last) = bounds.around(@own, start, old_end, min_section_size)
   (before, after) = bounds.around(@spelled, @spelled[first], @spelled[last], hyphens.reach)
   unaffected = @own.size - after

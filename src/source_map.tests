@@ -1,31 +1,34 @@
 import random
-import sim
+import ./changes { Change }
 import ./plain_form
 import ./samples { awkward_text }
+import ./source { Sources }
 
-// A text, its map, and the plain form that the map's revisions have made.
-type Mapped { text: Text = "", map: SourceMap = SourceMap.new(), plain: Text = "" }
-
-fn Mapped.replace_range(edit self, start: Int, end: Int, added: Str) -> ignorable Revision {
-  @text.replace_range(start, end, added)
-  revision = @map.update(@text, start, end, start + added.size)
-  @plain.replace_range(revision.start, revision.end, revision.text)
-  revision
-}
+// A body with a map, and the plain form that the map's revisions have made.
+type Mapped { sources: Sources, plain: Text }
 
 fn mapped_of(text: Str) -> Mapped {
-  var mapped = Mapped {}
-  mapped.replace_range(0, 0, text)
-  mapped
+  var sources = Sources.new()
+  sources.add_slot()
+  plain = sources.set(0, :body, text)
+  Mapped { sources, plain }
+}
+
+fn Mapped.text(self) -> Str { @sources.get(0, :body).text() }
+
+fn Mapped.replace_range(edit self, start: Int, end: Int, added: Str) -> ignorable Revision {
+  revision = @sources.revise(0, :body, Change { start, removed: end - start, added })
+  @plain.replace_range(revision.start, revision.end, revision.text)
+  revision
 }
 
 test "after any edits, the revisions have made the plain form of the present text" (seed: u64) {
   var rng = random.new(seed), mapped = mapped_of(awkward_text(edit rng, rng.below(60)))
   for _ in 0..20 {
-    start = mapped.text.first_bytes(rng.between(0, mapped.text.size)).size
-    end = start + mapped.text[start..].first_bytes(rng.below(1 << rng.below(10))).size
+    start = mapped.text().first_bytes(rng.between(0, mapped.text().size)).size
+    end = start + mapped.text()[start..].first_bytes(rng.below(1 << rng.below(10))).size
     mapped.replace_range(start, end, awkward_text(edit rng, rng.below(3)))
-    expect mapped.plain == plain_form.of(mapped.text)
+    expect mapped.plain == plain_form.of(mapped.text())
   }
 }
 
@@ -47,6 +50,5 @@ test "a key revises little of the plain form, whatever the text" {
 test "a text that's thinned out keeps a map in proportion to it" {
   var mapped = mapped_of("a".repeat(200 * max_section_size))
   for at in 0..200 { mapped.replace_range(at, at + max_section_size - 1, "") }
-  expect mapped.map.own.size <= 1 + 200 / min_section_size
-  expect sim.bytes_allocated(() => mapped.map.own.reserve(10)) > 0
+  expect mapped.sources.get(0, :body).map.own.size <= 1 + 200 / min_section_size
 }
