@@ -20,6 +20,7 @@ import ./src/plain_form
 import ./src/query as queries { Query }
 import ./src/snippet
 import ./src/source { Part, Sources }
+import ./src/source_map { Revision }
 
 // Refers to one window of the Finder that returned it. Slots are reused but serial numbers aren't,
 // so a closed window's id never refers to another.
@@ -214,7 +215,7 @@ pub fn Finder.edit_body(edit self, id: WindowId, start: Int, end: Int, replaceme
 
   claim @title(id) == (old self).title(id) and @changed_only(id, old self)
 
-  body = @body(id) else fail NotOpen {}
+  body = @own_text(id, :body) else fail NotOpen {}
   if body.slice(start, end) is none { fail BadRange { start, end, body_size: body.size } }
   @apply(id, :body, Change { start, removed: end - start, added: replacement })
 }
@@ -263,20 +264,30 @@ fn Finder.apply_all(edit self, id: WindowId, part: Part, found: [Change]) {
 }
 
 // Makes a change to an open window's own text, and so to the text that's searched.
-fn Finder.apply(edit self, id: WindowId, part: Part, change: Change) {
+inline fn Finder.apply(edit self, id: WindowId, part: Part, change: Change) {
   edit window = window_of(edit @windows, id) else panic("the window is open")
   edit field = window.field(part)
   if edit @sources is some(sources) {
-    revision = sources.revise(id.slot, part, change)
-    narrowed = changes.narrowed(field.text(), revision.start, revision.end, revision.text)
-    splice(edit field, edit @index, edit @head, id.slot, narrowed)
+    revise(edit field, edit @index, edit @head, id.slot, sources.revise(id.slot, part, change))
   } else {
     splice(edit field, edit @index, edit @head, id.slot, change)
   }
 }
 
+// A revision has whole sections, of which only a few bytes are usually new.
+fn revise(edit field: Field, edit index: Index, edit head: Head, slot: Size, revision: Revision) {
+  change = changes.narrowed(field.text(), revision.start, revision.end, revision.text)
+  splice(edit field, edit index, edit head, slot, change)
+}
+
 // Every edit comes through here, which keeps the index in step with the text.
-fn splice(edit field: Field, edit index: Index, edit head: Head, slot: Size, change: Change) {
+inline fn splice(
+  edit field: Field,
+  edit index: Index,
+  edit head: Head,
+  slot: Size,
+  change: Change,
+) {
   proved require head.is_true_to(field.original)
   claim folding.is_range((old field).bytes(), change.start, change.start + change.removed)
   claim field.bytes()
@@ -362,14 +373,11 @@ fn hits_of(take found: List<Scored>) -> List<Hit> {
 }
 
 // The lowest comes first.
-fn Scored.rank(self, word_count: Size) -> (Bool, Int, Bool, Int, Int) {
-  (
-    @hit.title_words < word_count,
-    Int(@hit.closeness),
-    not @hit.is_exact,
-    -@title_chars,
-    @hit.window.serial,
-  )
+fn Scored.rank(self, word_count: Size) -> (Int, Int, Int) {
+  // Title matches, closeness and exactness are the digits of one number, which is quicker to sort.
+  class =
+    100 * Int(@hit.title_words < word_count) + 10 * Int(@hit.closeness) + Int(not @hit.is_exact)
+  (class, -@title_chars, @hit.window.serial)
 }
 
 // Checks a candidate against its text, and returns none if it lacks a word. If there are

@@ -183,7 +183,7 @@ fn take_in_accents(edit spans: [Span], text: Str) {
 }
 
 // Returns the matches inside from..to of the searched text. A word's own matches don't overlap.
-fn occurrences(field: Field, from: Int, to: Int, words: [Term]) -> List<Span> {
+inline fn occurrences(field: Field, from: Int, to: Int, words: [Term]) -> List<Span> {
   spec text = field.folded_bytes()
 
   proved require to <= text.size
