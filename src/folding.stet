@@ -43,6 +43,8 @@ pub spec fn is_aligned(text: [u8]) -> Bool {
   is_utf8(text) and every at in 0..text.size { not resizes_at(text, at) }
 }
 
+pub spec fn is_folded(text: [u8]) -> Bool { is_utf8(text) and folded(text) == text }
+
 // A word that can be looked for.
 pub spec fn is_word(text: [u8]) -> Bool { text.size > 0 and is_utf8(text) and folded(text) == text }
 

@@ -1,22 +1,70 @@
 // What a forgiving finder compares: a text without its case, accents, ligatures or lone hyphens.
-import unicode
-import ./hyphens
-import ./spelling
+import unicode { folded }
+import ./folding { is_word }
+import ./hyphens { kept }
+import ./spelling { respelled, spelled_place }
+
+pub spec fn plain(text: [u8]) -> [u8] { kept(respelled(text), 0, respelled(text).size) }
+
+// How much of the plain form is given by the characters before the boundary `at`.
+pub spec fn plain_place(text: [u8], at: Int) -> Int {
+  kept(respelled(text), 0, spelled_place(text, at)).size
+}
+
+pub spec fn plain_words(words: [[u8]]) -> [[u8]] {
+  words.map(word => plain(word)).filter(word => word.size > 0)
+}
 
 pub fn of(text: Str) -> Text {
-  var spelled = "", plain = ""
+  claim result.bytes == plain(text)
+
+  var spelled = "", form = ""
   spelling.add_respelled(edit spelled, text)
-  hyphens.add_kept(edit plain, spelled, 0, spelled.size)
-  plain
+  hyphens.add_kept(edit form, spelled, 0, spelled.size)
+  form
 }
 
 // Returns the plain forms of the words in the order that they were typed, but for the empty ones.
 pub fn words_of(typed: Str) -> List<Text> {
-  var words = List<Text>()
-  for word in unicode.words(typed) {
-    plain = of(word)
-    if not plain.is_empty() { words.push(plain) }
+  claim result == plain_words(unicode.words(typed)) and every word in result { is_word(word) }
+
+  var forms = List<Text>()
+  words = unicode.words(typed)
+  for done, word in words {
+    invariant forms == plain_words(words[..done]) and every form in forms { is_word(form) }
+
+    form = of(word)
+    proof is_folded(word)
+    if not form.is_empty() { forms.push(form) }
   }
 
-  words
+  forms
+}
+
+// So a Field can search a plain form as it does any text.
+pub proof fn is_folded(text: [u8]) {
+  claim is_utf8(plain(text)) and folded(plain(text)) == plain(text)
+
+  spelling.is_folded(text)
+  hyphens.keeps_folding(respelled(text), 0)
+}
+
+// A text that has a word in some case has its plain form too.
+pub proof fn keeps_match(text: [u8], word: [u8]) {
+  require is_utf8(text), is_utf8(word), word.size > 0, spelling.are_unspaced(utf8_chars(word))
+  require folded(text).contains(folded(word))
+  claim plain(text).contains(plain(word))
+
+  folding.folds_to_word(word)
+  spelling.ignores_case(text)
+  spelling.ignores_case(word)
+  spelling.adds_no_space(word)
+  prove every at in 0..folded(text).size {
+    if appears_at(folded(text), folded(word), at) { plain(text).contains(plain(word)) }
+  } by {
+    utf8_match(folded(text), folded(word), at)
+    prove folded(text)[at..at + folded(word).size] == folded(word)
+    spelling.respells_part(folded(text), at, at + folded(word).size)
+    hyphens.keeps_word(respelled(text), respelled(word), spelled_place(folded(text), at))
+  }
 }
