@@ -50,6 +50,7 @@ pub fn between(before: Str, after: Str) -> List<Change> {
 pub fn narrowed(text: Str, start: Int, end: Int, replacement: Str) -> Change {
   from replacement
   require text.slice(start, end) is not none
+  claim changed(text, [result]) == text.bytes[..start] + replacement.bytes + text.bytes[end..]
 
   same = text[start..end].common_prefix(replacement).size
   kept = text[start + same..end].common_suffix(replacement[same..]).size

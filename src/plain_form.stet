@@ -68,3 +68,11 @@ pub proof fn keeps_match(text: [u8], word: [u8]) {
     hyphens.keeps_word(respelled(text), respelled(word), spelled_place(folded(text), at))
   }
 }
+
+pub proof fn places_keep_order(text: [u8], first: Int, second: Int) {
+  require is_utf8(text), folding.is_range(text, first, second)
+  claim plain_place(text, first) <= plain_place(text, second) <= plain(text).size
+
+  spelling.respells_part(text, first, second)
+  hyphens.keeps_part(respelled(text), spelled_place(text, first), spelled_place(text, second))
+}

@@ -145,7 +145,7 @@ pub fn whole_source(source: Source, field: Field, words: [Term]) -> Snippet {
 
 // Does what `around` does for a source, whose plain form is `field`.
 pub fn around_in_source(source: Source, field: Field, focus: Span, words: [Term]) -> Snippet {
-  passage = source.source_of(focus)
+  passage = source.map.source_of(source.text(), focus)
   is_match = passage.start < passage.end
   end = if is_match { spelling.accents_end(source.text(), passage.end) } else { passage.end }
   from = passage.start - lead_size(source.text()[..passage.start])
@@ -154,7 +154,7 @@ pub fn around_in_source(source: Source, field: Field, focus: Span, words: [Term]
 
 fn cut_source(source: Source, field: Field, start: Int, end: Int, words: [Term]) -> Snippet {
   text = source.text()[start..end]
-  trace = source.trace(start, end)
+  trace = source.map.trace(source.text(), start, end)
 
   // Matches that touch in the plain form may not in the text, so they're moved before they're
   // merged.

@@ -202,3 +202,48 @@ pub proof fn keeps_folding(text: [u8], from: Int) {
     folding.folds_join(text[from..next], kept(text, next, text.size))
   }
 }
+
+// The texts differ only in start..old_end of the old one, which is start..new_end of the new.
+pub spec fn is_change(text: [u8], before: [u8], start: Int, old_end: Int, new_end: Int) -> Bool {
+  0 <= start <= old_end <= before.size
+    and start <= new_end <= text.size
+    and text[..start] == before[..start]
+    and text[new_end..] == before[old_end..]
+}
+
+pub proof fn keeps_before_change(text: [u8], before: [u8], start: Int, to: Int) {
+  require 0 <= start <= min(text.size, before.size), text[..start] == before[..start]
+  require to == 0 or 0 <= to <= start - reach
+  claim kept(text, 0, to) == kept(before, 0, to)
+
+  if to > 0 {
+    keeps_alike(text, text[..start], 0, 0, to)
+    keeps_alike(before, text[..start], 0, 0, to)
+  }
+}
+
+pub proof fn keeps_after_change(
+  text: [u8],
+  before: [u8],
+  old_end: Int,
+  new_end: Int,
+  from: Int,
+  to: Int,
+) {
+  spec growth = new_end - old_end
+
+  require 0 <= old_end <= before.size,
+    0 <= new_end <= text.size,
+    text[new_end..] == before[old_end..]
+  require from <= to <= before.size, from == before.size or from >= old_end + reach
+
+  claim kept(text, 0, to + growth) == kept(text, 0, from + growth) + kept(before, from, to)
+  claim kept(before, 0, to) == kept(before, 0, from) + kept(before, from, to)
+
+  keeps_in_turn(text, 0, from + growth, to + growth)
+  keeps_in_turn(before, 0, from, to)
+  if from < to {
+    keeps_alike(text, before[old_end..], new_end, from - old_end, to - old_end)
+    keeps_alike(before, before[old_end..], old_end, from - old_end, to - old_end)
+  }
+}
