@@ -4,7 +4,14 @@ import ./folding { is_word }
 import ./hyphens { kept }
 import ./spelling { respelled, spelled_place }
 
-pub spec fn plain(text: [u8]) -> [u8] { kept(respelled(text), 0, respelled(text).size) }
+// A plain form is folded already, so a Field can search it as it does any text.
+pub spec fn plain(text: [u8]) -> [u8] {
+  claim folding.is_folded(result)
+
+  spelling.is_folded(text)
+  hyphens.keeps_folding(respelled(text), 0)
+  kept(respelled(text), 0, respelled(text).size)
+}
 
 // How much of the plain form is given by the characters before the boundary `at`.
 pub spec fn plain_place(text: [u8], at: Int) -> Int {
@@ -34,23 +41,14 @@ pub fn words_of(typed: Str) -> List<Text> {
     invariant forms == plain_words(words[..done]) and every form in forms { is_word(form) }
 
     form = of(word)
-    proof is_folded(word)
     if not form.is_empty() { forms.push(form) }
   }
 
   forms
 }
 
-// So a Field can search a plain form as it does any text.
-pub proof fn is_folded(text: [u8]) {
-  claim is_utf8(plain(text)) and folded(plain(text)) == plain(text)
-
-  spelling.is_folded(text)
-  hyphens.keeps_folding(respelled(text), 0)
-}
-
 // A text that has a word in some case has its plain form too.
-pub proof fn keeps_match(text: [u8], word: [u8]) {
+proof fn keeps_match(text: [u8], word: [u8]) {
   require is_utf8(text), is_utf8(word), word.size > 0, spelling.are_unspaced(utf8_chars(word))
   require folded(text).contains(folded(word))
   claim plain(text).contains(plain(word))
@@ -66,6 +64,21 @@ pub proof fn keeps_match(text: [u8], word: [u8]) {
     prove folded(text)[at..at + folded(word).size] == folded(word)
     spelling.respells_part(folded(text), at, at + folded(word).size)
     hyphens.keeps_word(respelled(text), respelled(word), spelled_place(folded(text), at))
+  }
+}
+
+pub proof fn keeps_matches(title: Str, body: Str, words: [Str]) {
+  require every word in words { word.size > 0 and spelling.are_unspaced(utf8_chars(word)) }
+  claim if every word in words {
+    folded(title).contains(folded(word)) or folded(body).contains(folded(word))
+  } {
+    every form in plain_words(words) { plain(title).contains(form) or plain(body).contains(form) }
+  } by {
+    prove every word in words {
+      plain(title).contains(plain(word)) or plain(body).contains(plain(word))
+    } by {
+      keeps_match(if folded(title).contains(folded(word)) { title } else { body }, word)
+    }
   }
 }
 

@@ -1,11 +1,13 @@
 // A piece of a window's text, with the query's words highlighted.
-part proofs/snippet
+part proofs/snippet, proofs/source_snippet
 
 import unicode { folded }
 import ./field as fields { Field, Span, Term, texts_of }
 import ./folding { folded_place, is_range, origin }
+import ./plain_form { plain, plain_place }
 import ./source as sources { Source }
-import ./spelling
+import ./source_map { is_source }
+import ./spelling { after_accents }
 
 // The most that's shown on each side of a match, in bytes.
 const context_size = 40
@@ -44,6 +46,49 @@ spec fn is_made_of_words(span: Span, text: [u8], words: [[u8]]) -> Bool {
       any end in at + 1..span.end + 1 { spells_word(text, start, end, words) }
     }
   }
+}
+
+// The same for a forgiving finder, where the words are looked for in the plain form of `source`.
+pub spec fn Snippet.is_true_to_plain(self, source: [u8], words: [[u8]]) -> Bool {
+  opaque
+
+  appears_at(source, @text, @start)
+    and @has_more == (@start + @text.size < source.size)
+    and are_apart(@highlights)
+    and (every span in @highlights { is_range(@text, span.start, span.end) })
+    and (every span in @highlights {
+      every at in span.start..span.end {
+        any part: Span {
+          holds(span, part) and part.start <= at < part.end and @shows_word(part, source, words)
+        }
+      }
+    })
+    and every part: Span {
+      if @shows_word(part, source, words) { overlaps(@highlights, part.start, part.end) }
+    }
+}
+
+spec fn Snippet.shows_word(self, part: Span, source: [u8], words: [[u8]]) -> Bool {
+  opaque
+
+  any found: Span {
+    any own: Span {
+      is_word_at(plain(source), found, words)
+        and is_source(own, found, source)
+        and @shows(part, own)
+    }
+  }
+}
+
+spec fn is_word_at(text: [u8], span: Span, words: [[u8]]) -> Bool {
+  0 <= span.start < span.end <= text.size and words.has(text[span.start..span.end])
+}
+
+// This part of the snippet is the characters `own` of its source, and the accents after them.
+spec fn Snippet.shows(self, part: Span, own: Span) -> Bool {
+  @start <= own.start < own.end <= @start + @text.size
+    and part.start == own.start - @start
+    and part.end == after_accents(@text, own.end - @start)
 }
 
 // The spans are in order, none is empty, and no two touch.
@@ -140,45 +185,96 @@ fn cut(field: Field, start: Int, end: Int, words: [Term]) -> Snippet {
 
 // Does what `whole` does for a source, whose plain form is `field`.
 pub fn whole_source(source: Source, field: Field, words: [Term]) -> Snippet {
+  proved require field.folded_bytes() == plain(source.bytes())
+  claim result.is_true_to_plain(source.bytes(), texts_of(words))
+    and result.text.bytes == source.bytes()
+  claim if result.highlights.is_empty() {
+    every word in words { not field.has(word.bytes()) }
+  }
+
+  proof spelling.respells_ends(source.bytes())
   cut_source(source, field, 0, source.text().size, words)
 }
 
 // Does what `around` does for a source, whose plain form is `field`.
 pub fn around_in_source(source: Source, field: Field, focus: Span, words: [Term]) -> Snippet {
-  passage = source.map.source_of(source.text(), focus)
-  is_match = passage.start < passage.end
-  end = if is_match { spelling.accents_end(source.text(), passage.end) } else { passage.end }
-  from = passage.start - lead_size(source.text()[..passage.start])
-  cut_source(source, field, from, end + trail_size(source.text()[end..]), words)
+  proved require field.folded_bytes() == plain(source.bytes())
+  claim result.is_true_to_plain(source.bytes(), texts_of(words))
+  claim if is_range(field.folded_bytes(), focus.start, focus.end) and result.highlights.is_empty() {
+    lacks_words(field.folded_bytes(), words, focus.start, focus.end)
+  }
+
+  text = source.text()
+  own = source.map.source_of(text, focus)
+  end = if own.start < own.end { spelling.accents_end(text, own.end) } else { own.end }
+  from = own.start - lead_size(text[..own.start])
+  to = end + trail_size(text[end..])
+  cut_source(source, field, from, to, words)
 }
 
 fn cut_source(source: Source, field: Field, start: Int, end: Int, words: [Term]) -> Snippet {
+  spec all = source.bytes()
+
+  proved require field.folded_bytes() == plain(all)
+  claim result.is_true_to_plain(all, texts_of(words))
+  claim is_range(all, start, end) and result.start == start and result.text.size == end - start
+  claim if result.highlights.is_empty() {
+    lacks_words(plain(all), words, plain_place(all, start), plain_place(all, end))
+  }
+
   text = source.text()[start..end]
   trace = source.map.trace(source.text(), start, end)
+  proof {
+    plain_form.places_keep_order(all, trace.start(), start)
+    plain_form.places_keep_order(all, end, trace.end())
+  }
 
-  // Matches that touch in the plain form may not in the text, so they're moved before they're
-  // merged.
+  // Matches that touch in the plain form may not in the text, so they're merged last.
   var highlights = occurrences(field, trace.to_plain(start), trace.to_plain(end), words)
-  for edit span in highlights {
-    own = trace.source_of(span)
-    span = Span { start: own.start - start, end: own.end - start }
+  spec matches = highlights
+  for done, edit span in highlights {
+    invariant highlights.size == matches.size and every number, found in matches {
+      if number < done {
+        is_source(highlights[number], found, all)
+      } else {
+        highlights[number] == found
+      }
+    }
+
+    span = trace.source_of(span)
   }
 
-  if not highlights.is_empty() {
-    take_in_accents(edit highlights, text)
-    merge(edit highlights)
-  }
-
-  Snippet { text, start, has_more: end < source.text().size, highlights }
+  spec owns = highlights
+  proof sources_are_inside(owns, matches, all, words, start, end)
+  move_into(edit highlights, text, start)
+  spec parts = highlights
+  if highlights.size > 1 { merge(edit highlights) }
+  prove is_merged(highlights, parts)
+  snippet = Snippet { text, start, has_more: end < source.text().size, highlights }
+  proof sources_are_shown(snippet, parts, owns, matches, all, words)
+  snippet
 }
 
-// U+0345 is an accent that can match, so many spans may end in one run. That's read only once.
-fn take_in_accents(edit spans: [Span], text: Str) {
-  spans.sort_with((a, b) => a.end < b.end)
-  var reached = 0
-  for edit span in spans {
-    reached = spelling.accents_end(text, max(span.end, reached))
-    span.end = reached
+// Makes each span one of `text`, which is at `start`, and takes in the accents after it.
+fn move_into(edit spans: [Span], text: Str, start: Int) {
+  proved require every span in spans { is_range(text, span.start - start, span.end - start) }
+  claim every number, span in spans { is_moved(span, (old spans)[number], text, start) }
+
+  // U+0345 is an accent that can match, so many spans in a row may end in one run.
+  var run = Span { start: 0, end: -1 }
+  for done, edit span in spans {
+    invariant run.end < run.start or run.end == after_accents(text, run.start)
+    invariant every number, own in old spans {
+      if number < done { is_moved(spans[number], own, text, start) } else { spans[number] == own }
+    }
+
+    end = span.end - start
+    if not run.start <= end <= run.end {
+      run = Span { start: end, end: spelling.accents_end(text, end) }
+    }
+
+    proof spelling.accents_end_together(text, run.start, end)
+    span = Span { start: span.start - start, end: run.end }
   }
 }
 

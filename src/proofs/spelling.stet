@@ -244,3 +244,24 @@ pub proof fn is_folded(text: [u8]) {
 
   spellings_are_folded(utf8_chars(text))
 }
+
+pub proof fn accents_end_together(text: [u8], from: Int, inside: Int) {
+  require from <= inside <= after_accents(text, from), text.is_boundary(inside)
+  decreases inside - from
+  claim after_accents(text, inside) == after_accents(text, from)
+
+  if from < inside {
+    accents_end_together(text, from + utf8_width(text[from]), inside)
+  }
+}
+
+pub proof fn accents_end_whole(text: [u8], from: Int) {
+  require is_utf8(text), text.is_boundary(from)
+  decreases text.size - from
+  claim text.is_boundary(after_accents(text, from))
+
+  if has_accent_at(text, from) {
+    folding.decodes(text, from)
+    accents_end_whole(text, from + utf8_width(text[from]))
+  }
+}
