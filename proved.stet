@@ -1,27 +1,57 @@
 // Laws about several calls. This file is only here for its proofs.
 import unicode { folded }
 import ./src/phrase { has_phrase_at }
+import ./src/plain_form { plain, plain_words }
+import ./src/spelling { are_unspaced }
 import ./windowfind { Closeness, Finder, Hit, WindowId }
 
-// A window is found just when the text that it lends out has every word, in any case.
+// What a finder compares of a text. Only case is ignored, unless it's forgiving.
+spec fn form_of(finder: Finder, text: [u8]) -> [u8] {
+  if finder.is_forgiving() { plain(text) } else { folded(text) }
+}
+
+spec fn forms_of(finder: Finder, words: [[u8]]) -> [[u8]] {
+  if finder.is_forgiving() { plain_words(words) } else { words.map(word => folded(word)) }
+}
+
+// A window is found just when the text that it lends out has every word.
 pub fn is_found(finder: Finder, id: WindowId, typed: Str) -> Bool {
   claim result
     == (finder.title(id) is some(title)
       and finder.body(id) is some(body)
-      and every word in unicode.words(typed) {
-        folded(title).contains(folded(word)) or folded(body).contains(folded(word))
+      and every word in forms_of(finder, unicode.words(typed)) {
+        form_of(finder, title).contains(word) or form_of(finder, body).contains(word)
       })
 
   finder.search(typed).any(hit => hit.window == id)
 }
 
+// Any finder has an exact hit for a window just when an ordinary one would find its text. The
+// `unicode` package doesn't claim that its words have no whitespace, so a test checks that.
+pub fn is_exact_as_if_ordinary(finder: Finder, id: WindowId, typed: Str) -> Bool {
+  spec words = unicode.words(typed)
+  spec is_split = every word in words { are_unspaced(utf8_chars(word)) }
+
+  claim if is_split { result }
+
+  title = finder.title(id) else return true
+  body = finder.body(id) else return true
+  var ordinary = Finder.new()
+  twin = ordinary.open(title, body)
+  proof if is_split { plain_form.keeps_matches(title, body, words) }
+  is_found(ordinary, twin, typed)
+    == finder.search(typed).any(hit => hit.window == id and hit.is_exact)
+}
+
 // A window whose title has every word comes before any whose title doesn't.
 pub fn titles_come_first(finder: Finder, typed: Str) -> List<Hit> {
-  spec words = unicode.words(typed).map(word => folded(word))
+  spec words = forms_of(finder, unicode.words(typed))
 
   claim every later in 0..result.size {
     every earlier in 0..later {
-      if has_all(result[later].title.text, words) { has_all(result[earlier].title.text, words) }
+      if is_title_match(finder, result[later], words) {
+        is_title_match(finder, result[earlier], words)
+      }
     }
   }
 
@@ -31,13 +61,13 @@ pub fn titles_come_first(finder: Finder, typed: Str) -> List<Hit> {
 // Of the windows whose titles lack a word, one that has the phrase, wrapped or not, comes before
 // any that doesn't.
 pub fn phrases_come_next(finder: Finder, typed: Str) -> List<Hit> {
-  spec words = unicode.words(typed).map(word => folded(word))
+  spec words = forms_of(finder, unicode.words(typed))
 
   claim every later in 0..result.size {
     every earlier in 0..later {
       if has_phrase(finder, result[later].window, words) {
         has_phrase(finder, result[earlier].window, words)
-          or has_all(result[earlier].title.text, words)
+          or is_title_match(finder, result[earlier], words)
       }
     }
   }
@@ -48,31 +78,46 @@ pub fn phrases_come_next(finder: Finder, typed: Str) -> List<Hit> {
 spec fn has_phrase(finder: Finder, id: WindowId, words: [[u8]]) -> Bool {
   finder.title(id) is some(title)
     and finder.body(id) is some(body)
-    and (spells_out(folded(title), words) or spells_out(folded(body), words))
+    and (spells_out(form_of(finder, title), words) or spells_out(form_of(finder, body), words))
 }
 
 spec fn spells_out(text: [u8], words: [[u8]]) -> Bool {
   any start in 0..text.size { has_phrase_at(text, words, start) }
 }
 
-spec fn has_all(text: [u8], words: [[u8]]) -> Bool {
-  every word in words { folded(text).contains(word) }
+spec fn is_title_match(finder: Finder, hit: Hit, words: [[u8]]) -> Bool {
+  every word in words { form_of(finder, hit.title.text).contains(word) }
 }
 
 // However a window came by its text, it's found and ranked as one that was opened with it would be.
-pub fn ranks_as_if_new(finder: Finder, id: WindowId, typed: Str) -> Bool {
-  claim result
+pub fn ranks_as_if_new(finder: Finder, is_forgiving: Bool, id: WindowId, typed: Str) -> Bool {
+  claim if is_forgiving == finder.is_forgiving() { result }
 
   title = finder.title(id) else return true
   body = finder.body(id) else return true
-  var fresh = Finder.new()
+  var fresh = Finder.new(is_forgiving: is_forgiving)
   twin = fresh.open(title, body)
-  rank_of(finder.search(typed), id) == rank_of(fresh.search(typed), twin)
+  (hits, fresh_hits) = (finder.search(typed), fresh.search(typed))
+  proof if is_forgiving == finder.is_forgiving() {
+    prove fresh.is_forgiving() == finder.is_forgiving()
+    prove hits.any(hit => hit.window == id) == fresh_hits.any(hit => hit.window == twin)
+    prove every hit in hits {
+      every other in fresh_hits {
+        if hit.window == id and other.window == twin {
+          hit.title_words == other.title_words
+            and hit.closeness == other.closeness
+            and hit.is_exact == other.is_exact
+        }
+      }
+    }
+  }
+
+  rank_of(hits, id) == rank_of(fresh_hits, twin)
 }
 
-fn rank_of(hits: [Hit], id: WindowId) -> (Size, Closeness)? {
+fn rank_of(hits: [Hit], id: WindowId) -> (Size, Closeness, Bool)? {
   hit = try hits.first_where(hit => hit.window == id)
-  (hit.title_words, hit.closeness)
+  (hit.title_words, hit.closeness, hit.is_exact)
 }
 
 pub type Change =

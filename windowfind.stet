@@ -16,7 +16,7 @@ import ./src/field as fields { Field, Term, texts_of }
 import ./src/folding
 import ./src/fragments { Bucket, count_in }
 import ./src/index { Index }
-import ./src/plain_form
+import ./src/plain_form { plain }
 import ./src/query as queries { Query }
 import ./src/snippet
 import ./src/source { Part, Sources }
@@ -89,6 +89,12 @@ pub type Finder {
   claim @index.slot_count() == @windows.size and every number, slot in @windows {
     every bucket: Bucket { @index.count(number, bucket) == fragments_in(slot, bucket) }
   }
+  // A forgiving finder searches just the plain forms of each window's present text.
+  claim if @sources is some(sources) {
+    sources.has_slots(@windows.size) and every number, slot in @windows {
+      if slot is some(window) { window.is_made_from(sources, number) }
+    }
+  }
 
 // The seed never changes a result. If windows show text from strangers, such as web pages, pass a
 // random one, so that nobody can write a short page whose counts collide and are slow to update.
@@ -97,6 +103,7 @@ pub type Finder {
 // hyphenation. README.md says just how, and what that costs.
 pub fn Finder.new(seed: u64 = 0, is_forgiving: Bool = false) -> Finder {
   claim every id: WindowId { not result.is_open(id) }
+  claim result.is_forgiving() == is_forgiving
 
   Finder {
     windows: [],
@@ -122,6 +129,9 @@ pub fn Finder.title(self, id: WindowId) -> Str? { @own_text(id, :title) }
 pub fn Finder.body(self, id: WindowId) -> Str? { @own_text(id, :body) }
 
 inline fn Finder.own_text(self, id: WindowId, part: Part) -> Str? {
+  claim (result is not none) == @is_open(id)
+  claim if result is some(text) { text.bytes == @own_bytes(id, part) }
+
   window = try window_of(@windows, id)
   if @sources is some(sources) { return sources.get(id.slot, part).text() }
   window.field(part).text()
@@ -239,6 +249,8 @@ pub fn Finder.set_body(edit self, id: WindowId, body: Str) fails NotOpen {
 }
 
 fn Finder.renew_body(edit self, id: WindowId, body: Str) {
+  claim @has_changed(id, :body, body, old self)
+
   edit window = window_of(edit @windows, id) else panic("the window is open")
   window.leave(edit @head)
   var counts = @index.new_counts()
@@ -260,11 +272,23 @@ pub fn Finder.set_title(edit self, id: WindowId, title: Str) fails NotOpen {
 }
 
 fn Finder.apply_all(edit self, id: WindowId, part: Part, found: [Change]) {
-  for change in found { @apply(id, part, change) }
+  spec before = (old self).own_bytes(id, part)
+
+  proved require @is_open(id)
+  claim @has_changed(id, part, changes.changed(before, found), old self)
+
+  for done, change in found {
+    // Each change is to the text that the earlier ones left.
+    invariant @has_changed(id, part, changes.changed(before, found[..done]), old self)
+
+    @apply(id, part, change)
+  }
 }
 
 // Makes a change to an open window's own text, and so to the text that's searched.
 inline fn Finder.apply(edit self, id: WindowId, part: Part, change: Change) {
+  claim @has_changed(id, part, changes.changed((old self).own_bytes(id, part), [change]), old self)
+
   edit window = window_of(edit @windows, id) else panic("the window is open")
   edit field = window.field(part)
   if edit @sources is some(sources) {
@@ -276,6 +300,11 @@ inline fn Finder.apply(edit self, id: WindowId, part: Part, change: Change) {
 
 // A revision has whole sections, of which only a few bytes are usually new.
 fn revise(edit field: Field, edit index: Index, edit head: Head, slot: Size, revision: Revision) {
+  proved require head.is_true_to(field.original)
+  claim revision.turns((old field).bytes(), field.bytes())
+  claim keeps_head(field, head, old field, old head)
+  claim keeps_counts(field, index, slot, old field, old index)
+
   change = changes.narrowed(field.text(), revision.start, revision.end, revision.text)
   splice(edit field, edit index, edit head, slot, change)
 }
@@ -315,17 +344,21 @@ inline fn splice(
 // together, then to an exact hit, then to the one with more characters of the words in its title,
 // and then to the older one.
 pub fn Finder.search(self, typed: Str) -> List<Hit> {
-  spec words = unicode.words(typed).map(word => unicode.folded(word))
+  spec words = @forms_of(unicode.words(typed))
+  spec folded_words = unicode.words(typed).map(word => unicode.folded(word))
 
-  // The results are exactly the open windows that have every word, in any case.
+  // The results are exactly the open windows that have every word.
   claim every id: WindowId { is_listed(result, id) == @has_words(id, words) }
   claim every hit in result { @is_true_hit(hit, words) }
+  claim every hit in result { hit.is_exact == @has_exactly(hit.window, folded_words) }
   claim every later in 0..result.size {
     every earlier in 0..later { result[earlier].window != result[later].window }
   }
 
   claim every later in 0..result.size {
-    every earlier in 0..later { result[earlier].outranks(result[later], words) }
+    every earlier in 0..later {
+      result[earlier].outranks(result[later], words, @is_forgiving())
+    }
   }
 
   (typed_words, exact_words) = if @sources is none {
@@ -336,12 +369,17 @@ pub fn Finder.search(self, typed: Str) -> List<Hit> {
 
   exact = exact_words.map(word => Term.new(word))
   prove typed_words == words
+  prove if @is_forgiving() { texts_of(exact) == folded_words }
   query = Query.new(typed_words)
   var found = List<Scored>(), starts = List.filled(query.words.size, 0)
   slots = @index.candidates(typed_words)
   for done, slot in slots {
     invariant every scored in found { @is_true_hit(scored.hit, words) }
-    invariant every scored in found { scored.is_fair(query.words.size, words) }
+    invariant every scored in found { scored.is_fair(query.words.size, words, @is_forgiving()) }
+    invariant every scored in found {
+      scored.hit.is_exact == @has_exactly(scored.hit.window, folded_words)
+    }
+
     invariant every earlier in slots[..done] { @is_accounted_for(earlier, words, found) }
     invariant every scored in found { done > 0 and scored.hit.window.slot <= slots[done - 1] }
     invariant every later, scored in found {
@@ -349,7 +387,7 @@ pub fn Finder.search(self, typed: Str) -> List<Hit> {
     }
 
     window = @windows[slot] else continue  // Short words don't rule out a vacant slot.
-    proof judges_by_typed_words(window, query, words)
+    proof judges_by_typed_words(window, @sources, slot, query, words)
     if window.score(slot, @sources, query, typed_words, exact, edit starts) is some(scored) {
       found.push(scored)
     }
@@ -358,6 +396,14 @@ pub fn Finder.search(self, typed: Str) -> List<Hit> {
   proof index_has_fragments(self, typed_words)
   prove every slot in 0..@windows.size { @is_accounted_for(slot, words, found) }
   found.sort_by(scored => scored.rank(query.words.size))
+  prove every later in 0..found.size {
+    every earlier in 0..later {
+      found[earlier].hit.outranks(found[later].hit, words, @is_forgiving())
+    }
+  } by {
+    ranks_fairly(found[earlier], found[later], query.words.size, words, @is_forgiving())
+  }
+
   hits_of(found)
 }
 
@@ -392,13 +438,15 @@ fn Window.score(
   edit starts: [Int],
 ) -> Scored? {
   proved require starts.size == query.words.size and query.typed == typed
+  proved require if sources is some(own) { @is_made_from(own, slot) }
   claim (result is not none) == @has_all(query.texts())
   claim if result is some(Scored { hit, title_chars }) {
-    @is_shown_by(hit, query.texts())
+    @is_shown_by(hit, sources, slot, query.texts())
       and hit.closeness == @closeness(query.typed)
       and hit.window == WindowId { slot, serial: @serial }
       and hit.title_words == query.texts().count(word => @title.has(word))
-      and title_chars == chars_in(@title.bytes(), query.texts())
+      and title_chars == chars_in(@title.folded_bytes(), query.texts())
+      and hit.is_exact == (sources is none or @has_exactly(sources, slot, texts_of(exact)))
   }
 
   proof queries.has_typed_words(query)
@@ -456,7 +504,7 @@ fn Window.score(
 // Returns how many of the words the title has, and how many characters those have in all.
 fn Window.count_in_title(self, words: [Term]) -> (Size, Int) {
   claim result.0 == texts_of(words).count(word => @title.has(word))
-  claim result.1 == chars_in(@title.bytes(), texts_of(words))
+  claim result.1 == chars_in(@title.folded_bytes(), texts_of(words))
 
   var count: Size = 0, chars = 0
   for word in words {
@@ -511,25 +559,41 @@ fn Window.telling_word(self, query: Query, anchor: Span?) -> Span? {
 
 // The claims above are written in terms of these definitions.
 
-spec fn Hit.outranks(self, other: Hit, words: [[u8]]) -> Bool {
-  if @is_title_match(words) != other.is_title_match(words) { return @is_title_match(words) }
+pub spec fn Finder.is_forgiving(self) -> Bool { @sources is not none }
+
+// What a finder compares of a text.
+spec fn form_of(text: [u8], is_forgiving: Bool) -> [u8] {
+  if is_forgiving { plain(text) } else { unicode.folded(text) }
+}
+
+spec fn Finder.forms_of(self, words: [[u8]]) -> [[u8]] {
+  if @is_forgiving() {
+    plain_form.plain_words(words)
+  } else {
+    words.map(word => unicode.folded(word))
+  }
+}
+
+spec fn Hit.outranks(self, other: Hit, words: [[u8]], is_forgiving: Bool) -> Bool {
+  (title, other_title) =
+    (form_of(@title.text, is_forgiving), form_of(other.title.text, is_forgiving))
+  if has_each(title, words) != has_each(other_title, words) { return has_each(title, words) }
   if @closeness != other.closeness { return Int(@closeness) < Int(other.closeness) }
-  (own, others) = (@title_chars(words), other.title_chars(words))
+  if @is_exact != other.is_exact { return @is_exact }
+
+  // A word that's typed twice counts once.
+  different = queries.without_repeats(words)
+  (own, others) = (chars_in(title, different), chars_in(other_title, different))
   if own != others { own > others } else { @window.serial < other.window.serial }
 }
 
-spec fn Hit.is_title_match(self, words: [[u8]]) -> Bool {
-  every word in words { unicode.folded(@title.text).contains(word) }
+spec fn has_each(form: [u8], words: [[u8]]) -> Bool {
+  every word in words { form.contains(word) }
 }
 
-// A word that's typed twice counts once.
-spec fn Hit.title_chars(self, words: [[u8]]) -> Int {
-  chars_in(@title.text, queries.without_repeats(words))
-}
-
-// Adds up the characters of those words that the text has, in any case.
-spec fn chars_in(text: [u8], words: [[u8]]) -> Int {
-  words.sum(word => if unicode.folded(text).contains(word) { word.char_count() } else { 0 })
+// Adds up the characters of those words that the text has.
+spec fn chars_in(form: [u8], words: [[u8]]) -> Int {
+  words.sum(word => if form.contains(word) { word.char_count() } else { 0 })
 }
 
 spec fn is_listed(hits: [Hit], id: WindowId) -> Bool {
@@ -541,6 +605,27 @@ spec fn Finder.has_words(self, id: WindowId, words: [[u8]]) -> Bool {
   window_of(@windows, id) is some(window) and window.has_all(words)
 }
 
+// The same, of the window's own text.
+spec fn Finder.has_exactly(self, id: WindowId, words: [[u8]]) -> Bool {
+  window_of(@windows, id) is some(window) and window.has_exactly(@sources, id.slot, words)
+}
+
+spec fn Window.has_exactly(self, sources: Sources?, slot: Int, words: [[u8]]) -> Bool {
+  title = unicode.folded(@own_bytes(sources, slot, :title))
+  body = unicode.folded(@own_bytes(sources, slot, :body))
+  every word in words { title.contains(word) or body.contains(word) }
+}
+
+spec fn Window.own_bytes(self, sources: Sources?, slot: Int, part: Part) -> [u8] {
+  if sources is some(own) { return own.bytes(slot, part) }
+  if part is :title { @title.bytes() } else { @body.bytes() }
+}
+
+spec fn Window.is_made_from(self, sources: Sources, slot: Int) -> Bool {
+  @title.bytes() == plain(sources.bytes(slot, :title))
+    and @body.bytes() == plain(sources.bytes(slot, :body))
+}
+
 // The hit's window is open and has every word, and the words in its title are counted rightly.
 // Its snippets are true to the window.
 spec fn Finder.is_true_hit(self, hit: Hit, words: [[u8]]) -> Bool {
@@ -548,18 +633,22 @@ spec fn Finder.is_true_hit(self, hit: Hit, words: [[u8]]) -> Bool {
     and window.has_all(words)
     and hit.title_words == window.words_in_title(words)
     and hit.closeness == window.closeness(words)
-    and window.is_shown_by(hit, words)
+    and window.is_shown_by(hit, @sources, hit.window.slot, words)
 }
 
 spec fn Window.has_all(self, words: [[u8]]) -> Bool {
   every word in words { @title.has(word) or @body.has(word) }
 }
 
-spec fn Window.is_shown_by(self, hit: Hit, words: [[u8]]) -> Bool {
-  hit.title.text.bytes == @title.bytes()
-    and hit.title.is_true_to(@title.bytes(), words)
-    and hit.excerpt.is_true_to(@body.bytes(), words)
+spec fn Window.is_shown_by(self, hit: Hit, sources: Sources?, slot: Int, words: [[u8]]) -> Bool {
+  (title, body) = (@own_bytes(sources, slot, :title), @own_bytes(sources, slot, :body))
+  hit.title.text.bytes == title
     and (hit.excerpt.highlights.size > 0 or every word in words { not @body.has(word) })
+    and if sources is none {
+      hit.title.is_true_to(title, words) and hit.excerpt.is_true_to(body, words)
+    } else {
+      hit.title.is_true_to_plain(title, words) and hit.excerpt.is_true_to_plain(body, words)
+    }
 }
 
 // The better of the title's closeness and the body's.
@@ -579,7 +668,18 @@ pub spec fn Finder.has_issued(self, id: WindowId) -> Bool { id.serial < @next_se
 
 // Every other window is as it was, and no id has become free to be issued again.
 spec fn Finder.changed_only(self, id: WindowId, before: Finder) -> Bool {
-  @next_serial >= before.next_serial and every other: WindowId {
-    other == id or identical(window_of(@windows, other), window_of(before.windows, other))
-  }
+  @is_forgiving() == before.is_forgiving()
+    and @next_serial >= before.next_serial
+    and every other: WindowId {
+      other == id
+        or identical(window_of(@windows, other), window_of(before.windows, other))
+          and @own_bytes(other, :title) == before.own_bytes(other, :title)
+          and @own_bytes(other, :body) == before.own_bytes(other, :body)
+    }
+}
+
+// What `title` or `body` lends out, if the window is open.
+spec fn Finder.own_bytes(self, id: WindowId, part: Part) -> [u8] {
+  window = window_of(@windows, id) else return []
+  window.own_bytes(@sources, id.slot, part)
 }

@@ -50,3 +50,12 @@ test "leapfrogging finds the cluster that trying every place does" (seed: u64) {
 test "folding neither makes nor changes whitespace" {
   for number in unicode.case_pairs() { expect not Char(u32(number)).is_space() }
 }
+
+test "no word has whitespace" (before: Text, after: Text) {
+  for number in 0..=0x3000 {
+    if not Char(u32(number)).is_space() { continue }
+    for word in words_of("{before}{Char(u32(number))}{after}") {
+      expect not word.chars.any(character => character.is_space())
+    }
+  }
+}

@@ -46,9 +46,33 @@ spec fn Finder.is_accounted_for(self, slot: Int, words: [[u8]], found: [Scored])
 }
 
 // The numbers that a hit is sorted by say what its title does.
-spec fn Scored.is_fair(self, word_count: Int, words: [[u8]]) -> Bool {
-  (@hit.title_words >= word_count) == @hit.is_title_match(words)
-    and @title_chars == @hit.title_chars(words)
+spec fn Scored.is_fair(self, word_count: Int, words: [[u8]], is_forgiving: Bool) -> Bool {
+  title = form_of(@hit.title.text, is_forgiving)
+  (@hit.title_words >= word_count) == has_each(title, words)
+    and @title_chars == chars_in(title, queries.without_repeats(words))
+}
+
+proof fn ranks_fairly(
+  first: Scored,
+  second: Scored,
+  word_count: Size,
+  words: [[u8]],
+  is_forgiving: Bool,
+) {
+  require first.is_fair(word_count, words, is_forgiving),
+    second.is_fair(word_count, words, is_forgiving)
+  require first.rank(word_count) <= second.rank(word_count)
+  require first.hit.window.serial != second.hit.window.serial
+  claim first.hit.outranks(second.hit, words, is_forgiving)
+}
+
+// This part of the window is now `text`, and every other text is as it was.
+spec fn Finder.has_changed(self, id: WindowId, part: Part, text: [u8], before: Finder) -> Bool {
+  other = if part is :title { Part.body } else { Part.title }
+  @is_open(id)
+    and @own_bytes(id, part) == text
+    and @own_bytes(id, other) == before.own_bytes(id, other)
+    and @changed_only(id, before)
 }
 
 // The span has a word, if the body has any.
@@ -77,17 +101,31 @@ proof fn index_has_fragments(finder: Finder, words: [Text]) {
   }
 }
 
-proof fn judges_by_typed_words(window: Window, query: Query, words: [[u8]]) {
+proof fn judges_by_typed_words(
+  window: Window,
+  sources: Sources?,
+  slot: Int,
+  query: Query,
+  words: [[u8]],
+) {
   require query.typed == words
   claim window.has_all(query.texts()) == window.has_all(words)
   claim query.texts().count(word => window.title.has(word)) == window.words_in_title(words)
   claim (window.words_in_title(words) >= query.words.size)
     == every word in words { window.title.has(word) }
-  claim chars_in(window.title.bytes(), query.texts())
-    == chars_in(window.title.bytes(), queries.without_repeats(words))
+  claim chars_in(window.title.folded_bytes(), query.texts())
+    == chars_in(window.title.folded_bytes(), queries.without_repeats(words))
   claim every hit: Hit {
-    if window.is_shown_by(hit, query.texts()) { window.is_shown_by(hit, words) }
+    if window.is_shown_by(hit, sources, slot, query.texts()) {
+      window.is_shown_by(hit, sources, slot, words)
+    }
   } by {
-    snippet.true_to_same_words(hit.title, window.title.bytes(), query.texts(), words)
+    if sources is some(own) {
+      snippet.true_to_same_plain_words(hit.title, own.bytes(slot, :title), query.texts(), words)
+      snippet.true_to_same_plain_words(hit.excerpt, own.bytes(slot, :body), query.texts(), words)
+    } else {
+      snippet.true_to_same_words(hit.title, window.title.bytes(), query.texts(), words)
+      snippet.true_to_same_words(hit.excerpt, window.body.bytes(), query.texts(), words)
+    }
   }
 }
