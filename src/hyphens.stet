@@ -54,8 +54,6 @@ pub fn add_kept(edit plain: Text, text: Str, from: Int, to: Int) {
 
   var at = from
   while at < to {
-    invariant from <= at <= to and plain.bytes == (old plain).bytes + kept(text, from, at)
-
     run = run_at(text, at, to)
     proof keeps_run(text, at, run.end, run.is_dropped)
     proof keeps_in_turn(text, from, at, run.end)
@@ -81,9 +79,6 @@ pub fn kept_sizes(text: Str, from: Int, to: Int) -> List<Int> {
     spec start = at
     while at < run.end {
       invariant start <= at <= run.end and size == kept(text, from, at).size
-      invariant every offset in 0..at - from + 1 {
-        sizes[offset] == kept(text, from, from + offset).size
-      }
 
       (at, size) = (at + 1, size + Int(not run.is_dropped))
       sizes[at - from] = size

@@ -36,10 +36,7 @@ pub fn words_of(typed: Str) -> List<Text> {
   claim result == plain_words(unicode.words(typed)) and every word in result { is_word(word) }
 
   var forms = List<Text>()
-  words = unicode.words(typed)
-  for done, word in words {
-    invariant forms == plain_words(words[..done]) and every form in forms { is_word(form) }
-
+  for word in unicode.words(typed) {
     form = of(word)
     if not form.is_empty() { forms.push(form) }
   }
@@ -53,15 +50,13 @@ proof fn keeps_match(text: [u8], word: [u8]) {
   require folded(text).contains(folded(word))
   claim plain(text).contains(plain(word))
 
-  folding.folds_to_word(word)
   spelling.ignores_case(text)
-  spelling.ignores_case(word)
+  spelling.ignores_case(word)  // So the folded texts can stand in for both.
   spelling.adds_no_space(word)
   prove every at in 0..folded(text).size {
     if appears_at(folded(text), folded(word), at) { plain(text).contains(plain(word)) }
   } by {
     utf8_match(folded(text), folded(word), at)
-    prove folded(text)[at..at + folded(word).size] == folded(word)
     spelling.respells_part(folded(text), at, at + folded(word).size)
     hyphens.keeps_word(respelled(text), respelled(word), spelled_place(folded(text), at))
   }

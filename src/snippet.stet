@@ -232,24 +232,13 @@ fn cut_source(source: Source, field: Field, start: Int, end: Int, words: [Term])
   // Matches that touch in the plain form may not in the text, so they're merged last.
   var highlights = occurrences(field, trace.to_plain(start), trace.to_plain(end), words)
   spec matches = highlights
-  for done, edit span in highlights {
-    invariant highlights.size == matches.size and every number, found in matches {
-      if number < done {
-        is_source(highlights[number], found, all)
-      } else {
-        highlights[number] == found
-      }
-    }
-
-    span = trace.source_of(span)
-  }
+  for edit span in highlights { span = trace.source_of(span) }
 
   spec owns = highlights
   proof sources_are_inside(owns, matches, all, words, start, end)
   move_into(edit highlights, text, start)
   spec parts = highlights
   if highlights.size > 1 { merge(edit highlights) }
-  prove is_merged(highlights, parts)
   snippet = Snippet { text, start, has_more: end < source.text().size, highlights }
   proof sources_are_shown(snippet, parts, owns, matches, all, words)
   snippet
@@ -262,11 +251,8 @@ fn move_into(edit spans: [Span], text: Str, start: Int) {
 
   // U+0345 is an accent that can match, so many spans in a row may end in one run.
   var run = Span { start: 0, end: -1 }
-  for done, edit span in spans {
+  for edit span in spans {
     invariant run.end < run.start or run.end == after_accents(text, run.start)
-    invariant every number, own in old spans {
-      if number < done { is_moved(spans[number], own, text, start) } else { spans[number] == own }
-    }
 
     end = span.end - start
     if not run.start <= end <= run.end {

@@ -7,7 +7,6 @@ import ./field as fields { Field, Span, Term }
 import ./folding { is_range }
 import ./plain_form { plain }
 import ./source_map { Revision, SourceMap }
-import ./spelling
 
 // The text is a Field, since it's searched too, to tell whether a hit is exact.
 pub type Source { pub readonly field: Field, pub readonly map: SourceMap }
@@ -20,7 +19,6 @@ pub fn Source.new(text: Str, key: Int) -> (Source, Text) {
   claim result.0.bytes() == text.bytes and result.0.field.original.key == key
   claim result.1.bytes == plain(text)
 
-  proof spelling.respells_ends([])
   var map = SourceMap.new(), unused = Counts.new(0)  // The index has only the plain forms.
   revision = map.update(text, 0, 0, text.size)
   (Source { field: Field.new(text, key, edit unused), map }, take revision.text)

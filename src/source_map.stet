@@ -39,7 +39,6 @@ type Stretch { text: Text, start: Int }
 pub fn SourceMap.new() -> SourceMap {
   claim result.is_of([])
 
-  proof spelling.respells_ends([])
   SourceMap {}
 }
 
@@ -54,10 +53,8 @@ pub fn SourceMap.update(edit self, text: Str, start: Int, old_end: Int, new_end:
   (first, last) = bounds.around(@own, start, old_end, min_section_size)
   (before, after) = bounds.around(@spelled, @spelled[first], @spelled[last], hyphens.reach)
   proof spelled_are_in_order(was, was.text)
-  prove before <= first and last <= after
   unaffected = @own.size - after
   end = @own[last] + new_end - old_end
-  proof edit_widens(text, was.text, start, old_end, new_end, @own[first], @own[last])
   (own, spelled) = divide(text, @own[first], end, @spelled[first])
   spec (added_own, added_spelled) = (own, spelled)
   bounds.replace_sections(edit @own, first, last, own)
@@ -87,7 +84,6 @@ fn divide(text: Str, from: Int, to: Int, spelled_from: Int) -> (List<Int>, List<
     piece = text[at..to].first_bytes((to - at) / (to - at).ceil_div(max_section_size))
     section.clear()
     spelling.add_respelled(edit section, piece)
-    prove piece.bytes == text.bytes[at..at + piece.size]
     proof spelling.respells_part(text, at, at + piece.size)
     at += piece.size
     own.push(at)
@@ -112,11 +108,6 @@ fn SourceMap.plain_form_of(self, text: Str, first: Int, last: Int) -> (Text, Lis
   var remade = "", plain: List<Int> = [@plain[first]]
   remade.reserve(@spelled[last] - @spelled[first])
   for section in first..last {
-    invariant remade.bytes == kept(whole, @spelled[first], @spelled[section])
-    invariant plain.size == section - first + 1 and every number, bound in plain {
-      bound == @plain[first] + kept(whole, @spelled[first], @spelled[first + number]).size
-    }
-
     (from, to) = (@spelled[section] - stretch.start, @spelled[section + 1] - stretch.start)
     proof hyphens.keeps_alike(whole, stretch.text, stretch.start, from, to)
     proof hyphens.keeps_in_turn(whole, @spelled[first], @spelled[section], @spelled[section + 1])

@@ -165,10 +165,8 @@ pub fn add_respelled(edit spelled: Text, text: Str) {
     ascii = rest[..ascii_size(rest)]
     proof respells_cut(rest, ascii.size)
     proof respells_ascii(ascii)
-    spec before = spelled.bytes
     spelled.add(ascii)
     spelled.lower_from(spelled.size - ascii.size)
-    prove spelled.bytes == before + respelled(ascii)
     rest = rest[ascii.size..]
     spec unread = rest.bytes
     character = rest.next_char() else return

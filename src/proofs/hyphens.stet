@@ -39,11 +39,8 @@ proof fn runs_alike(text: [u8], part: [u8], start: Int, from: Int, limit: Int) {
   decreases part.size - from
   claim min(run_end(part, from), limit) == min(run_end(text, start + from) - start, limit)
 
-  if from < limit {
-    prove has_space_at(part, from) == has_space_at(text, start + from)
-    if has_space_at(part, from) {
-      runs_alike(text, part, start, from + utf8_width(part[from]), limit)
-    }
+  if from < limit and has_space_at(part, from) {
+    runs_alike(text, part, start, from + utf8_width(part[from]), limit)
   }
 }
 
@@ -52,8 +49,6 @@ proof fn drops_alike(text: [u8], part: [u8], start: Int, hyphen: Int) {
   require hyphen > 0 or start == 0
   require hyphen + reach < part.size or start + part.size == text.size
   claim drop_end(text, start + hyphen) == start + drop_end(part, hyphen)
-
-  prove is_lone(text, start + hyphen) == is_lone(part, hyphen)
 
   runs_alike(text, part, start, hyphen + 1, hyphen + 62)
 }
@@ -75,12 +70,6 @@ proof fn is_dropped_alike(text: [u8], part: [u8], start: Int, at: Int) {
   } by {
     drops_alike(text, part, start, hyphen)
   }
-
-  prove every hyphen in 0..start + at + 1 {
-    if start + at < drop_end(text, hyphen) { is_dropped(part, at) }
-  } by {
-    drops_alike(text, part, start, hyphen - start)
-  }
 }
 
 proof fn keeps_same(text: [u8], part: [u8], start: Int, from: Int, to: Int) {
@@ -98,8 +87,6 @@ pub proof fn keeps_alike(text: [u8], part: [u8], start: Int, from: Int, to: Int)
   prove every at in from..to { is_dropped(text, start + at) == is_dropped(part, at) } by {
     is_dropped_alike(text, part, start, at)
   }
-
-  keeps_same(text, part, start, from, to)
 }
 
 proof fn run_stops(text: [u8], from: Int, stop: Int) {
@@ -117,8 +104,6 @@ proof fn drops_only_hyphens(text: [u8], start: Int, end: Int) {
     prove every hyphen in 0..at { drop_end(text, hyphen) <= at } by {
       if hyphen < start { run_stops(text, hyphen + 1, start) }
     }
-
-    prove (at < drop_end(text, at)) == is_lone(text, at)
   }
 }
 
@@ -132,12 +117,9 @@ pub proof fn keeps_word(text: [u8], word: [u8], start: Int) {
   to = max(word.size - Int(is_lone(word, word.size - 1)), from)
   drops_only_hyphens(word, 0, word.size)
   keeps_in_turn(word, 0, from, to)
-  prove kept(word, 0, word.size) == kept(word, from, to)
   if from < to {
-    utf8_match(text, word, start)
     prove every at in start..start + word.size { not has_space_at(text, at) } by {
       if folding.starts_char(word, at - start) { folding.decodes(word, at - start) }
-      prove not has_space_at(word, at - start)
     }
 
     drops_only_hyphens(text, start, start + word.size)
@@ -154,7 +136,6 @@ pub proof fn keeps_part(text: [u8], from: Int, to: Int) {
   claim kept(text, 0, to) == kept(text, 0, from) + kept(text, from, to)
   claim appears_at(kept(text, 0, text.size), kept(text, from, to), kept(text, 0, from).size)
 
-  keeps_in_turn(text, 0, from, to)
   keeps_in_turn(text, 0, to, text.size)
 }
 
@@ -163,10 +144,7 @@ proof fn run_ends_whole(text: [u8], from: Int) {
   decreases text.size - from
   claim text.is_boundary(run_end(text, from))
 
-  if has_space_at(text, from) {
-    folding.decodes(text, from)
-    run_ends_whole(text, from + utf8_width(text[from]))
-  }
+  if has_space_at(text, from) { run_ends_whole(text, from + utf8_width(text[from])) }
 }
 
 proof fn drops_whole_char(text: [u8], at: Int) {
@@ -175,11 +153,9 @@ proof fn drops_whole_char(text: [u8], at: Int) {
     is_dropped(text, inside) == is_dropped(text, at)
   }
 
-  folding.decodes(text, at)
   prove every hyphen in 0..text.size {
     if is_lone(text, hyphen) { text.is_boundary(drop_end(text, hyphen)) }
   } by {
-    folding.decodes(text, hyphen)
     run_ends_whole(text, hyphen + 1)
   }
 }
@@ -189,9 +165,7 @@ pub proof fn keeps_folding(text: [u8], from: Int) {
   decreases text.size - from
   claim folding.is_folded(kept(text, from, text.size))
 
-  folding.no_drift_at_start(text)
   if from < text.size {
-    folding.decodes(text, from)
     next = from + utf8_width(text[from])
     keeps_folding(text, next)
     keeps_in_turn(text, from, next, text.size)
@@ -241,7 +215,6 @@ pub proof fn keeps_after_change(
   claim kept(before, 0, to) == kept(before, 0, from) + kept(before, from, to)
 
   keeps_in_turn(text, 0, from + growth, to + growth)
-  keeps_in_turn(before, 0, from, to)
   if from < to {
     keeps_alike(text, before[old_end..], new_end, from - old_end, to - old_end)
     keeps_alike(before, before[old_end..], old_end, from - old_end, to - old_end)

@@ -36,26 +36,11 @@ proof fn spelled_are_in_order(map: SourceMap, text: [u8]) {
   claim every bound in map.spelled { 0 <= bound <= respelled(text).size }
   claim are_in_order(map.spelled)
 
-  spelling.respells_ends(text)
   prove every later in 0..map.own.size {
     every earlier in 0..later { map.spelled[earlier] <= map.spelled[later] }
   } by {
     spelling.respells_part(text, map.own[earlier], map.own[later])
   }
-}
-
-proof fn edit_widens(
-  text: [u8],
-  before: [u8],
-  start: Int,
-  old_end: Int,
-  new_end: Int,
-  from: Int,
-  to: Int,
-) {
-  require is_edit(text, before, start, old_end, new_end)
-  require is_range(before, from, start), is_range(before, old_end, to)
-  claim is_edit(text, before, from, to, to + new_end - old_end)
 }
 
 proof fn respells_edit(text: [u8], before: [u8], start: Int, old_end: Int, new_end: Int) {
@@ -91,8 +76,6 @@ proof fn edit_moves_place(
 
   claim if at <= start {
     text.is_boundary(at) and spelled_place(text, at) == spelled_place(before, at)
-  } by {
-    edit_widens(text, before, start, old_end, new_end, at, old_end)
   }
 
   claim if at >= old_end {
@@ -100,8 +83,6 @@ proof fn edit_moves_place(
       and spelled_place(text, moved) - spelled_place(text, new_end)
         == spelled_place(before, at) - spelled_place(before, old_end)
   } by {
-    edit_widens(text, before, start, old_end, new_end, start, at)
-    prove text[new_end..moved] == before[old_end..at]
     spelling.respells_part(text, new_end, moved)
     spelling.respells_part(before, old_end, at)
   }
@@ -143,13 +124,10 @@ proof fn sections_follow(
   )
 
   respells_edit(text, was.text, start, old_end, new_end)
-  prove are_in_order(map.own)
   prove every number, bound in map.own {
     text.is_boundary(bound) and map.spelled[number] == spelled_place(text, bound)
   } by {
-    if number < first {
-      edit_moves_place(text, was.text, start, old_end, new_end, was.own[number])
-    } else if number >= first + own.size {
+    if number >= first + own.size {
       edit_moves_place(
         text,
         was.text,
@@ -198,7 +176,6 @@ proof fn plain_follows(
 
   claim map.is_of(text) and revision.turns(plain_form.plain(was.text), plain_form.plain(text))
 
-  spelled_are_in_order(was, was.text)
   spelled_are_in_order(map, text)
   prove map.spelled[before] == from and map.spelled[after + shift] == to + new_end - old_end
   hyphens.keeps_before_change(whole, old_whole, start, from)

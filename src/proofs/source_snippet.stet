@@ -50,15 +50,6 @@ proof fn sources_are_inside(
   }
 }
 
-proof fn sources_overlap(own: Span, found: Span, other_own: Span, other: Span, source: [u8]) {
-  require is_source(own, found, source),
-    is_source(other_own, other, source),
-    other.start < found.end
-  claim other_own.start < own.end
-
-  prove plain_place(source, own.end) >= found.end
-}
-
 proof fn word_overlaps_source(
   own: Span,
   found: Span,
@@ -74,14 +65,7 @@ proof fn word_overlaps_source(
   require start <= own.start, own.end <= end
   claim overlaps(owns, own.start, own.end)
 
-  source_is_inside(own, found, source, start, end)
   prove appears_at(plain(source), plain(source)[found.start..found.end], found.start)
-  prove overlaps(matches, found.start, found.end)
-  if matches.find_where(other => other.start < found.end and found.start < other.end)
-      is some(number) {
-    sources_overlap(own, found, owns[number], matches[number], source)
-    sources_overlap(owns[number], matches[number], own, found, source)
-  }
 }
 
 proof fn sources_are_shown(
@@ -118,8 +102,6 @@ proof fn sources_are_shown(
       plain_place(source, start),
       plain_place(source, end),
     )
-    prove is_word_at(plain(source), matches[number], texts_of(words))
-    prove is_source(owns[number], matches[number], source) and snippet.shows(part, owns[number])
   }
 
   prove every part: Span {
@@ -134,9 +116,6 @@ proof fn sources_are_shown(
     }
   } by {
     word_overlaps_source(own, found, owns, matches, source, words, start, end)
-    if owns.find_where(other => other.start < own.end and own.start < other.end) is some(number) {
-      prove is_inside_one(parts[number], snippet.highlights)
-    }
   }
 }
 
@@ -149,12 +128,4 @@ pub proof fn true_to_same_plain_words(
   require snippet.is_true_to_plain(source, words)
   require (every word in words { others.has(word) }), every word in others { words.has(word) }
   claim snippet.is_true_to_plain(source, others)
-
-  prove every found: Span {
-    is_word_at(plain(source), found, words) == is_word_at(plain(source), found, others)
-  }
-
-  prove every part: Span {
-    snippet.shows_word(part, source, words) == snippet.shows_word(part, source, others)
-  }
 }

@@ -139,8 +139,6 @@ proof fn simplified_is_unspaced(point: Int) {
       unfold forms.apply_mapping(:fold, [point]) 2
     }
   }
-
-  if is_scalar_value(fold_point(point)) { utf8_one(fold_point(point)) }
 }
 
 proof fn simplified_are_unspaced(points: [Int]) {
@@ -182,11 +180,8 @@ proof fn lowercase_is_folded(text: [u8]) {
   require every byte in text { byte < 0x80 and byte is not 'A'..='Z' }
   claim folding.is_folded(text)
 
-  folding.no_drift_at_start(text)
   if text.size > 0 {
     lowercase_is_folded(text[1..])
-    folding.folds_ascii(text[0])
-    folding.folds_point(text[0])
     folding.folds_join(utf8_of(text[0]), text[1..])
   }
 }
@@ -194,7 +189,6 @@ proof fn lowercase_is_folded(text: [u8]) {
 proof fn simplified_are_folded(points: [Int]) {
   claim folding.is_folded(points.flat_map(part => simplified(fold_point(part))))
 
-  lowercase_is_folded([])
   if points.size > 0 {
     simplified_are_folded(points[1..])
     simplified_is_folded(points[0])
@@ -260,8 +254,5 @@ pub proof fn accents_end_whole(text: [u8], from: Int) {
   decreases text.size - from
   claim text.is_boundary(after_accents(text, from))
 
-  if has_accent_at(text, from) {
-    folding.decodes(text, from)
-    accents_end_whole(text, from + utf8_width(text[from]))
-  }
+  if has_accent_at(text, from) { accents_end_whole(text, from + utf8_width(text[from])) }
 }

@@ -122,10 +122,8 @@ proof fn judges_by_typed_words(
   } by {
     if sources is some(own) {
       snippet.true_to_same_plain_words(hit.title, own.bytes(slot, :title), query.texts(), words)
-      snippet.true_to_same_plain_words(hit.excerpt, own.bytes(slot, :body), query.texts(), words)
     } else {
       snippet.true_to_same_words(hit.title, window.title.bytes(), query.texts(), words)
-      snippet.true_to_same_words(hit.excerpt, window.body.bytes(), query.texts(), words)
     }
   }
 }
