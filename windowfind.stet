@@ -364,12 +364,16 @@ pub fn Finder.search(self, typed: Str) -> List<Hit> {
   (typed_words, exact_words) = if @sources is none {
     (queries.words_of(typed), List<Text>())
   } else {
-    (plain_form.words_of(typed), queries.words_of(typed))
+    (plain_form.words_of(typed), Set.of(queries.words_of(typed)).keys())
   }
 
   exact = exact_words.map(word => Term.new(word))
   prove typed_words == words
-  prove if @is_forgiving() { texts_of(exact) == folded_words }
+  prove if @is_forgiving() {
+    (every word in folded_words { texts_of(exact).has(word) })
+      and every word in texts_of(exact) { folded_words.has(word) }
+  }
+
   query = Query.new(typed_words)
   var found = List<Scored>(), starts = List.filled(query.words.size, 0)
   slots = @index.candidates(typed_words)
@@ -388,6 +392,13 @@ pub fn Finder.search(self, typed: Str) -> List<Hit> {
 
     window = @windows[slot] else continue  // Short words don't rule out a vacant slot.
     proof judges_by_typed_words(window, @sources, slot, query, words)
+
+    // Leaving out the repeats changes nothing.
+    prove if @is_forgiving() {
+      window.has_exactly(@sources, slot, texts_of(exact))
+        == window.has_exactly(@sources, slot, folded_words)
+    }
+
     if window.score(slot, @sources, query, typed_words, exact, edit starts) is some(scored) {
       found.push(scored)
     }
