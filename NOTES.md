@@ -25,13 +25,7 @@ Rules 1 to 7 apply to a forgiving finder too, read on plain forms.
 - Where a word overlaps itself, only the matches that don't overlap are highlighted, from the left. So `aa` marks `aaa` as `[aa]a`.
 
 ## Other rules of a forgiving finder
-- A text's plain form is made by these steps, in order:
-  1. Replace each character, taken alone, by its NFKD, unless that contains whitespace.
-  2. Fold its case.
-  3. Drop the accents U+0300 to U+036F, and U+200B to U+200D, U+2060 and U+FEFF.
-  4. Turn ß, æ, œ, ø, ł, đ and ı into ss, ae, oe, o, l, d and i. Turn U+2018, U+2019 and U+02BC into `'`, U+201C to U+201E into `"`, and U+00AD, U+2010 to U+2015 and U+2212 into `-`.
-  5. Drop every `-` that has no `-` directly beside it. If the whole run of whitespace directly after it has a line feed and is at most 60 bytes, drop that too. All of this is judged on the text that step 4 left.
-- A query is split before its words' plain forms are taken, and those that are empty are left out. If none is left, every window is listed, and whether each is exact still goes by what was typed.
+- If no word is left of a query, whether each window is exact still goes by what was typed.
 - Words with the same plain form count as one word that's typed twice.
-- A highlight runs from the first character that gave something to the match through the last, and takes in the accents directly after it, as far as the snippet goes. U+0345 counts as an accent there, although step 2 makes it an iota.
+- A highlight takes in the accents after it only as far as the snippet goes. U+0345 counts as an accent there, although step 2 makes it an iota.
 - A body with no match shows the start of its plain form, after any blank space.

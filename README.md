@@ -25,7 +25,7 @@ That prints `Field notes: A grey [her]on stood in the [weir].` demo/main.stet is
 
 | Call | What it does |
 |-|-|
-| `Finder.new(seed)` | Makes an empty finder. The seed is optional, and never changes a result. A random one makes it hard for a short web page to have counts that collide and are slow to update. |
+| `Finder.new(seed, is_forgiving)` | Makes an empty finder, which is ordinary unless you ask for a [forgiving](#a-forgiving-finder) one. The seed is optional, and never changes a result. A random one makes it hard for a short web page to have counts that collide and are slow to update. |
 | `open(title, body)` | Adds a window, and returns a `WindowId`, which can be a Map's key. Use it only with this finder. There can be any number of windows. |
 | `edit_body(id, start, end, replacement)` | Replaces a range of bytes. It fails with `BadRange` if that's backwards, leaves the body or splits a character. |
 | `set_body(id, body)`, `set_title(id, title)` | Replaces the whole text, and indexes again only the places that differ. Past 32 places, the rest counts as one. A body that's mostly new is indexed afresh. |
@@ -33,13 +33,14 @@ That prints `Field notes: A grey [her]on stood in the [weir].` demo/main.stet is
 | `is_open(id)`, `title(id)`, `body(id)` | Reads a window back. |
 | `search(typed)` | Returns a `Hit` for each window that has every word, best first. |
 
-**Matching.** A query is split at whitespace. Each word, however short, has to be in the title or the body, perhaps inside a longer word. Case is ignored, and accents aren't. An empty query lists every window.
+**Matching.** A query is split at whitespace. Each word, however short, has to be in the title or the body, perhaps inside a longer word. An ordinary finder ignores case, but not accents. An empty query lists every window.
 
 **Ranking.** Windows are ordered by these, in turn:
 1. Title matches, whose titles have every word, come before all other windows.
 2. `hit.closeness`, as listed below.
-3. More of the query in the title. That's the sum of the characters of the different words that the title has. `hit.title_words` is the number of those words.
-4. The window that was opened first.
+3. `hit.is_exact`, which is always true in an ordinary finder.
+4. More of the query in the title. That's the sum of the characters of the different words that the title has. `hit.title_words` is the number of those words.
+5. The window that was opened first.
 
 **Closeness.**
 1. `:phrase`: the title or the body has the words in the typed order, repeats included, with only whitespace between them. So it may be wrapped, if that makes it at most 60 bytes longer than the phrase with single spaces.
@@ -48,8 +49,32 @@ That prints `Field notes: A grey [her]on stood in the [weir].` demo/main.stet is
 
 **Snippets.** `hit.window` is the id, `hit.title` is the whole title, and `hit.excerpt` is the body's best match, with 20 to 40 bytes on each side if the body has them. That's its earliest phrase, or else its first stretch with the words nearby. If it has neither, the same is tried with just the words that the title lacks, and failing that one word is shown. A body with no match shows its start, after any blank space. `marked(open, close)` makes either into one line that's safe for a terminal. To draw it yourself, use its `text`, its `highlights` (byte ranges of that text) and its `start` (where it is in the window).
 
+## A forgiving finder
+Text from PDFs and word processors has ligatures, curly quotes and words that are broken at the ends of lines. A forgiving finder sees through those, and through accents.
+
+```stet
+var finder = Finder.new(is_forgiving: true)
+_ = finder.open("Gödel’s proof", "A signiﬁcant hypo-\nthesis")
+for hit in finder.search("godel's significant hypothesis") {
+  Console.print("{hit.title.marked()}: {hit.excerpt.marked()} (exact: {hit.is_exact})")
+}
+```
+
+That prints `[Gödel’s] proof: A [signiﬁcant] [hypo- thesis] (exact: false)`. The calls and their failures are the same. Texts are read back unchanged, and edits take ranges of the window's own bytes. Only searching differs, in that it compares *plain forms*. A text's plain form is made by these steps:
+1. Replace each character, taken alone, by its compatibility decomposition (NFKD), unless that contains whitespace.
+2. Fold its case.
+3. Drop the accents U+0300 to U+036F, and the invisible U+200B to U+200D, U+2060 and U+FEFF. Other marks stay, as Hindi and Japanese need theirs.
+4. Turn ß, æ, œ, ø, ł, đ and ı into ss, ae, oe, o, l, d and i. Turn U+2018, U+2019 and U+02BC into `'`, and U+201C to U+201E into `"`. Turn U+00AD, U+2010 to U+2015 and U+2212 into `-`.
+5. Drop every `-` that has no `-` directly beside it. If the whole run of whitespace directly after it has a line feed and is at most 60 bytes, drop that too. All of this is judged on the text that step 4 left.
+
+The query is split first, and a word whose plain form is empty is left out. So `-` lists every window. Matching, ranking and closeness then follow the rules above, on the plain forms. A hit is *exact* if an ordinary finder would find that window for the same query.
+
+Snippets are still the window's own text, and their offsets and context are in its own bytes. A highlight runs from the first character that gave something to the match through the last, and takes in the accents directly after it. So `signif` marks `[signiﬁ]cant`.
+
+**The limit.** A hyphen's purpose isn't guessed. So `resign` finds "re-sign", and `-5` finds "5". A doubled one counts, so `--force` doesn't find "force".
+
 ## Speed
-These times are from one core of an AMD EPYC server with AVX-512, and they're much the same with AVX2. To measure your own, run `stet build bench/day.stet -o tmp/bench && tmp/bench`, or the same with another program in bench/.
+These times are for an ordinary finder. They're from one core of an AMD EPYC server with AVX-512, and they're much the same with AVX2. To measure your own, run `stet build bench/day.stet -o tmp/bench && tmp/bench`, or the same with another program in bench/.
 
 bench/day.stet is a working day on forty windows with 10 MB of prose. Its peak is 35 MB, including the text that it makes up.
 
@@ -84,19 +109,35 @@ A window takes the size of its text, 16 KB for its counts, and 64 KB of sieve fo
 
 A text that shrinks keeps its room until edits have removed 1 KB more than it still has. That edit builds it again, which takes about as long as opening it would. Its counts stay at 16 KB.
 
+### What forgiving costs
+A forgiving finder indexes the plain forms. Beside them it keeps each window's own text, with a sieve to tell exact hits, and a map between the two in sections of up to 256 bytes. So a window takes a little over twice the memory, and 10 MB of English takes 21 MB more. Text that grows in its plain form takes more still, and Korean's is nearly three times as long. An edit makes only a few sections of the plain form again, whatever is around it.
+
+bench/forgiving.stet times both kinds on forty windows with 10 MB of text that has ligatures and hyphenated lines. These means are from a machine that takes about 2.5 times as long as the one above.
+
+| Finder and text | Opening all 40 | `search`, for each keystroke | A key typed in 1 MB |
+|-|-:|-:|-:|
+| Ordinary, English | 50 ms | 60 µs (1.3 ms at worst) | 10 µs |
+| Forgiving, English | 140 ms | 370 µs (1.8 ms at worst) | 30 µs |
+| Forgiving, Greek | 360 ms | 750 µs (4 ms at worst) | 35 µs |
+| Forgiving, Chinese | 770 ms | 330 µs (4 ms at worst) | 70 µs |
+
+Each character of a snippet is traced to the plain form, so a huge one takes 10 to 70 ms for each MB. That needs a title of that size, or a match with that many accents or invisible characters in it.
+
 ## What's proved
-These hold for any number of windows, any text and any series of calls.
+These hold for any number of windows, any text and any series of calls. They hold for both kinds of finder, and for a forgiving one, what's searched and counted is the plain form, as the five steps define it.
 
 **Searching**
 - The results are exactly the open windows that have every word in their title or body, however short the words are. Each is listed once.
+- A forgiving finder finds every window that an ordinary one would, and calls just those exact. An ordinary finder's hits are all exact.
 - `title_words` is the number of different words that are in the title, and `closeness` is as described above.
 - Results come in the order described above. So a window whose title has every word comes before any whose title doesn't. Among the others, one that has the phrase, wrapped or not, comes before any that doesn't.
-- After any edits, a window is found just when it would be if it had been opened with its present text, and with the same `title_words` and `closeness`.
+- After any edits, a window is found just when it would be if it had been opened with its present text, and with the same `title_words`, `closeness` and `is_exact`.
 - A closed window's id is never open or in a result again, whatever is opened or edited later. A window that reuses its slot is found only by its own text.
 
 **Snippets**
 - A snippet's `text` is the window's own text from `start` on, and `has_more` is right. `hit.title` is the whole title.
 - Each highlighted byte is part of a word that was typed, and each such word in a snippet overlaps a highlight. The highlights are in order, and don't touch.
+- In a forgiving finder, such a word runs from the first character that gave something to the match through the last, with the accents that follow it in the snippet. No highlight splits a character.
 - The excerpt has a highlight if the body has any of the words.
 
 **Changing**
@@ -107,9 +148,9 @@ These hold for any number of windows, any text and any series of calls.
 
 **Where the proofs stop**
 - They cover the calls that return. That no call panics or runs forever is only tested. Indexes and arithmetic are checked at run time.
-- They take "a word" and "the same but for case" from Stet's `unicode` package, and rely on the claims of that package and of std. That a query is split at just the whitespace that may join a phrase is only tested.
+- They take "a word", "the same but for case" and NFKD from Stet's `unicode` package, and rely on the claims of that package and of std. That a query is split at just the whitespace that may join a phrase is only tested, and the proof that a forgiving finder misses no exact window supposes that the split leaves no whitespace in a word.
 
-The claims are in windowfind.stet, and proved.stet has the laws about several calls. The lemmas are in src/proofs/, src/folding.stet and src/marks.stet.
+The claims are in windowfind.stet, and proved.stet has the laws about several calls. The lemmas are in src/proofs/, src/folding.stet, src/marks.stet and src/plain_form.stet.
 
 ## What's only tested
 - Which part of the body the excerpt shows, such as the earliest phrase or the words that the title lacks, and how much text is around the match. That includes its being the same after edits as in a new window.
@@ -117,5 +158,8 @@ The claims are in windowfind.stet, and proved.stet has the laws about several ca
 - Whether a refused `edit_body` fails with `NotOpen` or with `BadRange`.
 - That a text's memory stays in proportion to its present size.
 - That the index and the sieve rule out enough to make a search quick. One that offered everything would keep every claim about results.
+- That an edit makes little of a plain form again.
 
 tests/plain.stet is a search with no index. tests/trial.tests and test/same_answers.stet make random opens, edits and closes, and compare whole hits with it, on real prose, odd characters and large windows in three scripts. tests/model.tests compares random calls with a plain list of windows. All three also do that in a Finder with over 64 windows. tests/excerpts.tests checks what an excerpt has to show, apart from how it's chosen. test/full_size.stet compares searches of 20 MB with a plain scan, and test/phrase_first.stet checks that 500 phrases from as much wrapped prose each put their window ahead of all but title matches.
+
+The same trials compare a forgiving finder with the plain version, which takes its plain forms from tests/five_steps.stet. test/every_character.stet compares those for all of Unicode, and test/typeset_phrases.stet checks that 500 phrases from 10 MB of prose with ligatures and hyphenated lines are each seen as a phrase and shown.

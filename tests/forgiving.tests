@@ -1,4 +1,5 @@
 // What a forgiving finder finds, how it orders that and what it shows.
+import sim
 import windowfind { BadRange, Finder, Hit, NotOpen, Snippet }
 
 fn finder_of(windows: [(Str, Str)], is_forgiving: Bool = true) -> Finder {
@@ -144,4 +145,22 @@ test "a new window inherits neither matches nor exactness from a closed one" {
   expect finder.set_title(closed, "Diary") fails NotOpen {}
   expect finder.set_body(closed, "secret") fails NotOpen {}
   expect finder.edit_body(closed, 0, 1, "") fails NotOpen {}
+}
+
+// Making the plain form again would ask for more than the body's size. Decomposing just the
+// ligatures near the cursor takes about 12 KB, however long the body is.
+test "a key in a long body asks for little memory, whatever is around it" {
+  run = each("ﬁne-\nly ", " ", "-", "-\n", "\u{301}")
+  var finder = Finder.new(is_forgiving: true)
+  window = finder.open("", "-{run.repeat(100_000 / run.size)}")
+  cursor = (finder.body(window) else panic("it's open")).first_bytes(70_000).size
+  finder.edit_body(window, cursor, cursor, run.repeat(300))  // The map doubles its room here.
+  expect sim.bytes_allocated(() => finder.edit_body(window, cursor, cursor, "-")) < 20_000
+}
+
+test "the README's example is marked as it says" {
+  finder = finder_of([("Gödel’s proof", "A signiﬁcant hypo-\nthesis")])
+  hit = finder.only_hit("godel's significant hypothesis")
+  expect "{hit.title.marked()}: {hit.excerpt.marked()} (exact: {hit.is_exact})"
+    == "[Gödel’s] proof: A [signiﬁcant] [hypo- thesis] (exact: false)"
 }
