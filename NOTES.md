@@ -27,5 +27,5 @@ Rules 1 to 7 apply to a forgiving finder too, read on plain forms.
 ## Other rules of a forgiving finder
 - If no word is left of a query, whether each window is exact still goes by what was typed.
 - Words with the same plain form count as one word that's typed twice.
-- A highlight takes in the accents after it only as far as the snippet goes. U+0345 counts as an accent there, although step 2 makes it an iota.
+- A highlight takes in the accents after it only as far as the snippet goes. U+0345 counts as an accent there, although folding makes it an iota.
 - A body with no match shows the start of its plain form, after any blank space.
