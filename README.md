@@ -110,7 +110,7 @@ A window takes the size of its text, 16 KB for its counts, and 64 KB of sieve fo
 A text that shrinks keeps its room until edits have removed 1 KB more than it still has. That edit builds it again, which takes about as long as opening it would. Its counts stay at 16 KB.
 
 ### What forgiving costs
-A forgiving finder indexes the plain forms. Beside them it keeps each window's own text, with a sieve to tell exact hits, and a map between the two in sections of up to 256 bytes. So a window takes a little over twice the memory, and 10 MB of English takes 21 MB more. Text that grows in its plain form takes more still, and Korean's is nearly three times as long. An edit makes only a few sections of the plain form again, whatever is around it.
+A forgiving finder indexes the plain forms. Beside them it keeps each window's own text, with a sieve to tell exact hits, and a map between the two in sections of up to 256 bytes. So a window takes a little over twice the memory, and 10 MB of English takes 21 MB more. Text that grows in its plain form takes more still, and Korean's is nearly three times as long. An edit makes only a few sections of the plain form again, whatever is around it. An ordinary finder keeps none of this, but the code and Unicode's tables add 160 KB to a program with either kind.
 
 bench/forgiving.stet times both kinds on forty windows with 10 MB of text that has ligatures and hyphenated lines. These means are from a machine that takes about 2.5 times as long as the one above.
 
