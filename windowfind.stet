@@ -24,7 +24,11 @@ import ./src/source_map { Revision }
 
 // Refers to one window of the Finder that returned it. Slots are reused but serial numbers aren't,
 // so a closed window's id never refers to another.
-pub type WindowId { slot: Size, serial: Int }
+//
+// A window's place in the order of opening is the serial number that it was first opened with. The
+// id carries it, so that a Finder can reopen a window without keeping anything of the closed ones.
+pub type WindowId { slot: Size, serial: Int, place: Int }
+  claim @place <= @serial
 
 WindowId is Equal
 
@@ -57,6 +61,13 @@ NotOpen is Shown {
   fn text(self) -> Text { "the window isn't open" }
 }
 
+// A window can't be reopened, since it was never closed, or has been reopened and is open now.
+pub data AlreadyOpen {}
+
+AlreadyOpen is Shown {
+  fn text(self) -> Text { "the window is already open" }
+}
+
 // An edit's range is backwards, leaves the body or splits a character.
 pub data BadRange { start: Int, end: Int, body_size: Int }
 
@@ -67,7 +78,8 @@ BadRange is Shown {
 }
 
 // The fields have the text that's searched, which in a forgiving finder is the plain form.
-type Window { serial: Int, title: Field, body: Field }
+type Window { serial: Int, place: Int, title: Field, body: Field }
+  claim @place <= @serial
 
 // A window has the same slot in `windows` and in the index, which holds the fragments of its
 // title and body. Only a forgiving finder has `sources`, where it keeps each window's own text.
@@ -117,7 +129,7 @@ pub fn Finder.new(seed: u64 = 0, is_forgiving: Bool = false) -> Finder {
 fn window_of(windows: [Window?], id: WindowId) -> edit Window? {
   edit slot = try windows.get(id.slot)
   edit window = try slot
-  if window.serial == id.serial { window } else { none }
+  if window.serial == id.serial and window.place == id.place { window } else { none }
 }
 
 pub fn Finder.is_open(self, id: WindowId) -> Bool { window_of(@windows, id) is not none }
@@ -141,25 +153,40 @@ inline fn Window.field(self, part: Part) -> edit Field {
   if part is :title { @title } else { @body }
 }
 
-// Adds a window, which searches find from now on.
+// Adds a window, which searches find from now on. Its place is after all the others.
 pub fn Finder.open(edit self, title: Str, body: Str) -> WindowId {
   claim @title(result) == title and @body(result) == body
   claim not (old self).has_issued(result) and @has_issued(result)
   claim @changed_only(result, old self)
 
-  // Ties go by serial numbers, so those have to follow the order of opening.
+  // It goes after the closed windows too, since they may be reopened.
   claim every other: WindowId {
-    if (old self).is_open(other) { other.serial < result.serial }
+    if (old self).has_issued(other) { other.place < result.place }
   }
 
+  @open_at(@next_serial, title, body)
+}
+
+// Adds a window in the place of one that was closed, and returns the id to use from now on. Any id
+// that the window has had will do, and all of those stay closed.
+pub fn Finder.reopen(edit self, closed: WindowId, title: Str, body: Str) -> WindowId
+    fails AlreadyOpen {
+  if @windows.any(slot => slot?.place == closed.place) { fail AlreadyOpen {} }
+
+  // An id from another finder may have a place that `open` has yet to give out.
+  @next_serial = max(@next_serial, closed.serial + 1)
+  @open_at(closed.place, title, body)
+}
+
+fn Finder.open_at(edit self, place: Int, title: Str, body: Str) -> WindowId {
   slot = @windows.find_where(window => window is none) else { @add_slot() }
-  id = WindowId { slot, serial: @next_serial }
+  id = WindowId { slot, serial: @next_serial, place }
   var counts = @index.new_counts()
   window = if edit @sources is some(sources) {
     plain_title = sources.set(slot, :title, title)
-    Window.new(id.serial, plain_title, sources.set(slot, :body, body), edit counts)
+    Window.new(id, plain_title, sources.set(slot, :body, body), edit counts)
   } else {
-    Window.new(id.serial, title, body, edit counts)
+    Window.new(id, title, body, edit counts)
   }
 
   @index.refill(slot, counts)
@@ -168,8 +195,8 @@ pub fn Finder.open(edit self, title: Str, body: Str) -> WindowId {
   id
 }
 
-fn Window.new(serial: Int, title: Str, body: Str, edit counts: Counts) -> Window {
-  claim result.serial == serial and result.has_own_keys()
+fn Window.new(id: WindowId, title: Str, body: Str, edit counts: Counts) -> Window {
+  claim result.serial == id.serial and result.place == id.place and result.has_own_keys()
   claim result.title.bytes() == title.bytes and result.body.bytes() == body.bytes
   claim every bucket: Bucket {
     counts.of(bucket) == (old counts).of(bucket) + count_in(title, bucket) + count_in(body, bucket)
@@ -177,11 +204,14 @@ fn Window.new(serial: Int, title: Str, body: Str, edit counts: Counts) -> Window
 
   // The body goes first, since a long one makes the counts dense, and so quicker to add to.
   Window {
-    serial,
-    body: Field.new(body, 2 * serial, edit counts),
-    title: Field.new(title, 2 * serial + 1, edit counts),
+    serial: id.serial,
+    place: id.place,
+    body: Field.new(body, 2 * id.serial, edit counts),
+    title: Field.new(title, 2 * id.serial + 1, edit counts),
   }
 }
+
+fn Window.id(self, slot: Size) -> WindowId { WindowId { slot, serial: @serial, place: @place } }
 
 // Drops any copy of a window's text, before the window is closed or replaced.
 fn Window.leave(self, edit head: Head) {
@@ -255,9 +285,9 @@ fn Finder.renew_body(edit self, id: WindowId, body: Str) {
   window.leave(edit @head)
   var counts = @index.new_counts()
   window = if edit @sources is some(sources) {
-    Window.new(id.serial, window.title.text(), sources.set(id.slot, :body, body), edit counts)
+    Window.new(id, window.title.text(), sources.set(id.slot, :body, body), edit counts)
   } else {
-    Window.new(id.serial, window.title.text(), body, edit counts)
+    Window.new(id, window.title.text(), body, edit counts)
   }
 
   @index.refill(id.slot, counts)
@@ -342,7 +372,7 @@ inline fn splice(
 //
 // Those with every word in the title come first. Ties go to the window with the words closer
 // together, then to an exact hit, then to the one with more characters of the words in its title,
-// and then to the older one.
+// and then to the one with the earlier place in the order of opening.
 pub fn Finder.search(self, typed: Str) -> List<Hit> {
   spec words = @forms_of(unicode.words(typed))
   spec folded_words = unicode.words(typed).map(word => unicode.folded(word))
@@ -387,7 +417,7 @@ pub fn Finder.search(self, typed: Str) -> List<Hit> {
     invariant every earlier in slots[..done] { @is_accounted_for(earlier, words, found) }
     invariant every scored in found { done > 0 and scored.hit.window.slot <= slots[done - 1] }
     invariant every later, scored in found {
-      every earlier in 0..later { found[earlier].hit.window.serial != scored.hit.window.serial }
+      every earlier in 0..later { found[earlier].hit.window.place != scored.hit.window.place }
     }
 
     window = @windows[slot] else continue  // Short words don't rule out a vacant slot.
@@ -434,7 +464,7 @@ fn Scored.rank(self, word_count: Size) -> (Int, Int, Int) {
   // Title matches, closeness and exactness are the digits of one number, which is quicker to sort.
   class =
     100 * Int(@hit.title_words < word_count) + 10 * Int(@hit.closeness) + Int(not @hit.is_exact)
-  (class, -@title_chars, @hit.window.serial)
+  (class, -@title_chars, @hit.window.place)
 }
 
 // Checks a candidate against its text, and returns none if it lacks a word. If there are
@@ -454,7 +484,7 @@ fn Window.score(
   claim if result is some(Scored { hit, title_chars }) {
     @is_shown_by(hit, sources, slot, query.texts())
       and hit.closeness == @closeness(query.typed)
-      and hit.window == WindowId { slot, serial: @serial }
+      and hit.window == @id(slot)
       and hit.title_words == query.texts().count(word => @title.has(word))
       and title_chars == chars_in(@title.folded_bytes(), query.texts())
       and hit.is_exact == (sources is none or @has_exactly(sources, slot, texts_of(exact)))
@@ -501,7 +531,7 @@ fn Window.score(
   }
 
   hit = Hit {
-    window: WindowId { slot, serial: @serial },
+    window: @id(slot),
     title,
     excerpt,
     title_words,
@@ -595,7 +625,7 @@ spec fn Hit.outranks(self, other: Hit, words: [[u8]], is_forgiving: Bool) -> Boo
   // A word that's typed twice counts once.
   different = queries.without_repeats(words)
   (own, others) = (chars_in(title, different), chars_in(other_title, different))
-  if own != others { own > others } else { @window.serial < other.window.serial }
+  if own != others { own > others } else { @window.place < other.window.place }
 }
 
 spec fn has_each(form: [u8], words: [[u8]]) -> Bool {

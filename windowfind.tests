@@ -52,6 +52,20 @@ test "a new window inherits nothing from the one whose bit it reuses" {
   expect finder.found("plans") == [opened]
 }
 
+test "windows that come, go and come back take only as many slots as are open at once" {
+  var finder = Finder.new(is_forgiving: each(false, true))
+  var thesis = finder.open("Thesis", "draft")
+  for round in 0..100 {
+    finder.close(thesis)
+    terminal = finder.open("Terminal", "make")
+    thesis = finder.reopen(thesis, "Thesis", "draft {round}")
+    expect finder.found("") == [thesis, terminal]
+    finder.close(terminal)
+  }
+
+  expect finder.windows.size == 2
+}
+
 test "there can be more windows than a mask has bits" {
   var finder = Finder.new(), windows = List<WindowId>()
   for number in 0..130 { windows.push(finder.open("", "page <{number}>")) }

@@ -39,9 +39,7 @@ spec fn keeps_counts(
 // If the slot's window has every word, it's among the hits.
 spec fn Finder.is_accounted_for(self, slot: Int, words: [[u8]], found: [Scored]) -> Bool {
   if 0 <= slot < @windows.size and @windows[slot] is some(window) and window.has_all(words) {
-    any scored in found {
-      scored.hit.window == WindowId { slot: Size(slot), serial: window.serial }
-    }
+    any scored in found { scored.hit.window == window.id(Size(slot)) }
   }
 }
 
@@ -62,7 +60,7 @@ proof fn ranks_fairly(
   require first.is_fair(word_count, words, is_forgiving),
     second.is_fair(word_count, words, is_forgiving)
   require first.rank(word_count) <= second.rank(word_count)
-  require first.hit.window.serial != second.hit.window.serial
+  require first.hit.window.place != second.hit.window.place
   claim first.hit.outranks(second.hit, words, is_forgiving)
 }
 
