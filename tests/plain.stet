@@ -8,7 +8,7 @@ pub data Window { id: WindowId, title: Text, body: Text }
 
 data Passage { span: Span, closeness: Closeness }
 
-// The windows have to be in the order that they were opened.
+// The windows have to be in the order of their places.
 pub fn search(windows: [Window], typed: Str) -> List<Hit> {
   folded = unicode.fold_simple(typed)
   typed_words = unicode.words(folded)

@@ -1,5 +1,5 @@
 // Where a reopened window is listed, and when reopening is refused.
-import windowfind { AlreadyOpen, Finder, NotOpen }
+import windowfind { AlreadyOpen, Finder, NotOpen, WindowId }
 
 fn either_finder() -> Finder { Finder.new(is_forgiving: each(false, true)) }
 
@@ -120,4 +120,43 @@ test "an id from another finder can't make two windows share a place" {
   finder.close(b)
   _ = finder.reopen(b, "B2", "x")
   expect finder.titles() == ["A", "B2", "C", "D", "E"]
+}
+
+// A number picks one of all the ids so far, whether it's open or not.
+type Step = open | close(u8) | reopen(u8)
+
+test "windows that tie agree with a plain list of places" (steps: List<Step>) {
+  var finder = either_finder(), places = List<WindowId?>(), issued = List<(WindowId, Int)>()
+  for step in [Step.open, :open] + steps {
+    match step {
+      :open => {
+        id = finder.open("", "heron")
+        issued.push((id, places.size))
+        places.push(id)
+      }
+      :close(number) => {
+        (id, place) = issued[number % issued.size]
+        if places[place] == id {
+          finder.close(id)
+          places[place] = none
+        } else {
+          expect finder.close(id) fails NotOpen {}
+        }
+      }
+      :reopen(number) => {
+        (id, place) = issued[number % issued.size]
+        if places[place] is none {
+          reopened = finder.reopen(id, "", "a heron")
+          issued.push((reopened, place))
+          places[place] = reopened
+        } else {
+          expect finder.reopen(id, "", "otter") fails AlreadyOpen {}
+        }
+      }
+    }
+
+    for typed in ["", "heron"] {
+      expect finder.search(typed).map(hit => hit.window) == places.filter_map(id => id)
+    }
+  }
 }

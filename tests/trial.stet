@@ -1,6 +1,6 @@
 // Makes the same random calls on a Finder and on the plain version, and compares all that they say.
 import random
-import windowfind { Finder }
+import windowfind { Finder, WindowId }
 import ./plain
 
 pub data Difference { what: Text }
@@ -18,6 +18,7 @@ pub type Trial {
   finder: Finder,
   idle: List<plain.Window> = [],
   windows: List<plain.Window> = [],
+  places: Map<WindowId, Int> = Map(),  // For every id that one of `windows` has or had.
 }
 
 // The first `idle` slots go to short windows that never change.
@@ -60,7 +61,7 @@ fn Trial.passage(edit self, size: Int) -> Text {
 }
 
 // Edits at and near the two ends take paths of their own.
-fn Trial.place(edit self, text: Str) -> Int {
+fn Trial.position(edit self, text: Str) -> Int {
   text.first_bytes(match @rng.below(4) {
     0 => @any_size(text.size)
     1 => text.size - @any_size(text.size)
@@ -73,7 +74,12 @@ fn Trial.change(edit self) -> Text {
   title = @passage(@any_size(200))
   body = @passage(@rng.between(0, @max_size))
   if @windows.size < 2 or @windows.size < 4 and @rng.chance(0.1) {
-    @windows.push(plain.Window { id: @finder.open(title, body), title, body })
+    if @rng.chance(0.5) and @reopenable_id() is some(closed) {
+      @reopen(closed, title, body)
+    } else {
+      @open(title, body)
+    }
+
     return title
   }
 
@@ -89,16 +95,43 @@ fn Trial.change(edit self) -> Text {
       @finder.set_body(id, body)
       return replace(edit @windows[chosen], plain.Window { id, title, body }).title + title
     }
+    2 => {
+      @finder.close(id)
+      gone = @windows.remove(chosen)
+      @reopen(id, title, body)
+      return gone.title + title
+    }
     else => @revise(chosen, @rng.chance(0.3))
   }
 }
 
+fn Trial.open(edit self, title: Str, body: Str) {
+  id = @finder.open(title, body)
+  @places[id] = @places.size
+  @windows.push(plain.Window { id, title, body })
+}
+
+fn Trial.reopen(edit self, closed: WindowId, title: Str, body: Str) {
+  id = @finder.reopen(closed, title, body)
+  @places[id] = @place_of(closed)
+  earlier = @windows.count(window => @place_of(window.id) < @place_of(id))
+  @windows.insert(earlier, plain.Window { id, title, body })
+}
+
+fn Trial.reopenable_id(edit self) -> WindowId? {
+  taken = @windows.map(window => @place_of(window.id))
+  ids = @places.keys().filter(id => not taken.has(@place_of(id)))
+  @rng.choice(ids)
+}
+
+fn Trial.place_of(self, id: WindowId) -> Int { @places.get(id) else panic("every id is recorded") }
+
 // Makes several edits, and reports each of them or else the whole body.
 fn Trial.revise(edit self, chosen: Int, is_reported_whole: Bool) -> Text {
   id = @windows[chosen].id
-  var body = @windows[chosen].body, around = "", cursor = @place(body)
+  var body = @windows[chosen].body, around = "", cursor = @position(body)
   for _ in 0..=@any_size(40) {
-    if is_reported_whole or @rng.chance(0.1) { cursor = @place(body) }
+    if is_reported_whole or @rng.chance(0.1) { cursor = @position(body) }
     limit = if @rng.chance(0.1) { @max_size / 2 } else { 30 }
     start = if @rng.chance(0.3) { body.first_bytes(max(cursor - 4, 0)).size } else { cursor }
     end = start + body[start..].first_bytes(@any_size(limit)).size
