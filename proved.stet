@@ -3,7 +3,7 @@ import unicode { folded }
 import ./src/phrase { has_phrase_at }
 import ./src/plain_form { plain, plain_words }
 import ./src/spelling { are_unspaced }
-import ./windowfind { Closeness, Finder, Hit, WindowId }
+import ./windowfind { Closeness, Finder, Hit, WindowId, place_of }
 
 // What a finder compares of a text. Only case is ignored, unless it's forgiving.
 spec fn form_of(finder: Finder, text: [u8]) -> [u8] {
@@ -120,14 +120,80 @@ fn rank_of(hits: [Hit], id: WindowId) -> (Size, Closeness, Bool)? {
   (hit.title_words, hit.closeness, hit.is_exact)
 }
 
+pub proof fn places_differ(finder: Finder, one: WindowId, other: WindowId) {
+  require finder.is_open(one), finder.is_open(other), one != other
+  claim place_of(one) != place_of(other)
+}
+
+// Whether or not it's refused, reopening leaves each open window's text as it was.
+pub fn reopening_keeps_texts(
+  finder: Finder,
+  closed: WindowId,
+  title: Str,
+  body: Str,
+  other: WindowId,
+) -> Bool {
+  claim if finder.is_open(other) { result }
+
+  var after = copy finder
+  _ = after.reopen(closed, title, body) catch _ {}
+  after.title(other) == finder.title(other) and after.body(other) == finder.body(other)
+}
+
+// Whatever is typed, the windows that were listed before a reopening still are, in the same order.
+pub fn reopening_keeps_order(
+  edit finder: Finder,
+  closed: WindowId,
+  title: Str,
+  body: Str,
+  typed: Str,
+) -> (List<Hit>, List<Hit>) {
+  claim if succeeds { keeps_order(result.0, result.1) }
+
+  before = finder.search(typed)
+  _ = finder.reopen(closed, title, body)
+  after = finder.search(typed)
+  prove every hit in before {
+    every other in after {
+      if hit.window == other.window {
+        hit.title.text == other.title.text
+          and hit.closeness == other.closeness
+          and hit.is_exact == other.is_exact
+      }
+    }
+  }
+
+  (before, after)
+}
+
+spec fn keeps_order(before: [Hit], after: [Hit]) -> Bool {
+  (every hit in before {
+    any other in after { other.window == hit.window }
+  })
+    and every later in 0..before.size {
+      every earlier in 0..later {
+        not is_ahead(after, before[later].window, before[earlier].window)
+      }
+    }
+}
+
+spec fn is_ahead(hits: [Hit], first: WindowId, second: WindowId) -> Bool {
+  any later in 0..hits.size {
+    any earlier in 0..later {
+      hits[earlier].window == first and hits[later].window == second
+    }
+  }
+}
+
 pub type Change =
   | open(Text, Text)
+  | reopen(WindowId, Text, Text)
   | close(WindowId)
   | set_title(WindowId, Text)
   | set_body(WindowId, Text)
   | edit_body(WindowId, Int, Int, Text)
 
-// A closed window never comes back, whatever happens next.
+// A closed window's id never comes back, whatever happens next, even if the window is reopened.
 pub fn search_after_close(
   edit finder: Finder,
   closed: WindowId,
@@ -151,6 +217,7 @@ pub fn search_after_close(
 fn apply(edit finder: Finder, change: Change) {
   match change {
     :open(title, body) => _ = finder.open(title, body)
+    :reopen(id, title, body) => _ = finder.reopen(id, title, body)
     :close(id) => finder.close(id)
     :set_title(id, title) => finder.set_title(id, title)
     :set_body(id, body) => finder.set_body(id, body)

@@ -96,6 +96,10 @@ pub type Finder {
   claim every later, slot in @windows {
     every earlier in @windows[..later] { slot is none or earlier?.serial != slot?.serial }
   }
+  // No two open windows have the same place.
+  claim every later, slot in @windows {
+    every earlier in @windows[..later] { slot is none or earlier?.place != slot?.place }
+  }
   claim if @head.key is some(key) { key < 2 * @next_serial }
   // The counts are just those of each window's present text, and a vacant slot has none.
   claim @index.slot_count() == @windows.size and every number, slot in @windows {
@@ -171,14 +175,40 @@ pub fn Finder.open(edit self, title: Str, body: Str) -> WindowId {
 // that the window has had will do, and all of those stay closed.
 pub fn Finder.reopen(edit self, closed: WindowId, title: Str, body: Str) -> WindowId
     fails AlreadyOpen {
-  if @windows.any(slot => slot?.place == closed.place) { fail AlreadyOpen {} }
+  claim fails == any other: WindowId { (old self).is_open(other) and other.place == closed.place }
+  claim if fails { identical(self, old self) }
+  claim if succeeds { result.place == closed.place and result != closed }
+  claim if succeeds { @title(result) == title and @body(result) == body }
+  claim if succeeds { not (old self).has_issued(result) and @has_issued(result) }
+  claim if succeeds { @changed_only(result, old self) }
+
+  if @id_at(closed.place) is not none { fail AlreadyOpen {} }
 
   // An id from another finder may have a place that `open` has yet to give out.
   @next_serial = max(@next_serial, closed.serial + 1)
   @open_at(closed.place, title, body)
 }
 
+// Returns the id of the open window that has this place.
+fn Finder.id_at(self, place: Int) -> WindowId? {
+  claim if result is some(id) { @is_open(id) and id.place == place }
+  claim if result is none {
+    every slot in @windows { slot?.place != place }
+  }
+
+  for number, slot in @windows {
+    if slot is some(window) and window.place == place { return window.id(number) }
+  }
+
+  none
+}
+
 fn Finder.open_at(edit self, place: Int, title: Str, body: Str) -> WindowId {
+  proved require place <= @next_serial and every slot in @windows { slot?.place != place }
+  claim result.place == place and @title(result) == title and @body(result) == body
+  claim not (old self).has_issued(result) and @has_issued(result)
+  claim @changed_only(result, old self)
+
   slot = @windows.find_where(window => window is none) else { @add_slot() }
   id = WindowId { slot, serial: @next_serial, place }
   var counts = @index.new_counts()
@@ -437,6 +467,18 @@ pub fn Finder.search(self, typed: Str) -> List<Hit> {
   proof index_has_fragments(self, typed_words)
   prove every slot in 0..@windows.size { @is_accounted_for(slot, words, found) }
   found.sort_by(scored => scored.rank(query.words.size))
+  prove every id: WindowId {
+    if @has_words(id, words) {
+      any scored in found { scored.hit.window == id }
+    }
+  }
+
+  prove every later in 0..found.size {
+    every earlier in 0..later {
+      found[earlier].hit.window.place != found[later].hit.window.place
+    }
+  }
+
   prove every later in 0..found.size {
     every earlier in 0..later {
       found[earlier].hit.outranks(found[later].hit, words, @is_forgiving())
@@ -704,6 +746,8 @@ spec fn Window.closeness(self, words: [[u8]]) -> Closeness {
 spec fn Window.words_in_title(self, words: [[u8]]) -> Int {
   queries.without_repeats(words).count(word => @title.has(word))
 }
+
+pub spec fn place_of(id: WindowId) -> Int { id.place }
 
 pub spec fn Finder.has_issued(self, id: WindowId) -> Bool { id.serial < @next_serial }
 
