@@ -30,6 +30,7 @@ That prints `Field notes: A grey [her]on stood in the [weir].` demo/main.stet is
 | `edit_body(id, start, end, replacement)` | Replaces a range of bytes. It fails with `BadRange` if that's backwards, leaves the body or splits a character. |
 | `set_body(id, body)`, `set_title(id, title)` | Replaces the whole text, and indexes again only the places that differ. Past 32 places, the rest counts as one. A body that's mostly new is indexed afresh. |
 | `close(id)` | Forgets the window. This and the edits fail with `NotOpen` if it was closed already. |
+| `reopen(id, title, body)` | Adds a window [in the place of a closed one](#reopening-a-window), and returns its new id. It fails with `AlreadyOpen` if an open window has that place. |
 | `is_open(id)`, `title(id)`, `body(id)` | Reads a window back. |
 | `search(typed)` | Returns a `Hit` for each window that has every word, best first. |
 
@@ -40,7 +41,7 @@ That prints `Field notes: A grey [her]on stood in the [weir].` demo/main.stet is
 2. `hit.closeness`, as listed below.
 3. `hit.is_exact`, which is always true in an ordinary finder.
 4. More of the query in the title. That's the sum of the characters of the different words that the title has. `hit.title_words` is the number of those words.
-5. The window that was opened first.
+5. The earlier *place* in the order of opening. A reopened window has the place that it had before.
 
 **Closeness.**
 1. `:phrase`: the title or the body has the words in the typed order, repeats included, with only whitespace between them. So it may be wrapped, if that makes it at most 60 bytes longer than the phrase with single spaces.
@@ -48,6 +49,23 @@ That prints `Field notes: A grey [her]on stood in the [weir].` demo/main.stet is
 3. `:scattered`: neither does.
 
 **Snippets.** `hit.window` is the id, `hit.title` is the whole title, and `hit.excerpt` is the body's best match, with 20 to 40 bytes on each side if the body has them. That's its earliest phrase, or else its first stretch with the words nearby. If it has neither, the same is tried with just the words that the title lacks, and failing that one word is shown. A body with no match shows its start, after any blank space. `marked(open, close)` makes either into one line that's safe for a terminal. To draw it yourself, use its `text`, its `highlights` (byte ranges of that text) and its `start` (where it is in the window).
+
+## Reopening a window
+Some PDF viewers close their window and open another whenever a document is typeset, and a tab that's closed by mistake gets restored. Report that with `reopen`, in either kind of finder, and the window keeps its place in the list.
+
+```stet
+var finder = Finder.new()
+var thesis = finder.open("Thesis", "first draft")
+_ = finder.open("Notes", "on the draft")
+finder.close(thesis)
+thesis = finder.reopen(thesis, "Thesis", "second draft")
+```
+
+Now `draft` still finds Thesis before Notes. The title and body needn't be the ones from before, and apart from its place, the window is just as if it had been opened with them. It keeps that place through every edit, however often it's closed and reopened. A window from `open` goes after all earlier ones, even those that are reopened later.
+
+Use the id that `reopen` returns. The window's older ids stay closed, though any of them will do to reopen it. If the window was never closed, or has been reopened and is open now, the call fails with `AlreadyOpen` and changes nothing.
+
+The place is kept in the id, so a finder keeps nothing of a closed window, and you need only hold on to the ids that you may want to reopen. Reopening costs what opening does, and one more pass over the list of windows.
 
 ## A forgiving finder
 Text from PDFs and word processors has ligatures, curly quotes and words that are broken at the ends of lines. A forgiving finder sees through those, and through accents.
@@ -132,7 +150,7 @@ These hold for any number of windows, any text and any series of calls. They hol
 - `title_words` is the number of different words that are in the title, and `closeness` is as described above.
 - Results come in the order described above. So a window whose title has every word comes before any whose title doesn't. Among the others, one that has the phrase, wrapped or not, comes before any that doesn't.
 - After any edits, a window is found just when it would be if it had been opened with its present text, and with the same `title_words`, `closeness` and `is_exact`.
-- A closed window's id is never open or in a result again, whatever is opened or edited later. A window that reuses its slot is found only by its own text.
+- A closed window's id is never open or in a result again, whatever is opened, reopened or edited later. A window that reuses its slot is found only by its own text.
 
 **Snippets**
 - A snippet's `text` is the window's own text from `start` on, and `has_more` is right. `hit.title` is the whole title.
@@ -141,10 +159,16 @@ These hold for any number of windows, any text and any series of calls. They hol
 - The excerpt has a highlight if the body has any of the words.
 
 **Changing**
-- `open`, `edit_body`, `set_body` and `set_title` each store exactly the text asked for.
+- `open`, `reopen`, `edit_body`, `set_body` and `set_title` each store exactly the text asked for.
 - An edit or a close is refused just when the window isn't open or the range is bad, and a refused `edit_body` changes nothing.
 - No call changes another window's text. Changing a body leaves its title alone, and changing a title leaves its body alone.
 - After every call, the counts are exactly those of each window's present text, and the masks agree with them. Each block of a sieve has at least the bits that its text needs.
+
+**Reopening**
+- A reopened window has the closed one's place, and keeps it through every edit. A window from `open` has a later place than any earlier window, open or closed.
+- No two open windows have the same place, and those that tie on everything else are listed by their places.
+- Reopening is refused just when an open window has the place, and then it changes nothing.
+- For any query, the windows that were listed before a reopening are still listed after it, in the same order among themselves.
 
 **Where the proofs stop**
 - They cover the calls that return. That no call panics or runs forever is only tested. Indexes and arithmetic are checked at run time.
@@ -156,10 +180,10 @@ The claims are in windowfind.stet, and proved.stet has the laws about several ca
 - Which part of the body the excerpt shows, such as the earliest phrase or the words that the title lacks, and how much text is around the match. That includes its being the same after edits as in a new window.
 - `marked`.
 - Whether a refused `edit_body` fails with `NotOpen` or with `BadRange`.
-- That a text's memory stays in proportion to its present size.
+- That a text's memory stays in proportion to its present size, and that a finder has only as many slots as it has had windows open at once.
 - That the index and the sieve rule out enough to make a search quick. One that offered everything would keep every claim about results.
 - That an edit makes little of a plain form again.
 
-tests/plain.stet is a search with no index. tests/trial.tests and test/same_answers.stet make random opens, edits and closes, and compare whole hits with it, on real prose, odd characters and large windows in three scripts. tests/model.tests compares random calls with a plain list of windows. All three also do that in a Finder with over 64 windows. tests/excerpts.tests checks what an excerpt has to show, apart from how it's chosen. test/full_size.stet compares searches of 20 MB with a plain scan, and test/phrase_first.stet checks that 500 phrases from as much wrapped prose each put their window ahead of all but title matches.
+tests/plain.stet is a search with no index. tests/trial.tests and test/same_answers.stet make random opens, edits, closes and reopenings, and compare whole hits with it, on real prose, odd characters and large windows in three scripts. tests/model.tests compares random calls with a plain list of windows. All three also do that in a Finder with over 64 windows. tests/reopening.tests compares the order of ties with a plain list of places. tests/excerpts.tests checks what an excerpt has to show, apart from how it's chosen. test/full_size.stet compares searches of 20 MB with a plain scan, and test/phrase_first.stet checks that 500 phrases from as much wrapped prose each put their window ahead of all but title matches.
 
 The same trials compare a forgiving finder with the plain version, which takes its plain forms from tests/five_steps.stet. test/every_character.stet compares those for all of Unicode, and test/typeset_phrases.stet checks that 500 phrases from 10 MB of prose with ligatures and hyphenated lines are each seen as a phrase and shown.

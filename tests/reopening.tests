@@ -122,6 +122,15 @@ test "an id from another finder can't make two windows share a place" {
   expect finder.titles() == ["A", "B2", "C", "D", "E"]
 }
 
+test "the README's thesis is still found before the notes" {
+  var finder = Finder.new()
+  var thesis = finder.open("Thesis", "first draft")
+  _ = finder.open("Notes", "on the draft")
+  finder.close(thesis)
+  thesis = finder.reopen(thesis, "Thesis", "second draft")
+  expect finder.titles("draft") == ["Thesis", "Notes"] and finder.body(thesis) == "second draft"
+}
+
 // A number picks one of all the ids so far, whether it's open or not.
 type Step = open | close(u8) | reopen(u8)
 
