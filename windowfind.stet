@@ -473,9 +473,11 @@ pub fn Finder.search(self, typed: Str) -> List<Hit> {
     }
   }
 
+  prove every scored in found { scored.is_fair(query.words.size, words, @is_forgiving()) }
   prove every later in 0..found.size {
     every earlier in 0..later {
       found[earlier].hit.window.place != found[later].hit.window.place
+        and found[earlier].rank(query.words.size) <= found[later].rank(query.words.size)
     }
   }
 
