@@ -142,7 +142,7 @@ bench/forgiving.stet times both kinds on forty windows with 10 MB of text that h
 Each character of a snippet is traced to the plain form, so a huge one takes 10 to 70 ms for each MB. That needs a title of that size, or a match with that many accents or invisible characters in it.
 
 ## What's proved
-These hold for any number of windows, any text and any series of calls. They hold for both kinds of finder, and for a forgiving one, what's searched and counted is the plain form, as the five steps define it.
+These hold for any number of windows, any text and any series of calls. They hold for both kinds of finder. In a forgiving one, words and texts are compared by their [plain forms](#a-forgiving-finder).
 
 **Searching**
 - The results are exactly the open windows that have every word in their title or body, however short the words are. Each is listed once.
@@ -150,19 +150,19 @@ These hold for any number of windows, any text and any series of calls. They hol
 - `title_words` is the number of different words that are in the title, and `closeness` is as described above.
 - Results come in the order described above. So a window whose title has every word comes before any whose title doesn't. Among the others, one that has the phrase, wrapped or not, comes before any that doesn't.
 - After any edits, a window is found just when it would be if it had been opened with its present text, and with the same `title_words`, `closeness` and `is_exact`.
-- A closed window's id is never open or in a result again, whatever is opened, reopened or edited later. A window that reuses its slot is found only by its own text.
+- A closed window's id is never open or in a result again, whatever is opened, reopened or edited later. A later window never inherits its matches.
 
 **Snippets**
-- A snippet's `text` is the window's own text from `start` on, and `has_more` is right. `hit.title` is the whole title.
-- Each highlighted byte is part of a word that was typed, and each such word in a snippet overlaps a highlight. The highlights are in order, and don't touch.
-- In a forgiving finder, such a word runs from the first character that gave something to the match through the last, with the accents that follow it in the snippet. No highlight splits a character.
+- A snippet's `text` is an exact piece of the window's own text, beginning at byte `start`, and `has_more` says whether any follows it. `hit.title` is the whole title.
+- Only matches of the typed words are highlighted, and every match in a snippet is highlighted at least in part. The highlights are in order, don't touch, and never split a character.
+- In a forgiving finder, a highlight covers the window's own characters that gave the match, from the first through the last, and the accents that follow them in the snippet.
 - The excerpt has a highlight if the body has any of the words.
 
 **Changing**
 - `open`, `reopen`, `edit_body`, `set_body` and `set_title` each store exactly the text asked for.
 - An edit or a close is refused just when the window isn't open or the range is bad, and a refused `edit_body` changes nothing.
 - No call changes another window's text. Changing a body leaves its title alone, and changing a title leaves its body alone.
-- After every call, the counts are exactly those of each window's present text, and the masks agree with them. Each block of a sieve has at least the bits that its text needs.
+- After every call, the index's counts and masks are exactly those of each window's present text, and a sieve never rules out a block that has a match.
 
 **Reopening**
 - A reopened window has the closed one's place, and keeps it through every edit. A window from `open` has a later place than any earlier window, open or closed.
@@ -172,13 +172,16 @@ These hold for any number of windows, any text and any series of calls. They hol
 
 **Where the proofs stop**
 - They cover the calls that return. That no call panics or runs forever is only tested. Indexes and arithmetic are checked at run time.
-- They take "a word", "the same but for case" and NFKD from Stet's `unicode` package, and rely on the claims of that package and of std. That a query is split at just the whitespace that may join a phrase is only tested, and the proof that a forgiving finder misses no exact window supposes that the split leaves no whitespace in a word.
+- They take "a word", "the same but for case" and NFKD from Stet's `unicode` package, and rely on the claims of that package and of std.
+- That a query is split at all whitespace, and nowhere else, is only tested. The proof that a forgiving finder finds every window that an ordinary one would depends on that.
+- They don't protect you from passing an id to the wrong finder. That can read, edit or close an unrelated window.
 
 The claims are in windowfind.stet, and proved.stet has the laws about several calls. The lemmas are in src/proofs/, src/folding.stet, src/marks.stet and src/plain_form.stet.
 
 ## What's only tested
 - Which part of the body the excerpt shows, such as the earliest phrase or the words that the title lacks, and how much text is around the match. That includes its being the same after edits as in a new window.
-- `marked`.
+- That the whole of each match is highlighted, unless a word overlaps itself: `aa` marks "aaa" as `[aa]a`.
+- `marked`, including that its line is safe for a terminal.
 - Whether a refused `edit_body` fails with `NotOpen` or with `BadRange`.
 - That a text's memory stays in proportion to its present size, and that a finder has only as many slots as it has had windows open at once.
 - That the index and the sieve rule out enough to make a search quick. One that offered everything would keep every claim about results.
