@@ -15,3 +15,7 @@ awk '/^```$/ { exit } is_code { print } /^```stet$/ { is_code = 1 }' "$package/R
 stet add "$package" local/windowfind
 stet release
 test "$(out/app)" = 'Field notes: A grey [her]on stood in the [weir].'
+
+sed 's|^import windowfind|import local/windowfind|' "$package/slow/every_call.stet" >src/main.stet
+stet release
+test "$(out/app | grep -cFx 'Field notes: A <grey> <her>on stood in the weir.')" = 2
