@@ -14,8 +14,8 @@ rm -r src/* test
 awk '/^```$/ { exit } is_code { print } /^```stet$/ { is_code = 1 }' "$package/README.md" >src/main.stet
 stet add "$package" local/windowfind
 stet release
-test "$(out/app)" = 'Field notes: A grey [her]on stood in the [weir].'
+test "$(out/main)" = 'Field notes: A grey [her]on stood in the [weir].'
 
 sed 's|^import windowfind|import local/windowfind|' "$package/slow/every_call.stet" >src/main.stet
 stet release
-test "$(out/app | grep -cFx 'Field notes: A <grey> <her>on stood in the weir.')" = 2
+test "$(out/main | grep -cFx 'Field notes: A <grey> <her>on stood in the weir.')" = 2

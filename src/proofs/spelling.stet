@@ -30,15 +30,28 @@ spec fn is_in_table(point: Int) -> Bool {
   start <= end <= table_text.size and table_text.bytes[start..end] == respelled_point(point)
 }
 
-// The prover tries each character in turn.
+// The prover tries each character in turn. Longer ranges can be proved here, but not in the release
+// of a program that adds this package.
 proof fn table_is_right() {
   claim every point in 0..short_limit { is_in_table(point) }
   claim every point in 0..0x80 { respelled_point(point) == [u8(point).lower_ascii()] }
 
-  prove every point in 0..0x200 { is_in_table(point) }
-  prove every point in 0x200..0x400 { is_in_table(point) }
-  prove every point in 0x400..0x600 { is_in_table(point) }
-  prove every point in 0x600..short_limit { is_in_table(point) }
+  prove every point in 0..0x80 { is_in_table(point) }
+  prove every point in 0x80..0x100 { is_in_table(point) }
+  prove every point in 0x100..0x180 { is_in_table(point) }
+  prove every point in 0x180..0x200 { is_in_table(point) }
+  prove every point in 0x200..0x280 { is_in_table(point) }
+  prove every point in 0x280..0x300 { is_in_table(point) }
+  prove every point in 0x300..0x380 { is_in_table(point) }
+  prove every point in 0x380..0x400 { is_in_table(point) }
+  prove every point in 0x400..0x480 { is_in_table(point) }
+  prove every point in 0x480..0x500 { is_in_table(point) }
+  prove every point in 0x500..0x580 { is_in_table(point) }
+  prove every point in 0x580..0x600 { is_in_table(point) }
+  prove every point in 0x600..0x680 { is_in_table(point) }
+  prove every point in 0x680..0x700 { is_in_table(point) }
+  prove every point in 0x700..0x780 { is_in_table(point) }
+  prove every point in 0x780..short_limit { is_in_table(point) }
 }
 
 proof fn respells_char(character: Char) {
@@ -52,13 +65,24 @@ proof fn respells_char(character: Char) {
   table_is_right()
 }
 
+proof fn respells_byte(byte: u8) {
+  require byte < 0x80
+  claim respelled([byte]) == [byte.lower_ascii()]
+
+  respells_char(Char(byte))
+}
+
 proof fn respells_ascii(text: [u8]) {
   require every byte in text { byte < 0x80 }
   claim respelled(text) == text.map(byte => byte.lower_ascii())
 
+  // With fewer steps the search is long, and fails in the release of another program.
   if text.size > 0 {
+    utf8_ascii(text)
+    respells_cut(text, 1)
+    prove text[..1] == [text[0]]
+    respells_byte(text[0])
     respells_ascii(text[1..])
-    respells_char(Char(text[0]))
   }
 }
 
