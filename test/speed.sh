@@ -1,0 +1,8 @@
+#!/bin/sh
+# Runs the benchmarks that fail if they're too slow. A script's own build isn't optimized.
+set -eu
+
+for name in repetitive_text; do
+  stet build "bench/$name.stet" -o "tmp/$name"
+  "tmp/$name"
+done

@@ -1,0 +1,14 @@
+import windowfind { Finder, Hit }
+
+fn only_hit(finder: Finder, typed: Str) -> Hit {
+  [hit] = finder.search(typed) else panic("one window has the words")
+  hit
+}
+
+test "the earliest phrase in a grid begins where just enough of its gaps are narrow" {
+  row = "0 ".repeat(78) + "0"
+  var finder = Finder.new(is_forgiving: each(false, true))
+  _ = finder.open("W", "{row}\r\n".repeat(3100) + "{row}\n".repeat(70))
+  hit = only_hit(finder, "{row}\n".repeat(70))
+  expect hit.closeness == :phrase and hit.excerpt.start == 483_360 - 39  // That much is context.
+}
