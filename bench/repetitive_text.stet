@@ -7,7 +7,10 @@ data WrongHits { what: Text }
 
 const warning = "WARN    solver      step size too small, retrying          code  17\n"
 
-fn main() { search_logs_and_grids() }
+fn main() {
+  search_logs_and_grids()
+  search_rules("─")
+}
 
 fn search_logs_and_grids() {
   search("a log", [warning.repeat(150_000)], warning.repeat(1000), :nearby)
@@ -20,6 +23,13 @@ fn search_logs_and_grids() {
   }
 
   search("forty grids", List.filled(40, "1 {row}\r\n".repeat(3100)), zeros(80), :nearby)
+}
+
+fn search_rules(stroke: Str) {
+  output = "{stroke.repeat(200)}\nok 1\n".repeat(16_000)
+  search("output ruled with {stroke}", [output], "{stroke.repeat(100)} 1", :nearby)
+  rules = List.filled(4, "x {stroke.repeat(170_000)}")
+  search("long rules of {stroke}", rules, "{stroke.repeat(80)} x", :nearby)
 }
 
 fn zeros(count: Size) -> Text { "0 ".repeat(count - 1) + "0" }
