@@ -1,6 +1,8 @@
 // Searches text that nearly has the query all over, which should take only a few passes over it.
+import random
 import unicode
 import windowfind { Closeness, Finder }
+import ../tests/repeats
 import ./timing
 
 data WrongHits { what: Text }
@@ -9,7 +11,8 @@ const warning = "WARN    solver      step size too small, retrying          code
 
 fn main() {
   search_logs_and_grids()
-  search_rules("─")
+  for stroke in ["─", "=", "·", "—", "ー", "Θ", "🦉"] { search_rules(stroke) }
+  search_drawn_repeats()
 }
 
 fn search_logs_and_grids() {
@@ -30,6 +33,14 @@ fn search_rules(stroke: Str) {
   search("output ruled with {stroke}", [output], "{stroke.repeat(100)} 1", :nearby)
   rules = List.filled(4, "x {stroke.repeat(170_000)}")
   search("long rules of {stroke}", rules, "{stroke.repeat(80)} x", :nearby)
+}
+
+fn search_drawn_repeats() {
+  var rng = random.new(4)
+  for round in 0..(Env.args().first()?.to_int() else 40) {
+    drawn = repeats.near_miss(edit rng, 1_000_000, 100 << rng.below(11))
+    search("round {round}", [drawn.body], drawn.typed, :nearby)
+  }
 }
 
 fn zeros(count: Size) -> Text { "0 ".repeat(count - 1) + "0" }
