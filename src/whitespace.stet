@@ -14,6 +14,10 @@ pub spec fn has_space_at(text: [u8], at: Int) -> Bool {
   0 <= at < text.size and utf8_whole(text, at) and is_space(utf8_point(text, at))
 }
 
+pub spec fn is_unspaced(text: [u8]) -> Bool {
+  every at in 0..text.size { not has_space_at(text, at) }
+}
+
 // Where the run of whitespace from `at` ends, which is `at` itself if there's none.
 pub spec fn run_end(text: [u8], at: Int) -> Int {
   opaque
@@ -49,6 +53,44 @@ pub inline fn skip(text: Str, from: Size, last: Int) -> Size? {
   }
 
   none
+}
+
+// Does what `skip` does with no limit, and is quicker where there's little or no whitespace.
+pub inline fn skip_each(bytes: [u8], from: Int) -> Int {
+  claim result == run_end(bytes, from)
+
+  var at = from
+  while at < bytes.size {
+    invariant run_end(bytes, at) == run_end(bytes, from)
+
+    if bytes[at] is ' ' | '\t'..='\r' {
+      at += 1
+    } else if bytes[at] >= 0xc0
+        and bytes.decode_char(at) is some((next, size))
+        and next.is_space() {
+      at += size
+    } else {
+      break
+    }
+  }
+
+  at
+}
+
+pub inline fn is_at(bytes: [u8], at: Int) -> Bool {
+  claim result == has_space_at(bytes, at)
+
+  bytes.decode_char(at) is some((character, _)) and character.is_space()
+}
+
+pub fn is_in(bytes: [u8]) -> Bool {
+  claim result == not is_unspaced(bytes)
+
+  for at in 0..bytes.size {
+    if is_at(bytes, at) { return true }
+  }
+
+  false
 }
 
 pub spec fn is_likely(bytes: [u8], at: Int) -> Bool {

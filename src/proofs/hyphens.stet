@@ -89,20 +89,12 @@ pub proof fn keeps_alike(text: [u8], part: [u8], start: Int, from: Int, to: Int)
   }
 }
 
-proof fn run_stops(text: [u8], from: Int, stop: Int) {
-  require from <= stop, text.is_boundary(stop), not has_space_at(text, stop)
-  decreases stop - from
-  claim run_end(text, from) <= stop
-
-  if has_space_at(text, from) { run_stops(text, from + utf8_width(text[from]), stop) }
-}
-
 // Where there's no whitespace, nothing is dropped but lone hyphens.
 proof fn drops_only_hyphens(text: [u8], start: Int, end: Int) {
   require text.is_boundary(start), every at in start..end { not has_space_at(text, at) }
   claim every at in start..end { is_dropped(text, at) == is_lone(text, at) } by {
     prove every hyphen in 0..at { drop_end(text, hyphen) <= at } by {
-      if hyphen < start { run_stops(text, hyphen + 1, start) }
+      if hyphen < start { whitespace.run_stops(text, hyphen + 1, start) }
     }
   }
 }
@@ -118,10 +110,7 @@ pub proof fn keeps_word(text: [u8], word: [u8], start: Int) {
   drops_only_hyphens(word, 0, word.size)
   keeps_in_turn(word, 0, from, to)
   if from < to {
-    prove every at in start..start + word.size { not has_space_at(text, at) } by {
-      if folding.starts_char(word, at - start) { folding.decodes(word, at - start) }
-    }
-
+    whitespace.match_is_unspaced(text, word, start)
     drops_only_hyphens(text, start, start + word.size)
   }
 

@@ -43,3 +43,18 @@ proof fn passes_ascii(text: [u8], from: Int, to: Int) {
 
   if from < to { passes_ascii(text, from + 1, to) }
 }
+
+pub proof fn run_stops(text: [u8], from: Int, stop: Int) {
+  require from <= stop, text.is_boundary(stop), not has_space_at(text, stop)
+  decreases stop - from
+  claim run_end(text, from) <= stop
+
+  if has_space_at(text, from) { run_stops(text, from + utf8_width(text[from]), stop) }
+}
+
+pub proof fn match_is_unspaced(text: [u8], word: [u8], start: Int) {
+  require is_utf8(text), is_utf8(word), is_unspaced(word), appears_at(text, word, start)
+  claim every at in start..start + word.size { not has_space_at(text, at) } by {
+    if folding.starts_char(word, at - start) { folding.decodes(word, at - start) }
+  }
+}
