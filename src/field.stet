@@ -139,7 +139,7 @@ pub fn Field.find(self, term: Term, from: Size = 0) -> Span? {
 
   size = @searched_size()
   proof matches_are_offered(self, term)
-  for (start, end) in @sieve.ranges(term.clues, from, size) {
+  for (start, end) in @sieve.ranges(term.clues, from, size, match_size: term.text().size) {
     invariant _rest.size == size and from <= _rest.from and lacks(text, word, from, _rest.from)
 
     last_end = min(end + term.text().size - 1, size)

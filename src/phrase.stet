@@ -11,13 +11,21 @@ import ./field as fields { Field, Span }
 import ./folding { is_aligned, is_range, is_word }
 import ./fragments { codes_of }
 import ./marks { Mark, has_mark }
+import ./matches
 import ./needle { Needle }
 import ./sieve { Clues, Marks }
+import ./squeezed { Squeezed }
 import ./whitespace { has_space_at, run_end }
 
 // A phrase, or a stretch with its words nearby, may take this many bytes more than the words do
 // with single spaces.
 pub const slack = 60
+
+// Probing a word takes one step for 64 places, so this many take at most one for each place.
+const max_probed_words = 64
+
+// Places are tried one at a time until that has read this many bytes more than twice those passed.
+const rereading_allowance = 1024
 
 // From `start` on, a folded text has these words with only whitespace between each and the next.
 // The 60 bytes are those that README.md promises, so a change to `slack` alone breaks the proof.
@@ -125,7 +133,7 @@ pub fn Phrase.find(self, field: Field, from: Size) -> Span? {
 
   size = field.searched_size()
   proof phrases_are_offered(self, field)
-  for (start, end) in field.sieve.ranges(@clues, from, size) {
+  for (start, end) in field.sieve.ranges(@clues, from, size, match_size: @size) {
     invariant every at in from.._rest.from { not has_phrase_at(text, @texts(), at) or at >= size }
 
     return @first_match(field, start, min(end - 1, size - @size)) else continue
@@ -138,12 +146,15 @@ pub fn Phrase.find(self, field: Field, from: Size) -> Span? {
 simd fn Phrase.first_match(self, field: Field, from: Size, last: Int) -> Span? {
   spec text = field.folded_bytes()
 
+  proved require last < text.size
   claim is_first_phrase(result, text, @texts(), from, last + 1)
 
   simd512.enable()
   searched = field.searched().bytes
-  proof phrases_are_likely(@words, searched, text)
-  var at = from
+  probed = @words[..min(@words.size, max_probed_words)]
+  proof phrases_are_likely(@words, searched, text, 2)
+  proof phrases_are_likely(@words, searched, text, probed.size)
+  var at = from, bytes_read = 0
   while at <= last {
     // The first two words rule out most of the text, and their probes stay in registers.
     while at <= last and likely_places(@words[..2], searched, at) == 0 {
@@ -153,7 +164,7 @@ simd fn Phrase.first_match(self, field: Field, from: Size, last: Int) -> Span? {
     }
 
     if at > last { break }
-    var places = likely_places(@words, searched, at)
+    var places = likely_places(probed, searched, at)
     while places != 0 {
       invariant every lane in 0..64 {
         if has_phrase_at(text, @texts(), at + lane) { has_bit(places, lane) }
@@ -161,12 +172,46 @@ simd fn Phrase.first_match(self, field: Field, from: Size, last: Int) -> Span? {
 
       start = at + masks.first_set_bit(places)
       if start > last { return none }
-      if @end_of_match(field, start) is some(end) { return Span { start, end } }
+      if @end_of_match(field, start, edit bytes_read) is some(end) { return Span { start, end } }
+      if bytes_read > 2 * (start - from) + rereading_allowance {
+        return @first_among_repeats(field, start, last)
+      }
 
       places = masks.clear_first_set_bit(places)
     }
 
     at += 64
+  }
+
+  none
+}
+
+// Does what `first_match` does, in a time that doesn't grow with how often the text nearly has the
+// phrase. On most text it's much slower.
+fn Phrase.first_among_repeats(self, field: Field, from: Size, last: Int) -> Span? {
+  spec text = field.folded_bytes()
+
+  require @words.all(word => not whitespace.is_in(word.text))
+  proved require from <= last < text.size
+  claim is_first_phrase(result, text, @texts(), from, last + 1)
+
+  searched = field.searched()
+  to = min(last + @reach() + 3, field.searched_size())  // A cut may lose 3 bytes of a character.
+  part = Squeezed.new(field, searched.first_bytes(from).size, searched.first_bytes(to).size)
+  joined = @words.map(word => word.text).join(" ")
+  prove joined.bytes == @texts().join(" ")
+  prove squeezed.are_unspaced_words(@texts())
+  proof folding.folds_each_char(field.bytes())
+  for first, has_words in matches.at_each_place(part.bytes, joined) {
+    invariant every at in from..part.places[first] { not has_phrase_at(text, @texts(), at) }
+
+    start = part.places[first]
+    if start > last { return none }
+    proof squeezed.finds_phrase(part, text, @texts(), first)
+    proof squeezed.skips_no_phrase(part, text, @texts(), first)
+    if has_words and part.places[first + @size] - start <= @reach() {
+      return Span { start, end: part.places[first + @size] }
+    }
   }
 
   none
@@ -200,8 +245,8 @@ inline fn likely_places(words: [Needle], bytes: [u8], start: Size) -> u64 {
   narrow | wide
 }
 
-// Returns where the match that starts at `start` ends, if there is one.
-fn Phrase.end_of_match(self, field: Field, start: Size) -> Size? {
+// Returns where the match that starts at `start` ends, if there is one, and adds to `bytes_read`.
+fn Phrase.end_of_match(self, field: Field, start: Size, edit bytes_read: Int) -> Size? {
   spec text = field.folded_bytes()
 
   claim (result is not none) == has_phrase_at(text, @texts(), start)
@@ -220,8 +265,11 @@ fn Phrase.end_of_match(self, field: Field, start: Size) -> Size? {
     // No test below can turn a real phrase away.
     proof word_fits(text, @texts(), start, done)
     proof if done > 0 { has_same_gap(searched, text, end) }
-    at = if done == 0 { start } else { try whitespace.skip(searched, end, last) }
+    after_gap: Size? = if done == 0 { start } else { whitespace.skip(searched, end, last) }
+    bytes_read += (after_gap else last) + word.text.size - end
+    at = try after_gap
     if at > last or done > 0 and at == end { return none }
+    prove done == 0 or at == run_end(text, end)  // This keeps the next search short.
     prove at == word_start(text, @texts(), start, done)
     proof fields.padding_has_no_say(folded(searched), text, word.text)
     if not word.is_at(searched, at) { return none }

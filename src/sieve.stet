@@ -618,6 +618,7 @@ pub type Ranges {
   pub readonly clues: read Clues,
   pub readonly from: Size,
   pub readonly size: Size,
+  match_size: Size,
   seen: Size = 0,
   blocks: u64 = 0,
 }
@@ -625,13 +626,22 @@ pub type Ranges {
 
 // Yields each range where a match could start, in order. Only places from `from` on are offered,
 // and `size` is that of the text.
-pub inline fn Sieve.ranges(self, clues: Clues, from: Size, size: Size) -> Ranges {
+//
+// A search reads past each range by the size of a match. So a range is made several times as long
+// as `match_size`, even if that takes it past `size`, and little of the text is read twice.
+pub inline fn Sieve.ranges(
+  self,
+  clues: Clues,
+  from: Size,
+  size: Size,
+  match_size: Size = 0,
+) -> Ranges {
   proved require @is_in_step()
   claim identical(result.sieve, self) and identical(result.clues, clues)
   claim result.from == from and result.size == size
 
   proof if not @chunks.is_empty() { tiles_are_in_order(@chunks, 0, @text.size) }
-  Ranges { sieve: self, clues, from, size }
+  Ranges { sieve: self, clues, from, size, match_size }
 }
 
 pub Ranges is Iterator {
@@ -663,8 +673,8 @@ pub Ranges is Iterator {
       proof run_comes_next(@sieve, @clues, @from, @seen, @blocks, @blocks & carried, first, after)
       @blocks &= carried
       if start < end {
-        @from = end
-        return (start, end)
+        @from = max(end, start + 4 * @match_size)
+        return (start, @from)
       }
     }
   }

@@ -115,14 +115,12 @@ proof fn phrase_is_likely(
   }
 }
 
-proof fn phrases_are_likely(words: [Needle], searched: [u8], text: [u8]) {
-  require stands_for(searched, text), searched.size <= Size.max_items(), words.size >= 2
+proof fn phrases_are_likely(words: [Needle], searched: [u8], text: [u8], count: Int) {
+  require stands_for(searched, text), searched.size <= Size.max_items(), 0 < count <= words.size
   claim every start: Int {
-    if has_phrase_at(text, texts_of(words), start) {
-      is_likely(words, searched, start, 0) and is_likely(words[..2], searched, start, 0)
-    }
+    if has_phrase_at(text, texts_of(words), start) { is_likely(words[..count], searched, start, 0) }
   } by {
-    phrase_is_likely(words, searched, text, start, words.size, 0)
+    phrase_is_likely(words, searched, text, start, count, 0)
   }
 }
 
