@@ -255,6 +255,12 @@ fn Phrase.end_of_match(self, field: Field, start: Size, edit bytes_read: Int) ->
   searched = field.searched()
   limit = min(start + @reach(), field.searched_size())
   proof folding.folds_each_char(field.bytes())
+
+  // A rule such as ─── passes the probes at every character, and comparing it takes long.
+  gap = start + @words[0].text.size
+  proof first_gap_is_space(searched, text, @texts(), start)
+  if not whitespace.is_at(searched, gap) { return none }
+
   var end = start
   for done, word in @words {
     invariant end == word_end(text, @texts(), start, done - 1) and (done == 0 or end <= limit)
