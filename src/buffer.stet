@@ -99,6 +99,20 @@ pub fn Buffer.replace_range(edit self, start: Int, end: Int, replacement: Str, e
   if @margin > 8 * usual_margin(size) + min_size_for_margin { @set_margin(usual_margin(size)) }
 }
 
+// Does the same for a buffer that has no Head. Its front has to be copied for each edit, so that's
+// only moved if it's much the shorter side.
+pub fn Buffer.replace_without_head(edit self, start: Int, end: Int, replacement: Str) {
+  proved require 0 <= start <= end <= @bytes().size and @bytes().is_boundary(end)
+  claim @bytes() == (old self).bytes()[..start] + replacement.bytes + (old self).bytes()[end..]
+
+  if 8 * start < @text().size - end {
+    var head = Head.new()
+    @replace_range(start, end, replacement, edit head)
+  } else {
+    @stored.replace_range(@margin + start, @margin + end, replacement)
+  }
+}
+
 fn Buffer.move_front(edit self, start: Int, end: Int, replacement: Str, edit head: Head) {
   proved require head.is_true_to(self) and 0 <= start <= end <= @bytes().size
   proved require @bytes().is_boundary(end) and (head.key != @key or head.text.size <= start)

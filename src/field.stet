@@ -2,34 +2,33 @@
 part proofs/field
 
 import unicode
-import ./buffer { Buffer, Head, blanks, is_padded }
+import ./buffer { Buffer, Head, is_padded }
 import ./cases
 import ./counts { Counts }
 import ./folding { drift, is_aligned, is_range, resizes_at }
 import ./fragments { Bucket, count_in }
+import ./landmarks { Landmark, Landmarks, Offset, is_moved }
 import ./marks { Mark, shows }
 import ./needle { Needle, is_first_match, lacks, padding }
 import ./sieve { Clues, Marks, Sieve }
 
-// Folding changes the size of a few characters, such as the ohm sign, and a Needle can't match
-// those. A text that has one is searched in a copy where they're folded already. A landmark says
-// where one such character ends in each text.
-type Landmark { original: Int, searched: Int }
-
 // A field is built again once it has lost this many more bytes than it still has.
 const removal_slack = 1024
 
-// `folded` is that copy, with its padding. It's empty while there are no landmarks. The sieve is of
-// the text that's searched.
+// Folding changes the size of a few characters, such as the ohm sign, and a Needle can't match
+// those. A text that has one is searched in the copy `folded`, where they're folded already. A
+// landmark says where one such character ends in each text. The sieve is of the text that's
+// searched.
 pub type Field {
   pub readonly original: Buffer,
-  folded: Text,
-  landmarks: List<Landmark>,
+  folded: Buffer? = none,
+  landmarks: Landmarks = Landmarks.new(),
   pub readonly sieve: Sieve,
-  removed: Int = 0,  // How many bytes edits have removed since the field was built.
+  removed: Int = 0,                // How many bytes edits have removed since the field was built.
+  has_dropped_copy: Bool = false,  // Whether an edit has done that since then.
 }
-  claim are_landmarks_of(@landmarks, @original.bytes())
-  claim @landmarks.is_empty() or is_padded(@folded, unresized(@original.bytes()))
+  claim are_landmarks_of(@landmarks.all(), @original.bytes())
+  claim is_copy_of(@folded, @landmarks.all(), @original.bytes())
   claim @sieve.is_in_step() and @sieve.text == unresized(@original.bytes())
 
 // The bytes start..end of a text.
@@ -66,23 +65,29 @@ pub fn Field.new(text: Str, key: Int, edit counts: Counts) -> Field {
   original = Buffer.new(text, key)
   if cases.find_resized(text, 0) is none {
     proof aligned_is_unresized(text)
-    return Field { original, folded: "", landmarks: [], sieve: Sieve.new(text, edit counts) }
+    return Field { original, sieve: Sieve.new(text, edit counts) }
   }
 
   (folded, landmarks) = fold_resized(text)
   proof unresized_folds_alike(text)
   proof fragments.codes_ignore_case(text)
-  Field { original, landmarks, sieve: Sieve.new(folded, edit counts), folded: folded + blanks }
+  Field {
+    original,
+    landmarks,
+    sieve: Sieve.new(folded, edit counts),
+    folded: Buffer.new(folded, key),
+  }
 }
 
-fn fold_resized(text: Str) -> (Text, List<Landmark>) {
-  claim result.0.bytes == unresized(text) and are_landmarks_of(result.1, text)
+fn fold_resized(text: Str) -> (Text, Landmarks) {
+  claim result.0.bytes == unresized(text) and are_landmarks_of(result.1.all(), text)
 
-  var folded = "", landmarks = List<Landmark>(), done = 0
+  var folded = "", landmarks = Landmarks.new(), done = 0
   while cases.find_resized(text, done) is some(at) {
     invariant text.is_boundary(done) and folded.bytes == unresized(text.bytes[..done])
+    invariant are_landmarks_of(landmarks.all(), text.bytes[..done])
 
-    proof passes_aligned(landmarks, text, done, at)
+    proof passes_aligned(landmarks.all(), text, done, at)
     proof passes_resized(text, at)
     (character, size) = text.bytes.decode_char(at) else panic("a character starts there")
     folded.add(text[done..at])
@@ -90,12 +95,12 @@ fn fold_resized(text: Str) -> (Text, List<Landmark>) {
     prove Int(character) == utf8_point(text, at)
     folded.push_char(unicode.fold_char(character))
     done = at + size
-    spec earlier = landmarks
-    landmarks.push(Landmark { original: done, searched: folded.size })
-    proof adds_landmark(earlier, landmarks, text, at)
+    spec earlier = landmarks.all()
+    landmarks.push(Offset { original: done, searched: folded.size })
+    proof adds_landmark(earlier, landmarks.all(), text, at)
   }
 
-  proof passes_aligned(landmarks, text, done, text.size)
+  proof passes_aligned(landmarks.all(), text, done, text.size)
   folded.add(text[done..])
   (folded, landmarks)
 }
@@ -114,7 +119,7 @@ pub inline fn Field.searched(self) -> Str {
   claim is_padded(result, unresized(@bytes()))
   claim is_aligned(result) and is_padded(unicode.folded(result), @folded_bytes())
 
-  proof searched_text_is_right(@landmarks, @bytes())
+  proof searched_text_is_right(@landmarks.all(), @bytes())
   prove every padded: List<u8> {
     if is_padded(padded, unresized(@bytes())) {
       is_aligned(padded) and is_padded(unicode.folded(padded), @folded_bytes())
@@ -123,7 +128,7 @@ pub inline fn Field.searched(self) -> Str {
     padding_is_aligned(padded, unresized(@bytes()))
   }
 
-  if @landmarks.is_empty() { @original.padded() } else { @folded }
+  if @folded is some(folded) { folded.padded() } else { @original.padded() }
 }
 
 pub inline fn Field.searched_size(self) -> Int { @searched().size - padding }
@@ -154,9 +159,10 @@ pub fn Field.find(self, term: Term, from: Size = 0) -> Span? {
 pub inline fn Field.to_searched(self, at: Int) -> Int {
   claim if @bytes().is_boundary(at) { result == at + drift(@bytes(), at) }
 
-  passed = @landmarks.partition_point(landmark => landmark.original <= at)
-  proof if @bytes().is_boundary(at) { drift_since_landmark(@landmarks, @bytes(), passed, at) }
-  nearest = @landmarks[..passed].last() else return at
+  passed = count_passed(@landmarks, at)
+  proof if @bytes().is_boundary(at) { drift_since_landmark(@landmarks.all(), @bytes(), passed, at) }
+  if passed == 0 { return at }
+  nearest = @landmarks.get(passed - 1)
   nearest.searched + (at - nearest.original)
 }
 
@@ -164,13 +170,14 @@ pub inline fn Field.to_searched(self, at: Int) -> Int {
 pub inline fn Field.to_original(self, at: Int) -> Int {
   claim if @folded_bytes().is_boundary(at) { result == folding.origin(@bytes(), at) }
 
-  passed = @landmarks.partition_point(landmark => landmark.searched <= at)
+  passed = count_passed_in_copy(@landmarks, at)
   proof if @folded_bytes().is_boundary(at) {
-    landmarks_keep_order(@landmarks, @bytes(), folding.origin(@bytes(), at))
-    drift_since_landmark(@landmarks, @bytes(), passed, folding.origin(@bytes(), at))
+    landmarks_keep_order(@landmarks.all(), @bytes(), folding.origin(@bytes(), at))
+    drift_since_landmark(@landmarks.all(), @bytes(), passed, folding.origin(@bytes(), at))
   }
 
-  nearest = @landmarks[..passed].last() else return at
+  if passed == 0 { return at }
+  nearest = @landmarks.get(passed - 1)
   nearest.original + (at - nearest.searched)
 }
 
@@ -184,29 +191,33 @@ pub fn Field.replace_range(edit self, start: Int, end: Int, replacement: Str, ed
   spec before = @bytes()
   searched_span = Span { start: @to_searched(start), end: @to_searched(end) }
   kept_after = @searched_size() - searched_span.end
-  proof searched_text_is_right(@landmarks, before)
+  proof searched_text_is_right(@landmarks.all(), before)
   proof unresized_edit(before, start, end, replacement)
-  if not @landmarks.is_empty() or cases.find_resized(replacement, 0) is not none {
+  if @folded is none and cases.find_resized(replacement, 0) is not none {
+    @folded = Buffer.new(@original.text(), @original.key)
+  }
+
+  if edit @folded is some(folded) {
     replace_in_copy(
-      edit @folded,
+      edit folded,
       edit @landmarks,
-      @original,
+      proof_only(before),
       Span { start, end },
       searched_span,
       replacement,
     )
+
+    // A status line may bring such a character back again and again, so a second copy is kept.
+    if @landmarks.count() == 0 and not @has_dropped_copy {
+      (@folded, @has_dropped_copy) = (none, true)
+    }
   } else {
     proof stays_aligned(before, start, end, replacement)
   }
 
   @original.replace_range(start, end, replacement, edit head)
-  searched = if @landmarks.is_empty() {
-    @original.text()
-  } else {
-    @folded[..@folded.size - padding]
-  }
-
-  proof searched_text_is_right(@landmarks, @original.bytes())
+  searched = if @folded is some(folded) { folded.text() } else { @original.text() }
+  proof searched_text_is_right(@landmarks.all(), @original.bytes())
   prove searched.bytes == unresized(@original.bytes())
   @sieve.update(searched, searched_span.start, searched_span.end, searched.size - kept_after)
   @removed += end - start
@@ -224,44 +235,44 @@ fn Field.rebuild(edit self, edit head: Head) {
   self = Field.new(@text(), @original.key, edit unused)
 }
 
-// Makes an edit of `span` that `original` hasn't had yet. That's `searched_span` in the copy.
+// Makes an edit of `span` of the text `before`. That's `searched_span` in the copy.
 fn replace_in_copy(
-  edit folded: Text,
-  edit landmarks: List<Landmark>,
-  original: Buffer,
+  edit folded: Buffer,
+  edit landmarks: Landmarks,
+  before: ProofOnly<List<u8>>,
   span: Span,
   searched_span: Span,
   replacement: Str,
 ) {
-  spec before = original.bytes()
   spec after = before[..span.start] + replacement.bytes + before[span.end..]
 
-  proved require is_range(before, span.start, span.end) and are_landmarks_of(landmarks, before)
-  proved require landmarks.is_empty() or is_padded(folded, unresized(before))
+  proved require is_utf8(before) and is_range(before, span.start, span.end)
+  proved require are_landmarks_of(landmarks.all(), before) and folded.bytes() == unresized(before)
   proved require searched_span.start == span.start + drift(before, span.start)
   proved require searched_span.end == span.end + drift(before, span.end)
-  claim are_landmarks_of(landmarks, after)
-  claim landmarks.is_empty() or is_padded(folded, unresized(after))
+  claim are_landmarks_of(landmarks.all(), after)
+  claim folded.bytes() == unresized(after)
 
-  proof searched_text_is_right(landmarks, before)
   proof unresized_edit(before, span.start, span.end, replacement)
-  if landmarks.is_empty() { folded = original.padded() }
-
   var (folded_replacement, added) = fold_resized(replacement)
-  folded.replace_range(searched_span.start, searched_span.end, folded_replacement)
-  prove is_padded(folded, unresized(after))
+  folded.replace_without_head(searched_span.start, searched_span.end, folded_replacement)
+  prove folded.bytes() == unresized(after)
 
-  first_replaced = landmarks.partition_point(landmark => landmark.original <= span.start)
-  first_after = landmarks.partition_point(landmark => landmark.original <= span.end)
-  growth = replacement.size - (span.end - span.start)
-  folded_growth = folded_replacement.size - (searched_span.end - searched_span.start)
-  proof landmarks_split(landmarks, before, first_replaced, span.start)
-  proof landmarks_split(landmarks, before, first_after, span.end)
+  first_replaced = count_passed(landmarks, span.start)
+  first_after = count_passed(landmarks, span.end)
+  growth = Offset {
+    original: replacement.size - (span.end - span.start),
+    searched: folded_replacement.size - (searched_span.end - searched_span.start),
+  }
+
+  proof landmarks_split(landmarks.all(), before, first_replaced, span.start)
+  proof landmarks_split(landmarks.all(), before, first_after, span.end)
   spec (kept, unmoved, unmoved_added) =
-    (landmarks[..first_replaced], landmarks[first_after..], added)
-  move_by(edit landmarks[first_after..], growth, folded_growth)
-  move_by(edit added, span.start, searched_span.start)
-  spec moved = landmarks[first_after..]
+    (landmarks.all()[..first_replaced], landmarks.all()[first_after..], added.all())
+  added.move_by(Offset { original: span.start, searched: searched_span.start })
+  landmarks.replace_range(first_replaced, first_after, added, growth)
+  spec moved = landmarks.all()[first_replaced + added.all().size..]
+  prove landmarks.all() == kept + added.all() + moved
   proof {
     landmarks_move(
       moved,
@@ -269,23 +280,34 @@ fn replace_in_copy(
       before[span.end..],
       span.end,
       searched_span.end,
-      growth,
-      folded_growth,
+      growth.original,
+      growth.searched,
     )
-    landmarks_move(added, unmoved_added, replacement, 0, 0, span.start, searched_span.start)
-    landmarks_join(kept, added, before[..span.start], replacement)
+    landmarks_move(added.all(), unmoved_added, replacement, 0, 0, span.start, searched_span.start)
+    landmarks_join(kept, added.all(), before[..span.start], replacement)
     folding.folds_join(before[..span.start], replacement)
+    landmarks_join(
+      kept + added.all(),
+      moved,
+      before[..span.start] + replacement.bytes,
+      before[span.end..],
+    )
   }
-
-  landmarks.replace_range(first_replaced, first_after, added)
-  if landmarks.is_empty() { folded = "" }
 }
 
-fn move_by(edit landmarks: [Landmark], original: Int, searched: Int) {
-  claim is_moved(landmarks, old landmarks, original, searched)
+// Returns how many landmarks are at or before this place in the text itself.
+inline fn count_passed(landmarks: Landmarks, at: Int) -> Int {
+  proved require is_in_order(landmarks.all())
+  claim has_passed(landmarks.all(), result, at)
 
-  for edit landmark in landmarks {
-    landmark.original += original
-    landmark.searched += searched
-  }
+  landmarks.count().partition_point(number => landmarks.get(number).original <= at)
+}
+
+// The same, for a place in the searched text.
+inline fn count_passed_in_copy(landmarks: Landmarks, at: Int) -> Int {
+  claim 0 <= result <= landmarks.all().size
+  claim result == 0 or landmarks.all()[result - 1].searched <= at
+  claim result == landmarks.all().size or landmarks.all()[result].searched > at
+
+  landmarks.count().partition_point(number => landmarks.get(number).searched <= at)
 }

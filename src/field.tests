@@ -35,13 +35,27 @@ test "an edited field has the texts and the matches of a new one" (
   field.replace_range(spell(before).size, spell(before + removed).size, spell(added), edit head)
   fresh = field_of(spell(before + added + after))
   expect field.text() == fresh.text() and field.searched() == fresh.searched()
-  expect field.folded == fresh.folded and field.landmarks == fresh.landmarks
+  expect field.folded?.padded() == fresh.folded?.padded()
+  expect landmarks.listed(field.landmarks) == landmarks.listed(fresh.landmarks)
 
   // The sieve keeps traces of old text, so only what it finds has to be the same.
   edited = unicode.fold_simple(spell(before.last_items(4) + added + after.first_items(4)))
   if not edited.is_empty() {
     expect field.find(Term.new(edited)) == fresh.find(Term.new(edited))
   }
+}
+
+test "a copy that's needed a second time is kept, until the field is built again" {
+  var field = field_of("old line\n".repeat(1000)), head = Head.new()
+  for round in 0..3 {
+    field.replace_range(9, 9, "\u{2126}", edit head)
+    expect field.find(Term.new("ωold")) == Span { start: 9, end: 14 }
+    field.replace_range(9, 12, "", edit head)
+    expect (field.folded is none) == (round == 0) and field.searched() == field.original.padded()
+  }
+
+  field.replace_range(0, 6000, "", edit head)
+  expect field.folded is none
 }
 
 // Whether this many bytes can be added to the text without asking for memory.
@@ -84,8 +98,8 @@ test "after any edits, a field's memory is in proportion to its present text" (s
   size = field.text().size
   too_much = 4 * size + 4096
   expect bytes_used(field) < 8 * size + if size < 500 { 4096 } else { 140_000 }
-  expect sim.bytes_allocated(() => field.folded.reserve(too_much)) > 0
-  expect sim.bytes_allocated(() => field.landmarks.reserve(too_much / line.size)) > 0
+  if edit field.folded is some(folded) { expect not has_room(edit folded, too_much) }
+  expect not landmarks.has_room(edit field.landmarks, too_much / line.size)
   expect not has_room(edit field.original, too_much)
 }
 

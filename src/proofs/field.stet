@@ -55,11 +55,9 @@ spec fn has_passed(landmarks: [Landmark], passed: Int, at: Int) -> Bool {
     and every number, landmark in landmarks { (number < passed) == (landmark.original <= at) }
 }
 
-spec fn is_moved(after: [Landmark], before: [Landmark], original: Int, searched: Int) -> Bool {
-  after.size == before.size and every number in 0..before.size {
-    after[number].original == before[number].original + original
-      and after[number].searched == before[number].searched + searched
-  }
+// There's a true copy, unless there are no landmarks.
+spec fn is_copy_of(folded: Buffer?, landmarks: [Landmark], text: [u8]) -> Bool {
+  if folded is some(buffer) { buffer.bytes() == unresized(text) } else { landmarks.size == 0 }
 }
 
 proof fn unresized_join(first: [u8], second: [u8]) {
