@@ -16,19 +16,20 @@ import ./sieve { Clues, Marks, Sieve }
 const removal_slack = 1024
 
 // Folding changes the size of a few characters, such as the ohm sign, and a Needle can't match
-// those. A text that has one is searched in the copy `folded`, where they're folded already. A
-// landmark says where one such character ends in each text. The sieve is of the text that's
-// searched.
+// those. A text that has one is searched in a copy where they're folded already. A landmark says
+// where one such character ends in each text.
+type FoldedCopy { buffer: Buffer, landmarks: Landmarks }
+
+// Few fields have a copy, so it's boxed. The sieve is of the text that's searched.
 pub type Field {
   pub readonly original: Buffer,
-  folded: Buffer? = none,
-  landmarks: Landmarks = Landmarks.new(),
+  folded: Box<FoldedCopy>? = none,
   pub readonly sieve: Sieve,
   removed: Int = 0,                // How many bytes edits have removed since the field was built.
   has_dropped_copy: Bool = false,  // Whether an edit has done that since then.
 }
-  claim are_landmarks_of(@landmarks.all(), @original.bytes())
-  claim is_copy_of(@folded, @landmarks.all(), @original.bytes())
+  claim are_landmarks_of(landmarks_of(@folded), @original.bytes())
+  claim if @folded is some(folded) { folded.buffer.bytes() == unresized(@original.bytes()) }
   claim @sieve.is_in_step() and @sieve.text == unresized(@original.bytes())
 
 // The bytes start..end of a text.
@@ -73,9 +74,8 @@ pub fn Field.new(text: Str, key: Int, edit counts: Counts) -> Field {
   proof fragments.codes_ignore_case(text)
   Field {
     original,
-    landmarks,
     sieve: Sieve.new(folded, edit counts),
-    folded: Buffer.new(folded, key),
+    folded: Box.of(FoldedCopy { buffer: Buffer.new(folded, key), landmarks }),
   }
 }
 
@@ -119,7 +119,7 @@ pub inline fn Field.searched(self) -> Str {
   claim is_padded(result, unresized(@bytes()))
   claim is_aligned(result) and is_padded(unicode.folded(result), @folded_bytes())
 
-  proof searched_text_is_right(@landmarks.all(), @bytes())
+  proof searched_text_is_right(landmarks_of(@folded), @bytes())
   prove every padded: List<u8> {
     if is_padded(padded, unresized(@bytes())) {
       is_aligned(padded) and is_padded(unicode.folded(padded), @folded_bytes())
@@ -128,7 +128,7 @@ pub inline fn Field.searched(self) -> Str {
     padding_is_aligned(padded, unresized(@bytes()))
   }
 
-  if @folded is some(folded) { folded.padded() } else { @original.padded() }
+  if @folded is some(folded) { folded.buffer.padded() } else { @original.padded() }
 }
 
 pub inline fn Field.searched_size(self) -> Int { @searched().size - padding }
@@ -159,10 +159,12 @@ pub fn Field.find(self, term: Term, from: Size = 0) -> Span? {
 pub inline fn Field.to_searched(self, at: Int) -> Int {
   claim if @bytes().is_boundary(at) { result == at + drift(@bytes(), at) }
 
-  passed = count_passed(@landmarks, at)
-  proof if @bytes().is_boundary(at) { drift_since_landmark(@landmarks.all(), @bytes(), passed, at) }
-  if passed == 0 { return at }
-  nearest = @landmarks.get(passed - 1)
+  passed = if @folded is some(folded) { count_passed(folded.landmarks, at) } else { 0 }
+  proof if @bytes().is_boundary(at) {
+    drift_since_landmark(landmarks_of(@folded), @bytes(), passed, at)
+  }
+
+  nearest = @last_landmark(passed)
   nearest.searched + (at - nearest.original)
 }
 
@@ -170,15 +172,21 @@ pub inline fn Field.to_searched(self, at: Int) -> Int {
 pub inline fn Field.to_original(self, at: Int) -> Int {
   claim if @folded_bytes().is_boundary(at) { result == folding.origin(@bytes(), at) }
 
-  passed = count_passed_in_copy(@landmarks, at)
+  passed = if @folded is some(folded) { count_passed_in_copy(folded.landmarks, at) } else { 0 }
   proof if @folded_bytes().is_boundary(at) {
-    landmarks_keep_order(@landmarks.all(), @bytes(), folding.origin(@bytes(), at))
-    drift_since_landmark(@landmarks.all(), @bytes(), passed, folding.origin(@bytes(), at))
+    landmarks_keep_order(landmarks_of(@folded), @bytes(), folding.origin(@bytes(), at))
+    drift_since_landmark(landmarks_of(@folded), @bytes(), passed, folding.origin(@bytes(), at))
   }
 
-  if passed == 0 { return at }
-  nearest = @landmarks.get(passed - 1)
+  nearest = @last_landmark(passed)
   nearest.original + (at - nearest.searched)
+}
+
+// Returns the last of the first `count` landmarks, or the start of both texts if that's none.
+inline fn Field.last_landmark(self, count: Int) -> Offset {
+  proved require count <= landmarks_of(@folded).size
+
+  if count > 0 and @folded is some(folded) { folded.landmarks.get(count - 1) } else { Offset {} }
 }
 
 // Replaces the bytes start..end of the text.
@@ -191,16 +199,17 @@ pub fn Field.replace_range(edit self, start: Int, end: Int, replacement: Str, ed
   spec before = @bytes()
   searched_span = Span { start: @to_searched(start), end: @to_searched(end) }
   kept_after = @searched_size() - searched_span.end
-  proof searched_text_is_right(@landmarks.all(), before)
+  proof searched_text_is_right(landmarks_of(@folded), before)
   proof unresized_edit(before, start, end, replacement)
   if @folded is none and cases.find_resized(replacement, 0) is not none {
-    @folded = Buffer.new(@original.text(), @original.key)
+    buffer = Buffer.new(@original.text(), @original.key)
+    @folded = Box.of(FoldedCopy { buffer, landmarks: Landmarks.new() })
   }
 
   if edit @folded is some(folded) {
     replace_in_copy(
-      edit folded,
-      edit @landmarks,
+      edit folded.buffer,
+      edit folded.landmarks,
       proof_only(before),
       Span { start, end },
       searched_span,
@@ -208,7 +217,7 @@ pub fn Field.replace_range(edit self, start: Int, end: Int, replacement: Str, ed
     )
 
     // A status line may bring such a character back again and again, so a second copy is kept.
-    if @landmarks.count() == 0 and not @has_dropped_copy {
+    if folded.landmarks.count() == 0 and not @has_dropped_copy {
       (@folded, @has_dropped_copy) = (none, true)
     }
   } else {
@@ -216,8 +225,8 @@ pub fn Field.replace_range(edit self, start: Int, end: Int, replacement: Str, ed
   }
 
   @original.replace_range(start, end, replacement, edit head)
-  searched = if @folded is some(folded) { folded.text() } else { @original.text() }
-  proof searched_text_is_right(@landmarks.all(), @original.bytes())
+  searched = if @folded is some(folded) { folded.buffer.text() } else { @original.text() }
+  proof searched_text_is_right(landmarks_of(@folded), @original.bytes())
   prove searched.bytes == unresized(@original.bytes())
   @sieve.update(searched, searched_span.start, searched_span.end, searched.size - kept_after)
   @removed += end - start

@@ -25,6 +25,10 @@ test "every boundary converts both ways" (letters: List<Letter>) {
   }
 }
 
+fn landmarks_in(field: Field) -> List<Offset>? {
+  field.folded.map(folded => landmarks.listed(folded.landmarks))
+}
+
 test "an edited field has the texts and the matches of a new one" (
   before: List<Letter>,
   removed: List<Letter>,
@@ -35,8 +39,7 @@ test "an edited field has the texts and the matches of a new one" (
   field.replace_range(spell(before).size, spell(before + removed).size, spell(added), edit head)
   fresh = field_of(spell(before + added + after))
   expect field.text() == fresh.text() and field.searched() == fresh.searched()
-  expect field.folded?.padded() == fresh.folded?.padded()
-  expect landmarks.listed(field.landmarks) == landmarks.listed(fresh.landmarks)
+  expect landmarks_in(field) == landmarks_in(fresh)
 
   // The sieve keeps traces of old text, so only what it finds has to be the same.
   edited = unicode.fold_simple(spell(before.last_items(4) + added + after.first_items(4)))
@@ -98,8 +101,11 @@ test "after any edits, a field's memory is in proportion to its present text" (s
   size = field.text().size
   too_much = 4 * size + 4096
   expect bytes_used(field) < 8 * size + if size < 500 { 4096 } else { 140_000 }
-  if edit field.folded is some(folded) { expect not has_room(edit folded, too_much) }
-  expect not landmarks.has_room(edit field.landmarks, too_much / line.size)
+  if edit field.folded is some(folded) {
+    expect not has_room(edit folded.buffer, too_much)
+    expect not landmarks.has_room(edit folded.landmarks, too_much / line.size)
+  }
+
   expect not has_room(edit field.original, too_much)
 }
 

@@ -55,9 +55,8 @@ spec fn has_passed(landmarks: [Landmark], passed: Int, at: Int) -> Bool {
     and every number, landmark in landmarks { (number < passed) == (landmark.original <= at) }
 }
 
-// There's a true copy, unless there are no landmarks.
-spec fn is_copy_of(folded: Buffer?, landmarks: [Landmark], text: [u8]) -> Bool {
-  if folded is some(buffer) { buffer.bytes() == unresized(text) } else { landmarks.size == 0 }
+spec fn landmarks_of(folded: Box<FoldedCopy>?) -> [Landmark] {
+  if folded is some(kept) { kept.landmarks.all() } else { [] }
 }
 
 proof fn unresized_join(first: [u8], second: [u8]) {
