@@ -6,7 +6,7 @@ A hash index maps every three-character fragment to a bitmask of the windows tha
 Fragments are hashed into 8,192 buckets, and those that share one only add to what gets checked. A text of 2 KB or more also has a *sieve*, which says which of its blocks, of about 1 KB each, have each bucket. So the check reads only the blocks that could match.
 
 ## Using it
-Add this folder to your program with `stet add DIR local/windowfind`.
+Add this folder to your program with `stet add DIR local/windowfind`. `stet release` needs no extra steps, though the first takes some minutes, since it proves many of the package's claims again.
 
 ```stet
 import local/windowfind { Finder }
@@ -121,9 +121,22 @@ Those figures were taken before a phrase could be wrapped, which has added 5 to 
 
 A word of under three characters has no fragment, so it's found by scanning the windows that the other words leave. An edit moves the bytes on its shorter side, since `body` lends out the text in one piece.
 
-Some loads are much slower. A short word that isn't there can take twenty times as long to scan for if it has a letter such as `θ`, `ι` or `ё`, whose cases differ in several bits. A search's time grows with the square of a pasted query's size, and each `open` reads the list of windows for a free slot. A query that repeats one word many times is slow where the text nearly has it all over, with gaps of more than a byte. Eighty `0`s take 90 ms for each 500 KB of rows that have 79 and end in CR LF, and the time grows with the number of repeats. A text whose every block has the words with just too much blank space between them is read in full, which takes 6 ms for 20 MB, or 40 ms if the spaces aren't ASCII.
+Some loads are much slower. A short word that isn't there can take twenty times as long to scan for if it has a letter such as `θ`, `ι` or `ё`, whose cases differ in several bits. A search's time grows with the square of a pasted query's size if its words are all different, and each `open` reads the list of windows for a free slot. A text whose every block has the words with just too much blank space between them is read in full, which takes 6 ms for 20 MB, or 40 ms if the spaces aren't ASCII.
 
-A window takes the size of its text, 16 KB for its counts, and 64 KB of sieve for each 72 KB of text or part of that. A text of under 2 KB has no sieve, and a very short one has fewer counts. A text is kept twice only while it has one of the few characters, such as the ohm sign, whose size changes with their case. The finder also keeps a copy of the part before the cursor, for the last text that was edited in its first half.
+A query that repeats a word, a line or a character takes a few passes over text that nearly has it all over, however many repeats there are and however they're spaced. On a machine that takes about three times as long as the one above, that's 0.2 to 0.35 s for 10 MB, or 60 ms for part of a ruled line. Such a search borrows about 1.5 MB, and up to 130 bytes for each byte of the query. bench/repetitive_text.stet times these.
+
+### Memory
+A window that has just been opened takes the size of its text, 16 KB for its counts, and 64 KB of sieve for each 72 KB of text or part of that. A text of under 2 KB has no sieve, and a very short one has fewer counts. The finder also keeps a copy of the part before the cursor, for the last text that was edited in its first half.
+
+**For a terminal that scrolls, budget six times its text and 100 KB more, or twice all that in a forgiving finder.** Edits leave spare room, and a text is built again from time to time. These are the peaks of a whole process with forty terminals, each of 4,000 lines of 64 bytes, which is 10 MB of text. They vary with the order of the edits.
+
+| Forty terminals | Ordinary | Forgiving |
+|-|-:|-:|
+| Just opened | 22 MB | 46 MB |
+| After each has scrolled 7,500 to 60,000 lines | 38 to 49 MB | 87 to 103 MB |
+| What to budget | 65 MB | 130 MB |
+
+A text is kept twice while it has one of the few characters, such as the ohm sign, whose size changes with their case. For a terminal, budget four times its text more. Scrolling it takes up to a third longer, which bench/scrolling.stet times. The copy goes with the last such character. But if one comes back, the new copy stays until the text is next built again.
 
 A text that shrinks keeps its room until edits have removed 1 KB more than it still has. That edit builds it again, which takes about as long as opening it would. Its counts stay at 16 KB.
 
@@ -173,10 +186,10 @@ These hold for any number of windows, any text and any series of calls. They hol
 **Where the proofs stop**
 - They cover the calls that return. That no call panics or runs forever is only tested. Indexes and arithmetic are checked at run time.
 - They take "a word", "the same but for case" and NFKD from Stet's `unicode` package, and rely on the claims of that package and of std.
-- That a query is split at all whitespace, and nowhere else, is only tested. The proof that a forgiving finder finds every window that an ordinary one would depends on that.
+- That a query is split at all whitespace, and nowhere else, is only tested. The proof that a forgiving finder finds every window that an ordinary one would depends on that. A search of repetitive text checks it on every call.
 - They don't protect you from passing an id to the wrong finder. That can read, edit or close an unrelated window.
 
-The claims are in windowfind.stet, and proved.stet has the laws about several calls. The lemmas are in src/proofs/, src/folding.stet, src/marks.stet and src/plain_form.stet.
+The claims are in windowfind.stet, and proved.stet has the laws about several calls. The lemmas are in src/proofs/, src/folding.stet, src/marks.stet, src/matches.stet and src/plain_form.stet.
 
 ## What's only tested
 - Which part of the body the excerpt shows, such as the earliest phrase or the words that the title lacks, and how much text is around the match. That includes its being the same after edits as in a new window.
@@ -186,7 +199,9 @@ The claims are in windowfind.stet, and proved.stet has the laws about several ca
 - That a text's memory stays in proportion to its present size, and that a finder has only as many slots as it has had windows open at once.
 - That the index and the sieve rule out enough to make a search quick. One that offered everything would keep every claim about results.
 - That an edit makes little of a plain form again.
+- That repetitive text is searched in a few passes, and that a character such as the ohm sign doesn't slow a terminal much. test/speed.sh checks both.
+- That a program which adds the package can be released. slow/release.sh checks that, and takes too long for the gate, so run it after you change a proof.
 
-tests/plain.stet is a search with no index. tests/trial.tests and test/same_answers.stet make random opens, edits, closes and reopenings, and compare whole hits with it, on real prose, odd characters and large windows in three scripts. tests/model.tests compares random calls with a plain list of windows. All three also do that in a Finder with over 64 windows. tests/reopening.tests compares the order of ties with a plain list of places. tests/excerpts.tests checks what an excerpt has to show, apart from how it's chosen. test/full_size.stet compares searches of 20 MB with a plain scan, and test/phrase_first.stet checks that 500 phrases from as much wrapped prose each put their window ahead of all but title matches.
+tests/plain.stet is a search with no index. tests/trial.tests and test/same_answers.stet make random opens, edits, closes and reopenings, and compare whole hits with it, on real prose, odd characters and large windows in three scripts. tests/model.tests compares random calls with a plain list of windows. All three also do that in a Finder with over 64 windows. tests/repeats.tests compares whole hits on repetitive text. tests/reopening.tests compares the order of ties with a plain list of places. tests/excerpts.tests checks what an excerpt has to show, apart from how it's chosen. test/full_size.stet compares searches of 20 MB with a plain scan, and test/phrase_first.stet checks that 500 phrases from as much wrapped prose each put their window ahead of all but title matches.
 
 The same trials compare a forgiving finder with the plain version, which takes its plain forms from tests/five_steps.stet. test/every_character.stet compares those for all of Unicode, and test/typeset_phrases.stet checks that 500 phrases from 10 MB of prose with ligatures and hyphenated lines are each seen as a phrase and shown.
