@@ -50,6 +50,8 @@ That prints `Field notes: A grey [her]on stood in the [weir].` demo/main.stet is
 
 **Snippets.** `hit.window` is the id, `hit.title` is the whole title, and `hit.excerpt` is the body's best match, with 20 to 40 bytes on each side if the body has them. That's its earliest phrase, or else its first stretch with the words nearby. If it has neither, the same is tried with just the words that the title lacks, and failing that one word is shown. A body with no match shows its start, after any blank space. `marked(open, close)` makes either into one line that's safe for a terminal. To draw it yourself, use its `text`, its `highlights` (byte ranges of that text) and its `start` (where it is in the window).
 
+**`marked` doesn't escape HTML or any other markup,** and a web page chooses its own title. So drawing `marked("<b>", "</b>")` as HTML would let a page run its code in your switcher. To draw a snippet safely, cut its `text` at its `highlights`, and give each piece to your toolkit as plain text, or escape each piece before you put your own tags around it. Don't escape the whole text first, since that moves the ranges.
+
 ## Reopening a window
 Some PDF viewers close their window and open another whenever a document is typeset, and a tab that's closed by mistake gets restored. Report that with `reopen`, in either kind of finder, and the window keeps its place in the list.
 
@@ -64,6 +66,8 @@ thesis = finder.reopen(thesis, "Thesis", "second draft")
 Now `draft` still finds Thesis before Notes. The title and body needn't be the ones from before, and apart from its place, the window is just as if it had been opened with them. It keeps that place through every edit, however often it's closed and reopened. A window from `open` goes after all earlier ones, even those that are reopened later.
 
 Use the id that `reopen` returns. The window's older ids stay closed, though any of them will do to reopen it. If the window was never closed, or has been reopened and is open now, the call fails with `AlreadyOpen` and changes nothing.
+
+Ids can't be carried into a new finder, even to reopen them. If you make a new one, as you must to turn forgiving on, open the windows there in the order that you want to keep.
 
 The place is kept in the id, so a finder keeps nothing of a closed window, and you need only hold on to the ids that you may want to reopen. Reopening costs what opening does, and one more pass over the list of windows.
 
@@ -90,6 +94,8 @@ The query is split first, and a word whose plain form is empty is left out. So `
 Snippets are still the window's own text, and their offsets and context are in its own bytes. A highlight runs from the first character that gave something to the match through the last, and takes in the accents directly after it. So `signif` marks `[signiﬁ]cant`.
 
 **The limit.** A hyphen's purpose isn't guessed. So `resign` finds "re-sign", and `-5` finds "5". A doubled one counts, so `--force` doesn't find "force".
+
+The same steps find "1–5" by `15`, "10²" by `102` and "≠" by `=`. They don't find "G¨odel" by `godel`, since its accent is a character of its own, as in some older PDFs.
 
 ## Speed
 These times are for an ordinary finder. They're from one core of an AMD EPYC server with AVX-512, and they're much the same with AVX2. To measure your own, run `stet build bench/day.stet -o tmp/bench && tmp/bench`, or the same with another program in bench/.
@@ -119,7 +125,7 @@ bench/main.stet gives the mean time of each call, for forty windows. bench/odd.s
 
 Those figures were taken before a phrase could be wrapped, which has added 5 to 15% to a day's searches. bench/phrases.stet times phrases in 10 MB that's wrapped, padded or set in columns. Even for the commonest words, the mean is under 0.4 ms in English and 0.8 ms in Greek. All whitespace is hashed alike, so the sieve can rule out blocks however a phrase is spaced.
 
-A word of under three characters has no fragment, so it's found by scanning the windows that the other words leave. An edit moves the bytes on its shorter side, since `body` lends out the text in one piece.
+A word of under three characters has no fragment, so it's found by scanning the windows that the other words leave. An edit moves the bytes on its shorter side, since `body` lends out the text in one piece. So a "replace all" in a large body is slow if it's reported one edit at a time. Report the whole new body with `set_body` instead.
 
 Some loads are much slower. A short word that isn't there can take twenty times as long to scan for if it has a letter such as `θ`, `ι` or `ё`, whose cases differ in several bits. A search's time grows with the square of a pasted query's size if its words are all different, and each `open` reads the list of windows for a free slot. A text whose every block has the words with just too much blank space between them is read in full, which takes 6 ms for 20 MB, or 40 ms if the spaces aren't ASCII.
 

@@ -164,3 +164,9 @@ test "the README's example is marked as it says" {
   expect "{hit.title.marked()}: {hit.excerpt.marked()} (exact: {hit.is_exact})"
     == "[Gödel’s] proof: A [signiﬁcant] [hypo- thesis] (exact: false)"
 }
+
+test "numbers are joined and a stroke is dropped, but an accent that stands alone isn't" {
+  (body, typed) = each(("1–5", "15"), ("10²", "102"), ("≠", "="))
+  expect not finder_of([("W", body)]).only_hit(typed).is_exact
+  expect finder_of([("W", "G¨odel")]).search("godel") == []
+}
