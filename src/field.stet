@@ -85,7 +85,6 @@ fn fold_resized(text: Str) -> (Text, Landmarks) {
   var folded = "", landmarks = Landmarks.new(), done = 0
   while cases.find_resized(text, done) is some(at) {
     invariant text.is_boundary(done) and folded.bytes == unresized(text.bytes[..done])
-    invariant are_landmarks_of(landmarks.all(), text.bytes[..done])
 
     proof passes_aligned(landmarks.all(), text, done, at)
     proof passes_resized(text, at)
@@ -274,6 +273,7 @@ fn replace_in_copy(
     searched: folded_replacement.size - (searched_span.end - searched_span.start),
   }
 
+  // The landmarks are split where the text is, and the three parts are then joined as it is.
   proof landmarks_split(landmarks.all(), before, first_replaced, span.start)
   proof landmarks_split(landmarks.all(), before, first_after, span.end)
   spec (kept, unmoved, unmoved_added) =

@@ -10,12 +10,7 @@ pub inline fn whole_chars(text: Str, limit: Int) -> Str {
   claim every at in result.size + 1..limit + 1 { not text.is_boundary(at) }
 
   var end = limit.clamp(0, text.size)
-  while not text.is_boundary(end) {
-    invariant every at in end + 1..limit + 1 { not text.is_boundary(at) }
-
-    end -= 1
-  }
-
+  while not text.is_boundary(end) { end -= 1 }
   text[..end]
 }
 

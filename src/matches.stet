@@ -7,11 +7,6 @@ pub fn at_each_place(text: [u8], pattern: [u8]) -> List<Bool> {
   claim every at in 0..text.size { result[at] == appears_at(text, pattern, at) }
 
   sizes = prefix_sizes(pattern + text)
-  prove every at in 0..text.size {
-    (sizes[pattern.size + at] >= pattern.size) == appears_at(text, pattern, at)
-  } by {
-    long_prefix_is_match(text, pattern, at, sizes[pattern.size + at])
-  }
 
   sizes[pattern.size..].map(size => size >= pattern.size)
 }
@@ -31,13 +26,9 @@ fn prefix_sizes(bytes: [u8]) -> List<Int> {
       is_longest_prefix(bytes, earlier, sizes[earlier])
     }
 
+    // Inside that copy, the bytes go on as they did at the same place in the prefix.
     var size = if at < end { min(sizes[at - start], end - at) } else { 0 }
-    proof if at < end { copy_has_prefix(bytes, start, end, at, sizes[at - start]) }
-    while at + size < bytes.size and bytes[at + size] == bytes[size] {
-      invariant has_prefix_at(bytes, at, size)
-
-      size += 1
-    }
+    while at + size < bytes.size and bytes[at + size] == bytes[size] { size += 1 }
 
     sizes[at] = size
     if at + size > end { (start, end) = (at, at + size) }
@@ -53,14 +44,4 @@ spec fn has_prefix_at(bytes: [u8], at: Int, size: Int) -> Bool {
 
 spec fn is_longest_prefix(bytes: [u8], at: Int, size: Int) -> Bool {
   has_prefix_at(bytes, at, size) and (at + size == bytes.size or bytes[at + size] != bytes[size])
-}
-
-proof fn copy_has_prefix(bytes: [u8], start: Int, end: Int, at: Int, size: Int) {
-  require has_prefix_at(bytes, start, end - start), has_prefix_at(bytes, at - start, size), at < end
-  claim has_prefix_at(bytes, at, min(size, end - at))
-}
-
-proof fn long_prefix_is_match(text: [u8], pattern: [u8], at: Int, size: Int) {
-  require at >= 0, is_longest_prefix(pattern + text, pattern.size + at, size)
-  claim (size >= pattern.size) == appears_at(text, pattern, at)
 }

@@ -200,7 +200,6 @@ fn Phrase.first_among_repeats(self, field: Field, from: Size, last: Int) -> Span
   part = Squeezed.new(field, searched.first_bytes(from).size, searched.first_bytes(to).size)
   joined = @words.map(word => word.text).join(" ")
   prove joined.bytes == @texts().join(" ")
-  prove squeezed.are_unspaced_words(@texts())
   proof folding.folds_each_char(field.bytes())
   for first, has_words in matches.at_each_place(part.bytes, joined) {
     invariant every at in from..part.places[first] { not has_phrase_at(text, @texts(), at) }

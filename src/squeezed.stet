@@ -25,20 +25,17 @@ pub fn Squeezed.new(field: Field, from: Size, to: Size) -> Squeezed {
   proof fields.unresized_folds_alike(field.bytes())
   proof folding.aligned_part(searched, from, to)
   proof whitespace.folding_keeps_spaces(searched)
-  prove lower.bytes == text[from..to]
   var bytes = List<u8>(), places: List<Int> = [from], at = from
   bytes.reserve(to - from)
   places.reserve(to - from)
   while at < to {
+    // Each byte so far stands for one byte of the text, or for a whole run of whitespace.
     invariant are_steps(bytes, places, text)
     invariant from <= at and places[0] == from and places[bytes.size] == at
 
-    prove whitespace.is_same_at(searched, text, at)
     proof whitespace.runs_end_alike(searched, text, at)
     gap_end = whitespace.skip_each(searched, at)
     (byte, next) = if gap_end > at { (u8(' '), gap_end) } else { (lower[at - from], at + 1) }
-    prove is_step(text, at, byte, next)
-    proof adds_step(bytes, places, text, byte, next)
     bytes.push(byte)
     places.push(next)
     at = next

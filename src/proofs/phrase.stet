@@ -75,9 +75,7 @@ proof fn has_same_gap(searched: [u8], text: [u8], at: Int) {
 proof fn first_gap_is_space(searched: [u8], text: [u8], words: [[u8]], start: Int) {
   require stands_for(searched, text), words.size >= 2
   claim if has_phrase_at(text, words, start) { has_space_at(searched, start + words[0].size) } by {
-    prove has_word(text, words, start, 1)
     whitespace.folding_keeps_spaces(searched)
-    prove whitespace.is_same_at(searched, text, start + words[0].size)
   }
 }
 

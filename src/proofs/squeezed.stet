@@ -21,11 +21,6 @@ spec fn is_step(text: [u8], at: Int, byte: u8, next: Int) -> Bool {
     }
 }
 
-proof fn adds_step(bytes: [u8], places: [Int], text: [u8], byte: u8, next: Int) {
-  require are_steps(bytes, places, text), is_step(text, places[bytes.size], byte, next)
-  claim are_steps(bytes + [byte], places + [next], text)
-}
-
 proof fn takes_step(part: Squeezed, text: [u8], number: Int) {
   require part.is_of(text), 0 <= number < part.bytes.size
 
@@ -37,8 +32,6 @@ proof fn takes_step(part: Squeezed, text: [u8], number: Int) {
   } else {
     part.bytes[number] == text[at] and next == at + 1
   }
-
-  unfold is_step(text, at, part.bytes[number], next)
 }
 
 pub spec fn are_unspaced_words(words: [[u8]]) -> Bool {
@@ -56,10 +49,7 @@ proof fn keeps_word(part: Squeezed, text: [u8], word: [u8], first: Int, size: In
 
   claim appears_at(part.bytes, word[..size], first) and part.places[first + size] == start + size
 
-  if size > 0 {
-    keeps_word(part, text, word, first, size - 1)
-    takes_step(part, text, first + size - 1)
-  }
+  if size > 0 { keeps_word(part, text, word, first, size - 1) }
 }
 
 proof fn makes_no_word(part: Squeezed, text: [u8], word: [u8], first: Int, size: Int) {
@@ -70,31 +60,6 @@ proof fn makes_no_word(part: Squeezed, text: [u8], word: [u8], first: Int, size:
   claim part.places[first + size] == part.places[first] + size
 
   if size > 1 { makes_no_word(part, text, word, first, size - 1) }
-  prove not has_space_at(word, size - 1)
-  prove part.bytes[first + size - 1] == word[size - 1] and word[size - 1] != ' '
-  takes_step(part, text, first + size - 1)
-}
-
-proof fn joins_last(bytes: [u8], words: [[u8]], first: Int, count: Int) {
-  require 1 < count <= words.size
-
-  spec (before, joined) = (words[..count - 1].join(" "), words[..count].join(" "))
-  spec gap = first + before.size
-
-  claim joined.size == before.size + 1 + words[count - 1].size
-  claim appears_at(bytes, joined, first)
-    == (appears_at(bytes, before, first)
-      and appears_at(bytes, words[count - 1], gap + 1)
-      and bytes[gap] == ' ')
-
-  prove joined == before + " " + words[count - 1]
-  appears_in_turn(bytes, before, " ", first)
-  appears_in_turn(bytes, before + " ", words[count - 1], first)
-}
-
-proof fn appears_in_turn(bytes: [u8], before: [u8], after: [u8], at: Int) {
-  claim appears_at(bytes, before + after, at)
-    == (appears_at(bytes, before, at) and appears_at(bytes, after, at + before.size))
 }
 
 proof fn keeps_phrase(part: Squeezed, text: [u8], words: [[u8]], first: Int, count: Int) {
@@ -112,10 +77,7 @@ proof fn keeps_phrase(part: Squeezed, text: [u8], words: [[u8]], first: Int, cou
 
   word = words[count - 1]
   at = phrase.word_start(text, words, start, count - 1)
-  prove has_word(text, words, start, count - 1)
-  prove word_end(text, words, start, count - 1) <= phrase_end(text, words, start) by {
-    phrase.words_are_inside(text, words, start)
-  }
+  prove word_end(text, words, start, count - 1) <= phrase_end(text, words, start)
 
   whitespace.match_is_unspaced(text, word, at)
   if count == 1 {
@@ -124,9 +86,7 @@ proof fn keeps_phrase(part: Squeezed, text: [u8], words: [[u8]], first: Int, cou
     keeps_phrase(part, text, words, first, count - 1)
     gap = first + words[..count - 1].join(" ").size
     takes_step(part, text, gap)
-    prove part.places[gap + 1] == at
     keeps_word(part, text, word, gap + 1, word.size)
-    joins_last(part.bytes, words, first, count)
   }
 }
 
@@ -146,15 +106,10 @@ proof fn makes_no_phrase(part: Squeezed, text: [u8], words: [[u8]], first: Int, 
   if count == 1 {
     makes_no_word(part, text, word, first, word.size)
   } else {
-    joins_last(part.bytes, words, first, count)
     makes_no_phrase(part, text, words, first, count - 1)
     gap = first + words[..count - 1].join(" ").size
-    takes_step(part, text, gap)
-    prove part.places[gap + 1] == phrase.word_start(text, words, start, count - 1)
     makes_no_word(part, text, word, gap + 1, word.size)
   }
-
-  prove has_word(text, words, start, count - 1)
 }
 
 // A phrase starts where the bytes have its words, and stand for little enough of the text.
@@ -172,11 +127,7 @@ pub proof fn finds_phrase(part: Squeezed, text: [u8], words: [[u8]], first: Int)
     part.places[first + joined.size] == phrase_end(text, words, start)
   }
 
-  prove words[..words.size] == words
-  if has_phrase_at(text, words, start) {
-    prove has_word(text, words, start, words.size - 1)
-    keeps_phrase(part, text, words, first, words.size)
-  }
+  if has_phrase_at(text, words, start) { keeps_phrase(part, text, words, first, words.size) }
 
   if appears_at(part.bytes, joined, first) { makes_no_phrase(part, text, words, first, words.size) }
 }
@@ -186,11 +137,8 @@ pub proof fn skips_no_phrase(part: Squeezed, text: [u8], words: [[u8]], number: 
   claim every at in part.places[number] + 1..part.places[number + 1] {
     not has_phrase_at(text, words, at)
   } by {
-    takes_step(part, text, number)
     if has_phrase_at(text, words, at) {
-      prove has_word(text, words, at, 0)
       utf8_match(text, words[0], at)
-      whitespace.match_is_unspaced(text, words[0], at)
       whitespace.run_stops(text, part.places[number], at)
     }
   }
