@@ -129,7 +129,7 @@ A word of under three characters has no fragment, so it's found by scanning the 
 
 Some loads are much slower. A short word that isn't there can take twenty times as long to scan for if it has a letter such as `θ`, `ι` or `ё`, whose cases differ in several bits. A search's time grows with the square of a pasted query's size if its words are all different, and each `open` reads the list of windows for a free slot. A text whose every block has the words with just too much blank space between them is read in full, which takes 6 ms for 20 MB, or 40 ms if the spaces aren't ASCII.
 
-A query that repeats a word, a line or a character takes a few passes over text that nearly has it all over, however many repeats there are and however they're spaced. On a machine that takes about three times as long as the one above, that's 0.2 to 0.35 s for 10 MB, or 60 ms for part of a ruled line. Such a search borrows about 1.5 MB, and up to 130 bytes for each byte of the query. bench/repetitive_text.stet times these.
+A query that repeats a word, a line or a character takes a few passes over text that nearly has it all over, however many repeats there are and however they're spaced. On a machine that takes about three times as long as the one above, that's up to about 0.4 s for 10 MB, or 60 ms for part of a ruled line. While it runs, a pasted query of 1 MB can take 250 MB. bench/repetitive_text.stet times these.
 
 ### Memory
 A window that has just been opened takes the size of its text, 16 KB for its counts, and 64 KB of sieve for each 72 KB of text or part of that. A text of under 2 KB has no sieve, and a very short one has fewer counts. The finder also keeps a copy of the part before the cursor, for the last text that was edited in its first half.

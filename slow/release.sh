@@ -13,7 +13,7 @@ cd "$work/app"
 rm -r src/* test
 awk '/^```$/ { exit } is_code { print } /^```stet$/ { is_code = 1 }' "$package/README.md" >src/main.stet
 stet add "$package" local/windowfind
-stet release
+stet release --fresh  # A user has none of the proofs that this machine has cached.
 test "$(out/main)" = 'Field notes: A grey [her]on stood in the [weir].'
 
 sed 's|^import windowfind|import local/windowfind|' "$package/slow/every_call.stet" >src/main.stet
