@@ -15,6 +15,8 @@ None.
 9. Windows that tie on everything else are listed by their places, and no two open windows have the same place.
 10. Reopening a window changes neither the text of any other window nor the order among the others.
 11. A finder doesn't grow with the number of windows that have come and gone.
+12. A search's time isn't the text's size multiplied by the repeats in what I typed.
+13. A program that adds the package can be released with no extra steps.
 
 All but rule 8 apply to both kinds of finder, read on plain forms in a forgiving one.
 
