@@ -129,7 +129,7 @@ A word of under three characters has no fragment, so it's found by scanning the 
 
 Some loads are much slower. A short word that isn't there can take twenty times as long to scan for if it has a letter such as `θ`, `ι` or `ё`, whose cases differ in several bits. A search's time grows with the square of a pasted query's size if its words are all different, and each `open` reads the list of windows for a free slot. A text whose every block has the words with just too much blank space between them is read in full, which takes 6 ms for 20 MB, or 40 ms if the spaces aren't ASCII.
 
-A query that repeats a word, a line or a character takes a few passes over text that nearly has it all over, however many repeats there are and however they're spaced. On a machine that takes about three times as long as the one above, that's up to about 0.4 s for 10 MB, or 60 ms for part of a ruled line. While it runs, a pasted query of 1 MB can take 250 MB. bench/repetitive_text.stet times these.
+A query that repeats a word, a line or a character takes a few passes over text that nearly has it all over, however many repeats there are and however they're spaced. On a machine that takes about three times as long as the one above, that's up to about 0.4 s for 10 MB, or 60 ms for part of a ruled line. While it runs, a pasted query of 1 MB can take 250 MB. test/speed/repetitive_text.stet times these.
 
 ### Memory
 A window that has just been opened takes the size of its text, 16 KB for its counts, and 64 KB of sieve for each 72 KB of text or part of that. A text of under 2 KB has no sieve, and a very short one has fewer counts. The finder also keeps a copy of the part before the cursor, for the last text that was edited in its first half.
@@ -142,7 +142,7 @@ A window that has just been opened takes the size of its text, 16 KB for its cou
 | After each has scrolled 7,500 to 60,000 lines | 38 to 49 MB | 87 to 103 MB |
 | What to budget | 65 MB | 130 MB |
 
-A text is kept twice while it has one of the few characters, such as the ohm sign, whose size changes with their case. For a terminal, budget four times its text more. Scrolling it takes up to a third longer, which bench/scrolling.stet times. The copy goes with the last such character. But if one comes back, the new copy stays until the text is next built again.
+A text is kept twice while it has one of the few characters, such as the ohm sign, whose size changes with their case. For a terminal, budget four times its text more. Scrolling it takes up to a third longer, which test/speed/scrolling.stet times. The copy goes with the last such character. But if one comes back, the new copy stays until the text is next built again.
 
 A text that shrinks keeps its room until edits have removed 1 KB more than it still has. That edit builds it again, which takes about as long as opening it would. Its counts stay at 16 KB.
 
@@ -208,6 +208,6 @@ The claims are in windowfind.stet, and proved.stet has the laws about several ca
 - That repetitive text is searched in a few passes, and that a character such as the ohm sign doesn't slow a terminal much. test/speed.sh checks both.
 - That a program which adds the package can be released. slow/release.sh checks that, and takes too long for the gate, so run it after you change a proof.
 
-tests/plain.stet is a search with no index. tests/trial.tests and test/same_answers.stet make random opens, edits, closes and reopenings, and compare whole hits with it, on real prose, odd characters and large windows in three scripts. tests/model.tests compares random calls with a plain list of windows. All three also do that in a Finder with over 64 windows. tests/repeats.tests compares whole hits on repetitive text. tests/reopening.tests compares the order of ties with a plain list of places. tests/excerpts.tests checks what an excerpt has to show, apart from how it's chosen. test/full_size.stet compares searches of 20 MB with a plain scan, and test/phrase_first.stet checks that 500 phrases from as much wrapped prose each put their window ahead of all but title matches.
+test/models/slow_search.stet is a search with no index. test/calls/trials.tests and test/same_answers.stet make random opens, edits, closes and reopenings, and compare whole hits with it, on real prose, odd characters and large windows in three scripts. test/calls/model.tests compares random calls with a plain list of windows. All three also do that in a Finder with over 64 windows. test/calls/repeats.tests compares whole hits on repetitive text. test/calls/reopening.tests compares the order of ties with a plain list of places. test/calls/excerpts.tests checks what an excerpt has to show, apart from how it's chosen. test/full_size.stet compares searches of 20 MB with a plain scan, and test/phrase_first.stet checks that 500 phrases from as much wrapped prose each put their window ahead of all but title matches.
 
-The same trials compare a forgiving finder with the plain version, which takes its plain forms from tests/five_steps.stet. test/every_character.stet compares those for all of Unicode, and test/typeset_phrases.stet checks that 500 phrases from 10 MB of prose with ligatures and hyphenated lines are each seen as a phrase and shown.
+The same trials compare a forgiving finder with the slow search, which takes its plain forms from test/models/five_steps.stet. test/every_character.stet compares those for all of Unicode, and test/typeset_phrases.stet checks that 500 phrases from 10 MB of prose with ligatures and hyphenated lines are each seen as a phrase and shown.

@@ -4,7 +4,7 @@
 // hit, so two builds that print the same one gave the same answers.
 import random
 import windowfind { Finder, Hit, WindowId }
-import ./prose { Language, Writer }
+import ../test/support/prose { Language, Writer }
 
 // Each step is one run of calls. Typing makes 40 edits, and logging adds 10 lines.
 table Step | times_a_day: Int {

@@ -2,7 +2,7 @@
 // with ligatures and hyphenated lines. Five of them have 1 MB each.
 import random
 import windowfind { Finder, WindowId }
-import ./prose { Language, Writer }
+import ../test/support/prose { Language, Writer }
 
 // Returns the mean and the longest time of a call.
 fn microseconds<E>(calls: Int, call: fn(Int) fails E) -> Text fails E {

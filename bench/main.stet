@@ -1,7 +1,7 @@
 // Times each call on forty windows, first of a few pages each and then of a whole thesis each.
 import random
 import windowfind { Finder }
-import ./desktop
+import ../test/support/desktop
 
 const window_count = 40
 

@@ -1,7 +1,7 @@
 // Times tiny and unusual loads, which tuning for bench/day.stet mustn't make slow.
 import random
 import windowfind { Finder }
-import ./prose { Writer }
+import ../test/support/prose { Writer }
 
 // Each load opens its bodies, types into the first, and then searches after every keystroke.
 data Load { name: Text, bodies: List<Text>, phrase: Text, repeats: Int = 1 }

@@ -1,7 +1,7 @@
 // Times searches for phrases in forty windows of 250 KB, whose prose is laid out in several ways.
 import random
 import windowfind { Finder }
-import ./prose { Language, Writer }
+import ../test/support/prose { Language, Writer }
 
 // A line has twelve words, with `gap` between them.
 data Layout { name: Text, gap: Text = " ", line_end: Text, language: Language = :english }

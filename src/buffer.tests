@@ -6,7 +6,7 @@ fn any_boundary(edit rng: random.Rng, text: Str, near: Int) -> Int {
   text.first_bytes(max(near + rng.between(-6, 6), 0)).size
 }
 
-test "two buffers that share a head agree with plain texts" (seed: u64) {
+test "two buffers that share a head agree with simple texts" (seed: u64) {
   var rng = random.new(seed), head = Head.new()
   var texts: List<Text> = ["aé日🦉".repeat(900), "🦉b日".repeat(900)]
   var buffers = List.filled_by(2, key => Buffer.new(texts[key], key)), cursor = 0, chosen = 0

@@ -3,7 +3,7 @@ import random
 const letters: List<Char> =
   "abcXYZ@[`\{ \u{8}\t\u{b}\r\u{e}\u{7f}\u{80}\u{a0}\u{3000}ÉΣ\u{212a}日𐐀".char_list()
 
-test "a Reader gives the buckets that a plain loop does, however the text is cut" (seed: u64) {
+test "a Reader gives the buckets that a simple loop does, however the text is cut" (seed: u64) {
   var rng = random.new(seed), expected = List<Bucket>(), found = List<Bucket>()
   variety = rng.between(1, letters.size)
   text = Text.from_chars(List.filled_by(400, _ => letters[rng.below(variety)]))

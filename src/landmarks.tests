@@ -14,17 +14,17 @@ fn any_offset(edit rng: random.Rng) -> Offset {
   Offset { original: rng.between(-99, 99), searched: rng.between(-99, 99) }
 }
 
-test "edits anywhere leave the landmarks that they would in a plain list" (seed: u64) {
-  var rng = random.new(seed), landmarks = Landmarks.new(), plain = List<Offset>()
+test "edits anywhere leave the landmarks that they would in a simple list" (seed: u64) {
+  var rng = random.new(seed), landmarks = Landmarks.new(), expected = List<Offset>()
   for _ in 0..40 {
     var added = Landmarks.new()
     for _ in 0..rng.below(6) { added.push(any_offset(edit rng)) }
     added.move_by(any_offset(edit rng))
 
-    first = rng.between(0, plain.size >> rng.below(4))
-    (last, growth) = (min(first + rng.below(4), plain.size), any_offset(edit rng))
+    first = rng.between(0, expected.size >> rng.below(4))
+    (last, growth) = (min(first + rng.below(4), expected.size), any_offset(edit rng))
     landmarks.replace_range(first, last, added, growth)
-    plain = plain[..first] + listed(added) + plain[last..].map(at => at.plus(growth))
-    expect listed(landmarks) == plain
+    expected = expected[..first] + listed(added) + expected[last..].map(at => at.plus(growth))
+    expect listed(landmarks) == expected
   }
 }

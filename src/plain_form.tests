@@ -1,6 +1,6 @@
 import random
 import ./samples { awkward_text }
-import ../tests/five_steps
+import ../test/models/five_steps
 
 expect of("Signiﬁcant CO₂ Ⅳ ＡＢ") == "significant co2 iv ab"
 expect of("Gödel’s İstanbul cafe\u{301} zero\u{200b}width") == "godel's istanbul cafe zerowidth"

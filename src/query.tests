@@ -46,7 +46,7 @@ test "leapfrogging finds the cluster that trying every place does" (seed: u64) {
   }
 }
 
-// `words_of` splits before it folds, and tests/plain.stet folds first.
+// `words_of` splits before it folds, and the slow search folds first.
 test "folding neither makes nor changes whitespace" {
   for number in unicode.case_pairs() { expect not Char(u32(number)).is_space() }
 }

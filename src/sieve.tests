@@ -57,7 +57,7 @@ fn sieve_of(text: Str) -> Sieve {
 }
 
 // The last text has one fragment more often than 16 bits can count.
-test "a new sieve counts just the fragments that a plain loop finds" {
+test "a new sieve counts just the fragments that a simple loop finds" {
   var rng = random.new(1), counts = Counts.new(0)
   text = each(
     "ab",

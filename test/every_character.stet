@@ -1,6 +1,6 @@
 // Compares the plain form of each character of Unicode with what the five steps give.
 import ../src/plain_form
-import ../tests/five_steps
+import ./models/five_steps
 
 fn main() -> u8 {
   for number in 0..0x11_0000 {

@@ -1,7 +1,8 @@
-// Edits, replaces and searches forty windows of 500 KB, and compares each search with a plain scan.
+// Edits, replaces and searches forty windows of 500 KB, and compares each search with a simple
+// scan.
 import random
 import windowfind { Finder }
-import ../bench/desktop
+import ./support/desktop
 
 fn main() -> u8 {
   var rng = random.new(2), finder = Finder.new()

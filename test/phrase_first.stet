@@ -3,7 +3,7 @@
 import random
 import unicode { fold_simple }
 import windowfind { Finder }
-import ../bench/prose { Writer }
+import ./support/prose { Writer }
 
 const line_ends: List<Text> = ["\n", "\r\n", "\n\t", "\u{a0}", "{" ".repeat(18)}\n"]
 

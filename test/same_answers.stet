@@ -1,8 +1,8 @@
-// Compares a Finder with the plain version on large windows, of prose in three scripts and of odd
+// Compares a Finder with the slow search on large windows, of prose in three scripts and of odd
 // characters. A forgiving Finder gets that prose as a PDF would give it.
 import random
-import ../bench/prose { Language, Writer }
-import ../tests/trial
+import ./support/prose { Language, Writer }
+import ./support/trial
 
 // These take from 1 to 4 bytes, and many change size when they're folded or have over two cases.
 const odd_letters: List<Char> = "kKsS\u{212a}ſȺⱥßẞω\u{2126}θϑΘ𐐀𐐨🦉\u{0}\u{3000} \n".char_list()

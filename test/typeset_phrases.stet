@@ -3,8 +3,8 @@
 // and call exact just the windows that an ordinary one finds.
 import random
 import windowfind { Finder }
-import ../bench/prose { Writer }
-import ../tests/five_steps { plain_form }
+import ./support/prose { Writer }
+import ./models/five_steps { plain_form }
 
 fn main() -> u8 {
   var rng = random.new(5), forgiving = Finder.new(is_forgiving: true), ordinary = Finder.new()

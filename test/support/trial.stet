@@ -1,7 +1,7 @@
-// Makes the same random calls on a Finder and on the plain version, and compares all that they say.
+// Makes the same random calls on a Finder and on the slow search, and compares all that they say.
 import random
 import windowfind { Finder, WindowId }
-import ./plain
+import ../models/slow_search
 
 pub data Difference { what: Text }
 
@@ -16,8 +16,8 @@ pub type Trial {
   is_forgiving: Bool,
   rng: random.Rng,
   finder: Finder,
-  idle: List<plain.Window> = [],
-  windows: List<plain.Window> = [],
+  idle: List<slow_search.Window> = [],
+  windows: List<slow_search.Window> = [],
   places: Map<WindowId, Int> = Map(),  // For every id that one of `windows` has or had.
 }
 
@@ -40,7 +40,7 @@ pub fn run(
 
   for _ in 0..idle {
     (title, body) = (trial.passage(4), trial.passage(12))
-    trial.idle.push(plain.Window { id: trial.finder.open(title, body), title, body })
+    trial.idle.push(slow_search.Window { id: trial.finder.open(title, body), title, body })
   }
 
   for _ in 0..steps {
@@ -93,7 +93,7 @@ fn Trial.change(edit self) -> Text {
     1 => {
       @finder.set_title(id, title)
       @finder.set_body(id, body)
-      return replace(edit @windows[chosen], plain.Window { id, title, body }).title + title
+      return replace(edit @windows[chosen], slow_search.Window { id, title, body }).title + title
     }
     2 => {
       @finder.close(id)
@@ -108,14 +108,14 @@ fn Trial.change(edit self) -> Text {
 fn Trial.open(edit self, title: Str, body: Str) {
   id = @finder.open(title, body)
   @places[id] = @places.size
-  @windows.push(plain.Window { id, title, body })
+  @windows.push(slow_search.Window { id, title, body })
 }
 
 fn Trial.reopen(edit self, closed: WindowId, title: Str, body: Str) {
   id = @finder.reopen(closed, title, body)
   @places[id] = @place_of(closed)
   earlier = @windows.count(window => @place_of(window.id) < @place_of(id))
-  @windows.insert(earlier, plain.Window { id, title, body })
+  @windows.insert(earlier, slow_search.Window { id, title, body })
 }
 
 fn Trial.reopenable_id(edit self) -> WindowId? {
@@ -176,14 +176,14 @@ fn Trial.compare_search(self, typed: Str) fails Difference {
   hits = @finder.search(typed)
   windows = @idle + @windows
   expected = if @is_forgiving {
-    plain.search_forgivingly(windows, typed)
+    slow_search.search_forgivingly(windows, typed)
   } else {
-    plain.search(windows, typed)
+    slow_search.search(windows, typed)
   }
 
   if hits != expected { fail Difference { what: "the hits for {typed}" } }
   for snippet in hits.flat_map(hit => [hit.title, hit.excerpt]) {
-    if snippet.marked(" <", "> ") != plain.marked(snippet, " <", "> ") {
+    if snippet.marked(" <", "> ") != slow_search.marked(snippet, " <", "> ") {
       fail Difference { what: "the marking of {snippet.text}" }
     }
   }

@@ -1,4 +1,4 @@
-// Compares a Finder with a plain list of windows, which has no index and shares none of its code.
+// Compares a Finder with a simple list of windows, which has no index and shares none of its code.
 import random
 import windowfind { Closeness, Finder, Snippet, WindowId }
 
@@ -13,7 +13,7 @@ fn lower(text: Str) -> Text {
 data Window { id: WindowId, title: Text, body: Text }
 data Ranked { id: WindowId, title_words: Int, closeness: Closeness }
 
-fn plain_search(windows: [Window], typed: Str) -> List<Ranked> {
+fn search_list(windows: [Window], typed: Str) -> List<Ranked> {
   query = lower(typed)
   words = query.words().list()
   var title_matches = List<(Ranked, Int)>(), others = List<(Ranked, Int)>()
@@ -155,7 +155,7 @@ fn expect_same_results(finder: Finder, windows: [Window], typed: Str) {
     Ranked { id: hit.window, title_words: hit.title_words, closeness: hit.closeness }
   })
 
-  expect ranking == plain_search(windows, typed)
+  expect ranking == search_list(windows, typed)
 
   query = lower(typed)
   words = query.words().list()
@@ -169,7 +169,7 @@ fn expect_same_results(finder: Finder, windows: [Window], typed: Str) {
   }
 }
 
-test "a Finder agrees with a plain list of windows" (seed: u64) {
+test "a Finder agrees with a simple list of windows" (seed: u64) {
   var rng = random.new(seed), finder = Finder.new(seed)
   var windows = List<Window>(), seen = List<Text>()
   for _ in 0..20 {
@@ -185,7 +185,7 @@ test "a Finder agrees with a plain list of windows" (seed: u64) {
 
 // A mask has 64 bits. The windows that change lie on both sides of the end of the first or the
 // second group of masks, and a new one takes the slot of any that has been closed.
-test "a crowded Finder agrees with a plain list of windows" (seed: u64) {
+test "a crowded Finder agrees with a simple list of windows" (seed: u64) {
   set_time_limit(120s)
   var rng = random.new(seed), finder = Finder.new(seed)
   var windows = List<Window>(), seen = List<Text>()

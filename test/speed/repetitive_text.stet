@@ -2,8 +2,8 @@
 import random
 import unicode
 import windowfind { Closeness, Finder }
-import ../tests/repeats
-import ./timing
+import ../support/repeats
+import ../support/timing
 
 data WrongHits { what: Text }
 

@@ -134,7 +134,7 @@ test "the README's thesis is still found before the notes" {
 // A number picks one of all the ids so far, whether it's open or not.
 type Step = open | close(u8) | reopen(u8)
 
-test "windows that tie agree with a plain list of places" (steps: List<Step>) {
+test "windows that tie agree with a simple list of places" (steps: List<Step>) {
   var finder = either_finder(), places = List<WindowId?>(), issued = List<(WindowId, Int)>()
   for step in [Step.open, :open] + steps {
     match step {

@@ -1,7 +1,7 @@
 // A phrase is found, ranked and shown however it's spaced.
 import random
 import windowfind { Closeness, Finder }
-import ./plain
+import ../models/slow_search
 
 fn closeness_of(body: Str, typed: Str = "grey heron", title: Str = "") -> Closeness? {
   var finder = Finder.new()
@@ -87,16 +87,16 @@ const vocabulary: List<Text> = [
 const gaps: List<Text> = ["", ",", "\n", "\r\n", "\u{a0}", " \u{2003}", "\t".repeat(31)]
 
 // With so few words, a text has many phrases that fail at their last word or are just too wide.
-test "phrases are found as the plain version finds them" (seed: u64) {
+test "phrases are found as the slow search finds them" (seed: u64) {
   var rng = random.new(seed), finder = Finder.new(), body = ""
   for _ in 0..[10, 700][rng.below(2)] {
     body.add(vocabulary[rng.below(vocabulary.size)])
     body.add(if rng.chance(0.4) { " " } else { gaps[rng.below(gaps.size)] })
   }
 
-  window = plain.Window { id: finder.open("", body), title: "", body }
+  window = slow_search.Window { id: finder.open("", body), title: "", body }
   for _ in 0..10 {
     typed = List.filled_by(rng.between(2, 5), _ => vocabulary[rng.below(vocabulary.size)]).join(" ")
-    expect finder.search(typed) == plain.search([window], typed)
+    expect finder.search(typed) == slow_search.search([window], typed)
   }
 }

@@ -1,4 +1,4 @@
-// What a user needs of an excerpt, without saying how to choose one as tests/plain.stet does.
+// What a user needs of an excerpt, without saying how to choose one as the slow search does.
 import random
 import windowfind { Finder, Hit }
 

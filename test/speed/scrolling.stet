@@ -3,7 +3,7 @@
 import random
 import unicode
 import windowfind { Finder }
-import ./timing
+import ../support/timing
 
 data WrongHits { typed: Text }
 

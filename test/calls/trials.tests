@@ -1,7 +1,11 @@
+// Compares a Finder with the slow search, through random calls on small windows.
+import random
 import windowfind { Snippet, Span }
-import ../src/samples { awkward_text }
+import ../../src/samples { awkward_text }
+import ../models/slow_search
+import ../support/trial
 
-const readme: [u8] = embed "../README.md"
+const readme: [u8] = embed "../../README.md"
 
 // These are the characters that folding, indexing or marking could get wrong. Some change size when
 // they're folded, and others have more than two cases or are invisible.
@@ -19,19 +23,19 @@ fn gibberish(alphabet: Str, count: Int, seed: u64) -> Text {
   Text.from_chars(List.filled_by(count, _ => letters[rng.below(letters.size)]))
 }
 
-test "a Finder gives the plain version's answers on real prose" (seed: u64) {
-  expect run(readme.utf8_lossy(), 4000, 8, seed) succeeds
+test "a Finder gives the slow search's answers on real prose" (seed: u64) {
+  expect trial.run(readme.utf8_lossy(), 4000, 8, seed) succeeds
 }
 
-test "a Finder gives the plain version's answers on odd characters" (seed: u64) {
+test "a Finder gives the slow search's answers on odd characters" (seed: u64) {
   alphabet = alphabets[Int(seed % u64(alphabets.size))]
-  expect run(gibberish(alphabet, 3000, seed), 3000, 8, seed) succeeds
+  expect trial.run(gibberish(alphabet, 3000, seed), 3000, 8, seed) succeeds
 }
 
 // The windows that change are long enough for dense counts and a sieve.
-test "a Finder gives the plain version's answers past the 64th slot" (seed: u64) {
+test "a Finder gives the slow search's answers past the 64th slot" (seed: u64) {
   set_time_limit(120s)
-  expect run(readme.utf8_lossy(), 4000, 6, seed, idle: 63) succeeds
+  expect trial.run(readme.utf8_lossy(), 4000, 6, seed, idle: 63) succeeds
 }
 
 // These grow, shrink or vanish in a plain form, or would decompose into whitespace.
@@ -41,25 +45,20 @@ const forgiven_alphabets: List<Text> = [
   "αιᾳ\u{345}\u{301}ΐ한하がか\u{3099}ｶﾞ㍿ﷺ𝐀a\u{feff}  ",
 ]
 
-test "a forgiving Finder gives the plain version's answers on odd characters" (seed: u64) {
+test "a forgiving Finder gives the slow search's answers on odd characters" (seed: u64) {
   set_time_limit(120s)
   all = alphabets + forgiven_alphabets + forgiven_alphabets
   source = gibberish(all[Int(seed % u64(all.size))], 2000, seed)
-  expect run(source, 1500, 8, seed, is_forgiving: true) succeeds
+  expect trial.run(source, 1500, 8, seed, is_forgiving: true) succeeds
 }
 
-test "a forgiving Finder gives the plain version's answers on runs of hyphens and gaps" (
-  seed: u64,
-) {
+test "a forgiving Finder gives the slow search's answers on runs of hyphens and gaps" (seed: u64) {
   set_time_limit(120s)
   var rng = random.new(seed)
-  expect run(awkward_text(edit rng, 200), 3000, 8, seed, is_forgiving: true) succeeds
+  expect trial.run(awkward_text(edit rng, 200), 3000, 8, seed, is_forgiving: true) succeeds
 }
 
-test "any snippet is marked as the plain version does it" (
-  pieces: List<(Text, Text)>,
-  is_cut: Bool,
-) {
+test "any snippet is marked as the slow search does it" (pieces: List<(Text, Text)>, is_cut: Bool) {
   var snippet = Snippet {
     text: each("", " \n"),
     start: Int(is_cut),
@@ -73,5 +72,5 @@ test "any snippet is marked as the plain version does it" (
     snippet.text.add(highlighted + after)
   }
 
-  expect snippet.marked("\t<", "> ") == plain.marked(snippet, "\t<", "> ")
+  expect snippet.marked("\t<", "> ") == slow_search.marked(snippet, "\t<", "> ")
 }

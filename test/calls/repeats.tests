@@ -1,5 +1,8 @@
+// A phrase is found in text that nearly has it all over.
+import random
 import windowfind { Finder, Hit }
-import ./plain
+import ../models/slow_search
+import ../support/repeats
 
 fn only_hit(finder: Finder, typed: Str) -> Hit {
   [hit] = finder.search(typed) else panic("one window has the words")
@@ -26,26 +29,26 @@ test "part of a rule is a phrase only where the next word follows it" {
     and hit.excerpt.text[9_696_000 - hit.excerpt.start..] == "{rule}\n1"
 }
 
-test "a Finder gives the plain version's answers on repetitive text" (seed: u64) {
+test "a Finder gives the slow search's answers on repetitive text" (seed: u64) {
   set_time_limit(120s)
   var rng = random.new(seed), body = ""
-  words = line(edit rng, 30)
+  words = repeats.line(edit rng, 30)
   for _ in 0..rng.between(1, 5) {
-    body.add(spaced(edit rng, words, rng.below(1000)))
+    body.add(repeats.spaced(edit rng, words, rng.below(1000)))
     if rng.chance(0.3) { body.add(words[0].repeat(rng.below(8)) + " x ") }
   }
 
   if rng.chance(0.5) { body = body.trim() }
   is_forgiving = rng.chance(0.3)
   var finder = Finder.new(seed, is_forgiving)
-  windows = [plain.Window { id: finder.open("W", body), title: "W", body }]
+  windows = [slow_search.Window { id: finder.open("W", body), title: "W", body }]
   for ending in ["", "x", words[0].first_chars(1)] {
-    typed = spaced(edit rng, words, rng.between(1, 600)) + ending
+    typed = repeats.spaced(edit rng, words, rng.between(1, 600)) + ending
     expect finder.search(typed)
       == if is_forgiving {
-        plain.search_forgivingly(windows, typed)
+        slow_search.search_forgivingly(windows, typed)
       } else {
-        plain.search(windows, typed)
+        slow_search.search(windows, typed)
       }
   }
 }
