@@ -1,4 +1,5 @@
 import random
+import ../test/support/prose { gibberish }
 
 // A model of the rule: every block has the bits of all that it covers, and the chunks tile the
 // text.
@@ -27,15 +28,11 @@ fn expect_covers(sieve: Sieve, text: Str) {
   expect end == text.size or sieve.chunks.is_empty() and text.size < min_text_size
 }
 
-const letters: List<Char> = "abcdefghijKLMNOP  é日".char_list()
-
-fn gibberish(edit rng: random.Rng, count: Int) -> Text {
-  Text.from_chars(List.filled_by(count, _ => letters[rng.below(letters.size)]))
-}
+const letters = "abcdefghijKLMNOP  é日"
 
 // The chunks are cut small, so that edits cross them often.
 test "each block covers its text after any edits" (seed: u64) {
-  var rng = random.new(seed), text = gibberish(edit rng, 1500)
+  var rng = random.new(seed), text = gibberish(edit rng, letters, 1500)
   cuts = [0, 600, 650, 1100, text.size].map(at => text.first_bytes(at).size)
   var sieve = Sieve {}
   for n in 0..4 { sieve.insert_uncounted(n, text, cuts[n], cuts[n + 1]) }
@@ -43,7 +40,7 @@ test "each block covers its text after any edits" (seed: u64) {
   for _ in 0..8 {
     start = text.first_bytes(rng.between(0, text.size + 100)).size
     end = start + text[start..].first_bytes(rng.below(if rng.chance(0.2) { 2000 } else { 9 })).size
-    added = gibberish(edit rng, rng.below(if rng.chance(0.05) { 5000 } else { 4 }))
+    added = gibberish(edit rng, letters, rng.below(if rng.chance(0.05) { 5000 } else { 4 }))
       + ["", "λ"][rng.below(2)]
     text.replace_range(start, end, added)
     sieve.update(text, start, end, start + added.size)
@@ -61,8 +58,8 @@ test "a new sieve counts just the fragments that a simple loop finds" {
   var rng = random.new(1), counts = Counts.new(0)
   text = each(
     "ab",
-    gibberish(edit rng, 1800),
-    gibberish(edit rng, 70_000),
+    gibberish(edit rng, letters, 1800),
+    gibberish(edit rng, letters, 70_000),
     "🦉Λ".repeat(25_000),
     "a".repeat(150_000),
   )
@@ -73,25 +70,31 @@ test "a new sieve counts just the fragments that a simple loop finds" {
   expect group.all(mask => mask == 0)
 }
 
-fn offered(sieve: Sieve, text: Str, wanted: Str) -> Int {
-  var needed = Marks.new(), total = 0
-  needed.add(wanted)
-  clues = Clues { needed }
-  for (start, end) in sieve.ranges(clues, 0, text.size) { total += end - start }
+// Returns how many bytes of a text of this size the sieve leaves to be read.
+pub fn offered(sieve: Sieve, size: Size, clues: Clues) -> Int {
+  var total = 0
+  for (start, end) in sieve.ranges(clues, 0, size) { total += end - start }
   total
+}
+
+fn clues_of(wanted: Str) -> Clues {
+  var needed = Marks.new()
+  needed.add(wanted)
+  Clues { needed }
 }
 
 test "little of a long text is offered, and none for another script" {
   text = "{"reeds ".repeat(20_000)}heron{" reeds".repeat(20_000)}"
   sieve = sieve_of(text)
   expect_covers(sieve, text)
-  expect 0 < offered(sieve, text, "HERON") < 2500
-  expect offered(sieve, text, "λ") == 0 and offered(sieve, text, "z") == text.size
+  expect 0 < offered(sieve, text.size, clues_of("HERON")) < 2500
+  expect offered(sieve, text.size, clues_of("λ")) == 0
+    and offered(sieve, text.size, clues_of("z")) == text.size
 }
 
 test "a phrase whose fragments are everywhere is ruled out by its long ones" {
   text = "the reed more ".repeat(2000)
-  expect offered(sieve_of(text), text, "the more") == 0
+  expect offered(sieve_of(text), text.size, clues_of("the more")) == 0
 }
 
 test "a terminal that scrolls keeps few chunks, and loses the bits of old lines" {
@@ -105,5 +108,5 @@ test "a terminal that scrolls keeps few chunks, and loses the bits of old lines"
   }
 
   expect_covers(sieve, text)
-  expect offered(sieve, text, "old line") == 0
+  expect offered(sieve, text.size, clues_of("old line")) == 0
 }

@@ -5,7 +5,7 @@ import ./support/prose { Language, Writer }
 import ./support/trial
 
 // These take from 1 to 4 bytes, and many change size when they're folded or have over two cases.
-const odd_letters: List<Char> = "kKsS\u{212a}ſȺⱥßẞω\u{2126}θϑΘ𐐀𐐨🦉\u{0}\u{3000} \n".char_list()
+const odd_letters = "kKsS\u{212a}ſȺⱥßẞω\u{2126}θϑΘ𐐀𐐨🦉\u{0}\u{3000} \n"
 
 fn main() {
   rounds = Env.args().first()?.to_int() else 6
@@ -29,7 +29,7 @@ fn main() {
     pages = prose.typeset(edit rng, source)
     trial.run(pages, max_size, 50, u64(round), idle: 63 * (round % 2), is_forgiving: true)
 
-    odd = Text.from_chars(List.filled_by(100_000, _ => odd_letters[rng.below(odd_letters.size)]))
+    odd = prose.gibberish(edit rng, odd_letters, 100_000)
     trial.run(odd, max_size / 2, 50, u64(round))
   }
 }

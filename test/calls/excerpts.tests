@@ -1,6 +1,7 @@
 // What a user needs of an excerpt, without saying how to choose one as the slow search does.
 import random
-import windowfind { Finder, Hit }
+import windowfind { Hit }
+import ./helpers { finder_of, only_hit }
 
 // Long runs of these make stretches with no space to cut at, and stretches with nothing to see.
 const fillers: List<Text> = [
@@ -25,17 +26,12 @@ fn filler(edit rng: random.Rng) -> Text {
   text
 }
 
-fn only_hit(body: Str, typed: Str) -> Hit {
-  var finder = Finder.new()
-  _ = finder.open("Notes", body)
-  [hit] = finder.search(typed) else panic("the window has every word")
-  hit
-}
+fn hit_in_notes(body: Str, typed: Str) -> Hit { only_hit(finder_of([("Notes", body)]), typed) }
 
 test "with no match to show, an excerpt starts with the first thing to see" (seed: u64) {
   var rng = random.new(seed)
   body = filler(edit rng) + filler(edit rng)
-  shown = only_hit(body, each("", "notes")).excerpt.marked().replace("…", "")
+  shown = hit_in_notes(body, each("", "notes")).excerpt.marked().replace("…", "")
   visible =
     body.char_list().filter(character => character is not ' ' | '\n' | '\u{3000}' | '\u{1b}')
   expect shown.char_list().first() == visible.first()
@@ -44,7 +40,7 @@ test "with no match to show, an excerpt starts with the first thing to see" (see
 test "a match has from 20 to 40 bytes on each side, if the body has them" (seed: u64) {
   var rng = random.new(seed)
   (before, after) = (filler(edit rng), filler(edit rng))
-  excerpt = only_hit("{before}heron{after}", "heron").excerpt
+  excerpt = hit_in_notes("{before}heron{after}", "heron").excerpt
   [span] = excerpt.highlights else panic("the body has the word once")
   expect min(before.size, 20) <= span.start <= 40
   expect min(after.size, 20) <= excerpt.text.size - span.end <= 40
@@ -54,16 +50,14 @@ test "an excerpt has the words as close together as the body does" (seed: u64) {
   var rng = random.new(seed), body = "heron{filler(edit rng)}grey"
   words: List<Text> = ["grey", "heron", "heron, grey", "Grey heron", "grey\r\nheron"]
   for _ in 0..rng.below(4) { body.add(filler(edit rng) + words[rng.below(words.size)]) }
-  hit = only_hit(body, "grey heron")
+  hit = hit_in_notes(body, "grey heron")
   if hit.closeness is not :scattered {
-    expect only_hit(hit.excerpt.text, "grey heron").closeness == hit.closeness
+    expect hit_in_notes(hit.excerpt.text, "grey heron").closeness == hit.closeness
   }
 }
 
 test "the words that the title lacks are shown together" {
-  var finder = Finder.new()
-  _ = finder.open("Mail", "heron{"-".repeat(100)}grey heron")
-  [hit] = finder.search("mail grey heron") else panic("the window has every word")
+  hit = only_hit(finder_of([("Mail", "heron{"-".repeat(100)}grey heron")]), "mail grey heron")
   expect hit.closeness == :scattered and hit.title_words == 1 and hit.excerpt.start == 65
   expect hit.excerpt.marked() == "…{"-".repeat(40)}[grey] [heron]"
 }
@@ -80,7 +74,7 @@ test "the title's words are set aside only if that gives a passage where there w
     ("heron|grey{" ".repeat(61)}heron of notes", "notes grey heron", "[grey] [heron] of [notes]"),
   )
 
-  hit = only_hit(body.replace("|", "-".repeat(100)), typed)
+  hit = hit_in_notes(body.replace("|", "-".repeat(100)), typed)
   expect hit.excerpt.marked().replace("-", "").replace("…", "") == shown
 }
 
@@ -88,6 +82,6 @@ test "typing a word that's only in the title doesn't move the excerpt off a pass
   var rng = random.new(seed), body = "heron{filler(edit rng)}grey"
   words: List<Text> = ["grey", "heron", "heron, grey", "Grey\n heron"]
   for _ in 0..rng.below(4) { body.add(filler(edit rng) + words[rng.below(words.size)]) }
-  hit = only_hit(body, each("notes grey heron", "grey notes heron"))
-  expect hit.excerpt == only_hit(body, "grey heron").excerpt and hit.closeness == :scattered
+  hit = hit_in_notes(body, each("notes grey heron", "grey notes heron"))
+  expect hit.excerpt == hit_in_notes(body, "grey heron").excerpt and hit.closeness == :scattered
 }

@@ -1,12 +1,11 @@
 // A phrase is found, ranked and shown however it's spaced.
 import random
 import windowfind { Closeness, Finder }
+import ./helpers { finder_of }
 import ../models/slow_search
 
 fn closeness_of(body: Str, typed: Str = "grey heron", title: Str = "") -> Closeness? {
-  var finder = Finder.new()
-  _ = finder.open(title, body)
-  finder.search(typed).first()?.closeness
+  finder_of([(title, body)]).search(typed).first()?.closeness
 }
 
 fn dashes(count: Size) -> Text { "-".repeat(count) }

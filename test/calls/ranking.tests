@@ -1,11 +1,10 @@
 // Which window comes first when a title has some of the words, or all of them.
-import windowfind { Closeness, Finder }
+import windowfind { Closeness }
+import ./helpers { finder_of }
 
 // Opens each title and body, and returns each hit's title, closeness and count of title words.
-fn ranking(windows: [(Text, Text)], typed: Str) -> List<(Text, Closeness, Size)> {
-  var finder = Finder.new()
-  for (title, body) in windows { _ = finder.open(title, body) }
-  finder.search(typed).map(hit => (hit.title.text, hit.closeness, hit.title_words))
+fn ranking(windows: [(Str, Str)], typed: Str) -> List<(Text, Closeness, Size)> {
+  finder_of(windows).search(typed).map(hit => (hit.title.text, hit.closeness, hit.title_words))
 }
 
 test "a stray word in a title doesn't outrank the phrase" {

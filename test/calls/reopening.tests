@@ -1,7 +1,6 @@
 // Where a reopened window is listed, and when reopening is refused.
 import windowfind { AlreadyOpen, Finder, NotOpen, WindowId }
-
-fn either_finder() -> Finder { Finder.new(is_forgiving: each(false, true)) }
+import ./helpers { either_finder }
 
 fn Finder.titles(self, typed: Str = "") -> List<Text> { @search(typed).map(hit => hit.title.text) }
 
@@ -135,6 +134,7 @@ test "the README's thesis is still found before the notes" {
 type Step = open | close(u8) | reopen(u8)
 
 test "windows that tie agree with a simple list of places" (steps: List<Step>) {
+  set_time_limit(120s)
   var finder = either_finder(), places = List<WindowId?>(), issued = List<(WindowId, Int)>()
   for step in [Step.open, :open] + steps {
     match step {

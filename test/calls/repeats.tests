@@ -1,17 +1,13 @@
 // A phrase is found in text that nearly has it all over.
 import random
-import windowfind { Finder, Hit }
+import windowfind { Finder }
+import ./helpers { either_finder, only_hit }
 import ../models/slow_search
 import ../support/repeats
 
-fn only_hit(finder: Finder, typed: Str) -> Hit {
-  [hit] = finder.search(typed) else panic("one window has the words")
-  hit
-}
-
 test "the earliest phrase in a grid begins where just enough of its gaps are narrow" {
   row = "0 ".repeat(78) + "0"
-  var finder = Finder.new(is_forgiving: each(false, true))
+  var finder = either_finder()
   _ = finder.open("W", "{row}\r\n".repeat(3100) + "{row}\n".repeat(70))
   hit = only_hit(finder, "{row}\n".repeat(70))
   expect hit.closeness == :phrase and hit.excerpt.start == 483_360 - 39  // That much is context.
@@ -20,7 +16,7 @@ test "the earliest phrase in a grid begins where just enough of its gaps are nar
 test "part of a rule is a phrase only where the next word follows it" {
   set_time_limit(120s)
   (rule, body) = ("─".repeat(100), "{"─".repeat(200)}\nok 1\n".repeat(16_000))
-  var finder = Finder.new(is_forgiving: each(false, true))
+  var finder = either_finder()
   window = finder.open("W", body)
   expect only_hit(finder, "{rule} 1").closeness == :nearby
   finder.edit_body(window, body.size, body.size, "{rule}\n1")

@@ -3,6 +3,7 @@ import random
 import windowfind { Snippet, Span }
 import ../../src/samples { awkward_text }
 import ../models/slow_search
+import ../support/prose { gibberish }
 import ../support/trial
 
 const readme: [u8] = embed "../../README.md"
@@ -17,19 +18,14 @@ const alphabets: List<Text> = [
   "aA\u{0}\t\u{b}\r\n\u{1b}\u{7f}\u{85}\u{a0}\u{2028}\u{202e}\u{3000}  ",
 ]
 
-fn gibberish(alphabet: Str, count: Int, seed: u64) -> Text {
-  var rng = random.new(seed)
-  letters = alphabet.char_list()
-  Text.from_chars(List.filled_by(count, _ => letters[rng.below(letters.size)]))
-}
-
 test "a Finder gives the slow search's answers on real prose" (seed: u64) {
   expect trial.run(readme.utf8_lossy(), 4000, 8, seed) succeeds
 }
 
 test "a Finder gives the slow search's answers on odd characters" (seed: u64) {
+  var rng = random.new(seed)
   alphabet = alphabets[Int(seed % u64(alphabets.size))]
-  expect trial.run(gibberish(alphabet, 3000, seed), 3000, 8, seed) succeeds
+  expect trial.run(gibberish(edit rng, alphabet, 3000), 3000, 8, seed) succeeds
 }
 
 // The windows that change are long enough for dense counts and a sieve.
@@ -47,8 +43,9 @@ const forgiven_alphabets: List<Text> = [
 
 test "a forgiving Finder gives the slow search's answers on odd characters" (seed: u64) {
   set_time_limit(120s)
+  var rng = random.new(seed)
   all = alphabets + forgiven_alphabets + forgiven_alphabets
-  source = gibberish(all[Int(seed % u64(all.size))], 2000, seed)
+  source = gibberish(edit rng, all[Int(seed % u64(all.size))], 2000)
   expect trial.run(source, 1500, 8, seed, is_forgiving: true) succeeds
 }
 

@@ -1,4 +1,5 @@
-// Makes up prose in three scripts, with the capitals, punctuation and line breaks of real text.
+// Makes up text for the tests and the benchmarks. The prose is in three scripts, with the capitals,
+// punctuation and line breaks of real text.
 import random
 import unicode
 
@@ -104,6 +105,12 @@ fn Writer.add_sentence(self, edit rng: random.Rng, language: Language, edit text
   }
 
   text.add(if language is :chinese { "。" } else { "." })
+}
+
+// Returns `count` characters, each drawn from `alphabet`.
+pub fn gibberish(edit rng: random.Rng, alphabet: Str, count: Int) -> Text {
+  characters = alphabet.char_list()
+  Text.from_chars(List.filled_by(count, _ => characters[rng.below(characters.size)]))
 }
 
 const ligatures: List<(Text, Text)> = [("ff", "ﬀ"), ("fi", "ﬁ"), ("fl", "ﬂ"), ("st", "ﬆ")]
