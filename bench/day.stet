@@ -4,7 +4,8 @@
 // hit, so two builds that print the same one gave the same answers.
 import random
 import windowfind { Finder, Hit, WindowId }
-import ../test/support/prose { Language, Writer }
+import ../test/support/prose { Language, Writer, any_place }
+import ../test/support/timing { time_of }
 
 // Each step is one run of calls. Typing makes 40 edits, and logging adds 10 lines.
 table Step | times_a_day: Int {
@@ -65,29 +66,21 @@ fn Day.choose(edit self, limit: Int) -> Int {
 
 fn body_of(finder: Finder, id: WindowId) -> Str { finder.body(id) else panic("it's open") }
 
-fn any_place(edit rng: random.Rng, text: Str) -> Int { text.first_bytes(rng.below(text.size)).size }
-
-fn timed<E>(edit total: Duration, calls: fn() fails E) fails E {
-  start = Clock.monotonic()
-  calls()
-  total += Clock.monotonic() - start
-}
-
 fn Day.take_step(edit self, writer: Writer, step: Step) {
   var spent = 0s
   match step {
     :opening => {
       page = @page(writer, @windows.size)
-      timed(edit spent, () => @windows.push(@finder.open(page.title, page.body)))
+      spent += time_of(() => @windows.push(@finder.open(page.title, page.body)))
     }
     :typing => {
       id = @windows[@rng.between(first_large, window_count - 1)]
       keys = writer.write(edit @rng, :english, 80).first_chars(40).char_list()
-      timed(edit spent, () => type_keys(edit @finder, edit @rng, id, keys))
+      spent += time_of(() => type_keys(edit @finder, edit @rng, id, keys))
     }
     :logging => {
       lines = List.filled_by(10, _ => writer.write(edit @rng, :english, @rng.between(30, 100)))
-      timed(edit spent, () => log_lines(edit @finder, @windows[terminal], lines))
+      spent += time_of(() => log_lines(edit @finder, @windows[terminal], lines))
     }
     :revising => {
       window = @choose(window_count)
@@ -98,12 +91,12 @@ fn Day.take_step(edit self, writer: Writer, step: Step) {
         body.replace_range(start, end, writer.write(edit @rng, language_of(window), @rng.below(30)))
       }
 
-      timed(edit spent, () => @finder.set_body(@windows[window], body))
+      spent += time_of(() => @finder.set_body(@windows[window], body))
     }
     :browsing => {
       window = @choose(first_large)
       page = @page(writer, window)
-      timed(edit spent, () => {
+      spent += time_of(() => {
         @finder.set_title(@windows[window], page.title)
         @finder.set_body(@windows[window], page.body)
       })
@@ -111,7 +104,7 @@ fn Day.take_step(edit self, writer: Writer, step: Step) {
     :swapping => {
       window = @choose(window_count)
       page = @page(writer, window)
-      timed(edit spent, () => {
+      spent += time_of(() => {
         @finder.close(@windows[window])
         @windows[window] = @finder.open(page.title, page.body)
       })
@@ -120,7 +113,7 @@ fn Day.take_step(edit self, writer: Writer, step: Step) {
       phrase = @remembered_phrase()
       for count in 1..=phrase.char_count() {
         var hits = List<Hit>(), lines = List<Text>()
-        timed(edit spent, () => {
+        spent += time_of(() => {
           hits = @finder.search(phrase.first_chars(count))
           for hit in hits.first_items(10) {
             lines.push(hit.title.marked())
@@ -129,7 +122,7 @@ fn Day.take_step(edit self, writer: Writer, step: Step) {
         })
 
         @digest = digest_of(@digest, hits, lines)
-        timed(edit spent, () => (hits, lines) = ([], []))
+        spent += time_of(() => (hits, lines) = ([], []))
       }
     }
   }

@@ -3,27 +3,19 @@
 import random
 import windowfind { Finder, WindowId }
 import ../test/support/prose { Language, Writer }
+import ../test/support/timing { Times, times_of }
 
-// Returns the mean and the longest time of a call.
-fn microseconds<E>(calls: Int, call: fn(Int) fails E) -> Text fails E {
-  var total = 0s, slowest = 0s
-  for number in 0..calls {
-    start = Clock.monotonic()
-    call(number)
-    spent = Clock.monotonic() - start
-    (total, slowest) = (total + spent, max(slowest, spent))
-  }
-
-  "{(total / calls).micros()} ({slowest.micros()})".pad_start(18)
+fn column(times: Times) -> Text {
+  "{times.mean.micros()} ({times.slowest.micros()})".pad_start(18)
 }
 
 fn report(name: Str, bodies: [Text], keystrokes: [Text], is_forgiving: Bool) {
   var rng = random.new(2), finder = Finder.new(is_forgiving: is_forgiving)
   var windows = List<WindowId>(), cursor = 0, hits = 0
-  opening = microseconds(bodies.size, number => windows.push(finder.open("Notes", bodies[number])))
+  opening = times_of(bodies.size, number => windows.push(finder.open("Notes", bodies[number])))
   searching =
-    microseconds(keystrokes.size, number => { hits += finder.search(keystrokes[number]).size })
-  typing = microseconds(4000, number => {
+    times_of(keystrokes.size, number => { hits += finder.search(keystrokes[number]).size })
+  typing = times_of(4000, number => {
     body = finder.body(windows[0]) else panic("it's open")
     if number % 40 == 0 { cursor = body.first_bytes(rng.below(body.size)).size }
     finder.edit_body(windows[0], cursor, cursor, "x")
@@ -31,7 +23,8 @@ fn report(name: Str, bodies: [Text], keystrokes: [Text], is_forgiving: Bool) {
   })
 
   kind = if is_forgiving { "forgiving" } else { "ordinary" }
-  Console.print("{"{name}, {kind}".pad_end(22)}{opening}{searching}{typing}  {hits} hits")
+  columns = [opening, searching, typing].map(times => column(times)).join("")
+  Console.print("{"{name}, {kind}".pad_end(22)}{columns}  {hits} hits")
 }
 
 fn main() {

@@ -1,47 +1,45 @@
 // Times each call on forty windows, first of a few pages each and then of a whole thesis each.
 import random
 import windowfind { Finder }
-import ../test/support/desktop
+import ../test/support/prose { Writer }
+import ../test/support/timing { Times, in_microseconds, times_of }
 
 const window_count = 40
 
-fn report<E>(name: Str, calls: Int, call: fn(Int) fails E) fails E {
-  var slowest = 0s
-  began = Clock.monotonic()
-  for number in 0..calls {
-    start = Clock.monotonic()
-    call(number)
-    slowest = max(slowest, Clock.monotonic() - start)
-  }
-
-  mean_micros = F64((Clock.monotonic() - began).micros()) / F64(calls)
-  Console.print(
-    "  {name.pad_end(10)} mean {mean_micros.to_fixed(1)} us, slowest {slowest.micros()} us"
-  )
+fn report(name: Str, times: Times) {
+  (mean, slowest) = (in_microseconds(times.mean), in_microseconds(times.slowest))
+  Console.print("  {name.pad_end(10)} mean {mean} µs, slowest {slowest} µs")
 }
 
 fn time_desktop(body_size: Size) {
   Console.print("{window_count} windows of {body_size.with_commas()} bytes")
   var rng = random.new(1), finder = Finder.new(), windows = List<windowfind.WindowId>()
-  bodies = desktop.bodies(edit rng, window_count, body_size)
-  report("open", window_count, n => windows.push(finder.open("Window {n}", bodies[n])))
+  writer = Writer.new(edit rng)
+  bodies = List.filled_by(window_count, _ => writer.write(edit rng, :english, body_size))
+  report("open", times_of(window_count, n => windows.push(finder.open("Window {n}", bodies[n]))))
 
   var keystrokes = List<Text>(), hit_count = 0
   for _ in 0..50 {
-    phrase = desktop.remembered_phrase(edit rng, bodies)
-    for size in 1..=phrase.size { keystrokes.push(phrase[..size]) }
+    phrase = prose.any_passage(edit rng, bodies[rng.below(window_count)], 30)
+    for count in 1..=phrase.char_count() { keystrokes.push(phrase.first_chars(count)) }
   }
 
-  report("search", keystrokes.size, n => { hit_count += finder.search(keystrokes[n]).size })
+  searching = times_of(keystrokes.size, n => { hit_count += finder.search(keystrokes[n]).size })
+  report("search", searching)
 
-  changed = bodies.map(body => "{body[..body_size / 2]}x{body[body_size / 2..]}")
-  report("set_body", window_count, n => finder.set_body(windows[n], changed[n]))
-  report("edit_body", 10_000, n => {
-    at = rng.below(body_size)
-    finder.edit_body(windows[n % window_count], at, at, "x")
+  changed = bodies.map(body => {
+    half = body.first_bytes(body_size / 2)
+    "{half}x{body[half.size..]}"
   })
 
-  report("close", window_count, n => finder.close(windows[n]))
+  report("set_body", times_of(window_count, n => finder.set_body(windows[n], changed[n])))
+  report("edit_body", times_of(10_000, n => {
+    window = windows[n % window_count]
+    at = prose.any_place(edit rng, finder.body(window) else panic("it's open"))
+    finder.edit_body(window, at, at, "x")
+  }))
+
+  report("close", times_of(window_count, n => finder.close(windows[n])))
   Console.print("  {hit_count / keystrokes.size} hits for each keystroke")
 }
 

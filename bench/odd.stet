@@ -2,6 +2,7 @@
 import random
 import windowfind { Finder }
 import ../test/support/prose { Writer }
+import ../test/support/timing { in_microseconds, time_of }
 
 // Each load opens its bodies, types into the first, and then searches after every keystroke.
 data Load { name: Text, bodies: List<Text>, phrase: Text, repeats: Int = 1 }
@@ -30,17 +31,13 @@ fn pieces(text: Str, count: Int, size: Int) -> List<Text> {
   List.filled_by(count, number => text.last_bytes(text.size - number * size).first_bytes(size))
 }
 
-fn microseconds<E>(count: Int, calls: fn() fails E) -> Text fails E {
-  start = Clock.monotonic()
-  calls()
-  ((Clock.monotonic() - start).float_seconds() * 1e6 / F64(count)).to_fixed(2).pad_start(11)
-}
+fn column(total: Duration, count: Int) -> Text { in_microseconds(total / count).pad_start(11) }
 
 fn main() {
   Console.print("{"µs for each".pad_end(15)}       open       edit     search   hits")
   for load in loads() {
     var finder = Finder.new(), hits = 0
-    opening = microseconds(load.repeats * load.bodies.size, () => {
+    opening = time_of(() => {
       for _ in 0..load.repeats {
         finder = Finder.new()
         for body in load.bodies { _ = finder.open("Notes", body) }
@@ -49,7 +46,7 @@ fn main() {
 
     window = finder.search("")[0].window
     cursor = load.bodies[0].first_bytes(load.bodies[0].size / 3).size
-    editing = microseconds(200, () => {
+    editing = time_of(() => {
       for _ in 0..100 {
         finder.edit_body(window, cursor, cursor, "x")
         finder.edit_body(window, cursor, cursor + 1, "")
@@ -57,12 +54,15 @@ fn main() {
     })
 
     keys = load.phrase.char_count()
-    searching = microseconds(load.repeats * keys, () => {
+    searching = time_of(() => {
       for _ in 0..load.repeats {
         for count in 1..=keys { hits += finder.search(load.phrase.first_chars(count)).size }
       }
     })
 
-    Console.print("{load.name.pad_end(15)}{opening}{editing}{searching}{"{hits}".pad_start(7)}")
+    columns = column(opening, load.repeats * load.bodies.size)
+      + column(editing, 200)
+      + column(searching, load.repeats * keys)
+    Console.print("{load.name.pad_end(15)}{columns}{"{hits}".pad_start(7)}")
   }
 }

@@ -2,6 +2,7 @@
 import random
 import windowfind { Finder }
 import ../test/support/prose { Language, Writer }
+import ../test/support/timing
 
 // A line has twelve words, with `gap` between them.
 data Layout { name: Text, gap: Text = " ", line_end: Text, language: Language = :english }
@@ -36,12 +37,10 @@ fn commonest(words: [Str], count: Size) -> List<Text> {
   counts.entry_list().sorted_by(entry => -entry.value).first_items(count).map(entry => entry.key)
 }
 
-fn mean_microseconds(finder: Finder, queries: [Text]) -> Text {
+fn column(finder: Finder, queries: [Text]) -> Text {
   var hits = 0
-  start = Clock.monotonic()
-  for typed in queries { hits += finder.search(typed).size }
-  mean = (Clock.monotonic() - start).micros() / queries.size
-  "{mean} ({hits / queries.size} hits)".pad_start(18)
+  times = timing.times_of(queries.size, number => { hits += finder.search(queries[number]).size })
+  "{times.mean.micros()} ({hits / queries.size} hits)".pad_start(18)
 }
 
 fn main() {
@@ -64,10 +63,10 @@ fn main() {
         List.filled_by(size, _ => common[rng.below(common.size)]).join(" ")
       })
 
-      line.add(mean_microseconds(finder, queries))
+      line.add(column(finder, queries))
     }
 
     copied = List.filled_by(query_count, _ => words[rng.below(words.size - 4)..][..4].join(" "))
-    Console.print(line + mean_microseconds(finder, copied))
+    Console.print(line + column(finder, copied))
   }
 }

@@ -107,6 +107,16 @@ fn Writer.add_sentence(self, edit rng: random.Rng, language: Language, edit text
   text.add(if language is :chinese { "。" } else { "." })
 }
 
+// Returns the start of one of the text's characters.
+pub fn any_place(edit rng: random.Rng, text: Str) -> Int {
+  text.first_bytes(rng.below(text.size)).size
+}
+
+// Returns up to `size` bytes from anywhere in the text.
+pub fn any_passage(edit rng: random.Rng, text: Str, size: Int) -> Str {
+  text[any_place(edit rng, text)..].first_bytes(size)
+}
+
 // Returns `count` characters, each drawn from `alphabet`.
 pub fn gibberish(edit rng: random.Rng, alphabet: Str, count: Int) -> Text {
   characters = alphabet.char_list()

@@ -1,4 +1,25 @@
-// Compares the times of two jobs, which works on a slow machine too.
+// Times calls, for the benchmarks and the checks of speed.
+
+pub fn time_of<E>(job: fn() fails E) -> Duration fails E {
+  start = Clock.monotonic()
+  job()
+  Clock.monotonic() - start
+}
+
+pub data Times { mean: Duration, slowest: Duration }
+
+// Calls `job` with each number below `count`.
+pub fn times_of<E>(count: Int, job: fn(Int) fails E) -> Times fails E {
+  var total = 0s, slowest = 0s
+  for number in 0..count {
+    time = time_of(() => job(number))
+    (total, slowest) = (total + time, max(slowest, time))
+  }
+
+  Times { mean: total / count, slowest }
+}
+
+pub fn in_microseconds(time: Duration) -> Text { (time.float_seconds() * 1e6).to_fixed(2) }
 
 pub data TooSlow { what: Text, time: Duration, limit: Duration }
 
@@ -6,14 +27,8 @@ TooSlow is Shown {
   fn text(self) -> Text { "{@what} took {@time}, and should take under {@limit}" }
 }
 
-fn time_of<E>(job: fn() fails E) -> Duration fails E {
-  start = Clock.monotonic()
-  job()
-  Clock.monotonic() - start
-}
-
-// Fails unless `job` takes less than `factor` times as long as `yardstick`. It gets three tries,
-// since the machine may be busy.
+// Fails unless `job` takes less than `factor` times as long as `yardstick`, which works on a slow
+// machine too. It gets three tries, since the machine may be busy.
 pub fn compare<E>(what: Str, factor: Int, yardstick: fn() fails E, job: fn() fails E)
     fails TooSlow | E {
   for tries_left in reverse 0..3 {
