@@ -195,7 +195,7 @@ These hold for any number of windows, any text and any series of calls. They hol
 - That a query is split at all whitespace, and nowhere else, is only tested. The proof that a forgiving finder finds every window that an ordinary one would depends on that. A search of repetitive text checks it on every call.
 - They don't protect you from passing an id to the wrong finder. That can read, edit or close an unrelated window.
 
-The claims are in windowfind.stet, and proved.stet has the laws about several calls. The lemmas are in src/proofs/, src/folding.stet, src/marks.stet, src/matches.stet and src/plain_form.stet.
+The claims are in windowfind.stet, and proved.stet has the laws about several calls. The lemmas are in src/proofs/.
 
 ## What's only tested
 - Which part of the body the excerpt shows, such as the earliest phrase or the words that the title lacks, and how much text is around the match. That includes its being the same after edits as in a new window.

@@ -13,7 +13,7 @@ import ./src/buffer { Head }
 import ./src/changes { Change }
 import ./src/counts { Counts }
 import ./src/field as fields { Field, Term, texts_of }
-import ./src/folding
+import ./src/proofs/folding
 import ./src/fragments { Bucket, count_in }
 import ./src/index { Index }
 import ./src/plain_form { plain }

@@ -4,7 +4,7 @@ part proofs/cases
 import masks
 import unicode
 import cpu/simd512
-import ./folding { fold_point, resizes_at, width_of }
+import ./proofs/folding { fold_point, resizes_at, width_of }
 import ./whitespace { is_space }
 
 // Only the first two planes of Unicode have characters with a case.

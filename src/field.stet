@@ -5,10 +5,11 @@ import unicode
 import ./buffer { Buffer, Head, is_padded }
 import ./cases
 import ./counts { Counts }
-import ./folding { drift, is_aligned, is_range, resizes_at }
+import ./chars
+import ./proofs/folding { drift, is_aligned, is_range, resizes_at }
 import ./fragments { Bucket, count_in }
 import ./landmarks { Landmark, Landmarks, Offset, is_moved }
-import ./marks { Mark, shows }
+import ./proofs/marks
 import ./needle { Needle, is_first_match, lacks, padding }
 import ./sieve { Clues, Marks, Sieve }
 
@@ -45,7 +46,7 @@ pub fn Term.new(text: Str) -> Term {
   claim result.bytes() == text.bytes
 
   var needed = Marks.new()
-  start = folding.whole_chars(text, sieve.overlap)
+  start = chars.whole_chars(text, sieve.overlap)
   needed.add(start)
   Term { needle: Needle.new(text), clues: Clues { needed } }
 }

@@ -6,7 +6,7 @@ part proofs/fragments
 import masks
 import unicode
 import cpu/simd512
-import ./folding { fold_point, is_aligned, is_range, is_word }
+import ./proofs/folding { fold_point, is_range, is_word }
 import ./whitespace
 
 const fragment_chars = 3

@@ -2,7 +2,7 @@
 // the line breaks that follow them.
 part proofs/hyphens
 
-import ./folding
+import ./proofs/folding
 import ./whitespace { has_space_at, run_end }
 
 // What step 5 leaves of the bytes from..to of a text.

@@ -5,7 +5,8 @@ import masks
 import unicode { folded }
 import cpu/simd512
 import ./cases
-import ./folding { is_aligned, is_word }
+import ./chars
+import ./proofs/folding { is_aligned, is_word }
 
 // A text that's searched has this many more bytes after it, so vectors can be read at any place.
 pub const padding = 128
@@ -156,7 +157,7 @@ fn Needle.confirm(self, text: Str, candidate: Size, end: Size) -> Int? {
   loop {
     invariant candidate <= at <= end - @text.size and lacks(folded(text), @text, candidate, at)
 
-    stretch = folding.whole_chars(text[at..], min(2 * @text.size, end - at))
+    stretch = chars.whole_chars(text[at..], min(2 * @text.size, end - at))
     proof folding.aligned_part(text, at, at + stretch.size)
 
     prove if appears_at(folded(text), @text, at) { stretch.size >= @text.size } by {

@@ -8,9 +8,9 @@ import cpu/simd512
 import ./buffer
 import ./cases
 import ./field as fields { Field, Span }
-import ./folding { is_aligned, is_range, is_word }
+import ./proofs/folding { is_aligned, is_range, is_word }
 import ./fragments { codes_of }
-import ./marks { Mark, has_mark }
+import ./proofs/marks { Mark, has_mark }
 import ./matches
 import ./needle { Needle }
 import ./sieve { Clues, Marks }

@@ -4,9 +4,9 @@ part proofs/query
 
 import unicode { folded }
 import ./field as fields { Field, Span, Term, texts_of }
-import ./folding { is_range, is_word }
+import ./proofs/folding { is_range, is_word }
 import ./fragments { codes_of }
-import ./marks { Mark, has_mark }
+import ./proofs/marks { Mark, has_mark }
 import ./needle { is_first_match, lacks }
 import ./phrase as phrases { Phrase, has_phrase_at, is_first_phrase, phrase_end }
 import ./sieve { Clues, Marks }

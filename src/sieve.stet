@@ -8,12 +8,13 @@ part proofs/sieve
 import masks
 import cpu/simd512
 import ./counts { Counts }
-import ./folding { is_range }
+import ./chars
+import ./proofs/folding { is_range }
 import ./fragments {
   Bucket, Reader, bucket_count, buckets_of, codes_of, count_in, long_fragment_chars,
 }
 import ./grid { Grid }
-import ./marks { Mark, has_mark, shows }
+import ./proofs/marks { Mark, has_mark, shows }
 
 // A match of up to this size is found from the block that it starts in.
 pub const overlap = 128
@@ -451,7 +452,7 @@ fn Chunk.cover_block(
   if from == to { return }
 
   // A change in the overlap moves the text that's in it.
-  covered = folding.whole_chars(text[from..], to - from + overlap)
+  covered = chars.whole_chars(text[from..], to - from + overlap)
   changed_end = if end < to { end - from } else { covered.size }
   changed_start = min(max(start - from, 0), changed_end)
   touched = fragments.touched_by(covered, changed_start, changed_end, long_fragment_chars)

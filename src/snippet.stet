@@ -3,7 +3,7 @@ part proofs/snippet, proofs/source_snippet
 
 import unicode { folded }
 import ./field as fields { Field, Span, Term, texts_of }
-import ./folding { folded_place, is_range, origin }
+import ./proofs/folding { folded_place, is_range, origin }
 import ./plain_form { plain, plain_place }
 import ./source as sources { Source }
 import ./source_map { is_source }

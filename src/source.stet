@@ -3,8 +3,8 @@ import unicode { folded }
 import ./buffer { Head }
 import ./changes { Change }
 import ./counts { Counts }
-import ./field as fields { Field, Span, Term }
-import ./folding { is_range }
+import ./field as fields { Field, Term }
+import ./proofs/folding { is_range }
 import ./plain_form { plain }
 import ./source_map { Revision, SourceMap }
 

@@ -4,7 +4,7 @@ part proofs/source_map
 
 import ./bounds { are_in_order, is_replaced }
 import ./field { Span }
-import ./folding { is_range }
+import ./proofs/folding { is_range }
 import ./hyphens { kept }
 import ./plain_form { plain_place }
 import ./sieve { is_edit }

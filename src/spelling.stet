@@ -5,7 +5,7 @@ part proofs/spelling
 import unicode { folded, is_scalar_value }
 import unicode/forms
 import ./cases
-import ./folding { fold_point, is_range }
+import ./proofs/folding { fold_point, is_range }
 import ./whitespace { has_space_at, is_space }
 
 pub spec fn respelled(text: [u8]) -> [u8] {

@@ -2,9 +2,9 @@
 // same bytes wherever it's in that, however the text spaced it.
 part proofs/squeezed
 
-import unicode { folded }
+import unicode
 import ./field as fields { Field }
-import ./folding { is_range, is_word }
+import ./proofs/folding { is_word }
 import ./phrase { has_phrase_at, has_word, phrase_end, word_end }
 import ./whitespace { has_space_at, is_unspaced, run_end }
 

@@ -4,7 +4,7 @@ part proofs/whitespace
 import masks
 import unicode { folded }
 import ./cases
-import ./folding { is_aligned }
+import ./proofs/folding { is_aligned }
 
 pub spec fn is_space(point: Int) -> Bool {
   unicode.is_scalar_value(point) and Char(u32(point)).is_space()

@@ -1,8 +1,8 @@
-// What the sieve notes about a stretch of text. This file is only here for its proofs.
+// What the sieve notes about a stretch of text.
 import masks
 import unicode { folded }
 import ./folding { is_aligned, is_range, is_word }
-import ./fragments {
+import ../fragments {
   Bucket, buckets_of, codes_of, has_script, long_buckets_of, long_fragment_chars,
 }
 
@@ -73,11 +73,6 @@ pub proof fn shows_whole_chars(text: [u8], from: Int, end: Int, to: Int) {
       range_has_fewer(text, from, from, earlier, end)
     }
   }
-}
-
-pub proof fn shows_nothing(text: [u8], from: Int, to: Int) {
-  require to <= from
-  claim every mark: Mark { not shows(text, from, to, mark) }
 }
 
 // A stretch shows all that a stretch inside it does.

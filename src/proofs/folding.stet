@@ -1,18 +1,6 @@
-// What case folding does to a text's bytes. Nearly all of this file is only here for proofs.
+// What case folding does to a text's bytes.
 import unicode { folded, is_scalar_value }
 import unicode/forms
-
-// Does what `first_bytes` does, and claims that it leaves out no character that fits. It can't just
-// call that, since the release of a program that adds this package doesn't look inside std.
-pub inline fn whole_chars(text: Str, limit: Int) -> Str {
-  claim result.size <= max(limit, 0) and text.is_boundary(result.size)
-  claim result == text[..result.size]
-  claim every at in result.size + 1..limit + 1 { not text.is_boundary(at) }
-
-  var end = limit.clamp(0, text.size)
-  while not text.is_boundary(end) { end -= 1 }
-  text[..end]
-}
 
 // The code point that this one folds to.
 pub spec fn fold_point(point: Int) -> Int {
@@ -290,13 +278,6 @@ pub proof fn join_keeps_drift(first: [u8], second: [u8]) {
   claim every at in 0..second.size {
     resizes_at(first + second, first.size + at) == resizes_at(second, at)
   }
-}
-
-pub proof fn folds_to_word(text: [u8]) {
-  require is_utf8(text), text.size > 0
-  claim is_word(folded(text))
-
-  folds_once(text)
 }
 
 // Where the boundary `at` of a text is once that's folded.
