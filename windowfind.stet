@@ -236,8 +236,8 @@ fn Window.new(id: WindowId, title: Str, body: Str, edit counts: Counts) -> Windo
   Window {
     serial: id.serial,
     place: id.place,
-    body: Field.new(body, 2 * id.serial, edit counts),
-    title: Field.new(title, 2 * id.serial + 1, edit counts),
+    body: Field.counted(body, 2 * id.serial, edit counts),
+    title: Field.counted(title, 2 * id.serial + 1, edit counts),
   }
 }
 

@@ -57,27 +57,49 @@ pub spec fn Term.bytes(self) -> [u8] { @needle.text.bytes }
 
 pub spec fn texts_of(terms: [Term]) -> [[u8]] { terms.map(term => term.bytes()) }
 
-// Adds the text's fragments to `counts`. Fields that share a Head need different keys.
-pub fn Field.new(text: Str, key: Int, edit counts: Counts) -> Field {
+// Fields that share a Head need different keys.
+pub fn Field.new(text: Str, key: Int) -> Field {
+  claim result.bytes() == text.bytes and result.original.key == key
+
+  var field = Field.unsieved(text, key)
+  field.sieve.build(searched_in(field.original, field.folded))
+  field
+}
+
+// Also adds the text's fragments to `counts`.
+pub fn Field.counted(text: Str, key: Int, edit counts: Counts) -> Field {
   claim result.bytes() == text.bytes and result.original.key == key
   claim every bucket: Bucket {
     counts.of(bucket) == (old counts).of(bucket) + count_in(text, bucket)
   }
 
+  var field = Field.unsieved(text, key)
+  proof unresized_folds_alike(text)
+  proof fragments.codes_ignore_case(text)
+  field.sieve.build_and_count(searched_in(field.original, field.folded), edit counts)
+  field
+}
+
+inline fn Field.unsieved(text: Str, key: Int) -> Field {
+  claim result.bytes() == text.bytes and result.original.key == key and result.sieve.is_unbuilt()
+
   original = Buffer.new(text, key)
   if cases.find_resized(text, 0) is none {
     proof aligned_is_unresized(text)
-    return Field { original, sieve: Sieve.new(text, edit counts) }
+    return Field { original, sieve: Sieve.new(text) }
   }
 
   (folded, landmarks) = fold_resized(text)
-  proof unresized_folds_alike(text)
-  proof fragments.codes_ignore_case(text)
   Field {
     original,
-    sieve: Sieve.new(folded, edit counts),
+    sieve: Sieve.new(folded),
     folded: Box.of(FoldedCopy { buffer: Buffer.new(folded, key), landmarks }),
   }
+}
+
+// The text that a field's sieve is of. This takes the other parts, so that the sieve can be edited.
+inline fn searched_in(original: Buffer, folded: Box<FoldedCopy>?) -> Str {
+  if folded is some(kept) { kept.buffer.text() } else { original.text() }
 }
 
 fn fold_resized(text: Str) -> (Text, Landmarks) {
@@ -225,7 +247,7 @@ pub fn Field.replace_range(edit self, start: Int, end: Int, replacement: Str, ed
   }
 
   @original.replace_range(start, end, replacement, edit head)
-  searched = if @folded is some(folded) { folded.buffer.text() } else { @original.text() }
+  searched = searched_in(@original, @folded)
   proof searched_text_is_right(landmarks_of(@folded), @original.bytes())
   prove searched.bytes == unresized(@original.bytes())
   @sieve.update(searched, searched_span.start, searched_span.end, searched.size - kept_after)
@@ -240,8 +262,7 @@ fn Field.rebuild(edit self, edit head: Head) {
   claim head.is_true_to(@original) and (head.key == @original.key or identical(head, old head))
 
   head.release(@original)
-  var unused = Counts.new(0)  // The index has the text's counts already.
-  self = Field.new(@text(), @original.key, edit unused)
+  self = Field.new(@text(), @original.key)
 }
 
 // Makes an edit of `span` of the text `before`. That's `searched_span` in the copy.

@@ -1,11 +1,7 @@
 import random
-import ./counts { Counts }
 import ./field { Field }
 
-pub fn field_of(text: Str) -> Field {
-  var counts = Counts.new(0)
-  Field.new(text, 0, edit counts)
-}
+pub fn field_of(text: Str) -> Field { Field.new(text, 0) }
 
 // Runs of these put hyphens beside each other, beside whitespace of about 60 bytes, and beside
 // characters that vanish, grow or shrink in a plain form.

@@ -124,16 +124,32 @@ pub spec fn Marks.are_shown(self, text: [u8], at: Int) -> Bool {
   }
 }
 
+// Returns a sieve with no chunks, which rules nothing out until it's built.
+pub fn Sieve.new(text: Str) -> Sieve {
+  claim result.text == text.bytes and result.is_in_step() and result.is_unbuilt()
+
+  Sieve { text: proof_only(text.bytes) }
+}
+
+pub spec fn Sieve.is_unbuilt(self) -> Bool { @chunks.is_empty() }
+
+pub fn Sieve.build(edit self, text: Str) {
+  proved require @is_unbuilt() and @text == text.bytes
+  claim @text == text.bytes and @is_in_step()
+
+  if text.size >= min_text_size { @insert_uncounted(0, text, 0, text.size) }
+}
+
 // Also adds the text's fragments to `counts`, since one pass can do both jobs in the time of one.
-pub fn Sieve.new(text: Str, edit counts: Counts) -> Sieve {
-  claim result.text == text.bytes and result.is_in_step()
+pub fn Sieve.build_and_count(edit self, text: Str, edit counts: Counts) {
+  proved require @is_unbuilt() and @text == text.bytes
+  claim @text == text.bytes and @is_in_step()
   claim every bucket: Bucket {
     counts.of(bucket) == (old counts).of(bucket) + count_in(text, bucket)
   }
 
-  var sieve = Sieve { text: proof_only(text.bytes) }
   if text.size >= min_text_size {
-    sieve.insert_chunks(0, text, 0, text.size, edit counts)
+    @insert_chunks(0, text, 0, text.size, edit counts)
   } else {
     for fragment in fragments.of(text) {
       invariant every bucket: Bucket {
@@ -144,8 +160,6 @@ pub fn Sieve.new(text: Str, edit counts: Counts) -> Sieve {
       _ = counts.increment(fragment.bucket)
     }
   }
-
-  sieve
 }
 
 // A Tally has an entry for each bucket, for 16 blocks at a time. Its lowest bit is for the block
@@ -192,13 +206,14 @@ fn Sieve.insert_chunks(edit self, at: Int, text: Str, start: Size, end: Size, ed
   @chunks.replace_range(at, at, added)
 }
 
-// An edit has brought the index's counts up to date already.
+// Does the same for text that the index has counted already, or doesn't hold. A tally counts in the
+// stores that set its bits, so dropping the counts here saves having a second copy of those loops.
 fn Sieve.insert_uncounted(edit self, at: Int, text: Str, start: Size, end: Size) {
   proved require has_hole(@chunks, @grid, text, at, start, end)
   claim is_built_for(@chunks, @grid, text) and @text == old @text
 
-  var unused = Counts.new(0)
-  @insert_chunks(at, text, start, end, edit unused)
+  var dropped = Counts.new(0)
+  @insert_chunks(at, text, start, end, edit dropped)
 }
 
 // Resizes the grid if it's too narrow for this many chunks, or over twice as wide as they need.
@@ -490,10 +505,7 @@ pub fn Sieve.update(edit self, text: Str, start: Size, old_end: Size, new_end: S
   claim @text == text.bytes and @is_in_step()
 
   @text = proof_only(text.bytes)
-  if @chunks.is_empty() {
-    if text.size >= min_text_size { @insert_uncounted(0, text, 0, text.size) }
-    return
-  }
+  if @chunks.is_empty() { return @build(text) }
 
   proof tiles_are_in_order(@chunks, 0, old @text.size)
   first = @chunks.partition_point(chunk => chunk.start <= start) - 1

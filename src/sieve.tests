@@ -49,8 +49,9 @@ test "each block covers its text after any edits" (seed: u64) {
 }
 
 fn sieve_of(text: Str) -> Sieve {
-  var counts = Counts.new(0)
-  Sieve.new(text, edit counts)
+  var sieve = Sieve.new(text)
+  sieve.build(text)
+  sieve
 }
 
 // The last text has one fragment more often than 16 bits can count.
@@ -63,7 +64,9 @@ test "a new sieve counts just the fragments that a simple loop finds" {
     "🦉Λ".repeat(25_000),
     "a".repeat(150_000),
   )
-  expect_covers(Sieve.new(text, edit counts), text)
+  var sieve = Sieve.new(text)
+  sieve.build_and_count(text, edit counts)
+  expect_covers(sieve, text)
   for fragment in fragments.of(text) { _ = counts.decrement(fragment.bucket) }
   var group = List.filled(bucket_count, u64(0))
   counts.mark(edit group, 1, true)

@@ -2,7 +2,6 @@
 import unicode { folded }
 import ./buffer { Head }
 import ./changes { Change }
-import ./counts { Counts }
 import ./field as fields { Field, Term }
 import ./proofs/folding { is_range }
 import ./plain_form { plain }
@@ -19,9 +18,9 @@ pub fn Source.new(text: Str, key: Int) -> (Source, Text) {
   claim result.0.bytes() == text.bytes and result.0.field.original.key == key
   claim result.1.bytes == plain(text)
 
-  var map = SourceMap.new(), unused = Counts.new(0)  // The index has only the plain forms.
+  var map = SourceMap.new()
   revision = map.update(text, 0, 0, text.size)
-  (Source { field: Field.new(text, key, edit unused), map }, take revision.text)
+  (Source { field: Field.new(text, key), map }, take revision.text)
 }
 
 pub inline fn Source.text(self) -> Str { @field.text() }
