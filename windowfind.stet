@@ -245,8 +245,8 @@ fn Window.id(self, slot: Size) -> WindowId { WindowId { slot, serial: @serial, p
 
 // Drops any copy of a window's text, before the window is closed or replaced.
 fn Window.leave(self, edit head: Head) {
-  head.forget(@title.original)
-  head.forget(@body.original)
+  head.release(@title.original)
+  head.release(@body.original)
 }
 
 fn Finder.add_slot(edit self) -> Int {

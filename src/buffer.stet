@@ -32,14 +32,8 @@ pub spec fn Buffer.bytes(self) -> [u8] {
 
 pub fn Head.new() -> Head { Head {} }
 
-// Drops the copy if it's of this buffer.
-pub fn Head.forget(edit self, buffer: Buffer) {
-  claim @key is none or @key != buffer.key and identical(self, old self)
-
-  if @key == buffer.key { self = Head {} }
-}
-
-// Empties the copy if it's of this buffer, and gives back its room.
+// Empties the copy if it's of this buffer, and gives back its room. An empty copy is true to any
+// text, so the buffer can then be replaced or dropped.
 pub fn Head.release(edit self, buffer: Buffer) {
   claim @key == old @key
   claim if @key == buffer.key { @text.is_empty() } else { identical(self, old self) }

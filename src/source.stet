@@ -87,7 +87,7 @@ pub fn Sources.set(edit self, slot: Size, part: Part, text: Str) -> Text {
   claim @changed_only(slot, part, old self)
 
   key = key_of(slot, part)
-  @head.forget(@by_key[key].field.original)
+  @head.release(@by_key[key].field.original)
   (source, form) = Source.new(text, key)
   @by_key[key] = source
   form
