@@ -9,18 +9,15 @@ pub module
 part src/proofs/windowfind
 
 import unicode
-import ./src/buffer { Head }
 import ./src/changes { Change }
+import ./src/content { Content, Heads, Kind }
 import ./src/counts { Counts }
 import ./src/field as fields { Field, Term, texts_of }
-import ./src/proofs/folding
 import ./src/fragments { Bucket, count_in }
 import ./src/index { Index }
-import ./src/plain_form { plain }
+import ./src/proofs/folding
 import ./src/query as queries { Query }
 import ./src/snippet
-import ./src/source { Part, Sources }
-import ./src/source_map { Revision }
 
 // Refers to one window of the Finder that returned it. Slots are reused but serial numbers aren't,
 // so a closed window's id never refers to another.
@@ -77,21 +74,16 @@ BadRange is Shown {
   }
 }
 
-// The fields have the text that's searched, which in a forgiving finder is the plain form.
-type Window { serial: Int, place: Int, title: Field, body: Field }
+type Part = body | title
+
+type Window { serial: Int, place: Int, title: Content, body: Content }
   claim @place <= @serial
 
 // A window has the same slot in `windows` and in the index, which holds the fragments of its
-// title and body. Only a forgiving finder has `sources`, where it keeps each window's own text.
-pub type Finder {
-  windows: List<Window?>,
-  index: Index,
-  head: Head,
-  next_serial: Int,
-  sources: Sources?,
-}
+// title and body.
+pub type Finder { kind: Kind, windows: List<Window?>, index: Index, heads: Heads, next_serial: Int }
   claim every slot in @windows {
-    if slot is some(window) { window.serial < @next_serial and window.fits(@head) }
+    if slot is some(window) { window.serial < @next_serial and window.fits(@kind, @heads) }
   }
   claim every later, slot in @windows {
     every earlier in @windows[..later] { slot is none or earlier?.serial != slot?.serial }
@@ -100,15 +92,11 @@ pub type Finder {
   claim every later, slot in @windows {
     every earlier in @windows[..later] { slot is none or earlier?.place != slot?.place }
   }
-  claim if @head.key is some(key) { key < 2 * @next_serial }
+  claim @heads.are_below(2 * @next_serial)
   // The counts are just those of each window's present text, and a vacant slot has none.
   claim @index.slot_count() == @windows.size and every number, slot in @windows {
-    every bucket: Bucket { @index.count(number, bucket) == fragments_in(slot, bucket) }
-  }
-  // A forgiving finder searches just the plain forms of each window's present text.
-  claim if @sources is some(sources) {
-    sources.has_slots(@windows.size) and every number, slot in @windows {
-      if slot is some(window) { window.is_made_from(sources, number) }
+    every bucket: Bucket {
+      @index.count(number, bucket) == (slot?.fragments_in(bucket) else 0)
     }
   }
 
@@ -122,11 +110,11 @@ pub fn Finder.new(seed: u64 = 0, is_forgiving: Bool = false) -> Finder {
   claim result.is_forgiving() == is_forgiving
 
   Finder {
+    kind: if is_forgiving { :forgiving } else { :ordinary },
     windows: [],
     index: Index.new(seed),
-    head: Head.new(),
+    heads: Heads.new(),
     next_serial: 0,
-    sources: if is_forgiving { Sources.new() } else { none },
   }
 }
 
@@ -149,11 +137,10 @@ inline fn Finder.own_text(self, id: WindowId, part: Part) -> Str? {
   claim if result is some(text) { text.bytes == @own_bytes(id, part) }
 
   window = try window_of(@windows, id)
-  if @sources is some(sources) { return sources.get(id.slot, part).text() }
-  window.field(part).text()
+  window.content(part).text()
 }
 
-inline fn Window.field(self, part: Part) -> edit Field {
+inline fn Window.content(self, part: Part) -> edit Content {
   if part is :title { @title } else { @body }
 }
 
@@ -212,47 +199,40 @@ fn Finder.open_at(edit self, place: Int, title: Str, body: Str) -> WindowId {
   slot = @windows.find_where(window => window is none) else { @add_slot() }
   id = WindowId { slot, serial: @next_serial, place }
   var counts = @index.new_counts()
-  window = if edit @sources is some(sources) {
-    plain_title = sources.set(slot, :title, title)
-    Window.new(id, plain_title, sources.set(slot, :body, body), edit counts)
-  } else {
-    Window.new(id, title, body, edit counts)
-  }
-
+  window = Window.new(@kind, id, title, body, edit counts)
   @index.refill(slot, counts)
   @next_serial += 1
   @windows[slot] = window
   id
 }
 
-fn Window.new(id: WindowId, title: Str, body: Str, edit counts: Counts) -> Window {
-  claim result.serial == id.serial and result.place == id.place and result.has_own_keys()
+fn Window.new(kind: Kind, id: WindowId, title: Str, body: Str, edit counts: Counts) -> Window {
+  claim result.serial == id.serial and result.place == id.place and result.is_made_for(kind)
   claim result.title.bytes() == title.bytes and result.body.bytes() == body.bytes
   claim every bucket: Bucket {
-    counts.of(bucket) == (old counts).of(bucket) + count_in(title, bucket) + count_in(body, bucket)
+    counts.of(bucket) == (old counts).of(bucket) + result.fragments_in(bucket)
   }
 
   // The body goes first, since a long one makes the counts dense, and so quicker to add to.
   Window {
     serial: id.serial,
     place: id.place,
-    body: Field.counted(body, 2 * id.serial, edit counts),
-    title: Field.counted(title, 2 * id.serial + 1, edit counts),
+    body: Content.new(kind, body, 2 * id.serial, edit counts),
+    title: Content.new(kind, title, 2 * id.serial + 1, edit counts),
   }
 }
 
 fn Window.id(self, slot: Size) -> WindowId { WindowId { slot, serial: @serial, place: @place } }
 
 // Drops any copy of a window's text, before the window is closed or replaced.
-fn Window.leave(self, edit head: Head) {
-  head.release(@title.original)
-  head.release(@body.original)
+fn Window.leave(self, edit heads: Heads) {
+  heads.release(@title)
+  heads.release(@body)
 }
 
 fn Finder.add_slot(edit self) -> Int {
   @windows.push(none)
   @index.add_slot()
-  if edit @sources is some(sources) { sources.add_slot() }
   @windows.size - 1
 }
 
@@ -262,10 +242,9 @@ pub fn Finder.close(edit self, id: WindowId) fails NotOpen {
   claim not @is_open(id) and @changed_only(id, old self)
 
   window = window_of(@windows, id) else fail NotOpen {}
-  window.leave(edit @head)
+  window.leave(edit @heads)
   @windows[id.slot] = none
   @index.clear(id.slot)
-  if edit @sources is some(sources) { sources.clear(id.slot) }
 }
 
 // Replaces the bytes start..end of a window's body, and updates only the fragments that touches. An
@@ -312,14 +291,10 @@ fn Finder.renew_body(edit self, id: WindowId, body: Str) {
   claim @has_changed(id, :body, body, old self)
 
   edit window = window_of(edit @windows, id) else panic("the window is open")
-  window.leave(edit @head)
+  window.leave(edit @heads)
   var counts = @index.new_counts()
-  window = if edit @sources is some(sources) {
-    Window.new(id, window.title.text(), sources.set(id.slot, :body, body), edit counts)
-  } else {
-    Window.new(id, window.title.text(), body, edit counts)
-  }
-
+  window.body = Content.new(@kind, body, 2 * id.serial, edit counts)
+  window.title.recount(edit counts)
   @index.refill(id.slot, counts)
 }
 
@@ -350,50 +325,7 @@ inline fn Finder.apply(edit self, id: WindowId, part: Part, change: Change) {
   claim @has_changed(id, part, changes.changed((old self).own_bytes(id, part), [change]), old self)
 
   edit window = window_of(edit @windows, id) else panic("the window is open")
-  edit field = window.field(part)
-  if edit @sources is some(sources) {
-    revise(edit field, edit @index, edit @head, id.slot, sources.revise(id.slot, part, change))
-  } else {
-    splice(edit field, edit @index, edit @head, id.slot, change)
-  }
-}
-
-// A revision has whole sections, of which only a few bytes are usually new.
-fn revise(edit field: Field, edit index: Index, edit head: Head, slot: Size, revision: Revision) {
-  proved require head.is_true_to(field.original)
-  claim revision.turns((old field).bytes(), field.bytes())
-  claim keeps_head(field, head, old field, old head)
-  claim keeps_counts(field, index, slot, old field, old index)
-
-  change = changes.narrowed(field.text(), revision.start, revision.end, revision.text)
-  splice(edit field, edit index, edit head, slot, change)
-}
-
-// Every edit comes through here, which keeps the index in step with the text.
-inline fn splice(
-  edit field: Field,
-  edit index: Index,
-  edit head: Head,
-  slot: Size,
-  change: Change,
-) {
-  proved require head.is_true_to(field.original)
-  claim folding.is_range((old field).bytes(), change.start, change.start + change.removed)
-  claim field.bytes()
-    == (old field).bytes()[..change.start]
-      + change.added.bytes
-      + (old field).bytes()[change.start + change.removed..]
-  claim keeps_head(field, head, old field, old head)
-  claim keeps_counts(field, index, slot, old field, old index)
-
-  Change { start, removed, added } = change
-  leaving = fragments.touched_by(field.text(), start, start + removed)
-  proof fragments.counts_split(leaving, field.bytes(), start, start + removed)
-  index.remove(slot, leaving)
-  field.replace_range(start, start + removed, added, edit head)
-  arriving = fragments.touched_by(field.text(), start, start + added.size)
-  proof fragments.counts_split(arriving, field.bytes(), start, start + added.size)
-  index.add(slot, arriving)
+  window.content(part).apply(change, edit @index, id.slot, edit @heads)
 }
 
 // Returns the windows that have every word of `typed` in their title or body, ignoring case. A word
@@ -404,7 +336,7 @@ inline fn splice(
 // together, then to an exact hit, then to the one with more characters of the words in its title,
 // and then to the one with the earlier place in the order of opening.
 pub fn Finder.search(self, typed: Str) -> List<Hit> {
-  spec words = @forms_of(unicode.words(typed))
+  spec words = @kind.forms_of(unicode.words(typed))
   spec folded_words = unicode.words(typed).map(word => unicode.folded(word))
 
   // The results are exactly the open windows that have every word.
@@ -416,30 +348,17 @@ pub fn Finder.search(self, typed: Str) -> List<Hit> {
   }
 
   claim every later in 0..result.size {
-    every earlier in 0..later {
-      result[earlier].outranks(result[later], words, @is_forgiving())
-    }
+    every earlier in 0..later { result[earlier].outranks(result[later], words, @kind) }
   }
 
-  (typed_words, exact_words) = if @sources is none {
-    (queries.words_of(typed), List<Text>())
-  } else {
-    (plain_form.words_of(typed), Set.of(queries.words_of(typed)).keys())
-  }
-
+  (typed_words, exact_words) = (@kind.words_of(typed), @kind.exact_words_of(typed))
   exact = exact_words.map(word => Term.new(word))
-  prove typed_words == words
-  prove if @is_forgiving() {
-    (every word in folded_words { texts_of(exact).has(word) })
-      and every word in texts_of(exact) { folded_words.has(word) }
-  }
-
   query = Query.new(typed_words)
   var found = List<Scored>(), starts = List.filled(query.words.size, 0)
   slots = @index.candidates(typed_words)
   for done, slot in slots {
     invariant every scored in found { @is_true_hit(scored.hit, words) }
-    invariant every scored in found { scored.is_fair(query.words.size, words, @is_forgiving()) }
+    invariant every scored in found { scored.is_fair(query.words.size, words, @kind) }
     invariant every scored in found {
       scored.hit.is_exact == @has_exactly(scored.hit.window, folded_words)
     }
@@ -451,15 +370,8 @@ pub fn Finder.search(self, typed: Str) -> List<Hit> {
     }
 
     window = @windows[slot] else continue  // Short words don't rule out a vacant slot.
-    proof judges_by_typed_words(window, @sources, slot, query, words)
-
-    // Leaving out the repeats changes nothing.
-    prove if @is_forgiving() {
-      window.has_exactly(@sources, slot, texts_of(exact))
-        == window.has_exactly(@sources, slot, folded_words)
-    }
-
-    if window.score(slot, @sources, query, typed_words, exact, edit starts) is some(scored) {
+    proof judges_by_typed_words(window, query, words)
+    if window.score(slot, query, typed_words, exact, edit starts) is some(scored) {
       found.push(scored)
     }
   }
@@ -473,7 +385,7 @@ pub fn Finder.search(self, typed: Str) -> List<Hit> {
     }
   }
 
-  prove every scored in found { scored.is_fair(query.words.size, words, @is_forgiving()) }
+  prove every scored in found { scored.is_fair(query.words.size, words, @kind) }
   prove every later in 0..found.size {
     every earlier in 0..later {
       found[earlier].hit.window.place != found[later].hit.window.place
@@ -482,11 +394,9 @@ pub fn Finder.search(self, typed: Str) -> List<Hit> {
   }
 
   prove every later in 0..found.size {
-    every earlier in 0..later {
-      found[earlier].hit.outranks(found[later].hit, words, @is_forgiving())
-    }
+    every earlier in 0..later { found[earlier].hit.outranks(found[later].hit, words, @kind) }
   } by {
-    ranks_fairly(found[earlier], found[later], query.words.size, words, @is_forgiving())
+    ranks_fairly(found[earlier], found[later], query.words.size, words, @kind)
   }
 
   hits_of(found)
@@ -511,46 +421,43 @@ fn Scored.rank(self, word_count: Size) -> (Int, Int, Int) {
   (class, -@title_chars, @hit.window.place)
 }
 
-// Checks a candidate against its text, and returns none if it lacks a word. If there are
-// sources, `exact` has the words that an ordinary finder would look for.
+// Checks a candidate against its text, and returns none if it lacks a word.
 fn Window.score(
   self,
   slot: Size,
-  sources: Sources?,
   query: Query,
   typed: [Text],
   exact: [Term],
   edit starts: [Int],
 ) -> Scored? {
   proved require starts.size == query.words.size and query.typed == typed
-  proved require if sources is some(own) { @is_made_from(own, slot) }
   claim (result is not none) == @has_all(query.texts())
   claim if result is some(Scored { hit, title_chars }) {
-    @is_shown_by(hit, sources, slot, query.texts())
+    @is_shown_by(hit, query.texts())
       and hit.closeness == @closeness(query.typed)
       and hit.window == @id(slot)
-      and hit.title_words == query.texts().count(word => @title.has(word))
-      and title_chars == chars_in(@title.folded_bytes(), query.texts())
-      and hit.is_exact == (sources is none or @has_exactly(sources, slot, texts_of(exact)))
+      and hit.title_words == query.texts().count(word => @title.field.has(word))
+      and title_chars == chars_in(@title.field.folded_bytes(), query.texts())
+      and hit.is_exact == @has_exactly(texts_of(exact))
   }
 
   proof queries.has_typed_words(query)
-  proof queries.close_words_are_there(@title.folded_bytes(), query.typed)
-  anchor = query.anchor_in(@body)
-  passage = query.best_passage(@body, anchor, edit starts)
+  proof queries.close_words_are_there(@title.field.folded_bytes(), query.typed)
+  anchor = query.anchor_in(@body.field)
+  passage = query.best_passage(@body.field, anchor, edit starts)
   var focus = passage?.span else try @telling_word(query, anchor)
-  prove is_telling(focus, @body, query.words) by {
+  prove is_telling(focus, @body.field, query.words) by {
     if passage is not none {
-      prove queries.has_inside(@body.folded_bytes(), query.words[0].bytes(), focus.start, focus.end)
+      prove queries.has_inside(
+        @body.field.folded_bytes(),
+        query.words[0].bytes(),
+        focus.start,
+        focus.end,
+      )
     }
   }
 
-  title = if sources is some(own) {
-    snippet.whole_source(own.get(slot, :title), @title, query.words)
-  } else {
-    snippet.whole(@title, query.words)
-  }
-
+  title = @title.whole(query.words)
   (title_words, title_chars) = if title.highlights.is_empty() {
     (0, 0)
   } else {
@@ -563,24 +470,20 @@ fn Window.score(
 
   in_body = passage?.closeness else :scattered
   in_title = if title_words == query.words.size {
-    query.best_passage(@title, query.anchor_in(@title), edit starts)?.closeness else :scattered
+    query.best_passage(@title.field, query.anchor_in(@title.field), edit starts)?.closeness
+      else :scattered
   } else {
     Closeness.scattered
   }
 
-  excerpt = if sources is some(own) {
-    snippet.around_in_source(own.get(slot, :body), @body, focus, query.words)
-  } else {
-    snippet.around(@body, focus, query.words)
-  }
-
+  excerpt = @body.around(focus, query.words)
   hit = Hit {
     window: @id(slot),
     title,
     excerpt,
     title_words,
     closeness: if Int(in_title) < Int(in_body) { in_title } else { in_body },
-    is_exact: sources?.have_all(slot, exact) else true,
+    is_exact: exact.all(word => @title.has_exactly(word) or @body.has_exactly(word)),
   }
 
   Scored { hit, title_chars }
@@ -588,12 +491,12 @@ fn Window.score(
 
 // Returns how many of the words the title has, and how many characters those have in all.
 fn Window.count_in_title(self, words: [Term]) -> (Size, Int) {
-  claim result.0 == texts_of(words).count(word => @title.has(word))
-  claim result.1 == chars_in(@title.folded_bytes(), texts_of(words))
+  claim result.0 == texts_of(words).count(word => @title.field.has(word))
+  claim result.1 == chars_in(@title.field.folded_bytes(), texts_of(words))
 
   var count: Size = 0, chars = 0
   for word in words {
-    if @title.find(word) is none { continue }
+    if @title.field.find(word) is none { continue }
     count += 1
     chars += word.text().char_count()
   }
@@ -604,17 +507,17 @@ fn Window.count_in_title(self, words: [Term]) -> (Size, Int) {
 // Returns the body's best passage for just those typed words that the title lacks.
 fn Window.passage_of_other_words(self, query: Query, typed: [Text]) -> Span? {
   proved require query.typed == typed
-  claim if result is some(span) { is_telling(span, @body, query.words) }
+  claim if result is some(span) { is_telling(span, @body.field, query.words) }
 
   in_title =
-    query.words.filter_map(word => if @title.find(word) is none { none } else { word.text() })
+    query.words.filter_map(word => if @title.field.find(word) is none { none } else { word.text() })
   others = typed.filter(word => not in_title.has(word))
   if others.size < 2 { return none }  // `telling_word` has found a lone word already.
 
   proof queries.has_typed_words(query)
   narrowed = Query.new(others)
   var starts = List.filled(narrowed.words.size, 0)
-  passage = try narrowed.best_passage(@body, narrowed.anchor_in(@body), edit starts)
+  passage = try narrowed.best_passage(@body.field, narrowed.anchor_in(@body.field), edit starts)
   prove typed.has(others[0]) and query.texts().has(others[0])
   passage.span
 }
@@ -623,45 +526,31 @@ fn Window.passage_of_other_words(self, query: Query, typed: [Text]) -> Span? {
 // window lacks a word. One that the title doesn't show tells the user most, and then a long one
 // does.
 fn Window.telling_word(self, query: Query, anchor: Span?) -> Span? {
-  proved require query.is_anchor(anchor, @body)
+  proved require query.is_anchor(anchor, @body.field)
   claim (result is not none) == @has_all(query.texts())
-  claim if result is some(span) { is_telling(span, @body, query.words) }
+  claim if result is some(span) { is_telling(span, @body.field, query.words) }
 
-  proof fields.matches_are_ranges(@body, query.words)
+  proof fields.matches_are_ranges(@body.field, query.words)
   var chosen: Span? = none
   for number, word in query.words {
     invariant @has_all(query.texts()[..number])
 
-    if @title.find(word) is not none { continue }
-    found = try if number == 0 { anchor } else { @body.find(word) }
+    if @title.field.find(word) is not none { continue }
+    found = try if number == 0 { anchor } else { @body.field.find(word) }
     if chosen is none { chosen = found }
   }
 
   if chosen is not none { return chosen }
-  for word in query.words { return @body.find(word) else continue }
-  snippet.opening(@body)
+  for word in query.words { return @body.field.find(word) else continue }
+  snippet.opening(@body.field)
 }
 
 // The claims above are written in terms of these definitions.
 
-pub spec fn Finder.is_forgiving(self) -> Bool { @sources is not none }
+pub spec fn Finder.is_forgiving(self) -> Bool { @kind is :forgiving }
 
-// What a finder compares of a text.
-spec fn form_of(text: [u8], is_forgiving: Bool) -> [u8] {
-  if is_forgiving { plain(text) } else { unicode.folded(text) }
-}
-
-spec fn Finder.forms_of(self, words: [[u8]]) -> [[u8]] {
-  if @is_forgiving() {
-    plain_form.plain_words(words)
-  } else {
-    words.map(word => unicode.folded(word))
-  }
-}
-
-spec fn Hit.outranks(self, other: Hit, words: [[u8]], is_forgiving: Bool) -> Bool {
-  (title, other_title) =
-    (form_of(@title.text, is_forgiving), form_of(other.title.text, is_forgiving))
+spec fn Hit.outranks(self, other: Hit, words: [[u8]], kind: Kind) -> Bool {
+  (title, other_title) = (kind.form_of(@title.text), kind.form_of(other.title.text))
   if has_each(title, words) != has_each(other_title, words) { return has_each(title, words) }
   if @closeness != other.closeness { return Int(@closeness) < Int(other.closeness) }
   if @is_exact != other.is_exact { return @is_exact }
@@ -692,23 +581,12 @@ spec fn Finder.has_words(self, id: WindowId, words: [[u8]]) -> Bool {
 
 // The same, of the window's own text.
 spec fn Finder.has_exactly(self, id: WindowId, words: [[u8]]) -> Bool {
-  window_of(@windows, id) is some(window) and window.has_exactly(@sources, id.slot, words)
+  window_of(@windows, id) is some(window) and window.has_exactly(words)
 }
 
-spec fn Window.has_exactly(self, sources: Sources?, slot: Int, words: [[u8]]) -> Bool {
-  title = unicode.folded(@own_bytes(sources, slot, :title))
-  body = unicode.folded(@own_bytes(sources, slot, :body))
+spec fn Window.has_exactly(self, words: [[u8]]) -> Bool {
+  (title, body) = (unicode.folded(@title.bytes()), unicode.folded(@body.bytes()))
   every word in words { title.contains(word) or body.contains(word) }
-}
-
-spec fn Window.own_bytes(self, sources: Sources?, slot: Int, part: Part) -> [u8] {
-  if sources is some(own) { return own.bytes(slot, part) }
-  if part is :title { @title.bytes() } else { @body.bytes() }
-}
-
-spec fn Window.is_made_from(self, sources: Sources, slot: Int) -> Bool {
-  @title.bytes() == plain(sources.bytes(slot, :title))
-    and @body.bytes() == plain(sources.bytes(slot, :body))
 }
 
 // The hit's window is open and has every word, and the words in its title are counted rightly.
@@ -718,35 +596,31 @@ spec fn Finder.is_true_hit(self, hit: Hit, words: [[u8]]) -> Bool {
     and window.has_all(words)
     and hit.title_words == window.words_in_title(words)
     and hit.closeness == window.closeness(words)
-    and window.is_shown_by(hit, @sources, hit.window.slot, words)
+    and window.is_shown_by(hit, words)
 }
 
 spec fn Window.has_all(self, words: [[u8]]) -> Bool {
-  every word in words { @title.has(word) or @body.has(word) }
+  every word in words { @title.field.has(word) or @body.field.has(word) }
 }
 
-spec fn Window.is_shown_by(self, hit: Hit, sources: Sources?, slot: Int, words: [[u8]]) -> Bool {
-  (title, body) = (@own_bytes(sources, slot, :title), @own_bytes(sources, slot, :body))
-  hit.title.text.bytes == title
-    and (hit.excerpt.highlights.size > 0 or every word in words { not @body.has(word) })
-    and if sources is none {
-      hit.title.is_true_to(title, words) and hit.excerpt.is_true_to(body, words)
-    } else {
-      hit.title.is_true_to_plain(title, words) and hit.excerpt.is_true_to_plain(body, words)
-    }
+spec fn Window.is_shown_by(self, hit: Hit, words: [[u8]]) -> Bool {
+  hit.title.text.bytes == @title.bytes()
+    and (hit.excerpt.highlights.size > 0 or every word in words { not @body.field.has(word) })
+    and @title.is_shown_by(hit.title, words)
+    and @body.is_shown_by(hit.excerpt, words)
 }
 
 // The better of the title's closeness and the body's.
 spec fn Window.closeness(self, words: [[u8]]) -> Closeness {
-  in_title = queries.closeness_in(@title.folded_bytes(), words)
-  in_body = queries.closeness_in(@body.folded_bytes(), words)
+  in_title = queries.closeness_in(@title.field.folded_bytes(), words)
+  in_body = queries.closeness_in(@body.field.folded_bytes(), words)
   if in_title is :phrase or in_body is :phrase { return :phrase }
   if in_title is :nearby or in_body is :nearby { :nearby } else { :scattered }
 }
 
 // A word that's typed twice counts once.
 spec fn Window.words_in_title(self, words: [[u8]]) -> Int {
-  queries.without_repeats(words).count(word => @title.has(word))
+  queries.without_repeats(words).count(word => @title.field.has(word))
 }
 
 pub spec fn place_of(id: WindowId) -> Int { id.place }
@@ -758,15 +632,12 @@ spec fn Finder.changed_only(self, id: WindowId, before: Finder) -> Bool {
   @is_forgiving() == before.is_forgiving()
     and @next_serial >= before.next_serial
     and every other: WindowId {
-      other == id
-        or identical(window_of(@windows, other), window_of(before.windows, other))
-          and @own_bytes(other, :title) == before.own_bytes(other, :title)
-          and @own_bytes(other, :body) == before.own_bytes(other, :body)
+      other == id or identical(window_of(@windows, other), window_of(before.windows, other))
     }
 }
 
 // What `title` or `body` lends out, if the window is open.
 spec fn Finder.own_bytes(self, id: WindowId, part: Part) -> [u8] {
   window = window_of(@windows, id) else return []
-  window.own_bytes(@sources, id.slot, part)
+  window.content(part).bytes()
 }

@@ -1,23 +1,22 @@
 import random
+import ./buffer { Head }
 import ./changes { Change }
 import ./plain_form
 import ./samples { awkward_text }
-import ./source { Sources }
+import ./source { Source }
 
 // A body with a map, and the plain form that the map's revisions have made.
-type Mapped { sources: Sources, plain: Text }
+type Mapped { source: Source, head: Head, plain: Text }
 
 fn mapped_of(text: Str) -> Mapped {
-  var sources = Sources.new()
-  sources.add_slot()
-  plain = sources.set(0, :body, text)
-  Mapped { sources, plain }
+  (source, plain) = Source.new(text, 0)
+  Mapped { source, head: Head.new(), plain }
 }
 
-fn Mapped.text(self) -> Str { @sources.get(0, :body).text() }
+fn Mapped.text(self) -> Str { @source.text() }
 
 fn Mapped.replace_range(edit self, start: Int, end: Int, added: Str) -> ignorable Revision {
-  revision = @sources.revise(0, :body, Change { start, removed: end - start, added })
+  revision = @source.revise(Change { start, removed: end - start, added }, edit @head)
   @plain.replace_range(revision.start, revision.end, revision.text)
   revision
 }
@@ -50,5 +49,5 @@ test "a key revises little of the plain form, whatever the text" {
 test "a text that's thinned out keeps a map in proportion to it" {
   var mapped = mapped_of("a".repeat(200 * max_section_size))
   for at in 0..200 { mapped.replace_range(at, at + max_section_size - 1, "") }
-  expect mapped.sources.get(0, :body).map.own.size <= 1 + 200 / min_section_size
+  expect mapped.source.map.own.size <= 1 + 200 / min_section_size
 }

@@ -1,39 +1,20 @@
 // What the proofs of a Finder's calls need to say about its insides.
 part of windowfind
 
-// No other window's fields have these keys.
-spec fn Window.has_own_keys(self) -> Bool {
-  @body.original.key == 2 * @serial and @title.original.key == 2 * @serial + 1
+// No other window's texts have these keys.
+spec fn Window.is_made_for(self, kind: Kind) -> Bool {
+  @body.key() == 2 * @serial
+    and @title.key() == 2 * @serial + 1
+    and @title.kind() == kind
+    and @body.kind() == kind
 }
 
-spec fn Window.fits(self, head: Head) -> Bool {
-  @has_own_keys() and head.is_true_to(@title.original) and head.is_true_to(@body.original)
+spec fn Window.fits(self, kind: Kind, heads: Heads) -> Bool {
+  @is_made_for(kind) and heads.are_true_to(@title) and heads.are_true_to(@body)
 }
 
-// After an edit of a field, the head is a true copy of it, or else is as it was.
-spec fn keeps_head(field: Field, head: Head, old_field: Field, old_head: Head) -> Bool {
-  field.original.key == old_field.original.key
-    and head.is_true_to(field.original)
-    and (head.key == field.original.key or identical(head, old_head))
-}
-
-spec fn fragments_in(slot: Window?, bucket: Bucket) -> Int {
-  window = slot else return 0
-  count_in(window.title.bytes(), bucket) + count_in(window.body.bytes(), bucket)
-}
-
-// The slot's counts have changed just as the field's fragments have, and no other slot's have.
-spec fn keeps_counts(
-  field: Field,
-  index: Index,
-  slot: Int,
-  old_field: Field,
-  old_index: Index,
-) -> Bool {
-  index.changed_only(slot, old_index) and every bucket: Bucket {
-    index.count(slot, bucket) - count_in(field.bytes(), bucket)
-      == old_index.count(slot, bucket) - count_in(old_field.bytes(), bucket)
-  }
+spec fn Window.fragments_in(self, bucket: Bucket) -> Int {
+  count_in(@title.field.bytes(), bucket) + count_in(@body.field.bytes(), bucket)
 }
 
 // If the slot's window has every word, it's among the hits.
@@ -44,24 +25,17 @@ spec fn Finder.is_accounted_for(self, slot: Int, words: [[u8]], found: [Scored])
 }
 
 // The numbers that a hit is sorted by say what its title does.
-spec fn Scored.is_fair(self, word_count: Int, words: [[u8]], is_forgiving: Bool) -> Bool {
-  title = form_of(@hit.title.text, is_forgiving)
+spec fn Scored.is_fair(self, word_count: Int, words: [[u8]], kind: Kind) -> Bool {
+  title = kind.form_of(@hit.title.text)
   (@hit.title_words >= word_count) == has_each(title, words)
     and @title_chars == chars_in(title, queries.without_repeats(words))
 }
 
-proof fn ranks_fairly(
-  first: Scored,
-  second: Scored,
-  word_count: Size,
-  words: [[u8]],
-  is_forgiving: Bool,
-) {
-  require first.is_fair(word_count, words, is_forgiving),
-    second.is_fair(word_count, words, is_forgiving)
+proof fn ranks_fairly(first: Scored, second: Scored, word_count: Size, words: [[u8]], kind: Kind) {
+  require first.is_fair(word_count, words, kind), second.is_fair(word_count, words, kind)
   require first.rank(word_count) <= second.rank(word_count)
   require first.hit.window.place != second.hit.window.place
-  claim first.hit.outranks(second.hit, words, is_forgiving)
+  claim first.hit.outranks(second.hit, words, kind)
 }
 
 // This part of the window is now `text`, and every other text is as it was.
@@ -89,39 +63,33 @@ proof fn index_has_fragments(finder: Finder, words: [Text]) {
     if slot is some(window) {
       prove every word in words {
         every bucket: Bucket {
-          if count_in(word, bucket) > 0 { fragments_in(slot, bucket) > 0 }
+          if count_in(word, bucket) > 0 { window.fragments_in(bucket) > 0 }
         }
       } by {
-        if window.title.has(word) { fragments.has_fragments_of(window.title.bytes(), word) }
-        if window.body.has(word) { fragments.has_fragments_of(window.body.bytes(), word) }
+        if window.title.field.has(word) {
+          fragments.has_fragments_of(window.title.field.bytes(), word)
+        }
+
+        if window.body.field.has(word) {
+          fragments.has_fragments_of(window.body.field.bytes(), word)
+        }
       }
     }
   }
 }
 
-proof fn judges_by_typed_words(
-  window: Window,
-  sources: Sources?,
-  slot: Int,
-  query: Query,
-  words: [[u8]],
-) {
+proof fn judges_by_typed_words(window: Window, query: Query, words: [[u8]]) {
   require query.typed == words
   claim window.has_all(query.texts()) == window.has_all(words)
-  claim query.texts().count(word => window.title.has(word)) == window.words_in_title(words)
+  claim query.texts().count(word => window.title.field.has(word)) == window.words_in_title(words)
   claim (window.words_in_title(words) >= query.words.size)
-    == every word in words { window.title.has(word) }
-  claim chars_in(window.title.folded_bytes(), query.texts())
-    == chars_in(window.title.folded_bytes(), queries.without_repeats(words))
+    == every word in words { window.title.field.has(word) }
+  claim chars_in(window.title.field.folded_bytes(), query.texts())
+    == chars_in(window.title.field.folded_bytes(), queries.without_repeats(words))
   claim every hit: Hit {
-    if window.is_shown_by(hit, sources, slot, query.texts()) {
-      window.is_shown_by(hit, sources, slot, words)
-    }
+    if window.is_shown_by(hit, query.texts()) { window.is_shown_by(hit, words) }
   } by {
-    if sources is some(own) {
-      snippet.true_to_same_plain_words(hit.title, own.bytes(slot, :title), query.texts(), words)
-    } else {
-      snippet.true_to_same_words(hit.title, window.title.bytes(), query.texts(), words)
-    }
+    window.title.shows_same_words(hit.title, query.texts(), words)
+    window.body.shows_same_words(hit.excerpt, query.texts(), words)
   }
 }

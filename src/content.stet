@@ -1,0 +1,185 @@
+// A window's title or body, in either kind of finder. This is the only file that tells them apart.
+//
+// An ordinary finder searches a window's own text. A forgiving one searches its plain form, and
+// keeps the text beside that as its source, to lend out, to show and to tell which hits are exact.
+part proofs/content
+
+import unicode { folded }
+import ./buffer { Head }
+import ./changes { Change }
+import ./counts { Counts }
+import ./field as fields { Field, Span, Term, texts_of }
+import ./fragments { Bucket, count_in }
+import ./index { Index }
+import ./plain_form { plain }
+import ./proofs/folding { is_range, is_word }
+import ./query as queries
+import ./snippet as snippets { Snippet, lacks_words }
+import ./source as sources { Source }
+import ./splice
+
+pub type Kind = ordinary | forgiving
+
+// What a finder compares of a text.
+pub spec fn Kind.form_of(self, text: [u8]) -> [u8] {
+  if self is :forgiving { plain(text) } else { folded(text) }
+}
+
+pub spec fn Kind.forms_of(self, words: [[u8]]) -> [[u8]] {
+  if self is :forgiving { plain_form.plain_words(words) } else { words.map(word => folded(word)) }
+}
+
+// Returns the words to look for, in the order that they were typed.
+pub fn Kind.words_of(self, typed: Str) -> List<Text> {
+  claim result == @forms_of(unicode.words(typed)) and every word in result { is_word(word) }
+
+  if self is :forgiving { plain_form.words_of(typed) } else { queries.words_of(typed) }
+}
+
+// Returns the words that a hit's own text needs for it to be exact. An ordinary finder's hits are
+// all exact, so it has none to check.
+pub fn Kind.exact_words_of(self, typed: Str) -> List<Text> {
+  spec words = unicode.words(typed).map(word => folded(word))
+
+  claim every word in result { words.has(word) and is_word(word) }
+  claim self is :ordinary or every word in words { result.has(word) }
+
+  if self is :forgiving { Set.of(queries.words_of(typed)).keys() } else { [] }
+}
+
+// `field` is what's indexed and searched.
+pub type Content { pub readonly field: Field, source: Box<Source>? }
+  claim if @source is some(source) {
+    @field.bytes() == plain(source.bytes()) and source.field.original.key == @field.original.key
+  }
+
+pub spec fn Content.kind(self) -> Kind {
+  if @source is none { :ordinary } else { :forgiving }
+}
+
+// The window's own text.
+pub spec fn Content.bytes(self) -> [u8] {
+  if @source is some(source) { source.bytes() } else { @field.bytes() }
+}
+
+pub spec fn Content.key(self) -> Int { @field.original.key }
+
+// Adds the fragments of what's searched to `counts`.
+pub fn Content.new(kind: Kind, text: Str, key: Int, edit counts: Counts) -> Content {
+  claim result.kind() == kind and result.bytes() == text.bytes and result.key() == key
+  claim every bucket: Bucket {
+    counts.of(bucket) == (old counts).of(bucket) + count_in(result.field.bytes(), bucket)
+  }
+
+  if kind is :ordinary {
+    return Content { field: Field.counted(text, key, edit counts), source: none }
+  }
+
+  (source, form) = Source.new(text, key)
+  Content { field: Field.counted(form, key, edit counts), source: Box.of(source) }
+}
+
+// Builds the field again, to add its fragments to `counts`.
+pub fn Content.recount(edit self, edit counts: Counts) {
+  claim @is_like(old self) and @bytes() == (old self).bytes()
+  claim every bucket: Bucket {
+    counts.of(bucket) == (old counts).of(bucket) + count_in(@field.bytes(), bucket)
+  }
+
+  @field = Field.counted(@field.text(), @field.original.key, edit counts)
+}
+
+pub spec fn Content.is_like(self, other: Content) -> Bool {
+  @kind() == other.kind() and @key() == other.key()
+}
+
+// The field that has the window's own text.
+inline fn Content.own(self) -> read Field {
+  if @source is some(source) { source.field } else { @field }
+}
+
+pub inline fn Content.text(self) -> Str {
+  claim result.bytes == @bytes()
+
+  @own().text()
+}
+
+// Whether an ordinary finder would find the word here.
+pub inline fn Content.has_exactly(self, word: Term) -> Bool {
+  claim result == folded(@bytes()).contains(word.bytes())
+
+  @own().find(word) is not none
+}
+
+// All of a finder's texts share these. An edit in a forgiving finder changes a source and then a
+// plain form, so with one Head between them, each would keep throwing away the other's copy.
+pub type Heads { of_field: Head, of_source: Head }
+
+pub fn Heads.new() -> Heads { Heads { of_field: Head.new(), of_source: Head.new() } }
+
+pub spec fn Heads.are_true_to(self, content: Content) -> Bool {
+  @of_field.is_true_to(content.field.original)
+    and if content.source is some(source) { @of_source.is_true_to(source.field.original) }
+}
+
+pub spec fn Heads.are_below(self, limit: Int) -> Bool {
+  (if @of_field.key is some(key) { key < limit }) and if @of_source.key is some(key) { key < limit }
+}
+
+// Each head is as it was, or else is of the text with this key.
+pub spec fn Heads.changed_only(self, key: Int, before: Heads) -> Bool {
+  (@of_field.key == key or identical(@of_field, before.of_field))
+    and (@of_source.key == key or identical(@of_source, before.of_source))
+}
+
+// Empties any copy of a text, before that's dropped or replaced.
+pub fn Heads.release(edit self, content: Content) {
+  @of_field.release(content.field.original)
+  @of_source.release(content.field.original)
+}
+
+// Makes a change to the window's own text, and so to what's searched and to the slot's fragments.
+pub inline fn Content.apply(
+  edit self,
+  change: Change,
+  edit index: Index,
+  slot: Size,
+  edit heads: Heads,
+) {
+  proved require heads.are_true_to(self)
+  claim @is_like(old self) and @bytes() == changes.changed((old self).bytes(), [change])
+  claim heads.are_true_to(self) and heads.changed_only(@key(), old heads)
+  claim splice.keeps_counts(@field, index, slot, old @field, old index)
+
+  if edit @source is some(source) {
+    revision = source.revise(change, edit heads.of_source)
+    splice.revise(edit @field, edit index, edit heads.of_field, slot, revision)
+  } else {
+    splice.apply(edit @field, edit index, edit heads.of_field, slot, change)
+  }
+}
+
+// The snippet is copied from the window's own text, and highlights these words and nothing else.
+pub spec fn Content.is_shown_by(self, snippet: Snippet, words: [[u8]]) -> Bool {
+  if @source is none {
+    snippet.is_true_to(@bytes(), words)
+  } else {
+    snippet.is_true_to_plain(@bytes(), words)
+  }
+}
+
+pub fn Content.whole(self, words: [Term]) -> Snippet {
+  if @source is some(source) {
+    snippets.whole_source(source, @field, words)
+  } else {
+    snippets.whole(@field, words)
+  }
+}
+
+pub fn Content.around(self, focus: Span, words: [Term]) -> Snippet {
+  if @source is some(source) {
+    snippets.around_in_source(source, @field, focus, words)
+  } else {
+    snippets.around(@field, focus, words)
+  }
+}
