@@ -16,6 +16,7 @@ import ./proofs/folding { is_range, is_word }
 import ./query as queries
 import ./snippet as snippets { Snippet, lacks_words }
 import ./source as sources { Source }
+import ./spelling
 import ./splice
 
 pub type Kind = ordinary | forgiving
@@ -168,18 +169,61 @@ pub spec fn Content.is_shown_by(self, snippet: Snippet, words: [[u8]]) -> Bool {
   }
 }
 
+// Shows all of the text.
 pub fn Content.whole(self, words: [Term]) -> Snippet {
-  if @source is some(source) {
-    snippets.whole_source(source, @field, words)
-  } else {
-    snippets.whole(@field, words)
+  claim @is_shown_by(result, texts_of(words)) and result.text.bytes == @bytes()
+  claim if result.highlights.is_empty() {
+    every word in words { not @field.has(word.bytes()) }
   }
+
+  proof @keeps_ends()
+  @cut(0, @text().size, words)
 }
 
+// Shows `focus`, which is a range of the searched text, and the words on each side of it.
 pub fn Content.around(self, focus: Span, words: [Term]) -> Snippet {
-  if @source is some(source) {
-    snippets.around_in_source(source, @field, focus, words)
-  } else {
-    snippets.around(@field, focus, words)
+  spec searched = @field.folded_bytes()
+
+  claim @is_shown_by(result, texts_of(words))
+  claim if is_range(searched, focus.start, focus.end) and result.highlights.is_empty() {
+    lacks_words(searched, words, focus.start, focus.end)
   }
+
+  own = @own_span(focus)
+  shown = snippets.with_context(@text(), own)
+  proof {
+    @places_keep_order(shown.start, own.start)
+    @places_keep_order(own.end, shown.end)
+  }
+
+  @cut(shown.start, shown.end, words)
+}
+
+// Converts a range of the searched text to the one of the window's own text that gave it.
+inline fn Content.own_span(self, span: Span) -> Span {
+  claim if span.start < span.end and is_range(@field.folded_bytes(), span.start, span.end) {
+    is_range(@bytes(), result.start, result.end)
+      and @searched_place(result.start) <= span.start
+      and span.end <= @searched_place(result.end)
+  }
+
+  if @source is some(source) { return source.span_of(span) }
+  Span { start: @field.to_original(span.start), end: @field.to_original(span.end) }
+}
+
+fn Content.cut(self, start: Int, end: Int, words: [Term]) -> Snippet {
+  claim @is_shown_by(result, texts_of(words))
+  claim is_range(@bytes(), start, end) and result.text.bytes == @bytes()[start..end]
+  claim if result.highlights.is_empty() {
+    lacks_words(@field.folded_bytes(), words, @searched_place(start), @searched_place(end))
+  }
+
+  var snippet = snippets.cut(@text(), start, end)
+  if @source is some(source) {
+    snippets.highlight_plain(edit snippet, source, @field, words)
+  } else {
+    snippets.highlight(edit snippet, @field, words)
+  }
+
+  snippet
 }

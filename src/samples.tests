@@ -1,7 +1,14 @@
 import random
+import ./content { Content, Kind }
+import ./counts { Counts }
 import ./field { Field }
 
 pub fn field_of(text: Str) -> Field { Field.new(text, 0) }
+
+pub fn content_of(kind: Kind, text: Str) -> Content {
+  var counts = Counts.new(0)
+  Content.new(kind, text, 0, edit counts)
+}
 
 // Runs of these put hyphens beside each other, beside whitespace of about 60 bytes, and beside
 // characters that vanish, grow or shrink in a plain form.

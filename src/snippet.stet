@@ -21,10 +21,10 @@ const ellipsis = "…"
 // goes on after it. The highlights are ranges of `text`, in order, and no two of them touch.
 pub data Snippet { text: Text, start: Int, has_more: Bool, highlights: List<Span> }
 
-// The snippet is copied from `source`, and highlights these folded words and nothing else.
-pub spec fn Snippet.is_true_to(self, source: [u8], words: [[u8]]) -> Bool {
-  appears_at(source, @text, @start)
-    and @has_more == (@start + @text.size < source.size)
+// The snippet is copied from `whole`, and highlights these folded words and nothing else.
+pub spec fn Snippet.is_true_to(self, whole: [u8], words: [[u8]]) -> Bool {
+  appears_at(whole, @text, @start)
+    and @has_more == (@start + @text.size < whole.size)
     and are_apart(@highlights)
     and (every span in @highlights { is_made_of_words(span, @text, words) })
     and every end in 0..@text.size + 1 {
@@ -102,16 +102,6 @@ spec fn overlaps(spans: [Span], start: Int, end: Int) -> Bool {
   any span in spans { span.start < end and start < span.end }
 }
 
-pub fn whole(field: Field, words: [Term]) -> Snippet {
-  claim result.is_true_to(field.bytes(), texts_of(words)) and result.text.bytes == field.bytes()
-  claim if result.highlights.is_empty() {
-    every word in words { not field.has(word.bytes()) }
-  }
-
-  proof folding.no_drift_at_start(field.bytes())
-  cut(field, 0, field.text().size, words)
-}
-
 // Returns the focus for a text with no match, which is just after any blank space at its start.
 pub fn opening(field: Field) -> Span {
   (blank, _) = unicode.split_prefix_where(field.text(), shows_as_space)
@@ -119,24 +109,15 @@ pub fn opening(field: Field) -> Span {
   Span { start, end: start }
 }
 
-// Shows `focus`, which is a range of the searched text, and the words on each side of it. Where
-// there are few spaces to cut at, as in Chinese or a URL, it cuts between any two characters.
-pub fn around(field: Field, focus: Span, words: [Term]) -> Snippet {
-  claim result.is_true_to(field.bytes(), texts_of(words))
-  claim if is_range(field.folded_bytes(), focus.start, focus.end) and result.highlights.is_empty() {
-    lacks_words(field.folded_bytes(), words, focus.start, focus.end)
-  }
+// Widens a range of a text by the words on each side of it. Where there are few spaces to cut at,
+// as in Chinese or a URL, it cuts between any two characters.
+pub inline fn with_context(whole: Str, span: Span) -> Span {
+  claim holds(result, span)
 
-  start = field.to_original(focus.start)
-  end = field.to_original(focus.end)
-  from = start - lead_size(field.text()[..start])
-  to = end + trail_size(field.text()[end..])
-  proof if is_range(field.bytes(), from, to) {
-    folding.places_keep_order(field.bytes(), start, from)
-    folding.places_keep_order(field.bytes(), to, end)
+  Span {
+    start: span.start - lead_size(whole[..span.start]),
+    end: span.end + trail_size(whole[span.end..]),
   }
-
-  cut(field, from, to, words)
 }
 
 fn lead_size(before: Str) -> Int {
@@ -154,18 +135,42 @@ fn trail_size(after: Str) -> Int {
   if kept >= min_context_size { kept } else { context.size }
 }
 
-fn cut(field: Field, start: Int, end: Int, words: [Term]) -> Snippet {
-  spec source = field.bytes()
+// Returns the bytes start..end of a text, with nothing highlighted yet. This and the functions that
+// highlight aren't methods, since a Snippet's methods are open to the package's users.
+pub inline fn cut(whole: Str, start: Int, end: Int) -> Snippet {
+  claim is_cut_from(result, whole) and result.start == start and end_of(result) == end
 
-  claim result.is_true_to(source, texts_of(words))
-  claim is_range(source, start, end) and result.start == start and result.text.size == end - start
-  claim if result.highlights.is_empty() {
-    lacks_words(field.folded_bytes(), words, folded_place(source, start), folded_place(source, end))
+  Snippet { text: whole[start..end], start, has_more: end < whole.size, highlights: [] }
+}
+
+pub spec fn is_cut_from(snippet: Snippet, whole: [u8]) -> Bool {
+  is_range(whole, snippet.start, end_of(snippet))
+    and snippet.text.bytes == whole[snippet.start..end_of(snippet)]
+    and snippet.has_more == (end_of(snippet) < whole.size)
+}
+
+pub spec fn end_of(snippet: Snippet) -> Int { snippet.start + snippet.text.size }
+
+// Highlights the words in a snippet of the field's text.
+pub fn highlight(edit snippet: Snippet, field: Field, words: [Term]) {
+  spec whole = field.bytes()
+
+  proved require is_cut_from(snippet, whole)
+  claim snippet.is_true_to(whole, texts_of(words))
+    and snippet.start == old snippet.start
+    and snippet.text == old snippet.text
+  claim if snippet.highlights.is_empty() {
+    lacks_words(
+      field.folded_bytes(),
+      words,
+      folded_place(whole, snippet.start),
+      folded_place(whole, end_of(snippet)),
+    )
   }
 
-  text = field.text()[start..end]
+  (start, end) = (snippet.start, snippet.start + snippet.text.size)
   (from, to) = (field.to_searched(start), field.to_searched(end))
-  proof folding.folds_part(source, start, end)
+  proof folding.folds_part(whole, start, end)
   var highlights = occurrences(field, from, to, words)
   spec matches = highlights
   if highlights.size > 1 { merge(edit highlights) }
@@ -178,55 +183,34 @@ fn cut(field: Field, start: Int, end: Int, words: [Term]) -> Snippet {
     span.end = field.to_original(span.end) - start
   }
 
-  prove are_origins(highlights, merged, source, start)
-  proof highlights_are_true(highlights, merged, matches, source, words, start, end)
-  Snippet { text, start, has_more: end < field.text().size, highlights }
+  prove are_origins(highlights, merged, whole, start)
+  proof highlights_are_true(highlights, merged, matches, whole, words, start, end)
+  snippet.highlights = highlights
 }
 
-// Does what `whole` does for a source, whose plain form is `field`.
-pub fn whole_source(source: Source, field: Field, words: [Term]) -> Snippet {
-  proved require field.folded_bytes() == plain(source.bytes())
-  claim result.is_true_to_plain(source.bytes(), texts_of(words))
-    and result.text.bytes == source.bytes()
-  claim if result.highlights.is_empty() {
-    every word in words { not field.has(word.bytes()) }
+// Highlights the words in a snippet of a source, by finding them in `field`, which is its plain
+// form.
+pub fn highlight_plain(edit snippet: Snippet, source: Source, field: Field, words: [Term]) {
+  spec whole = source.bytes()
+
+  proved require is_cut_from(snippet, whole) and field.folded_bytes() == plain(whole)
+  claim snippet.is_true_to_plain(whole, texts_of(words))
+    and snippet.start == old snippet.start
+    and snippet.text == old snippet.text
+  claim if snippet.highlights.is_empty() {
+    lacks_words(
+      plain(whole),
+      words,
+      plain_place(whole, snippet.start),
+      plain_place(whole, end_of(snippet)),
+    )
   }
 
-  proof spelling.respells_ends(source.bytes())
-  cut_source(source, field, 0, source.text().size, words)
-}
-
-// Does what `around` does for a source, whose plain form is `field`.
-pub fn around_in_source(source: Source, field: Field, focus: Span, words: [Term]) -> Snippet {
-  proved require field.folded_bytes() == plain(source.bytes())
-  claim result.is_true_to_plain(source.bytes(), texts_of(words))
-  claim if is_range(field.folded_bytes(), focus.start, focus.end) and result.highlights.is_empty() {
-    lacks_words(field.folded_bytes(), words, focus.start, focus.end)
-  }
-
-  text = source.text()
-  own = source.map.source_of(text, focus)
-  end = if own.start < own.end { spelling.accents_end(text, own.end) } else { own.end }
-  from = own.start - lead_size(text[..own.start])
-  to = end + trail_size(text[end..])
-  cut_source(source, field, from, to, words)
-}
-
-fn cut_source(source: Source, field: Field, start: Int, end: Int, words: [Term]) -> Snippet {
-  spec all = source.bytes()
-
-  proved require field.folded_bytes() == plain(all)
-  claim result.is_true_to_plain(all, texts_of(words))
-  claim is_range(all, start, end) and result.start == start and result.text.size == end - start
-  claim if result.highlights.is_empty() {
-    lacks_words(plain(all), words, plain_place(all, start), plain_place(all, end))
-  }
-
-  text = source.text()[start..end]
+  (start, end) = (snippet.start, snippet.start + snippet.text.size)
   trace = source.map.trace(source.text(), start, end)
   proof {
-    plain_form.places_keep_order(all, trace.start(), start)
-    plain_form.places_keep_order(all, end, trace.end())
+    plain_form.places_keep_order(whole, trace.start(), start)
+    plain_form.places_keep_order(whole, end, trace.end())
   }
 
   // Matches that touch in the plain form may not in the text, so they're merged last.
@@ -235,13 +219,12 @@ fn cut_source(source: Source, field: Field, start: Int, end: Int, words: [Term])
   for edit span in highlights { span = trace.source_of(span) }
 
   spec owns = highlights
-  proof sources_are_inside(owns, matches, all, words, start, end)
-  move_into(edit highlights, text, start)
+  proof sources_are_inside(owns, matches, whole, words, start, end)
+  move_into(edit highlights, snippet.text, start)
   spec parts = highlights
   if highlights.size > 1 { merge(edit highlights) }
-  snippet = Snippet { text, start, has_more: end < source.text().size, highlights }
-  proof sources_are_shown(snippet, parts, owns, matches, all, words)
-  snippet
+  snippet.highlights = highlights
+  proof sources_are_shown(snippet, parts, owns, matches, whole, words)
 }
 
 // Makes each span one of `text`, which is at `start`, and takes in the accents after it.

@@ -1,9 +1,10 @@
-import ./samples { field_of }
+import ./content { Kind }
+import ./samples { content_of }
 
-fn shown(text: Str, word: Str) -> Text {
-  field = field_of(text)
-  span = field.find(Term.new(word)) else panic("the text has the word")
-  around(field, span, [Term.new(word)]).marked()
+fn shown(text: Str, word: Str, kind: Kind = :ordinary) -> Text {
+  content = content_of(kind, text)
+  span = content.field.find(Term.new(word)) else panic("the text has the word")
+  content.around(span, [Term.new(word)]).marked()
 }
 
 test "a long text is cut between words" {
@@ -23,18 +24,17 @@ test "highlights stay in place when folding changes the size" {
 
 test "highlights that overlap or touch are joined" {
   words = ["s", "heron", "er"].map(word => Term.new(word))
-  expect whole(field_of("Herons, her"), words).marked("<", ">") == "<Herons>, h<er>"
+  expect content_of(:ordinary, "Herons, her").whole(words).marked("<", ">") == "<Herons>, h<er>"
 }
 
-expect whole(field_of("aaa"), [Term.new("aa")]).marked() == "[aa]a"
+expect content_of(:ordinary, "aaa").whole([Term.new("aa")]).marked() == "[aa]a"
 
 test "a marked snippet is one line, with no control characters" {
   expect shown("\ta\r\n  heron\u{1b}c\n", "heron") == "a [heron] c"
 }
 
 fn marked_source(text: Str, words: [Text]) -> Text {
-  (source, plain) = Source.new(text, 0)
-  whole_source(source, field_of(plain), words.map(word => Term.new(word))).marked()
+  content_of(:forgiving, text).whole(words.map(word => Term.new(word))).marked()
 }
 
 // A highlight has whole characters, and those that share one are joined.
@@ -48,15 +48,8 @@ expect marked_source("\u{301}e\u{301}\u{323}te", ["e", "t"]) == "\u{301}[e\u{301
 expect marked_source("e-\u{301}", ["e"]) == "[e]-\u{301}"
 expect marked_source("α\u{345}ς", ["α"]) == "[α\u{345}]ς"
 
-fn shown_in_source(text: Str, word: Str) -> Text {
-  (source, plain) = Source.new(text, 0)
-  field = field_of(plain)
-  span = field.find(Term.new(word)) else panic("the text has the word")
-  around_in_source(source, field, span, [Term.new(word)]).marked()
-}
-
 test "a passage is shown whole, and its context is measured in the text's own bytes" {
   word = "he{"\u{301}".repeat(300)}ron{"\u{301}".repeat(300)}"
-  expect shown_in_source("{"ﬁ".repeat(200)}{word}{"é".repeat(200)}", "heron")
+  expect shown("{"ﬁ".repeat(200)}{word}{"é".repeat(200)}", "heron", :forgiving)
     == "…{"ﬁ".repeat(13)}[{word}]{"é".repeat(20)}…"
 }

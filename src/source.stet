@@ -1,9 +1,10 @@
 // A forgiving finder searches plain forms. A source is the title or body that one was made from.
 import ./buffer { Head }
 import ./changes { Change }
-import ./field { Field }
+import ./field { Field, Span }
 import ./plain_form { plain }
 import ./source_map { Revision, SourceMap }
+import ./spelling
 
 // The text is a Field, since it's searched too, to tell whether a hit is exact.
 pub type Source { pub readonly field: Field, pub readonly map: SourceMap }
@@ -35,4 +36,11 @@ pub fn Source.revise(edit self, change: Change, edit head: Head) -> Revision {
   Change { start, removed, added } = change
   @field.replace_range(start, start + removed, added, edit head)
   @map.update(@field.text(), start, start + removed, start + added.size)
+}
+
+// Returns the characters that gave a span of the plain form, and the accents after them.
+pub fn Source.span_of(self, span: Span) -> Span {
+  own = @map.source_of(@text(), span)
+  if own.start >= own.end { return own }
+  Span { start: own.start, end: spelling.accents_end(@text(), own.end) }
 }

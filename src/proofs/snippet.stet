@@ -99,20 +99,21 @@ proof fn merged_are_ranges(
   }
 }
 
-// The highlights are where the spans of the folded text were in the source, counted from `start`.
-spec fn are_origins(highlights: [Span], spans: [Span], source: [u8], start: Int) -> Bool {
+// The highlights are where the spans of the folded text were in the whole text, counted from
+// `start`.
+spec fn are_origins(highlights: [Span], spans: [Span], whole: [u8], start: Int) -> Bool {
   highlights.size == spans.size and every number, span in spans {
-    highlights[number].start == origin(source, span.start) - start
-      and highlights[number].end == origin(source, span.end) - start
+    highlights[number].start == origin(whole, span.start) - start
+      and highlights[number].end == origin(whole, span.end) - start
   }
 }
 
-proof fn origins_keep_order(source: [u8], first: Int, second: Int) {
-  require is_utf8(source), folded(source).is_boundary(first), folded(source).is_boundary(second)
-  claim (first < second) == (origin(source, first) < origin(source, second))
-  claim (first == second) == (origin(source, first) == origin(source, second))
+proof fn origins_keep_order(whole: [u8], first: Int, second: Int) {
+  require is_utf8(whole), folded(whole).is_boundary(first), folded(whole).is_boundary(second)
+  claim (first < second) == (origin(whole, first) < origin(whole, second))
+  claim (first == second) == (origin(whole, first) == origin(whole, second))
 
-  folding.places_keep_order(source, origin(source, first), origin(source, second))
+  folding.places_keep_order(whole, origin(whole, first), origin(whole, second))
 }
 
 // A match that has the folding of the byte `at` spells a word that has that byte.
@@ -120,86 +121,74 @@ proof fn match_spells_word(
   highlight: Span,
   span: Span,
   part: Span,
-  source: [u8],
+  whole: [u8],
   words: [Term],
   start: Int,
   end: Int,
   at: Int,
 ) {
-  require is_utf8(source), is_range(source, start, end), start <= at < end
-  require is_range(folded(source), span.start, span.end), holds(span, part)
-  require highlight.start == origin(source, span.start) - start
-  require highlight.end == origin(source, span.end) - start
-  require is_match(
-    part,
-    folded(source),
-    words,
-    folded_place(source, start),
-    folded_place(source, end),
-  )
-  require part.start <= folded_place(source, folding.char_start(source, at)) < part.end
+  require is_utf8(whole), is_range(whole, start, end), start <= at < end
+  require is_range(folded(whole), span.start, span.end), holds(span, part)
+  require highlight.start == origin(whole, span.start) - start
+  require highlight.end == origin(whole, span.end) - start
+  require is_match(part, folded(whole), words, folded_place(whole, start), folded_place(whole, end))
+  require part.start <= folded_place(whole, folding.char_start(whole, at)) < part.end
 
-  spec first = origin(source, part.start) - start
-  spec last = origin(source, part.end) - start
+  spec first = origin(whole, part.start) - start
+  spec last = origin(whole, part.end) - start
 
   claim highlight.start <= first <= at - start < last <= highlight.end
-  claim spells_word(source[start..end], first, last, texts_of(words))
+  claim spells_word(whole[start..end], first, last, texts_of(words))
 
-  match_is_range(
-    part,
-    folded(source),
-    words,
-    folded_place(source, start),
-    folded_place(source, end),
-  )
-  origins_keep_order(source, part.start, span.start)
-  origins_keep_order(source, span.end, part.end)
-  character = folding.char_start(source, at)
-  folding.places_keep_order(source, character, start + first)
-  folding.places_keep_order(source, character, start + last)
-  folding.places_keep_order(source, start + first, start)
-  folding.places_keep_order(source, end, start + last)
-  folding.decodes(source, character)
-  folding.folds_part(source, start + first, start + last)
+  match_is_range(part, folded(whole), words, folded_place(whole, start), folded_place(whole, end))
+  origins_keep_order(whole, part.start, span.start)
+  origins_keep_order(whole, span.end, part.end)
+  character = folding.char_start(whole, at)
+  folding.places_keep_order(whole, character, start + first)
+  folding.places_keep_order(whole, character, start + last)
+  folding.places_keep_order(whole, start + first, start)
+  folding.places_keep_order(whole, end, start + last)
+  folding.decodes(whole, character)
+  folding.folds_part(whole, start + first, start + last)
 }
 
 proof fn highlight_is_made_of_words(
   highlight: Span,
   span: Span,
   matches: [Span],
-  source: [u8],
+  whole: [u8],
   words: [Term],
   start: Int,
   end: Int,
 ) {
-  spec from = folded_place(source, start)
-  spec to = folded_place(source, end)
+  spec from = folded_place(whole, start)
+  spec to = folded_place(whole, end)
 
-  require is_utf8(source), is_range(source, start, end), is_made_of(span, matches)
-  require is_range(folded(source), span.start, span.end) and from <= span.start and span.end <= to
-  require are_occurrences(matches, folded(source), words, from, to)
-  require highlight.start == origin(source, span.start) - start
-  require highlight.end == origin(source, span.end) - start
+  require is_utf8(whole), is_range(whole, start, end), is_made_of(span, matches)
+  require is_range(folded(whole), span.start, span.end) and from <= span.start and span.end <= to
+  require are_occurrences(matches, folded(whole), words, from, to)
+  require highlight.start == origin(whole, span.start) - start
+  require highlight.end == origin(whole, span.end) - start
 
-  claim is_made_of_words(highlight, source[start..end], texts_of(words))
+  claim is_made_of_words(highlight, whole[start..end], texts_of(words))
 
-  folding.places_keep_order(source, start + highlight.start, start)
-  folding.places_keep_order(source, end, start + highlight.end)
+  folding.places_keep_order(whole, start + highlight.start, start)
+  folding.places_keep_order(whole, end, start + highlight.end)
   prove every at in highlight.start..highlight.end {
     any first in highlight.start..at + 1 {
       any last in at + 1..highlight.end + 1 {
-        spells_word(source[start..end], first, last, texts_of(words))
+        spells_word(whole[start..end], first, last, texts_of(words))
       }
     }
   } by {
-    character = folding.char_start(source, start + at)
-    folding.places_keep_order(source, character, start + highlight.start)
-    folding.places_keep_order(source, character, start + highlight.end)
-    place = folded_place(source, character)
+    character = folding.char_start(whole, start + at)
+    folding.places_keep_order(whole, character, start + highlight.start)
+    folding.places_keep_order(whole, character, start + highlight.end)
+    place = folded_place(whole, character)
     prove has_part_at(span, matches, place)
     if matches.first_where(part => holds(span, part) and part.start <= place < part.end)
         is some(part) {
-      match_spells_word(highlight, span, part, source, words, start, end, start + at)
+      match_spells_word(highlight, span, part, whole, words, start, end, start + at)
     }
   }
 }
@@ -208,35 +197,35 @@ proof fn word_is_highlighted(
   highlights: [Span],
   spans: [Span],
   matches: [Span],
-  source: [u8],
+  whole: [u8],
   words: [Term],
   start: Int,
   end: Int,
   first: Int,
   last: Int,
 ) {
-  require is_utf8(source), is_range(source, start, end), first < last
-  require spells_word(source[start..end], first, last, texts_of(words))
+  require is_utf8(whole), is_range(whole, start, end), first < last
+  require spells_word(whole[start..end], first, last, texts_of(words))
   require are_occurrences(
     matches,
-    folded(source),
+    folded(whole),
     words,
-    folded_place(source, start),
-    folded_place(source, end),
+    folded_place(whole, start),
+    folded_place(whole, end),
   )
-  require is_merged(spans, matches), are_origins(highlights, spans, source, start)
-  require every span in spans { is_range(folded(source), span.start, span.end) }
+  require is_merged(spans, matches), are_origins(highlights, spans, whole, start)
+  require every span in spans { is_range(folded(whole), span.start, span.end) }
   claim overlaps(highlights, first, last)
 
-  folding.folds_part(source, start + first, start + last)
-  folding.places_keep_order(source, start + first, start)
-  folding.places_keep_order(source, end, start + last)
-  folding.places_keep_order(source, start + first, start + last)
-  (from, to) = (folded_place(source, start + first), folded_place(source, start + last))
-  prove appears_at(folded(source), folded(source)[from..to], from)
+  folding.folds_part(whole, start + first, start + last)
+  folding.places_keep_order(whole, start + first, start)
+  folding.places_keep_order(whole, end, start + last)
+  folding.places_keep_order(whole, start + first, start + last)
+  (from, to) = (folded_place(whole, start + first), folded_place(whole, start + last))
+  prove appears_at(folded(whole), folded(whole)[from..to], from)
   if spans.find_where(span => span.start < to and from < span.end) is some(number) {
-    folding.places_keep_order(source, origin(source, spans[number].start), start + last)
-    folding.places_keep_order(source, start + first, origin(source, spans[number].end))
+    folding.places_keep_order(whole, origin(whole, spans[number].start), start + last)
+    folding.places_keep_order(whole, start + first, origin(whole, spans[number].end))
   }
 }
 
@@ -244,52 +233,52 @@ proof fn highlights_are_true(
   highlights: [Span],
   spans: [Span],
   matches: [Span],
-  source: [u8],
+  whole: [u8],
   words: [Term],
   start: Int,
   end: Int,
 ) {
-  spec from = folded_place(source, start)
-  spec to = folded_place(source, end)
+  spec from = folded_place(whole, start)
+  spec to = folded_place(whole, end)
 
-  require is_utf8(source), is_range(source, start, end)
-  require are_occurrences(matches, folded(source), words, from, to)
-  require is_merged(spans, matches), are_origins(highlights, spans, source, start)
+  require is_utf8(whole), is_range(whole, start, end)
+  require are_occurrences(matches, folded(whole), words, from, to)
+  require is_merged(spans, matches), are_origins(highlights, spans, whole, start)
   require every span in spans {
-    is_range(folded(source), span.start, span.end) and from <= span.start and span.end <= to
+    is_range(folded(whole), span.start, span.end) and from <= span.start and span.end <= to
   }
 
   claim are_apart(highlights) by {
     prove every later, span in spans { highlights[later].start < highlights[later].end } by {
-      origins_keep_order(source, span.start, span.end)
+      origins_keep_order(whole, span.start, span.end)
     }
 
     prove every later in 0..spans.size {
       every earlier in 0..later { highlights[earlier].end < highlights[later].start }
     } by {
-      origins_keep_order(source, spans[earlier].end, spans[later].start)
+      origins_keep_order(whole, spans[earlier].end, spans[later].start)
     }
   }
 
   claim every number, highlight in highlights {
-    is_made_of_words(highlight, source[start..end], texts_of(words))
+    is_made_of_words(highlight, whole[start..end], texts_of(words))
   } by {
-    highlight_is_made_of_words(highlight, spans[number], matches, source, words, start, end)
+    highlight_is_made_of_words(highlight, spans[number], matches, whole, words, start, end)
   }
 
   claim every last in 0..end - start + 1 {
     every first in 0..last {
-      if spells_word(source[start..end], first, last, texts_of(words)) {
+      if spells_word(whole[start..end], first, last, texts_of(words)) {
         overlaps(highlights, first, last)
       }
     }
   } by {
-    word_is_highlighted(highlights, spans, matches, source, words, start, end, first, last)
+    word_is_highlighted(highlights, spans, matches, whole, words, start, end, first, last)
   }
 }
 
-pub proof fn true_to_same_words(snippet: Snippet, source: [u8], words: [[u8]], others: [[u8]]) {
-  require snippet.is_true_to(source, words)
+pub proof fn true_to_same_words(snippet: Snippet, whole: [u8], words: [[u8]], others: [[u8]]) {
+  require snippet.is_true_to(whole, words)
   require (every word in words { others.has(word) }), every word in others { words.has(word) }
-  claim snippet.is_true_to(source, others)
+  claim snippet.is_true_to(whole, others)
 }
