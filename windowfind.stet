@@ -15,6 +15,7 @@ import ./src/counts { Counts }
 import ./src/field as fields { Field, Term, texts_of }
 import ./src/fragments { Bucket, count_in }
 import ./src/index { Index }
+import ./src/text_key { Part, TextKey }
 import ./src/proofs/folding
 import ./src/query as queries { Query }
 import ./src/snippet
@@ -74,8 +75,6 @@ BadRange is Shown {
   }
 }
 
-type Part = body | title
-
 type Window { serial: Int, place: Int, title: Content, body: Content }
   claim @place <= @serial
 
@@ -92,7 +91,7 @@ pub type Finder { kind: Kind, windows: List<Window?>, index: Index, heads: Heads
   claim every later, slot in @windows {
     every earlier in @windows[..later] { slot is none or earlier?.place != slot?.place }
   }
-  claim @heads.are_below(2 * @next_serial)
+  claim @heads.are_before(@next_serial)
   // The counts are just those of each window's present text, and a vacant slot has none.
   claim @index.slot_count() == @windows.size and every number, slot in @windows {
     every bucket: Bucket {
@@ -217,10 +216,12 @@ fn Window.new(kind: Kind, id: WindowId, title: Str, body: Str, edit counts: Coun
   Window {
     serial: id.serial,
     place: id.place,
-    body: Content.new(kind, body, 2 * id.serial, edit counts),
-    title: Content.new(kind, title, 2 * id.serial + 1, edit counts),
+    body: Content.new(kind, body, id.key(:body), edit counts),
+    title: Content.new(kind, title, id.key(:title), edit counts),
   }
 }
+
+fn WindowId.key(self, part: Part) -> TextKey { TextKey { serial: @serial, part } }
 
 fn Window.id(self, slot: Size) -> WindowId { WindowId { slot, serial: @serial, place: @place } }
 
@@ -293,7 +294,7 @@ fn Finder.renew_body(edit self, id: WindowId, body: Str) {
   edit window = window_of(edit @windows, id) else panic("the window is open")
   window.leave(edit @heads)
   var counts = @index.new_counts()
-  window.body = Content.new(@kind, body, 2 * id.serial, edit counts)
+  window.body = Content.new(@kind, body, id.key(:body), edit counts)
   window.title.recount(edit counts)
   @index.refill(id.slot, counts)
 }

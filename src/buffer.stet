@@ -1,5 +1,6 @@
 // A text that's quick to edit near either end. `Finder.body` lends it out as one Str, so it can't
 // have a gap at the cursor. It has a margin in front instead, and an edit moves the shorter side.
+import ./text_key { TextKey }
 import ./needle { padding }
 
 // Below this size, moving the end of a text costs too little to avoid.
@@ -9,7 +10,7 @@ pub const blanks = " ".repeat(padding)
 
 // `stored` is a margin of spaces, the text and then `padding` more spaces. `key` tells this buffer
 // from every other that shares a Head with it.
-pub type Buffer { stored: Text, margin: Size, pub readonly key: Int }
+pub type Buffer { stored: Text, margin: Size, pub readonly key: TextKey }
   claim @margin + padding <= @stored.size
   claim every at in 0..@margin { @stored[at] == ' ' }
   claim every at in @stored.size - padding..@stored.size { @stored[at] == ' ' }
@@ -17,7 +18,7 @@ pub type Buffer { stored: Text, margin: Size, pub readonly key: Int }
 // A copy of the start of the buffer whose front was moved last. A Text can only move its own end,
 // so the front is moved by writing this over it. While a user types, the copy needs only one more
 // character for each key.
-pub type Head { pub readonly key: Int? = none, text: Text = "" }
+pub type Head { pub readonly key: TextKey? = none, text: Text = "" }
 
 // If the copy is of this buffer, it's up to date.
 pub spec fn Head.is_true_to(self, buffer: Buffer) -> Bool {
@@ -41,7 +42,7 @@ pub fn Head.release(edit self, buffer: Buffer) {
   if @key == buffer.key { self = Head { key: buffer.key } }
 }
 
-pub fn Buffer.new(text: Str, key: Int) -> Buffer {
+pub fn Buffer.new(text: Str, key: TextKey) -> Buffer {
   claim result.bytes() == text.bytes and result.key == key
 
   var stored = ""

@@ -1,6 +1,6 @@
 import random
 import sim
-import ./samples { field_of }
+import ./samples { body_key, field_of }
 
 fn any_boundary(edit rng: random.Rng, text: Str, near: Int) -> Int {
   text.first_bytes(max(near + rng.between(-6, 6), 0)).size
@@ -9,7 +9,9 @@ fn any_boundary(edit rng: random.Rng, text: Str, near: Int) -> Int {
 test "two buffers that share a head agree with simple texts" (seed: u64) {
   var rng = random.new(seed), head = Head.new()
   var texts: List<Text> = ["aé日🦉".repeat(900), "🦉b日".repeat(900)]
-  var buffers = List.filled_by(2, key => Buffer.new(texts[key], key)), cursor = 0, chosen = 0
+  var buffers = List.filled_by(2, serial => Buffer.new(texts[serial], body_key(serial)))
+  var cursor = 0
+  var chosen = 0
   for _ in 0..60 {
     if rng.chance(0.2) {
       (chosen, cursor) = (rng.below(2), [0, 40, 1500, 7000][rng.below(4)])
@@ -25,7 +27,7 @@ test "two buffers that share a head agree with simple texts" (seed: u64) {
 }
 
 test "a terminal that scrolls keeps neither its old lines nor their room" {
-  var buffer = Buffer.new("old line\n".repeat(1000), 0), head = Head.new()
+  var buffer = Buffer.new("old line\n".repeat(1000), body_key(0)), head = Head.new()
   for _ in 0..1000 {
     buffer.replace_range(9000, 9000, "new line\n", edit head)
     buffer.replace_range(0, 9, "", edit head)
@@ -40,7 +42,7 @@ test "the head keeps no room for a text that it has left, or that has shrunk" {
   long.replace_range(30_000, 30_000, "x", edit head)
   expect head.text.size > 30_000
 
-  var short = Buffer.new("new line\n".repeat(1000), 1)
+  var short = Buffer.new("new line\n".repeat(1000), body_key(1))
   if each(true, false) {
     short.replace_range(0, 0, "x", edit head)
   } else {

@@ -11,6 +11,7 @@ import ./counts { Counts }
 import ./field as fields { Field, Span, Term, texts_of }
 import ./fragments { Bucket, count_in }
 import ./index { Index }
+import ./text_key { TextKey }
 import ./plain_form { plain }
 import ./proofs/folding { is_range, is_word }
 import ./query as queries
@@ -63,10 +64,10 @@ pub spec fn Content.bytes(self) -> [u8] {
   if @source is some(source) { source.bytes() } else { @field.bytes() }
 }
 
-pub spec fn Content.key(self) -> Int { @field.original.key }
+pub spec fn Content.key(self) -> TextKey { @field.original.key }
 
 // Adds the fragments of what's searched to `counts`.
-pub fn Content.new(kind: Kind, text: Str, key: Int, edit counts: Counts) -> Content {
+pub fn Content.new(kind: Kind, text: Str, key: TextKey, edit counts: Counts) -> Content {
   claim result.kind() == kind and result.bytes() == text.bytes and result.key() == key
   claim every bucket: Bucket {
     counts.of(bucket) == (old counts).of(bucket) + count_in(result.field.bytes(), bucket)
@@ -123,12 +124,14 @@ pub spec fn Heads.are_true_to(self, content: Content) -> Bool {
     and if content.source is some(source) { @of_source.is_true_to(source.field.original) }
 }
 
-pub spec fn Heads.are_below(self, limit: Int) -> Bool {
-  (if @of_field.key is some(key) { key < limit }) and if @of_source.key is some(key) { key < limit }
+// Neither is of a window that has yet to be opened.
+pub spec fn Heads.are_before(self, next_serial: Int) -> Bool {
+  (if @of_field.key is some(key) { key.serial < next_serial })
+    and if @of_source.key is some(key) { key.serial < next_serial }
 }
 
 // Each head is as it was, or else is of the text with this key.
-pub spec fn Heads.changed_only(self, key: Int, before: Heads) -> Bool {
+pub spec fn Heads.changed_only(self, key: TextKey, before: Heads) -> Bool {
   (@of_field.key == key or identical(@of_field, before.of_field))
     and (@of_source.key == key or identical(@of_source, before.of_source))
 }

@@ -8,6 +8,7 @@ import ./counts { Counts }
 import ./chars
 import ./proofs/folding { drift, is_aligned, is_range, resizes_at }
 import ./fragments { Bucket, count_in }
+import ./text_key { TextKey }
 import ./landmarks { Landmark, Landmarks, Offset, is_moved }
 import ./proofs/marks
 import ./needle { Needle, is_first_match, lacks, padding }
@@ -58,7 +59,7 @@ pub spec fn Term.bytes(self) -> [u8] { @needle.text.bytes }
 pub spec fn texts_of(terms: [Term]) -> [[u8]] { terms.map(term => term.bytes()) }
 
 // Fields that share a Head need different keys.
-pub fn Field.new(text: Str, key: Int) -> Field {
+pub fn Field.new(text: Str, key: TextKey) -> Field {
   claim result.bytes() == text.bytes and result.original.key == key
 
   var field = Field.unsieved(text, key)
@@ -67,7 +68,7 @@ pub fn Field.new(text: Str, key: Int) -> Field {
 }
 
 // Also adds the text's fragments to `counts`.
-pub fn Field.counted(text: Str, key: Int, edit counts: Counts) -> Field {
+pub fn Field.counted(text: Str, key: TextKey, edit counts: Counts) -> Field {
   claim result.bytes() == text.bytes and result.original.key == key
   claim every bucket: Bucket {
     counts.of(bucket) == (old counts).of(bucket) + count_in(text, bucket)
@@ -80,7 +81,7 @@ pub fn Field.counted(text: Str, key: Int, edit counts: Counts) -> Field {
   field
 }
 
-inline fn Field.unsieved(text: Str, key: Int) -> Field {
+inline fn Field.unsieved(text: Str, key: TextKey) -> Field {
   claim result.bytes() == text.bytes and result.original.key == key and result.sieve.is_unbuilt()
 
   original = Buffer.new(text, key)

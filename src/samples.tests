@@ -2,12 +2,15 @@ import random
 import ./content { Content, Kind }
 import ./counts { Counts }
 import ./field { Field }
+import ./text_key { TextKey }
 
-pub fn field_of(text: Str) -> Field { Field.new(text, 0) }
+pub fn body_key(serial: Int) -> TextKey { TextKey { serial, part: :body } }
+
+pub fn field_of(text: Str) -> Field { Field.new(text, body_key(0)) }
 
 pub fn content_of(kind: Kind, text: Str) -> Content {
   var counts = Counts.new(0)
-  Content.new(kind, text, 0, edit counts)
+  Content.new(kind, text, body_key(0), edit counts)
 }
 
 // Runs of these put hyphens beside each other, beside whitespace of about 60 bytes, and beside

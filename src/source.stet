@@ -2,6 +2,7 @@
 import ./buffer { Head }
 import ./changes { Change }
 import ./field { Field, Span }
+import ./text_key { TextKey }
 import ./plain_form { plain }
 import ./source_map { Revision, SourceMap }
 import ./spelling
@@ -13,7 +14,7 @@ pub type Source { pub readonly field: Field, pub readonly map: SourceMap }
 pub spec fn Source.bytes(self) -> [u8] { @field.bytes() }
 
 // Also returns the plain form.
-pub fn Source.new(text: Str, key: Int) -> (Source, Text) {
+pub fn Source.new(text: Str, key: TextKey) -> (Source, Text) {
   claim result.0.bytes() == text.bytes and result.0.field.original.key == key
   claim result.1.bytes == plain(text)
 

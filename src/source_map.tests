@@ -2,14 +2,14 @@ import random
 import ./buffer { Head }
 import ./changes { Change }
 import ./plain_form
-import ./samples { awkward_text }
+import ./samples { awkward_text, body_key }
 import ./source { Source }
 
 // A body with a map, and the plain form that the map's revisions have made.
 type Mapped { source: Source, head: Head, plain: Text }
 
 fn mapped_of(text: Str) -> Mapped {
-  (source, plain) = Source.new(text, 0)
+  (source, plain) = Source.new(text, body_key(0))
   Mapped { source, head: Head.new(), plain }
 }
 

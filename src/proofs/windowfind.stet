@@ -3,8 +3,8 @@ part of windowfind
 
 // No other window's texts have these keys.
 spec fn Window.is_made_for(self, kind: Kind) -> Bool {
-  @body.key() == 2 * @serial
-    and @title.key() == 2 * @serial + 1
+  @body.key() == TextKey { serial: @serial, part: :body }
+    and @title.key() == TextKey { serial: @serial, part: :title }
     and @title.kind() == kind
     and @body.kind() == kind
 }
