@@ -17,7 +17,7 @@ import ./src/fragments { Bucket, count_in }
 import ./src/index { Index }
 import ./src/text_key { Part, TextKey }
 import ./src/proofs/folding
-import ./src/query as queries { Query }
+import ./src/query as queries { Passage, Query }
 import ./src/snippet
 
 // Refers to one window of the Finder that returned it. Slots are reused but serial numbers aren't,
@@ -338,12 +338,11 @@ inline fn Finder.apply(edit self, id: WindowId, part: Part, change: Change) {
 // and then to the one with the earlier place in the order of opening.
 pub fn Finder.search(self, typed: Str) -> List<Hit> {
   spec words = @kind.forms_of(unicode.words(typed))
-  spec folded_words = unicode.words(typed).map(word => unicode.folded(word))
 
   // The results are exactly the open windows that have every word.
   claim every id: WindowId { is_listed(result, id) == @has_words(id, words) }
   claim every hit in result { @is_true_hit(hit, words) }
-  claim every hit in result { hit.is_exact == @has_exactly(hit.window, folded_words) }
+  claim every hit in result { hit.is_exact == @has_exactly(hit.window, typed) }
   claim every later in 0..result.size {
     every earlier in 0..later { result[earlier].window != result[later].window }
   }
@@ -352,54 +351,55 @@ pub fn Finder.search(self, typed: Str) -> List<Hit> {
     every earlier in 0..later { result[earlier].outranks(result[later], words, @kind) }
   }
 
-  (typed_words, exact_words) = (@kind.words_of(typed), @kind.exact_words_of(typed))
-  exact = exact_words.map(word => Term.new(word))
-  query = Query.new(typed_words)
-  var found = List<Scored>(), starts = List.filled(query.words.size, 0)
-  slots = @index.candidates(typed_words)
-  for done, slot in slots {
-    invariant every scored in found { @is_true_hit(scored.hit, words) }
-    invariant every scored in found { scored.is_fair(query.words.size, words, @kind) }
-    invariant every scored in found {
-      scored.hit.is_exact == @has_exactly(scored.hit.window, folded_words)
-    }
+  wanted = @kind.wanted_by(typed)
+  query = Query.new(wanted.words, wanted.exact)
+  found = @score_candidates(query)
+  proof judges_exactness(self, found, query, typed)
+  @rank(found, query)
+}
 
-    invariant every earlier in slots[..done] { @is_accounted_for(earlier, words, found) }
+// Checks each window that the index can't rule out, and scores those that have every word.
+fn Finder.score_candidates(self, query: Query) -> List<Scored> {
+  claim every scored in result { @is_true_score(scored, query) }
+  claim every slot in 0..@windows.size { @is_accounted_for(slot, query.typed, result) }
+  claim have_own_places(result)
+
+  var found = List<Scored>()
+  slots = @index.candidates(query.typed)
+  for done, slot in slots {
+    invariant every scored in found { @is_true_score(scored, query) }
+    invariant every earlier in slots[..done] { @is_accounted_for(earlier, query.typed, found) }
     invariant every scored in found { done > 0 and scored.hit.window.slot <= slots[done - 1] }
-    invariant every later, scored in found {
-      every earlier in 0..later { found[earlier].hit.window.place != scored.hit.window.place }
-    }
+    invariant have_own_places(found)
 
     window = @windows[slot] else continue  // Short words don't rule out a vacant slot.
-    proof judges_by_typed_words(window, query, words)
-    if window.score(slot, query, typed_words, exact, edit starts) is some(scored) {
-      found.push(scored)
-    }
+    proof judges_by_typed_words(window, query, query.typed)
+    if window.score(slot, query) is some(scored) { found.push(scored) }
   }
 
-  proof index_has_fragments(self, typed_words)
-  prove every slot in 0..@windows.size { @is_accounted_for(slot, words, found) }
-  found.sort_by(scored => scored.rank(query.words.size))
-  prove every id: WindowId {
-    if @has_words(id, words) {
-      any scored in found { scored.hit.window == id }
-    }
+  proof queries.has_typed_words(query)
+  proof index_has_fragments(self, query.typed)
+  found
+}
+
+// Returns the hits, best first.
+fn Finder.rank(self, take found: List<Scored>, query: Query) -> List<Hit> {
+  proved require have_own_places(found)
+  proved require every scored in found { scored.is_fair(query.words.size, query.typed, @kind) }
+  claim every hit in result {
+    any scored in old found { identical(scored.hit, hit) }
   }
 
-  prove every scored in found { scored.is_fair(query.words.size, words, @kind) }
-  prove every later in 0..found.size {
+  claim every scored in old found { is_listed(result, scored.hit.window) }
+  claim every later in 0..result.size {
     every earlier in 0..later {
-      found[earlier].hit.window.place != found[later].hit.window.place
-        and found[earlier].rank(query.words.size) <= found[later].rank(query.words.size)
+      result[earlier].window != result[later].window
+        and result[earlier].outranks(result[later], query.typed, @kind)
     }
   }
 
-  prove every later in 0..found.size {
-    every earlier in 0..later { found[earlier].hit.outranks(found[later].hit, words, @kind) }
-  } by {
-    ranks_fairly(found[earlier], found[later], query.words.size, words, @kind)
-  }
-
+  found.sort_by(scored => scored.rank(query.words.size))
+  proof sorts_fairly(found, query.words.size, query.typed, @kind)
   hits_of(found)
 }
 
@@ -423,15 +423,7 @@ fn Scored.rank(self, word_count: Size) -> (Int, Int, Int) {
 }
 
 // Checks a candidate against its text, and returns none if it lacks a word.
-fn Window.score(
-  self,
-  slot: Size,
-  query: Query,
-  typed: [Text],
-  exact: [Term],
-  edit starts: [Int],
-) -> Scored? {
-  proved require starts.size == query.words.size and query.typed == typed
+fn Window.score(self, slot: Size, query: Query) -> Scored? {
   claim (result is not none) == @has_all(query.texts())
   claim if result is some(Scored { hit, title_chars }) {
     @is_shown_by(hit, query.texts())
@@ -439,25 +431,10 @@ fn Window.score(
       and hit.window == @id(slot)
       and hit.title_words == query.texts().count(word => @title.field.has(word))
       and title_chars == chars_in(@title.field.folded_bytes(), query.texts())
-      and hit.is_exact == @has_exactly(texts_of(exact))
+      and hit.is_exact == @has_exactly(texts_of(query.exact))
   }
 
-  proof queries.has_typed_words(query)
-  proof queries.close_words_are_there(@title.field.folded_bytes(), query.typed)
-  anchor = query.anchor_in(@body.field)
-  passage = query.best_passage(@body.field, anchor, edit starts)
-  var focus = passage?.span else try @telling_word(query, anchor)
-  prove is_telling(focus, @body.field, query.words) by {
-    if passage is not none {
-      prove queries.has_inside(
-        @body.field.folded_bytes(),
-        query.words[0].bytes(),
-        focus.start,
-        focus.end,
-      )
-    }
-  }
-
+  in_body = try @match_in_body(query)
   title = @title.whole(query.words)
   (title_words, title_chars) = if title.highlights.is_empty() {
     (0, 0)
@@ -465,29 +442,68 @@ fn Window.score(
     @count_in_title(query.words)
   }
 
-  if passage is none and title_words > 0 {
-    focus = @passage_of_other_words(query, typed) else focus
-  }
-
-  in_body = passage?.closeness else :scattered
-  in_title = if title_words == query.words.size {
-    query.best_passage(@title.field, query.anchor_in(@title.field), edit starts)?.closeness
-      else :scattered
-  } else {
-    Closeness.scattered
-  }
-
-  excerpt = @body.around(focus, query.words)
   hit = Hit {
     window: @id(slot),
     title,
-    excerpt,
+    excerpt: @excerpt(query, in_body, title_words),
     title_words,
-    closeness: if Int(in_title) < Int(in_body) { in_title } else { in_body },
-    is_exact: exact.all(word => @title.has_exactly(word) or @body.has_exactly(word)),
+    closeness: @best_closeness(query, in_body, title_words),
+    is_exact: query.exact.all(word => @title.has_exactly(word) or @body.has_exactly(word)),
   }
 
   Scored { hit, title_chars }
+}
+
+// Decides whether the window has every word. If so, returns the body's best passage, which is just
+// one word if they're scattered.
+inline fn Window.match_in_body(self, query: Query) -> Passage? {
+  claim (result is not none) == @has_all(query.texts())
+  claim if result is some(Passage { span, closeness }) {
+    is_telling(span, @body.field, query.words)
+      and closeness == queries.closeness_in(@body.field.folded_bytes(), query.typed)
+  }
+
+  proof queries.has_typed_words(query)
+  anchor = query.anchor_in(@body.field)
+  if query.best_passage(@body.field, anchor) is some(passage) {
+    proof passage_is_telling(passage.span, @body.field, query)
+    return passage
+  }
+
+  Passage { span: try @telling_word(query, anchor), closeness: :scattered }
+}
+
+// Shows the body's passage. If its words are scattered, those that the title lacks may not be.
+inline fn Window.excerpt(self, query: Query, in_body: Passage, title_words: Size) -> Snippet {
+  proved require is_telling(in_body.span, @body.field, query.words)
+  claim @body.is_shown_by(result, query.texts())
+  claim result.highlights.size > 0 or every word in query.texts() { not @body.field.has(word) }
+
+  var focus = in_body.span
+  if in_body.closeness is :scattered and title_words > 0 {
+    focus = @passage_of_other_words(query) else focus
+  }
+
+  @body.around(focus, query.words)
+}
+
+// Returns the better of the body's closeness and the title's.
+inline fn Window.best_closeness(
+  self,
+  query: Query,
+  in_body: Passage,
+  title_words: Size,
+) -> Closeness {
+  proved require in_body.closeness == queries.closeness_in(@body.field.folded_bytes(), query.typed)
+  proved require title_words == query.texts().count(word => @title.field.has(word))
+  claim result == @closeness(query.typed)
+
+  proof queries.has_typed_words(query)
+  proof queries.close_words_are_there(@title.field.folded_bytes(), query.typed)
+  if title_words < query.words.size { return in_body.closeness }
+  in_title =
+    query.best_passage(@title.field, query.anchor_in(@title.field))?.closeness else :scattered
+  if Int(in_title) < Int(in_body.closeness) { in_title } else { in_body.closeness }
 }
 
 // Returns how many of the words the title has, and how many characters those have in all.
@@ -506,20 +522,18 @@ fn Window.count_in_title(self, words: [Term]) -> (Size, Int) {
 }
 
 // Returns the body's best passage for just those typed words that the title lacks.
-fn Window.passage_of_other_words(self, query: Query, typed: [Text]) -> Span? {
-  proved require query.typed == typed
+fn Window.passage_of_other_words(self, query: Query) -> Span? {
   claim if result is some(span) { is_telling(span, @body.field, query.words) }
 
   in_title =
     query.words.filter_map(word => if @title.field.find(word) is none { none } else { word.text() })
-  others = typed.filter(word => not in_title.has(word))
+  others = query.typed.filter(word => not in_title.has(word))
   if others.size < 2 { return none }  // `telling_word` has found a lone word already.
 
   proof queries.has_typed_words(query)
   narrowed = Query.new(others)
-  var starts = List.filled(narrowed.words.size, 0)
-  passage = try narrowed.best_passage(@body.field, narrowed.anchor_in(@body.field), edit starts)
-  prove typed.has(others[0]) and query.texts().has(others[0])
+  passage = try narrowed.best_passage(@body.field, narrowed.anchor_in(@body.field))
+  prove query.typed.has(others[0]) and query.texts().has(others[0])
   passage.span
 }
 
@@ -580,8 +594,9 @@ spec fn Finder.has_words(self, id: WindowId, words: [[u8]]) -> Bool {
   window_of(@windows, id) is some(window) and window.has_all(words)
 }
 
-// The same, of the window's own text.
-spec fn Finder.has_exactly(self, id: WindowId, words: [[u8]]) -> Bool {
+// An ordinary finder would find the window's own text by what was typed.
+spec fn Finder.has_exactly(self, id: WindowId, typed: Str) -> Bool {
+  words = unicode.words(typed).map(word => unicode.folded(word))
   window_of(@windows, id) is some(window) and window.has_exactly(words)
 }
 

@@ -31,22 +31,23 @@ pub spec fn Kind.forms_of(self, words: [[u8]]) -> [[u8]] {
   if self is :forgiving { plain_form.plain_words(words) } else { words.map(word => folded(word)) }
 }
 
-// Returns the words to look for, in the order that they were typed.
-pub fn Kind.words_of(self, typed: Str) -> List<Text> {
-  claim result == @forms_of(unicode.words(typed)) and every word in result { is_word(word) }
+// The words to look for, in the order that they were typed, and those that a hit's own text needs
+// for it to be exact. An ordinary finder's hits are all exact, so it has none of the second sort.
+pub data Wanted { words: List<Text>, exact: List<Text> }
 
-  if self is :forgiving { plain_form.words_of(typed) } else { queries.words_of(typed) }
+pub fn Kind.wanted_by(self, typed: Str) -> Wanted {
+  claim result.words == @forms_of(unicode.words(typed))
+  claim every word in result.words { is_word(word) }
+  claim every word in result.exact { is_word(word) }
+  claim @tells_exact(result.exact, unicode.words(typed).map(word => folded(word)))
+
+  if self is :ordinary { return Wanted { words: queries.words_of(typed), exact: [] } }
+  Wanted { words: plain_form.words_of(typed), exact: Set.of(queries.words_of(typed)).keys() }
 }
 
-// Returns the words that a hit's own text needs for it to be exact. An ordinary finder's hits are
-// all exact, so it has none to check.
-pub fn Kind.exact_words_of(self, typed: Str) -> List<Text> {
-  spec words = unicode.words(typed).map(word => folded(word))
-
-  claim every word in result { words.has(word) and is_word(word) }
-  claim self is :ordinary or every word in words { result.has(word) }
-
-  if self is :forgiving { Set.of(queries.words_of(typed)).keys() } else { [] }
+pub spec fn Kind.tells_exact(self, exact: [[u8]], folded_words: [[u8]]) -> Bool {
+  (every word in exact { folded_words.has(word) })
+    and (self is :ordinary or every word in folded_words { exact.has(word) })
 }
 
 // `field` is what's indexed and searched.

@@ -52,13 +52,14 @@ pub fn words_of(typed: Str) -> List<Text> {
   words
 }
 
-// `words` has no repeats, and the longest come first, since they're likeliest to be rare. There's a
-// `phrase` if two or more words were typed.
+// `typed` has the words in order. `words` has no repeats, and the longest come first, since they're
+// likeliest to be rare. There's a `phrase` if two or more words were typed.
 pub type Query {
+  pub readonly typed: [Text],
   pub readonly words: List<Term>,
+  pub readonly exact: List<Term>,  // What a window's own text needs, for its hit to be exact.
   phrase: Phrase?,
   cluster_clues: Clues,
-  pub readonly typed: ProofOnly<List<List<u8>>>,
 }
   claim is_permutation(texts_of(@words), without_repeats(@typed))
   claim (@phrase is none) == (@typed.size < 2)
@@ -84,10 +85,10 @@ pub spec fn Query.is_anchor(self, anchor: Span?, field: Field) -> Bool {
     and if anchor is some(span) { span.end == span.start + longest.bytes().size }
 }
 
-// Takes what `words_of` returns.
-pub fn Query.new(typed_words: [Text]) -> Query {
+pub fn Query.new(typed_words: [Text], exact_words: [Text] = []) -> Query {
   proved require every word in typed_words { is_word(word) }
-  claim result.typed == typed_words
+  proved require every word in exact_words { is_word(word) }
+  claim result.typed == typed_words and texts_of(result.exact) == exact_words
 
   var seen = Set<Str>(), longest_first = List<Str>()
   for done, word in typed_words {
@@ -111,10 +112,11 @@ pub fn Query.new(typed_words: [Text]) -> Query {
   }
 
   Query {
+    typed: typed_words,
     words,
+    exact: exact_words.map(word => Term.new(word)),
     phrase: if typed_words.size < 2 { none } else { Phrase.new(typed_words) },
     cluster_clues: Clues { needed },
-    typed: proof_only(typed_words),
   }
 }
 
@@ -126,11 +128,10 @@ pub inline fn Query.anchor_in(self, field: Field) -> Span? {
 }
 
 // Returns the first place that has the whole phrase, or else the first with every word nearby.
-// `starts` is room to work in, with an item for each word.
-pub fn Query.best_passage(self, field: Field, anchor: Span?, edit starts: [Int]) -> Passage? {
+pub fn Query.best_passage(self, field: Field, anchor: Span?) -> Passage? {
   spec text = field.folded_bytes()
 
-  proved require @is_anchor(anchor, field) and starts.size == @words.size
+  proved require @is_anchor(anchor, field)
   claim (result?.closeness else :scattered) == closeness_in(text, @typed)
   claim if result is some(passage) {
     passage.closeness is not :scattered and is_passage(passage.span, text, @typed)
@@ -149,6 +150,7 @@ pub fn Query.best_passage(self, field: Field, anchor: Span?, edit starts: [Int])
   from = max(longest.end - reach, 0)
   prove every at in 0..from { not is_cluster(text, @typed, at, reach) }
 
+  var starts = List.filled(@words.size, 0)
   found = if reach > sieve.overlap {
     first_cluster(field, from, field.searched_size(), @words, reach, edit starts)
   } else {
@@ -191,7 +193,7 @@ inline fn Query.first_sieved_cluster(
 
 // Returns the first span inside from..to of at most `reach` bytes that has every word. The words
 // leapfrog each other, so each one scans the text once at most, and a rare one lets the others skip
-// most of it.
+// most of it. `starts` is room to work in, with an item for each word.
 fn first_cluster(
   field: Field,
   from: Int,

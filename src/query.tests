@@ -11,9 +11,8 @@ expect Query.new(words_of(" ")).words.is_empty()
 fn passage_in(text: Str, phrase: Str) -> Passage? {
   words = words_of(phrase)
   query = Query.new(words)
-  var starts = List.filled(query.words.size, 0)
   field = field_of(text)
-  query.best_passage(field, query.anchor_in(field), edit starts)
+  query.best_passage(field, query.anchor_in(field))
 }
 
 test "the phrase is preferred to an earlier cluster" {

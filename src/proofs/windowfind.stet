@@ -38,6 +38,47 @@ proof fn ranks_fairly(first: Scored, second: Scored, word_count: Size, words: [[
   claim first.hit.outranks(second.hit, words, kind)
 }
 
+spec fn have_own_places(found: [Scored]) -> Bool {
+  every later, scored in found {
+    every earlier in 0..later { found[earlier].hit.window.place != scored.hit.window.place }
+  }
+}
+
+proof fn sorts_fairly(found: [Scored], word_count: Size, words: [[u8]], kind: Kind) {
+  require have_own_places(found), every scored in found { scored.is_fair(word_count, words, kind) }
+  require every later in 0..found.size {
+    every earlier in 0..later {
+      found[earlier].rank(word_count) <= found[later].rank(word_count)
+    }
+  }
+
+  claim every later in 0..found.size {
+    every earlier in 0..later { found[earlier].hit.outranks(found[later].hit, words, kind) }
+  } by {
+    ranks_fairly(found[earlier], found[later], word_count, words, kind)
+  }
+}
+
+spec fn Finder.is_true_score(self, scored: Scored, query: Query) -> Bool {
+  @is_true_hit(scored.hit, query.typed)
+    and scored.is_fair(query.words.size, query.typed, @kind)
+    and window_of(@windows, scored.hit.window) is some(window)
+    and scored.hit.is_exact == window.has_exactly(texts_of(query.exact))
+}
+
+// Checking the query's exact words is as good as checking all that were typed.
+proof fn judges_exactness(finder: Finder, found: [Scored], query: Query, typed: Str) {
+  require query.typed == finder.kind.forms_of(unicode.words(typed))
+  require finder.kind.tells_exact(
+    texts_of(query.exact),
+    unicode.words(typed).map(word => unicode.folded(word)),
+  )
+  require every scored in found { finder.is_true_score(scored, query) }
+  claim every scored in found {
+    scored.hit.is_exact == finder.has_exactly(scored.hit.window, typed)
+  }
+}
+
 // This part of the window is now `text`, and every other text is as it was.
 spec fn Finder.has_changed(self, id: WindowId, part: Part, text: [u8], before: Finder) -> Bool {
   other = if part is :title { Part.body } else { Part.title }
@@ -53,6 +94,14 @@ spec fn is_telling(span: Span, body: Field, words: [Term]) -> Bool {
   (every word in words { not body.has(word.bytes()) })
     or folding.is_range(text, span.start, span.end)
       and not snippet.lacks_words(text, words, span.start, span.end)
+}
+
+proof fn passage_is_telling(span: Span, body: Field, query: Query) {
+  require queries.is_passage(span, body.folded_bytes(), query.typed)
+  claim is_telling(span, body, query.words)
+
+  queries.has_typed_words(query)
+  prove queries.has_inside(body.folded_bytes(), query.words[0].bytes(), span.start, span.end)
 }
 
 proof fn index_has_fragments(finder: Finder, words: [Text]) {
