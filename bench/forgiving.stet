@@ -6,7 +6,7 @@ import ../test/support/prose { Language, Writer }
 import ../test/support/timing { Times, times_of }
 
 fn column(times: Times) -> Text {
-  "{times.mean.micros()} ({times.slowest.micros()})".pad_start(18)
+  "{times.mean_micros().to_fixed(0)} ({times.slowest.micros()})".pad_start(18)
 }
 
 fn report(name: Str, bodies: [Text], keystrokes: [Text], is_forgiving: Bool) {

@@ -2,12 +2,12 @@
 import random
 import windowfind { Finder }
 import ../test/support/prose { Writer }
-import ../test/support/timing { Times, in_microseconds, times_of }
+import ../test/support/timing { Times, times_of }
 
 const window_count = 40
 
 fn report(name: Str, times: Times) {
-  (mean, slowest) = (in_microseconds(times.mean), in_microseconds(times.slowest))
+  (mean, slowest) = (times.mean_micros().to_fixed(1), times.slowest.micros())
   Console.print("  {name.pad_end(10)} mean {mean} µs, slowest {slowest} µs")
 }
 

@@ -2,7 +2,7 @@
 import random
 import windowfind { Finder }
 import ../test/support/prose { Writer }
-import ../test/support/timing { in_microseconds, time_of }
+import ../test/support/timing { mean_micros, time_of }
 
 // Each load opens its bodies, types into the first, and then searches after every keystroke.
 data Load { name: Text, bodies: List<Text>, phrase: Text, repeats: Int = 1 }
@@ -31,7 +31,9 @@ fn pieces(text: Str, count: Int, size: Int) -> List<Text> {
   List.filled_by(count, number => text.last_bytes(text.size - number * size).first_bytes(size))
 }
 
-fn column(total: Duration, count: Int) -> Text { in_microseconds(total / count).pad_start(11) }
+fn column(total: Duration, count: Int) -> Text {
+  mean_micros(total, count).to_fixed(2).pad_start(11)
+}
 
 fn main() {
   Console.print("{"µs for each".pad_end(15)}       open       edit     search   hits")

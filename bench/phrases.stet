@@ -40,7 +40,7 @@ fn commonest(words: [Str], count: Size) -> List<Text> {
 fn column(finder: Finder, queries: [Text]) -> Text {
   var hits = 0
   times = timing.times_of(queries.size, number => { hits += finder.search(queries[number]).size })
-  "{times.mean.micros()} ({hits / queries.size} hits)".pad_start(18)
+  "{times.mean_micros().to_fixed(0)} ({hits / queries.size} hits)".pad_start(18)
 }
 
 fn main() {

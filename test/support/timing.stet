@@ -6,7 +6,7 @@ pub fn time_of<E>(job: fn() fails E) -> Duration fails E {
   Clock.monotonic() - start
 }
 
-pub data Times { mean: Duration, slowest: Duration }
+pub data Times { count: Int, total: Duration, slowest: Duration }
 
 // Calls `job` with each number below `count`.
 pub fn times_of<E>(count: Int, job: fn(Int) fails E) -> Times fails E {
@@ -16,10 +16,13 @@ pub fn times_of<E>(count: Int, job: fn(Int) fails E) -> Times fails E {
     (total, slowest) = (total + time, max(slowest, time))
   }
 
-  Times { mean: total / count, slowest }
+  Times { count, total, slowest }
 }
 
-pub fn in_microseconds(time: Duration) -> Text { (time.float_seconds() * 1e6).to_fixed(2) }
+// A Duration has only whole microseconds, which is too coarse for the mean of quick calls.
+pub fn mean_micros(total: Duration, count: Int) -> F64 { F64(total.micros()) / F64(count) }
+
+pub fn Times.mean_micros(self) -> F64 { mean_micros(@total, @count) }
 
 pub data TooSlow { what: Text, time: Duration, limit: Duration }
 
