@@ -174,7 +174,7 @@ pub spec fn Content.is_shown_by(self, snippet: Snippet, words: [[u8]]) -> Bool {
 }
 
 // Shows all of the text.
-pub fn Content.whole(self, words: [Term]) -> Snippet {
+pub inline fn Content.whole(self, words: [Term]) -> Snippet {
   claim @is_shown_by(result, texts_of(words)) and result.text.bytes == @bytes()
   claim if result.highlights.is_empty() {
     every word in words { not @field.has(word.bytes()) }
@@ -185,7 +185,7 @@ pub fn Content.whole(self, words: [Term]) -> Snippet {
 }
 
 // Shows `focus`, which is a range of the searched text, and the words on each side of it.
-pub fn Content.around(self, focus: Span, words: [Term]) -> Snippet {
+pub inline fn Content.around(self, focus: Span, words: [Term]) -> Snippet {
   spec searched = @field.folded_bytes()
 
   claim @is_shown_by(result, texts_of(words))
@@ -215,7 +215,7 @@ inline fn Content.own_span(self, span: Span) -> Span {
   Span { start: @field.to_original(span.start), end: @field.to_original(span.end) }
 }
 
-fn Content.cut(self, start: Int, end: Int, words: [Term]) -> Snippet {
+inline fn Content.cut(self, start: Int, end: Int, words: [Term]) -> Snippet {
   claim @is_shown_by(result, texts_of(words))
   claim is_range(@bytes(), start, end) and result.text.bytes == @bytes()[start..end]
   claim if result.highlights.is_empty() {

@@ -150,7 +150,10 @@ pub fn Query.best_passage(self, field: Field, anchor: Span?) -> Passage? {
   from = max(longest.end - reach, 0)
   prove every at in 0..from { not is_cluster(text, @typed, at, reach) }
 
-  var starts = List.filled(@words.size, 0)
+  // This runs for each candidate, so it asks for memory only if the query is long.
+  var few = [0; 8], many = List<Int>()
+  if @words.size > few.size { many.grow_to(@words.size, 0) }
+  edit starts = if many.is_empty() { few[..@words.size] } else { many[..] }
   found = if reach > sieve.overlap {
     first_cluster(field, from, field.searched_size(), @words, reach, edit starts)
   } else {

@@ -2,7 +2,7 @@
 part of windowfind
 
 // Returns the hits, best first.
-fn Finder.rank(self, take found: List<Scored>, query: Query) -> List<Hit> {
+inline fn Finder.rank(self, take found: List<Scored>, query: Query) -> List<Hit> {
   proved require have_own_places(found)
   proved require every scored in found { scored.is_fair(query.words.size, query.typed, @kind) }
   claim every hit in result {

@@ -5,7 +5,7 @@ part of windowfind
 type Scored { hit: Hit, title_chars: Int }
 
 // Checks each window that the index can't rule out, and scores those that have every word.
-fn Finder.score_candidates(self, query: Query) -> List<Scored> {
+inline fn Finder.score_candidates(self, query: Query) -> List<Scored> {
   claim every scored in result { @is_true_score(scored, query) }
   claim every slot in 0..@windows.size { @is_accounted_for(slot, query.typed, result) }
   claim have_own_places(result)
