@@ -39,8 +39,13 @@ pub fn is_exact_as_if_ordinary(finder: Finder, id: WindowId, typed: Str) -> Bool
   var ordinary = Finder.new()
   twin = ordinary.open(title, body)
   proof if is_split { plain_form.keeps_matches(title, body, words) }
-  is_found(ordinary, twin, typed)
-    == finder.search(typed).any(hit => hit.window == id and hit.is_exact)
+  (is_in_ordinary, hits) = (is_found(ordinary, twin, typed), finder.search(typed))
+  prove every hit in hits {
+    if hit.window == id { hit.is_exact == is_in_ordinary }
+  }
+
+  prove if is_split and is_in_ordinary { hits.any(hit => hit.window == id) }
+  is_in_ordinary == hits.any(hit => hit.window == id and hit.is_exact)
 }
 
 // A window whose title has every word comes before any whose title doesn't.

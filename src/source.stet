@@ -3,7 +3,8 @@ import ./buffer { Head }
 import ./changes { Change }
 import ./field { Field, Span }
 import ./text_key { TextKey }
-import ./plain_form { plain }
+import ./plain_form { plain, plain_place }
+import ./proofs/folding { is_range }
 import ./source_map { Revision, SourceMap }
 import ./spelling
 
@@ -41,7 +42,16 @@ pub fn Source.revise(edit self, change: Change, edit head: Head) -> Revision {
 
 // Returns the characters that gave a span of the plain form, and the accents after them.
 pub fn Source.span_of(self, span: Span) -> Span {
+  claim if 0 <= span.start < span.end <= plain(@bytes()).size {
+    is_range(@bytes(), result.start, result.end)
+      and plain_place(@bytes(), result.start) <= span.start
+      and span.end <= plain_place(@bytes(), result.end)
+  }
+
   own = @map.source_of(@text(), span)
   if own.start >= own.end { return own }
+
+  // The release of a program that adds this package needs this step.
+  proof if @bytes().is_boundary(own.end) { spelling.accents_end_whole(@bytes(), own.end) }
   Span { start: own.start, end: spelling.accents_end(@text(), own.end) }
 }

@@ -19,6 +19,10 @@ spec fn has_each(form: [u8], words: [[u8]]) -> Bool {
   every word in words { form.contains(word) }
 }
 
+spec fn count_of_words_in(form: [u8], words: [[u8]]) -> Int {
+  words.count(word => form.contains(word))
+}
+
 // Adds up the characters of those words that the text has.
 spec fn chars_in(form: [u8], words: [[u8]]) -> Int {
   words.sum(word => if form.contains(word) { word.char_count() } else { 0 })
@@ -75,7 +79,7 @@ spec fn Window.closeness(self, words: [[u8]]) -> Closeness {
 
 // A word that's typed twice counts once.
 spec fn Window.words_in_title(self, words: [[u8]]) -> Int {
-  queries.without_repeats(words).count(word => @title.field.has(word))
+  count_of_words_in(@title.field.folded_bytes(), queries.without_repeats(words))
 }
 
 pub spec fn place_of(id: WindowId) -> Int { id.place }

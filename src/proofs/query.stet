@@ -161,6 +161,19 @@ proof fn clusters_are_offered(query: Query, field: Field, reach: Int) {
       word_inside_shows(field.sieve.text, word.bytes(), at, at + reach, at + sieve.overlap)
     }
 
+    // The release of a program that adds this package needs these steps.
+    prove every word in query.typed {
+      every mark: Mark {
+        if has_mark(codes_of(word), mark) {
+          marks.shows(field.sieve.text, at, at + sieve.overlap, mark)
+        }
+      }
+    } by {
+      prove any term in query.words { term.bytes() == word.bytes }
+    }
+
+    prove query.cluster_clues.needed.are_shown(field.sieve.text, at)
+    prove folding.starts_char(field.sieve.text, at) and field.sieve.is_in_step()
     sieve.offers_what_shows(field.sieve, query.cluster_clues, at)
   }
 }
