@@ -13,20 +13,20 @@ fn main() {
   writer = Writer.new(edit rng)
   for round in 0..rounds {
     // Every other round has a few ohm signs, which folding makes smaller.
-    var source = ""
+    var material = ""
     for language in [Language.english, :greek, :english, :chinese] {
-      source.add(
+      material.add(
         writer.write(edit rng, language, if language is :english { 200_000 } else { 30_000 })
       )
-      if round % 2 == 1 { source.add(" 50 k\u{2126} ") }
+      if round % 2 == 1 { material.add(" 50 k\u{2126} ") }
     }
 
     // The idle windows put those that change on both sides of the end of a group of masks.
     max_size = if round % 3 == 0 { 300_000 } else { 20_000 }
-    trial.run(source, max_size, 150, u64(round))
-    trial.run(source, max_size, 50, u64(round), idle: if round < 3 { 63 } else { 126 })
+    trial.run(material, max_size, 150, u64(round))
+    trial.run(material, max_size, 50, u64(round), idle: if round < 3 { 63 } else { 126 })
 
-    pages = prose.typeset(edit rng, source)
+    pages = prose.typeset(edit rng, material)
     trial.run(pages, max_size, 50, u64(round), idle: 63 * (round % 2), is_forgiving: true)
 
     odd = prose.gibberish(edit rng, odd_letters, 100_000)

@@ -122,9 +122,9 @@ fn take_random_step(
   }
 }
 
-fn expect_true_snippet(snippet: Snippet, source: Str, words: [Str]) {
+fn expect_true_snippet(snippet: Snippet, whole: Str, words: [Str]) {
   end = snippet.start + snippet.text.size
-  expect source[snippet.start..end] == snippet.text and snippet.has_more == (end < source.size)
+  expect whole[snippet.start..end] == snippet.text and snippet.has_more == (end < whole.size)
 
   // Every highlighted byte is part of a word, and no word is left between the highlights.
   var done = 0

@@ -45,8 +45,8 @@ test "a forgiving Finder gives the slow search's answers on odd characters" (see
   set_time_limit(120s)
   var rng = random.new(seed)
   all = alphabets + forgiven_alphabets + forgiven_alphabets
-  source = gibberish(edit rng, all[Int(seed % u64(all.size))], 2000)
-  expect trial.run(source, 1500, 8, seed, is_forgiving: true) succeeds
+  material = gibberish(edit rng, all[Int(seed % u64(all.size))], 2000)
+  expect trial.run(material, 1500, 8, seed, is_forgiving: true) succeeds
 }
 
 test "a forgiving Finder gives the slow search's answers on runs of hyphens and gaps" (seed: u64) {

@@ -9,9 +9,9 @@ Difference is Shown {
   fn text(self) -> Text { @what }
 }
 
-// Every text is made of passages from `source`, and a body has up to `max_size` bytes.
+// Every text is made of passages from `material`, and a body has up to `max_size` bytes.
 pub type Trial {
-  source: Str,
+  material: Str,
   max_size: Int,
   is_forgiving: Bool,
   rng: random.Rng,
@@ -23,7 +23,7 @@ pub type Trial {
 
 // The first `idle` slots go to short windows that never change.
 pub fn run(
-  source: Str,
+  material: Str,
   max_size: Int,
   steps: Int,
   seed: u64,
@@ -31,7 +31,7 @@ pub fn run(
   is_forgiving: Bool = false,
 ) fails Difference {
   var trial = Trial {
-    source,
+    material,
     max_size,
     is_forgiving,
     rng: random.new(seed),
@@ -56,8 +56,8 @@ fn Trial.any_size(edit self, limit: Int) -> Int {
 }
 
 fn Trial.passage(edit self, size: Int) -> Text {
-  start = @source.first_bytes(@rng.below(max(@source.size - size, 1))).size
-  @source[start..].first_bytes(size)
+  start = @material.first_bytes(@rng.below(max(@material.size - size, 1))).size
+  @material[start..].first_bytes(size)
 }
 
 // Edits at and near the two ends take paths of their own.

@@ -2,8 +2,8 @@
 import random
 import unicode
 import windowfind { Closeness, Finder }
-import ../support/repeats
-import ../support/timing
+import ../test/support/repeats
+import ../test/support/timing
 
 data WrongHits { what: Text }
 

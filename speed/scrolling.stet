@@ -3,7 +3,7 @@
 import random
 import unicode
 import windowfind { Finder }
-import ../support/timing
+import ../test/support/timing
 
 data WrongHits { typed: Text }
 
