@@ -237,6 +237,7 @@ pub fn Finder.search(self, typed: Str) -> List<Hit> {
 
   wanted = @kind.wanted_by(typed)
   query = Query.new(wanted.words, wanted.exact)
+  prove query.typed == words  // The proof takes far longer without this.
   found = @score_candidates(query)
   proof judges_exactness(self, found, query, typed)
   @rank(found, query)

@@ -216,10 +216,6 @@ pub fn highlight_plain(edit snippet: Snippet, source: Source, field: Field, word
   // Matches that touch in the plain form may not in the text, so they're merged last.
   var highlights = occurrences(field, trace.to_plain(start), trace.to_plain(end), words)
   spec matches = highlights
-  prove if matches.is_empty() {
-    lacks_words(plain(whole), words, plain_place(whole, start), plain_place(whole, end))
-  }
-
   for edit span in highlights { span = trace.source_of(span) }
 
   spec owns = highlights

@@ -71,10 +71,7 @@ inline fn Window.match_in_body(self, query: Query) -> Passage? {
 
   proof queries.has_typed_words(query)
   anchor = query.anchor_in(@body.field)
-  if query.best_passage(@body.field, anchor) is some(passage) {
-    proof passage_is_telling(passage.span, @body.field, query)
-    return passage
-  }
+  if query.best_passage(@body.field, anchor) is some(passage) { return passage }
 
   Passage { span: try @telling_word(query, anchor), closeness: :scattered }
 }
@@ -104,7 +101,6 @@ inline fn Window.best_closeness(
   proved require title_words == query.texts().count(word => @title.field.has(word))
   claim result == @closeness(query.typed)
 
-  proof queries.has_typed_words(query)
   proof queries.close_words_are_there(@title.field.folded_bytes(), query.typed)
   if title_words < query.words.size { return in_body.closeness }
   in_title =
@@ -136,7 +132,6 @@ fn Window.passage_of_other_words(self, query: Query) -> Span? {
   others = query.typed.filter(word => not in_title.has(word))
   if others.size < 2 { return none }  // `telling_word` has found a lone word already.
 
-  proof queries.has_typed_words(query)
   narrowed = Query.new(others)
   passage = try narrowed.best_passage(@body.field, narrowed.anchor_in(@body.field))
   prove query.typed.has(others[0]) and query.texts().has(others[0])

@@ -13,6 +13,7 @@ spec fn Content.searched_place(self, at: Int) -> Int {
 proof fn Content.keeps_ends(self) {
   claim @searched_place(0) == 0 and @searched_place(@bytes().size) == @field.folded_bytes().size
 
+  // Neither folding nor respelling moves the ends of a text.
   if @source is none {
     folding.no_drift_at_start(@bytes())
   } else {
@@ -36,6 +37,7 @@ proof fn Content.places_keep_order(self, first: Int, second: Int) {
 pub proof fn Content.shows_same_words(self, snippet: Snippet, words: [[u8]], others: [[u8]]) {
   require (every word in words { others.has(word) }), every word in others { words.has(word) }
   claim if @is_shown_by(snippet, words) { @is_shown_by(snippet, others) } by {
+    // Each kind's rule asks only whether something is one of the words.
     if @source is none {
       snippets.true_to_same_words(snippet, @bytes(), words, others)
     } else {

@@ -31,13 +31,6 @@ spec fn Scored.is_fair(self, word_count: Int, words: [[u8]], kind: Kind) -> Bool
     and @title_chars == chars_in(title, queries.without_repeats(words))
 }
 
-proof fn ranks_fairly(first: Scored, second: Scored, word_count: Size, words: [[u8]], kind: Kind) {
-  require first.is_fair(word_count, words, kind), second.is_fair(word_count, words, kind)
-  require first.rank(word_count) <= second.rank(word_count)
-  require first.hit.window.place != second.hit.window.place
-  claim first.hit.outranks(second.hit, words, kind)
-}
-
 spec fn have_own_places(found: [Scored]) -> Bool {
   every later, scored in found {
     every earlier in 0..later { found[earlier].hit.window.place != scored.hit.window.place }
@@ -54,8 +47,6 @@ proof fn sorts_fairly(found: [Scored], word_count: Size, words: [[u8]], kind: Ki
 
   claim every later in 0..found.size {
     every earlier in 0..later { found[earlier].hit.outranks(found[later].hit, words, kind) }
-  } by {
-    ranks_fairly(found[earlier], found[later], word_count, words, kind)
   }
 }
 
@@ -94,14 +85,6 @@ spec fn is_telling(span: Span, body: Field, words: [Term]) -> Bool {
   (every word in words { not body.has(word.bytes()) })
     or folding.is_range(text, span.start, span.end)
       and not snippet.lacks_words(text, words, span.start, span.end)
-}
-
-proof fn passage_is_telling(span: Span, body: Field, query: Query) {
-  require queries.is_passage(span, body.folded_bytes(), query.typed)
-  claim is_telling(span, body, query.words)
-
-  queries.has_typed_words(query)
-  prove queries.has_inside(body.folded_bytes(), query.words[0].bytes(), span.start, span.end)
 }
 
 proof fn index_has_fragments(finder: Finder, words: [Text]) {
