@@ -226,7 +226,10 @@ pub fn Finder.search(self, typed: Str) -> List<Hit> {
   // The results are exactly the open windows that have every word.
   claim every id: WindowId { is_listed(result, id) == @has_words(id, words) }
   claim every hit in result { @is_true_hit(hit, words) }
-  claim every hit in result { hit.is_exact == @has_exactly(hit.window, typed) }
+  claim every hit in result {
+    hit.is_exact == @has_exactly(hit.window, unicode.words(typed))
+  }
+
   claim every later in 0..result.size {
     every earlier in 0..later { result[earlier].window != result[later].window }
   }
@@ -237,8 +240,7 @@ pub fn Finder.search(self, typed: Str) -> List<Hit> {
 
   wanted = @kind.wanted_by(typed)
   query = Query.new(wanted.words, wanted.exact)
-  prove query.typed == words  // The proof takes far longer without this.
   found = @score_candidates(query)
-  proof judges_exactness(self, found, query, typed)
+  proof judges_exactness(self, found, query, unicode.words(typed))
   @rank(found, query)
 }

@@ -39,13 +39,15 @@ pub fn Kind.wanted_by(self, typed: Str) -> Wanted {
   claim result.words == @forms_of(unicode.words(typed))
   claim every word in result.words { is_word(word) }
   claim every word in result.exact { is_word(word) }
-  claim @tells_exact(result.exact, unicode.words(typed).map(word => folded(word)))
+  claim @tells_exact(result.exact, unicode.words(typed))
 
   if self is :ordinary { return Wanted { words: queries.words_of(typed), exact: [] } }
   Wanted { words: plain_form.words_of(typed), exact: Set.of(queries.words_of(typed)).keys() }
 }
 
-pub spec fn Kind.tells_exact(self, exact: [[u8]], folded_words: [[u8]]) -> Bool {
+// Checking `exact` is as good as checking each typed word, folded.
+pub spec fn Kind.tells_exact(self, exact: [[u8]], typed: [[u8]]) -> Bool {
+  folded_words = typed.map(word => folded(word))
   (every word in exact { folded_words.has(word) })
     and (self is :ordinary or every word in folded_words { exact.has(word) })
 }

@@ -37,9 +37,9 @@ spec fn Finder.has_words(self, id: WindowId, words: [[u8]]) -> Bool {
   window_of(@windows, id) is some(window) and window.has_all(words)
 }
 
-// An ordinary finder would find the window's own text by what was typed.
-spec fn Finder.has_exactly(self, id: WindowId, typed: Str) -> Bool {
-  words = unicode.words(typed).map(word => unicode.folded(word))
+// An ordinary finder would find the window's own text by these words, as they were typed.
+spec fn Finder.has_exactly(self, id: WindowId, typed: [[u8]]) -> Bool {
+  words = typed.map(word => unicode.folded(word))
   window_of(@windows, id) is some(window) and window.has_exactly(words)
 }
 

@@ -58,12 +58,9 @@ spec fn Finder.is_true_score(self, scored: Scored, query: Query) -> Bool {
 }
 
 // Checking the query's exact words is as good as checking all that were typed.
-proof fn judges_exactness(finder: Finder, found: [Scored], query: Query, typed: Str) {
-  require query.typed == finder.kind.forms_of(unicode.words(typed))
-  require finder.kind.tells_exact(
-    texts_of(query.exact),
-    unicode.words(typed).map(word => unicode.folded(word)),
-  )
+proof fn judges_exactness(finder: Finder, found: [Scored], query: Query, typed: [[u8]]) {
+  require query.typed == finder.kind.forms_of(typed)
+  require finder.kind.tells_exact(texts_of(query.exact), typed)
   require every scored in found { finder.is_true_score(scored, query) }
   claim every scored in found {
     scored.hit.is_exact == finder.has_exactly(scored.hit.window, typed)
