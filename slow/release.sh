@@ -11,7 +11,8 @@ trap 'rm -rf "$work"' EXIT
 stet new "$work/app" tool
 cd "$work/app"
 rm -r src/* test
-awk '/^```$/ { exit } is_code { print } /^```stet$/ { is_code = 1 }' "$package/README.md" >src/main.stet
+awk 'is_code && /^```$/ { exit } is_code { print } /^```stet$/ { is_code = 1 }' \
+  "$package/README.md" >src/main.stet
 stet add "$package" local/windowfind
 stet release --fresh  # A user has none of the proofs that this machine has cached.
 test "$(out/main)" = 'Field notes: A grey [her]on stood in the [weir].'
