@@ -1,4 +1,4 @@
-// A window's title or body.
+// A text that can be edited, and searched in any case.
 part proofs/field
 
 import unicode
